@@ -1,0 +1,176 @@
+// The rails, with the counters that take coats in and give them back. A controller can ask for any
+// of these moves at any time, and one that would break a rule is refused.
+import ./rails { Coat, Direction, Rails, Station, has_station, only_moves }
+
+// A guest has the same number as their coat.
+pub type Guest = Size
+
+// A request for a coat. Times are in ticks, and in one tick a rail can turn by one hook.
+pub data Ticket { counter: Size, since: Size }
+
+// `tickets` has a place for each guest. `waiting` lists those who've handed one in, oldest first.
+// A ticket is overdue once it has been in for `patience` ticks.
+pub type Cloakroom {
+  pub readonly rails: Rails,
+  pub readonly counters: List<Station> = [],
+  pub readonly tickets: List<Ticket?>,
+  pub readonly waiting: List<Guest> = [],
+  pub readonly patience: Size,
+  pub readonly now: Size = 0,
+}
+  claim @tickets.size == @rails.places.size
+  claim every counter in @counters { has_station(@rails.all, counter) }
+  // Whoever is waiting has a coat on the rails.
+  claim every guest, held in @tickets {
+    if held is some(ticket) {
+      @rails.places[guest] is not none
+        and ticket.counter < @counters.size
+        and ticket.since <= @now
+        and @waiting.has(guest)
+    }
+  }
+  claim every guest in @waiting { guest < @tickets.size and @tickets[guest] is not none }
+  claim every later in 0..@waiting.size {
+    every earlier in 0..later {
+      @waiting[earlier] != @waiting[later]
+        and since(@tickets[@waiting[earlier]]) <= since(@tickets[@waiting[later]])
+    }
+  }
+  claim every method { @patience == old @patience and @now >= old @now }
+  claim every method { coats_leave_with_their_owners(old self, self) }
+  claim every method { tickets_stand_until_served(old self, self) }
+  claim every method { overdue_tickets_go_first(old self, self) }
+
+spec fn since(ticket: Ticket?) -> Int { ticket?.since else 0 }
+
+// A coat comes off the rails only at the counter where its owner is waiting, and that ends the
+// wait.
+spec fn coats_leave_with_their_owners(before: Cloakroom, after: Cloakroom) -> Bool {
+  after.tickets.size == before.tickets.size and every coat, place in before.rails.places {
+    if place is not none and after.rails.places[coat] is none {
+      before.tickets[coat] is some(ticket)
+        and before.rails.coat_at(before.counters[ticket.counter]) == some(coat)
+        and after.tickets[coat] is none
+    }
+  }
+}
+
+// Nobody is sent away without their coat, moved to another counter, or made to start waiting again.
+spec fn tickets_stand_until_served(before: Cloakroom, after: Cloakroom) -> Bool {
+  every guest, ticket in before.tickets {
+    if ticket is not none and after.tickets[guest] != ticket {
+      after.tickets[guest] is none and after.rails.places[guest] is none
+    }
+  }
+}
+
+// Nobody is served, at any counter, while someone who asked before them is overdue.
+spec fn overdue_tickets_go_first(before: Cloakroom, after: Cloakroom) -> Bool {
+  every guest, held in before.tickets {
+    if held is some(served) and after.tickets[guest] is none { not is_held_up(before, served) }
+  }
+}
+
+spec fn is_held_up(room: Cloakroom, ticket: Ticket) -> Bool {
+  any held in room.tickets {
+    held is some(other) and other.since < ticket.since and room.now - other.since >= room.patience
+  }
+}
+
+pub fn Cloakroom.new(guest_count: Size, patience: Size) -> Cloakroom {
+  Cloakroom { rails: Rails.new(guest_count), tickets: List.filled(guest_count, none), patience }
+}
+
+pub fn Cloakroom.is_overdue(self, ticket: Ticket) -> Bool { @now - ticket.since >= @patience }
+
+// The oldest ticket, if it's overdue.
+pub fn Cloakroom.most_overdue(self) -> Ticket? {
+  oldest = try @tickets[try @waiting.first()]
+  if @is_overdue(oldest) { oldest } else { none }
+}
+
+// True if this ticket has to wait for an older one that's overdue.
+pub fn Cloakroom.must_give_way(self, ticket: Ticket) -> Bool {
+  claim result == is_held_up(self, ticket)
+
+  @most_overdue() is some(oldest) and oldest.since < ticket.since
+}
+
+// ## Building
+
+pub fn Cloakroom.add_rail(edit self, hook_count: Size) {
+  require hook_count > 0
+
+  @rails.add_rail(hook_count)
+}
+
+pub fn Cloakroom.add_transfer(edit self, one_end: Station, other_end: Station) {
+  require has_station(@rails.all, one_end) and has_station(@rails.all, other_end)
+
+  @rails.add_transfer(one_end, other_end)
+}
+
+pub fn Cloakroom.add_counter(edit self, station: Station) {
+  require has_station(@rails.all, station)
+
+  @counters.push(station)
+}
+
+// ## Moving
+
+pub fn Cloakroom.tick(edit self) { @now += 1 }
+
+pub fn Cloakroom.turn(edit self, rail: Size, direction: Direction) {
+  require rail < @rails.all.size
+
+  @rails.turn(rail, direction)
+}
+
+pub fn Cloakroom.cross(edit self, crossing: Size) -> Coat? {
+  require crossing < @rails.crossings.size
+
+  @rails.cross(crossing)
+}
+
+// ## Serving
+
+// Hangs a guest's coat on the hook at a counter. Returns false if that hook is taken, or if the
+// coat is hanging already.
+pub fn Cloakroom.check_in(edit self, guest: Guest, counter: Size) -> Bool {
+  require guest < @tickets.size and counter < @counters.size
+  claim if result { @rails.coat_at(@counters[counter]) == some(guest) }
+
+  @rails.hang(guest, @counters[counter])
+}
+
+// Returns false if the guest has no coat here, or has asked for it already.
+pub fn Cloakroom.ask(edit self, guest: Guest, counter: Size) -> Bool {
+  require guest < @tickets.size and counter < @counters.size
+  claim result == (old @rails.places[guest] is not none and old @tickets[guest] is none)
+  claim if result { @tickets[guest] == Ticket { counter, since: @now } }
+
+  if @rails.places[guest] is none or @tickets[guest] is not none { return false }
+  @tickets[guest] = Ticket { counter, since: @now }
+  @waiting.push(guest)
+  true
+}
+
+// Returns the coat that the guest is handed, or none if they have to go on waiting.
+pub fn Cloakroom.hand_back(edit self, guest: Guest) -> Coat? {
+  require guest < @tickets.size
+  spec is_due = old @tickets[guest] is some(ticket)
+    and old @rails.coat_at(@counters[ticket.counter]) == some(guest)
+    and not is_held_up(old self, ticket)
+  claim if is_due {
+    result == some(guest) and @tickets[guest] is none and only_moves(guest, old @rails, @rails)
+  } else {
+    result is none and identical(self, old self)
+  }
+
+  ticket = try @tickets[guest]
+  station = @counters[ticket.counter]
+  if @rails.coat_at(station) != some(guest) or @must_give_way(ticket) { return none }
+  @tickets[guest] = none
+  @waiting.retain(other => other != guest)
+  @rails.take_down(station)
+}
