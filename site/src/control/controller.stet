@@ -1,0 +1,31 @@
+// The controller decides, tick by tick, how each rail turns and which coats cross. It can only act
+// through the Cloakroom, so a mistake here can make guests wait but can't break a rule.
+import ../rules/cloakroom { Cloakroom, Guest }
+import ./fetching
+import ./routes { Routes }
+import ./steering { Orders }
+import ./sweep { Sweep }
+
+pub type Controller { pub readonly routes: Routes, pub readonly sweeps: List<Sweep> }
+
+// A cloakroom needs a new controller whenever something is built in it.
+pub fn Controller.of(room: Cloakroom) -> Controller {
+  Controller { routes: Routes.of(room), sweeps: List.filled(room.rails.all.size, Sweep {}) }
+}
+
+// Runs the cloakroom for one tick, and returns the guests who were handed their coats.
+pub fn Controller.step(edit self, edit room: Cloakroom) -> List<Guest> {
+  served = fetching.hand_on(edit room, @routes)
+  var orders = Orders.new(room.rails.all.size)
+  fetching.steer(edit orders, edit @sweeps, room, @routes)
+
+  for rail, order in orders.by_rail {
+    if order is some(:turn(direction)) {
+      room.turn(rail, direction)
+      @sweeps[rail] = @sweeps[rail].after(direction)
+    }
+  }
+
+  room.tick()
+  served
+}

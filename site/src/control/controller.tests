@@ -1,0 +1,86 @@
+import random
+import ../rules/rails { Station }
+
+const plenty_of_patience = 1_000_000
+
+// One rail of 100 hooks, whose coats are these distances short of its counter.
+fn one_rail(distances: [Size], patience: Size) -> Cloakroom {
+  var room = Cloakroom.new(distances.size, patience)
+  room.add_rail(100)
+  room.add_counter(Station { rail: 0, position: 0 })
+  for distance in 0..100 {
+    if distances.find(distance) is some(guest) { expect room.check_in(guest, 0) }
+    room.turn(0, :forward)
+  }
+
+  room
+}
+
+// Runs until nobody is waiting, and returns the guests in the order that they were served.
+fn serve_all(edit room: Cloakroom) -> List<Guest> {
+  var controller = Controller.of(room), served = List<Guest>()
+  while not room.waiting.is_empty() {
+    expect room.now < 100_000
+    served.append(controller.step(edit room))
+  }
+
+  served
+}
+
+test "one sweep serves several requests, in the order that their coats come round" {
+  var room = one_rail([30, 10, 97, 20], plenty_of_patience)
+  for guest in 0..4 {
+    expect room.ask(guest, 0)
+    room.tick()
+  }
+
+  started = room.now
+  expect serve_all(edit room) == [2, 1, 3, 0]
+  expect room.now - started == 3 + 3 + 30 + 1
+}
+
+test "a rail turns straight to an overdue coat, past newer ones" {
+  var room = one_rail([40, 10, 97], 5)
+  expect room.ask(0, 0)
+  for _ in 0..5 { room.tick() }
+  expect room.ask(1, 0) and room.ask(2, 0)
+  expect serve_all(edit room) == [0, 1, 2]
+  expect room.now == 5 + 40 + 30 + 13 + 1
+}
+
+// Small rails that are joined at random, each with a counter, and full but for their spare hooks.
+fn packed_tangle(edit rng: random.Rng, patience: Size) -> Cloakroom {
+  var room = Cloakroom.new(100, patience), next_guest = 0
+  for rail in 0..rng.between(2, 7) {
+    room.add_rail(rng.between(2, 12))
+    room.add_counter(any_station(edit rng, room, rail))
+    for _ in 0..(if rail == 0 { 0 } else { rng.between(1, 2) }) {
+      neighbor = rng.below(rail)
+      room.add_transfer(any_station(edit rng, room, rail), any_station(edit rng, room, neighbor))
+    }
+
+    while steering.has_room(room.rails.all[rail]) {
+      if room.check_in(next_guest, rail) { next_guest += 1 }
+      room.turn(rail, :forward)
+    }
+  }
+
+  room
+}
+
+fn any_station(edit rng: random.Rng, room: Cloakroom, rail: Size) -> Station {
+  Station { rail, position: rng.below(room.rails.all[rail].size()) }
+}
+
+test "every coat gets out of a packed tangle of rails, to any counter" (seed: u32, patience: u8) {
+  var rng = random.new(seed)
+  var room = packed_tangle(edit rng, patience)
+  var controller = Controller.of(room)
+  for guest in 0..100 {
+    _ = room.ask(guest, rng.below(room.counters.size))
+    if rng.chance(0.3) { _ = controller.step(edit room) }
+  }
+
+  _ = serve_all(edit room)
+  expect room.rails.places.all(place => place is none)
+}
