@@ -51,6 +51,26 @@ pub fn smoothed(points: [Vec2]) -> List<Vec2> {
   )
 }
 
+// Eases the corners of a shape, until none is tighter than a circle of this radius.
+pub fn rounded(points: [Vec2], spacing: F32, radius: F32) -> List<Vec2> {
+  var shape = evenly_spaced(points, spacing)
+  for _ in 0..100 {
+    eased = smoothed(shape)
+
+    // On a circle of that radius, smoothing would move a point by this much.
+    limit = spacing * spacing / (4 * radius)
+    var has_corner = false
+    for index, edit point in shape {
+      if (eased[index] - point).length() > limit { (point, has_corner) = (eased[index], true) }
+    }
+
+    if not has_corner { break }
+    shape = evenly_spaced(shape, spacing)
+  }
+
+  shape
+}
+
 // True if the place is inside the shape, which is when a line from it crosses an odd number of
 // sides.
 pub fn surrounds(points: [Vec2], place: Vec2) -> Bool {

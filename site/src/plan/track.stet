@@ -10,6 +10,7 @@ pub const point_spacing: F32 = hook_spacing * F32(hooks_per_point)
 // A rail and its coats take up a lane this wide, with the track down its middle.
 pub const lane_width: F32 = 2.3
 
+const tightest_bend: F32 = 2
 const fewest_points = 14
 
 pub type Track { pub readonly points: List<Vec2> } where points.size >= fewest_points
@@ -22,7 +23,7 @@ pub fn Pose.outward(self) -> Vec2 { @along.perpendicular() * -1 }
 
 // The track that follows a shape, or none if that's too small to hang coats on.
 pub fn Track.around(shape: [Vec2]) -> Track? {
-  points = outline.evenly_spaced(outline.clockwise(shape), point_spacing)
+  points = outline.rounded(outline.clockwise(shape), point_spacing, tightest_bend)
   if points.size < fewest_points { return none }
   Track { points }
 }
@@ -57,7 +58,4 @@ pub fn Track.nearest(self, place: Vec2) -> (Size, F32) {
 }
 
 // The track for the next lane in, if there's room for one.
-pub fn Track.next_inside(self) -> Track? {
-  inner = try Track.around(outline.inset(@points, lane_width))
-  Track.around(outline.smoothed(outline.smoothed(inner.points)))
-}
+pub fn Track.next_inside(self) -> Track? { Track.around(outline.inset(@points, lane_width)) }

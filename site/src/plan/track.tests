@@ -31,3 +31,11 @@ expect ring(4).next_inside() is none
 expect Track.around([]) is none and Track.around([center, center]) is none
 expect outline.surrounds(ring(12).points, center + vec2(11, 0))
 expect not outline.surrounds(ring(12).points, center + vec2(-13, 0))
+
+test "a sharp corner is rounded off" {
+  track = Track.around([vec2(0, 0), vec2(40, 0), vec2(40, 12)]) else panic("it fits")
+  for hook in 0..track.hook_count() {
+    bend = track.pose(F32(hook)).along.cross(track.pose(F32(hook) + 1).along)
+    expect bend.abs() < hook_spacing / tightest_bend * 1.2
+  }
+}

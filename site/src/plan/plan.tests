@@ -1,0 +1,49 @@
+import shading { vec2 }
+
+fn ring(x: F32, radius: F32) -> Piece {
+  :rail(Track.around(outline.circle(vec2(x, -60), radius)) else panic("it fits"))
+}
+
+// Three rings in a row, centered at x = 0, 23 and 70.
+fn three_rings() -> Plan {
+  var plan = Plan.empty()
+  for x in [F32(0), 23, 70] { plan.add(ring(x, 10)) }
+  plan
+}
+
+fn transfer(plan: Plan, one: Size, other: Size, x: F32) -> Piece {
+  place = vec2(x, -60)
+  :transfer(Transfer {
+    one_end: plan.station_on(one, place),
+    other_end: plan.station_on(other, place),
+  })
+}
+
+test "a loop can go inside another, but not across one or off the floor" {
+  plan = three_rings()
+  expect plan.refusal(ring(0, 7.7)) is none
+  expect plan.refusal(ring(0, 9)) == :tangled and plan.refusal(ring(-15, 8)) == :tangled
+  expect plan.refusal(ring(-90, 10)) == :off_the_floor
+}
+
+test "a figure of eight is refused" {
+  eight =
+    outline.circle(Vec2.zero(), 1).map(point => vec2(point.x * 20, point.x * point.y * 20 - 60))
+  expect Plan.empty().refusal(:rail(Track.around(eight) else panic("it fits"))) == :tangled
+}
+
+test "a transfer point joins two loops that are close together" {
+  var plan = three_rings()
+  expect plan.refusal(transfer(plan, 0, 0, 11)) == :needs_two_loops
+  expect plan.refusal(transfer(plan, 1, 2, 45)) == :too_long
+  plan.add(transfer(plan, 0, 1, 11))
+  expect plan.add(transfer(plan, 1, 0, 11)) fails Refusal.crowded
+  expect plan.transfers.size == 1
+}
+
+test "counters keep apart" {
+  var plan = three_rings()
+  plan.add(:counter(plan.station_on(0, vec2(0, -50))))
+  expect plan.refusal(:counter(plan.station_on(0, vec2(3, -50)))) == :crowded
+  expect plan.refusal(:counter(plan.station_on(0, vec2(10, -60)))) is none
+}
