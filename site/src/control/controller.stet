@@ -4,7 +4,11 @@ import ../rules/cloakroom { Cloakroom, Guest }
 import ./fetching
 import ./routes { Routes }
 import ./steering { Orders }
+import ./stowing
 import ./sweep { Sweep }
+
+// What the rails do when they have no coats to fetch.
+pub type Chore = rest | stow
 
 pub type Controller { pub readonly routes: Routes, pub readonly sweeps: List<Sweep> }
 
@@ -14,10 +18,17 @@ pub fn Controller.of(room: Cloakroom) -> Controller {
 }
 
 // Runs the cloakroom for one tick, and returns the guests who were handed their coats.
-pub fn Controller.step(edit self, edit room: Cloakroom) -> List<Guest> {
+pub fn Controller.step(edit self, edit room: Cloakroom, chore: Chore = :rest) -> List<Guest> {
   served = fetching.hand_on(edit room, @routes)
   var orders = Orders.new(room.rails.all.size)
   fetching.steer(edit orders, edit @sweeps, room, @routes)
+  match chore {
+    :rest => {}
+    :stow => {
+      stowing.pass_back(edit room, @routes)
+      stowing.steer(edit orders, room, @routes)
+    }
+  }
 
   for rail, order in orders.by_rail {
     if order is some(:turn(direction)) {

@@ -84,3 +84,20 @@ test "every coat gets out of a packed tangle of rails, to any counter" (seed: u3
   _ = serve_all(edit room)
   expect room.rails.places.all(place => place is none)
 }
+
+test "new coats are passed back, so that the farthest rail fills first" {
+  var room = Cloakroom.new(100, plenty_of_patience), checked_in = 0
+  for _ in 0..3 { room.add_rail(50) }
+  room.add_counter(Station { rail: 0, position: 0 })
+  for rail in 0..2 {
+    room.add_transfer(Station { rail, position: 25 }, Station { rail: rail + 1, position: 0 })
+  }
+
+  var controller = Controller.of(room)
+  for _ in 0..2_000 {
+    if checked_in < 100 and room.check_in(checked_in, 0) { checked_in += 1 }
+    _ = controller.step(edit room, :stow)
+  }
+
+  expect room.rails.all.map(rail => rail.coat_count) == [20, 40, 40]
+}

@@ -1,0 +1,50 @@
+// Making room at the counters while guests check in. Every rail keeps turning, and new coats are
+// passed back from rail to rail, so the farthest fill first.
+import ../rules/cloakroom { Cloakroom }
+import ../rules/rails { Rail }
+import ./routes { Routes }
+import ./steering { Orders, has_room }
+
+// A rail that's any fuller than this is slow to take a coat from its neighbors.
+pub const comfortable_percent = 80
+
+pub fn percent_full(rail: Rail) -> Int { rail.coat_count * 100 / rail.size() }
+
+// How many coats the rails that can be reached from a counter hold in comfort.
+pub fn capacity(room: Cloakroom, routes: Routes) -> Int {
+  var hooks = 0
+  for index, rail in room.rails.all {
+    if routes.depths[index] is not none { hooks += rail.size() }
+  }
+
+  hooks * comfortable_percent / 100
+}
+
+pub fn pass_back(edit room: Cloakroom, routes: Routes) {
+  for index in 0..room.rails.crossings.size {
+    crossing = room.rails.crossings[index]
+    coat = room.rails.coat_at(crossing.from) else continue
+    if room.tickets[coat] is none
+        and should_pass(crossing.from.rail, crossing.to.rail, room, routes) {
+      _ = room.cross(index)
+    }
+  }
+}
+
+fn should_pass(from: Size, to: Size, room: Cloakroom, routes: Routes) -> Bool {
+  if not has_room(room.rails.all[to]) { return false }
+  (here, there) = (percent_full(room.rails.all[from]), percent_full(room.rails.all[to]))
+  is_deeper = (routes.depths[to] else 0) > (routes.depths[from] else 0)
+  (is_deeper and there < comfortable_percent) or (here > comfortable_percent and there < here - 2)
+}
+
+// Neighbors turn opposite ways. Each rail also pauses now and then, at its own interval, since two
+// rails of one size would otherwise line up the same pairs of hooks on every lap.
+pub fn steer(edit orders: Orders, room: Cloakroom, routes: Routes) {
+  for rail, known_depth in routes.depths {
+    depth = known_depth else continue
+    if room.now % (20 + rail % 7) != 0 {
+      orders.give(rail, :turn(if depth % 2 == 0 { :forward } else { :backward }))
+    }
+  }
+}
