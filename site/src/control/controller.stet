@@ -1,7 +1,7 @@
 // The controller decides, tick by tick, how each rail turns and which coats cross. It can only act
 // through the Cloakroom, so a mistake here can make guests wait but can't break a rule.
-import ../rules/cloakroom { Cloakroom, Guest }
-import ./fetching
+import ../rules/cloakroom { Cloakroom }
+import ./fetching { Errand }
 import ./routes { Routes }
 import ./steering { Orders }
 import ./stowing
@@ -17,8 +17,8 @@ pub fn Controller.of(room: Cloakroom) -> Controller {
   Controller { routes: Routes.of(room), sweeps: List.filled(room.rails.all.size, Sweep {}) }
 }
 
-// Runs the cloakroom for one tick, and returns the guests who were handed their coats.
-pub fn Controller.step(edit self, edit room: Cloakroom, chore: Chore = :rest) -> List<Guest> {
+// Runs the cloakroom for one tick, and returns the errands that it finished.
+pub fn Controller.step(edit self, edit room: Cloakroom, chore: Chore = :rest) -> List<Errand> {
   served = fetching.hand_on(edit room, @routes)
   var orders = Orders.new(room.rails.all.size)
   fetching.steer(edit orders, edit @sweeps, room, @routes)

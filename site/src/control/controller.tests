@@ -1,4 +1,5 @@
 import random
+import ../rules/cloakroom { Guest }
 import ../rules/rails { Station }
 
 const plenty_of_patience = 1_000_000
@@ -21,7 +22,7 @@ fn serve_all(edit room: Cloakroom) -> List<Guest> {
   var controller = Controller.of(room), served = List<Guest>()
   while not room.waiting.is_empty() {
     expect room.now < 100_000
-    served.append(controller.step(edit room))
+    served.append(controller.step(edit room).map(errand => errand.guest))
   }
 
   served

@@ -1,9 +1,9 @@
 // Bringing coats to the guests who've asked for them. A rail serves its requests in sweeps, in the
 // order that they come round, until one is overdue. It then goes straight for that one.
 import ../rules/cloakroom { Cloakroom, Guest, Ticket }
-import ../rules/rails { Direction, Hook }
+import ../rules/rails { Hook, Station }
 import ./routes { Routes }
-import ./steering { Orders, bring_nearest, has_room }
+import ./steering { Order, Orders, bring_nearest, has_room }
 import ./sweep { Stop, Sweep }
 
 // A coat that has been asked for.
@@ -49,16 +49,17 @@ fn errand_at(crossing: Size, room: Cloakroom, routes: Routes) -> Errand? {
   if errand.can_use(crossing, room, routes) { errand } else { none }
 }
 
-// Passes on every wanted coat that's lined up, and returns the guests who were given theirs.
-pub fn hand_on(edit room: Cloakroom, routes: Routes) -> List<Guest> {
+// Passes on every wanted coat that's lined up, and returns the errands that are done.
+pub fn hand_on(edit room: Cloakroom, routes: Routes) -> List<Errand> {
   for crossing in 0..room.rails.crossings.size {
     if errand_at(crossing, room, routes) is not none { _ = room.cross(crossing) }
   }
 
-  var served = List<Guest>()
+  var served = List<Errand>()
   for counter in 0..room.counters.size {
     owner = room.rails.coat_at(room.counters[counter]) else continue
-    if room.hand_back(owner) is not none { served.push(owner) }
+    errand = errand_for(owner, room) else continue
+    if room.hand_back(owner) is not none { served.push(errand) }
   }
 
   served
@@ -66,13 +67,27 @@ pub fn hand_on(edit room: Cloakroom, routes: Routes) -> List<Guest> {
 
 // Orders the rails that have wanted coats, and plans a new sweep for each that has finished one.
 pub fn steer(edit orders: Orders, edit sweeps: List<Sweep>, room: Cloakroom, routes: Routes) {
-  for errand in most_overdue_by_rail(room, routes) { pursue(errand, edit orders, room, routes) }
-  for errand in stuck_at_transfers(room, routes) { pursue(errand, edit orders, room, routes) }
-
   plan_sweeps(edit sweeps, room, routes)
-  for rail, planned in sweeps {
-    if planned.direction() is some(direction) { orders.give(rail, :turn(direction)) }
+  for errand in most_overdue_by_rail(room, routes) { hurry(errand, edit orders, room, routes) }
+
+  for (errand, far_end) in stuck_at_transfers(room, routes) {
+    if not orders.is_free(errand.hook.rail) { continue }
+    orders.give(errand.hook.rail, :hold)
+
+    // A rail that's on a sweep of its own will bring an empty hook by soon enough.
+    order = follow(sweeps[far_end.rail]) else bring_empty_hook(far_end, room)
+    orders.give(far_end.rail, order)
   }
+
+  for rail, planned in sweeps {
+    if follow(planned) is some(order) { orders.give(rail, order) }
+  }
+}
+
+fn follow(planned: Sweep) -> Order? { :turn(try planned.direction()) }
+
+fn bring_empty_hook(station: Station, room: Cloakroom) -> Order {
+  bring_nearest(room.rails.all[station.rail], station.position, load => load is none) else :hold
 }
 
 // Each rail's oldest overdue errand, or the nearest of those that tie. The oldest comes first.
@@ -93,18 +108,19 @@ fn most_overdue_by_rail(room: Cloakroom, routes: Routes) -> List<Errand> {
   chosen.map((_, choice) => choice.0)
 }
 
-// The oldest comes first, so that of two rails that are waiting for each other, one gives way.
-fn stuck_at_transfers(room: Cloakroom, routes: Routes) -> List<Errand> {
-  var stuck = List<Errand>()
-  for crossing in 0..room.rails.crossings.size {
-    if errand_at(crossing, room, routes) is some(errand) { stuck.push(errand) }
+// The wanted coats that are facing a full hook, and where that hook is. Those that are nearest to
+// their counters come first, so that a rail passes its coats on before it takes more.
+fn stuck_at_transfers(room: Cloakroom, routes: Routes) -> List<(Errand, Station)> {
+  var stuck = List<(Errand, Station)>()
+  for index, crossing in room.rails.crossings {
+    if errand_at(index, room, routes) is some(errand) { stuck.push((errand, crossing.to)) }
   }
 
-  stuck.sorted_by(errand => errand.ticket.since)
+  stuck.sorted_by(((errand, _)) => routes.transfers[errand.ticket.counter][errand.hook.rail] else 0)
 }
 
 // Turns a coat straight toward its way out. Once it's there, the next rail brings an empty hook.
-fn pursue(errand: Errand, edit orders: Orders, room: Cloakroom, routes: Routes) {
+fn hurry(errand: Errand, edit orders: Orders, room: Cloakroom, routes: Routes) {
   rail = errand.hook.rail
   if not orders.is_free(rail) { return }
   stop = errand.stop(room, routes) else return
@@ -116,8 +132,7 @@ fn pursue(errand: Errand, edit orders: Orders, room: Cloakroom, routes: Routes) 
   orders.give(rail, :hold)
   exit = routes.exits[rail].first_where(crossing => errand_at(crossing, room, routes) == errand)
   far_end = room.rails.crossings[exit else return].to
-  order = bring_nearest(room.rails.all[far_end.rail], far_end.position, load => load is none)
-  orders.give(far_end.rail, order else :hold)
+  orders.give(far_end.rail, bring_empty_hook(far_end, room))
 }
 
 fn plan_sweeps(edit sweeps: List<Sweep>, room: Cloakroom, routes: Routes) {

@@ -1,0 +1,164 @@
+// The guests, and their lines at the counters.
+import ../control/routes { Routes }
+import ../control/steering { has_room }
+import ../control/stowing
+import ../rules/cloakroom { Cloakroom, Guest }
+import ./program { Party, ticks_per_second }
+import ./tally { Tally }
+
+pub const walk_ticks = 4 * ticks_per_second
+
+// A guest who has stood this long without being able to check in gives up.
+const check_in_patience = 20 * ticks_per_second
+
+// The clerks collect tickets together, in rounds, and each can hold only so many. Tickets from one
+// round are the same age, so they can still be served in one sweep when they're overdue.
+const round_ticks = 4 * ticks_per_second
+const tickets_per_counter = 200
+
+// `reached` is the tick at which the guest gets to the counter.
+pub data Visit { counter: Size, reached: Int }
+
+pub type Stage = expected | checking_in(Visit) | seated | collecting(Visit) | gone
+
+// The guests who are at one counter or on their way to it. Those who've handed in their tickets
+// have left the line, and are only counted.
+pub data Lines {
+  checking_in: Deque<Guest> = Deque(),
+  collecting: Deque<Guest> = Deque(),
+  tickets_held: Int = 0,
+}
+
+// `admitted` counts the arrivals who were told that there was room for their coats.
+pub type Crowd {
+  pub readonly stages: List<Stage>,
+  pub readonly lines: List<Lines> = [],
+  pub readonly tally: Tally = Tally.new(),
+  pub readonly gone_count: Int = 0,
+  arrived: Int = 0,
+  admitted: Int = 0,
+}
+
+pub fn Crowd.new(guests: Size) -> Crowd { Crowd { stages: List.filled(guests, Stage.expected) } }
+
+pub fn Crowd.open_counter(edit self) { @lines.push(Lines {}) }
+
+pub fn Crowd.is_checking_in(self) -> Bool { @lines.any(lines => not lines.checking_in.is_empty()) }
+
+pub fn Crowd.collecting_count(self) -> Int {
+  @lines.sum(lines => lines.collecting.size + lines.tickets_held)
+}
+
+// ## Arriving
+
+// A cloakroom that's too small takes the same share of every party's coats, so that the last
+// delegation fares no worse than the first.
+pub fn Crowd.arrive(edit self, party: Party, room: Cloakroom, routes: Routes) {
+  capacity = stowing.capacity(room, routes)
+  quickest = @quickest_check_in(room)
+  for guest in party.first..party.first + party.size {
+    @arrived += 1
+    if quickest is some(counter) and @admitted * @stages.size < capacity * @arrived {
+      @admitted += 1
+      @stages[guest] = :checking_in(Visit { counter, reached: room.now + walk_ticks })
+      @lines[counter].checking_in.push_back(guest)
+    } else {
+      @sit_in_coat(guest)
+    }
+  }
+}
+
+// A short line is no use if the rail behind it is full, so both count.
+fn Crowd.quickest_check_in(self, room: Cloakroom) -> Size? {
+  @counters().min_by(
+    counter => @lines[counter].checking_in.size
+      + stowing.percent_full(room.rails.all[room.counters[counter].rail])
+  )
+}
+
+fn Crowd.counters(self) -> List<Size> { List.filled_by(@lines.size, counter => counter) }
+
+fn Crowd.sit_in_coat(edit self, guest: Guest) {
+  @stages[guest] = :seated
+  @tally.count_kept()
+}
+
+// Each counter hangs up one coat, if there's a guest there and an empty hook.
+pub fn Crowd.check_in(edit self, edit room: Cloakroom) {
+  for counter in 0..@lines.size {
+    guest = @lines[counter].checking_in.first() else continue
+    waited = room.now - @visit_of(guest).reached
+    if waited < 0 { continue }
+    if has_room(room.rails.all[room.counters[counter].rail]) and room.check_in(guest, counter) {
+      @stages[guest] = :seated
+      @tally.count_check_in()
+    } else if waited >= check_in_patience {
+      @sit_in_coat(guest)
+    } else {
+      continue
+    }
+
+    @lines[counter].checking_in.pop_front()
+  }
+}
+
+fn Crowd.visit_of(self, guest: Guest) -> Visit {
+  match @stages[guest] {
+    :checking_in(visit) | :collecting(visit) => visit
+    else => panic("a guest who's in a line is visiting a counter")
+  }
+}
+
+// ## Leaving
+
+// This does nothing unless the guest is in their seat.
+pub fn Crowd.leave(edit self, guest: Guest, room: Cloakroom, routes: Routes) {
+  if @stages[guest] != :seated { return }
+  hook = room.rails.places[guest] else return @go_home(guest)
+  counter = @best_counter(hook.rail, routes)
+  @stages[guest] = :collecting(Visit { counter, reached: room.now + walk_ticks })
+  @lines[counter].collecting.push_back(guest)
+}
+
+// The signs send a guest to the counter that's nearest their coat, unless its line is far longer.
+fn Crowd.best_counter(self, rail: Size, routes: Routes) -> Size {
+  best = @counters()
+    .filter_map(counter => {
+      transfers = try routes.transfers[counter][rail]
+      lines = @lines[counter]
+      (transfers * tickets_per_counter + lines.collecting.size + lines.tickets_held, counter)
+    })
+    .min()
+  best?.1 else panic("a coat can go back the way that it came")
+}
+
+// Clerks take no new tickets while one is overdue. Otherwise the new ones would go overdue in their
+// turn, and the hall would never catch up.
+pub fn Crowd.hand_in_tickets(edit self, edit room: Cloakroom) {
+  if room.most_overdue() is not none { return }
+  if room.waiting.last() is some(newest) and room.tickets[newest] is some(ticket) {
+    if room.now - ticket.since < round_ticks { return }
+  }
+
+  for counter in 0..@lines.size {
+    while @lines[counter].tickets_held < tickets_per_counter {
+      guest = @lines[counter].collecting.first() else break
+      if @visit_of(guest).reached > room.now { break }
+      if not room.ask(guest, counter) { panic("a guest in this line has a coat, and hasn't asked") }
+      @lines[counter].collecting.pop_front()
+      @lines[counter].tickets_held += 1
+    }
+  }
+}
+
+pub fn Crowd.take_coat(edit self, guest: Guest, now: Int, was_overdue: Bool) {
+  visit = @visit_of(guest)
+  @lines[visit.counter].tickets_held -= 1
+  @tally.count_served(now - visit.reached, was_overdue)
+  @go_home(guest)
+}
+
+fn Crowd.go_home(edit self, guest: Guest) {
+  @stages[guest] = :gone
+  @gone_count += 1
+}

@@ -1,0 +1,96 @@
+// One evening, from the first arrival to the last goodbye: a crowd, a cloakroom and its controller.
+import ./control/controller { Chore, Controller }
+import ./crowd/crowd { Crowd }
+import ./crowd/program {
+  Delegation, Party, Program, keynote_ends, keynote_starts, ticks_per_second,
+}
+import ./plan/plan { Piece, Plan }
+import ./rules/cloakroom { Cloakroom }
+
+// How long a ticket can be in before it's overdue.
+pub const patience = 25 * ticks_per_second
+
+pub table Phase | title: Str {
+  check_in      | "Check-in"
+  keynote       | "Keynote"
+  rush          | "The rush"
+  closed        | "Closed"
+}
+
+pub type Evening {
+  pub readonly delegations: List<Delegation>,
+  pub readonly room: Cloakroom,
+  pub readonly controller: Controller,
+  pub readonly crowd: Crowd,
+  arrivals: Deque<Party>,
+  departures: Deque<Party>,
+}
+
+pub fn Evening.new(plan: Plan, take program: Program) -> Evening {
+  room = Cloakroom.new(program.delegations.size, patience)
+  var evening = Evening {
+    crowd: Crowd.new(program.delegations.size),
+    controller: Controller.of(room),
+    room,
+    delegations: program.delegations,
+    arrivals: Deque.of(program.arrivals),
+    departures: Deque.of(program.departures),
+  }
+
+  evening.build(plan.pieces())
+  evening
+}
+
+// New pieces go into use at once, even in the middle of the rush.
+pub fn Evening.build(edit self, pieces: [Piece]) {
+  for piece in pieces {
+    match piece {
+      :rail(track) => @room.add_rail(track.hook_count())
+      :transfer(transfer) => @room.add_transfer(transfer.one_end, transfer.other_end)
+      :counter(station) => {
+        @room.add_counter(station)
+        @crowd.open_counter()
+      }
+    }
+  }
+
+  @controller = Controller.of(@room)
+}
+
+pub fn Evening.phase(self) -> Phase {
+  if @crowd.gone_count == @crowd.stages.size { return :closed }
+  if @room.now < keynote_starts {
+    :check_in
+  } else if @room.now < keynote_ends {
+    :keynote
+  } else {
+    :rush
+  }
+}
+
+pub fn Evening.step(edit self) {
+  while next_due(edit @arrivals, @room.now) is some(party) {
+    @crowd.arrive(party, @room, @controller.routes)
+  }
+
+  while next_due(edit @departures, @room.now) is some(party) {
+    for guest in party.first..party.first + party.size {
+      @crowd.leave(guest, @room, @controller.routes)
+    }
+  }
+
+  @crowd.check_in(edit @room)
+  @crowd.hand_in_tickets(edit @room)
+  now = @room.now
+  for served in @controller.step(edit @room, @chore()) {
+    @crowd.take_coat(served.guest, now, now - served.ticket.since >= patience)
+  }
+}
+
+fn Evening.chore(self) -> Chore {
+  if @crowd.is_checking_in() { :stow } else { :rest }
+}
+
+fn next_due(edit parties: Deque<Party>, now: Int) -> Party? {
+  if (try parties.first()).sets_off <= now { parties.pop_front() } else { none }
+}
