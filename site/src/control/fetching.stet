@@ -1,149 +1,109 @@
-// Bringing coats to the guests who've asked for them. A rail serves its requests in sweeps, in the
-// order that they come round, until one is overdue. It then goes straight for that one.
-import ../rules/cloakroom { Cloakroom, Guest, Ticket }
-import ../rules/rails { Hook, Station }
+// Bringing coats to the guests who've asked for them. A rail works in hauls: it sweeps all the
+// coats that want one exit past it, in the order that they come round, while the next rail holds
+// out empty hooks. Once a request is overdue, the rails that it needs drop whatever they're doing.
+import ../rules/cloakroom { Cloakroom }
+import ./errand { Errand, Exit }
 import ./routes { Routes }
-import ./steering { Order, Orders, bring_nearest, has_room }
+import ./steering { Order, Orders, bring_nearest }
 import ./sweep { Stop, Sweep }
 
-// A coat that has been asked for.
-pub data Errand { guest: Guest, ticket: Ticket, hook: Hook }
+const ticks_between_plans = 20
 
-pub fn errand_for(guest: Guest, room: Cloakroom) -> Errand? {
-  Errand { guest, ticket: try room.tickets[guest], hook: try room.rails.places[guest] }
-}
-
-// True if this crossing would take the coat nearer to its counter, and the next rail has room.
-fn Errand.can_use(self, crossing: Size, room: Cloakroom, routes: Routes) -> Bool {
-  next = room.rails.crossings[crossing].to.rail
-  routes.leads_toward(@ticket.counter, @hook.rail, next)
-    and (has_room(room.rails.all[next]) or room.waiting[0] == @guest)
-}
-
-// How far the coat is from its next transfer, or from its counter if that's on this rail. It's none
-// while every rail that the coat could go on to is full.
-pub fn Errand.stop(self, room: Cloakroom, routes: Routes) -> Stop? {
-  counter = room.counters[@ticket.counter]
-  if counter.rail == @hook.rail { return @stop_at(counter.position, room) }
-
-  var nearest: Stop? = none
-  for exit in routes.exits[@hook.rail] {
-    if not @can_use(exit, room, routes) { continue }
-    stop = @stop_at(room.rails.crossings[exit].from.position, room)
-    other = nearest else stop
-    nearest = Stop { ahead: min(stop.ahead, other.ahead), behind: min(stop.behind, other.behind) }
-  }
-
-  nearest
-}
-
-fn Errand.stop_at(self, position: Size, room: Cloakroom) -> Stop {
-  rail = room.rails.all[@hook.rail]
-  ahead = rail.wrap(position - rail.position_of(@hook.number))
-  Stop { ahead, behind: rail.wrap(-ahead) }
-}
-
-// The errand of the coat that's at this crossing, if it should cross here.
-fn errand_at(crossing: Size, room: Cloakroom, routes: Routes) -> Errand? {
-  errand = try errand_for(try room.rails.coat_at(room.rails.crossings[crossing].from), room)
-  if errand.can_use(crossing, room, routes) { errand } else { none }
-}
+// `since` is when the oldest of its requests was made, and `transfers_left` is how many more that
+// coat needs.
+pub data Haul { exit: Exit, sweep: Sweep, since: Int, transfers_left: Int, is_overdue: Bool }
 
 // Passes on every wanted coat that's lined up, and returns the errands that are done.
 pub fn hand_on(edit room: Cloakroom, routes: Routes) -> List<Errand> {
-  for crossing in 0..room.rails.crossings.size {
-    if errand_at(crossing, room, routes) is not none { _ = room.cross(crossing) }
+  for index in 0..room.rails.crossings.size {
+    if Errand.at(:crossing(index), room, routes) is not none { _ = room.cross(index) }
   }
 
   var served = List<Errand>()
-  for counter in 0..room.counters.size {
-    owner = room.rails.coat_at(room.counters[counter]) else continue
-    errand = errand_for(owner, room) else continue
-    if room.hand_back(owner) is not none { served.push(errand) }
+  for index in 0..room.counters.size {
+    errand = Errand.at(:counter(index), room, routes) else continue
+    if room.hand_back(errand.guest) is not none { served.push(errand) }
   }
 
   served
 }
 
-// Orders the rails that have wanted coats, and plans a new sweep for each that has finished one.
-pub fn steer(edit orders: Orders, edit sweeps: List<Sweep>, room: Cloakroom, routes: Routes) {
-  plan_sweeps(edit sweeps, room, routes)
-  for errand in most_overdue_by_rail(room, routes) { hurry(errand, edit orders, room, routes) }
+pub fn steer(edit hauls: List<Haul>, edit orders: Orders, room: Cloakroom, routes: Routes) {
+  is_stale = hauls.is_empty() or hauls.any(haul => haul.is_finished(room, routes))
+  if is_stale or room.now % ticks_between_plans == 0 { hauls = choose_hauls(hauls, room, routes) }
 
-  for (errand, far_end) in stuck_at_transfers(room, routes) {
-    if not orders.is_free(errand.hook.rail) { continue }
-    orders.give(errand.hook.rail, :hold)
-
-    // A rail that's on a sweep of its own will bring an empty hook by soon enough.
-    order = follow(sweeps[far_end.rail]) else bring_empty_hook(far_end, room)
-    orders.give(far_end.rail, order)
-  }
-
-  for rail, planned in sweeps {
-    if follow(planned) is some(order) { orders.give(rail, order) }
-  }
-}
-
-fn follow(planned: Sweep) -> Order? { :turn(try planned.direction()) }
-
-fn bring_empty_hook(station: Station, room: Cloakroom) -> Order {
-  bring_nearest(room.rails.all[station.rail], station.position, load => load is none) else :hold
-}
-
-// Each rail's oldest overdue errand, or the nearest of those that tie. The oldest comes first.
-fn most_overdue_by_rail(room: Cloakroom, routes: Routes) -> List<Errand> {
-  var chosen = Map<Size, (Errand, Int)>()
-  for guest in room.waiting {
-    errand = errand_for(guest, room) else panic("a waiting guest has a ticket and a coat")
-    if not room.is_overdue(errand.ticket) { break }
-    stop = errand.stop(room, routes) else continue
-    distance = min(stop.ahead, stop.behind)
-    if chosen.get(errand.hook.rail) is some((rival, rival_distance)) {
-      if rival.ticket.since < errand.ticket.since or rival_distance <= distance { continue }
+  for edit haul in hauls {
+    orders.give(haul.exit.station(room).rail, haul.advance(room, routes))
+    if haul.exit is :crossing(index) {
+      far_end = room.rails.crossings[index].to
+      order = bring_nearest(room.rails.all[far_end.rail], far_end.position, load => load is none)
+      orders.give(far_end.rail, order else :hold)
     }
-
-    chosen[errand.hook.rail] = (errand, distance)
   }
-
-  chosen.map((_, choice) => choice.0)
 }
 
-// The wanted coats that are facing a full hook, and where that hook is. Those that are nearest to
-// their counters come first, so that a rail passes its coats on before it takes more.
-fn stuck_at_transfers(room: Cloakroom, routes: Routes) -> List<(Errand, Station)> {
-  var stuck = List<(Errand, Station)>()
-  for index, crossing in room.rails.crossings {
-    if errand_at(index, room, routes) is some(errand) { stuck.push((errand, crossing.to)) }
-  }
-
-  stuck.sorted_by(((errand, _)) => routes.transfers[errand.ticket.counter][errand.hook.rail] else 0)
+// The sweep pauses while a coat is waiting at the exit for an empty hook.
+fn Haul.advance(edit self, room: Cloakroom, routes: Routes) -> Order {
+  if Errand.at(@exit, room, routes) is not none { return :hold }
+  direction = @sweep.direction() else return :hold
+  @sweep = @sweep.after(direction)
+  :turn(direction)
 }
 
-// Turns a coat straight toward its way out. Once it's there, the next rail brings an empty hook.
-fn hurry(errand: Errand, edit orders: Orders, room: Cloakroom, routes: Routes) {
-  rail = errand.hook.rail
-  if not orders.is_free(rail) { return }
-  stop = errand.stop(room, routes) else return
-  if stop.ahead > 0 {
-    orders.give(rail, :turn(if stop.ahead <= stop.behind { :forward } else { :backward }))
-    return
-  }
-
-  orders.give(rail, :hold)
-  exit = routes.exits[rail].first_where(crossing => errand_at(crossing, room, routes) == errand)
-  far_end = room.rails.crossings[exit else return].to
-  orders.give(far_end.rail, bring_empty_hook(far_end, room))
+fn Haul.is_finished(self, room: Cloakroom, routes: Routes) -> Bool {
+  @sweep.direction() is none and Errand.at(@exit, room, routes) is none
 }
 
-fn plan_sweeps(edit sweeps: List<Sweep>, room: Cloakroom, routes: Routes) {
-  var stops = Map<Size, List<Stop>>()
+fn Haul.rails(self, room: Cloakroom) -> List<Size> {
+  match @exit {
+    :counter(index) => [room.counters[index].rail]
+    :crossing(index) => [room.rails.crossings[index].from.rail, room.rails.crossings[index].to.rail]
+  }
+}
+
+// A rail can take part in one haul at a time. Overdue hauls come first, oldest first. Next come
+// those that are under way, or a rail would run back and forth with one coat at a time.
+fn choose_hauls(under_way: [Haul], room: Cloakroom, routes: Routes) -> List<Haul> {
+  ranked = possible_hauls(room, routes).sorted_by(
+    haul => (
+      if haul.is_overdue { haul.since } else { room.now },
+      not under_way.any(other => other.exit == haul.exit),
+      haul.transfers_left,
+      haul.sweep.steps(),
+    )
+  )
+
+  var chosen = List<Haul>(), is_taken = List.filled(room.rails.all.size, false)
+  for haul in ranked {
+    rails = haul.rails(room)
+    if rails.any(rail => is_taken[rail]) { continue }
+    for rail in rails { is_taken[rail] = true }
+    chosen.push(haul)
+  }
+
+  chosen
+}
+
+// A haul for each exit that some coat could use. If the oldest of those is overdue, the sweep
+// leaves out all the newer ones.
+fn possible_hauls(room: Cloakroom, routes: Routes) -> List<Haul> {
+  var wanted = Map<Exit, (Errand, List<Stop>)>()
   for guest in room.waiting {
-    hook = room.rails.places[guest] else panic("a waiting guest has a coat")
-    if sweeps[hook.rail].direction() is not none { continue }
-    if errand_for(guest, room)?.stop(room, routes) is some(stop) {
-      stops.get_or_insert(hook.rail, []).push(stop)
+    errand = Errand.of(guest, room) else panic("a waiting guest has a ticket and a coat")
+    for exit in errand.exits(room, routes) {
+      edit entry = wanted.get_or_insert(exit, (errand, []))
+      oldest = entry.0.ticket
+      if errand.ticket.since == oldest.since or not room.is_overdue(oldest) {
+        entry.1.push(errand.stop_at(exit, room))
+      }
     }
   }
 
-  for rail, wanted in stops { sweeps[rail] = sweep.shortest(wanted) }
+  wanted.map((exit, (oldest, stops)) => Haul {
+    exit,
+    sweep: sweep.shortest(stops),
+    since: oldest.ticket.since,
+    transfers_left: routes.transfers[oldest.ticket.counter][oldest.hook.rail] else 0,
+    is_overdue: room.is_overdue(oldest.ticket),
+  })
 }
