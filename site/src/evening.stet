@@ -8,7 +8,10 @@ import ./plan/plan { Piece, Plan }
 import ./rules/cloakroom { Cloakroom }
 
 // How long a ticket can be in before it's overdue.
-pub const patience = 25 * ticks_per_second
+pub const patience = 30 * ticks_per_second
+
+// A few guests at the counters don't end a quiet spell.
+const quiet_crowd = 20
 
 pub table Phase | title: Str {
   check_in      | "Check-in"
@@ -30,7 +33,7 @@ pub fn Evening.new(plan: Plan, take program: Program) -> Evening {
   room = Cloakroom.new(program.delegations.size, patience)
   var evening = Evening {
     crowd: Crowd.new(program.delegations.size),
-    controller: Controller.of(room),
+    controller: Controller.new(room, program.delegations),
     room,
     delegations: program.delegations,
     arrivals: Deque.of(program.arrivals),
@@ -54,7 +57,7 @@ pub fn Evening.build(edit self, pieces: [Piece]) {
     }
   }
 
-  @controller = Controller.of(@room)
+  @controller.survey(@room)
 }
 
 pub fn Evening.phase(self) -> Phase {
@@ -88,7 +91,8 @@ pub fn Evening.step(edit self) {
 }
 
 fn Evening.chore(self) -> Chore {
-  if @crowd.is_checking_in() { :stow } else { :rest }
+  if @crowd.is_checking_in() { return :stow }
+  if @phase() == :keynote and @crowd.collecting_count() <= quiet_crowd { :tidy } else { :rest }
 }
 
 fn next_due(edit parties: Deque<Party>, now: Int) -> Party? {

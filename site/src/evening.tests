@@ -9,7 +9,7 @@ fn run_until(edit evening: Evening, phase: Phase) {
   }
 }
 
-// One round loop of 252 hooks, which is enough for 201 coats.
+// One round loop of 315 hooks, which is enough for 207 coats.
 fn one_loop(has_counter: Bool = true) -> Plan {
   var plan = Plan.empty()
   plan.add(:rail(Track.around(outline.circle(vec2(0, -50), 12)) else panic("it fits")))
@@ -30,12 +30,12 @@ test "everyone checks in, and goes home with their coat" {
 test "a cloakroom that's too small takes some coats from every delegation" {
   var evening = Evening.new(one_loop(), Program.new(1, guests: 900))
   run_until(edit evening, :keynote)
-  expect evening.crowd.tally.checked_in == 201 and evening.crowd.tally.kept == 699
+  expect evening.crowd.tally.checked_in == 207 and evening.crowd.tally.kept == 693
   hanging = evening.room.rails.all[0].hooks.filter_map(hook => evening.delegations[try hook])
   expect Delegation.all.all(delegation => hanging.has(delegation))
 
   run_until(edit evening, :closed)
-  expect evening.crowd.tally.served == 201
+  expect evening.crowd.tally.served == 207
 }
 
 test "with no counter, everyone keeps their coat and the evening still ends" {

@@ -1,19 +1,30 @@
 // The controller decides, tick by tick, how each rail turns and which coats cross. It can only act
 // through the Cloakroom, so a mistake here can make guests wait but can't break a rule.
+import ../crowd/program { Delegation }
 import ../rules/cloakroom { Cloakroom }
 import ./errand { Errand }
 import ./fetching { Haul }
 import ./routes { Routes }
 import ./steering { Orders }
 import ./stowing
+import ./tidying { Tidying }
 
 // What the rails do when they have no coats to fetch.
-pub type Chore = rest | stow
+pub type Chore = rest | stow | tidy
 
-pub type Controller { pub readonly routes: Routes, pub readonly hauls: List<Haul> = [] }
+pub type Controller {
+  pub readonly routes: Routes,
+  pub readonly hauls: List<Haul> = [],
+  pub readonly tidying: Tidying,
+}
 
-// A cloakroom needs a new controller whenever something is built in it.
-pub fn Controller.of(room: Cloakroom) -> Controller { Controller { routes: Routes.of(room) } }
+// `delegations` says who arrived together.
+pub fn Controller.new(room: Cloakroom, delegations: [Delegation]) -> Controller {
+  Controller { routes: Routes.of(room), tidying: Tidying.new(delegations) }
+}
+
+// Call this whenever something has been built in the cloakroom.
+pub fn Controller.survey(edit self, room: Cloakroom) { @routes = Routes.of(room) }
 
 // Runs the cloakroom for one tick, and returns the errands that it finished.
 pub fn Controller.step(edit self, edit room: Cloakroom, chore: Chore = :rest) -> List<Errand> {
@@ -24,9 +35,13 @@ pub fn Controller.step(edit self, edit room: Cloakroom, chore: Chore = :rest) ->
     :rest => {}
     :stow => {
       stowing.pass_back(edit room, @routes)
-      stowing.steer(edit orders, room, @routes)
+      stowing.keep_turning(edit orders, room, @routes)
     }
+    :tidy => @tidying.work(edit room, @routes, edit orders)
   }
+
+  // A rail with nothing to do ticks over at a quarter of its speed.
+  if room.now % 4 == 0 { stowing.keep_turning(edit orders, room, @routes) }
 
   for rail, order in orders.by_rail {
     if order is some(:turn(direction)) { room.turn(rail, direction) }

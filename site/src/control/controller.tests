@@ -19,7 +19,7 @@ fn one_rail(distances: [Size], patience: Size) -> Cloakroom {
 
 // Runs until nobody is waiting, and returns the guests in the order that they were served.
 fn serve_all(edit room: Cloakroom) -> List<Guest> {
-  var controller = Controller.of(room), served = List<Guest>()
+  var controller = Controller.new(room, []), served = List<Guest>()
   while not room.waiting.is_empty() {
     expect room.now < 100_000
     served.append(controller.step(edit room).map(errand => errand.guest))
@@ -76,7 +76,7 @@ fn any_station(edit rng: random.Rng, room: Cloakroom, rail: Size) -> Station {
 test "every coat gets out of a packed tangle of rails, to any counter" (seed: u32, patience: u8) {
   var rng = random.new(seed)
   var room = packed_tangle(edit rng, patience)
-  var controller = Controller.of(room)
+  var controller = Controller.new(room, [])
   for guest in 0..100 {
     _ = room.ask(guest, rng.below(room.counters.size))
     if rng.chance(0.3) { _ = controller.step(edit room) }
@@ -94,11 +94,45 @@ test "new coats are passed back, so that the farthest rail fills first" {
     room.add_transfer(Station { rail, position: 25 }, Station { rail: rail + 1, position: 0 })
   }
 
-  var controller = Controller.of(room)
+  var controller = Controller.new(room, [])
   for _ in 0..2_000 {
-    if checked_in < 100 and room.check_in(checked_in, 0) { checked_in += 1 }
+    if checked_in < 80 and room.check_in(checked_in, 0) { checked_in += 1 }
     _ = controller.step(edit room, :stow)
   }
 
-  expect room.rails.all.map(rail => rail.coat_count) == [20, 40, 40]
+  expect room.rails.all.map(rail => rail.coat_count) == [14, 33, 33]
+}
+
+// The number of stretches of neighboring hooks that have coats of one color.
+fn band_count(room: Cloakroom, colors: [Delegation]) -> Int {
+  var count = 0
+  for rail in room.rails.all {
+    shown = rail.hooks.map(load => load.map(coat => colors[coat]))
+    for hook, color in shown {
+      if color is not none and color != shown[rail.wrap(hook - 1)] { count += 1 }
+    }
+  }
+
+  count
+}
+
+test "a quiet spell combs a jumble of four colors into a few long bands" (seed: u8) {
+  var rng = random.new(seed)
+  colors = List.filled_by(240, _ => Delegation.all[rng.below(4)])
+  var room = Cloakroom.new(colors.size, plenty_of_patience)
+  for rail in 0..2 {
+    room.add_rail(200)
+    room.add_counter(Station { rail, position: 0 })
+  }
+
+  room.add_transfer(Station { rail: 0, position: 70 }, Station { rail: 1, position: 20 })
+  for guest in 0..colors.size {
+    while not room.check_in(guest, guest % 2) { room.turn(guest % 2, :forward) }
+  }
+
+  var controller = Controller.new(room, colors)
+  expect band_count(room, colors) > 140
+  for _ in 0..5_000 { _ = controller.step(edit room, :tidy) }
+  expect band_count(room, colors) <= 16
+  expect controller.tidying.combs.is_empty()
 }

@@ -56,7 +56,7 @@ fn Errand.fits_on(self, rail: Rail, room: Cloakroom) -> Bool {
   oldest = room.waiting[0]
   if @guest == oldest { return true }
   is_as_old = room.tickets[oldest]?.since == @ticket.since
-  has_room(rail) and (is_as_old or rail.room() * 16 > rail.size())
+  has_room(rail) and (is_as_old or rail.room() * 8 > rail.size())
 }
 
 // How far the coat's rail has to turn, each way, to bring it to this exit.

@@ -1,7 +1,8 @@
 // Bringing coats to the guests who've asked for them. A rail works in hauls: it sweeps all the
-// coats that want one exit past it, in the order that they come round, while the next rail holds
-// out empty hooks. Once a request is overdue, the rails that it needs drop whatever they're doing.
+// coats that want one exit past it, in the order that they come round. Once a request is overdue,
+// the rails that it needs drop whatever they're doing.
 import ../rules/cloakroom { Cloakroom }
+import ../rules/rails { Station }
 import ./errand { Errand, Exit }
 import ./routes { Routes }
 import ./steering { Order, Orders, bring_nearest }
@@ -11,7 +12,14 @@ const ticks_between_plans = 20
 
 // `since` is when the oldest of its requests was made, and `transfers_left` is how many more that
 // coat needs.
-pub data Haul { exit: Exit, sweep: Sweep, since: Int, transfers_left: Int, is_overdue: Bool }
+pub data Haul {
+  rail: Size,
+  exit: Exit,
+  sweep: Sweep,
+  since: Int,
+  transfers_left: Int,
+  is_overdue: Bool,
+}
 
 // Passes on every wanted coat that's lined up, and returns the errands that are done.
 pub fn hand_on(edit room: Cloakroom, routes: Routes) -> List<Errand> {
@@ -32,41 +40,67 @@ pub fn steer(edit hauls: List<Haul>, edit orders: Orders, room: Cloakroom, route
   is_stale = hauls.is_empty() or hauls.any(haul => haul.is_finished(room, routes))
   if is_stale or room.now % ticks_between_plans == 0 { hauls = choose_hauls(hauls, room, routes) }
 
+  for haul in hauls {
+    if orders.is_free(haul.rail) { haul.give_orders(edit orders, hauls, room, routes) }
+  }
+
   for edit haul in hauls {
-    orders.give(haul.exit.station(room).rail, haul.advance(room, routes))
-    if haul.exit is :crossing(index) {
-      far_end = room.rails.crossings[index].to
-      order = bring_nearest(room.rails.all[far_end.rail], far_end.position, load => load is none)
-      orders.give(far_end.rail, order else :hold)
+    if orders.by_rail[haul.rail] is some(:turn(direction)) {
+      haul.sweep = haul.sweep.after(direction)
     }
   }
 }
 
-// The sweep pauses while a coat is waiting at the exit for an empty hook.
-fn Haul.advance(edit self, room: Cloakroom, routes: Routes) -> Order {
-  if Errand.at(@exit, room, routes) is not none { return :hold }
-  direction = @sweep.direction() else return :hold
-  @sweep = @sweep.after(direction)
-  :turn(direction)
-}
+fn Haul.give_orders(self, edit orders: Orders, hauls: [Haul], room: Cloakroom, routes: Routes) {
+  is_stuck = @is_stuck(room, routes)
+  orders.give(@rail, if is_stuck { :hold } else { @onward() else :hold })
+  :crossing(index) = @exit else return
 
-fn Haul.is_finished(self, room: Cloakroom, routes: Routes) -> Bool {
-  @sweep.direction() is none and Errand.at(@exit, room, routes) is none
-}
-
-fn Haul.rails(self, room: Cloakroom) -> List<Size> {
-  match @exit {
-    :counter(index) => [room.counters[index].rail]
-    :crossing(index) => [room.rails.crossings[index].from.rail, room.rails.crossings[index].to.rail]
+  // The next rail holds out an empty hook, unless it has a haul of its own. That will bring one by
+  // soon enough, as long as it doesn't stop to wait too.
+  far_end = room.rails.crossings[index].to
+  own_haul = if @is_overdue { none } else { hauls.first_where(haul => haul.rail == far_end.rail) }
+  if own_haul is none or is_stuck {
+    orders.give(far_end.rail, own_haul?.onward() else bring_empty_hook(far_end, room))
   }
 }
 
-// A rail can take part in one haul at a time. Overdue hauls come first, oldest first. Next come
-// those that are under way, or a rail would run back and forth with one coat at a time.
+fn bring_empty_hook(station: Station, room: Cloakroom) -> Order {
+  bring_nearest(room.rails.all[station.rail], station.position, load => load is none) else :hold
+}
+
+fn Haul.onward(self) -> Order? { :turn(try @sweep.direction()) }
+
+// True if a coat is waiting at the exit for an empty hook.
+fn Haul.is_stuck(self, room: Cloakroom, routes: Routes) -> Bool {
+  Errand.at(@exit, room, routes) is not none
+}
+
+fn Haul.is_finished(self, room: Cloakroom, routes: Routes) -> Bool {
+  @onward() is none and not @is_stuck(room, routes)
+}
+
+// The rails that a haul has to itself. An overdue one commands the next rail too.
+fn Haul.rails(self, room: Cloakroom) -> List<Size> {
+  if @is_overdue and @exit is :crossing(index) {
+    return [@rail, room.rails.crossings[index].to.rail]
+  }
+
+  [@rail]
+}
+
+// The oldest overdue hauls rank first, and all that aren't overdue rank the same.
+fn Haul.urgency(self, now: Int) -> Int {
+  if @is_overdue { @since } else { now }
+}
+
+// A haul that's under way is finished before another begins, or its rail would dither between
+// exits. In the result, those nearest their counters come first, so that a rail passes its own
+// coats on before it makes way for more.
 fn choose_hauls(under_way: [Haul], room: Cloakroom, routes: Routes) -> List<Haul> {
   ranked = possible_hauls(room, routes).sorted_by(
     haul => (
-      if haul.is_overdue { haul.since } else { room.now },
+      haul.urgency(room.now),
       not under_way.any(other => other.exit == haul.exit),
       haul.transfers_left,
       haul.sweep.steps(),
@@ -81,7 +115,7 @@ fn choose_hauls(under_way: [Haul], room: Cloakroom, routes: Routes) -> List<Haul
     chosen.push(haul)
   }
 
-  chosen
+  chosen.sorted_by(haul => (haul.urgency(room.now), haul.transfers_left))
 }
 
 // A haul for each exit that some coat could use. If the oldest of those is overdue, the sweep
@@ -100,6 +134,7 @@ fn possible_hauls(room: Cloakroom, routes: Routes) -> List<Haul> {
   }
 
   wanted.map((exit, (oldest, stops)) => Haul {
+    rail: oldest.hook.rail,
     exit,
     sweep: sweep.shortest(stops),
     since: oldest.ticket.since,

@@ -18,6 +18,8 @@ pub fn Orders.give(edit self, rail: Size, order: Order) {
 // stand between that coat and its counter.
 pub fn has_room(rail: Rail) -> Bool { rail.room() > 1 }
 
+pub fn percent_full(rail: Rail) -> Int { rail.coat_count * 100 / rail.size() }
+
 // The order that brings a hook to a position by the shorter way round.
 pub fn bring(rail: Rail, hook: Size, position: Size) -> Order {
   ahead = rail.wrap(position - rail.position_of(hook))

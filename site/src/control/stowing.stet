@@ -1,14 +1,11 @@
 // Making room at the counters while guests check in. Every rail keeps turning, and new coats are
 // passed back from rail to rail, so the farthest fill first.
 import ../rules/cloakroom { Cloakroom }
-import ../rules/rails { Rail }
 import ./routes { Routes }
-import ./steering { Orders, has_room }
+import ./steering { Orders, has_room, percent_full }
 
 // A rail that's any fuller than this is slow to take a coat from its neighbors.
-pub const comfortable_percent = 80
-
-pub fn percent_full(rail: Rail) -> Int { rail.coat_count * 100 / rail.size() }
+pub const comfortable_percent = 66
 
 // How many coats the rails that can be reached from a counter hold in comfort.
 pub fn capacity(room: Cloakroom, routes: Routes) -> Int {
@@ -40,7 +37,7 @@ fn should_pass(from: Size, to: Size, room: Cloakroom, routes: Routes) -> Bool {
 
 // Neighbors turn opposite ways. Each rail also pauses now and then, at its own interval, since two
 // rails of one size would otherwise line up the same pairs of hooks on every lap.
-pub fn steer(edit orders: Orders, room: Cloakroom, routes: Routes) {
+pub fn keep_turning(edit orders: Orders, room: Cloakroom, routes: Routes) {
   for rail, known_depth in routes.depths {
     depth = known_depth else continue
     if room.now % (20 + rail % 7) != 0 {

@@ -1,6 +1,6 @@
 // The guests, and their lines at the counters.
 import ../control/routes { Routes }
-import ../control/steering { has_room }
+import ../control/steering { has_room, percent_full }
 import ../control/stowing
 import ../rules/cloakroom { Cloakroom, Guest }
 import ./program { Party, ticks_per_second }
@@ -14,7 +14,7 @@ const check_in_patience = 20 * ticks_per_second
 // The clerks collect tickets together, in rounds, and each can hold only so many. Tickets from one
 // round are the same age, so they can still be served in one sweep when they're overdue.
 const round_ticks = 4 * ticks_per_second
-const tickets_per_counter = 200
+const tickets_per_counter = 300
 
 // `reached` is the tick at which the guest gets to the counter.
 pub data Visit { counter: Size, reached: Int }
@@ -72,7 +72,7 @@ pub fn Crowd.arrive(edit self, party: Party, room: Cloakroom, routes: Routes) {
 fn Crowd.quickest_check_in(self, room: Cloakroom) -> Size? {
   @counters().min_by(
     counter => @lines[counter].checking_in.size
-      + stowing.percent_full(room.rails.all[room.counters[counter].rail])
+      + percent_full(room.rails.all[room.counters[counter].rail])
   )
 }
 

@@ -3,7 +3,7 @@ import random
 import ../rules/cloakroom { Guest }
 
 pub const guest_count = 10_000
-pub const ticks_per_second = 60
+pub const ticks_per_second = 80
 
 pub const keynote_starts = 75 * ticks_per_second
 pub const keynote_ends = 165 * ticks_per_second
@@ -12,7 +12,7 @@ pub const keynote_ends = 165 * ticks_per_second
 // together at any time.
 const arrival_turn = 5 * ticks_per_second
 const arrival_spread = 12 * ticks_per_second
-const departure_turn = 3 * ticks_per_second
+const departure_turn = 2 * ticks_per_second
 const departure_spread = 5 * ticks_per_second
 
 pub table Delegation | title: Str      | color: u32 {

@@ -29,13 +29,23 @@ pub fn Preset.plan(self) -> Plan {
 // The place that's this far from the lectern, at an angle from the left wall to the right.
 fn fanned(angle: F32, distance: F32) -> Vec2 { direction(pi + angle) * distance }
 
-// Nine feathers, each with a counter at its tip, and joined to the next.
+// Nine feathers, each with a counter at its tip. Long transfer points join every loop of a feather
+// straight to the outermost, so no coat is more than one transfer from a counter.
 fn peacock(edit plan: Plan) {
   var last_feather: Size? = none
   for k in 0..9 {
     angle = 0.04 + (F32(k) + 0.5) * 0.34
     feather = add_nest(edit plan, teardrop(angle, 44, 81), 5)
     plan.add(:counter(plan.station_on(feather, Vec2.zero())))
+    for layer in 2..5 {
+      join(
+        edit plan,
+        feather + layer,
+        feather,
+        fanned(angle, 81) + fanned(angle + (F32(layer) - 3) * 0.9, 10),
+      )
+    }
+
     if last_feather is some(neighbor) {
       for distance in [F32(52), 72] {
         join(edit plan, neighbor, feather, fanned(angle - 0.17, distance))

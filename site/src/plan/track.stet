@@ -3,8 +3,8 @@ import json { Json }
 import shading { Vec2, modulo }
 import ./outline
 
-pub const hook_spacing: F32 = 0.3
-pub const hooks_per_point = 4
+pub const hook_spacing: F32 = 0.24
+pub const hooks_per_point = 5
 pub const point_spacing: F32 = hook_spacing * F32(hooks_per_point)
 
 // A rail and its coats take up a lane this wide, with the track down its middle.

@@ -8,7 +8,7 @@ fn ring(radius: F32) -> Track {
 
 test "hooks are evenly spaced all the way round, and a lap ends where it began" {
   track = ring(12)
-  expect track.hook_count() == 252
+  expect track.hook_count() == 315
   for hook in 0..track.hook_count() {
     gap = (track.pose(F32(hook) + 1).at - track.pose(F32(hook)).at).length()
     expect (gap - hook_spacing).abs() < 0.01
