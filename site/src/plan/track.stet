@@ -45,7 +45,7 @@ pub fn Track.pose(self, position: F32) -> Pose {
   }
 }
 
-// The position that's nearest to a place, to within a point, and how far away it is.
+// The position that's nearest to a place, and how far away its nearest point is.
 pub fn Track.nearest(self, place: Vec2) -> (Size, F32) {
   var nearest: Size = 0
   for index, point in @points {
@@ -54,7 +54,12 @@ pub fn Track.nearest(self, place: Vec2) -> (Size, F32) {
     }
   }
 
-  (nearest * hooks_per_point, (@points[nearest] - place).length())
+  past_point = (place - @points[nearest]).dot(@pose(F32(nearest * hooks_per_point)).along)
+  hooks_past = (past_point / hook_spacing).round().to_int_clamped(-2, 2)
+  (
+    (nearest * hooks_per_point + hooks_past).floor_mod(@hook_count()),
+    (@points[nearest] - place).length(),
+  )
 }
 
 // The track for the next lane in, if there's room for one.

@@ -1,0 +1,21 @@
+import test_tabs { BrowserTab, css, open_blank_tab, wait }
+
+with test_tabs
+
+fn open_hall() -> BrowserTab {
+  tab = open_blank_tab()
+  tab.add_gpu()
+  tab.resize(1000, 600)
+  tab.visit("/")
+  wait(50ms)
+  tab
+}
+
+test "the rails are hung with coats of several colors" {
+  set_time_limit(3m)
+  tab = open_hall()
+
+  // This strip runs along the side of the middle feather.
+  colors = List.filled_by(40, k => tab.color_at(css("canvas"), 538.0, 110.0 + F64(k) * 2.0))
+  expect colors.any(it => it.r > it.b + 60) and colors.any(it => it.b > it.r + 60)
+}

@@ -1,0 +1,120 @@
+// The things that the player builds: rails, transfer points and counters.
+import gpu
+import graphics { Fragment, RenderPass }
+import shading { Quad, Rgb, Rgba, Vec2, exp, fract, smoothstep, srgb, vec2 }
+import ../plan/plan { Plan }
+import ../plan/track { Pose, Track, hook_spacing }
+import ./ink { brass, cover, distance_to_segment, lamplight, line }
+import ./spin { Spin }
+
+const silver: Rgb = srgb(0xcfe2ee)
+const walnut: Rgb = srgb(0x6b3d22)
+
+// A rail runs along the inside of its lane, and its coats hang outward across the rest.
+pub fn hook_place(pose: Pose) -> Vec2 { pose.at - pose.outward() * 0.85 }
+
+pub fn desk_place(pose: Pose) -> Vec2 { pose.at + pose.outward() * 1.9 }
+
+// A short, straight piece of a rail, which starts at `position`.
+pub data Span { from: Vec2, to: Vec2, rail: u32, position: F32 }
+
+const hooks_per_span: F32 = 2.5
+
+pub data Bridge { from: Vec2, to: Vec2 }
+
+pub data Fixtures { spans: List<Span> = [], bridges: List<Bridge> = [], desks: List<Pose> = [] }
+
+pub fn Fixtures.of(plan: Plan) -> Fixtures {
+  var spans = List<Span>()
+  for rail, track in plan.tracks { spans.append(spans_of(track, rail)) }
+  bridges = plan.transfers.map(transfer => Bridge {
+    from: hook_place(plan.pose(transfer.one_end)),
+    to: hook_place(plan.pose(transfer.other_end)),
+  })
+
+  Fixtures { spans, bridges, desks: plan.counters.map(station => plan.pose(station)) }
+}
+
+fn spans_of(track: Track, rail: Size) -> List<Span> {
+  List.filled_by(track.points.size * 2, index => {
+    position = F32(index) * hooks_per_span
+    (from, to) = (track.pose(position), track.pose(position + hooks_per_span))
+    Span { from: hook_place(from), to: hook_place(to), rail: u32(rail), position }
+  })
+}
+
+pub fn Fixtures.draw_rails(self, edit pass: RenderPass, spins: [Spin], grain: F32) {
+  turns = gpu.Buffer.of(spins.map(spin => spin.turned))
+  pass.draw_quads(
+    gpu.Buffer.of(@spans),
+    :alpha,
+    span => {
+      half = (span.to - span.from) * 0.505
+      Quad {
+        center: span.from.mix(span.to, 0.5),
+        across: half,
+        down: half.normalize_or_zero().perpendicular() * (0.12 + grain),
+      }
+    },
+    (pixel, span) => span.color_at(pixel, turns.items().get(span.rail) else 0, grain),
+  )
+}
+
+// A rail is a brass rod, with a bead for each hook. Every fifth is brighter, to be seen from afar.
+fn Span.color_at(self, pixel: Fragment, turned: F32, grain: F32) -> Rgba {
+  across = (pixel.uv.y * 2 - 1) * (0.12 + grain)
+  hook = @position + pixel.uv.x * hooks_per_span - turned
+  bead = cover(vec2((fract(hook + 0.5) - 0.5) * hook_spacing, across).length() - 0.07, grain)
+    * smoothstep(0.12, 0.06, grain)
+  glint = cover((fract(hook / 5 + 0.5) - 0.5).abs() * 5 * hook_spacing - 0.1, grain)
+  (brass * (0.42 + bead * 0.4 + glint * 0.5)).with_alpha(max(line(across, 0.05, grain), bead))
+}
+
+// A transfer point is a silver bar, with a wheel on each rail.
+pub fn Fixtures.draw_bridges(self, edit pass: RenderPass, grain: F32) {
+  pass.draw_quads(
+    gpu.Buffer.of(@bridges),
+    :alpha,
+    bridge => Quad.stroke(bridge.from, bridge.to, 0.6 + grain),
+    (pixel, bridge) => {
+      place = pixel.position_2d()
+      from_bar = distance_to_segment(place, bridge.from, bridge.to)
+      from_wheel = min((place - bridge.from).length(), (place - bridge.to).length())
+      metal = max(
+        line(from_bar, 0.06, grain) * cover(0.24 - from_wheel, grain),
+        line(from_wheel - 0.27, 0.07, grain),
+      )
+      shadow = cover(min(from_bar - 0.16, from_wheel - 0.44), grain + 0.1)
+      (silver * (metal * 0.85)).with_alpha(max(metal, shadow * 0.7))
+    },
+  )
+}
+
+// A counter is a walnut desk that curves round its rail, in a pool of lamplight.
+pub fn Fixtures.draw_desks(self, edit pass: RenderPass, grain: F32) {
+  desks = gpu.Buffer.of(@desks)
+  pass.draw_quads(
+    desks,
+    :add,
+    pose => Quad.square(desk_place(pose), 9),
+    (pixel, pose) => lamplight.with_alpha(
+      0.1 * exp((pixel.position_2d() - desk_place(pose)).length_squared() * -0.075)
+    ),
+  )
+  pass.draw_quads(
+    desks,
+    :alpha,
+    pose => Quad.square(desk_place(pose), 3),
+    (pixel, pose) => {
+      offset = pixel.position_2d() - desk_place(pose)
+      (along, out) = (offset.dot(pose.along), offset.dot(pose.outward()))
+      bowed = vec2(along, out + along * along * 0.09)
+      outside = distance_to_segment(bowed, vec2(-1.9, 0), vec2(1.9, 0)) - 0.5
+      lamp = cover(vec2(along.abs() - 1.7, bowed.y).length() - 0.2, grain)
+      walnut
+        .mix(brass, line(outside + 0.06, 0.06, grain))
+        .mix(lamplight * 1.3, lamp)
+        .with_alpha(cover(outside, grain))
+    },
+  )
+}
