@@ -2,8 +2,9 @@
 import browser
 import gpu
 import graphics
-import shading { Camera2d, vec2 }
+import extra/gestures
 import ./crowd/program { ticks_per_second }
+import ./lens { Lens }
 import ./plan/presets { Preset }
 import ./world { World }
 
@@ -12,6 +13,8 @@ const head_start = 58 * ticks_per_second
 
 var screen: HTMLCanvasElement? = none
 var has_gpu: Bool? = none
+var lens = Lens.new()
+var pointers = gestures.Pointers.new()
 
 // A browser may take its GPU away, as after a long sleep, and then have none for a while.
 task find_gpu {
@@ -38,8 +41,8 @@ task play {
     if @has_gpu == true and @screen is some(canvas) {
       world.advance(seconds)
       graphics.resize_to_display(canvas)
-      size = vec2(1, F32(canvas.height) / F32(max(canvas.width, 1))) * 200
-      world.scene.draw(canvas, Camera2d { top_left: vec2(0, -47) - size / 2, size })
+      @lens.resize(F64(canvas.client_width), F64(canvas.client_height))
+      world.scene.draw(canvas, @lens.camera())
     }
   }
 }
@@ -50,6 +53,11 @@ view Page() {
       role="img"
       aria-label="A cloakroom seen from above, where thousands of coats circle on revolving rails."
       on.mount={@screen = element}
+      on.pointerdown={@pointers.press(event)}
+      on.pointermove={if @pointers.move(event) is some(motion) { @lens.follow(motion) }}
+      on.pointerup={@pointers.lift(event)}
+      on.pointercancel={@pointers.cancel(event)}
+      on.wheel.prevent={@lens.follow(gestures.wheel(event, always_zooms: true))}
     ></canvas>
     if @has_gpu == false { <p>"This page needs WebGPU."</p> }
   </main>

@@ -16,6 +16,6 @@ test "the rails are hung with coats of several colors" {
   tab = open_hall()
 
   // This strip runs along the side of the middle feather.
-  colors = List.filled_by(40, k => tab.color_at(css("canvas"), 538.0, 110.0 + F64(k) * 2.0))
+  colors = List.filled_by(40, k => tab.color_at(css("canvas"), 534.0, 130.0 + F64(k) * 2.0))
   expect colors.any(it => it.r > it.b + 60) and colors.any(it => it.b > it.r + 60)
 }
