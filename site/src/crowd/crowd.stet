@@ -6,7 +6,7 @@ import ../rules/cloakroom { Cloakroom, Guest }
 import ./program { Party, ticks_per_second }
 import ./tally { Tally }
 
-pub const walk_ticks = 4 * ticks_per_second
+pub const walk_ticks = 5 * ticks_per_second
 
 // A guest who has stood this long without being able to check in gives up.
 const check_in_patience = 20 * ticks_per_second

@@ -5,7 +5,7 @@ import graphics { Fragment, RenderPass }
 import shading { Quad, Rgb, Rgba, Vec2, exp, fract, random, smoothstep, vec2 }
 import ./ink { brass, cover, line }
 
-const length: F32 = 1.85
+const length: F32 = 2.1
 const half_width: F32 = 0.56
 
 // `hang` goes from the hook toward the hem, and is 1 long for a coat at its full size. `cut` is a
@@ -44,10 +44,10 @@ fn Look.color_at(self, pixel: Fragment, grain: F32) -> Rgba? {
   // x is in meters from the coat's middle, and y from its hook.
   (side, y) = ((pixel.uv.x * 2 - 1) * half_width, pixel.uv.y * length)
   x = side.abs()
-  hem = 1.5 + @cut * 0.26
+  hem = 1.74 + @cut * 0.28
   shoulder = 0.2 + x * 0.42 - y
-  body = max(max(x - 0.25 - max(y - 0.7, 0) * 0.15, shoulder), y - hem + x * x * 0.4)
-  sleeve = max(max(x - 0.33 - y * 0.15, shoulder), y - 1.12 + x * 0.2)
+  body = max(max(x - 0.25 - max(y - 0.8, 0) * 0.14, shoulder), y - hem + x * x * 0.4)
+  sleeve = max(max(x - 0.33 - y * 0.15, shoulder), y - 1.2 + x * 0.2)
   outside = min(body, sleeve)
   hanger = line(x, 0.014, grain) * cover(y - 0.22, grain)
   opacity = max(cover(outside, grain), hanger)

@@ -6,17 +6,24 @@ import shading { Camera2d, transparent }
 import ../evening { Evening }
 import ../plan/plan { Plan }
 import ./coat
+import ./figure
 import ./fixtures { Fixtures }
 import ./floor
 import ./ink
+import ./people { People }
 import ./spin { Spin }
 import ./wardrobe { Wardrobe }
 
 // A scene keeps nothing on the GPU between frames, so it survives losing one.
-pub type Scene { fixtures: Fixtures, spins: List<Spin> = [], wardrobe: Wardrobe }
+pub type Scene { fixtures: Fixtures, spins: List<Spin> = [], wardrobe: Wardrobe, people: People }
 
 pub fn Scene.new(evening: Evening, plan: Plan) -> Scene {
-  Scene { fixtures: Fixtures.of(plan), wardrobe: Wardrobe.new(evening.delegations.size) }
+  built = Fixtures.of(plan)
+  Scene {
+    people: People.new(evening, built.desks),
+    fixtures: built,
+    wardrobe: Wardrobe.new(evening.delegations.size),
+  }
 }
 
 // `seconds` are real ones, and `pace` is how many of the evening's pass in each.
@@ -26,7 +33,8 @@ pub fn Scene.follow(edit self, evening: Evening, plan: Plan, seconds: F32, pace:
     @spins[index].follow(rail, seconds, pace)
   }
 
-  @wardrobe.follow(evening, plan, @spins, seconds)
+  @people.follow(evening, @fixtures.desks, seconds * pace)
+  @wardrobe.follow(evening, plan, @spins, @people, seconds)
 }
 
 pub fn Scene.draw(self, canvas: HTMLCanvasElement, camera: Camera2d) {
@@ -43,6 +51,7 @@ pub fn Scene.draw(self, canvas: HTMLCanvasElement, camera: Camera2d) {
     pass.fill(
       pixel => floor.color_at(pixel.position_2d(), grain, pixel.sample(glow, pixel.uv).rgb())
     )
+    figure.draw(edit pass, @people.figures, grain)
     @fixtures.draw_desks(edit pass, grain)
     @fixtures.draw_rails(edit pass, @spins, grain)
     coat.draw(edit pass, coats, grain)

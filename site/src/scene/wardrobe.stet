@@ -1,11 +1,12 @@
 // Where each coat is drawn. A coat that has changed hooks is shown hopping from the old to the new.
-import shading { Vec2, direction, smoothstep }
+import shading { Vec2, direction, smoothstep, vec2 }
 import ../evening { Evening }
 import ../plan/plan { Plan }
 import ../rules/rails { Hook }
 import ./coat { Look }
 import ./fixtures { hook_place }
 import ./ink
+import ./people { People }
 import ./spin { Spin }
 
 const hop_seconds: F32 = 0.22
@@ -20,7 +21,14 @@ pub fn Wardrobe.new(coat_count: Size) -> Wardrobe {
   Wardrobe { trails: List.filled(coat_count, Trail { at: Vec2.zero(), from: Vec2.zero() }) }
 }
 
-pub fn Wardrobe.follow(edit self, evening: Evening, plan: Plan, spins: [Spin], seconds: F32) {
+pub fn Wardrobe.follow(
+  edit self,
+  evening: Evening,
+  plan: Plan,
+  spins: [Spin],
+  people: People,
+  seconds: F32,
+) {
   @looks.clear()
   var hopping = List<Look>()
   for index, rail in evening.room.rails.all {
@@ -34,6 +42,17 @@ pub fn Wardrobe.follow(edit self, evening: Evening, plan: Plan, spins: [Spin], s
         Look.of(coat, ink.cloth(evening.delegations[coat]), trail.at, pose.outward().rotate(lean))
       if trail.hop < 1 { hopping.push(look) } else { @looks.push(look) }
     }
+  }
+
+  // A coat that has been handed back shrinks as it flies to its owner, who's then drawn wearing it.
+  for coat, edit trail in @trails {
+    if evening.room.rails.places[coat] is not none or (trail.hook is none and trail.hop == 1) {
+      continue
+    }
+
+    trail.head_for(none, people.place_of(coat) else trail.at, seconds)
+    hang = vec2(0, 1 - trail.hop * 0.8)
+    hopping.push(Look.of(coat, ink.cloth(evening.delegations[coat]), trail.at, hang))
   }
 
   // Coats in the air are drawn last, over the others.
