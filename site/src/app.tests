@@ -19,3 +19,18 @@ test "the rails are hung with coats of several colors" {
   colors = List.filled_by(40, k => tab.color_at(css("canvas"), 534.0, 130.0 + F64(k) * 2.0))
   expect colors.any(it => it.r > it.b + 60) and colors.any(it => it.b > it.r + 60)
 }
+
+fn figures(tab: BrowserTab) -> List<Text> { tab.texts(css(".figures dd")) }
+
+test "the timeline skips to the keynote, when every coat has been hung up" {
+  set_time_limit(3m)
+  tab = open_hall()
+  tab.set_gpu_drawing(false)
+  expect tab.texts(css("[aria-current=true]")) == ["Check-in"]
+
+  tab.click("Pause")
+  tab.click("Keynote")
+  wait(1s)
+  expect tab.texts(css("[aria-current=true]")) == ["Keynote"]
+  expect figures(tab) == ["10,000", "0", "–", "0"]
+}

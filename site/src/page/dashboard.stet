@@ -1,0 +1,62 @@
+// The bar along the top of the page, and the notes under it.
+import ../evening { Phase }
+import ./session
+import ./status { in_seconds, summary }
+
+pub view TopBar() {
+  report = session.report
+
+  <header class="bar top">
+    <h1>"Ten Thousand Coats"</h1>
+    <Timeline/>
+    <dl class="figures">
+      <div><dt>"Coats hung"</dt><dd>{report.hanging.with_commas()}</dd></div>
+      <div><dt>"Waiting"</dt><dd>{report.waiting.with_commas()}</dd></div>
+      <div>
+        <dt>"Average wait"</dt>
+        <dd>
+          if report.tally.average_wait() is some(ticks) { {in_seconds(ticks)} } else { "–" }
+        </dd>
+      </div>
+      <div class.alarm={report.overdue > 0}>
+        <dt>"Overdue"</dt><dd>{report.overdue.with_commas()}</dd>
+      </div>
+    </dl>
+  </header>
+}
+
+view Timeline() {
+  report = session.report
+
+  <nav class="timeline" aria-label="Skip to a part of the evening">
+    for phase in [Phase.check_in, Phase.keynote, Phase.rush] {
+      is_now = phase == report.phase
+      percent = if is_now {
+        report.percent_done
+      } else if Int(phase) < Int(report.phase) {
+        100
+      } else {
+        0
+      }
+      <button class="plain" aria-current={is_now} on.click={session.send(:skip_to(phase))}>
+        {phase.title}
+        <span class="gauge"><span style.width="{percent}%"></span></span>
+      </button>
+    }
+  </nav>
+}
+
+pub view Notes() {
+  report = session.report
+
+  <aside class="notes">
+    <h2>"Evening {report.evening_number}"</h2>
+    <p class="caption">{report.caption}</p>
+    if report.last_result is some(result) {
+      <h2>
+        if report.phase == :closed { "Tonight" } else { "Last time" }
+      </h2>
+      <p class="result">{summary(result)}</p>
+    }
+  </aside>
+}

@@ -1,0 +1,76 @@
+// Runs the world, and is the page's only way to reach it. The world is large and changes on every
+// frame, so it's a local of the task. The page sends it commands, and reads a summary back.
+import browser
+import gpu
+import graphics
+import extra/gestures { Motion }
+import ../crowd/program { ticks_per_second }
+import ../lens { Lens }
+import ../plan/presets { Preset }
+import ../world { Command, World }
+import ./status { Status }
+
+// The first evening is already well under way when the page opens, so that there's plenty to see.
+const head_start = 56 * ticks_per_second
+
+// Figures that changed on every frame couldn't be read.
+const milliseconds_between_reports = 150.0
+
+pub table Speed | label: Str     | pace: F32 {
+  paused        | "Pause"        | 0
+  slow          | "Slow motion"  | 0.1
+  normal        | "Play"         | 1
+  fast          | "Fast forward" | 5
+}
+
+pub var has_gpu: Bool? = none
+pub var lens = Lens.new()
+pub var speed = Speed.normal
+pub var report = Status {}
+
+var screen: HTMLCanvasElement? = none
+var commands: List<Command> = []
+
+pub fn draw_on(canvas: HTMLCanvasElement) { @screen = canvas }
+
+pub fn send(take command: Command) { @commands.push(command) }
+
+pub fn set_speed(chosen: Speed) { @speed = chosen }
+
+pub fn move_lens(motion: Motion) { @lens.follow(motion) }
+
+// A browser may take its GPU away, as after a long sleep, and then have none for a while.
+task find_gpu {
+  loop {
+    @has_gpu = await gpu.start()
+    if @has_gpu == true {
+      await gpu.lost()
+      @has_gpu = none
+    }
+
+    await sleep(2s)
+  }
+}
+
+task play {
+  var world = World.new(Preset.peacock.plan(), head_start: head_start)
+  var last_frame = await Window.next_frame(), next_report = 0.0
+  loop {
+    now = await Window.next_frame()
+    for command in take replace(edit @commands, []) { world.obey(command) }
+
+    // A hidden tab gets no frames, so the gap is limited.
+    world.advance(F32(min(now - last_frame, 100.0) / 1000.0), @speed.pace)
+    last_frame = now
+    if now >= next_report {
+      (@report, next_report) = (Status.of(world), now + milliseconds_between_reports)
+    }
+
+    canvas = @screen else continue
+    @lens.resize(F64(canvas.client_width), F64(canvas.client_height))
+    if @has_gpu == true {
+      graphics.resize_to_display(canvas)
+      world.scene.draw(canvas, @lens.camera())
+    }
+  }
+}

@@ -1,0 +1,71 @@
+// The figures and words that the page shows about the world.
+import ../control/stowing
+import ../crowd/program { keynote_ends, keynote_starts, ticks_per_second }
+import ../crowd/tally { Tally }
+import ../evening { Evening, Phase }
+import ../world { World }
+
+// `percent_done` is how far the current phase has got. `capacity` is in coats.
+pub data Status {
+  evening_number: Int = 1,
+  phase: Phase = :check_in,
+  percent_done: Int = 0,
+  caption: Text = "",
+  hanging: Int = 0,
+  capacity: Int = 0,
+  waiting: Int = 0,
+  overdue: Int = 0,
+  tally: Tally = Tally.new(),
+  last_result: Tally? = none,
+}
+
+pub fn Status.of(world: World) -> Status {
+  evening = world.evening
+  room = evening.room
+  Status {
+    evening_number: world.number,
+    phase: evening.phase(),
+    percent_done: percent_done(evening),
+    caption: caption(evening),
+    hanging: room.rails.all.sum(rail => rail.coat_count),
+    capacity: stowing.capacity(room, evening.controller.routes),
+    waiting: evening.crowd.collecting_count(),
+    overdue: room.waiting.count(guest => room.tickets[guest] is some(it) and room.is_overdue(it)),
+    tally: evening.crowd.tally,
+    last_result: world.last_result,
+  }
+}
+
+fn percent_done(evening: Evening) -> Int {
+  match evening.phase() {
+    :check_in => evening.room.now * 100 / keynote_starts
+    :keynote => (evening.room.now - keynote_starts) * 100 / (keynote_ends - keynote_starts)
+    :rush | :closed => evening.crowd.gone_count * 100 / evening.crowd.stages.size
+  }
+}
+
+fn caption(evening: Evening) -> Str {
+  if evening.room.counters.is_empty() {
+    return "With no counter, the guests keep their coats on. Draw a loop, and give it a counter."
+  }
+
+  if evening.room.most_overdue() is not none {
+    return "A ticket is overdue. Nobody who asked later is served until that coat has come."
+  }
+
+  match evening.phase() {
+    :check_in => "The delegations are arriving. Their coats go on whichever hooks come by."
+    :keynote if evening.controller.tidying.combs.is_empty() => "All is quiet. The rails tick over."
+    :keynote => "All is quiet, so the loops pair off and comb each other's coats into bands."
+    :rush => "Everybody wants a coat at once. Each loop sweeps past as many as it can."
+    :closed => "The last guest has gone. Another conference is on its way."
+  }
+}
+
+pub fn in_seconds(ticks: Int) -> Text { "{(ticks + ticks_per_second / 2) / ticks_per_second} s" }
+
+pub fn summary(result: Tally) -> Text {
+  average = result.average_wait() else return "Nobody could leave a coat."
+  late = if result.overdue == 0 { "None" } else { result.overdue.with_commas() }
+  "{result.served.with_commas()} coats went home. The average wait was {in_seconds(average)}, and the longest {in_seconds(result.longest_wait)}. {late} overdue."
+}
