@@ -46,3 +46,11 @@ h1 {
 }
 .notes p { margin: 2px 0 12px; line-height: 1.35; }
 .notes .caption { font: italic 1.1rem/1.3 var(--font-heading); }
+.lamp-key { display: flex; gap: 14px; margin: -4px 0 12px; padding: 0; list-style: none; color: var(--dim); font-size: 0.85rem; }
+.lamp-key li::before {
+  content: ""; display: inline-block; width: 7px; height: 7px; margin-right: 6px; border-radius: 50%;
+  background: var(--lamp); box-shadow: 0 0 6px var(--lamp);
+}
+.lamp-key .nearer { --lamp: #fff8e0; }
+.lamp-key .farther { --lamp: #3d7bff; }
+.lamp-key .overdue { --lamp: #ff3b2f; }

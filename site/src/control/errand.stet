@@ -65,3 +65,10 @@ pub fn Errand.stop_at(self, exit: Exit, room: Cloakroom) -> Stop {
   ahead = rail.wrap(exit.station(room).position - rail.position_of(@hook.number))
   Stop { ahead, behind: rail.wrap(-ahead) }
 }
+
+// The same for whichever exit is nearest, or none while the coat has to stay on its rail.
+pub fn Errand.nearest_stop(self, room: Cloakroom, routes: Routes) -> Stop? {
+  @exits(room, routes)
+    .map(exit => @stop_at(exit, room))
+    .min_by(stop => min(stop.ahead, stop.behind))
+}

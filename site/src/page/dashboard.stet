@@ -52,6 +52,7 @@ pub view Notes() {
   <aside class="notes">
     <h2>"Evening {report.evening_number}"</h2>
     <p class="caption">{report.caption}</p>
+    if report.waiting > 0 { <LampKey/> }
     if report.last_result is some(result) {
       <h2>
         if report.phase == :closed { "Tonight" } else { "Last time" }
@@ -59,4 +60,12 @@ pub view Notes() {
       <p class="result">{summary(result)}</p>
     }
   </aside>
+}
+
+view LampKey() {
+  <ul class="lamp-key" aria-label="The lamps on coats that have been asked for">
+    <li class="nearer">"getting nearer"</li>
+    <li class="farther">"farther"</li>
+    <li class="overdue">"overdue"</li>
+  </ul>
 }

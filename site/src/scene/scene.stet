@@ -10,12 +10,19 @@ import ./figure
 import ./fixtures { Fixtures }
 import ./floor
 import ./ink
+import ./lamps { Lamp }
 import ./people { People }
 import ./spin { Spin }
 import ./wardrobe { Wardrobe }
 
 // A scene keeps nothing on the GPU between frames, so it survives losing one.
-pub type Scene { fixtures: Fixtures, spins: List<Spin> = [], wardrobe: Wardrobe, people: People }
+pub type Scene {
+  fixtures: Fixtures,
+  spins: List<Spin> = [],
+  wardrobe: Wardrobe,
+  people: People,
+  lamps: List<Lamp> = [],
+}
 
 pub fn Scene.new(evening: Evening, plan: Plan) -> Scene {
   built = Fixtures.of(plan)
@@ -35,6 +42,7 @@ pub fn Scene.follow(edit self, evening: Evening, plan: Plan, seconds: F32, pace:
 
   @people.follow(evening, @fixtures.desks, seconds * pace)
   @wardrobe.follow(evening, plan, @spins, @people, seconds)
+  @lamps = lamps.light(evening, @wardrobe, @spins)
 }
 
 pub fn Scene.draw(self, canvas: HTMLCanvasElement, camera: Camera2d) {
@@ -56,5 +64,6 @@ pub fn Scene.draw(self, canvas: HTMLCanvasElement, camera: Camera2d) {
     @fixtures.draw_rails(edit pass, @spins, grain)
     coat.draw(edit pass, coats, grain)
     @fixtures.draw_bridges(edit pass, grain)
+    lamps.draw(edit pass, @lamps, grain)
   })
 }

@@ -2,7 +2,7 @@
 import shading { Vec2, direction, smoothstep, vec2 }
 import ../evening { Evening }
 import ../plan/plan { Plan }
-import ../rules/rails { Hook }
+import ../rules/rails { Coat, Hook }
 import ./coat { Look }
 import ./fixtures { hook_place }
 import ./ink
@@ -19,6 +19,11 @@ pub type Wardrobe { trails: List<Trail>, pub readonly looks: List<Look> = [] }
 
 pub fn Wardrobe.new(coat_count: Size) -> Wardrobe {
   Wardrobe { trails: List.filled(coat_count, Trail { at: Vec2.zero(), from: Vec2.zero() }) }
+}
+
+// Where a coat's hook was last drawn, or none if it isn't on the rails.
+pub fn Wardrobe.place_of(self, coat: Coat) -> Vec2? {
+  if @trails[coat].hook is none { none } else { @trails[coat].at }
 }
 
 pub fn Wardrobe.follow(
