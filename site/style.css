@@ -33,19 +33,17 @@ h1 {
 .gauge span { display: block; height: 100%; border-radius: 2px; background: var(--brass); }
 
 .figures { display: flex; gap: 22px; margin: 0; text-align: right; }
-.figures dt, .notes h2 {
+.figures dt, aside h2 {
   margin: 0; color: var(--dim); font: 500 0.7rem var(--font-sans); letter-spacing: 0.08em; text-transform: uppercase;
 }
 .figures dd { margin: 0; font-size: 1.25rem; line-height: 1.3; font-variant-numeric: tabular-nums; }
 .figures .alarm dt, .figures .alarm dd { color: #ff6b5e; }
 
-/* What floats over the hall lets the pointer through to it. */
-.notes {
-  position: fixed; top: 84px; left: 26px; width: 17rem; pointer-events: none;
-  text-shadow: 0 0 4px black, 0 0 8px black, 0 0 14px black;
-}
+/* The panels in the hall's corners. The notes let the pointer through to it. */
+aside { position: fixed; top: 78px; padding: 10px 12px; border-radius: 6px; background: rgb(12 14 26 / 0.72); }
+.notes { left: 18px; box-sizing: border-box; width: 19rem; padding-bottom: 0; pointer-events: none; }
 .notes p { margin: 2px 0 12px; line-height: 1.35; }
-.notes .caption { font: italic 1.1rem/1.3 var(--font-heading); }
+.notes .caption { font: italic 1.03rem/1.3 var(--font-heading); }
 .lamp-key { display: flex; gap: 14px; margin: -4px 0 12px; padding: 0; list-style: none; color: var(--dim); font-size: 0.85rem; }
 .lamp-key li::before {
   content: ""; display: inline-block; width: 7px; height: 7px; margin-right: 6px; border-radius: 50%;
@@ -54,3 +52,12 @@ h1 {
 .lamp-key .nearer { --lamp: #fff8e0; }
 .lamp-key .farther { --lamp: #3d7bff; }
 .lamp-key .overdue { --lamp: #ff3b2f; }
+
+.delegations { right: 18px; display: grid; grid-template-columns: auto auto; gap: 0 14px; }
+.delegations h2 { grid-column: 1 / -1; margin-bottom: 4px; }
+.delegations button {
+  display: flex; align-items: center; justify-content: start; gap: 7px; min-height: 0; padding: 2px 0;
+  color: #cfd1de; font-size: 0.85rem;
+}
+.delegations button:hover { color: white; }
+.swatch { width: 9px; height: 9px; border-radius: 2px; }

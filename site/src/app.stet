@@ -2,7 +2,7 @@
 import browser
 import extra/gestures
 import widgets/tooltips
-import ./page/dashboard { Notes, TopBar }
+import ./page/dashboard { Delegations, Notes, TopBar }
 import ./page/session
 import ./page/toolbar { Toolbar }
 
@@ -11,6 +11,7 @@ view Page() {
     <Hall/>
     <TopBar/>
     <Notes/>
+    <Delegations/>
     <Toolbar/>
     if session.has_gpu == false {
       <p class="alert no-gpu">"This page needs WebGPU to draw the hall."</p>
@@ -28,7 +29,11 @@ view Hall() {
     on.mount={session.draw_on(element)}
     on.pointerdown={@pointers.press(event)}
     on.pointermove={if @pointers.move(event) is some(motion) { session.move_lens(motion) }}
-    on.pointerup={@pointers.lift(event)}
+    on.pointerup={
+      if @pointers.lift(event) {
+        session.send(:pick(session.lens.place_under(event.x, event.y)))
+      }
+    }
     on.pointercancel={@pointers.cancel(event)}
     on.wheel.prevent={session.move_lens(gestures.wheel(event, always_zooms: true))}
   ></canvas>

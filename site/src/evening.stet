@@ -5,7 +5,7 @@ import ./crowd/program {
   Delegation, Party, Program, keynote_ends, keynote_starts, ticks_per_second,
 }
 import ./plan/plan { Piece, Plan }
-import ./rules/cloakroom { Cloakroom }
+import ./rules/cloakroom { Cloakroom, Guest }
 
 // How long a ticket can be in before it's overdue.
 pub const patience = 30 * ticks_per_second
@@ -60,6 +60,9 @@ pub fn Evening.build(edit self, pieces: [Piece]) {
   @controller.survey(@room)
 }
 
+// Sends a guest for their coat ahead of time. It does nothing unless they're in their seat.
+pub fn Evening.send_home(edit self, guest: Guest) { @crowd.leave(guest, @room, @controller.routes) }
+
 pub fn Evening.phase(self) -> Phase {
   if @crowd.gone_count == @crowd.stages.size { return :closed }
   if @room.now < keynote_starts {
@@ -77,9 +80,7 @@ pub fn Evening.step(edit self) {
   }
 
   while next_due(edit @departures, @room.now) is some(party) {
-    for guest in party.first..party.first + party.size {
-      @crowd.leave(guest, @room, @controller.routes)
-    }
+    for guest in party.first..party.first + party.size { @send_home(guest) }
   }
 
   @crowd.check_in(edit @room)
@@ -90,7 +91,7 @@ pub fn Evening.step(edit self) {
   }
 }
 
-fn Evening.chore(self) -> Chore {
+pub fn Evening.chore(self) -> Chore {
   if @crowd.is_checking_in() { return :stow }
   if @phase() == :keynote and @crowd.collecting_count() <= quiet_crowd { :tidy } else { :rest }
 }

@@ -1,6 +1,7 @@
 // Everything that runs from frame to frame: a floor plan, an evening in it, and the picture of
 // that.
-import ./crowd/program { Program, ticks_per_second }
+import shading { Vec2 }
+import ./crowd/program { Delegation, Program, ticks_per_second }
 import ./crowd/tally { Tally }
 import ./evening { Evening, Phase }
 import ./plan/plan { Plan }
@@ -11,7 +12,8 @@ const skipped_ticks_per_frame = 120
 
 const ticks_between_evenings = 8 * ticks_per_second
 
-pub type Command = skip_to(Phase)
+// `pick` follows the coat or the guest that's nearest to a place, and sends for the coat.
+pub type Command = skip_to(Phase) | pick(Vec2) | send_home(Delegation) | highlight(Delegation?)
 
 // `number` counts the evenings, and picks the crowd. `last_result` is from the latest that ended.
 // `unspent` is the part of a tick that's left over from the last frame.
@@ -39,6 +41,16 @@ pub fn World.obey(edit self, take command: Command) {
       if Int(phase) <= Int(@evening.phase()) { @open_doors() }
       @skipping_to = phase
     }
+    :pick(place) => {
+      @scene.followed = @scene.guest_near(place)
+      if @scene.followed is some(guest) { @evening.send_home(guest) }
+    }
+    :send_home(delegation) => {
+      for guest in 0..@evening.delegations.size {
+        if @evening.delegations[guest] == delegation { @evening.send_home(guest) }
+      }
+    }
+    :highlight(delegation) => @scene.highlighted = delegation
   }
 }
 

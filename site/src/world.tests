@@ -1,4 +1,6 @@
 import ./crowd/program { keynote_ends, keynote_starts }
+import ./plan/presets { Preset }
+import ./scene/fixtures
 
 fn run_frames(edit world: World, count: Int, pace: F32) {
   for _ in 0..count { world.advance(0.05, pace) }
@@ -29,4 +31,33 @@ test "when everyone has gone, the result is kept and a new crowd comes" {
   run_frames(edit world, 80, 12)
   expect world.number == 2 and world.evening.phase() == :check_in
   expect world.last_result?.kept == 10_000 and world.evening.delegations != first_crowd
+}
+
+fn peacock_at_the_keynote() -> World {
+  var world = World.new(Preset.peacock.plan(), head_start: keynote_starts)
+  world.advance(0.05, 0)
+  world
+}
+
+test "picking a coat sends its owner for it, and picking bare floor lets it go" {
+  var world = peacock_at_the_keynote()
+  hook = world.evening.room.rails.places[4_000] else panic("it was checked in")
+  position = world.evening.room.rails.all[hook.rail].position_of(hook.number)
+  world.obey(:pick(fixtures.hook_place(world.plan.tracks[hook.rail].pose(F32(position)))))
+  expect world.scene.followed == some(4_000)
+
+  run_frames(edit world, 30, 10)
+  expect world.evening.crowd.stages[4_000] == :gone
+    and world.evening.room.rails.places[4_000] is none
+
+  world.obey(:pick(shading.vec2(-90, -90)))
+  expect world.scene.followed is none
+}
+
+test "a delegation can be sent home early, while the rest stay" {
+  var world = peacock_at_the_keynote()
+  world.obey(:send_home(:florists))
+  for guest, stage in world.evening.crowd.stages {
+    expect (stage is :collecting(_)) == (world.evening.delegations[guest] == :florists)
+  }
 }

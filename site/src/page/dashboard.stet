@@ -1,4 +1,5 @@
 // The bar along the top of the page, and the notes under it.
+import ../crowd/program { Delegation }
 import ../evening { Phase }
 import ./session
 import ./status { in_seconds, summary }
@@ -53,6 +54,10 @@ pub view Notes() {
     <h2>"Evening {report.evening_number}"</h2>
     <p class="caption">{report.caption}</p>
     if report.waiting > 0 { <LampKey/> }
+    if report.followed is some(story) {
+      <h2>{story.title}</h2>
+      <p class="story">{story.news}</p>
+    }
     if report.last_result is some(result) {
       <h2>
         if report.phase == :closed { "Tonight" } else { "Last time" }
@@ -68,4 +73,24 @@ view LampKey() {
     <li class="farther">"farther"</li>
     <li class="overdue">"overdue"</li>
   </ul>
+}
+
+// Pointing at a delegation picks out its coats, and pressing it sends it home early.
+pub view Delegations() {
+  <aside class="delegations">
+    <h2>"Send home early"</h2>
+    for delegation in Delegation.all {
+      (red, green, blue) =
+        (delegation.color >> 16, (delegation.color >> 8) & 255, delegation.color & 255)
+      <button
+        class="plain"
+        on.pointerenter={session.send(:highlight(delegation))}
+        on.pointerleave={session.send(:highlight(none))}
+        on.click={session.send(:send_home(delegation))}
+      >
+        <span class="swatch" style.background-color="rgb({red} {green} {blue})"></span>
+        {delegation.title}
+      </button>
+    }
+  </aside>
 }

@@ -1,8 +1,10 @@
 // The figures and words that the page shows about the world.
+import ../control/errand { Errand }
 import ../control/stowing
 import ../crowd/program { keynote_ends, keynote_starts, ticks_per_second }
 import ../crowd/tally { Tally }
 import ../evening { Evening, Phase }
+import ../rules/cloakroom { Guest }
 import ../world { World }
 
 // `percent_done` is how far the current phase has got. `capacity` is in coats.
@@ -17,7 +19,11 @@ pub data Status {
   overdue: Int = 0,
   tally: Tally = Tally.new(),
   last_result: Tally? = none,
+  followed: Story? = none,
 }
+
+// What's happening to one coat.
+pub data Story { title: Text, news: Text }
 
 pub fn Status.of(world: World) -> Status {
   evening = world.evening
@@ -33,6 +39,7 @@ pub fn Status.of(world: World) -> Status {
     overdue: room.waiting.count(guest => room.tickets[guest] is some(it) and room.is_overdue(it)),
     tally: evening.crowd.tally,
     last_result: world.last_result,
+    followed: world.scene.followed.map(guest => story_of(guest, evening)),
   }
 }
 
@@ -55,11 +62,42 @@ fn caption(evening: Evening) -> Str {
 
   match evening.phase() {
     :check_in => "The delegations are arriving. Their coats go on whichever hooks come by."
+    :keynote if evening.chore() == :rest =>
+      "A delegation is leaving early, so the tidying has to wait."
     :keynote if evening.controller.tidying.combs.is_empty() => "All is quiet. The rails tick over."
     :keynote => "All is quiet, so the loops pair off and comb each other's coats into bands."
     :rush => "Everybody wants a coat at once. Each loop sweeps past as many as it can."
     :closed => "The last guest has gone. Another conference is on its way."
   }
+}
+
+fn story_of(guest: Guest, evening: Evening) -> Story {
+  title = "Coat {(guest + 1).with_commas()}, {evening.delegations[guest].title}"
+  if Errand.of(guest, evening.room) is some(errand) {
+    return Story { title, news: progress_of(errand, evening) }
+  }
+
+  news = match evening.crowd.stages[guest] {
+    :expected | :checking_in(_) => "Its owner is about to check it in."
+    :seated => "Its owner is in the auditorium."
+    :collecting(_) => "Its owner is on the way to hand in the ticket."
+    :gone => "It has gone home with its owner."
+  }
+
+  Story { title, news }
+}
+
+fn progress_of(errand: Errand, evening: Evening) -> Text {
+  (room, routes) = (evening.room, evening.controller.routes)
+  if room.must_give_way(errand.ticket) {
+    return "It has to wait for an older ticket that's overdue."
+  }
+
+  stop = errand.nearest_stop(room, routes) else return "It's waiting for room on the next loop."
+  hooks = min(stop.ahead, stop.behind).with_noun("hook", "hooks")
+  transfers = routes.transfers[errand.ticket.counter][errand.hook.rail] else 0
+  if transfers == 0 { return "It's {hooks} from the counter." }
+  "It's {hooks} from a transfer point, with {transfers.with_noun("transfer", "transfers")} to go."
 }
 
 pub fn in_seconds(ticks: Int) -> Text { "{(ticks + ticks_per_second / 2) / ticks_per_second} s" }

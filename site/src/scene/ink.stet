@@ -6,9 +6,20 @@ pub const brass: Rgb = srgb(0xc9a15a)
 pub const lamplight: Rgb = srgb(0xffd9a0)
 pub const night: Rgb = srgb(0x07080f)
 
-const cloth_colors: List<Rgb> = Delegation.all.map(delegation => srgb(delegation.color))
+// The color of each delegation's coats.
+pub type Cloths { colors: List<Rgb> }
 
-pub fn cloth(delegation: Delegation) -> Rgb { cloth_colors[Int(delegation)] }
+// While one delegation is highlighted, the rest are dimmed.
+pub fn Cloths.new(highlighted: Delegation?) -> Cloths {
+  Cloths {
+    colors: Delegation.all.map(delegation => {
+      is_dimmed = highlighted is not none and highlighted != delegation
+      srgb(delegation.color) * (if is_dimmed { 0.07 } else { 1 })
+    }),
+  }
+}
+
+pub fn Cloths.worn_by(self, delegation: Delegation) -> Rgb { @colors[Int(delegation)] }
 
 // How much of a pixel a shape covers, from the distance to its edge, which is negative inside it.
 // `grain` is the width of a pixel, in the same units.

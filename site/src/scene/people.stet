@@ -6,7 +6,7 @@ import ../plan/track { Pose }
 import ../rules/cloakroom { Guest }
 import ./figure { Figure }
 import ./fixtures { desk_place }
-import ./ink
+import ./ink { Cloths }
 import ./walker { Spot, doorstep, scatter, seat }
 
 // A crowd at a counter fans out this far to each side, in radians, and gives each guest this many
@@ -22,10 +22,12 @@ pub fn People.new(evening: Evening, desks: [Pose]) -> People {
   People { spots: goals(evening, desks) }
 }
 
+pub fn People.count(self) -> Size { @spots.size }
+
 pub fn People.place_of(self, guest: Guest) -> Vec2? { @spots[guest]?.place() }
 
 // `seconds` are the evening's.
-pub fn People.follow(edit self, evening: Evening, desks: [Pose], seconds: F32) {
+pub fn People.follow(edit self, evening: Evening, desks: [Pose], cloths: Cloths, seconds: F32) {
   @figures.clear()
   for guest, goal in goals(evening, desks) {
     before = @spots[guest] else doorstep(guest, goal else continue)
@@ -36,7 +38,7 @@ pub fn People.follow(edit self, evening: Evening, desks: [Pose], seconds: F32) {
     @spots[guest] = if has_left { none } else { spot }
     @figures.push(Figure {
       at: spot.place(),
-      color: ink.cloth(evening.delegations[guest]) * (0.7 + 0.4 * random(guest)),
+      color: cloths.worn_by(evening.delegations[guest]) * (0.7 + 0.4 * random(guest)),
       has_coat: evening.room.rails.places[guest] is none,
     })
   }

@@ -2,17 +2,20 @@
 import browser
 import gpu
 import graphics { Frame }
-import shading { Camera2d, transparent }
+import shading { Camera2d, Vec2, transparent, white }
+import ../crowd/program { Delegation }
 import ../evening { Evening }
 import ../plan/plan { Plan }
+import ../rules/cloakroom { Guest }
 import ./coat
 import ./figure
 import ./fixtures { Fixtures }
 import ./floor
-import ./ink
+import ./ink { Cloths }
 import ./lamps { Lamp }
 import ./people { People }
 import ./spin { Spin }
+import ./strokes { Stroke }
 import ./wardrobe { Wardrobe }
 
 // A scene keeps nothing on the GPU between frames, so it survives losing one.
@@ -22,6 +25,8 @@ pub type Scene {
   wardrobe: Wardrobe,
   people: People,
   lamps: List<Lamp> = [],
+  pub followed: Guest? = none,
+  pub highlighted: Delegation? = none,
 }
 
 pub fn Scene.new(evening: Evening, plan: Plan) -> Scene {
@@ -40,9 +45,35 @@ pub fn Scene.follow(edit self, evening: Evening, plan: Plan, seconds: F32, pace:
     @spins[index].follow(rail, seconds, pace)
   }
 
-  @people.follow(evening, @fixtures.desks, seconds * pace)
-  @wardrobe.follow(evening, plan, @spins, @people, seconds)
+  cloths = Cloths.new(@highlighted)
+  @people.follow(evening, @fixtures.desks, cloths, seconds * pace)
+  @wardrobe.follow(evening, plan, @spins, @people, cloths, seconds)
   @lamps = lamps.light(evening, @wardrobe, @spins)
+}
+
+// The guest who's standing nearest to a place, or whose coat is hanging there.
+pub fn Scene.guest_near(self, place: Vec2) -> Guest? {
+  var nearest: Guest? = none, reach: F32 = 3
+  for guest in 0..@people.count() {
+    for seen in [@wardrobe.place_of(guest), @people.place_of(guest)] {
+      distance = ((seen else continue) - place).length()
+      if distance < reach { (nearest, reach) = (guest, distance) }
+    }
+  }
+
+  nearest
+}
+
+// A ring round the guest who's being followed and another round their coat, with a thread between.
+fn Scene.follower_marks(self, grain: F32) -> List<Stroke> {
+  guest = @followed else return []
+  ends = [@people.place_of(guest), @wardrobe.place_of(guest)].filter_map(end => end)
+  var marks = ends.flat_map(end => strokes.ring(end, max(1.2, grain * 10), white.opaque()))
+  if ends is [owner, hook] {
+    marks.push(Stroke { from: owner, to: hook, color: white.with_alpha(0.3) })
+  }
+
+  marks
 }
 
 pub fn Scene.draw(self, canvas: HTMLCanvasElement, camera: Camera2d) {
@@ -65,5 +96,6 @@ pub fn Scene.draw(self, canvas: HTMLCanvasElement, camera: Camera2d) {
     coat.draw(edit pass, coats, grain)
     @fixtures.draw_bridges(edit pass, grain)
     lamps.draw(edit pass, @lamps, grain)
+    strokes.draw(edit pass, @follower_marks(grain), grain)
   })
 }

@@ -5,7 +5,7 @@ import ../plan/plan { Plan }
 import ../rules/rails { Coat, Hook }
 import ./coat { Look }
 import ./fixtures { hook_place }
-import ./ink
+import ./ink { Cloths }
 import ./people { People }
 import ./spin { Spin }
 
@@ -32,6 +32,7 @@ pub fn Wardrobe.follow(
   plan: Plan,
   spins: [Spin],
   people: People,
+  cloths: Cloths,
   seconds: F32,
 ) {
   @looks.clear()
@@ -43,8 +44,12 @@ pub fn Wardrobe.follow(
       pose = plan.tracks[index].pose(F32(number) + turned)
       edit trail = @trails[coat]
       trail.head_for(Hook { rail: index, number }, hook_place(pose), seconds)
-      look =
-        Look.of(coat, ink.cloth(evening.delegations[coat]), trail.at, pose.outward().rotate(lean))
+      look = Look.of(
+        coat,
+        cloths.worn_by(evening.delegations[coat]),
+        trail.at,
+        pose.outward().rotate(lean),
+      )
       if trail.hop < 1 { hopping.push(look) } else { @looks.push(look) }
     }
   }
@@ -57,7 +62,7 @@ pub fn Wardrobe.follow(
 
     trail.head_for(none, people.place_of(coat) else trail.at, seconds)
     hang = vec2(0, 1 - trail.hop * 0.8)
-    hopping.push(Look.of(coat, ink.cloth(evening.delegations[coat]), trail.at, hang))
+    hopping.push(Look.of(coat, cloths.worn_by(evening.delegations[coat]), trail.at, hang))
   }
 
   // Coats in the air are drawn last, over the others.
