@@ -9,16 +9,14 @@ pub const auditorium_radius: F32 = 21
 // There's a door to the street on each side of the auditorium.
 pub const door_distance: F32 = 31
 
-pub fn door_nearest(place: Vec2) -> Vec2 {
-  vec2(if place.x < 0 { -door_distance } else { door_distance }, 3)
+// How far it is to the edge of the space that rails may use, which keeps a little way from the
+// walls and the seats. It's negative outside that.
+pub fn room_around(place: Vec2) -> F32 {
+  to_walls = min(half_width - place.x.abs(), min(-place.y, place.y + depth))
+  min(to_walls - 1, place.length() - auditorium_radius - 2)
 }
 
-// Rails keep a little way from the walls and the seats.
-pub fn can_build_at(place: Vec2) -> Bool {
-  place.x.abs() <= half_width - 1
-    and 1 - depth <= place.y <= -1
-    and place.length() >= auditorium_radius + 2
-}
+pub fn can_build_at(place: Vec2) -> Bool { room_around(place) >= 0 }
 
 // The nearest place that's well within those limits.
 pub fn keep_inside(place: Vec2) -> Vec2 {

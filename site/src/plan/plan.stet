@@ -16,6 +16,7 @@ pub type Piece = rail(Track) | transfer(Transfer) | counter(Station)
 
 pub table Refusal | message: Str {
   too_small       | "That loop is too small to hang coats on."
+  no_room         | "There's no room for a loop there."
   off_the_floor   | "A loop has to stay inside the hall, and clear of the seats."
   tangled         | "A loop can't cross itself or another loop."
   no_loop_here    | "There's no loop there."
@@ -45,6 +46,17 @@ pub fn Plan.pose(self, station: Station) -> Pose {
 
 pub fn Plan.station_on(self, rail: Size, place: Vec2) -> Station {
   Station { rail, position: @tracks[rail].nearest(place).0 }
+}
+
+// The nearest station of each track that's within reach of a place, nearest first.
+pub fn Plan.stations_near(self, place: Vec2, reach: F32) -> List<Station> {
+  var found = List<(F32, Station)>()
+  for rail, track in @tracks {
+    (position, distance) = track.nearest(place)
+    if distance <= reach { found.push((distance, Station { rail, position })) }
+  }
+
+  found.sorted_by(it => it.0).map(it => it.1)
 }
 
 pub fn Plan.add(edit self, take piece: Piece) {

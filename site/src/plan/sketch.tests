@@ -1,0 +1,62 @@
+import math { tau }
+import shading { direction, vec2 }
+
+const center = vec2(0, -60)
+
+fn one_ring() -> Plan {
+  var plan = Plan.empty()
+  plan.add(tapped_loop(center, plan))
+  plan
+}
+
+// A wobbly circle, drawn for this many turns.
+fn by_hand(middle: Vec2, radius: F32, turns: F32) -> List<Vec2> {
+  List.filled_by(80, k => {
+    angle = F32(k) / 79 * turns * tau
+    middle + direction(angle) * (radius + (angle * 7).sin() * 0.6)
+  })
+}
+
+test "a loop closes itself, whether the hand stops short or goes too far" {
+  var plan = Plan.empty()
+  plan.add(drawn_loop(by_hand(center, 15, each(F32(0.85), 1, 1.2)), plan))
+  expect plan.tracks[0].points.all(point => 12 < (point - center).length() < 16)
+}
+
+test "a loop that's drawn too close to another, or to a wall, is eased away" {
+  var plan = one_ring()
+  plan.add(drawn_loop(by_hand(center, 14.2, 1), plan))
+  plan.add(drawn_loop(by_hand(vec2(-88, -90), 12, 1), plan))
+  expect plan.tracks.size == 3
+}
+
+test "a loop that's drawn right across another is still refused" {
+  plan = one_ring()
+  expect plan.refusal(drawn_loop(by_hand(center + vec2(13, 0), 13, 1), plan)) == :tangled
+}
+
+test "tapping in one place nests loops until there's no room" {
+  var plan = one_ring()
+  for _ in 0..4 { plan.add(tapped_loop(center + vec2(12, 0), plan)) }
+  expect plan.tracks.map(track => (track.points[0] - center).length().round()) == [13, 11, 8, 6, 4]
+  expect tapped_loop(center, plan) fails Refusal.no_room
+}
+
+test "a tap between two loops joins them, and a tap beside one gives it a counter" {
+  var plan = one_ring()
+  expect tapped_transfer(center + vec2(12, 0), plan) fails Refusal.needs_two_loops
+  plan.add(tapped_loop(center, plan))
+  plan.add(tapped_transfer(center + vec2(12, 0), plan))
+  expect (plan.middle_of(plan.transfers[0]) - center - vec2(11.85, 0)).length() < 0.3
+
+  expect tapped_counter(center + vec2(0, 20), plan) fails Refusal.no_loop_here
+  plan.add(tapped_counter(center + vec2(0, 15), plan))
+  expect (plan.pose(plan.counters[0]).at - center - vec2(0, 13)).length() < 0.3
+}
+
+test "any scribble makes a loop or is refused" (scribble: List<(i8, i8)>) {
+  var plan = one_ring()
+  stroke = scribble.map(((x, y)) => vec2(F32(x), F32(y) - 50))
+  plan.add(drawn_loop(stroke, plan)) catch _ { return }
+  expect plan.tracks[1].points.all(hall.can_build_at)
+}
