@@ -61,3 +61,10 @@ aside { position: fixed; top: 78px; padding: 10px 12px; border-radius: 6px; back
 }
 .delegations button:hover { color: white; }
 .swatch { width: 9px; height: 9px; border-radius: 2px; }
+
+canvas.drafting { cursor: crosshair; }
+.hint { flex: 1 1 12rem; margin: 0; color: var(--dim); font-size: 0.9rem; line-height: 1.25; }
+.bar .segmented { background: #171a2b; }
+.bar .segmented [aria-pressed="true"] { background: var(--brass); color: #14110a; }
+.notes .advice { color: #9cc4ff; }
+.toasts { --toasts-inset: auto 18px 72px auto; }

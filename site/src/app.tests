@@ -32,5 +32,28 @@ test "the timeline skips to the keynote, when every coat has been hung up" {
   tab.click("Keynote")
   wait(1s)
   expect tab.texts(css("[aria-current=true]")) == ["Keynote"]
-  expect figures(tab) == ["10,000", "0", "–", "0"]
+  expect figures(tab) == ["10,899", "10,000", "0", "–", "0"]
+}
+
+fn click_at(tab: BrowserTab, x: F64, y: F64) {
+  tab.point_at(css("canvas"), x, y)
+  tab.pointer_down()
+  tab.pointer_up()
+  wait(200ms)
+}
+
+test "a new loop is dashed until it has a counter, and then adds to the room" {
+  set_time_limit(3m)
+  tab = open_hall()
+  tab.set_gpu_drawing(false)
+  tab.click("Loop")
+  click_at(tab, 120.0, 200.0)
+  expect tab.texts(css(".advice")) == ["1 dashed loop needs a transfer point or a counter."]
+  expect figures(tab)[0] == "10,899"
+
+  tab.click("Counter")
+  click_at(tab, 500.0, 500.0)
+  expect tab.is_visible("There's no loop there.")
+  click_at(tab, 120.0, 255.0)
+  expect tab.count(css(".advice")) == 0 and figures(tab)[0] != "10,899"
 }

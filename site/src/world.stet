@@ -4,7 +4,7 @@ import shading { Vec2 }
 import ./crowd/program { Delegation, Program, ticks_per_second }
 import ./crowd/tally { Tally }
 import ./evening { Evening, Phase }
-import ./plan/plan { Plan }
+import ./plan/plan { Piece, Plan }
 import ./scene/scene { Scene }
 
 // Skipping ahead is spread over frames, so that the page stays alive and shows a time lapse.
@@ -13,7 +13,12 @@ const skipped_ticks_per_frame = 120
 const ticks_between_evenings = 8 * ticks_per_second
 
 // `pick` follows the coat or the guest that's nearest to a place, and sends for the coat.
-pub type Command = skip_to(Phase) | pick(Vec2) | send_home(Delegation) | highlight(Delegation?)
+pub type Command =
+  | skip_to(Phase)
+  | pick(Vec2)
+  | send_home(Delegation)
+  | highlight(Delegation?)
+  | build(Piece)
 
 // `number` counts the evenings, and picks the crowd. `last_result` is from the latest that ended.
 // `unspent` is the part of a tick that's left over from the last frame.
@@ -51,7 +56,17 @@ pub fn World.obey(edit self, take command: Command) {
       }
     }
     :highlight(delegation) => @scene.highlighted = delegation
+    :build(piece) => @build(piece)
   }
+}
+
+fn World.build(edit self, piece: Piece) {
+  @plan.add(piece) catch _ {
+    panic("the page's copy of the plan has already taken this piece")
+  }
+
+  @evening.build([piece])
+  @scene.survey(@plan)
 }
 
 // Starts this evening again, with the same crowd.

@@ -11,6 +11,7 @@ pub view TopBar() {
     <h1>"Ten Thousand Coats"</h1>
     <Timeline/>
     <dl class="figures">
+      <div><dt>"Room for"</dt><dd>{report.capacity.with_commas()}</dd></div>
       <div><dt>"Coats hung"</dt><dd>{report.hanging.with_commas()}</dd></div>
       <div><dt>"Waiting"</dt><dd>{report.waiting.with_commas()}</dd></div>
       <div>
@@ -53,6 +54,7 @@ pub view Notes() {
   <aside class="notes">
     <h2>"Evening {report.evening_number}"</h2>
     <p class="caption">{report.caption}</p>
+    if report.advice is some(advice) { <p class="advice">{advice}</p> }
     if report.waiting > 0 { <LampKey/> }
     if report.followed is some(story) {
       <h2>{story.title}</h2>

@@ -6,8 +6,8 @@ import graphics
 import extra/gestures { Motion }
 import ../crowd/program { ticks_per_second }
 import ../lens { Lens }
-import ../plan/presets { Preset }
 import ../world { Command, World }
+import ./drafting
 import ./status { Status }
 
 // The first evening is already well under way when the page opens, so that there's plenty to see.
@@ -53,7 +53,7 @@ task find_gpu {
 }
 
 task play {
-  var world = World.new(Preset.peacock.plan(), head_start: head_start)
+  var world = World.new(drafting.plan, head_start: head_start)
   var last_frame = await Window.next_frame(), next_report = 0.0
   loop {
     now = await Window.next_frame()
@@ -70,7 +70,7 @@ task play {
     @lens.resize(F64(canvas.client_width), F64(canvas.client_height))
     if @has_gpu == true {
       graphics.resize_to_display(canvas)
-      world.scene.draw(canvas, @lens.camera())
+      world.scene.draw(canvas, @lens.camera(), drafting.preview?.strokes(drafting.plan) else [])
     }
   }
 }

@@ -13,6 +13,7 @@ pub data Status {
   phase: Phase = :check_in,
   percent_done: Int = 0,
   caption: Text = "",
+  advice: Text? = none,
   hanging: Int = 0,
   capacity: Int = 0,
   waiting: Int = 0,
@@ -33,6 +34,7 @@ pub fn Status.of(world: World) -> Status {
     phase: evening.phase(),
     percent_done: percent_done(evening),
     caption: caption(evening),
+    advice: advice(evening),
     hanging: room.rails.all.sum(rail => rail.coat_count),
     capacity: stowing.capacity(room, evening.controller.routes),
     waiting: evening.crowd.collecting_count(),
@@ -69,6 +71,19 @@ fn caption(evening: Evening) -> Str {
     :rush => "Everybody wants a coat at once. Each loop sweeps past as many as it can."
     :closed => "The last guest has gone. Another conference is on its way."
   }
+}
+
+// What the player could do about a plan that isn't working.
+fn advice(evening: Evening) -> Text? {
+  if evening.room.counters.is_empty() { return none }
+  stranded = evening.controller.routes.depths.count(depth => depth is none)
+  if stranded > 0 {
+    return "{stranded.with_noun("dashed loop needs", "dashed loops need")} a transfer point or a counter."
+  }
+
+  kept = evening.crowd.tally.kept
+  if kept == 0 { return none }
+  "{kept.with_noun("guest", "guests")} couldn't leave a coat. Build more, and press Check-in to try again."
 }
 
 fn story_of(guest: Guest, evening: Evening) -> Story {

@@ -1,9 +1,30 @@
 // The bar along the bottom of the page.
 import icons { Icon }
+import ./drafting { Tool }
 import ./session { Speed }
 
 pub view Toolbar() {
-  <footer class="bar bottom"><Speeds/></footer>
+  <footer class="bar bottom">
+    <Tools/>
+    <p class="hint">{drafting.tool.hint}</p>
+    <Speeds/>
+  </footer>
+}
+
+view Tools() {
+  <div class="segmented tools" role="group" aria-label="Tool">
+    for tool in Tool.all {
+      <button aria-pressed={tool == drafting.tool} on.click={drafting.choose(tool)}>
+        match tool {
+          :look => <Icon name={icons.hand}/>
+          :rail => <Icon name={icons.lasso}/>
+          :transfer => <Icon name={icons.arrow_left_right}/>
+          :counter => <Icon name={icons.concierge_bell}/>
+        }
+        <span>{tool.label}</span>
+      </button>
+    }
+  </div>
 }
 
 view Speeds() {

@@ -8,6 +8,7 @@ import ./ink { brass, cover, distance_to_segment, lamplight, line }
 import ./spin { Spin }
 
 const silver: Rgb = srgb(0xcfe2ee)
+const blueprint: Rgb = srgb(0x7fb2ff)
 const walnut: Rgb = srgb(0x6b3d22)
 
 // A rail runs along the inside of its lane, and its coats hang outward across the rest.
@@ -44,7 +45,7 @@ fn spans_of(track: Track, rail: Size) -> List<Span> {
 }
 
 pub fn Fixtures.draw_rails(self, edit pass: RenderPass, spins: [Spin], grain: F32) {
-  turns = gpu.Buffer.of(spins.map(spin => spin.turned))
+  motions = gpu.Buffer.of(spins)
   pass.draw_quads(
     gpu.Buffer.of(@spans),
     :alpha,
@@ -56,18 +57,26 @@ pub fn Fixtures.draw_rails(self, edit pass: RenderPass, spins: [Spin], grain: F3
         down: half.normalize_or_zero().perpendicular() * (0.12 + grain),
       }
     },
-    (pixel, span) => span.color_at(pixel, turns.items().get(span.rail) else 0, grain),
+    (pixel, span) => span.color_at(pixel, motions.items().get(span.rail) else Spin {}, grain),
   )
 }
 
 // A rail is a brass rod, with a bead for each hook. Every fifth is brighter, to be seen from afar.
-fn Span.color_at(self, pixel: Fragment, turned: F32, grain: F32) -> Rgba {
+fn Span.color_at(self, pixel: Fragment, spin: Spin, grain: F32) -> Rgba {
   across = (pixel.uv.y * 2 - 1) * (0.12 + grain)
-  hook = @position + pixel.uv.x * hooks_per_span - turned
+  hook = @position + pixel.uv.x * hooks_per_span - spin.turned
   bead = cover(vec2((fract(hook + 0.5) - 0.5) * hook_spacing, across).length() - 0.07, grain)
     * smoothstep(0.12, 0.06, grain)
   glint = cover((fract(hook / 5 + 0.5) - 0.5).abs() * 5 * hook_spacing - 0.1, grain)
-  (brass * (0.42 + bead * 0.4 + glint * 0.5)).with_alpha(max(line(across, 0.05, grain), bead))
+  rod = max(line(across, 0.07, grain), bead)
+  if spin.is_in_use {
+    return (brass * (0.42 + bead * 0.4 + glint * 0.5)).with_alpha(rod)
+  }
+
+  // A rail that leads nowhere is dashed, like a line on a blueprint.
+  blueprint.with_alpha(
+    if fract(hook / 10) < 0.6 { line(across, max(0.07, grain * 0.7), grain) } else { 0 }
+  )
 }
 
 // A transfer point is a silver bar, with a wheel on each rail.

@@ -38,11 +38,15 @@ pub fn Scene.new(evening: Evening, plan: Plan) -> Scene {
   }
 }
 
+// Call this when something has been added to the plan.
+pub fn Scene.survey(edit self, plan: Plan) { @fixtures = Fixtures.of(plan) }
+
 // `seconds` are real ones, and `pace` is how many of the evening's pass in each.
 pub fn Scene.follow(edit self, evening: Evening, plan: Plan, seconds: F32, pace: F32) {
   for index, rail in evening.room.rails.all {
     if index == @spins.size { @spins.push(Spin { turned: F32(rail.turned) }) }
     @spins[index].follow(rail, seconds, pace)
+    @spins[index].is_in_use = evening.controller.routes.depths[index] is not none
   }
 
   cloths = Cloths.new(@highlighted)
@@ -76,7 +80,7 @@ fn Scene.follower_marks(self, grain: F32) -> List<Stroke> {
   marks
 }
 
-pub fn Scene.draw(self, canvas: HTMLCanvasElement, camera: Camera2d) {
+pub fn Scene.draw(self, canvas: HTMLCanvasElement, camera: Camera2d, overlay: [Stroke]) {
   var frame = Frame.new(canvas)
   grain = camera.size.y / F32(frame.height)
   coats = gpu.Buffer.of(@wardrobe.looks)
@@ -96,6 +100,6 @@ pub fn Scene.draw(self, canvas: HTMLCanvasElement, camera: Camera2d) {
     coat.draw(edit pass, coats, grain)
     @fixtures.draw_bridges(edit pass, grain)
     lamps.draw(edit pass, @lamps, grain)
-    strokes.draw(edit pass, @follower_marks(grain), grain)
+    strokes.draw(edit pass, @follower_marks(grain) + overlay, grain)
   })
 }

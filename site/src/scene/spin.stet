@@ -5,8 +5,14 @@ import ../crowd/program { ticks_per_second }
 import ../rules/rails { Rail }
 
 // `turned` is in hooks. `speed` is 1 for a rail that's going forward flat out, and `lean` is the
-// angle that its coats trail at.
-pub data Spin { turned: F32 = 0, speed: F32 = 0, lean: F32 = 0, lean_rate: F32 = 0 }
+// angle that its coats trail at. A rail isn't in use until there's a way from it to a counter.
+pub data Spin {
+  turned: F32 = 0,
+  speed: F32 = 0,
+  lean: F32 = 0,
+  lean_rate: F32 = 0,
+  is_in_use: Bool = true,
+}
 
 // `pace` is how many of the evening's seconds pass in a real one.
 pub fn Spin.follow(edit self, rail: Rail, seconds: F32, pace: F32) {

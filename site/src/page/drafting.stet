@@ -1,0 +1,78 @@
+// The player's floor plan, and the tools that change it.
+import shading { Vec2 }
+import widgets/toasts
+import ../plan/plan { Piece, Plan, Refusal }
+import ../plan/presets { Preset }
+import ../plan/sketch
+import ../scene/ghost { Ghost }
+import ./session
+
+pub table Tool | label: Str | hint: Str {
+  look         | "Look"     | "Click a coat to send for it. Drag to move, and scroll to zoom."
+  rail         | "Loop"     | "Draw a loop. Or click for a circle, and click inside it for the next one in."
+  transfer     | "Transfer" | "Click between two loops, or drag from one to another."
+  counter      | "Counter"  | "Click beside a loop, where there's room for a crowd."
+}
+
+pub var plan = Preset.peacock.plan()
+pub var tool = Tool.look
+
+// The places that the pointer has passed since it was pressed, and where it is when it's not.
+var stroke: List<Vec2> = []
+var hovering: Vec2? = none
+
+pub live is_drawing = not @stroke.is_empty()
+
+// What the tool would do if the pointer were let go, or clicked, now.
+pub live preview = preview_of(@tool, @stroke, @hovering, @plan)
+
+pub fn choose(chosen: Tool) { (@tool, @stroke) = (chosen, []) }
+
+pub fn press(place: Vec2) { @stroke = [place] }
+
+pub fn point(place: Vec2?) {
+  @hovering = place
+  if @stroke.last() is some(last) and place is some(next) and (next - last).length() > 0.4 {
+    @stroke.push(next)
+  }
+}
+
+pub fn abandon() { @stroke = [] }
+
+pub fn release() {
+  drawn = replace(edit @stroke, [])
+  if drawn.is_empty() { return }
+  {
+    piece = proposal(@tool, drawn, @plan) else return
+    @plan.add(piece)
+    session.send(:build(piece))
+  } catch reason {
+    toasts.show(reason.message, duration: 3s)
+  }
+}
+
+// A hand that only meant to click may still move a little.
+fn is_tap(drawn: [Vec2]) -> Bool { drawn.all(place => (place - drawn[0]).length() < 1.2) }
+
+fn proposal(with_tool: Tool, drawn: [Vec2], on_plan: Plan) -> Piece? fails Refusal {
+  (first, last) = (try drawn.first(), try drawn.last())
+  match with_tool {
+    :look => none
+    :rail if is_tap(drawn) => sketch.tapped_loop(first, on_plan)
+    :rail => sketch.drawn_loop(drawn, on_plan)
+    :transfer if is_tap(drawn) => sketch.tapped_transfer(first, on_plan)
+    :transfer => sketch.drawn_transfer(first, last, on_plan)
+    :counter => sketch.tapped_counter(last, on_plan)
+  }
+}
+
+fn preview_of(with_tool: Tool, drawn: [Vec2], pointer: Vec2?, on_plan: Plan) -> Ghost? {
+  // A loop that's half drawn can't be judged yet.
+  if with_tool == :rail and not is_tap(drawn) { return :scribble(drawn) }
+  gesture: List<Vec2> = if drawn.is_empty() { [try pointer] } else { drawn }
+  piece = try (proposal(with_tool, gesture, on_plan) catch _ {
+    return if is_tap(gesture) { none } else { :scribble([gesture[0], try gesture.last()]) }
+  })
+
+  if on_plan.refusal(piece) is none { :allowed(piece) } else { :refused(piece) }
+}

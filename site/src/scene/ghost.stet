@@ -1,0 +1,41 @@
+// The outline of something that the player is about to build.
+import shading { Rgba, Vec2, srgb, white }
+import ../plan/plan { Piece, Plan }
+import ./fixtures { desk_place, hook_place }
+import ./strokes { Stroke }
+
+const allowed_color: Rgba = srgb(0x7dffc4).opaque()
+const refused_color: Rgba = srgb(0xff5040).opaque()
+
+pub type Ghost = scribble(List<Vec2>) | allowed(Piece) | refused(Piece)
+
+pub fn Ghost.strokes(self, plan: Plan) -> List<Stroke> {
+  match self {
+    :scribble(places) => List.filled_by(max(places.size - 1, 0), k => Stroke {
+      from: places[k],
+      to: places[k + 1],
+      color: white.opaque(),
+    })
+    :allowed(piece) => outline_of(piece, plan, allowed_color)
+    :refused(piece) => outline_of(piece, plan, refused_color)
+  }
+}
+
+fn outline_of(piece: Piece, plan: Plan, color: Rgba) -> List<Stroke> {
+  match piece {
+    :rail(track) => strokes.around(track.points, color)
+    :transfer(transfer) => {
+      (from, to) =
+        (hook_place(plan.pose(transfer.one_end)), hook_place(plan.pose(transfer.other_end)))
+      strokes.ring(from, 0.5, color) + strokes.ring(to, 0.5, color) + [Stroke { from, to, color }]
+    }
+    :counter(station) => {
+      pose = plan.pose(station)
+      (middle, along, out) = (desk_place(pose), pose.along * 2.4, pose.outward() * 0.6)
+      strokes.around(
+        [middle - along - out, middle + along - out, middle + along + out, middle - along + out],
+        color,
+      )
+    }
+  }
+}
