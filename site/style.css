@@ -68,3 +68,5 @@ canvas.drafting { cursor: crosshair; }
 .bar .segmented [aria-pressed="true"] { background: var(--brass); color: #14110a; }
 .notes .advice { color: #9cc4ff; }
 .toasts { --toasts-inset: auto 18px 72px auto; }
+.plans { display: flex; }
+.bar.bottom { column-gap: 12px; }

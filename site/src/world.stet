@@ -1,9 +1,9 @@
 // Everything that runs from frame to frame: a floor plan, an evening in it, and the picture of
 // that.
 import shading { Vec2 }
-import ./crowd/program { Delegation, Program, ticks_per_second }
+import ./crowd/program { Delegation, Program, keynote_ends, ticks_per_second }
 import ./crowd/tally { Tally }
-import ./evening { Evening, Phase }
+import ./evening { Evening }
 import ./plan/plan { Piece, Plan }
 import ./scene/scene { Scene }
 
@@ -14,11 +14,12 @@ const ticks_between_evenings = 8 * ticks_per_second
 
 // `pick` follows the coat or the guest that's nearest to a place, and sends for the coat.
 pub type Command =
-  | skip_to(Phase)
+  | skip_to(tick: Int)
   | pick(Vec2)
   | send_home(Delegation)
   | highlight(Delegation?)
   | build(Piece)
+  | switch_to(Plan)
 
 // `number` counts the evenings, and picks the crowd. `last_result` is from the latest that ended.
 // `unspent` is the part of a tick that's left over from the last frame.
@@ -28,7 +29,7 @@ pub type World {
   pub readonly scene: Scene,
   pub readonly number: Int = 1,
   pub readonly last_result: Tally? = none,
-  skipping_to: Phase? = none,
+  skipping_to: Int? = none,
   ticks_closed: Int = 0,
   unspent: F32 = 0,
 }
@@ -42,9 +43,9 @@ pub fn World.new(take plan: Plan, head_start: Int = 0) -> World {
 
 pub fn World.obey(edit self, take command: Command) {
   match take command {
-    :skip_to(phase) => {
-      if Int(phase) <= Int(@evening.phase()) { @open_doors() }
-      @skipping_to = phase
+    :skip_to(tick) => {
+      if tick <= @evening.room.now or @evening.phase() == :closed { @open_doors() }
+      @skipping_to = tick
     }
     :pick(place) => {
       @scene.followed = @scene.guest_near(place)
@@ -57,6 +58,10 @@ pub fn World.obey(edit self, take command: Command) {
     }
     :highlight(delegation) => @scene.highlighted = delegation
     :build(piece) => @build(piece)
+    :switch_to(plan) => {
+      @plan = plan
+      @replay()
+    }
   }
 }
 
@@ -65,8 +70,18 @@ fn World.build(edit self, piece: Piece) {
     panic("the page's copy of the plan has already taken this piece")
   }
 
+  // With the first counter, the guests who were turned away get another chance.
+  if piece is :counter(_) and @plan.counters.size == 1 { return @replay() }
   @evening.build([piece])
   @scene.survey(@plan)
+}
+
+// Coats can't be lifted off a rail that's taken away. So the evening is run again on the new plan,
+// up to the time that it had reached or the start of the rush.
+fn World.replay(edit self) {
+  reached = min(@skipping_to else @evening.room.now, keynote_ends)
+  @open_doors()
+  @skipping_to = reached
 }
 
 // Starts this evening again, with the same crowd.
@@ -78,7 +93,7 @@ fn World.open_doors(edit self) {
 
 // `seconds` are real ones, and `pace` is how many of the evening's should pass in each.
 pub fn World.advance(edit self, seconds: F32, pace: F32) {
-  if @skipping_to is some(phase) { return @skip_toward(phase, seconds) }
+  if @skipping_to is some(tick) { return @skip_toward(tick, seconds) }
   @unspent += seconds * pace * F32(ticks_per_second)
   while @unspent >= 1 {
     @tick()
@@ -88,10 +103,9 @@ pub fn World.advance(edit self, seconds: F32, pace: F32) {
   @scene.follow(@evening, @plan, seconds, pace)
 }
 
-fn World.skip_toward(edit self, phase: Phase, seconds: F32) {
-  for _ in 0..skipped_ticks_per_frame {
-    if Int(@evening.phase()) < Int(phase) { @tick() } else { @skipping_to = none }
-  }
+fn World.skip_toward(edit self, tick: Int, seconds: F32) {
+  for _ in 0..min(skipped_ticks_per_frame, tick - @evening.room.now) { @evening.step() }
+  if @evening.room.now >= tick { @skipping_to = none }
 
   pace = F32(skipped_ticks_per_frame) / F32(ticks_per_second) / max(seconds, 0.001)
   @scene.follow(@evening, @plan, seconds, pace)

@@ -1,6 +1,5 @@
-import ./crowd/program { keynote_ends, keynote_starts }
+import ./crowd/program { keynote_starts }
 import ./plan/presets { Preset }
-import ./scene/fixtures
 
 fn run_frames(edit world: World, count: Int, pace: F32) {
   for _ in 0..count { world.advance(0.05, pace) }
@@ -14,13 +13,13 @@ test "the evening runs at the pace that's asked for" {
   expect world.evening.room.now == 4 * ticks_per_second
 }
 
-test "skipping stops at the start of a phase, and skipping back replays the same evening" {
+test "skipping stops on the tick, and skipping back replays the same evening" {
   var world = World.new(Plan.empty())
-  world.obey(:skip_to(:rush))
+  world.obey(:skip_to(keynote_ends))
   run_frames(edit world, 120, 0)
   expect world.evening.room.now == keynote_ends
 
-  world.obey(:skip_to(:keynote))
+  world.obey(:skip_to(keynote_starts))
   run_frames(edit world, 60, 0)
   expect world.evening.room.now == keynote_starts and world.number == 1
 }
@@ -43,7 +42,7 @@ test "picking a coat sends its owner for it, and picking bare floor lets it go" 
   var world = peacock_at_the_keynote()
   hook = world.evening.room.rails.places[4_000] else panic("it was checked in")
   position = world.evening.room.rails.all[hook.rail].position_of(hook.number)
-  world.obey(:pick(fixtures.hook_place(world.plan.tracks[hook.rail].pose(F32(position)))))
+  world.obey(:pick(world.plan.tracks[hook.rail].pose(F32(position)).hook_place()))
   expect world.scene.followed == some(4_000)
 
   run_frames(edit world, 30, 10)
@@ -60,4 +59,14 @@ test "a delegation can be sent home early, while the rest stay" {
   for guest, stage in world.evening.crowd.stages {
     expect (stage is :collecting(_)) == (world.evening.delegations[guest] == :florists)
   }
+}
+
+test "taking a piece away replays the evening to the same moment, on the new plan" {
+  var world = peacock_at_the_keynote()
+  var plan = Preset.peacock.plan()
+  plan.remove(:rail(plan.tracks[4]))
+  world.obey(:switch_to(plan))
+  run_frames(edit world, 60, 0)
+  expect world.evening.room.now == keynote_starts and world.evening.room.rails.all.size == 44
+  expect world.evening.crowd.tally.checked_in == 10_000
 }

@@ -1,8 +1,15 @@
 // The bar along the top of the page, and the notes under it.
-import ../crowd/program { Delegation }
+import ../crowd/program { Delegation, keynote_ends, keynote_starts }
 import ../evening { Phase }
 import ./session
 import ./status { in_seconds, summary }
+
+// The parts of an evening, and the ticks that they start at.
+const parts: List<(Phase, Int)> = [
+  (:check_in, 0),
+  (:keynote, keynote_starts),
+  (:rush, keynote_ends),
+]
 
 pub view TopBar() {
   report = session.report
@@ -31,7 +38,7 @@ view Timeline() {
   report = session.report
 
   <nav class="timeline" aria-label="Skip to a part of the evening">
-    for phase in [Phase.check_in, Phase.keynote, Phase.rush] {
+    for (phase, starts) in parts key phase {
       is_now = phase == report.phase
       percent = if is_now {
         report.percent_done
@@ -40,7 +47,7 @@ view Timeline() {
       } else {
         0
       }
-      <button class="plain" aria-current={is_now} on.click={session.send(:skip_to(phase))}>
+      <button class="plain" aria-current={is_now} on.click={session.send(:skip_to(starts))}>
         {phase.title}
         <span class="gauge"><span style.width="{percent}%"></span></span>
       </button>

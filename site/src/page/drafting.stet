@@ -1,5 +1,6 @@
 // The player's floor plan, and the tools that change it.
 import shading { Vec2 }
+import extra/undo
 import widgets/toasts
 import ../plan/plan { Piece, Plan, Refusal }
 import ../plan/presets { Preset }
@@ -12,10 +13,14 @@ pub table Tool | label: Str | hint: Str {
   rail         | "Loop"     | "Draw a loop. Or click for a circle, and click inside it for the next one in."
   transfer     | "Transfer" | "Click between two loops, or drag from one to another."
   counter      | "Counter"  | "Click beside a loop, where there's room for a crowd."
+  erase        | "Erase"    | "Click a piece to remove it. The evening is then played again without it."
 }
 
 pub var plan = Preset.peacock.plan()
 pub var tool = Tool.look
+
+var history = undo.History<Plan>.new(max_steps: 50)
+pub live can_undo = @history.can_undo()
 
 // The places that the pointer has passed since it was pressed, and where it is when it's not.
 var stroke: List<Vec2> = []
@@ -41,14 +46,30 @@ pub fn abandon() { @stroke = [] }
 
 pub fn release() {
   drawn = replace(edit @stroke, [])
-  if drawn.is_empty() { return }
+  last = drawn.last() else return
+  if @tool == :erase { return erase(sketch.piece_at(last, @plan) else return) }
   {
     piece = proposal(@tool, drawn, @plan) else return
-    @plan.add(piece)
+    @history.change(edit @plan, it => it.add(piece))
     session.send(:build(piece))
   } catch reason {
     toasts.show(reason.message, duration: 3s)
   }
+}
+
+fn erase(piece: Piece) {
+  @history.change(edit @plan, it => it.remove(piece))
+  session.send(:switch_to(@plan))
+}
+
+pub fn load(preset: Preset) {
+  @history.change(edit @plan, it => it = preset.plan())
+  session.send(:switch_to(@plan))
+  if preset == :bare_floor { choose(:rail) }
+}
+
+pub fn take_back() {
+  if @history.undo(edit @plan) { session.send(:switch_to(@plan)) }
 }
 
 // A hand that only meant to click may still move a little.
@@ -57,7 +78,7 @@ fn is_tap(drawn: [Vec2]) -> Bool { drawn.all(place => (place - drawn[0]).length(
 fn proposal(with_tool: Tool, drawn: [Vec2], on_plan: Plan) -> Piece? fails Refusal {
   (first, last) = (try drawn.first(), try drawn.last())
   match with_tool {
-    :look => none
+    :look | :erase => none
     :rail if is_tap(drawn) => sketch.tapped_loop(first, on_plan)
     :rail => sketch.drawn_loop(drawn, on_plan)
     :transfer if is_tap(drawn) => sketch.tapped_transfer(first, on_plan)
@@ -70,6 +91,10 @@ fn preview_of(with_tool: Tool, drawn: [Vec2], pointer: Vec2?, on_plan: Plan) -> 
   // A loop that's half drawn can't be judged yet.
   if with_tool == :rail and not is_tap(drawn) { return :scribble(drawn) }
   gesture: List<Vec2> = if drawn.is_empty() { [try pointer] } else { drawn }
+  if with_tool == :erase {
+    return :refused(try sketch.piece_at(try gesture.last(), on_plan))
+  }
+
   piece = try (proposal(with_tool, gesture, on_plan) catch _ {
     return if is_tap(gesture) { none } else { :scribble([gesture[0], try gesture.last()]) }
   })

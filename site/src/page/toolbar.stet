@@ -1,12 +1,23 @@
 // The bar along the bottom of the page.
 import icons { Icon }
+import ../plan/presets { Preset }
 import ./drafting { Tool }
 import ./session { Speed }
 
 pub view Toolbar() {
   <footer class="bar bottom">
     <Tools/>
+    <button
+      class="icon ghost"
+      aria-label="Undo"
+      data-tip="Undo"
+      disabled={not drafting.can_undo}
+      on.click={drafting.take_back()}
+    >
+      <Icon name={icons.undo_2}/>
+    </button>
     <p class="hint">{drafting.tool.hint}</p>
+    <Plans/>
     <Speeds/>
   </footer>
 }
@@ -20,9 +31,18 @@ view Tools() {
           :rail => <Icon name={icons.lasso}/>
           :transfer => <Icon name={icons.arrow_left_right}/>
           :counter => <Icon name={icons.concierge_bell}/>
+          :erase => <Icon name={icons.eraser}/>
         }
         <span>{tool.label}</span>
       </button>
+    }
+  </div>
+}
+
+view Plans() {
+  <div class="plans" role="group" aria-label="Start from a floor plan">
+    for preset in Preset.all {
+      <button class="ghost small" on.click={drafting.load(preset)}>{preset.title}</button>
     }
   </div>
 }

@@ -1,6 +1,6 @@
 // Closed shapes, as lists of points. The last point joins the first.
 import math { tau }
-import shading { Vec2, direction }
+import shading { Vec2, direction, saturate }
 
 pub fn circle(center: Vec2, radius: F32) -> List<Vec2> {
   List.filled_by(64, k => center + direction(F32(k) / 64 * tau) * radius)
@@ -10,6 +10,11 @@ pub fn after(points: [Vec2], index: Int) -> Vec2 { points[(index + 1) % points.s
 
 pub fn before(points: [Vec2], index: Int) -> Vec2 {
   points[(index + points.size - 1) % points.size]
+}
+
+pub fn distance_to_segment(place: Vec2, from: Vec2, to: Vec2) -> F32 {
+  along = saturate((place - from).dot(to - from) / max((to - from).length_squared(), 1e-6))
+  (place - from.mix(to, along)).length()
 }
 
 pub fn length(points: [Vec2]) -> F32 {

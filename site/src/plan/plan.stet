@@ -68,6 +68,34 @@ pub fn Plan.add(edit self, take piece: Piece) {
   }
 }
 
+// A loop takes its transfer points and counters with it.
+pub fn Plan.remove(edit self, piece: Piece) {
+  match piece {
+    :rail(track) => @remove_rail(@tracks.find(track) else return)
+    :transfer(transfer) => @transfers.retain(other => other != transfer)
+    :counter(station) => @counters.retain(other => other != station)
+  }
+}
+
+fn Plan.remove_rail(edit self, rail: Size) {
+  var tracks = copy @tracks
+  tracks.remove(rail)
+  self = Plan {
+    tracks,
+    transfers: @transfers.filter_map(transfer => Transfer {
+      one_end: try renumbered(transfer.one_end, rail),
+      other_end: try renumbered(transfer.other_end, rail),
+    }),
+    counters: @counters.filter_map(station => renumbered(station, rail)),
+  }
+}
+
+// What a station is called once a rail has been removed, or none if it was on that rail.
+fn renumbered(station: Station, removed: Size) -> Station? {
+  if station.rail == removed { return none }
+  if station.rail < removed { station } else { Station { ..station, rail: station.rail - 1 } }
+}
+
 // Why this piece can't be built, or none if it can.
 pub fn Plan.refusal(self, piece: Piece) -> Refusal? {
   match piece {

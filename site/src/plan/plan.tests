@@ -47,3 +47,17 @@ test "counters keep apart" {
   expect plan.refusal(:counter(plan.station_on(0, vec2(3, -50)))) == :crowded
   expect plan.refusal(:counter(plan.station_on(0, vec2(10, -60)))) is none
 }
+
+test "a loop is removed with what's built on it, and everything else stays where it was" {
+  var plan = three_rings()
+  plan.add(ring(70, 7))
+  plan.add(transfer(plan, 0, 1, 11))
+  plan.add(transfer(plan, 2, 3, 80))
+  for rail in [1, 2] { plan.add(:counter(plan.station_on(rail, vec2(40, 0)))) }
+  (bridge, desk) = (plan.middle_of(plan.transfers[1]), plan.pose(plan.counters[1]))
+
+  plan.remove(ring(23, 10))
+  expect plan.tracks.size == 3
+  expect plan.transfers.map(it => plan.middle_of(it)) == [bridge]
+  expect plan.counters.map(it => plan.pose(it)) == [desk]
+}

@@ -85,3 +85,18 @@ pub fn tapped_counter(place: Vec2, plan: Plan) -> Piece { :counter(station_at(pl
 fn station_at(place: Vec2, plan: Plan) -> Station {
   plan.stations_near(place, reach).first() else fail Refusal.no_loop_here
 }
+
+// The piece that's under a place. Counters and transfer points lie over loops, so they come first.
+pub fn piece_at(place: Vec2, plan: Plan) -> Piece? {
+  for station in plan.counters {
+    if (plan.pose(station).desk_place() - place).length() < 2 { return :counter(station) }
+  }
+
+  for transfer in plan.transfers {
+    (from, to) =
+      (plan.pose(transfer.one_end).hook_place(), plan.pose(transfer.other_end).hook_place())
+    if outline.distance_to_segment(place, from, to) < 0.8 { return :transfer(transfer) }
+  }
+
+  :rail(plan.tracks[(try plan.stations_near(place, lane_width).first()).rail])
+}

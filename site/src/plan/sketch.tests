@@ -60,3 +60,14 @@ test "any scribble makes a loop or is refused" (scribble: List<(i8, i8)>) {
   plan.add(drawn_loop(stroke, plan)) catch _ { return }
   expect plan.tracks[1].points.all(hall.can_build_at)
 }
+
+test "the eraser finds a counter or a transfer point before the loop under it" {
+  var plan = one_ring()
+  plan.add(tapped_loop(center, plan))
+  plan.add(tapped_transfer(center + vec2(12, 0), plan))
+  plan.add(tapped_counter(center + vec2(0, 15), plan))
+  expect piece_at(center + vec2(0, 14.5), plan) is some(:counter(_))
+  expect piece_at(center + vec2(11, 0), plan) is some(:transfer(_))
+  expect piece_at(center + vec2(-10.5, 0), plan) == Piece.rail(plan.tracks[1])
+  expect piece_at(center, plan) is none
+}

@@ -21,6 +21,12 @@ pub data Pose { at: Vec2, along: Vec2 }
 
 pub fn Pose.outward(self) -> Vec2 { @along.perpendicular() * -1 }
 
+// A rail runs along the inside of its lane, and its coats hang outward across the rest.
+pub fn Pose.hook_place(self) -> Vec2 { @at - @outward() * 0.85 }
+
+// A counter stands just clear of the coats' hems.
+pub fn Pose.desk_place(self) -> Vec2 { @at + @outward() * 2 }
+
 // The track that follows a shape, or none if that's too small to hang coats on.
 pub fn Track.around(shape: [Vec2]) -> Track? {
   points = outline.rounded(outline.clockwise(shape), point_spacing, tightest_bend)

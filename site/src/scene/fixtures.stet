@@ -2,19 +2,15 @@
 import gpu
 import graphics { Fragment, RenderPass }
 import shading { Quad, Rgb, Rgba, Vec2, exp, fract, smoothstep, srgb, vec2 }
+import ../plan/outline { distance_to_segment }
 import ../plan/plan { Plan }
 import ../plan/track { Pose, Track, hook_spacing }
-import ./ink { brass, cover, distance_to_segment, lamplight, line }
+import ./ink { brass, cover, lamplight, line }
 import ./spin { Spin }
 
 const silver: Rgb = srgb(0xcfe2ee)
 const blueprint: Rgb = srgb(0x7fb2ff)
 const walnut: Rgb = srgb(0x6b3d22)
-
-// A rail runs along the inside of its lane, and its coats hang outward across the rest.
-pub fn hook_place(pose: Pose) -> Vec2 { pose.at - pose.outward() * 0.85 }
-
-pub fn desk_place(pose: Pose) -> Vec2 { pose.at + pose.outward() * 1.9 }
 
 // A short, straight piece of a rail, which starts at `position`.
 pub data Span { from: Vec2, to: Vec2, rail: u32, position: F32 }
@@ -29,8 +25,8 @@ pub fn Fixtures.of(plan: Plan) -> Fixtures {
   var spans = List<Span>()
   for rail, track in plan.tracks { spans.append(spans_of(track, rail)) }
   bridges = plan.transfers.map(transfer => Bridge {
-    from: hook_place(plan.pose(transfer.one_end)),
-    to: hook_place(plan.pose(transfer.other_end)),
+    from: plan.pose(transfer.one_end).hook_place(),
+    to: plan.pose(transfer.other_end).hook_place(),
   })
 
   Fixtures { spans, bridges, desks: plan.counters.map(station => plan.pose(station)) }
@@ -40,7 +36,7 @@ fn spans_of(track: Track, rail: Size) -> List<Span> {
   List.filled_by(track.points.size * 2, index => {
     position = F32(index) * hooks_per_span
     (from, to) = (track.pose(position), track.pose(position + hooks_per_span))
-    Span { from: hook_place(from), to: hook_place(to), rail: u32(rail), position }
+    Span { from: from.hook_place(), to: to.hook_place(), rail: u32(rail), position }
   })
 }
 
@@ -105,17 +101,17 @@ pub fn Fixtures.draw_desks(self, edit pass: RenderPass, grain: F32) {
   pass.draw_quads(
     desks,
     :add,
-    pose => Quad.square(desk_place(pose), 9),
+    pose => Quad.square(pose.desk_place(), 9),
     (pixel, pose) => lamplight.with_alpha(
-      0.1 * exp((pixel.position_2d() - desk_place(pose)).length_squared() * -0.075)
+      0.1 * exp((pixel.position_2d() - pose.desk_place()).length_squared() * -0.075)
     ),
   )
   pass.draw_quads(
     desks,
     :alpha,
-    pose => Quad.square(desk_place(pose), 3),
+    pose => Quad.square(pose.desk_place(), 3),
     (pixel, pose) => {
-      offset = pixel.position_2d() - desk_place(pose)
+      offset = pixel.position_2d() - pose.desk_place()
       (along, out) = (offset.dot(pose.along), offset.dot(pose.outward()))
       bowed = vec2(along, out + along * along * 0.09)
       outside = distance_to_segment(bowed, vec2(-1.9, 0), vec2(1.9, 0)) - 0.5

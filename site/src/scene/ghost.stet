@@ -1,7 +1,6 @@
 // The outline of something that the player is about to build.
 import shading { Rgba, Vec2, srgb, white }
 import ../plan/plan { Piece, Plan }
-import ./fixtures { desk_place, hook_place }
 import ./strokes { Stroke }
 
 const allowed_color: Rgba = srgb(0x7dffc4).opaque()
@@ -26,12 +25,12 @@ fn outline_of(piece: Piece, plan: Plan, color: Rgba) -> List<Stroke> {
     :rail(track) => strokes.around(track.points, color)
     :transfer(transfer) => {
       (from, to) =
-        (hook_place(plan.pose(transfer.one_end)), hook_place(plan.pose(transfer.other_end)))
+        (plan.pose(transfer.one_end).hook_place(), plan.pose(transfer.other_end).hook_place())
       strokes.ring(from, 0.5, color) + strokes.ring(to, 0.5, color) + [Stroke { from, to, color }]
     }
     :counter(station) => {
       pose = plan.pose(station)
-      (middle, along, out) = (desk_place(pose), pose.along * 2.4, pose.outward() * 0.6)
+      (middle, along, out) = (pose.desk_place(), pose.along * 2.4, pose.outward() * 0.6)
       strokes.around(
         [middle - along - out, middle + along - out, middle + along + out, middle - along + out],
         color,

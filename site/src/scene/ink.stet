@@ -1,5 +1,5 @@
 // Colors, and the small formulas that every shader shares.
-import shading { Rgb, Vec2, saturate, srgb }
+import shading { Rgb, saturate, srgb }
 import ../crowd/program { Delegation }
 
 pub const brass: Rgb = srgb(0xc9a15a)
@@ -28,9 +28,4 @@ pub fn cover(distance: F32, grain: F32) -> F32 { saturate(0.5 - distance / grain
 // The same for a line, which fades as it gets thinner than a pixel.
 pub fn line(distance: F32, half_width: F32, grain: F32) -> F32 {
   cover(distance.abs() - max(half_width, grain * 0.5), grain) * saturate(half_width * 2 / grain)
-}
-
-pub fn distance_to_segment(place: Vec2, from: Vec2, to: Vec2) -> F32 {
-  along = saturate((place - from).dot(to - from) / max((to - from).length_squared(), 1e-6))
-  (place - from.mix(to, along)).length()
 }

@@ -5,7 +5,6 @@ import ../evening { Evening }
 import ../plan/track { Pose }
 import ../rules/cloakroom { Guest }
 import ./figure { Figure }
-import ./fixtures { desk_place }
 import ./ink { Cloths }
 import ./walker { Spot, doorstep, scatter, seat }
 
@@ -78,5 +77,5 @@ fn next_spot(guest: Guest, desk: Pose, edit standing: Int) -> Spot {
   standing += 1
   distance = (F32(standing) * standing_room / fan_spread + 7).sqrt()
   bearing = desk.outward().rotate(direction((scatter(guest) * 2 - 1) * fan_spread))
-  Spot.of(desk_place(desk) - desk.outward() * 1.6 + bearing * distance)
+  Spot.of(desk.desk_place() - desk.outward() * 1.6 + bearing * distance)
 }

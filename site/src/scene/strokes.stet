@@ -2,8 +2,8 @@
 import gpu
 import graphics { RenderPass }
 import shading { Quad, Rgba, Vec2 }
-import ../plan/outline
-import ./ink { cover, distance_to_segment }
+import ../plan/outline { distance_to_segment }
+import ./ink { cover }
 
 pub data Stroke { from: Vec2, to: Vec2, color: Rgba }
 

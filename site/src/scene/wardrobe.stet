@@ -4,7 +4,6 @@ import ../evening { Evening }
 import ../plan/plan { Plan }
 import ../rules/rails { Coat, Hook }
 import ./coat { Look }
-import ./fixtures { hook_place }
 import ./ink { Cloths }
 import ./people { People }
 import ./spin { Spin }
@@ -43,7 +42,7 @@ pub fn Wardrobe.follow(
       coat = load else continue
       pose = plan.tracks[index].pose(F32(number) + turned)
       edit trail = @trails[coat]
-      trail.head_for(Hook { rail: index, number }, hook_place(pose), seconds)
+      trail.head_for(Hook { rail: index, number }, pose.hook_place(), seconds)
       look = Look.of(
         coat,
         cloths.worn_by(evening.delegations[coat]),
