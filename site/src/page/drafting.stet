@@ -90,7 +90,7 @@ fn proposal(with_tool: Tool, drawn: [Vec2], on_plan: Plan) -> Piece? fails Refus
 fn preview_of(with_tool: Tool, drawn: [Vec2], pointer: Vec2?, on_plan: Plan) -> Ghost? {
   // A loop that's half drawn can't be judged yet.
   if with_tool == :rail and not is_tap(drawn) { return :scribble(drawn) }
-  gesture: List<Vec2> = if drawn.is_empty() { [try pointer] } else { drawn }
+  gesture: List<Vec2> = if drawn.is_empty() { [try pointer] } else { copy drawn }
   if with_tool == :erase {
     return :refused(try sketch.piece_at(try gesture.last(), on_plan))
   }

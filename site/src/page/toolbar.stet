@@ -42,7 +42,9 @@ view Tools() {
 view Plans() {
   <div class="plans" role="group" aria-label="Start from a floor plan">
     for preset in Preset.all {
-      <button class="ghost small" on.click={drafting.load(preset)}>{preset.title}</button>
+      <button class="ghost small" data-tip={preset.blurb} on.click={drafting.load(preset)}>
+        {preset.title}
+      </button>
     }
   </div>
 }

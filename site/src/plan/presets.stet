@@ -1,15 +1,15 @@
 // Ready-made floor plans. They're built by the same rules as a player's own.
 import math { pi, tau }
-import shading { Vec2, direction, vec2 }
+import shading { Vec2, clamp, direction, sign, vec2 }
 import ./outline
 import ./plan { Plan, Refusal, Transfer }
 import ./track { Track }
 
-pub table Preset | title: Str {
-  peacock        | "Peacock"
-  clockwork      | "Clockwork"
-  rainbow        | "Rainbow"
-  bare_floor     | "Bare floor"
+pub table Preset | title: Str   | blurb: Str {
+  peacock        | "Peacock"    | "No coat is more than one transfer from a counter."
+  clockwork      | "Clockwork"  | "The back wheels are a long way from the counters."
+  rainbow        | "Rainbow"    | "Handsome, too small, and very slow. Can you mend it?"
+  bare_floor     | "Bare floor" | "Find room for all ten thousand, and keep the wait short."
 }
 
 pub fn Preset.plan(self) -> Plan {
@@ -76,10 +76,20 @@ fn clockwork(edit plan: Plan) {
 
   for k in 0..5 {
     angle = 0.53 + F32(k) * 0.52
-    wheel = add_nest(edit plan, outline.circle(fanned(angle, 78), 17), 6)
+    center = fanned(angle, 78)
+    wheel = add_nest(edit plan, outline.circle(center, 17), 6)
+    for layer in [2, 4] {
+      join(edit plan, wheel + layer, wheel, center + direction(F32(layer) * 0.4 + 4.6) * 10)
+    }
+
     for side in 0..2 {
       join(edit plan, wheel, front[k + side], fanned(angle + (F32(side) - 0.5) * 0.3, 63))
     }
+  }
+
+  for side in [F32(-1), 1] {
+    wheel = add_nest(edit plan, outline.circle(vec2(side * 77, -11.8), 10), 4)
+    join(edit plan, wheel, front[if side < 0 { 0 } else { 5 }], vec2(side * 64, -13))
   }
 }
 
@@ -108,9 +118,9 @@ fn sausage(middle: F32, distance: F32) -> List<Vec2> {
     around = direction(F32(k) / 120 * tau)
 
     // The sides use up the middle of the cosine's range, and the ends use the rest.
-    along = shading.clamp(around.x * 1.25, -1, 1)
+    along = clamp(around.x * 1.25, -1, 1)
     cap = (around.x * 1.25 - along) * 4
-    across = shading.sign(around.y) * max(1 - cap * cap, 0).sqrt()
+    across = sign(around.y) * max(1 - cap * cap, 0).sqrt()
     fanned(middle + along * reach + cap * 2.2 / distance, distance + across * 2.2)
   })
 }
