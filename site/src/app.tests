@@ -57,3 +57,22 @@ test "a new loop is dashed until it has a counter, and then adds to the room" {
   click_at(tab, 120.0, 255.0)
   expect tab.count(css(".advice")) == 0 and figures(tab)[0] != "10,899"
 }
+
+test "the plan is still there after a reload, and one that's been damaged is ignored" {
+  set_time_limit(3m)
+  tab = open_hall()
+  tab.set_gpu_drawing(false)
+  tab.click("Rainbow")
+  tab.reload()
+  wait(200ms)
+  expect figures(tab)[0] == "7,900"
+
+  tab.store(
+    :local,
+    "floor plan",
+    `{"tracks": [], "transfers": [], "counters": [{"rail": 3, "position": 0}]}`,
+  )
+  tab.reload()
+  wait(200ms)
+  expect figures(tab)[0] == "10,899"
+}

@@ -1,11 +1,13 @@
 // The player's floor plan, and the tools that change it.
 import shading { Vec2 }
+import storage
 import extra/undo
 import widgets/toasts
 import ../plan/plan { Piece, Plan, Refusal }
 import ../plan/presets { Preset }
 import ../plan/sketch
 import ../scene/ghost { Ghost }
+import ../world { Command }
 import ./session
 
 pub table Tool | label: Str | hint: Str {
@@ -16,7 +18,10 @@ pub table Tool | label: Str | hint: Str {
   erase        | "Erase"    | "Click a piece to remove it. The evening is then played again without it."
 }
 
-pub var plan = Preset.peacock.plan()
+// Each tab goes on with the plan that it opened with, and the latest change is the one that's kept.
+live saved = storage.slot<Plan?>("floor plan", none)
+
+pub var plan = @saved.value else Preset.peacock.plan()
 pub var tool = Tool.look
 
 var history = undo.History<Plan>.new(max_steps: 50)
@@ -51,7 +56,7 @@ pub fn release() {
   {
     piece = proposal(@tool, drawn, @plan) else return
     @history.change(edit @plan, it => it.add(piece))
-    session.send(:build(piece))
+    commit(:build(piece))
   } catch reason {
     toasts.show(reason.message, duration: 3s)
   }
@@ -59,17 +64,23 @@ pub fn release() {
 
 fn erase(piece: Piece) {
   @history.change(edit @plan, it => it.remove(piece))
-  session.send(:switch_to(@plan))
+  commit(:switch_to(@plan))
 }
 
 pub fn load(preset: Preset) {
   @history.change(edit @plan, it => it = preset.plan())
-  session.send(:switch_to(@plan))
+  commit(:switch_to(@plan))
   if preset == :bare_floor { choose(:rail) }
 }
 
 pub fn take_back() {
-  if @history.undo(edit @plan) { session.send(:switch_to(@plan)) }
+  if @history.undo(edit @plan) { commit(:switch_to(@plan)) }
+}
+
+// Saves a change to the plan, and tells the world about it.
+fn commit(take change: Command) {
+  @saved.set(@plan)
+  session.send(change)
 }
 
 // A hand that only meant to click may still move a little.

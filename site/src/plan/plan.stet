@@ -1,4 +1,5 @@
 // A floor plan: where the rails run, and where their transfer points and counters are.
+import json { Json }
 import shading { Vec2 }
 import ../rules/rails { Station }
 import ./hall
@@ -12,6 +13,8 @@ const counter_spacing: F32 = 6
 const clearance: F32 = lane_width * 0.85
 
 pub data Transfer { one_end: Station, other_end: Station }
+pub Transfer is Json
+
 pub type Piece = rail(Track) | transfer(Transfer) | counter(Station)
 
 pub table Refusal | message: Str {
@@ -29,6 +32,14 @@ pub type Plan {
   pub readonly tracks: List<Track> = [],
   pub readonly transfers: List<Transfer> = [],
   pub readonly counters: List<Station> = [],
+}
+  where counters.all(station => is_on(tracks, station))
+    and transfers.all(it => is_on(tracks, it.one_end) and is_on(tracks, it.other_end))
+
+pub Plan is Json
+
+fn is_on(tracks: [Track], station: Station) -> Bool {
+  station.rail < tracks.size and station.position < tracks[station.rail].hook_count()
 }
 
 pub fn Plan.empty() -> Plan { Plan {} }

@@ -1,6 +1,7 @@
 // The overhead rails and the coats on them. Each rail is a closed loop of hooks that turns as a
 // whole. Other modules can only change the rails through these methods, so the claims here hold
 // whatever a controller tries.
+import json { Json }
 
 // A coat has the same number as the guest who owns it.
 pub type Coat = Size
@@ -11,6 +12,7 @@ pub data Hook { rail: Size, number: Size }
 // A fixed place beside a rail, which the hooks pass as it turns. A rail has as many positions as it
 // has hooks.
 pub data Station { rail: Size, position: Size }
+pub Station is Json
 
 // One direction of a transfer point.
 pub data Crossing { from: Station, to: Station }
