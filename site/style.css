@@ -16,7 +16,7 @@ canvas { position: fixed; inset: 0; width: 100%; height: 100%; touch-action: non
 /* The bars. Their height is in lens.stet too. */
 .bar {
   position: fixed; left: 0; right: 0; box-sizing: border-box; min-height: 62px; padding: 6px 18px;
-  display: flex; flex-wrap: wrap; align-items: center; justify-content: space-between; gap: 6px 20px;
+  display: flex; align-items: center; justify-content: space-between; gap: 6px 20px;
   background: rgb(7 8 15 / 0.88);
 }
 .bar.top { top: 0; }
@@ -40,7 +40,7 @@ h1 {
 .figures .alarm dt, .figures .alarm dd { color: #ff6b5e; }
 
 /* The panels in the hall's corners. The notes let the pointer through to it. */
-aside { position: fixed; top: 78px; padding: 10px 12px; border-radius: 6px; background: rgb(12 14 26 / 0.72); }
+aside { position: fixed; top: 78px; padding: 10px 12px; border-radius: 6px; background: rgb(12 14 26 / 0.85); }
 .notes { left: 18px; box-sizing: border-box; width: 19rem; padding-bottom: 0; pointer-events: none; }
 .notes p { margin: 2px 0 12px; line-height: 1.35; }
 .notes .caption { font: italic 1.03rem/1.3 var(--font-heading); }
@@ -63,10 +63,43 @@ aside { position: fixed; top: 78px; padding: 10px 12px; border-radius: 6px; back
 .swatch { width: 9px; height: 9px; border-radius: 2px; }
 
 canvas.drafting { cursor: crosshair; }
-.hint { flex: 1 1 12rem; margin: 0; color: var(--dim); font-size: 0.9rem; line-height: 1.25; }
+.hint { flex: 1; margin: 0; color: var(--dim); font-size: 0.9rem; line-height: 1.25; white-space: normal; }
 .bar .segmented { background: #171a2b; }
 .bar .segmented [aria-pressed="true"] { background: var(--brass); color: #14110a; }
 .notes .advice { color: #9cc4ff; }
 .toasts { --toasts-inset: auto 18px 72px auto; }
 .plans { display: flex; }
-.bar.bottom { column-gap: 12px; }
+.bar.bottom { column-gap: 8px; white-space: nowrap; }
+
+dialog.help { width: min(38rem, 92vw); max-width: none; background: #12152a; }
+.help .shortcuts { display: grid; grid-template-columns: repeat(auto-fit, minmax(13rem, 1fr)); gap: 0 24px; }
+.help h2 { color: var(--brass); font-weight: 400; }
+.help li { margin-bottom: 6px; }
+
+/* In a smaller window, the panels give way to the hall. */
+@media (max-width: 1180px) {
+  h1 { font-size: 1rem; }
+  .timeline { flex-basis: 15rem; }
+  .figures { gap: 14px; }
+  .hint { font-size: 0.78rem; }
+  .tools span { display: none; }
+  .delegations h2 { font-size: 0.6rem; }
+  .delegations button { padding: 0; font-size: 0.72rem; }
+  .notes { width: 14.5rem; font-size: 0.85rem; }
+  .notes .caption { font-size: 0.9rem; }
+  .lamp-key { gap: 8px; font-size: 0.75rem; }
+}
+
+@media (max-width: 860px) {
+  .bar { flex-wrap: wrap; justify-content: center; padding: 6px 8px; }
+  .bar.bottom { column-gap: 4px; }
+  .timeline { flex-grow: 1; }
+  .figures { flex-basis: 100%; justify-content: space-between; gap: 6px; text-align: center; }
+  .figures dt { font-size: 0.58rem; }
+  .figures dd { font-size: 1rem; }
+  .hint { order: -2; flex-basis: 100%; text-align: center; font-size: 0.8rem; }
+  .plans { order: -1; }
+  .notes { top: 128px; left: 8px; right: 8px; width: auto; }
+  .delegations { display: none; }
+  .toasts { --toasts-inset: auto 8px 150px 8px; }
+}

@@ -3,11 +3,12 @@ import widgets/toasts
 import widgets/tooltips
 import ./page/dashboard { Delegations, Notes, TopBar }
 import ./page/hall_view { Hall }
+import ./page/help { Help }
 import ./page/session
 import ./page/toolbar { Toolbar }
 
 view Page() {
-  <main class="dark">
+  <main class="dark" on.keydown={help.press(event)}>
     <Hall/>
     <TopBar/>
     <Notes/>
@@ -16,6 +17,7 @@ view Page() {
     if session.has_gpu == false {
       <p class="alert no-gpu">"This page needs WebGPU to draw the hall."</p>
     }
+    <Help/>
     <toasts.ToastList/>
     <tooltips.Tooltips/>
   </main>

@@ -1,4 +1,5 @@
 import test_tabs { BrowserTab, css, open_blank_tab, wait }
+import ./page/drafting { Tool }
 
 with test_tabs
 
@@ -75,4 +76,20 @@ test "the plan is still there after a reload, and one that's been damaged is ign
   tab.reload()
   wait(200ms)
   expect figures(tab)[0] == "10,899"
+}
+
+test "the keys choose tools, undo a change and open the help" {
+  set_time_limit(3m)
+  tab = open_hall()
+  tab.set_gpu_drawing(false)
+  tab.press("5")
+  expect tab.texts(css(".hint")) == [Tool.erase.hint]
+
+  tab.click("Rainbow")
+  tab.press("ctrl+z")
+  wait(200ms)
+  expect figures(tab)[0] == "10,899" and tab.is_disabled("Undo")
+
+  tab.press("?")
+  expect tab.has_text(css("dialog"), "overdue after 30 s")
 }

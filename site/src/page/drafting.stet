@@ -12,7 +12,7 @@ import ./session
 
 pub table Tool | label: Str | hint: Str {
   look         | "Look"     | "Click a coat to send for it. Drag to move, and scroll to zoom."
-  rail         | "Loop"     | "Draw a loop. Or click for a circle, and click inside it for the next one in."
+  rail         | "Loop"     | "Draw a loop, or click for a circle. Click inside one to nest another."
   transfer     | "Transfer" | "Click between two loops, or drag from one to another."
   counter      | "Counter"  | "Click beside a loop, where there's room for a crowd."
   erase        | "Erase"    | "Click a piece to remove it. The evening is then played again without it."

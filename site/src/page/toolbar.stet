@@ -2,30 +2,47 @@
 import icons { Icon }
 import ../plan/presets { Preset }
 import ./drafting { Tool }
+import ./help
 import ./session { Speed }
 
 pub view Toolbar() {
   <footer class="bar bottom">
     <Tools/>
-    <button
-      class="icon ghost"
-      aria-label="Undo"
-      data-tip="Undo"
-      disabled={not drafting.can_undo}
-      on.click={drafting.take_back()}
-    >
+    <IconButton label="Undo" is_disabled={not drafting.can_undo} on.press={drafting.take_back()}>
       <Icon name={icons.undo_2}/>
-    </button>
+    </IconButton>
     <p class="hint">{drafting.tool.hint}</p>
     <Plans/>
     <Speeds/>
+    <IconButton label="Reset the view" on.press={session.reset_view()}>
+      <Icon name={icons.maximize}/>
+    </IconButton>
+    <IconButton label="How it works" on.press={help.open()}>
+      <Icon name={icons.circle_question_mark}/>
+    </IconButton>
   </footer>
+}
+
+view IconButton(label: Str, children: view(), on.press, is_disabled: Bool = false) {
+  <button
+    class="icon ghost"
+    aria-label={label}
+    data-tip={label}
+    disabled={is_disabled}
+    on.click={on.press()}
+  >
+    children()
+  </button>
 }
 
 view Tools() {
   <div class="segmented tools" role="group" aria-label="Tool">
     for tool in Tool.all {
-      <button aria-pressed={tool == drafting.tool} on.click={drafting.choose(tool)}>
+      <button
+        aria-label={tool.label}
+        aria-pressed={tool == drafting.tool}
+        on.click={drafting.choose(tool)}
+      >
         match tool {
           :look => <Icon name={icons.hand}/>
           :rail => <Icon name={icons.lasso}/>

@@ -1,0 +1,63 @@
+// The keyboard shortcuts, and the sheet that explains the cloakroom.
+import widgets/dialog
+import widgets/shortcuts { Command }
+import ../evening { patience }
+import ./drafting { Tool }
+import ./session
+import ./status { in_seconds }
+
+type Action = choose(Tool) | undo | pause | reset_view | help
+
+const commands: List<Command<Action>> = [
+  Command { id: :choose(:look), label: "Look", keys: "1" },
+  Command { id: :choose(:rail), label: "Draw a loop", keys: "2" },
+  Command { id: :choose(:transfer), label: "Add a transfer point", keys: "3" },
+  Command { id: :choose(:counter), label: "Add a counter", keys: "4" },
+  Command { id: :choose(:erase), label: "Erase", keys: "5" },
+  Command { id: :undo, label: "Undo", keys: "mod+z" },
+  Command { id: :pause, label: "Pause or play", keys: "p" },
+  Command { id: :reset_view, label: "Reset the view", keys: "0" },
+  Command { id: :help, label: "Help", keys: "?" },
+]
+
+var listener = shortcuts.Listener()
+var is_open = false
+
+pub fn open() { @is_open = true }
+
+pub fn press(event: KeyEvent) {
+  match @listener.press(event, commands) else return {
+    :choose(tool) => drafting.choose(tool)
+    :undo => drafting.take_back()
+    :pause => session.set_speed(if session.speed == :paused { :normal } else { :paused })
+    :reset_view => session.reset_view()
+    :help => open()
+  }
+}
+
+pub view Help() {
+  if @is_open {
+    <dialog.Dialog class="help" aria-label="How it works" on.close={@is_open = false}>
+      <h2>"How it works"</h2>
+      <p>
+        "Ten thousand guests check their coats, hear a keynote, and all want to leave at once. Build them a cloakroom that has room for every coat, and keeps the wait short."
+      </p>
+      <ul>
+        <li>
+          "A loop turns as a whole, so fetching one coat moves every other coat on it nearer or farther away. Small loops come round sooner."
+        </li>
+        <li>
+          "A hook holds one coat. A coat changes loops only at a transfer point, when it lines up with an empty hook. A long transfer point can reach over other loops."
+        </li>
+        <li>
+          "A ticket is overdue after {in_seconds(patience)}. Nobody who asked later is then served, at any counter, until its coat has come."
+        </li>
+        <li>"In a quiet spell, loops that are joined sort each other's coats into bands."</li>
+      </ul>
+      <shortcuts.Sheet commands={commands}/>
+      <footer>
+        <button class="primary" on.click={@is_open = false}>"Close"</button>
+      </footer>
+    </dialog.Dialog>
+  }
+}
