@@ -1,5 +1,8 @@
+import random
 import shading { vec2 }
 import ./plan/outline
+import ./plan/presets { Preset }
+import ./plan/sketch
 import ./plan/track { Track }
 
 fn run_until(edit evening: Evening, phase: Phase) {
@@ -54,4 +57,85 @@ test "a counter that's built during the evening is used at once" {
   evening.build([:counter(plan.station_on(0, vec2(0, 0)))])
   run_until(edit evening, :closed)
   expect turned_away > 0 and evening.crowd.tally.served == 100 - turned_away
+}
+
+// The share of coats whose next hook has a coat of the same delegation.
+fn percent_in_bands(evening: Evening) -> Int {
+  var matched = 0, hanging = 0
+  for rail in evening.room.rails.all {
+    colors = rail.hooks.map(load => load.map(coat => evening.delegations[coat]))
+    for hook, color in colors {
+      if color is none { continue }
+      hanging += 1
+      if color == colors[rail.wrap(hook + 1)] { matched += 1 }
+    }
+  }
+
+  matched * 100 / hanging
+}
+
+test "the peacock takes ten thousand coats, sorts them into bands, and hands them back quickly" {
+  set_time_limit(3m)
+  var evening = Evening.new(Preset.peacock.plan(), Program.new(1))
+  expect evening.controller.routes.depths.all(depth => depth is some(transfers) and transfers <= 1)
+  run_until(edit evening, :keynote)
+  expect evening.crowd.tally.checked_in == 10_000 and percent_in_bands(evening) < 75
+
+  run_until(edit evening, :rush)
+  expect percent_in_bands(evening) > 90
+
+  run_until(edit evening, :closed)
+  expect evening.crowd.tally.served == 10_000
+  expect (evening.crowd.tally.average_wait() else 0) < 12 * ticks_per_second
+}
+
+test "the slower plans make guests overdue, and still give every coat back" {
+  set_time_limit(3m)
+  var evening = Evening.new(each(Preset.clockwork, Preset.rainbow).plan(), Program.new(1))
+  run_until(edit evening, :closed)
+  tally = evening.crowd.tally
+  expect tally.overdue > 0
+    and tally.served == tally.checked_in
+    and tally.served + tally.kept == 10_000
+  expect evening.room.rails.places.all(place => place is none)
+}
+
+// Whatever a click at a random place would build, in a part of the hall that soon gets crowded.
+fn random_piece(edit rng: random.Rng, plan: Plan) -> Piece {
+  place = vec2(F32(rng.between(-30, 30)), F32(rng.between(-80, -40)))
+  match rng.below(7) {
+    0..=1 => sketch.tapped_loop(place, plan)
+    2..=5 => sketch.tapped_transfer(place, plan)
+    else => sketch.tapped_counter(place, plan)
+  }
+}
+
+test "every coat goes home, whatever the player builds or asks for along the way" {
+  set_time_limit(3m)
+  var rng = random.new(each(0..8)), plan = Plan.empty()
+  var evening = Evening.new(plan, Program.new(1, guests: 2_000))
+  for _ in 0..100 {
+    for _ in 0..rng.below(4 * ticks_per_second) { evening.step() }
+    for _ in 0..rng.below(30) { evening.send_home(rng.below(2_000)) }
+    piece = random_piece(edit rng, plan) catch _ { continue }
+    plan.add(piece) catch _ { continue }
+    evening.build([piece])
+  }
+
+  run_until(edit evening, :closed)
+  expect evening.crowd.tally.served == evening.crowd.tally.checked_in
+  expect evening.crowd.tally.served + evening.crowd.tally.kept == 2_000
+  expect evening.room.rails.places.all(place => place is none)
+}
+
+test "a wait is timed from when the guest reaches the counter" {
+  var evening = Evening.new(one_loop(), Program.new(1, guests: 10))
+  run_until(edit evening, :keynote)
+  sent = evening.room.now
+  evening.send_home(3)
+  while evening.crowd.stages[3] != :gone { evening.step() }
+
+  waited = evening.room.now - 1 - sent - 5 * ticks_per_second
+  expect evening.crowd.tally.average_wait() == waited and evening.crowd.tally.longest_wait == waited
+  expect 0 <= waited <= 315 / 2
 }
