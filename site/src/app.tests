@@ -1,71 +1,212 @@
-import test_tabs { BrowserTab, css, open_blank_tab, wait }
+import shading { direction, vec2 }
+import test_tabs { css, open_tab, wait }
+import ./crowd/program { Delegation, Program, keynote_ends }
+import ./evening { Evening }
+import ./hall_tab {
+  brightest_at, click_at, color_at, delegation_of, develop, figures, is_dark, left_ring,
+  middle_ring, open_hall, pause_at, point_at, right_ring, three_rings,
+}
 import ./page/drafting { Tool }
+import ./plan/outline { distance_to_segment }
+import ./plan/presets { Preset }
+import ./scene/fixtures { Fixtures }
+import ./scene/walker { seat }
 
 with test_tabs
 
-fn open_hall() -> BrowserTab {
-  tab = open_blank_tab()
-  tab.add_gpu()
-  tab.resize(1000, 600)
-  tab.visit("/")
-  wait(50ms)
-  tab
-}
+// ## The picture
 
-test "the rails are hung with coats of several colors" {
+test "the first screen has coats on the rails and guests in the foyer" {
   set_time_limit(3m)
   tab = open_hall()
+  develop(tab)
+  along_a_feather =
+    List.filled_by(30, k => delegation_of(color_at(tab, vec2(7.6, F32(k) * 0.5 - 82))))
+  expect Set.of(along_a_feather.filter_map(it => it)).size >= 3
 
-  // This strip runs along the side of the middle feather.
-  colors = List.filled_by(40, k => tab.color_at(css("canvas"), 534.0, 130.0 + F64(k) * 2.0))
-  expect colors.any(it => it.r > it.b + 60) and colors.any(it => it.b > it.r + 60)
+  at_a_counter = List.filled_by(20, k => color_at(tab, vec2(F32(k) * 0.2 - 2, -34.2)))
+  expect at_a_counter.any(color => max(color.r, color.b) > 170)
+  expect is_dark(color_at(tab, vec2(-85, -70)))
 }
 
-fn figures(tab: BrowserTab) -> List<Text> { tab.texts(css(".figures dd")) }
-
-test "the timeline skips to the keynote, when every coat has been hung up" {
+test "each band of coats is drawn where it hangs, in its color, and each gap is empty" {
   set_time_limit(3m)
+  plan = Preset.peacock.plan()
+  var evening = Evening.new(plan, Program.new(1))
+  for _ in 0..keynote_ends { evening.step() }
+
   tab = open_hall()
+  pause_at(tab, "The rush")
+  develop(tab)
+  bridges = Fixtures.of(plan).bridges
+  var bands = 0, gaps = 0
+  for index in 21..24 {
+    rail = evening.room.rails.all[index]
+    colors = rail.hooks.map(load => load.map(coat => evening.delegations[coat]))
+    for hook in 0..rail.size() by 20 {
+      // Coats overlap, so only the middle of a band or a gap is a fair test, and only where no
+      // transfer point lies over it.
+      if any offset in -6..=6 { colors[rail.wrap(hook + offset)] != colors[hook] } { continue }
+      place = plan.tracks[index].pose(F32(rail.position_of(hook))).at
+      if bridges.any(it => distance_to_segment(place, it.from, it.to) < 0.8) { continue }
+      expect delegation_of(color_at(tab, place)) == colors[hook]
+      if colors[hook] is none { gaps += 1 } else { bands += 1 }
+    }
+  }
+
+  expect bands > 15 and gaps > 5
+}
+
+test "rails, transfer points, counters and seated delegations are all drawn" {
+  set_time_limit(3m)
+  tab = open_hall(three_rings())
+  pause_at(tab, "Check-in")
+  develop(tab)
+  rail = brightest_at(tab, right_ring + vec2(0, -12.15))
+  expect rail.r > 100 and rail.r > rail.b + 30
+  unused_rail =
+    List.filled_by(8, k => brightest_at(tab, left_ring + direction(F32(k) * 0.04) * 12.15))
+  expect unused_rail.any(color => color.b > 200 and color.r < 150)
+  bridge = brightest_at(tab, middle_ring + vec2(16.5, 0))
+  expect min(bridge.r, min(bridge.g, bridge.b)) > 120
+  desk = color_at(tab, middle_ring + vec2(0, 15))
+  expect desk.r > 90 and desk.r > desk.g + 25 and desk.g > desk.b
+  expect is_dark(color_at(tab, seat(5_000, 10_000).place()))
+
   tab.set_gpu_drawing(false)
+  pause_at(tab, "Keynote")
+  develop(tab)
+  delegations = Program.new(1).delegations
+  for delegation in [Delegation.astronomers, Delegation.entomologists, Delegation.librarians] {
+    guest = (delegations.find(delegation) else 0) + 300
+    expect delegation_of(brightest_at(tab, seat(guest, 10_000).place())) == delegation
+  }
+}
+
+test "wanted coats have white and blue lamps, which turn red when they're overdue" {
+  set_time_limit(3m)
+  tab = open_hall()
+  pause_at(tab, "The rush")
+  tab.click("Play")
+
+  // By now the rails are so busy that some coats are being carried away from their counters.
+  wait(18s)
+  develop(tab)
+  feathers = Preset.peacock.plan().tracks
+  lamps = List.filled_by(
+    180,
+    k => color_at(tab, feathers[k / 20 * 5].pose(F32(k % 20) * 27).hook_place()),
+  )
+  expect lamps.any(color => color.r > 250 and color.g > 250)
+  expect lamps.any(color => color.b > 250 and color.r < 80)
+  expect not lamps.any(color => color.r > 250 and color.g < 70)
+
+  tab.set_gpu_drawing(false)
+  tab.click("Rainbow")
+  wait(12s)
+  tab.click("Fast forward")
+  wait(10s)
+  develop(tab)
+  expect tab.has_text(css(".caption"), "A ticket is overdue.") and figures(tab)[4] != "0"
+  track = Preset.rainbow.plan().tracks[16]
+  late = List.filled_by(70, k => color_at(tab, track.pose(F32(k) * 10).hook_place()))
+  expect late.any(color => color.r > 250 and color.g < 70)
+}
+
+test "pointing at a delegation dims the others, and the picture survives losing the GPU" {
+  set_time_limit(3m)
+  tab = open_hall(three_rings())
+  pause_at(tab, "Keynote")
+  tab.lose_gpu(missing_for: 1s)
+  wait(5s)
+  tab.hover("Librarians")
+  develop(tab)
+  expect is_dark(brightest_at(tab, seat(300, 10_000).place()))
+  expect delegation_of(brightest_at(tab, seat(9_700, 10_000).place())) == :librarians
+}
+
+// ## Playing
+
+test "a whole evening is counted, from check-in to the result" {
+  set_time_limit(3m)
+  tab = open_hall(three_rings())
   expect tab.texts(css("[aria-current=true]")) == ["Check-in"]
-
-  tab.click("Pause")
-  tab.click("Keynote")
-  wait(1s)
+  pause_at(tab, "Keynote")
   expect tab.texts(css("[aria-current=true]")) == ["Keynote"]
-  expect figures(tab) == ["10,899", "10,000", "0", "–", "0"]
+
+  // Two loops of 340 hooks are in use, and are filled to 66%.
+  expect figures(tab) == ["448", "448", "0", "–", "0"]
+
+  pause_at(tab, "The rush")
+  tab.click("Fast forward")
+  wait(14s)
+  expect tab.is_visible("Evening 2")
+  expect tab.has_text(css(".result"), "448 coats went home.")
 }
 
-fn click_at(tab: BrowserTab, x: F64, y: F64) {
-  tab.point_at(css("canvas"), x, y)
-  tab.pointer_down()
-  tab.pointer_up()
-  wait(200ms)
-}
-
-test "a new loop is dashed until it has a counter, and then adds to the room" {
+test "clicking a coat rings it, and sends its owner for it" {
   set_time_limit(3m)
-  tab = open_hall()
+  tab = open_hall(three_rings())
+  pause_at(tab, "Keynote")
+  expect is_dark(color_at(tab, vec2(-70, -20)))
+  click_at(tab, seat(0, 10_000).place())
+  expect tab.is_visible("Coat 1, Astronomers")
+
+  click_at(tab, middle_ring + vec2(0, -12.15))
+  expect tab.texts(css(".story")) == ["Its owner is on the way to hand in the ticket."]
+  develop(tab)
+  above_the_coat = List.filled_by(12, k => color_at(tab, middle_ring + vec2(0, -13 - F32(k) / 6)))
+  expect above_the_coat.any(color => min(color.r, min(color.g, color.b)) > 240)
+
   tab.set_gpu_drawing(false)
+  tab.click("Fast forward")
+  wait(4s)
+  expect tab.texts(css(".story")) == ["It has gone home with its owner."]
+}
+
+test "a loop is drawn by hand, joined up, erased and brought back" {
+  set_time_limit(3m)
+  tab = open_hall(three_rings())
   tab.click("Loop")
-  click_at(tab, 120.0, 200.0)
-  expect tab.texts(css(".advice")) == ["1 dashed loop needs a transfer point or a counter."]
-  expect figures(tab)[0] == "10,899"
+  center = vec2(66, -55)
+  point_at(tab, center + vec2(13, 0))
+  tab.pointer_down()
+  for k in 1..20 { point_at(tab, center + direction(F32(k) * 0.32) * 13) }
+  tab.pointer_up()
+  wait(300ms)
+  expect tab.texts(css(".advice")) == ["2 dashed loops need a transfer point or a counter."]
+  expect figures(tab)[0] == "448"
+
+  tab.click("Transfer")
+  point_at(tab, vec2(49.5, -55))
+  develop(tab)
+  ghost = brightest_at(tab, vec2(49.5, -55))
+  expect ghost.g > 240 and ghost.r < 150
+  tab.set_gpu_drawing(false)
+  click_at(tab, vec2(49.5, -55))
+
+  // The new loop has 330 hooks.
+  expect figures(tab)[0] == "666"
+
+  tab.press("5")
+  expect tab.texts(css(".hint")) == [Tool.erase.hint]
+  click_at(tab, right_ring + vec2(0, -13))
+  expect figures(tab)[0] == "224"
+  tab.press("ctrl+z")
+  wait(300ms)
+  expect figures(tab)[0] == "666"
 
   tab.click("Counter")
-  click_at(tab, 500.0, 500.0)
+  click_at(tab, vec2(-70, -20))
   expect tab.is_visible("There's no loop there.")
-  click_at(tab, 120.0, 255.0)
-  expect tab.count(css(".advice")) == 0 and figures(tab)[0] != "10,899"
 }
 
 test "the plan is still there after a reload, and one that's been damaged is ignored" {
   set_time_limit(3m)
   tab = open_hall()
-  tab.set_gpu_drawing(false)
   tab.click("Rainbow")
   tab.reload()
-  wait(200ms)
+  wait(300ms)
   expect figures(tab)[0] == "7,900"
 
   tab.store(
@@ -74,22 +215,15 @@ test "the plan is still there after a reload, and one that's been damaged is ign
     `{"tracks": [], "transfers": [], "counters": [{"rail": 3, "position": 0}]}`,
   )
   tab.reload()
-  wait(200ms)
+  wait(300ms)
   expect figures(tab)[0] == "10,899"
 }
 
-test "the keys choose tools, undo a change and open the help" {
+test "a browser with no GPU is told so, and can still read the help" {
   set_time_limit(3m)
-  tab = open_hall()
-  tab.set_gpu_drawing(false)
-  tab.press("5")
-  expect tab.texts(css(".hint")) == [Tool.erase.hint]
-
-  tab.click("Rainbow")
-  tab.press("ctrl+z")
-  wait(200ms)
-  expect figures(tab)[0] == "10,899" and tab.is_disabled("Undo")
-
+  tab = open_tab("/")
+  wait(100ms)
+  expect tab.is_visible("This page needs WebGPU to draw the hall.")
   tab.press("?")
   expect tab.has_text(css("dialog"), "overdue after 30 s")
 }

@@ -5,7 +5,7 @@ import shading { Quad, Rgb, Rgba, Vec2, mix, smoothstep, srgb, vec2 }
 import ../plan/hall { auditorium_radius }
 import ./ink { cover }
 
-const hair: Rgb = srgb(0x2a1a14)
+const hair: Rgb = srgb(0x5a3a26)
 
 pub data Figure { at: Vec2, color: Rgb, has_coat: Bool }
 
@@ -37,5 +37,7 @@ fn Figure.color_at(self, pixel: Fragment, grain: F32) -> Rgba {
 
   // Guests fade into the dark of the street.
   indoors = smoothstep(3.2, 0.8, @at.y)
-  (@color.mix(hair, head) * mix(0.6, 1, @in_foyer())).with_alpha(cover(shoulders, grain) * indoors)
+  (@color.mix(hair, head * 0.7) * mix(0.6, 1, @in_foyer())).with_alpha(
+    cover(shoulders, grain) * indoors
+  )
 }

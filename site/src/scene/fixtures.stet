@@ -86,8 +86,8 @@ pub fn Fixtures.draw_bridges(self, edit pass: RenderPass, grain: F32) {
       from_bar = distance_to_segment(place, bridge.from, bridge.to)
       from_wheel = min((place - bridge.from).length(), (place - bridge.to).length())
       metal = max(
-        line(from_bar, 0.06, grain) * cover(0.24 - from_wheel, grain),
-        line(from_wheel - 0.27, 0.07, grain),
+        line(from_bar, max(0.06, grain * 0.6), grain) * cover(0.24 - from_wheel, grain),
+        line(from_wheel - 0.3, max(0.07, grain * 0.6), grain),
       )
       shadow = cover(min(from_bar - 0.16, from_wheel - 0.44), grain + 0.1)
       (silver * (metal * 0.85)).with_alpha(max(metal, shadow * 0.7))

@@ -1,6 +1,6 @@
 // How each rail is seen to turn. The real rails jump a whole hook in each tick, and can reverse at
 // once, so the picture follows them a moment behind.
-import shading { clamp, exp, modulo }
+import shading { clamp, exp, mix, modulo }
 import ../crowd/program { ticks_per_second }
 import ../rules/rails { Rail }
 
@@ -20,7 +20,12 @@ pub fn Spin.follow(edit self, rail: Rail, seconds: F32, pace: F32) {
   behind = modulo(F32(rail.turned) - @turned + size / 2, size) - size / 2
   step = behind * (1 - exp(seconds * -16 * max(pace, 1)))
   @turned = modulo(@turned + step, size)
-  @speed = clamp(step / max(seconds * pace * F32(ticks_per_second), 0.01), -1, 1)
+
+  // The speed is averaged over the evening's time, so it holds still while that's paused.
+  ticks = seconds * pace * F32(ticks_per_second)
+  if ticks > 0 {
+    @speed = mix(@speed, clamp(step / ticks, -1, 1), 1 - exp(ticks / -4))
+  }
 
   // The coats swing like pendulums.
   @lean_rate += ((@speed * min(pace, 1) * 0.42 - @lean) * 70 - @lean_rate * 7) * seconds

@@ -1,0 +1,93 @@
+// Helpers for tests that open the page, and look at its picture.
+import json
+import shading { Vec2, vec2 }
+import test_tabs { BrowserTab, TestColor, css, open_blank_tab, wait }
+import ./crowd/program { Delegation }
+import ./plan/outline
+import ./plan/plan { Plan }
+import ./plan/sketch
+import ./plan/track { Track }
+
+pub const left_ring = vec2(-45, -55)
+pub const middle_ring = vec2(0, -55)
+pub const right_ring = vec2(33, -55)
+
+// The middle ring has a counter at the bottom, and is joined to the right one. The left one isn't
+// joined to anything. Each has 340 hooks.
+pub fn three_rings() -> Plan {
+  var plan = Plan.empty()
+  for center in [middle_ring, right_ring, left_ring] {
+    plan.add(:rail(Track.around(outline.circle(center, 13)) else panic("it fits")))
+  }
+
+  plan.add(sketch.drawn_transfer(middle_ring + vec2(13, 0), right_ring - vec2(13, 0), plan))
+  plan.add(sketch.tapped_counter(middle_ring + vec2(0, 14), plan))
+  plan
+}
+
+// Drawing is slow, so it's off until a test calls `develop`.
+pub fn open_hall(plan: Plan? = none) -> BrowserTab {
+  tab = open_blank_tab()
+  tab.add_gpu()
+  tab.resize(1170, 742)
+  if plan is some(saved) { tab.store(:local, "floor plan", json.encode(saved)) }
+  tab.visit("/")
+  tab.set_gpu_drawing(false)
+  tab.set_frame_rate(10)
+  wait(300ms)
+  tab
+}
+
+// Pauses the evening, and skips to the start of one of its parts.
+pub fn pause_at(tab: BrowserTab, part: Str) {
+  tab.click("Pause")
+  tab.click(part)
+  wait(12s)
+}
+
+pub fn develop(tab: BrowserTab) {
+  tab.set_gpu_drawing(true)
+  wait(200ms)
+}
+
+pub fn figures(tab: BrowserTab) -> List<Text> { tab.texts(css(".figures dd")) }
+
+// In a window of this size a meter is six pixels, and the lectern is at (585, 659).
+fn pixel_of(place: Vec2) -> (F64, F64) { (585.0 + F64(place.x) * 6.0, 659.0 + F64(place.y) * 6.0) }
+
+pub fn point_at(tab: BrowserTab, place: Vec2) {
+  (x, y) = pixel_of(place)
+  tab.point_at(css("canvas"), x, y)
+}
+
+pub fn click_at(tab: BrowserTab, place: Vec2) {
+  point_at(tab, place)
+  tab.pointer_down()
+  tab.pointer_up()
+  wait(300ms)
+}
+
+pub fn color_at(tab: BrowserTab, place: Vec2) -> TestColor {
+  (x, y) = pixel_of(place)
+  tab.color_at(css("canvas"), x, y)
+}
+
+// A thin line may fall between pixels, so this takes the brightest of the four round a place.
+pub fn brightest_at(tab: BrowserTab, place: Vec2) -> TestColor {
+  corners =
+    [vec2(-1, -1), vec2(1, -1), vec2(-1, 1), vec2(1, 1)].map(it => color_at(tab, place + it / 12))
+  corners.max_by(it => it.r + it.g + it.b) else panic("there are four")
+}
+
+pub fn is_dark(color: TestColor) -> Bool { max(color.r, max(color.g, color.b)) < 80 }
+
+// The delegation whose color this is most like, however brightly it's lit.
+pub fn delegation_of(color: TestColor) -> Delegation? {
+  if is_dark(color) { return none }
+  seen = shading.vec3(F32(color.r), F32(color.g), F32(color.b)).normalize_or_zero()
+  Delegation.all.max_by(it => {
+    shading.vec3(F32(it.color >> 16), F32((it.color >> 8) & 255), F32(it.color & 255))
+      .normalize_or_zero()
+      .dot(seen)
+  })
+}
