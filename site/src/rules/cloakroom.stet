@@ -1,6 +1,6 @@
 // The rails, with the counters that take coats in and give them back. A controller can ask for any
 // of these moves at any time, and one that would break a rule is refused.
-import ./rails { Coat, Direction, Rails, Station, has_station, only_moves }
+import ./rails { Coat, Direction, Rails, Station, has_station, only_moves, only_moves_at_transfers }
 
 // A guest has the same number as their coat.
 pub type Guest = Size
@@ -37,6 +37,7 @@ pub type Cloakroom {
     }
   }
   claim every method { @patience == old @patience and @now >= old @now }
+  claim every method { only_moves_at_transfers(old @rails, @rails) }
   claim every method { coats_leave_with_their_owners(old self, self) }
   claim every method { tickets_stand_until_served(old self, self) }
   claim every method { overdue_tickets_go_first(old self, self) }

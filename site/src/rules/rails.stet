@@ -91,7 +91,7 @@ pub fn has_station(all: [Rail], station: Station) -> Bool {
 }
 
 // A coat changes hooks only where a transfer point lines it up with an empty one.
-spec fn only_moves_at_transfers(before: Rails, after: Rails) -> Bool {
+pub spec fn only_moves_at_transfers(before: Rails, after: Rails) -> Bool {
   after.places.size == before.places.size and every coat, place in before.places {
     if place is some(from) and after.places[coat] is some(to) and from != to {
       any crossing in before.crossings {
