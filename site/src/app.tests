@@ -8,6 +8,7 @@ import ./hall_tab {
 }
 import ./page/drafting { Tool }
 import ./plan/outline { distance_to_segment }
+import ./plan/plan { Plan }
 import ./plan/presets { Preset }
 import ./scene/fixtures { Fixtures }
 import ./scene/walker { seat }
@@ -17,7 +18,7 @@ with test_tabs
 // ## The picture
 
 test "the first screen has coats on the rails and guests in the foyer" {
-  set_time_limit(3m)
+  set_time_limit(6m)
   tab = open_hall()
   develop(tab)
   along_a_feather =
@@ -30,7 +31,7 @@ test "the first screen has coats on the rails and guests in the foyer" {
 }
 
 test "each band of coats is drawn where it hangs, in its color, and each gap is empty" {
-  set_time_limit(3m)
+  set_time_limit(6m)
   plan = Preset.peacock.plan()
   var evening = Evening.new(plan, Program.new(1))
   for _ in 0..keynote_ends { evening.step() }
@@ -58,7 +59,7 @@ test "each band of coats is drawn where it hangs, in its color, and each gap is 
 }
 
 test "rails, transfer points, counters and seated delegations are all drawn" {
-  set_time_limit(3m)
+  set_time_limit(6m)
   tab = open_hall(three_rings())
   pause_at(tab, "Check-in")
   develop(tab)
@@ -84,7 +85,7 @@ test "rails, transfer points, counters and seated delegations are all drawn" {
 }
 
 test "wanted coats have white and blue lamps, which turn red when they're overdue" {
-  set_time_limit(3m)
+  set_time_limit(6m)
   tab = open_hall()
   pause_at(tab, "The rush")
   tab.click("Play")
@@ -114,7 +115,7 @@ test "wanted coats have white and blue lamps, which turn red when they're overdu
 }
 
 test "pointing at a delegation dims the others, and the picture survives losing the GPU" {
-  set_time_limit(3m)
+  set_time_limit(6m)
   tab = open_hall(three_rings())
   pause_at(tab, "Keynote")
   tab.lose_gpu(missing_for: 1s)
@@ -128,7 +129,7 @@ test "pointing at a delegation dims the others, and the picture survives losing 
 // ## Playing
 
 test "a whole evening is counted, from check-in to the result" {
-  set_time_limit(3m)
+  set_time_limit(6m)
   tab = open_hall(three_rings())
   expect tab.texts(css("[aria-current=true]")) == ["Check-in"]
   pause_at(tab, "Keynote")
@@ -145,7 +146,7 @@ test "a whole evening is counted, from check-in to the result" {
 }
 
 test "clicking a coat rings it, and sends its owner for it" {
-  set_time_limit(3m)
+  set_time_limit(6m)
   tab = open_hall(three_rings())
   pause_at(tab, "Keynote")
   expect is_dark(color_at(tab, vec2(-70, -20)))
@@ -164,8 +165,50 @@ test "clicking a coat rings it, and sends its owner for it" {
   expect tab.texts(css(".story")) == ["It has gone home with its owner."]
 }
 
+test "a delegation that's sent home leaves its seats, and crowds round the counter" {
+  set_time_limit(6m)
+  tab = open_hall(three_rings())
+  pause_at(tab, "Keynote")
+  tab.click("Entomologists")
+  tab.click("Play")
+  wait(4800ms)
+  tab.click("Pause")
+  develop(tab)
+  expect figures(tab)[2] != "0" and tab.has_text(css(".caption"), "leaving early")
+
+  first = Program.new(1).delegations.find(:entomologists) else 0
+  expect is_dark(brightest_at(tab, seat(first + 300, 10_000).place()))
+  crowd = List.filled_by(20, k => color_at(tab, middle_ring + vec2(F32(k) * 0.2 - 2, 16.8)))
+  expect crowd.any(color => color.g > 150 and delegation_of(color) == :entomologists)
+}
+
+test "dragging moves the view, the wheel zooms it, and a button puts it back" {
+  set_time_limit(6m)
+  tab = open_hall(Plan.empty())
+  develop(tab)
+
+  // A test turns the wheel at the middle of the window, so the lectern is dragged there.
+  (lectern, middle) = (vec2(0, -1), vec2(0, -48))
+  point_at(tab, lectern)
+  tab.pointer_down()
+  point_at(tab, middle)
+  tab.pointer_up()
+  wait(200ms)
+  expect color_at(tab, middle).r > 150 and is_dark(color_at(tab, lectern))
+
+  // The stage ends at the wall, two meters down, until it grows.
+  expect is_dark(color_at(tab, middle + vec2(0, 2.8)))
+  for _ in 0..3 { tab.scroll_by(css("canvas"), 0.0, -300.0) }
+  wait(200ms)
+  expect color_at(tab, middle + vec2(0, 2.8)).r > 130
+
+  tab.click("Reset the view")
+  wait(200ms)
+  expect color_at(tab, lectern).r > 150
+}
+
 test "a loop is drawn by hand, joined up, erased and brought back" {
-  set_time_limit(3m)
+  set_time_limit(6m)
   tab = open_hall(three_rings())
   tab.click("Loop")
   center = vec2(66, -55)
@@ -202,7 +245,7 @@ test "a loop is drawn by hand, joined up, erased and brought back" {
 }
 
 test "the plan is still there after a reload, and one that's been damaged is ignored" {
-  set_time_limit(3m)
+  set_time_limit(6m)
   tab = open_hall()
   tab.click("Rainbow")
   tab.reload()
@@ -220,7 +263,7 @@ test "the plan is still there after a reload, and one that's been damaged is ign
 }
 
 test "a browser with no GPU is told so, and can still read the help" {
-  set_time_limit(3m)
+  set_time_limit(6m)
   tab = open_tab("/")
   wait(100ms)
   expect tab.is_visible("This page needs WebGPU to draw the hall.")

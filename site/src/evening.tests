@@ -112,11 +112,11 @@ fn random_piece(edit rng: random.Rng, plan: Plan) -> Piece {
 
 test "every coat goes home, whatever the player builds or asks for along the way" {
   set_time_limit(3m)
-  var rng = random.new(each(0..8)), plan = Plan.empty()
+  var rng = random.new(each(0..16)), plan = one_loop()
   var evening = Evening.new(plan, Program.new(1, guests: 2_000))
-  for _ in 0..100 {
-    for _ in 0..rng.below(4 * ticks_per_second) { evening.step() }
-    for _ in 0..rng.below(30) { evening.send_home(rng.below(2_000)) }
+  for _ in 0..400 {
+    for _ in 0..rng.below(ticks_per_second) { evening.step() }
+    for _ in 0..rng.below(6) { evening.send_home(rng.below(2_000)) }
     piece = random_piece(edit rng, plan) catch _ { continue }
     plan.add(piece) catch _ { continue }
     evening.build([piece])
@@ -124,6 +124,7 @@ test "every coat goes home, whatever the player builds or asks for along the way
 
   run_until(edit evening, :closed)
   expect evening.crowd.tally.served == evening.crowd.tally.checked_in
+  expect evening.crowd.tally.served > 200
   expect evening.crowd.tally.served + evening.crowd.tally.kept == 2_000
   expect evening.room.rails.places.all(place => place is none)
 }

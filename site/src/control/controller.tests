@@ -136,3 +136,17 @@ test "a quiet spell combs a jumble of four colors into a few long bands" (seed: 
   expect band_count(room, colors) <= 16
   expect controller.tidying.combs.is_empty()
 }
+
+test "a back rail doesn't double back for a newer coat while an older one is overdue" {
+  var room = one_rail([40, 97], 5)
+  room.add_rail(100)
+  room.add_transfer(Station { rail: 0, position: 0 }, Station { rail: 1, position: 0 })
+  room.add_counter(Station { rail: 1, position: 0 })
+  expect room.ask(0, 1)
+  for _ in 0..5 { room.tick() }
+  expect room.ask(1, 1)
+
+  var controller = Controller.new(room, [])
+  for _ in 0..=40 { _ = controller.step(edit room) }
+  expect room.waiting == [1]
+}
