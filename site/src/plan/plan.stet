@@ -3,7 +3,6 @@ import json { Json }
 import shading { Vec2 }
 import ../rules/rails { Station }
 import ./hall
-import ./outline
 import ./track { Pose, Track, lane_width, point_spacing }
 
 const longest_transfer: F32 = 12

@@ -1,4 +1,5 @@
 import shading { vec2 }
+import ./outline
 
 fn ring(x: F32, radius: F32) -> Piece {
   :rail(Track.around(outline.circle(vec2(x, -60), radius)) else panic("it fits"))
