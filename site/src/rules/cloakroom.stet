@@ -1,6 +1,9 @@
 // The rails, with the counters that take coats in and give them back. A controller can ask for any
 // of these moves at any time, and one that would break a rule is refused.
-import ./rails { Coat, Direction, Rails, Station, has_station, only_moves, only_moves_at_transfers }
+import ./rails {
+  Coat, Direction, Rails, Station, has_station, has_turned_by, only_moves, only_moves_at_transfers,
+  stands_still,
+}
 
 // A guest has the same number as their coat.
 pub type Guest = Size
@@ -37,6 +40,8 @@ pub type Cloakroom {
     }
   }
   claim every method { @patience == old @patience and @now >= old @now }
+  claim every method except [tick] { @now == old @now }
+  claim every method except [turn] { stands_still(old @rails, @rails) }
   claim every method { only_moves_at_transfers(old @rails, @rails) }
   claim every method { coats_leave_with_their_owners(old self, self) }
   claim every method { tickets_stand_until_served(old self, self) }
@@ -119,16 +124,33 @@ pub fn Cloakroom.add_counter(edit self, station: Station) {
 
 // ## Moving
 
-pub fn Cloakroom.tick(edit self) { @now += 1 }
+pub fn Cloakroom.tick(edit self) {
+  claim identical(self, Cloakroom { ..old self, now: old @now + 1 })
+
+  @now += 1
+}
 
 pub fn Cloakroom.turn(edit self, rail: Size, direction: Direction) {
   require rail < @rails.all.size
+  spec hooks = if direction == :forward { 1 } else { -1 }
+  claim @rails.all.size == old @rails.all.size and @rails.places == old @rails.places
+  claim every index, before in old @rails.all {
+    has_turned_by(if index == rail { hooks } else { 0 }, before, @rails.all[index])
+  }
 
   @rails.turn(rail, direction)
 }
 
 pub fn Cloakroom.cross(edit self, crossing: Size) -> Coat? {
   require crossing < @rails.crossings.size
+  spec ends = old @rails.crossings[crossing]
+  claim if old @rails.coat_at(ends.from) is some(coat) and old @rails.coat_at(ends.to) is none {
+    result == some(coat)
+      and @rails.coat_at(ends.to) == some(coat)
+      and only_moves(coat, old @rails, @rails)
+  } else {
+    result is none and identical(self, old self)
+  }
 
   @rails.cross(crossing)
 }
@@ -139,7 +161,13 @@ pub fn Cloakroom.cross(edit self, crossing: Size) -> Coat? {
 // coat is hanging already.
 pub fn Cloakroom.check_in(edit self, guest: Guest, counter: Size) -> Bool {
   require guest < @tickets.size and counter < @counters.size
-  claim if result { @rails.coat_at(@counters[counter]) == some(guest) }
+  claim result
+    == (old @rails.coat_at(@counters[counter]) is none and old @rails.places[guest] is none)
+  claim if result {
+    @rails.coat_at(@counters[counter]) == some(guest) and only_moves(guest, old @rails, @rails)
+  } else {
+    identical(self, old self)
+  }
 
   @rails.hang(guest, @counters[counter])
 }

@@ -52,6 +52,7 @@ pub fn Rail.hook_at(self, position: Size) -> Size {
 
 pub fn Rail.position_of(self, hook: Size) -> Size {
   require hook < @size()
+  claim result == (hook + @turned).floor_mod(@hooks.size)
 
   @wrap(hook + @turned)
 }
@@ -106,6 +107,18 @@ pub spec fn only_moves_at_transfers(before: Rails, after: Rails) -> Bool {
 // True if every coat but this one is where it was.
 pub spec fn only_moves(coat: Coat, before: Rails, after: Rails) -> Bool {
   every other, place in before.places { other == coat or after.places[other] == place }
+}
+
+// No rail has turned, changed its size or been taken away.
+pub spec fn stands_still(before: Rails, after: Rails) -> Bool {
+  after.all.size >= before.all.size
+    and every index, rail in before.all { has_turned_by(0, rail, after.all[index]) }
+}
+
+// Every hook of the rail, and so every coat on it, is this many positions farther forward.
+pub spec fn has_turned_by(hooks: Int, before: Rail, after: Rail) -> Bool {
+  after.hooks.size == before.hooks.size
+    and after.turned == (before.turned + hooks).floor_mod(before.hooks.size)
 }
 
 pub fn Rails.new(coat_count: Size) -> Rails {
