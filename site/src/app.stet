@@ -1,11 +1,16 @@
 // The page: the hall fills the window, with its controls round the edges.
 import widgets/toasts
 import widgets/tooltips
+import ./control/controller { Controller }
 import ./page/dashboard { Delegations, Notes, TopBar }
 import ./page/hall_view { Hall }
 import ./page/help { Help }
 import ./page/session
 import ./page/toolbar { Toolbar }
+import ./rules/cloakroom { Cloakroom }
+
+// The claims on Controller.step limit how far a rail turns in a tick, and nothing goes round them.
+claim never uses Cloakroom.turn except [Controller.step]
 
 view Page() {
   <main class="dark" on.keydown={help.press(event)}>

@@ -5,7 +5,8 @@ import ./crowd/program {
   Delegation, Party, Program, keynote_ends, keynote_starts, ticks_per_second,
 }
 import ./plan/plan { Piece, Plan }
-import ./rules/cloakroom { Cloakroom, Guest }
+import ./rules/cloakroom { Cloakroom, Guest, is_next_moment }
+import ./rules/rails { stands_still }
 
 // How long a ticket can be in before it's overdue.
 pub const patience = 30 * ticks_per_second
@@ -28,6 +29,9 @@ pub type Evening {
   arrivals: Deque<Party>,
   departures: Deque<Party>,
 }
+  claim every method except [step] {
+    @room.now == old @room.now and stands_still(old @room.rails, @room.rails)
+  }
 
 pub fn Evening.new(plan: Plan, take program: Program) -> Evening {
   room = Cloakroom.new(program.delegations.size, patience)
@@ -75,6 +79,8 @@ pub fn Evening.phase(self) -> Phase {
 }
 
 pub fn Evening.step(edit self) {
+  claim is_next_moment(old @room, @room)
+
   while next_due(edit @arrivals, @room.now) is some(party) {
     @crowd.arrive(party, @room, @controller.routes)
   }

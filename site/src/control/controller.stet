@@ -1,7 +1,8 @@
 // The controller decides, tick by tick, how each rail turns and which coats cross. It can only act
 // through the Cloakroom, so a mistake here can make guests wait but can't break a rule.
 import ../crowd/program { Delegation }
-import ../rules/cloakroom { Cloakroom }
+import ../rules/cloakroom { Cloakroom, has_same_fixtures, is_next_moment }
+import ../rules/rails { is_unturned, is_within_one_hook }
 import ./errand { Errand }
 import ./fetching { Haul }
 import ./routes { Routes }
@@ -28,6 +29,11 @@ pub fn Controller.survey(edit self, room: Cloakroom) { @routes = Routes.of(room)
 
 // Runs the cloakroom for one tick, and returns the errands that it finished.
 pub fn Controller.step(edit self, edit room: Cloakroom, chore: Chore = :rest) -> List<Errand> {
+  claim is_next_moment(old room, room)
+
+  // Nor can a rail go far and come back within the tick.
+  claim before Cloakroom.turn(_, rail, _) { not Cloakroom.turn(rail: rail) called }
+
   served = fetching.hand_on(edit room, @routes)
   var orders = Orders.new(room.rails.all.size)
   fetching.steer(edit @hauls, edit orders, room, @routes)
@@ -44,6 +50,15 @@ pub fn Controller.step(edit self, edit room: Cloakroom, chore: Chore = :rest) ->
   if room.now % 4 == 0 { stowing.keep_turning(edit orders, room, @routes) }
 
   for rail, order in orders.by_rail {
+    invariant has_same_fixtures(old room, room)
+    invariant every index, before in old room.rails.all {
+      if index < rail {
+        is_within_one_hook(before, room.rails.all[index])
+      } else {
+        is_unturned(before, room.rails.all[index])
+      }
+    }
+
     if order is some(:turn(direction)) { room.turn(rail, direction) }
   }
 

@@ -1,7 +1,7 @@
 // Bringing coats to the guests who've asked for them. A rail works in hauls: it sweeps all the
 // coats that want one exit past it, in the order that they come round. Once a request is overdue,
 // the rails that it needs drop whatever they're doing.
-import ../rules/cloakroom { Cloakroom }
+import ../rules/cloakroom { Cloakroom, is_same_moment }
 import ../rules/rails { Station }
 import ./errand { Errand, Exit }
 import ./routes { Routes }
@@ -23,6 +23,8 @@ pub data Haul {
 
 // Passes on every wanted coat that's lined up, and returns the errands that are done.
 pub fn hand_on(edit room: Cloakroom, routes: Routes) -> List<Errand> {
+  claim is_same_moment(old room, room)
+
   for index in 0..room.rails.crossings.size {
     if Errand.at(:crossing(index), room, routes) is not none { _ = room.cross(index) }
   }

@@ -1,8 +1,8 @@
 // The rails, with the counters that take coats in and give them back. A controller can ask for any
 // of these moves at any time, and one that would break a rule is refused.
 import ./rails {
-  Coat, Direction, Rails, Station, has_station, has_turned_by, only_moves, only_moves_at_transfers,
-  stands_still,
+  Coat, Direction, Rails, Station, has_station, has_turned_by, is_unturned, is_within_one_hook,
+  only_moves, only_moves_at_transfers, stands_still,
 }
 
 // A guest has the same number as their coat.
@@ -83,6 +83,29 @@ spec fn is_held_up(room: Cloakroom, ticket: Ticket) -> Bool {
   }
 }
 
+// Nothing has been built or taken away.
+pub spec fn has_same_fixtures(before: Cloakroom, after: Cloakroom) -> Bool {
+  after.rails.all.size == before.rails.all.size
+    and after.rails.crossings == before.rails.crossings
+    and after.counters == before.counters
+}
+
+// No time has passed, so no rail has turned.
+pub spec fn is_same_moment(before: Cloakroom, after: Cloakroom) -> Bool {
+  after.now == before.now
+    and after.patience == before.patience
+    and has_same_fixtures(before, after)
+    and stands_still(before.rails, after.rails)
+}
+
+// One tick has passed, and each rail has turned by at most one hook.
+pub spec fn is_next_moment(before: Cloakroom, after: Cloakroom) -> Bool {
+  after.now == before.now + 1
+    and after.patience == before.patience
+    and has_same_fixtures(before, after)
+    and every index, rail in before.rails.all { is_within_one_hook(rail, after.rails.all[index]) }
+}
+
 pub fn Cloakroom.new(guest_count: Size, patience: Size) -> Cloakroom {
   Cloakroom { rails: Rails.new(guest_count), tickets: List.filled(guest_count, none), patience }
 }
@@ -135,7 +158,11 @@ pub fn Cloakroom.turn(edit self, rail: Size, direction: Direction) {
   spec hooks = if direction == :forward { 1 } else { -1 }
   claim @rails.all.size == old @rails.all.size and @rails.places == old @rails.places
   claim every index, before in old @rails.all {
-    has_turned_by(if index == rail { hooks } else { 0 }, before, @rails.all[index])
+    if index == rail {
+      has_turned_by(hooks, before, @rails.all[index])
+    } else {
+      is_unturned(before, @rails.all[index])
+    }
   }
 
   @rails.turn(rail, direction)

@@ -112,13 +112,21 @@ pub spec fn only_moves(coat: Coat, before: Rails, after: Rails) -> Bool {
 // No rail has turned, changed its size or been taken away.
 pub spec fn stands_still(before: Rails, after: Rails) -> Bool {
   after.all.size >= before.all.size
-    and every index, rail in before.all { has_turned_by(0, rail, after.all[index]) }
+    and every index, rail in before.all { is_unturned(rail, after.all[index]) }
+}
+
+pub spec fn is_unturned(before: Rail, after: Rail) -> Bool {
+  after.hooks.size == before.hooks.size and after.turned == before.turned
 }
 
 // Every hook of the rail, and so every coat on it, is this many positions farther forward.
 pub spec fn has_turned_by(hooks: Int, before: Rail, after: Rail) -> Bool {
   after.hooks.size == before.hooks.size
     and after.turned == (before.turned + hooks).floor_mod(before.hooks.size)
+}
+
+pub spec fn is_within_one_hook(before: Rail, after: Rail) -> Bool {
+  has_turned_by(-1, before, after) or is_unturned(before, after) or has_turned_by(1, before, after)
 }
 
 pub fn Rails.new(coat_count: Size) -> Rails {
