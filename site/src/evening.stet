@@ -29,6 +29,7 @@ pub type Evening {
   arrivals: Deque<Party>,
   departures: Deque<Party>,
 }
+  claim @room.patience == 30 * ticks_per_second
   claim every method except [step] {
     @room.now == old @room.now and stands_still(old @room.rails, @room.rails)
   }

@@ -83,6 +83,12 @@ spec fn is_held_up(room: Cloakroom, ticket: Ticket) -> Bool {
   }
 }
 
+pub spec fn has_overdue_ticket(room: Cloakroom) -> Bool {
+  any held in room.tickets {
+    held is some(ticket) and room.now - ticket.since >= room.patience
+  }
+}
+
 // Nothing has been built or taken away.
 pub spec fn has_same_fixtures(before: Cloakroom, after: Cloakroom) -> Bool {
   after.rails.all.size == before.rails.all.size
@@ -107,13 +113,26 @@ pub spec fn is_next_moment(before: Cloakroom, after: Cloakroom) -> Bool {
 }
 
 pub fn Cloakroom.new(guest_count: Size, patience: Size) -> Cloakroom {
+  claim result.patience == patience
+
   Cloakroom { rails: Rails.new(guest_count), tickets: List.filled(guest_count, none), patience }
 }
 
-pub fn Cloakroom.is_overdue(self, ticket: Ticket) -> Bool { @now - ticket.since >= @patience }
+pub fn Cloakroom.is_overdue(self, ticket: Ticket) -> Bool {
+  claim result == (ticket.since + @patience <= @now)
+
+  @now - ticket.since >= @patience
+}
 
 // The oldest ticket, if it's overdue.
 pub fn Cloakroom.most_overdue(self) -> Ticket? {
+  claim (result is not none) == has_overdue_ticket(self)
+  claim if result is some(oldest) {
+    @tickets.has(oldest) and every held in @tickets {
+      if held is some(other) { oldest.since <= other.since }
+    }
+  }
+
   oldest = try @tickets[try @waiting.first()]
   if @is_overdue(oldest) { oldest } else { none }
 }
