@@ -2,7 +2,7 @@
 // hook at a time. A coat of the wrong color goes across to the helper, which then spins to bring
 // one of the right color back. When the helper runs out of that color, the next band begins.
 import ../crowd/program { Delegation }
-import ../rules/cloakroom { Cloakroom, is_same_moment }
+import ../rules/cloakroom { Cloakroom, holds_the_same, is_same_moment }
 import ../rules/rails { Crossing, Rail }
 import ./bands { Bands }
 import ./steering { Orders, bring, bring_nearest, has_room, percent_full }
@@ -47,7 +47,7 @@ pub fn Comb.is_finished(self) -> Bool { @hooks_left <= 0 }
 
 // A fetch may take either rail away at any time. The comb then waits, and turns back afterward.
 pub fn Comb.work(edit self, edit room: Cloakroom, edit bands: Bands, edit orders: Orders) {
-  claim is_same_moment(old room, room)
+  claim is_same_moment(old room, room) and holds_the_same(old room, room)
 
   if not orders.is_free(@ends.from.rail) or not orders.is_free(@ends.to.rail) { return }
   if room.rails.hook_at(@ends.from).number == @hook {

@@ -3,7 +3,7 @@
 import ../crowd/program { Delegation }
 import ../rules/cloakroom { Cloakroom, has_same_fixtures, is_next_moment }
 import ../rules/rails { is_unturned, is_within_one_hook }
-import ./errand { Errand }
+import ./errand { Errand, accounts_for }
 import ./fetching { Haul }
 import ./routes { Routes }
 import ./steering { Orders }
@@ -30,6 +30,7 @@ pub fn Controller.survey(edit self, room: Cloakroom) { @routes = Routes.of(room)
 // Runs the cloakroom for one tick, and returns the errands that it finished.
 pub fn Controller.step(edit self, edit room: Cloakroom, chore: Chore = :rest) -> List<Errand> {
   claim is_next_moment(old room, room)
+  claim accounts_for(result, old room, room)
 
   // Nor can a rail go far and come back within the tick.
   claim before Cloakroom.turn(_, rail, _) { not Cloakroom.turn(rail: rail) called }

@@ -7,6 +7,24 @@ import ./sweep { Stop }
 
 pub data Errand { guest: Guest, ticket: Ticket, hook: Hook }
 
+// These errands, each listed once, are just those whose guests have been handed their coats. No
+// other coat or ticket has changed hands.
+pub spec fn accounts_for(served: [Errand], before: Cloakroom, after: Cloakroom) -> Bool {
+  after.tickets.size == before.tickets.size
+    and every index, errand in served {
+      errand.guest < before.tickets.size
+        and before.tickets[errand.guest] == errand.ticket
+        and after.rails.places[errand.guest] is none
+        and every earlier in 0..index { served[earlier].guest != errand.guest }
+    }
+    and every guest, ticket in before.tickets {
+      if not served.any(errand => errand.guest == guest) {
+        after.tickets[guest] == ticket
+          and (after.rails.places[guest] is none) == (before.rails.places[guest] is none)
+      }
+    }
+}
+
 // A way for a coat to leave its rail.
 pub type Exit = counter(Size) | crossing(Size)
 

@@ -3,7 +3,7 @@
 // the rails that it needs drop whatever they're doing.
 import ../rules/cloakroom { Cloakroom, is_same_moment }
 import ../rules/rails { Station }
-import ./errand { Errand, Exit }
+import ./errand { Errand, Exit, accounts_for }
 import ./routes { Routes }
 import ./steering { Order, Orders, bring_nearest }
 import ./sweep { Stop, Sweep }
@@ -23,7 +23,7 @@ pub data Haul {
 
 // Passes on every wanted coat that's lined up, and returns the errands that are done.
 pub fn hand_on(edit room: Cloakroom, routes: Routes) -> List<Errand> {
-  claim is_same_moment(old room, room)
+  claim is_same_moment(old room, room) and accounts_for(result, old room, room)
 
   for index in 0..room.rails.crossings.size {
     if Errand.at(:crossing(index), room, routes) is not none { _ = room.cross(index) }

@@ -1,6 +1,6 @@
 // Making room at the counters while guests check in. Every rail keeps turning, and new coats are
 // passed back from rail to rail, so the farthest fill first.
-import ../rules/cloakroom { Cloakroom, is_same_moment }
+import ../rules/cloakroom { Cloakroom, holds_the_same, is_same_moment }
 import ./routes { Routes }
 import ./steering { Orders, has_room, percent_full }
 
@@ -18,7 +18,7 @@ pub fn capacity(room: Cloakroom, routes: Routes) -> Int {
 }
 
 pub fn pass_back(edit room: Cloakroom, routes: Routes) {
-  claim is_same_moment(old room, room)
+  claim is_same_moment(old room, room) and holds_the_same(old room, room)
 
   for index in 0..room.rails.crossings.size {
     crossing = room.rails.crossings[index]

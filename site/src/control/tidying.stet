@@ -1,6 +1,6 @@
 // What the rails do in a quiet spell: they pair off and comb each other's coats into bands.
 import ../crowd/program { Delegation }
-import ../rules/cloakroom { Cloakroom, is_same_moment }
+import ../rules/cloakroom { Cloakroom, holds_the_same, is_same_moment }
 import ../rules/rails { Rail }
 import ./bands { Bands }
 import ./comb { Comb }
@@ -19,7 +19,7 @@ pub fn Tidying.new(take delegations: List<Delegation>) -> Tidying {
 }
 
 pub fn Tidying.work(edit self, edit room: Cloakroom, routes: Routes, edit orders: Orders) {
-  claim is_same_moment(old room, room)
+  claim is_same_moment(old room, room) and holds_the_same(old room, room)
 
   if room.now % ticks_between_pairings == 0 { @pair_off(room, routes) }
   for edit comb in @combs { comb.work(edit room, edit @bands, edit orders) }

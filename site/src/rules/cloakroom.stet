@@ -112,6 +112,13 @@ pub spec fn is_next_moment(before: Cloakroom, after: Cloakroom) -> Bool {
     and every index, rail in before.rails.all { is_within_one_hook(rail, after.rails.all[index]) }
 }
 
+// Coats may have changed hooks, but no coat or ticket has changed hands.
+pub spec fn holds_the_same(before: Cloakroom, after: Cloakroom) -> Bool {
+  after.tickets == before.tickets and every coat, place in before.rails.places {
+    (after.rails.places[coat] is none) == (place is none)
+  }
+}
+
 pub fn Cloakroom.new(guest_count: Size, patience: Size) -> Cloakroom {
   claim result.patience == patience
 
