@@ -1,5 +1,6 @@
 // One evening, from the first arrival to the last goodbye: a crowd, a cloakroom and its controller.
 import ./control/controller { Chore, Controller }
+import ./crowd/agreement { agrees }
 import ./crowd/crowd { Crowd }
 import ./crowd/program {
   Delegation, Party, Program, keynote_ends, keynote_starts, ticks_per_second,
@@ -29,6 +30,7 @@ pub type Evening {
   arrivals: Deque<Party>,
   departures: Deque<Party>,
 }
+  claim agrees(@crowd, @room)
   claim @room.patience == 30 * ticks_per_second
   claim every method except [step] {
     @room.now == old @room.now and stands_still(old @room.rails, @room.rails)
@@ -92,10 +94,9 @@ pub fn Evening.step(edit self) {
 
   @crowd.check_in(edit @room)
   @crowd.hand_in_tickets(edit @room)
-  now = @room.now
-  for served in @controller.step(edit @room, @chore()) {
-    @crowd.take_coat(served.guest, now, now - served.ticket.since >= patience)
-  }
+  spec before = @room
+  served = @controller.step(edit @room, @chore())
+  @crowd.take_coats(served, proof_only(before), @room)
 }
 
 pub fn Evening.chore(self) -> Chore {

@@ -1,8 +1,10 @@
 // The guests, and their lines at the counters.
+import ../control/errand { Errand, accounts_for }
 import ../control/routes { Routes }
 import ../control/steering { has_room, percent_full }
 import ../control/stowing
-import ../rules/cloakroom { Cloakroom, Guest }
+import ../rules/cloakroom { Cloakroom, Guest, is_next_moment }
+import ./agreement { agrees, has_no_repeats }
 import ./program { Party, ticks_per_second }
 import ./tally { Tally }
 
@@ -54,9 +56,13 @@ pub fn Crowd.collecting_count(self) -> Int {
 // A cloakroom that's too small takes the same share of every party's coats, so that the last
 // delegation fares no worse than the first.
 pub fn Crowd.arrive(edit self, party: Party, room: Cloakroom, routes: Routes) {
+  proved require agrees(self, room)
+  claim agrees(self, room)
+
   capacity = stowing.capacity(room, routes)
   quickest = @quickest_check_in(room)
   for guest in party.first..party.first + party.size {
+    if @stages[guest] != :expected { panic("the program has each guest arrive once") }
     @arrived += 1
     if quickest is some(counter) and @admitted * @stages.size < capacity * @arrived {
       @admitted += 1
@@ -85,7 +91,12 @@ fn Crowd.sit_in_coat(edit self, guest: Guest) {
 
 // Each counter hangs up one coat, if there's a guest there and an empty hook.
 pub fn Crowd.check_in(edit self, edit room: Cloakroom) {
+  proved require agrees(self, room)
+  claim agrees(self, room)
+
   for counter in 0..@lines.size {
+    invariant agrees(self, room) and @lines.size == old @lines.size
+
     guest = @lines[counter].checking_in.first() else continue
     waited = room.now - @visit_of(guest).reached
     if waited < 0 { continue }
@@ -98,8 +109,19 @@ pub fn Crowd.check_in(edit self, edit room: Cloakroom) {
       continue
     }
 
-    @lines[counter].checking_in.pop_front()
+    move_up(edit @lines[counter].checking_in)
   }
+}
+
+// The first guest leaves the line, and everyone else stays in it.
+fn move_up(edit line: Deque<Guest>) {
+  proved require line.size > 0 and has_no_repeats(line)
+  claim has_no_repeats(line)
+  claim every guest in line { (old line).has(guest) and guest != (old line)[0] }
+  claim every guest in old line { guest == (old line)[0] or line.has(guest) }
+
+  line.pop_front()
+  prove every at in 0..line.size { line[at] == (old line)[at + 1] }
 }
 
 fn Crowd.visit_of(self, guest: Guest) -> Visit {
@@ -113,6 +135,9 @@ fn Crowd.visit_of(self, guest: Guest) -> Visit {
 
 // This does nothing unless the guest is in their seat.
 pub fn Crowd.leave(edit self, guest: Guest, room: Cloakroom, routes: Routes) {
+  proved require agrees(self, room)
+  claim agrees(self, room)
+
   if @stages[guest] != :seated { return }
   hook = room.rails.places[guest] else return @go_home(guest)
   counter = @best_counter(hook.rail, routes)
@@ -135,27 +160,57 @@ fn Crowd.best_counter(self, rail: Size, routes: Routes) -> Size {
 // Clerks take no new tickets while one is overdue. Otherwise the new ones would go overdue in their
 // turn, and the hall would never catch up.
 pub fn Crowd.hand_in_tickets(edit self, edit room: Cloakroom) {
+  proved require agrees(self, room)
+  claim agrees(self, room)
+
   if room.most_overdue() is not none { return }
   if room.waiting.last() is some(newest) and room.tickets[newest] is some(ticket) {
     if room.now - ticket.since < round_ticks { return }
   }
 
   for counter in 0..@lines.size {
+    invariant agrees(self, room) and @lines.size == old @lines.size
+
     while @lines[counter].tickets_held < tickets_per_counter {
+      invariant agrees(self, room) and @lines.size == old @lines.size
+
       guest = @lines[counter].collecting.first() else break
       if @visit_of(guest).reached > room.now { break }
       if not room.ask(guest, counter) { panic("a guest in this line has a coat, and hasn't asked") }
-      @lines[counter].collecting.pop_front()
+      move_up(edit @lines[counter].collecting)
       @lines[counter].tickets_held += 1
     }
   }
 }
 
-pub fn Crowd.take_coat(edit self, guest: Guest, now: Int, was_overdue: Bool) {
-  visit = @visit_of(guest)
-  @lines[visit.counter].tickets_held -= 1
-  @tally.count_served(now - visit.reached, was_overdue)
-  @go_home(guest)
+// The guests who were served in the tick that has just ended go home.
+pub fn Crowd.take_coats(
+  edit self,
+  served: [Errand],
+  before: ProofOnly<Cloakroom>,
+  room: Cloakroom,
+) {
+  proved require agrees(self, before)
+  proved require is_next_moment(before, room) and accounts_for(served, before, room)
+  claim agrees(self, room)
+
+  now = room.now - 1
+  for at, errand in served {
+    invariant @stages.size == old @stages.size and @lines.size == old @lines.size
+    invariant every counter, lines in old @lines {
+      @lines[counter].checking_in == lines.checking_in
+        and @lines[counter].collecting == lines.collecting
+    }
+
+    invariant every guest, stage in old @stages {
+      @stages[guest] == if served[..at].any(it => it.guest == guest) { Stage.gone } else { stage }
+    }
+
+    visit = @visit_of(errand.guest)
+    @lines[visit.counter].tickets_held -= 1
+    @tally.count_served(now - visit.reached, now - errand.ticket.since >= room.patience)
+    @go_home(errand.guest)
+  }
 }
 
 fn Crowd.go_home(edit self, guest: Guest) {

@@ -1,0 +1,50 @@
+// What it means for the crowd's record of each guest to agree with what the cloakroom holds. It's
+// all proof code. An Evening claims it, and each of the Crowd's moves keeps it.
+import ../rules/cloakroom { Cloakroom, Guest }
+import ./crowd { Crowd, Lines, Stage }
+
+pub spec fn agrees(crowd: Crowd, room: Cloakroom) -> Bool {
+  crowd.stages.size == room.tickets.size
+    and crowd.lines.size == room.counters.size
+    and every guest, stage in crowd.stages { is_in_place(guest, stage, crowd.lines, room) }
+    and every counter, lines in crowd.lines { is_orderly(lines, counter, crowd.stages) }
+}
+
+// A guest's coat is on the rails only between checking in and going home, and nobody drops out of a
+// line.
+spec fn is_in_place(guest: Guest, stage: Stage, lines: [Lines], room: Cloakroom) -> Bool {
+  require guest < room.tickets.size
+
+  is_hanging = room.rails.places[guest] is not none
+  match stage {
+    :expected | :gone => not is_hanging
+    :checking_in(visit) =>
+      not is_hanging and visit.counter < lines.size and lines[visit.counter].checking_in.has(guest)
+    :seated => room.tickets[guest] is none
+    :collecting(visit) => {
+      is_hanging and visit.counter < lines.size and match room.tickets[guest] {
+        some(ticket) =>
+          ticket.counter == visit.counter and not lines[visit.counter].collecting.has(guest)
+        none => lines[visit.counter].collecting.has(guest)
+      }
+    }
+  }
+}
+
+// Everyone in a line came to this counter for that purpose, and is in it once.
+spec fn is_orderly(lines: Lines, counter: Size, stages: [Stage]) -> Bool {
+  has_no_repeats(lines.checking_in)
+    and has_no_repeats(lines.collecting)
+    and every guest in lines.checking_in {
+      guest < stages.size and stages[guest] is :checking_in(visit) and visit.counter == counter
+    }
+    and every guest in lines.collecting {
+      guest < stages.size and stages[guest] is :collecting(visit) and visit.counter == counter
+    }
+}
+
+pub spec fn has_no_repeats(line: Deque<Guest>) -> Bool {
+  every later in 0..line.size {
+    every earlier in 0..later { line[earlier] != line[later] }
+  }
+}
