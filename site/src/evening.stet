@@ -31,10 +31,28 @@ pub type Evening {
   departures: Deque<Party>,
 }
   claim agrees(@crowd, @room)
+  // Nobody goes home and leaves a coat behind.
+  claim every guest, stage in @crowd.stages {
+    if stage == :gone { @room.rails.places[guest] is none }
+  }
   claim @room.patience == 30 * ticks_per_second
+  claim every method { guests_leave_with_their_coats(old self, self) }
   claim every method except [step] {
     @room.now == old @room.now and stands_still(old @room.rails, @room.rails)
   }
+
+// A guest whose coat is on the rails goes home just when it comes off them, and nobody comes back.
+spec fn guests_leave_with_their_coats(before: Evening, after: Evening) -> Bool {
+  after.crowd.stages.size == before.crowd.stages.size
+    and every guest, stage in before.crowd.stages {
+      has_gone = after.crowd.stages[guest] == :gone
+      if before.room.rails.places[guest] is none {
+        has_gone or stage != :gone
+      } else {
+        has_gone == (after.room.rails.places[guest] is none)
+      }
+    }
+}
 
 pub fn Evening.new(plan: Plan, take program: Program) -> Evening {
   room = Cloakroom.new(program.delegations.size, patience)
@@ -71,6 +89,9 @@ pub fn Evening.build(edit self, pieces: [Piece]) {
 pub fn Evening.send_home(edit self, guest: Guest) { @crowd.leave(guest, @room, @controller.routes) }
 
 pub fn Evening.phase(self) -> Phase {
+  claim (result == :closed) == @crowd.stages.all(stage => stage == :gone)
+  claim if result == :closed { @room.rails.places.all(place => place is none) }
+
   if @crowd.gone_count == @crowd.stages.size { return :closed }
   if @room.now < keynote_starts {
     :check_in

@@ -6,6 +6,7 @@ import ./crowd { Crowd, Lines, Stage }
 pub spec fn agrees(crowd: Crowd, room: Cloakroom) -> Bool {
   crowd.stages.size == room.tickets.size
     and crowd.lines.size == room.counters.size
+    and crowd.gone_count == crowd.stages.count(stage => stage == :gone)
     and every guest, stage in crowd.stages { is_in_place(guest, stage, crowd.lines, room) }
     and every counter, lines in crowd.lines { is_orderly(lines, counter, crowd.stages) }
 }
@@ -46,5 +47,17 @@ spec fn is_orderly(lines: Lines, counter: Size, stages: [Stage]) -> Bool {
 pub spec fn has_no_repeats(line: Deque<Guest>) -> Bool {
   every later in 0..line.size {
     every earlier in 0..later { line[earlier] != line[later] }
+  }
+}
+
+pub spec fn nobody_comes_back(before: Crowd, after: Crowd) -> Bool {
+  after.stages.size == before.stages.size and every guest, stage in before.stages {
+    if stage == :gone { after.stages[guest] == :gone }
+  }
+}
+
+pub spec fn takes_nothing_down(before: Cloakroom, after: Cloakroom) -> Bool {
+  after.tickets.size == before.tickets.size and every coat, place in before.rails.places {
+    if place is not none { after.rails.places[coat] is not none }
   }
 }

@@ -4,7 +4,7 @@ import ../control/routes { Routes }
 import ../control/steering { has_room, percent_full }
 import ../control/stowing
 import ../rules/cloakroom { Cloakroom, Guest, is_next_moment }
-import ./agreement { agrees, has_no_repeats }
+import ./agreement { agrees, has_no_repeats, nobody_comes_back, takes_nothing_down }
 import ./program { Party, ticks_per_second }
 import ./tally { Tally }
 
@@ -40,6 +40,7 @@ pub type Crowd {
   arrived: Int = 0,
   admitted: Int = 0,
 }
+  claim every pub method { nobody_comes_back(old self, self) }
 
 pub fn Crowd.new(guests: Size) -> Crowd { Crowd { stages: List.filled(guests, Stage.expected) } }
 
@@ -62,6 +63,8 @@ pub fn Crowd.arrive(edit self, party: Party, room: Cloakroom, routes: Routes) {
   capacity = stowing.capacity(room, routes)
   quickest = @quickest_check_in(room)
   for guest in party.first..party.first + party.size {
+    invariant agrees(self, room) and nobody_comes_back(old self, self)
+
     if @stages[guest] != :expected { panic("the program has each guest arrive once") }
     @arrived += 1
     if quickest is some(counter) and @admitted * @stages.size < capacity * @arrived {
@@ -92,7 +95,7 @@ fn Crowd.sit_in_coat(edit self, guest: Guest) {
 // Each counter hangs up one coat, if there's a guest there and an empty hook.
 pub fn Crowd.check_in(edit self, edit room: Cloakroom) {
   proved require agrees(self, room)
-  claim agrees(self, room)
+  claim agrees(self, room) and takes_nothing_down(old room, room)
 
   for counter in 0..@lines.size {
     invariant agrees(self, room) and @lines.size == old @lines.size
@@ -162,6 +165,7 @@ fn Crowd.best_counter(self, rail: Size, routes: Routes) -> Size {
 pub fn Crowd.hand_in_tickets(edit self, edit room: Cloakroom) {
   proved require agrees(self, room)
   claim agrees(self, room)
+  claim @stages == old @stages and room.rails == old room.rails
 
   if room.most_overdue() is not none { return }
   if room.waiting.last() is some(newest) and room.tickets[newest] is some(ticket) {
@@ -193,10 +197,14 @@ pub fn Crowd.take_coats(
   proved require agrees(self, before)
   proved require is_next_moment(before, room) and accounts_for(served, before, room)
   claim agrees(self, room)
+  claim every guest, stage in old @stages {
+    @stages[guest] == if served.any(errand => errand.guest == guest) { Stage.gone } else { stage }
+  }
 
   now = room.now - 1
   for at, errand in served {
     invariant @stages.size == old @stages.size and @lines.size == old @lines.size
+    invariant @gone_count == @stages.count(stage => stage == :gone)
     invariant every counter, lines in old @lines {
       @lines[counter].checking_in == lines.checking_in
         and @lines[counter].collecting == lines.collecting
