@@ -1,12 +1,12 @@
 // One evening, from the first arrival to the last goodbye: a crowd, a cloakroom and its controller.
 import ./control/controller { Chore, Controller }
-import ./crowd/agreement { agrees }
+import ./crowd/agreement { agrees, nobody_comes_back }
 import ./crowd/crowd { Crowd }
 import ./crowd/program {
   Delegation, Party, Program, keynote_ends, keynote_starts, ticks_per_second,
 }
 import ./plan/plan { Piece, Plan }
-import ./rules/cloakroom { Cloakroom, Guest, is_next_moment }
+import ./rules/cloakroom { Cloakroom, Guest, has_overdue_ticket, is_next_moment, tickets_at }
 import ./rules/rails { stands_still }
 
 // How long a ticket can be in before it's overdue.
@@ -36,6 +36,13 @@ pub type Evening {
     if stage == :gone { @room.rails.places[guest] is none }
   }
   claim @room.patience == 30 * ticks_per_second
+  claim every counter in 0..@room.counters.size { tickets_at(counter, @room) <= 300 }
+  // No clerk takes a ticket while one is overdue.
+  claim every method {
+    if has_overdue_ticket(old @room) {
+      every guest, held in @room.tickets { held is none or held == (old @room).tickets[guest] }
+    }
+  }
   claim every method { guests_leave_with_their_coats(old self, self) }
   claim every method except [step] {
     @room.now == old @room.now and stands_still(old @room.rails, @room.rails)
@@ -106,11 +113,19 @@ pub fn Evening.step(edit self) {
   claim is_next_moment(old @room, @room)
 
   while next_due(edit @arrivals, @room.now) is some(party) {
+    invariant nobody_comes_back(old @crowd, @crowd)
+
     @crowd.arrive(party, @room, @controller.routes)
   }
 
   while next_due(edit @departures, @room.now) is some(party) {
-    for guest in party.first..party.first + party.size { @send_home(guest) }
+    invariant nobody_comes_back(old @crowd, @crowd)
+
+    for guest in party.first..party.first + party.size {
+      invariant nobody_comes_back(old @crowd, @crowd)
+
+      @send_home(guest)
+    }
   }
 
   @crowd.check_in(edit @room)

@@ -1,5 +1,5 @@
 // A coat that has been asked for, and the ways that it can get nearer to its counter.
-import ../rules/cloakroom { Cloakroom, Guest, Ticket }
+import ../rules/cloakroom { Cloakroom, Guest, Ticket, tickets_at }
 import ../rules/rails { Hook, Rail, Station }
 import ./routes { Routes }
 import ./steering { has_room }
@@ -16,6 +16,10 @@ pub spec fn accounts_for(served: [Errand], before: Cloakroom, after: Cloakroom) 
         and before.tickets[errand.guest] == errand.ticket
         and after.rails.places[errand.guest] is none
         and every earlier in 0..index { served[earlier].guest != errand.guest }
+    }
+    and every counter in 0..before.counters.size {
+      tickets_at(counter, before)
+        == tickets_at(counter, after) + served.count(errand => errand.ticket.counter == counter)
     }
     and every guest, ticket in before.tickets {
       if not served.any(errand => errand.guest == guest) {

@@ -1,6 +1,6 @@
 // What it means for the crowd's record of each guest to agree with what the cloakroom holds. It's
 // all proof code. An Evening claims it, and each of the Crowd's moves keeps it.
-import ../rules/cloakroom { Cloakroom, Guest }
+import ../rules/cloakroom { Cloakroom, Guest, tickets_at }
 import ./crowd { Crowd, Lines, Stage }
 
 pub spec fn agrees(crowd: Crowd, room: Cloakroom) -> Bool {
@@ -9,6 +9,7 @@ pub spec fn agrees(crowd: Crowd, room: Cloakroom) -> Bool {
     and crowd.gone_count == crowd.stages.count(stage => stage == :gone)
     and every guest, stage in crowd.stages { is_in_place(guest, stage, crowd.lines, room) }
     and every counter, lines in crowd.lines { is_orderly(lines, counter, crowd.stages) }
+    and every counter, lines in crowd.lines { lines.tickets_held == tickets_at(counter, room) }
 }
 
 // A guest's coat is on the rails only between checking in and going home, and nobody drops out of a

@@ -3,7 +3,7 @@ import ../control/errand { Errand, accounts_for }
 import ../control/routes { Routes }
 import ../control/steering { has_room, percent_full }
 import ../control/stowing
-import ../rules/cloakroom { Cloakroom, Guest, is_next_moment }
+import ../rules/cloakroom { Cloakroom, Guest, has_overdue_ticket, is_next_moment }
 import ./agreement { agrees, has_no_repeats, nobody_comes_back, takes_nothing_down }
 import ./program { Party, ticks_per_second }
 import ./tally { Tally }
@@ -40,6 +40,7 @@ pub type Crowd {
   arrived: Int = 0,
   admitted: Int = 0,
 }
+  claim every lines in @lines { lines.tickets_held <= 300 }
   claim every pub method { nobody_comes_back(old self, self) }
 
 pub fn Crowd.new(guests: Size) -> Crowd { Crowd { stages: List.filled(guests, Stage.expected) } }
@@ -166,6 +167,7 @@ pub fn Crowd.hand_in_tickets(edit self, edit room: Cloakroom) {
   proved require agrees(self, room)
   claim agrees(self, room)
   claim @stages == old @stages and room.rails == old room.rails
+  claim if has_overdue_ticket(old room) { room.tickets == old room.tickets }
 
   if room.most_overdue() is not none { return }
   if room.waiting.last() is some(newest) and room.tickets[newest] is some(ticket) {
@@ -208,6 +210,11 @@ pub fn Crowd.take_coats(
     invariant every counter, lines in old @lines {
       @lines[counter].checking_in == lines.checking_in
         and @lines[counter].collecting == lines.collecting
+    }
+
+    invariant every counter, lines in old @lines {
+      @lines[counter].tickets_held
+        == lines.tickets_held - served[..at].count(it => it.ticket.counter == counter)
     }
 
     invariant every guest, stage in old @stages {

@@ -89,6 +89,10 @@ pub spec fn has_overdue_ticket(room: Cloakroom) -> Bool {
   }
 }
 
+pub spec fn tickets_at(counter: Size, room: Cloakroom) -> Int {
+  room.tickets.count(held => held is some(ticket) and ticket.counter == counter)
+}
+
 // Nothing has been built or taken away.
 pub spec fn has_same_fixtures(before: Cloakroom, after: Cloakroom) -> Bool {
   after.rails.all.size == before.rails.all.size
