@@ -3,7 +3,7 @@ import ../control/errand { Errand, accounts_for }
 import ../control/routes { Routes }
 import ../control/steering { has_room, percent_full }
 import ../control/stowing
-import ../rules/cloakroom { Cloakroom, Guest, has_overdue_ticket, is_next_moment }
+import ../rules/cloakroom { Cloakroom, Guest, Ticket, has_overdue_ticket, is_next_moment }
 import ./agreement { agrees, has_no_repeats, nobody_comes_back, takes_nothing_down }
 import ./program { Party, ticks_per_second }
 import ./tally { Tally }
@@ -161,13 +161,52 @@ fn Crowd.best_counter(self, rail: Size, routes: Routes) -> Size {
   best?.1 else panic("a coat can go back the way that it came")
 }
 
+// No ticket is overdue, and none is less than four seconds old.
+spec fn is_round_due(room: Cloakroom) -> Bool {
+  not has_overdue_ticket(room) and every held in room.tickets {
+    if held is some(ticket) { room.now - ticket.since >= 4 * ticks_per_second }
+  }
+}
+
+spec fn is_round_over(lines: Lines, stages: [Stage], now: Int) -> Bool {
+  lines.tickets_held == 300
+    or if lines.collecting.first() is some(guest) {
+      stages.get(guest) is some(:collecting(visit)) and visit.reached > now
+    }
+}
+
+spec fn takes_tickets_from_those_present(
+  crowd: Crowd,
+  before: Cloakroom,
+  after: Cloakroom,
+) -> Bool {
+  after.now == before.now
+    and after.tickets.size == before.tickets.size
+    and every guest, held in after.tickets {
+      if held != before.tickets[guest] {
+        crowd.stages.get(guest) is some(:collecting(visit))
+          and visit.reached <= before.now
+          and held == Ticket { counter: visit.counter, since: before.now }
+      }
+    }
+}
+
 // Clerks take no new tickets while one is overdue. Otherwise the new ones would go overdue in their
 // turn, and the hall would never catch up.
 pub fn Crowd.hand_in_tickets(edit self, edit room: Cloakroom) {
   proved require agrees(self, room)
   claim agrees(self, room)
   claim @stages == old @stages and room.rails == old room.rails
-  claim if has_overdue_ticket(old room) { room.tickets == old room.tickets }
+
+  // A round's tickets are all the same age, and come from guests who have got to their counters.
+  claim takes_tickets_from_those_present(old self, old room, room)
+
+  // When a round is due, a clerk only stops at 300 tickets, or when there's nobody at the counter.
+  claim if is_round_due(old room) {
+    every lines in @lines { is_round_over(lines, @stages, room.now) }
+  } else {
+    room.tickets == old room.tickets
+  }
 
   if room.most_overdue() is not none { return }
   if room.waiting.last() is some(newest) and room.tickets[newest] is some(ticket) {
@@ -176,9 +215,13 @@ pub fn Crowd.hand_in_tickets(edit self, edit room: Cloakroom) {
 
   for counter in 0..@lines.size {
     invariant agrees(self, room) and @lines.size == old @lines.size
+    invariant takes_tickets_from_those_present(old self, old room, room)
+    invariant every done in 0..counter { is_round_over(@lines[done], @stages, room.now) }
 
     while @lines[counter].tickets_held < tickets_per_counter {
       invariant agrees(self, room) and @lines.size == old @lines.size
+      invariant takes_tickets_from_those_present(old self, old room, room)
+      invariant every done in 0..counter { is_round_over(@lines[done], @stages, room.now) }
 
       guest = @lines[counter].collecting.first() else break
       if @visit_of(guest).reached > room.now { break }
