@@ -83,6 +83,10 @@ fn Errand.fits_on(self, rail: Rail, room: Cloakroom) -> Bool {
 
 // How far the coat's rail has to turn, each way, to bring it to this exit.
 pub fn Errand.stop_at(self, exit: Exit, room: Cloakroom) -> Stop {
+  spec size = room.rails.all[@hook.rail].size()
+  spec gap = exit.station(room).position - room.rails.all[@hook.rail].position_of(@hook.number)
+  claim result.ahead == gap.floor_mod(size) and result.behind == (-gap).floor_mod(size)
+
   rail = room.rails.all[@hook.rail]
   ahead = rail.wrap(exit.station(room).position - rail.position_of(@hook.number))
   Stop { ahead, behind: rail.wrap(-ahead) }

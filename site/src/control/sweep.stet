@@ -12,6 +12,9 @@ pub data Sweep { ahead: Size = 0, behind: Size = 0 }
 pub fn Sweep.steps(self) -> Int { @ahead + @behind + min(@ahead, @behind) }
 
 pub fn Sweep.direction(self) -> Direction? {
+  claim (result is none) == (@steps() == 0)
+  claim if result is none { self == Sweep {} }
+
   if @ahead == 0 and @behind == 0 { return none }
   if @behind == 0 or 0 < @ahead <= @behind { :forward } else { :backward }
 }
@@ -21,6 +24,13 @@ pub fn Sweep.direction(self) -> Direction? {
 pub fn Sweep.after(self, turn: Direction) -> Sweep {
   claim if @direction() == turn { result.steps() == @steps() - 1 }
 
+  // A stop that it was still to pass stays in reach, so a rail that follows it misses none.
+  claim every stop: Stop {
+    if stop.ahead > 0 and stop.behind > 0 and reaches(self, stop.ahead, stop.behind) {
+      reaches(result, stop.ahead - turn.step, stop.behind + turn.step)
+    }
+  }
+
   Sweep { ahead: left_to_go(@ahead, turn.step), behind: left_to_go(@behind, -turn.step) }
 }
 
@@ -29,7 +39,11 @@ fn left_to_go(distance: Size, step: Int) -> Size {
 }
 
 spec fn serves_all(sweep: Sweep, stops: [Stop]) -> Bool {
-  every stop in stops { stop.ahead <= sweep.ahead or stop.behind <= sweep.behind }
+  every stop in stops { reaches(sweep, stop.ahead, stop.behind) }
+}
+
+spec fn reaches(sweep: Sweep, ahead: Int, behind: Int) -> Bool {
+  ahead <= sweep.ahead or behind <= sweep.behind
 }
 
 // The quickest sweep that passes every stop.
