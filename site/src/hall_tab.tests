@@ -26,8 +26,9 @@ pub fn three_rings() -> Plan {
 }
 
 // Drawing is slow, so it's off until a test calls `develop`.
-pub fn open_hall(plan: Plan? = none) -> BrowserTab {
+pub fn open_hall(plan: Plan? = none, has_touch_screen: Bool = false) -> BrowserTab {
   tab = open_blank_tab()
+  if has_touch_screen { tab.add_touch_screen() }
   tab.add_gpu()
   tab.resize(1170, 742)
   if plan is some(saved) { tab.store(:local, "floor plan", json.encode(saved)) }
@@ -64,6 +65,22 @@ pub fn click_at(tab: BrowserTab, place: Vec2) {
   point_at(tab, place)
   tab.pointer_down()
   tab.pointer_up()
+  wait(300ms)
+}
+
+pub fn finger_down(tab: BrowserTab, place: Vec2, finger: Int = 1) {
+  (x, y) = pixel_of(place)
+  tab.finger_down(css("canvas"), x, y, finger: finger)
+}
+
+pub fn finger_move(tab: BrowserTab, place: Vec2, finger: Int = 1) {
+  (x, y) = pixel_of(place)
+  tab.finger_move(css("canvas"), x, y, finger: finger)
+}
+
+pub fn tap_at(tab: BrowserTab, place: Vec2) {
+  finger_down(tab, place)
+  tab.finger_up()
   wait(300ms)
 }
 

@@ -1,0 +1,128 @@
+// Touch. The places that these tests touch are where things are in the opening view, so once the
+// view has moved, each test works out where they should have gone.
+import shading { Vec2, direction, vec2 }
+import test_tabs { BrowserTab, css, wait }
+import ../hall_tab {
+  figures, finger_down, finger_move, left_ring, middle_ring, open_hall, pause_at, tap_at,
+  three_rings,
+}
+import ../scene/walker { seat }
+
+with test_tabs
+
+// Everyone is in their seat, so a tap in the auditorium shows just where the view is.
+fn open_keynote() -> BrowserTab {
+  tab = open_hall(three_rings(), has_touch_screen: true)
+  pause_at(tab, "Keynote")
+  tab
+}
+
+fn followed(tab: BrowserTab) -> List<Text> {
+  tab.texts(css(".notes h2")).filter(title => title.starts_with("Coat"))
+}
+
+// Whether tapping here picks the guest in the first seat, or the one in the last.
+fn picks_first(tab: BrowserTab, place: Vec2) -> Bool {
+  tap_at(tab, place)
+  followed(tab) == ["Coat 1, Astronomers"]
+}
+
+fn picks_last(tab: BrowserTab, place: Vec2) -> Bool {
+  tap_at(tab, place)
+  followed(tab) == ["Coat 10,000, Librarians"]
+}
+
+const first_seat = seat(0, 10_000).place()
+const last_seat = seat(9_999, 10_000).place()
+
+// Three quarters of a circle on free floor, which would make a loop if the finger were lifted.
+fn start_a_loop(tab: BrowserTab) {
+  center = vec2(66, -55)
+  tab.tap("Loop")
+  finger_down(tab, center + vec2(13, 0))
+  for k in 1..20 { finger_move(tab, center + direction(F32(k) * 0.32) * 13) }
+}
+
+test "a finger drags the hall along with it, and only a tap picks a guest" {
+  set_time_limit(6m)
+  tab = open_keynote()
+  shift = vec2(20, -40)
+  finger_down(tab, first_seat)
+  finger_move(tab, first_seat + shift)
+  tab.finger_up()
+  wait(300ms)
+  expect followed(tab).is_empty()
+  expect picks_first(tab, first_seat + shift) and picks_last(tab, last_seat + shift)
+}
+
+test "a pinch zooms about the fingers, and builds nothing with a tool in hand" {
+  set_time_limit(6m)
+  tab = open_keynote()
+  tab.tap(each("Look", "Loop"))
+
+  // The fingers end up twice as far apart, and the place between them moves up the window.
+  (from, to) = (vec2(0, -26), vec2(0, -56))
+  finger_down(tab, from - vec2(20, 0))
+  finger_down(tab, from + vec2(20, 0), finger: 2)
+  finger_move(tab, to - vec2(40, 0))
+  finger_move(tab, to + vec2(40, 0), finger: 2)
+  tab.finger_up(finger: 2)
+  tab.finger_up()
+  wait(300ms)
+  expect tab.is_disabled("Undo") and followed(tab).is_empty()
+
+  tab.tap("Look")
+  expect picks_first(tab, to + (first_seat - from) * 2)
+  expect picks_last(tab, to + (last_seat - from) * 2)
+}
+
+test "a finger draws a loop, a transfer point and a counter, and erases, without moving the view" {
+  set_time_limit(6m)
+  tab = open_keynote()
+  start_a_loop(tab)
+  tab.finger_up()
+  wait(300ms)
+  expect tab.texts(css(".advice")) == ["2 dashed loops need a transfer point or a counter."]
+
+  // The new loop has 330 hooks, and the others have 340. They're filled to 66%.
+  tab.tap("Transfer")
+  finger_down(tab, vec2(46, -55))
+  finger_move(tab, vec2(53, -55))
+  tab.finger_up()
+  wait(300ms)
+  expect figures(tab)[0] == "666"
+
+  tab.tap("Counter")
+  tap_at(tab, left_ring + vec2(0, 14))
+  expect figures(tab)[0] == "891"
+
+  tab.tap("Look")
+  expect picks_first(tab, first_seat)
+
+  tab.tap("Erase")
+  tap_at(tab, middle_ring + vec2(0, 15))
+  expect figures(tab)[0] == "224"
+}
+
+type Interruption = second_finger | phone_call
+
+test "a loop that's interrupted isn't built, and the next touch works as usual" {
+  set_time_limit(6m)
+  tab = open_keynote()
+  start_a_loop(tab)
+  match each(Interruption.all) {
+    :second_finger => {
+      finger_down(tab, vec2(0, -30), finger: 2)
+      tab.finger_up()
+      tab.finger_up(finger: 2)
+    }
+    :phone_call => tab.cancel_touch()
+  }
+
+  wait(300ms)
+  expect tab.is_disabled("Undo")
+  expect tab.texts(css(".advice")) == ["1 dashed loop needs a transfer point or a counter."]
+
+  tap_at(tab, vec2(66, -55))
+  expect tab.texts(css(".advice")) == ["2 dashed loops need a transfer point or a counter."]
+}
