@@ -140,3 +140,89 @@ test "a wait is timed from when the guest reaches the counter" {
   expect evening.crowd.tally.average_wait() == waited and evening.crowd.tally.longest_wait == waited
   expect 0 <= waited <= 315 / 2
 }
+
+// A ticket's age in ticks at the moment when it's served, and its owner's whole wait.
+data Service { age: Int, wait: Int }
+
+// Runs one tick, and works out who was served from the tickets that have gone.
+fn watch_step(edit evening: Evening) -> List<Service> {
+  now = evening.room.now
+  due = List.filled_by(evening.delegations.size, guest => {
+    :collecting(visit) = evening.crowd.stages[guest] else return none
+    since = evening.room.tickets[guest]?.since else now
+    some(Service { age: now - since, wait: now - visit.reached })
+  })
+
+  evening.step()
+  var served = List<Service>()
+  for guest, service in due {
+    if service is some(done) and evening.room.rails.places[guest] is none { served.push(done) }
+  }
+
+  served
+}
+
+// Rings of 315 hooks in a row, each joined to the next, with a counter on the first.
+fn chain(rings: Size) -> Plan {
+  var plan = Plan.empty()
+  for ring in 0..rings {
+    center = vec2(F32(ring) * 27 - 81, -50)
+    plan.add(:rail(Track.around(outline.circle(center, 12)) else panic("it fits")))
+    if ring > 0 {
+      plan.add(sketch.tapped_transfer(center - vec2(13.5, 0), plan))
+    }
+  }
+
+  plan.add(:counter(plan.station_on(0, vec2(-81, 0))))
+  plan
+}
+
+test "the tally of a slow evening matches what an onlooker sees" {
+  set_time_limit(3m)
+  var evening = Evening.new(chain(7), Program.new(each(1, 2), guests: 1_000))
+  var served = List<Service>()
+  while evening.phase() != :closed {
+    expect evening.room.now < 3_600 * ticks_per_second
+    served.append(watch_step(edit evening))
+  }
+
+  tally = evening.crowd.tally
+  expect tally.served == served.size and tally.checked_in == served.size
+  expect tally.kept == 1_000 - served.size
+  expect tally.overdue == served.count(it => it.age >= 30 * ticks_per_second)
+  expect 0 < tally.overdue < tally.served
+  expect tally.longest_wait == served.map(it => it.wait).max()
+  expect tally.average_wait() == served.sum(it => it.wait) / served.size
+}
+
+// A party leaves only once, so a guest who was still in line then would never go home.
+test "guests give up on a jammed counter after 20 seconds, and all sit down before the rush" {
+  set_time_limit(3m)
+  var plan = Preset.clockwork.plan()
+  while plan.counters.size > 1 { plan.remove(:counter(plan.counters[1])) }
+  var evening = Evening.new(plan, Program.new(1))
+  var gave_up = 0
+  while evening.room.now < keynote_ends {
+    (now, first) = (evening.room.now, evening.crowd.lines[0].checking_in.first())
+    stage = first.map(guest => evening.crowd.stages[guest])
+    evening.step()
+    (some(guest), some(:checking_in(visit))) = (first, stage) else continue
+    is_late = now - visit.reached >= 20 * ticks_per_second
+    if evening.room.rails.places[guest] is none {
+      expect (evening.crowd.stages[guest] == :seated) == is_late
+      if is_late { gave_up += 1 }
+    }
+  }
+
+  expect gave_up > 1_000 and not evening.crowd.is_checking_in()
+  expect evening.crowd.tally.checked_in + evening.crowd.tally.kept == 10_000
+}
+
+test "the cloakroom has just the loops, transfer points and counters of its plan" {
+  plan = each(Preset.all).plan()
+  room = Evening.new(plan, Program.new(1, guests: 10)).room
+  expect room.rails.all.map(rail => rail.size()) == plan.tracks.map(track => track.hook_count())
+  expect room.counters == plan.counters
+  expect room.rails.crossings.map(it => (it.from, it.to))
+    == plan.transfers.flat_map(it => [(it.one_end, it.other_end), (it.other_end, it.one_end)])
+}
