@@ -1,4 +1,5 @@
 import ./crowd/program { keynote_starts }
+import ./hall_tab { left_ring, three_rings }
 import ./plan/presets { Preset }
 
 fn run_frames(edit world: World, count: Int, pace: F32) {
@@ -69,4 +70,41 @@ test "taking a piece away replays the evening to the same moment, on the new pla
   run_frames(edit world, 60, 0)
   expect world.evening.room.now == keynote_starts and world.evening.room.rails.all.size == 44
   expect world.evening.crowd.tally.checked_in == 10_000
+}
+
+test "changing plans during the rush goes back to its start, with the same crowd" {
+  var world = World.new(three_rings(), head_start: keynote_ends + 10 * ticks_per_second)
+  crowd = world.evening.delegations
+  expect world.evening.crowd.gone_count > 1_000
+
+  world.obey(:switch_to(Plan.empty()))
+  run_frames(edit world, 150, 0)
+  expect world.evening.room.now == keynote_ends and world.evening.delegations == crowd
+  expect world.evening.crowd.gone_count <= 10 and world.evening.crowd.tally.checked_in == 0
+}
+
+test "a second change of plan, in the middle of a replay, doesn't lose the time" {
+  var world = World.new(Plan.empty(), head_start: keynote_starts)
+  world.obey(:switch_to(Plan.empty()))
+  run_frames(edit world, 5, 0)
+  world.obey(:switch_to(three_rings()))
+  run_frames(edit world, 60, 0)
+  expect world.evening.room.now == keynote_starts and world.evening.crowd.tally.checked_in == 448
+}
+
+test "the first counter replays the evening, and a later one joins it with no coat moved" {
+  var plan = three_rings()
+  first = Piece.counter(plan.counters[0])
+  plan.remove(first)
+  var world = World.new(plan, head_start: keynote_starts)
+  expect world.evening.crowd.tally.kept == 10_000
+
+  world.obey(:build(first))
+  run_frames(edit world, 60, 0)
+  expect world.evening.room.now == keynote_starts and world.evening.crowd.tally.checked_in == 448
+
+  rails = copy world.evening.room.rails
+  world.obey(:build(:counter(plan.station_on(2, left_ring))))
+  expect world.evening.room.counters.size == 2
+  expect world.evening.room.now == keynote_starts and world.evening.room.rails == rails
 }
