@@ -86,6 +86,28 @@ test "every coat gets out of a packed tangle of rails, to any counter" (seed: u3
   expect room.rails.places.all(place => place is none)
 }
 
+test "stowing and combing leave a hook free on every rail, so the coats can still get out" (
+  seed: u32,
+) {
+  var rng = random.new(seed)
+  var room = packed_tangle(edit rng, plenty_of_patience)
+
+  // A few guests leave first, which makes some room to work in.
+  for _ in 0..rng.below(30) { _ = room.ask(rng.below(100), 0) }
+  _ = serve_all(edit room)
+
+  var controller = Controller.new(room, List.filled_by(100, _ => Delegation.all[rng.below(3)]))
+  chore = each(Chore.stow, Chore.tidy)
+  for _ in 0..400 {
+    _ = controller.step(edit room, chore)
+    expect room.rails.all.all(rail => rail.hooks.has(none))
+  }
+
+  for guest in 0..100 { _ = room.ask(guest, 0) }
+  _ = serve_all(edit room)
+  expect room.rails.places.all(place => place is none)
+}
+
 test "new coats are passed back, so that the farthest rail fills first" {
   var room = Cloakroom.new(100, plenty_of_patience), checked_in = 0
   for _ in 0..3 { room.add_rail(50) }

@@ -1,5 +1,5 @@
 // What each rail is told to do in one tick, and the sums that help to decide it.
-import ../rules/rails { Coat, Direction, Rail }
+import ../rules/rails { Coat, Direction, Rail, Rails }
 
 pub type Order = hold | turn(Direction)
 
@@ -17,6 +17,13 @@ pub fn Orders.give(edit self, rail: Size, order: Order) {
 // Every rail keeps one hook empty, which only the oldest request may use. So a full rail can never
 // stand between that coat and its counter.
 pub fn has_room(rail: Rail) -> Bool { rail.room() > 1 }
+
+// No rail's last empty hook has been filled.
+pub spec fn keeps_spare_hooks(before: Rails, after: Rails) -> Bool {
+  after.all.size == before.all.size and every index, rail in before.all {
+    if rail.room() > 0 { after.all[index].room() > 0 }
+  }
+}
 
 pub fn percent_full(rail: Rail) -> Int { rail.coat_count * 100 / rail.size() }
 

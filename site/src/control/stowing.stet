@@ -2,7 +2,7 @@
 // passed back from rail to rail, so the farthest fill first.
 import ../rules/cloakroom { Cloakroom, holds_the_same, is_same_moment }
 import ./routes { Routes }
-import ./steering { Orders, has_room, percent_full }
+import ./steering { Orders, keeps_spare_hooks, has_room, percent_full }
 
 // A rail that's any fuller than this is slow to take a coat from its neighbors.
 pub const comfortable_percent = 66
@@ -19,6 +19,7 @@ pub fn capacity(room: Cloakroom, routes: Routes) -> Int {
 
 pub fn pass_back(edit room: Cloakroom, routes: Routes) {
   claim is_same_moment(old room, room) and holds_the_same(old room, room)
+  claim keeps_spare_hooks(old room.rails, room.rails)
 
   for index in 0..room.rails.crossings.size {
     crossing = room.rails.crossings[index]

@@ -1,7 +1,7 @@
 // The guests, and their lines at the counters.
 import ../control/errand { Errand, accounts_for }
 import ../control/routes { Routes }
-import ../control/steering { has_room, percent_full }
+import ../control/steering { has_room, keeps_spare_hooks, percent_full }
 import ../control/stowing
 import ../rules/cloakroom { Cloakroom, Guest, Ticket, has_overdue_ticket, is_next_moment }
 import ./agreement { agrees, has_no_repeats, nobody_comes_back, takes_nothing_down }
@@ -97,6 +97,7 @@ fn Crowd.sit_in_coat(edit self, guest: Guest) {
 pub fn Crowd.check_in(edit self, edit room: Cloakroom) {
   proved require agrees(self, room)
   claim agrees(self, room) and takes_nothing_down(old room, room)
+  claim keeps_spare_hooks(old room.rails, room.rails)
 
   for counter in 0..@lines.size {
     invariant agrees(self, room) and @lines.size == old @lines.size
