@@ -226,3 +226,21 @@ test "the cloakroom has just the loops, transfer points and counters of its plan
   expect room.rails.crossings.map(it => (it.from, it.to))
     == plan.transfers.flat_map(it => [(it.one_end, it.other_end), (it.other_end, it.one_end)])
 }
+
+test "the loops only tidy during the keynote, and stop while a delegation is leaving" {
+  var evening = Evening.new(chain(2), Program.new(1, guests: 400))
+  while evening.phase() == :check_in {
+    expect evening.chore() != :tidy
+    evening.step()
+  }
+
+  for guest in 0..20 { evening.send_home(guest) }
+  expect evening.chore() == :tidy
+  evening.send_home(20)
+  expect evening.chore() == :rest
+
+  for _ in 0..30 * ticks_per_second { evening.step() }
+  expect evening.chore() == :tidy
+  run_until(edit evening, :rush)
+  expect evening.chore() == :rest
+}

@@ -172,3 +172,52 @@ test "a back rail doesn't double back for a newer coat while an older one is ove
   for _ in 0..=40 { _ = controller.step(edit room) }
   expect room.waiting == [1]
 }
+
+// Adds a rail of 100 hooks, with a counter where it's joined to position 0 of another.
+fn add_branch(edit room: Cloakroom, from: Size) {
+  room.add_rail(100)
+  station = Station { rail: room.rails.all.size - 1, position: 0 }
+  room.add_transfer(Station { rail: from, position: 0 }, station)
+  room.add_counter(station)
+}
+
+// Runs until somebody is served, and returns who that was and in which tick.
+fn first_served(edit room: Cloakroom) -> (Guest, Int) {
+  var controller = Controller.new(room, [])
+  loop {
+    now = room.now
+    expect now < 1_000
+    if controller.step(edit room).first() is some(errand) { return (errand.guest, now) }
+  }
+}
+
+test "a rail drops a haul that's under way when an older coat goes overdue" {
+  (patience, expected) = each((plenty_of_patience, (1, 1 + 25)), (20, (0, 20 + 19 + 26)))
+  var room = one_rail([26, 75], patience)
+  add_branch(edit room, 0)
+  add_branch(edit room, 0)
+  expect room.ask(0, 1)
+  room.tick()
+  expect room.ask(1, 2)
+  expect first_served(edit room) == expected
+}
+
+test "the next rail drops its own work, and has its last empty hook ready for an overdue coat" {
+  var room = Cloakroom.new(100, 1)
+  room.add_rail(100)
+  room.add_counter(Station { rail: 0, position: 0 })
+  add_branch(edit room, 0)
+  add_branch(edit room, 1)
+
+  // Each guest's number is how far their coat is short of the transfer point. Guest 30's hook on
+  // rail 1 is left empty, since that coat is on rail 0.
+  for guest in 0..100 {
+    expect room.check_in(guest, if guest == 30 { 0 } else { 1 })
+    for rail in 0..2 { room.turn(rail, :forward) }
+  }
+
+  expect room.ask(30, 1)
+  room.tick()
+  expect room.ask(60, 2)
+  expect first_served(edit room) == (30, 1 + 30)
+}
