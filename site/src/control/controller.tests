@@ -1,6 +1,7 @@
 import random
 import ../rules/cloakroom { Guest }
 import ../rules/rails { Station }
+import ./sweep
 
 const plenty_of_patience = 1_000_000
 
@@ -220,4 +221,13 @@ test "the next rail drops its own work, and has its last empty hook ready for an
   room.tick()
   expect room.ask(60, 2)
   expect first_served(edit room) == (30, 1 + 30)
+}
+
+test "of two ways off its rail, a coat's distance is measured to the nearer" {
+  var room = one_rail([45], plenty_of_patience)
+  add_branch(edit room, 0)
+  room.add_transfer(Station { rail: 0, position: 50 }, Station { rail: 1, position: 50 })
+  expect room.ask(0, 1)
+  stop = Errand.of(0, room)?.nearest_stop(room, Routes.of(room))
+  expect stop == sweep.Stop { ahead: 95, behind: 5 }
 }

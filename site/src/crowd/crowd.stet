@@ -247,9 +247,13 @@ pub fn Crowd.take_coats(
     @stages[guest] == if served.any(errand => errand.guest == guest) { Stage.gone } else { stage }
   }
 
+  claim @tally.overdue == old @tally.overdue + served.count(errand => was_overdue(errand, before))
+
   now = room.now - 1
   for at, errand in served {
     invariant @stages.size == old @stages.size and @lines.size == old @lines.size
+    invariant @tally.overdue
+      == old @tally.overdue + served[..at].count(it => was_overdue(it, before))
     invariant @gone_count == @stages.count(stage => stage == :gone)
     invariant every counter, lines in old @lines {
       @lines[counter].checking_in == lines.checking_in
@@ -270,6 +274,10 @@ pub fn Crowd.take_coats(
     @tally.count_served(now - visit.reached, now - errand.ticket.since >= room.patience)
     @go_home(errand.guest)
   }
+}
+
+spec fn was_overdue(errand: Errand, room: Cloakroom) -> Bool {
+  room.now - errand.ticket.since >= room.patience
 }
 
 fn Crowd.go_home(edit self, guest: Guest) {

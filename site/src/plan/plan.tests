@@ -62,3 +62,40 @@ test "a loop is removed with what's built on it, and everything else stays where
   expect plan.transfers.map(it => plan.middle_of(it)) == [bridge]
   expect plan.counters.map(it => plan.pose(it)) == [desk]
 }
+
+test "a loop keeps clear of the seats and of every wall" {
+  // Each ring is five meters in radius, and fits until it's moved a meter by `nudge`.
+  (center, nudge) = each(
+    (vec2(0, -28.5), vec2(0, 1)),
+    (vec2(0, -91.5), vec2(0, -1)),
+    (vec2(50, -6.5), vec2(0, 1)),
+    (vec2(-89.5, -50), vec2(-1, 0)),
+    (vec2(89.5, -50), vec2(1, 0)),
+  )
+  refusals = [center, center + nudge].map(place => {
+    Plan.empty().refusal(:rail(Track.around(outline.circle(place, 5)) else panic("it fits")))
+  })
+
+  expect refusals == [none, Refusal.off_the_floor]
+}
+
+test "a transfer point reaches 12 meters and no farther" {
+  gap = each(F32(11.5), 12.5)
+  var plan = Plan.empty()
+  for x in [0, 20 + gap] { plan.add(ring(x, 10)) }
+  expect plan.refusal(transfer(plan, 0, 1, 16))
+    == if gap < 12 { none } else { some(Refusal.too_long) }
+}
+
+test "removing a transfer point or a counter leaves the others" {
+  var plan = three_rings()
+  plan.add(ring(70, 7))
+  plan.add(transfer(plan, 2, 3, 80))
+  plan.add(:counter(plan.station_on(0, vec2(0, 0))))
+  before = copy plan
+
+  piece = each(transfer(plan, 0, 1, 11), Piece.counter(plan.station_on(1, vec2(23, 0))))
+  plan.add(piece)
+  plan.remove(piece)
+  expect plan == before
+}
