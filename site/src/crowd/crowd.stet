@@ -215,8 +215,8 @@ pub fn Crowd.hand_in_tickets(edit self, edit room: Cloakroom) {
   }
 
   for counter in 0..@lines.size {
-    invariant agrees(self, room) and @lines.size == old @lines.size
-    invariant takes_tickets_from_those_present(old self, old room, room)
+    // The prover can find this for itself, but only by a long search.
+    invariant agrees(self, room) and takes_tickets_from_those_present(old self, old room, room)
     invariant every done in 0..counter { is_round_over(@lines[done], @stages, room.now) }
 
     while @lines[counter].tickets_held < tickets_per_counter {
@@ -251,14 +251,9 @@ pub fn Crowd.take_coats(
 
   now = room.now - 1
   for at, errand in served {
-    invariant @stages.size == old @stages.size and @lines.size == old @lines.size
     invariant @tally.overdue
       == old @tally.overdue + served[..at].count(it => was_overdue(it, before))
     invariant @gone_count == @stages.count(stage => stage == :gone)
-    invariant every counter, lines in old @lines {
-      @lines[counter].checking_in == lines.checking_in
-        and @lines[counter].collecting == lines.collecting
-    }
 
     invariant every counter, lines in old @lines {
       @lines[counter].tickets_held
