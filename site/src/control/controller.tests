@@ -98,10 +98,16 @@ test "stowing and combing leave a hook free on every rail, so the coats can stil
   _ = serve_all(edit room)
 
   var controller = Controller.new(room, List.filled_by(100, _ => Delegation.all[rng.below(3)]))
-  chore = each(Chore.stow, Chore.tidy)
+  (chore, has_latecomers) = (each(Chore.stow, Chore.tidy), each(false, true))
   for _ in 0..400 {
+    // A latecomer may take a hook that a comb has emptied, and means to fill again.
+    rail = rng.below(room.counters.size)
+    if has_latecomers and steering.has_room(room.rails.all[rail]) {
+      _ = room.check_in(rng.below(100), rail)
+    }
+
     _ = controller.step(edit room, chore)
-    expect room.rails.all.all(rail => rail.hooks.has(none))
+    expect room.rails.all.all(it => it.hooks.has(none))
   }
 
   for guest in 0..100 { _ = room.ask(guest, 0) }
