@@ -32,7 +32,7 @@ pub fn Controller.step(edit self, edit room: Cloakroom, chore: Chore = :rest) ->
   claim is_next_moment(old room, room)
   claim accounts_for(result, old room, room)
 
-  // Nor can a rail go far and come back within the tick.
+  // A rail is turned at most once, so it can't go far and come back within the tick.
   claim before Cloakroom.turn(_, rail, _) { not Cloakroom.turn(rail: rail) called }
 
   served = fetching.hand_on(edit room, @routes)

@@ -215,8 +215,9 @@ pub fn Crowd.hand_in_tickets(edit self, edit room: Cloakroom) {
   }
 
   for counter in 0..@lines.size {
-    // The prover can find this for itself, but only by a long search.
-    invariant agrees(self, room) and takes_tickets_from_those_present(old self, old room, room)
+    // What holds after each ticket holds after each counter.
+    invariant agrees(self, room) and @lines.size == old @lines.size
+    invariant takes_tickets_from_those_present(old self, old room, room)
     invariant every done in 0..counter { is_round_over(@lines[done], @stages, room.now) }
 
     while @lines[counter].tickets_held < tickets_per_counter {
