@@ -14,22 +14,37 @@ A cloakroom of linked revolving rails, seen from above and drawn in the browser 
 ## The rules that it keeps
 These are **proved**, of every move that a controller could make (site/src/rules):
 - A hook holds at most one coat. A coat that's been hung up is on exactly one hook, until it's handed back.
-- A loop turns as a whole, so a turn moves every coat on it one place the same way.
+- A loop turns as a whole, so a turn moves every coat on it one place the same way. No other move turns a loop.
 - A coat changes hooks only at a transfer point, when it's lined up with an empty hook.
 - A guest is only ever handed their own coat. A coat comes off the rails only at the counter where its owner has handed in a ticket, and a ticket stands until then.
 - Nobody is served, at any counter, while a ticket that was handed in before theirs is overdue. Otherwise, a guest whose coat is at their counter is never refused it.
 
-One thing is proved of the controller (site/src/control/sweep.stet). Given how far each wanted coat is from an exit, the sweep that it plans passes them all, and no sweep that turns back at most once is shorter. Finding those distances, and choosing which exit to serve next, are only tested.
+These are **proved** of every evening, whatever its plan and its crowd, and whatever the player builds or asks for (site/src/evening.stet):
+- A loop turns by at most one hook in a tick, and never between ticks. The controller can't build anything.
+- A ticket is overdue after 30 seconds of the evening's time.
+- Clerks take no ticket while one is overdue, and none ever holds more than 300.
+- A guest whose coat is on the rails goes home just when that coat is handed back. Nobody who has gone home has a coat on the rails or comes back, and the rails are empty when the hall closes.
+- A guest who's waiting to check in or to hand in a ticket has exactly one place in their counter's line. A guest's ticket is at the counter that they walked to.
+
+These are **proved** of one function each. That the rest of the program calls it at the right time, and acts on its answer, is only tested.
+- When the clerks are asked for a round (crowd/crowd.stet), they take one just when no ticket is overdue or less than four seconds old. Its tickets are all the same age, and come from guests who have reached their counters. A clerk only stops at 300, or when the next guest isn't there yet.
+- The distance from a coat to a given exit is right, each way round (control/errand.stet). Choosing the exit is only tested.
+- Given those distances, the sweep that's planned passes every wanted coat, and no sweep that turns back at most once is shorter (control/sweep.stet).
+- Checking in and stowing never fill a loop's last empty hook, which the oldest request may need. That combing doesn't is only tested.
+
+A proof says nothing about a tick that panics. These are **checked at run time**, and panic if they're false: that no guest arrives twice, and that there's a way from a guest's coat to some counter. Indexes and sums are checked too, wherever the compiler can't show that they're safe.
 
 These are **only tested**:
-- Every coat does come back in the end. The tests run the three plans at full size, small rails that are packed and joined at random, and a player who builds at random during the evening.
-- A loop drops its other work to go straight for an overdue coat.
+- Every coat does come back in the end. The tests run the three plans at full size, small rails that are packed and joined at random, and a player who builds at random during the evening. Even at one jammed counter, everyone is seated before the rush.
+- A loop drops its other work to go straight for an overdue coat, and the next loop has an empty hook ready for it.
 - A quiet spell gathers each delegation's coats into bands.
-- What may be built, the figures on the page, and that the picture shows the coats, guests, lamps, rails, transfer points and counters where they are. The coats' tailoring, their swinging and hopping, and the floor have only been looked at. The tests' GPU is drawn in software, so the frame rate on a real one hasn't been measured.
+- What may be built, that the cloakroom matches its plan, when an evening is played again, and that the page runs it at the chosen speed.
+- Drawing, picking, panning and zooming, by mouse and by touch. The fingers are Chromium's simulated ones, and no real phone has been tried.
+- The figures on the page, and that the picture shows the coats, guests, lamps, rails, transfer points and counters where they are. The coats' tailoring, their swinging and hopping, and the floor have only been looked at. The tests' GPU is drawn in software, so the frame rate on a real one hasn't been measured.
 
 ## Where the brief was silent
 - A request begins when a clerk takes the ticket, and is overdue 30 seconds later. Clerks take tickets in rounds, up to 300 each, and take none while one is overdue. Tickets from one round are the same age, so none of them holds up another. The waits on the page also count the time spent in line before that.
-- Loops are filled to two thirds, since coats need empty hooks to move. If that's too little room, some guests from every delegation keep their coats on.
+- Loops are filled to two thirds, since coats need empty hooks to move. If that's too little room, some guests from every delegation keep their coats on. So does a guest who has stood in line for 20 seconds, and finds no empty hook when their turn comes.
 - Sorting needs a transfer point, so a loop that's joined to no other stays jumbled.
 - What you build joins the evening at once. Coats can't be lifted off a rail, so erasing, undoing or changing plans plays the evening again on the new plan, up to the same moment or the start of the rush. So does building the first counter.
 
@@ -40,7 +55,7 @@ It's all in site/src. Start with evening.stet, which runs one tick.
 |-|-|
 | rules/ | The rails and the cloakroom, in whole numbers. Nothing else can move a coat. |
 | control/ | The controller, which fetches, stows and combs by asking the cloakroom for moves. |
-| crowd/ | The made-up guests, and their lines. |
+| crowd/ | The made-up guests, and their lines. agreement.stet says how they match what the cloakroom holds. |
 | plan/ | Floor plans, and turning strokes into pieces of them. |
 | scene/ | The picture and its shaders. It reads the evening and never changes it. |
 | page/ | The controls. world.stet joins them to the evening and the scene. |
