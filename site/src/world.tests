@@ -62,6 +62,20 @@ test "a delegation can be sent home early, while the rest stay" {
   }
 }
 
+test "a delegation that's sent home while it's still arriving leaves too" {
+  var world = World.new(three_rings(), head_start: 56 * ticks_per_second)
+  world.obey(:send_home(:jugglers))
+  run_frames(edit world, 100, 12)
+  expect world.evening.phase() == :keynote
+  stayed = List
+    .filled_by(10_000, guest => guest)
+    .count(
+      guest => world.evening.delegations[guest] == :jugglers
+        and world.evening.crowd.stages[guest] != :gone
+    )
+  expect stayed == 0
+}
+
 test "taking a piece away replays the evening to the same moment, on the new plan" {
   var world = peacock_at_the_keynote()
   var plan = Preset.peacock.plan()
