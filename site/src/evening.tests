@@ -129,6 +129,48 @@ test "every coat goes home, whatever the player builds or asks for along the way
   expect evening.room.rails.places.all(place => place is none)
 }
 
+// A party of one for each guest, at a time that's given in tenths of a second.
+fn alone_at(tenths: [u8]) -> List<Party> {
+  List
+    .filled_by(tenths.size, guest => Party {
+      first: guest,
+      size: 1,
+      sets_off: Int(tenths[guest]) * ticks_per_second / 10,
+    })
+    .sorted_by(party => party.sets_off)
+}
+
+// Each guest has a time at which they arrive, and another at which they're told to go.
+test "a guest leaves once they've been told to, and no sooner, whenever that was" (
+  times: List<(u8, u8)>,
+  is_told_by_player: Bool,
+) {
+  arrivals = alone_at(times.map(it => it.0))
+  departures = alone_at(times.map(it => it.1))
+  var evening = Evening.new(one_loop(has_counter: each(true, false)), Program {
+    delegations: times.map(_ => Delegation.jugglers),
+    arrivals,
+    departures: if is_told_by_player { [] } else { copy departures },
+  })
+
+  for now in 0..60 * ticks_per_second {
+    for party in departures {
+      if is_told_by_player and party.sets_off == now { evening.send_home(party.first) }
+    }
+
+    evening.step()
+    for party in departures {
+      match evening.crowd.stages[party.first] {
+        :seated => expect now < party.sets_off
+        :collecting(_) | :gone => expect now >= party.sets_off
+        :expected | :checking_in(_) => {}
+      }
+    }
+  }
+
+  expect evening.phase() == :closed
+}
+
 test "a wait is timed from when the guest reaches the counter" {
   var evening = Evening.new(one_loop(), Program.new(1, guests: 10))
   run_until(edit evening, :keynote)
