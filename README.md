@@ -24,6 +24,7 @@ These are **proved** of every evening, whatever its plan and its crowd, and what
 - A ticket is overdue after 30 seconds of the evening's time.
 - Clerks take no ticket while one is overdue, and none ever holds more than 300.
 - A guest whose coat is on the rails goes home just when that coat is handed back. Nobody who has gone home has a coat on the rails or comes back, and the rails are empty when the hall closes.
+- Nobody who has been told to go home is left in their seat. That each party is told at its time is only tested.
 - A guest who's waiting to check in or to hand in a ticket has exactly one place in their counter's line. A guest's ticket is at the counter that they walked to.
 
 These are **proved** of one function each. That the rest of the program calls it at the right time, and acts on its answer, is only tested.
@@ -45,6 +46,7 @@ These are **only tested**:
 ## Where the brief was silent
 - A request begins when a clerk takes the ticket, and is overdue 30 seconds later. Clerks take tickets in rounds, up to 300 each, and take none while one is overdue. Tickets from one round are the same age, so none of them holds up another. The waits on the page also count the time spent in line before that.
 - Loops are filled to two thirds, since coats need empty hooks to move. If that's too little room, some guests from every delegation keep their coats on. So does a guest who has stood in line for 20 seconds, and finds no empty hook when their turn comes.
+- A guest who's sent home while they're still arriving checks in as usual, and then goes straight back for their coat.
 - Sorting needs a transfer point, so a loop that's joined to no other stays jumbled.
 - What you build joins the evening at once. Coats can't be lifted off a rail, so erasing, undoing or changing plans plays the evening again on the new plan, up to the same moment or the start of the rush. So does building the first counter.
 

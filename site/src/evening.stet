@@ -92,8 +92,12 @@ pub fn Evening.build(edit self, pieces: [Piece]) {
   @controller.survey(@room)
 }
 
-// Sends a guest for their coat ahead of time. It does nothing unless they're in their seat.
-pub fn Evening.send_home(edit self, guest: Guest) { @crowd.leave(guest, @room, @controller.routes) }
+// Sends a guest for their coat ahead of time. One who's still arriving checks in first.
+pub fn Evening.send_home(edit self, guest: Guest) {
+  claim @crowd.is_told_to_go[guest]
+
+  @crowd.leave(guest, @room, @controller.routes)
+}
 
 pub fn Evening.phase(self) -> Phase {
   claim (result == :closed) == @crowd.stages.all(stage => stage == :gone)
@@ -128,7 +132,7 @@ pub fn Evening.step(edit self) {
     }
   }
 
-  @crowd.check_in(edit @room)
+  @crowd.check_in(edit @room, @controller.routes)
   @crowd.hand_in_tickets(edit @room)
   spec before = @room
   served = @controller.step(edit @room, @chore())

@@ -237,7 +237,6 @@ test "the tally of a slow evening matches what an onlooker sees" {
   expect tally.average_wait() == served.sum(it => it.wait) / served.size
 }
 
-// A party leaves only once, so a guest who was still in line then would never go home.
 test "guests give up on a jammed counter after 20 seconds, and all sit down before the rush" {
   set_time_limit(3m)
   var plan = Preset.clockwork.plan()

@@ -4,10 +4,25 @@ import ../rules/cloakroom { Cloakroom, Guest, tickets_at }
 import ./crowd { Crowd, Lines, Stage }
 
 pub spec fn agrees(crowd: Crowd, room: Cloakroom) -> Bool {
+  adds_up(crowd, room)
+    and every guest, stage in crowd.stages { is_in_place(guest, stage, crowd.lines, room) }
+}
+
+// The same, but for one guest who's in no line, and about to sit down.
+pub spec fn agrees_once_seated(walking: Guest, crowd: Crowd, room: Cloakroom) -> Bool {
+  adds_up(crowd, room)
+    and crowd.stages.get(walking) is some(:expected | :checking_in(_))
+    and room.tickets[walking] is none
+    and every lines in crowd.lines { not lines.checking_in.has(walking) }
+    and every guest, stage in crowd.stages {
+      guest == walking or is_in_place(guest, stage, crowd.lines, room)
+    }
+}
+
+spec fn adds_up(crowd: Crowd, room: Cloakroom) -> Bool {
   crowd.stages.size == room.tickets.size
     and crowd.lines.size == room.counters.size
     and crowd.gone_count == crowd.stages.count(stage => stage == :gone)
-    and every guest, stage in crowd.stages { is_in_place(guest, stage, crowd.lines, room) }
     and every counter, lines in crowd.lines { is_orderly(lines, counter, crowd.stages) }
     and every counter, lines in crowd.lines { lines.tickets_held == tickets_at(counter, room) }
 }

@@ -4,7 +4,9 @@ import ../control/routes { Routes }
 import ../control/steering { has_room, keeps_spare_hooks, percent_full }
 import ../control/stowing
 import ../rules/cloakroom { Cloakroom, Guest, Ticket, has_overdue_ticket, is_next_moment }
-import ./agreement { agrees, has_no_repeats, nobody_comes_back, takes_nothing_down }
+import ./agreement {
+  agrees, agrees_once_seated, has_no_repeats, nobody_comes_back, takes_nothing_down,
+}
 import ./program { Party, ticks_per_second }
 import ./tally { Tally }
 
@@ -34,6 +36,7 @@ pub data Lines {
 // `admitted` counts the arrivals who were told that there was room for their coats.
 pub type Crowd {
   pub readonly stages: List<Stage>,
+  pub readonly is_told_to_go: List<Bool>,
   pub readonly lines: List<Lines> = [],
   pub readonly tally: Tally = Tally.new(),
   pub readonly gone_count: Int = 0,
@@ -41,9 +44,19 @@ pub type Crowd {
   admitted: Int = 0,
 }
   claim every lines in @lines { lines.tickets_held <= 300 }
+  claim @is_told_to_go.size == @stages.size
+  // Nobody who has been told to go is left sitting, and nobody forgets that they were told.
+  claim every guest, stage in @stages { not (stage == :seated and @is_told_to_go[guest]) }
+  claim every pub method {
+    every guest, was_told in old @is_told_to_go {
+      if was_told { @is_told_to_go[guest] }
+    }
+  }
   claim every pub method { nobody_comes_back(old self, self) }
 
-pub fn Crowd.new(guests: Size) -> Crowd { Crowd { stages: List.filled(guests, Stage.expected) } }
+pub fn Crowd.new(guests: Size) -> Crowd {
+  Crowd { stages: List.filled(guests, Stage.expected), is_told_to_go: List.filled(guests, false) }
+}
 
 pub fn Crowd.open_counter(edit self) { @lines.push(Lines {}) }
 
@@ -73,7 +86,8 @@ pub fn Crowd.arrive(edit self, party: Party, room: Cloakroom, routes: Routes) {
       @stages[guest] = :checking_in(Visit { counter, reached: room.now + walk_ticks })
       @lines[counter].checking_in.push_back(guest)
     } else {
-      @sit_in_coat(guest)
+      @tally.count_kept()
+      @take_seat(guest, room, routes)
     }
   }
 }
@@ -88,34 +102,39 @@ fn Crowd.quickest_check_in(self, room: Cloakroom) -> Size? {
 
 fn Crowd.counters(self) -> List<Size> { List.filled_by(@lines.size, counter => counter) }
 
-fn Crowd.sit_in_coat(edit self, guest: Guest) {
-  @stages[guest] = :seated
-  @tally.count_kept()
-}
-
 // Each counter hangs up one coat, if there's a guest there and an empty hook.
-pub fn Crowd.check_in(edit self, edit room: Cloakroom) {
+pub fn Crowd.check_in(edit self, edit room: Cloakroom, routes: Routes) {
   proved require agrees(self, room)
   claim agrees(self, room) and takes_nothing_down(old room, room)
   claim keeps_spare_hooks(old room.rails, room.rails)
 
   for counter in 0..@lines.size {
     invariant agrees(self, room) and @lines.size == old @lines.size
+    invariant nobody_comes_back(old self, self) and takes_nothing_down(old room, room)
+    invariant keeps_spare_hooks(old room.rails, room.rails)
 
     guest = @lines[counter].checking_in.first() else continue
     waited = room.now - @visit_of(guest).reached
     if waited < 0 { continue }
     if has_room(room.rails.all[room.counters[counter].rail]) and room.check_in(guest, counter) {
-      @stages[guest] = :seated
       @tally.count_check_in()
     } else if waited >= check_in_patience {
-      @sit_in_coat(guest)
+      @tally.count_kept()
     } else {
       continue
     }
 
     move_up(edit @lines[counter].checking_in)
+    @take_seat(guest, room, routes)
   }
+}
+
+// A guest who has already been told to go leaves instead.
+fn Crowd.take_seat(edit self, guest: Guest, room: Cloakroom, routes: Routes) {
+  proved require agrees_once_seated(guest, self, room)
+  claim agrees(self, room) and nobody_comes_back(old self, self)
+
+  if @is_told_to_go[guest] { @set_off(guest, room, routes) } else { @stages[guest] = :seated }
 }
 
 // The first guest leaves the line, and everyone else stays in it.
@@ -138,12 +157,16 @@ fn Crowd.visit_of(self, guest: Guest) -> Visit {
 
 // ## Leaving
 
-// This does nothing unless the guest is in their seat.
+// A guest who hasn't yet sat down goes as soon as they would have.
 pub fn Crowd.leave(edit self, guest: Guest, room: Cloakroom, routes: Routes) {
   proved require agrees(self, room)
-  claim agrees(self, room)
+  claim agrees(self, room) and @is_told_to_go[guest]
 
-  if @stages[guest] != :seated { return }
+  if @stages[guest] == :seated { @set_off(guest, room, routes) }
+  @is_told_to_go[guest] = true
+}
+
+fn Crowd.set_off(edit self, guest: Guest, room: Cloakroom, routes: Routes) {
   hook = room.rails.places[guest] else return @go_home(guest)
   counter = @best_counter(hook.rail, routes)
   @stages[guest] = :collecting(Visit { counter, reached: room.now + walk_ticks })
