@@ -41,6 +41,16 @@ test "a cloakroom that's too small takes some coats from every delegation" {
   expect evening.crowd.tally.served == 207
 }
 
+test "a small loop with its own counter doesn't make the peacock turn guests away" {
+  set_time_limit(3m)
+  var plan = Preset.peacock.plan()
+  plan.add(:rail(Track.around(outline.circle(vec2(-88, -92), 3)) else panic("it fits")))
+  plan.add(sketch.tapped_counter(vec2(-88, -88), plan))
+  var evening = Evening.new(plan, Program.new(1))
+  run_until(edit evening, :rush)
+  expect evening.crowd.tally.kept == 0
+}
+
 test "with no counter, everyone keeps their coat and the evening still ends" {
   var evening =
     Evening.new(each(Plan.empty(), one_loop(has_counter: false)), Program.new(1, guests: 50))
