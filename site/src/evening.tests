@@ -51,6 +51,41 @@ test "a small loop with its own counter doesn't make the peacock turn guests awa
   expect evening.crowd.tally.kept == 0
 }
 
+// Up to five rings in a row, small and large. Each has a counter, or is joined to the last, or
+// both.
+fn islands(edit rng: random.Rng) -> Plan {
+  var plan = Plan.empty(), left: F32 = -94
+  for ring in 0..rng.between(2, 5) {
+    radius = F32(if rng.chance(0.4) { rng.between(3, 5) } else { rng.between(12, 17) })
+    center = vec2(left + radius, -50)
+    plan.add(:rail(Track.around(outline.circle(center, radius)) else panic("it fits")))
+    is_joined = ring > 0 and rng.chance(0.6)
+    if is_joined {
+      plan.add(sketch.tapped_transfer(vec2(left - 1.5, -50), plan))
+    }
+
+    if not is_joined or rng.chance(0.2) {
+      plan.add(:counter(plan.station_on(ring, center + vec2(0, 20))))
+    }
+
+    left += radius * 2 + 3
+  }
+
+  plan
+}
+
+// The crowds are too small to jam a counter.
+test "the cloakroom takes as many coats as it says that it has room for, however it's laid out" {
+  set_time_limit(3m)
+  var rng = random.new(each(0..60))
+  plan = islands(edit rng)
+  room_for = plan.tracks.sum(track => track.hook_count()) * 66 / 100
+  guests = rng.between(room_for * 9 / 10, room_for * 2)
+  var evening = Evening.new(plan, Program.new(rng.below(1_000), guests: guests))
+  run_until(edit evening, :rush)
+  expect evening.crowd.tally.checked_in == min(guests, room_for)
+}
+
 test "with no counter, everyone keeps their coat and the evening still ends" {
   var evening =
     Evening.new(each(Plan.empty(), one_loop(has_counter: false)), Program.new(1, guests: 50))
