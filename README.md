@@ -45,7 +45,7 @@ These are **only tested**:
 
 ## Where the brief was silent
 - A request begins when a clerk takes the ticket, and is overdue 30 seconds later. Clerks take tickets in rounds, up to 300 each, and take none while one is overdue. Tickets from one round are the same age, so none of them holds up another. The waits on the page also count the time spent in line before that.
-- Loops are filled to two thirds, since coats need empty hooks to move. If that's too little room, some guests from every delegation keep their coats on. So does a guest who has stood in line for 20 seconds, and finds no empty hook when their turn comes.
+- Loops are filled to two thirds, since coats need empty hooks to move. No party is sent to a counter whose loops are that full, or will be. If that's too little room, some guests from every delegation keep their coats on. So does a guest who has stood in line for 20 seconds, and finds no empty hook when their turn comes.
 - A guest who's sent home while they're still arriving checks in as usual, and then goes straight back for their coat.
 - Sorting needs a transfer point, so a loop that's joined to no other stays jumbled.
 - What you build joins the evening at once. Coats can't be lifted off a rail, so erasing, undoing or changing plans plays the evening again on the new plan, up to the same moment or the start of the rush. So does building the first counter.

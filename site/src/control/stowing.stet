@@ -17,6 +17,19 @@ pub fn capacity(room: Cloakroom, routes: Routes) -> Int {
   hooks * comfortable_percent / 100
 }
 
+// True if the rails that can be reached from this counter would still have room in comfort, with
+// this many more coats on them.
+pub fn has_room_behind(counter: Size, coming: Int, room: Cloakroom, routes: Routes) -> Bool {
+  var hooks = 0, coats = coming
+  for index, rail in room.rails.all {
+    if routes.transfers[counter][index] is none { continue }
+    hooks += rail.size()
+    coats += rail.coat_count
+  }
+
+  coats * 100 < hooks * comfortable_percent
+}
+
 pub fn pass_back(edit room: Cloakroom, routes: Routes) {
   claim is_same_moment(old room, room) and holds_the_same(old room, room)
   claim keeps_spare_hooks(old room.rails, room.rails)

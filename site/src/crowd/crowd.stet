@@ -75,7 +75,7 @@ pub fn Crowd.arrive(edit self, party: Party, room: Cloakroom, routes: Routes) {
   claim agrees(self, room)
 
   capacity = stowing.capacity(room, routes)
-  quickest = @quickest_check_in(room)
+  quickest = @quickest_check_in(room, routes)
   for guest in party.first..party.first + party.size {
     invariant agrees(self, room) and nobody_comes_back(old self, self)
 
@@ -92,12 +92,23 @@ pub fn Crowd.arrive(edit self, party: Party, room: Cloakroom, routes: Routes) {
   }
 }
 
-// A short line is no use if the rail behind it is full, so both count.
-fn Crowd.quickest_check_in(self, room: Cloakroom) -> Size? {
-  @counters().min_by(
+// A short line is no use if the rail behind it is full, so both count. A counter is left out once
+// the guests who are in line will fill all the rails that it can reach.
+fn Crowd.quickest_check_in(self, room: Cloakroom, routes: Routes) -> Size? {
+  open = @counters().filter(
+    counter => stowing.has_room_behind(counter, @coats_coming(counter, room, routes), room, routes)
+  )
+  open.min_by(
     counter => @lines[counter].checking_in.size
       + percent_full(room.rails.all[room.counters[counter].rail])
   )
+}
+
+// How many guests are in line to check in, at this counter and those that share its rails.
+fn Crowd.coats_coming(self, counter: Size, room: Cloakroom, routes: Routes) -> Int {
+  @counters()
+    .filter(other => routes.transfers[counter][room.counters[other].rail] is not none)
+    .sum(other => @lines[other].checking_in.size)
 }
 
 fn Crowd.counters(self) -> List<Size> { List.filled_by(@lines.size, counter => counter) }
