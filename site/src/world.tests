@@ -54,6 +54,16 @@ test "picking a coat sends its owner for it, and picking bare floor lets it go" 
   expect world.scene.followed is none
 }
 
+test "picking a coat by its hem doesn't pick one from the next loop" {
+  var world = peacock_at_the_keynote()
+  rail = world.evening.room.rails.all[22]
+  hook = rail.hooks.find_where(load => load is not none) else panic("it has coats")
+  pose = world.plan.tracks[22].pose(F32(rail.position_of(hook)))
+  world.obey(:pick(pose.hook_place() + pose.outward() * 1.6))
+  picked = world.scene.followed else panic("there's a coat there")
+  expect world.evening.room.rails.places[picked]?.rail == some(22)
+}
+
 test "a delegation can be sent home early, while the rest stay" {
   var world = peacock_at_the_keynote()
   world.obey(:send_home(:florists))
