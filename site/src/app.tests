@@ -165,6 +165,31 @@ test "clicking a coat rings it, and sends its owner for it" {
   expect tab.texts(css(".story")) == ["It has gone home with its owner."]
 }
 
+test "a click picks a coat of the color that's seen under it, all across a jumbled feather" {
+  set_time_limit(6m)
+  tab = open_hall()
+  pause_at(tab, "Keynote")
+  develop(tab)
+
+  // A pixel on the edge between two colors could belong to either, so those are left out.
+  seen = List
+    .filled_by(96, k => vec2(F32(k % 24) / 2 + 1, F32(k / 24) * 3 - 82))
+    .filter_map(place => {
+      colors = [vec2(0, 0), vec2(-1, 0), vec2(1, 0), vec2(0, -1), vec2(0, 1)].map(
+        it => delegation_of(color_at(tab, place + it / 6))
+      )
+      if colors.all(color => color == colors[0]) { (place, try colors[0]) } else { none }
+    })
+
+  expect seen.size > 20
+
+  tab.set_gpu_drawing(false)
+  for (place, delegation) in seen {
+    click_at(tab, place)
+    expect tab.texts(css(".notes h2"))[1].ends_with(delegation.title)
+  }
+}
+
 test "a delegation that's sent home leaves its seats, and crowds round the counter" {
   set_time_limit(6m)
   tab = open_hall(three_rings())
