@@ -171,14 +171,19 @@ test "a click picks a coat of the color that's seen under it, all across a jumbl
   pause_at(tab, "Keynote")
   develop(tab)
 
-  // A pixel on the edge between two colors could belong to either, so those are left out.
+  // A pixel on the edge between two colors could belong to either, so those are left out. So are
+  // the Dentists, since a transfer point or a blur of thin stripes is as gray as their coats.
   seen = List
     .filled_by(96, k => vec2(F32(k % 24) / 2 + 1, F32(k / 24) * 3 - 82))
     .filter_map(place => {
       colors = [vec2(0, 0), vec2(-1, 0), vec2(1, 0), vec2(0, -1), vec2(0, 1)].map(
         it => delegation_of(color_at(tab, place + it / 6))
       )
-      if colors.all(color => color == colors[0]) { (place, try colors[0]) } else { none }
+      if colors[0] != :dentists and colors.all(color => color == colors[0]) {
+        (place, try colors[0])
+      } else {
+        none
+      }
     })
 
   expect seen.size > 20

@@ -10,11 +10,18 @@ const half_width: F32 = 0.56
 
 // `hang` goes from the hook toward the hem, and is 1 long for a coat at its full size. `cut` is a
 // number from 0 to 1 that sets its length and style.
-pub data Look { hook: Vec2, hang: Vec2, color: Rgb, cut: F32 }
+pub data Look { coat: u32, hook: Vec2, hang: Vec2, color: Rgb, cut: F32 }
 
 // No two coats of a delegation are quite the same shade.
 pub fn Look.of(coat: Size, color: Rgb, hook: Vec2, hang: Vec2) -> Look {
-  Look { hook, hang, color: color * (0.72 + 0.36 * random(coat)), cut: random(coat + 50_000) }
+  shade = color * (0.72 + 0.36 * random(coat))
+  Look { coat: u32(coat), hook, hang, color: shade, cut: random(coat + 50_000) }
+}
+
+pub fn Look.covers(self, place: Vec2) -> Bool {
+  offset = (place - @hook) / @hang.length_squared()
+  (body, sleeve) = @edges(offset.cross(@hang).abs(), offset.dot(@hang))
+  min(body, sleeve) <= 0
 }
 
 pub fn draw(edit pass: RenderPass, looks: gpu.Buffer<Look>, grain: F32) {
@@ -40,14 +47,20 @@ pub fn draw_glow(edit pass: RenderPass, looks: gpu.Buffer<Look>) {
   )
 }
 
-fn Look.color_at(self, pixel: Fragment, grain: F32) -> Rgba? {
-  // x is in meters from the coat's middle, and y from its hook.
-  (side, y) = ((pixel.uv.x * 2 - 1) * half_width, pixel.uv.y * length)
-  x = side.abs()
+// How far a point is outside the coat's body, and outside its sleeve. x is in meters from the coat's
+// middle, and y from its hook.
+fn Look.edges(self, x: F32, y: F32) -> (F32, F32) {
   hem = 1.74 + @cut * 0.28
   shoulder = 0.2 + x * 0.42 - y
   body = max(max(x - 0.25 - max(y - 0.8, 0) * 0.14, shoulder), y - hem + x * x * 0.4)
   sleeve = max(max(x - 0.33 - y * 0.15, shoulder), y - 1.2 + x * 0.2)
+  (body, sleeve)
+}
+
+fn Look.color_at(self, pixel: Fragment, grain: F32) -> Rgba? {
+  (side, y) = ((pixel.uv.x * 2 - 1) * half_width, pixel.uv.y * length)
+  x = side.abs()
+  (body, sleeve) = @edges(x, y)
   outside = min(body, sleeve)
   hanger = line(x, 0.014, grain) * cover(y - 0.22, grain)
   opacity = max(cover(outside, grain), hanger)

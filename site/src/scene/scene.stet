@@ -55,8 +55,9 @@ pub fn Scene.follow(edit self, evening: Evening, plan: Plan, seconds: F32, pace:
   @lamps = lamps.light(evening, @wardrobe, @spins)
 }
 
-// The guest who's standing nearest to a place, or whose coat is hanging there.
+// The guest whose coat is seen at a place. If there's none, it's the nearest guest or hook.
 pub fn Scene.guest_near(self, place: Vec2) -> Guest? {
+  if @wardrobe.coat_under(place) is some(owner) { return owner }
   var nearest: Guest? = none, reach: F32 = 3
   for guest in 0..@people.count() {
     for seen in [@wardrobe.place_of(guest), @people.place_of(guest)] {

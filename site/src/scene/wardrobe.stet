@@ -25,6 +25,11 @@ pub fn Wardrobe.place_of(self, coat: Coat) -> Vec2? {
   if @trails[coat].hook is none { none } else { @trails[coat].at }
 }
 
+// The coat that's drawn on top at a place.
+pub fn Wardrobe.coat_under(self, place: Vec2) -> Coat? {
+  (try @looks.last_where(look => look.covers(place))).coat
+}
+
 pub fn Wardrobe.follow(
   edit self,
   evening: Evening,
