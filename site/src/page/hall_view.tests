@@ -3,9 +3,10 @@
 import shading { Vec2, direction, vec2 }
 import test_tabs { BrowserTab, css, wait }
 import ../hall_tab {
-  figures, finger_down, finger_move, left_ring, middle_ring, open_hall, pause_at, tap_at,
+  figures, finger_down, finger_move, left_ring, middle_ring, open_hall, pause_at, point_at, tap_at,
   three_rings,
 }
+import ../plan/plan { Plan }
 import ../scene/walker { seat }
 
 with test_tabs
@@ -125,4 +126,26 @@ test "a loop that's interrupted isn't built, and the next touch works as usual" 
 
   tap_at(tab, vec2(66, -55))
   expect tab.texts(css(".advice")) == ["2 dashed loops need a transfer point or a counter."]
+}
+
+test "a finger that slips a little still taps, on a phone's small hall" {
+  set_time_limit(6m)
+  tab = open_hall(Plan.empty(), has_touch_screen: true)
+  tab.resize(390, 800)
+  wait(300ms)
+  tab.tap("Loop")
+  tab.finger_down(css("canvas"), 195.0, 350.0)
+  tab.finger_move(css("canvas"), 204.0, 350.0)
+  tab.finger_up()
+  wait(300ms)
+  expect not tab.is_disabled("Undo")
+}
+
+test "a right click on a guest doesn't send them home" {
+  set_time_limit(6m)
+  tab = open_hall(three_rings())
+  point_at(tab, first_seat)
+  tab.right_click(css("canvas"))
+  wait(300ms)
+  expect followed(tab).is_empty()
 }
