@@ -149,3 +149,44 @@ test "a right click on a guest doesn't send them home" {
   wait(300ms)
   expect followed(tab).is_empty()
 }
+
+// In a phone's window a meter is four pixels, and the lectern is at (195, 592).
+fn on_a_phone(place: Vec2) -> (F64, F64) {
+  (195.0 + F64(place.x) * 4.0, 592.0 + F64(place.y) * 4.0)
+}
+
+// Taps with a finger that slips by some pixels, and returns the plan that's then saved.
+fn plan_after_tap(tab: BrowserTab, place: Vec2, slip: Vec2) -> Text? {
+  (x, y) = on_a_phone(place)
+  tab.finger_down(css("canvas"), x, y)
+  tab.finger_move(css("canvas"), x + F64(slip.x), y + F64(slip.y))
+  tab.finger_up()
+  saved = tab.stored(:local, "floor plan")
+  tab.tap("Undo")
+  saved
+}
+
+test "with every tool, a tap that slips is the same as a still one, and a right click does nothing" {
+  set_time_limit(6m)
+  tab = open_hall(three_rings(), has_touch_screen: true)
+  tab.resize(390, 800)
+  wait(300ms)
+  for (tool, place) in [
+    ("Loop", middle_ring),
+    ("Transfer", middle_ring + vec2(16.5, 4)),
+    ("Counter", middle_ring + vec2(0, -14)),
+    ("Erase", middle_ring + vec2(0, 15)),
+  ] {
+    tab.tap(tool)
+    (x, y) = on_a_phone(place)
+    tab.point_at(css("canvas"), x, y)
+    tab.right_click(css("canvas"))
+    expect tab.is_disabled("Undo")
+
+    still = plan_after_tap(tab, place, Vec2.zero())
+    for k in 0..5 {
+      is_the_same = plan_after_tap(tab, place, direction(F32(k) * 1.3) * F32(k + 5)) == still
+      expect is_the_same
+    }
+  }
+}
