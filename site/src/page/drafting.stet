@@ -40,11 +40,10 @@ pub fn choose(chosen: Tool) { (@tool, @stroke) = (chosen, []) }
 
 pub fn press(place: Vec2) { @stroke = [place] }
 
-pub fn point(place: Vec2?) {
-  @hovering = place
-  if @stroke.last() is some(last) and place is some(next) and (next - last).length() > 0.4 {
-    @stroke.push(next)
-  }
+pub fn point(place: Vec2?) { @hovering = place }
+
+pub fn drag_to(place: Vec2) {
+  if @stroke.last() is some(last) and (place - last).length() > 0.4 { @stroke.push(place) }
 }
 
 pub fn abandon() { @stroke = [] }

@@ -16,13 +16,17 @@ fn press(event: PointerEvent) {
   if is_drawing { drafting.press(place_of(event)) } else { drafting.abandon() }
 }
 
+// There's no motion while a press may still be a tap.
 fn move(event: PointerEvent) {
-  if @pointers.move(event) is some(motion) and not drafting.is_drawing { session.move_lens(motion) }
+  if @pointers.move(event) is some(motion) {
+    if drafting.is_drawing { drafting.drag_to(place_of(event)) } else { session.move_lens(motion) }
+  }
+
   drafting.point(place_of(event))
 }
 
 fn lift(event: PointerEvent) {
-  is_tap = @pointers.lift(event)
+  is_tap = @pointers.lift(event) and event.button == 0
   if is_tap and drafting.tool == :look { session.send(:pick(place_of(event))) }
   drafting.release()
 }
