@@ -1,8 +1,9 @@
 // Nothing that the player builds is lost.
 import json
+import random
 import shading { vec2 }
-import test_tabs { BrowserTab, wait }
-import ../hall_tab { click_at, open_hall }
+import test_tabs { BrowserTab, css, wait }
+import ../hall_tab { click_at, open_hall, three_rings }
 
 with test_tabs
 
@@ -19,4 +20,37 @@ test "building in one tab doesn't wipe out what was built in another" {
   }
 
   expect saved_plan(first).tracks.size == 2
+}
+
+type Move = build | undo | reload
+
+test "two tabs that take turns show the same plan, and neither takes away the other's work" {
+  set_time_limit(6m)
+  var rng = random.new(each(1, 2))
+  tabs = [open_hall(three_rings()), open_hall()]
+
+  // Who built each of the new loops. Those stand in a row behind the three rings.
+  var builders = List<Int>()
+  for _ in 0..12 {
+    turn = rng.below(2)
+    tab = tabs[turn]
+    match [Move.build, Move.build, Move.undo, Move.reload][rng.below(4)] {
+      :build => {
+        tab.click("Loop")
+        click_at(tab, vec2(F32(builders.size) * 14 - 84, -91))
+        builders.push(turn)
+      }
+      :undo => if not tab.is_disabled("Undo") {
+        tab.click("Undo")
+        expect builders.pop() == some(turn)
+      }
+      :reload => tab.reload()
+    }
+
+    wait(300ms)
+    expect saved_plan(tab).tracks.size == 3 + builders.size
+    for each_tab in tabs {
+      expect each_tab.texts(css(".advice"))[0].starts_with("{1 + builders.size} dashed")
+    }
+  }
 }
