@@ -18,8 +18,7 @@ pub table Tool | label: Str | hint: Str {
   erase        | "Erase"    | "Click a piece to remove it. The evening is then played again without it."
 }
 
-// Each tab goes on with the plan that it opened with, and the latest change is the one that's kept.
-live saved = storage.slot<Plan?>("floor plan", none)
+live saved = storage.slot<Plan?>("floor plan", none, on.outside_change: follow_other_tab())
 
 pub var plan = @saved.value else Preset.peacock.plan()
 pub var tool = Tool.look
@@ -74,6 +73,13 @@ pub fn load(preset: Preset) {
 
 pub fn take_back() {
   if @history.undo(edit @plan) { commit(:switch_to(@plan)) }
+}
+
+// All tabs share one plan. This tab's history is cleared, or Undo would erase the other's work.
+fn follow_other_tab() {
+  @plan = @saved.value else return
+  @history.clear()
+  session.send(:switch_to(@plan))
 }
 
 // Saves a change to the plan, and tells the world about it.

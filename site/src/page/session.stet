@@ -33,7 +33,11 @@ var commands: List<Command> = []
 
 pub fn draw_on(canvas: HTMLCanvasElement) { @screen = canvas }
 
-pub fn send(take command: Command) { @commands.push(command) }
+// A hidden tab obeys nothing till it's shown, and by then only the latest plan matters.
+pub fn send(take command: Command) {
+  if command is :switch_to(_) { @commands.retain(it => it is not :switch_to(_) | :build(_)) }
+  @commands.push(command)
+}
 
 pub fn set_speed(chosen: Speed) { @speed = chosen }
 
