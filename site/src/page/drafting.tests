@@ -54,3 +54,22 @@ test "two tabs that take turns show the same plan, and neither takes away the ot
     }
   }
 }
+
+test "a stray click on a ready-made plan, and a reload, don't lose the player's own" {
+  set_time_limit(6m)
+  tab = open_hall(three_rings())
+  tab.click("Rainbow")
+  tab.reload()
+  expect saved_plan(tab).tracks.size == 3
+}
+
+test "a loop that's undone by mistake can be brought back" {
+  set_time_limit(6m)
+  tab = open_hall(Plan.empty())
+  tab.click("Loop")
+  click_at(tab, vec2(0, -55))
+  tab.press("ctrl+z")
+  expect saved_plan(tab).tracks.size == 0
+  tab.press("ctrl+shift+z")
+  expect saved_plan(tab).tracks.size == 1
+}
