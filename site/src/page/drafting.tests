@@ -3,7 +3,7 @@ import json
 import random
 import shading { vec2 }
 import test_tabs { BrowserTab, css, wait }
-import ../hall_tab { click_at, open_hall, three_rings }
+import ../hall_tab { click_at, figures, open_hall, three_rings }
 
 with test_tabs
 
@@ -72,4 +72,60 @@ test "a loop that's undone by mistake can be brought back" {
   expect saved_plan(tab).tracks.size == 0
   tab.press("ctrl+shift+z")
   expect saved_plan(tab).tracks.size == 1
+}
+
+test "the player is asked before a plan that they've worked on is replaced, and only then" {
+  set_time_limit(6m)
+  tab = open_hall()
+  for preset in Preset.all.reversed() {
+    // The plan before this one is just as it came, even if it has been read back from storage.
+    tab.click(preset.title)
+    expect tab.count(css("dialog")) == 0 and saved_plan(tab) == preset.plan()
+
+    tab.click("Loop")
+    click_at(tab, vec2(-88, -90))
+    own = saved_plan(tab)
+    expect own.tracks.size == preset.plan().tracks.size + 1
+    for (answer, expected) in [("Keep mine", own), ("Replace", preset.plan())] {
+      tab.click(preset.title)
+      is_untouched = saved_plan(tab) == own
+      expect is_untouched
+      tab.click(answer)
+      wait(300ms)
+      expect saved_plan(tab) == expected
+    }
+
+    tab.reload()
+    wait(300ms)
+  }
+}
+
+test "Redo retraces every step that Undo took back" {
+  set_time_limit(6m)
+  tab = open_hall(Plan.empty())
+  var plans: List<Plan> = [Plan.empty()]
+  for (tool, place) in [
+    ("Loop", vec2(0, -55)),
+    ("Loop", vec2(0, -55)),
+    ("Transfer", vec2(12, -55)),
+    ("Counter", vec2(0, -41)),
+    ("Erase", vec2(-10.5, -55)),
+  ] {
+    tab.click(tool)
+    click_at(tab, place)
+    plans.push(saved_plan(tab))
+  }
+
+  for step in reverse 0..5 {
+    tab.click("Undo")
+    expect saved_plan(tab) == plans[step]
+  }
+
+  for step in 1..=5 {
+    tab.click("Redo")
+    expect saved_plan(tab) == plans[step]
+  }
+
+  wait(300ms)
+  expect tab.is_disabled("Redo") and figures(tab)[0] == "224"
 }
