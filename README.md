@@ -7,7 +7,7 @@ A cloakroom of linked revolving rails, seen from above and drawn in the browser 
     stet prove
 
 ## What you can do
-- **Build.** Draw loops by hand, or click for a circle and click inside it to nest more. Join them with transfer points, which can reach over other loops, and give them counters. Find room for all ten thousand coats, and keep the wait short. Start from a bare floor or one of three plans, of which the Peacock is quick and the Rainbow badly needs your help. Your plan is kept in the browser, and is the same in every tab.
+- **Build.** Draw loops by hand, or click for a circle and click inside it to nest more. Join them with transfer points, which can reach over other loops, and give them counters. Find room for all ten thousand coats, and keep the wait short. Start from a bare floor or one of three plans, of which the Peacock is quick and the Rainbow badly needs your help. Your plan is kept in the browser, and is the same in every tab. Undo and Redo reach 50 steps, until you leave the page, and you're asked before a ready-made plan replaces yours.
 - **Meddle.** Click a coat to send its owner for it, and follow it out. Point at a delegation to pick out its coats, or click to send it home early.
 - **Watch.** Zoom in, slow down, or skip to any part of the evening. A wanted coat has a lamp: white while its loop brings it nearer, blue while it's carried farther away, and red once it's overdue.
 
@@ -48,7 +48,7 @@ These are **only tested**:
 - Loops are filled to two thirds, since coats need empty hooks to move. No party is sent to a counter whose loops are that full, or will be. If that's too little room, some guests from every delegation keep their coats on. So does a guest who has stood in line for 20 seconds, and finds no empty hook when their turn comes.
 - A guest who's sent home while they're still arriving checks in as usual, and then goes straight back for their coat.
 - Sorting needs a transfer point, so a loop that's joined to no other stays jumbled.
-- What you build joins the evening at once. Coats can't be lifted off a rail, so erasing, undoing or changing plans plays the evening again on the new plan, up to the same moment or the start of the rush. So does building the first counter, or any change from another tab, which also clears this tab's Undo.
+- What you build joins the evening at once. Coats can't be lifted off a rail, so erasing, undoing, redoing or changing plans plays the evening again on the new plan, up to the same moment or the start of the rush. So does building the first counter, or any change from another tab, which also clears this tab's Undo.
 
 ## The code
 It's all in site/src. Start with evening.stet, which runs one tick.

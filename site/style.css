@@ -63,7 +63,7 @@ aside { position: fixed; top: 78px; padding: 10px 12px; border-radius: 6px; back
 .swatch { width: 9px; height: 9px; border-radius: 2px; }
 
 canvas.drafting { cursor: crosshair; }
-.hint { flex: 1; margin: 0; color: var(--dim); font-size: 0.9rem; line-height: 1.25; white-space: normal; }
+.hint { flex: 1; margin: 0; color: var(--dim); font-size: 0.85rem; line-height: 1.25; white-space: normal; }
 .bar .segmented { background: #171a2b; }
 .bar .segmented [aria-pressed="true"] { background: var(--brass); color: #14110a; }
 .notes .advice { color: #9cc4ff; }
@@ -71,13 +71,14 @@ canvas.drafting { cursor: crosshair; }
 .plans { display: flex; }
 .bar.bottom { column-gap: 8px; white-space: nowrap; }
 
-dialog.help { width: min(38rem, 92vw); max-width: none; background: #12152a; }
+main dialog { background: #12152a; }
+dialog.help { width: min(38rem, 92vw); max-width: none; }
 .help .shortcuts { display: grid; grid-template-columns: repeat(auto-fit, minmax(13rem, 1fr)); gap: 0 24px; }
 .help h2 { color: var(--brass); font-weight: 400; }
 .help li { margin-bottom: 6px; }
 
 /* In a smaller window, the panels give way to the hall. */
-@media (max-width: 1180px) {
+@media (max-width: 1260px) {
   h1 { font-size: 1rem; }
   .timeline { flex-basis: 15rem; }
   .figures { gap: 14px; }
@@ -90,6 +91,12 @@ dialog.help { width: min(38rem, 92vw); max-width: none; background: #12152a; }
   .lamp-key { gap: 8px; font-size: 0.75rem; }
 }
 
+/* The hint gets a row to itself, before the buttons squeeze it into a column. */
+@media (max-width: 1060px) {
+  .bar.bottom { flex-wrap: wrap; }
+  .hint { order: -2; flex-basis: 100%; text-align: center; font-size: 0.8rem; }
+}
+
 @media (max-width: 860px) {
   .bar { flex-wrap: wrap; justify-content: center; padding: 6px 8px; }
   .bar.bottom { column-gap: 4px; }
@@ -97,7 +104,6 @@ dialog.help { width: min(38rem, 92vw); max-width: none; background: #12152a; }
   .figures { flex-basis: 100%; justify-content: space-between; gap: 6px; text-align: center; }
   .figures dt { font-size: 0.58rem; }
   .figures dd { font-size: 1rem; }
-  .hint { order: -2; flex-basis: 100%; text-align: center; font-size: 0.8rem; }
   .plans { order: -1; }
   .notes { top: 128px; left: 8px; right: 8px; width: auto; }
   .delegations { display: none; }

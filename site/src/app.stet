@@ -1,4 +1,5 @@
 // The page: the hall fills the window, with its controls round the edges.
+import widgets/dialog
 import widgets/toasts
 import widgets/tooltips
 import ./control/controller { Controller }
@@ -23,6 +24,7 @@ view Page() {
       <p class="alert no-gpu">"This page needs WebGPU to draw the hall."</p>
     }
     <Help/>
+    <dialog.ConfirmDialog/>
     <toasts.ToastList/>
     <tooltips.Tooltips/>
   </main>

@@ -2,6 +2,7 @@
 import shading { Vec2 }
 import storage
 import extra/undo
+import widgets/dialog
 import widgets/toasts
 import ../plan/plan { Piece, Plan, Refusal }
 import ../plan/presets { Preset }
@@ -25,6 +26,7 @@ pub var tool = Tool.look
 
 var history = undo.History<Plan>.new(max_steps: 50)
 pub live can_undo = @history.can_undo()
+pub live can_redo = @history.can_redo()
 
 // The places that the pointer has passed since it was pressed, and where it is when it's not.
 var stroke: List<Vec2> = []
@@ -65,7 +67,21 @@ fn erase(piece: Piece) {
   commit(:switch_to(@plan))
 }
 
-pub fn load(preset: Preset) {
+// Only one plan is saved, so the player is asked before their own work is replaced.
+pub action load(preset: Preset) {
+  skip if running
+
+  if not Preset.all.any(it => it.plan() == @plan) {
+    is_sure = await dialog.confirm(
+      "Replace your plan?",
+      detail: "Undo can bring it back, but only until you leave this page.",
+      accept: "Replace",
+      decline: "Keep mine",
+      is_destructive: true,
+    )
+    if not is_sure { return }
+  }
+
   @history.change(edit @plan, it => it = preset.plan())
   commit(:switch_to(@plan))
   if preset == :bare_floor { choose(:rail) }
@@ -73,6 +89,10 @@ pub fn load(preset: Preset) {
 
 pub fn take_back() {
   if @history.undo(edit @plan) { commit(:switch_to(@plan)) }
+}
+
+pub fn put_back() {
+  if @history.redo(edit @plan) { commit(:switch_to(@plan)) }
 }
 
 // All tabs share one plan. This tab's history is cleared, or Undo would erase the other's work.

@@ -6,7 +6,7 @@ import ./drafting { Tool }
 import ./session
 import ./status { in_seconds }
 
-type Action = choose(Tool) | undo | pause | reset_view | help
+type Action = choose(Tool) | undo | redo | pause | reset_view | help
 
 const commands: List<Command<Action>> = [
   Command { id: :choose(:look), label: "Look", keys: "1" },
@@ -15,6 +15,7 @@ const commands: List<Command<Action>> = [
   Command { id: :choose(:counter), label: "Add a counter", keys: "4" },
   Command { id: :choose(:erase), label: "Erase", keys: "5" },
   Command { id: :undo, label: "Undo", keys: "mod+z" },
+  Command { id: :redo, label: "Redo", keys: "mod+shift+z" },
   Command { id: :pause, label: "Pause or play", keys: "p" },
   Command { id: :reset_view, label: "Reset the view", keys: "0" },
   Command { id: :help, label: "Help", keys: "?" },
@@ -29,6 +30,7 @@ pub fn press(event: KeyEvent) {
   match @listener.press(event, commands) else return {
     :choose(tool) => drafting.choose(tool)
     :undo => drafting.take_back()
+    :redo => drafting.put_back()
     :pause => session.set_speed(if session.speed == :paused { :normal } else { :paused })
     :reset_view => session.reset_view()
     :help => open()

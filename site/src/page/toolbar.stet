@@ -11,6 +11,9 @@ pub view Toolbar() {
     <IconButton label="Undo" is_disabled={not drafting.can_undo} on.press={drafting.take_back()}>
       <Icon name={icons.undo_2}/>
     </IconButton>
+    <IconButton label="Redo" is_disabled={not drafting.can_redo} on.press={drafting.put_back()}>
+      <Icon name={icons.redo_2}/>
+    </IconButton>
     <p class="hint">{drafting.tool.hint}</p>
     <Plans/>
     <Speeds/>
