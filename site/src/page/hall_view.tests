@@ -1,5 +1,5 @@
-// Touch. The places that these tests touch are where things are in the opening view, so once the
-// view has moved, each test works out where they should have gone.
+// Touch and the keyboard. The places that these tests touch are where things are in the opening
+// view, so once the view has moved, each test works out where they should have gone.
 import shading { Vec2, direction, vec2 }
 import test_tabs { BrowserTab, css, wait }
 import ../hall_tab {
@@ -189,4 +189,13 @@ test "with every tool, a tap that slips is the same as a still one, and a right 
       expect is_the_same
     }
   }
+}
+
+// ## The keyboard
+
+test "someone with only a keyboard can build a loop" {
+  set_time_limit(6m)
+  tab = open_hall(Plan.empty())
+  for key in ["2", "tab", "enter"] { tab.press(key) }
+  expect not tab.is_disabled("Undo")
 }
