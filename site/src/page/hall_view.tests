@@ -3,8 +3,8 @@
 import shading { Vec2, direction, vec2 }
 import test_tabs { BrowserTab, css, wait }
 import ../hall_tab {
-  figures, finger_down, finger_move, left_ring, middle_ring, open_hall, pause_at, point_at, tap_at,
-  three_rings,
+  brightest_at, develop, is_dark, figures, finger_down, finger_move, left_ring, middle_ring,
+  open_hall, pause_at, point_at, tap_at, three_rings,
 }
 import ../plan/plan { Plan }
 import ../scene/walker { seat }
@@ -198,4 +198,74 @@ test "someone with only a keyboard can build a loop" {
   tab = open_hall(Plan.empty())
   for key in ["2", "tab", "enter"] { tab.press(key) }
   expect not tab.is_disabled("Undo")
+}
+
+// An arrow key moves the sight by 12 pixels, which is two meters until the view is zoomed.
+fn press_times(tab: BrowserTab, key: Str, count: Int) {
+  for _ in 0..count { tab.press(key) }
+}
+
+fn press_keys(tab: BrowserTab, keys: [Str]) {
+  for key in keys { tab.press(key) }
+  wait(300ms)
+}
+
+// The sight starts at (0, -48), inside the middle ring.
+test "the keyboard clicks and drags with every tool" {
+  set_time_limit(6m)
+  tab = open_hall(three_rings())
+  press_keys(tab, ["tab", "2", "enter"])
+  expect tab.texts(css(".advice")) == ["2 dashed loops need a transfer point or a counter."]
+
+  // This drags from the new inner loop to the ring, which adds 280 hooks to the 680 in use.
+  press_keys(tab, ["3", "down", "space", "down", "down", "space"])
+  expect figures(tab)[0] == "633"
+
+  // A square of 16 meters, to the right of the rings. The first is given up halfway.
+  press_keys(tab, ["2", "0"])
+  press_times(tab, "right", 28)
+  press_keys(tab, ["space", "down", "down", "escape", "up", "up", "space"])
+  for key in ["right", "down", "left", "up"] { press_times(tab, key, 8) }
+  press_keys(tab, ["space"])
+  expect tab.texts(css(".advice")) == ["2 dashed loops need a transfer point or a counter."]
+
+  press_keys(tab, ["down", "down", "down", "down", "4", "enter"])
+  expect tab.texts(css(".advice")) == ["1 dashed loop needs a transfer point or a counter."]
+  expect figures(tab)[0] != "633"
+
+  press_keys(tab, ["left", "5", "enter"])
+  expect tab.texts(css(".advice")) == ["2 dashed loops need a transfer point or a counter."]
+  expect figures(tab)[0] == "633"
+}
+
+test "the keyboard moves and zooms the view, and sends for a coat" {
+  set_time_limit(6m)
+  tab = open_hall(three_rings())
+  pause_at(tab, "Keynote")
+  tab.focus(css("canvas"))
+  press_times(tab, "down", 3)
+  press_keys(tab, ["enter"])
+  expect tab.texts(css(".story")) == ["Its owner is on the way to hand in the ticket."]
+
+  // Once it's zoomed in, the same three steps stop well short of the ring.
+  tab.press("0")
+  press_times(tab, "+", 6)
+  press_times(tab, "down", 3)
+  press_keys(tab, ["enter"])
+  expect followed(tab).is_empty()
+}
+
+test "tabbing to a delegation dims the others, until the focus moves on" {
+  set_time_limit(6m)
+  tab = open_hall(three_rings())
+  pause_at(tab, "Keynote")
+  tab.focus("Knitters")
+  tab.press("tab")
+  develop(tab)
+  astronomer = seat(300, 10_000).place()
+  expect is_dark(brightest_at(tab, astronomer))
+  expect not is_dark(brightest_at(tab, seat(9_700, 10_000).place()))
+
+  press_keys(tab, ["tab"])
+  expect not is_dark(brightest_at(tab, astronomer))
 }
