@@ -10,6 +10,7 @@ A cloakroom of linked revolving rails, seen from above and drawn in the browser 
 - **Build.** Draw loops by hand, or click for a circle and click inside it to nest more. Join them with transfer points, which can reach over other loops, and give them counters. Find room for all ten thousand coats, and keep the wait short. Start from a bare floor or one of three plans, of which the Peacock is quick and the Rainbow badly needs your help. Your plan is kept in the browser, and is the same in every tab. Undo and Redo reach 50 steps, until you leave the page, and you're asked before a ready-made plan replaces yours.
 - **Meddle.** Click a coat to send its owner for it, and follow it out. Point at a delegation to pick out its coats, or click to send it home early.
 - **Watch.** Zoom in, slow down, or skip to any part of the evening. A wanted coat has a lamp: white while its loop brings it nearer, blue while it's carried farther away, and red once it's overdue.
+- **Use the keyboard.** Tab to the hall, and a sight appears in the middle. The arrows move the hall under it, + and - zoom, Enter clicks, and Space starts and ends a drag.
 
 ## The rules that it keeps
 These are **proved**, of every move that a controller could make (site/src/rules):
@@ -40,7 +41,7 @@ These are **only tested**:
 - A loop drops its other work to go straight for an overdue coat, and the next loop has an empty hook ready for it.
 - A quiet spell gathers each delegation's coats into bands.
 - What may be built, that the cloakroom matches its plan, when an evening is played again, and that the page runs it at the chosen speed.
-- Drawing, picking, panning and zooming, by mouse and by touch. The fingers are Chromium's simulated ones, and no real phone has been tried.
+- Drawing, picking, panning and zooming, by mouse, touch and keyboard. The fingers are Chromium's simulated ones, and no real phone has been tried.
 - The figures on the page, and that the picture shows the coats, guests, lamps, rails, transfer points and counters where they are. The coats' tailoring, their swinging and hopping, and the floor have only been looked at. The tests' GPU is drawn in software, so the frame rate on a real one hasn't been measured.
 
 ## Where the brief was silent

@@ -11,6 +11,12 @@
 
 html, body { height: 100%; margin: 0; overflow: hidden; background: var(--night); }
 canvas { position: fixed; inset: 0; width: 100%; height: 100%; touch-action: none; cursor: grab; }
+.sight, .sight-keys { position: fixed; left: 50%; translate: -50% -50%; margin: 0; pointer-events: none; }
+.sight {
+  top: 50%; width: 22px; height: 22px; border: 2px solid white; border-radius: 50%;
+  background: radial-gradient(white 1.5px, transparent 2px); box-shadow: 0 0 0 2px var(--night);
+}
+.sight-keys { top: 78%; padding: 4px 10px; border-radius: 6px; background: rgb(12 14 26 / 0.85); }
 .no-gpu { position: fixed; top: 45%; left: 50%; translate: -50%; }
 
 /* The bars. Their height is in lens.stet too. */

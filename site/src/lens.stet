@@ -57,6 +57,13 @@ pub fn Lens.place_under(self, x: F64, y: F64) -> Vec2 {
   vec2(F32(across), F32(down))
 }
 
+pub fn Lens.middle(self) -> Vec2 { @place_under(@width / 2.0, @height / 2.0) }
+
+// The same as `follow`, but it zooms about the middle of the window.
+pub fn Lens.nudge(edit self, motion: Motion) {
+  @follow(Motion { ..motion, x: @width / 2.0, y: @height / 2.0 })
+}
+
 pub fn Lens.camera(self) -> Camera2d {
   top_left = @place_under(0.0, 0.0)
   Camera2d { top_left, size: @place_under(@width, @height) - top_left }

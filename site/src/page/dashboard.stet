@@ -84,7 +84,7 @@ view LampKey() {
   </ul>
 }
 
-// Pointing at a delegation picks out its coats, and pressing it sends it home early.
+// Pointing at a delegation or tabbing to it picks out its coats, and pressing it sends it home early.
 pub view Delegations() {
   <aside class="delegations">
     <h2>"Send home early"</h2>
@@ -95,6 +95,8 @@ pub view Delegations() {
         class="plain"
         on.pointerenter={session.send(:highlight(delegation))}
         on.pointerleave={session.send(:highlight(none))}
+        on.keyup={if event.key == "Tab" { session.send(:highlight(delegation)) }}
+        on.blur={session.send(:highlight(none))}
         on.click={session.send(:send_home(delegation))}
       >
         <span class="swatch" style.background-color="rgb({red} {green} {blue})"></span>

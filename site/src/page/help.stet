@@ -56,6 +56,7 @@ pub view Help() {
         </li>
         <li>"In a quiet spell, loops that are joined sort each other's coats into bands."</li>
       </ul>
+      <p>"To play by keyboard, press Tab until a sight appears in the middle of the hall."</p>
       <shortcuts.Sheet commands={commands}/>
       <footer>
         <button class="primary" on.click={@is_open = false}>"Close"</button>

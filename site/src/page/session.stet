@@ -43,6 +43,8 @@ pub fn set_speed(chosen: Speed) { @speed = chosen }
 
 pub fn move_lens(motion: Motion) { @lens.follow(motion) }
 
+pub fn nudge_lens(motion: Motion) { @lens.nudge(motion) }
+
 pub fn reset_view() { @lens.reset() }
 
 // A browser may take its GPU away, as after a long sleep, and then have none for a while.
