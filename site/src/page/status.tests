@@ -1,4 +1,5 @@
 import ../hall_tab { three_rings }
+import ../plan/plan { Plan }
 import ../plan/presets { Preset }
 
 test "the figures in a slow rush match a count of the guests, one by one" {
@@ -57,4 +58,17 @@ test "an evening's result is given in whole seconds" {
   tally.count_served(6 * ticks_per_second, false)
   expect summary(tally)
     == "3 coats went home. The average wait was 18 s, and the longest 44 s. 1 overdue."
+}
+
+// Clockwork with one counter, where guests are still checking in long after the keynote has begun.
+fn jammed_plan() -> Plan {
+  var plan = Preset.clockwork.plan()
+  while plan.counters.size > 1 { plan.remove(:counter(plan.counters[1])) }
+  plan
+}
+
+test "the caption doesn't say that all is quiet while thousands are in line" {
+  world = World.new(jammed_plan(), head_start: keynote_starts)
+  expect world.evening.crowd.lines[0].checking_in.size > 2_000
+  expect not caption(world.evening).starts_with("All is quiet")
 }
