@@ -72,3 +72,21 @@ test "the caption doesn't say that all is quiet while thousands are in line" {
   expect world.evening.crowd.lines[0].checking_in.size > 2_000
   expect not caption(world.evening).starts_with("All is quiet")
 }
+
+test "all through a keynote, the caption says that it's quiet just when it is" {
+  set_time_limit(3m)
+  var evening =
+    copy World.new(each(jammed_plan(), three_rings()), head_start: keynote_starts).evening
+  for second in 0..90 {
+    if second == 70 {
+      for guest in 0..1_000 { evening.send_home(guest) }
+    }
+
+    stages = evening.crowd.stages
+    is_quiet = not stages.any(stage => stage is :checking_in(_))
+      and stages.count(stage => stage is :collecting(_)) <= 20
+      and evening.room.most_overdue() is none
+    expect caption(evening).starts_with("All is quiet") == is_quiet
+    for _ in 0..ticks_per_second { evening.step() }
+  }
+}
