@@ -64,10 +64,12 @@ fn caption(evening: Evening) -> Str {
 
   match evening.phase() {
     :check_in => "The delegations are arriving. Their coats go on whichever hooks come by."
-    :keynote if evening.chore() == :rest =>
-      "A delegation is leaving early, so the tidying has to wait."
-    :keynote if evening.controller.tidying.combs.is_empty() => "All is quiet. The rails tick over."
-    :keynote => "All is quiet, so the loops pair off and comb each other's coats into bands."
+    :keynote => match evening.chore() {
+      :stow => "Guests are still in line to check in, so the tidying has to wait."
+      :rest => "A delegation is leaving early, so the tidying has to wait."
+      :tidy if evening.controller.tidying.combs.is_empty() => "All is quiet. The rails tick over."
+      :tidy => "All is quiet, so the loops pair off and comb each other's coats into bands."
+    }
     :rush => "Everybody wants a coat at once. Each loop sweeps past as many as it can."
     :closed => "The last guest has gone. Another conference is on its way."
   }
