@@ -84,7 +84,8 @@ view LampKey() {
   </ul>
 }
 
-// Pointing at a delegation or tabbing to it picks out its coats, and pressing it sends it home early.
+// Pointing at a delegation or tabbing to it picks out its coats, and pressing it sends it home
+// early.
 pub view Delegations() {
   <aside class="delegations">
     <h2>"Send home early"</h2>

@@ -33,7 +33,11 @@ pub type Rail {
 
 pub fn Rail.size(self) -> Size { @hooks.size }
 
-pub fn Rail.room(self) -> Int { @hooks.size - @coat_count }
+pub fn Rail.room(self) -> Int {
+  claim result == @hooks.count(hook => hook is none)
+
+  @hooks.size - @coat_count
+}
 
 // Brings a number that's less than one lap out of range back onto the rail.
 pub fn Rail.wrap(self, number: Int) -> Size {
@@ -91,6 +95,12 @@ pub fn has_station(all: [Rail], station: Station) -> Bool {
   station.rail < all.size and station.position < all[station.rail].hooks.size
 }
 
+spec fn is_beside(station: Station, hook: Hook, all: [Rail]) -> Bool {
+  has_hook(all, hook)
+    and hook.rail == station.rail
+    and all[hook.rail].position_of(hook.number) == station.position
+}
+
 // A coat changes hooks only where a transfer point lines it up with an empty one.
 pub spec fn only_moves_at_transfers(before: Rails, after: Rails) -> Bool {
   after.places.size == before.places.size and every coat, place in before.places {
@@ -137,14 +147,21 @@ pub fn Rails.new(coat_count: Size) -> Rails {
 
 // ## Looking
 
+// The rules say "lined up" by these two, so each claims what that means.
 pub fn Rails.hook_at(self, station: Station) -> Hook {
   require has_station(@all, station)
+  claim is_beside(station, result, @all)
 
   Hook { rail: station.rail, number: @all[station.rail].hook_at(station.position) }
 }
 
 pub fn Rails.coat_at(self, station: Station) -> Coat? {
   require has_station(@all, station)
+  claim if result is some(coat) {
+    @places.get(coat) is some(some(hook)) and is_beside(station, hook, @all)
+  } else {
+    every place in @places { not (place is some(hook) and is_beside(station, hook, @all)) }
+  }
 
   @all[station.rail].hooks[@hook_at(station).number]
 }

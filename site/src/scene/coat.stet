@@ -47,8 +47,8 @@ pub fn draw_glow(edit pass: RenderPass, looks: gpu.Buffer<Look>) {
   )
 }
 
-// How far a point is outside the coat's body, and outside its sleeve. x is in meters from the coat's
-// middle, and y from its hook.
+// How far a point is outside the coat's body, and outside its sleeve. x is in meters from the
+// coat's middle, and y from its hook.
 fn Look.edges(self, x: F32, y: F32) -> (F32, F32) {
   hem = 1.74 + @cut * 0.28
   shoulder = 0.2 + x * 0.42 - y
