@@ -32,9 +32,9 @@ These are **proved** of one function each. That the rest of the program calls it
 - When the clerks are asked for a round (crowd/crowd.stet), they take one just when no ticket is overdue or less than four seconds old. Its tickets are all the same age, and come from guests who have reached their counters. A clerk only stops at 300, or when the next guest isn't there yet.
 - The distance from a coat to a given exit is right, each way round (control/errand.stet). Choosing the exit is only tested.
 - Given those distances, the sweep that's planned passes every wanted coat, and no sweep that turns back at most once is shorter (control/sweep.stet).
-- Checking in and stowing never fill a loop's last empty hook, which the oldest request may need. That combing doesn't is only tested.
+- Checking in, stowing and combing never fill a loop's last empty hook, which the oldest request may need. That fetching gives it to no other request is only tested.
 
-A proof says nothing about a tick that panics. These are **checked at run time**, and panic if they're false: that no guest arrives twice, and that there's a way from a guest's coat to some counter. Indexes and sums are checked too, wherever the compiler can't show that they're safe.
+A proof says nothing about a tick that panics. These are **checked at run time**, and panic if they're false: that no guest arrives twice, that a comb's transfer point is still there, and that there's a way from a guest's coat to some counter. Indexes and sums are checked too, wherever the compiler can't show that they're safe.
 
 These are **only tested**:
 - Every coat does come back in the end. The tests run the three plans at full size, small rails that are packed and joined at random, and a player who builds at random during the evening. Even at one jammed counter, everyone is seated before the rush.

@@ -5,7 +5,7 @@ import ../crowd/program { Delegation }
 import ../rules/cloakroom { Cloakroom, holds_the_same, is_same_moment }
 import ../rules/rails { Crossing, Rail }
 import ./bands { Bands }
-import ./steering { Orders, bring, bring_nearest, has_room, percent_full }
+import ./steering { Orders, bring, bring_nearest, has_room, keeps_spare_hooks, percent_full }
 
 // A rail that's left too full would be slow in the rush. So the helper takes only so many coats,
 // and the combed rail only borrows so many to finish a band.
@@ -45,9 +45,25 @@ pub fn Comb.new(out: Size, room: Cloakroom) -> Comb {
 
 pub fn Comb.is_finished(self) -> Bool { @hooks_left <= 0 }
 
+fn Comb.is_part_of(self, room: Cloakroom) -> Bool {
+  room.rails.crossings.get(@out) == @ends
+    and room.rails.crossings.get(@back) == Crossing { from: @ends.to, to: @ends.from }
+}
+
+// The rail that's to take a coat has more than one empty hook.
+spec fn has_room_for(need: Need, ends: Crossing, room: Cloakroom) -> Bool {
+  match need {
+    :give => room.rails.all.get(ends.to.rail) is some(helper) and helper.room() > 1
+    :take_back(_) => room.rails.all.get(ends.from.rail) is some(rail) and rail.room() > 1
+    :nothing => true
+  }
+}
+
 // A fetch may take either rail away at any time. The comb then waits, and turns back afterward.
 pub fn Comb.work(edit self, edit room: Cloakroom, edit bands: Bands, edit orders: Orders) {
+  require @is_part_of(room)
   claim is_same_moment(old room, room) and holds_the_same(old room, room)
+  claim keeps_spare_hooks(old room.rails, room.rails)
 
   if not orders.is_free(@ends.from.rail) or not orders.is_free(@ends.to.rail) { return }
   if room.rails.hook_at(@ends.from).number == @hook {
@@ -68,6 +84,9 @@ pub fn Comb.work(edit self, edit room: Cloakroom, edit bands: Bands, edit orders
 }
 
 fn Comb.exchange(edit self, need: Need, edit room: Cloakroom, edit bands: Bands) {
+  proved require @is_part_of(room) and has_room_for(need, @ends, room)
+  claim keeps_spare_hooks(old room.rails, room.rails)
+
   match need {
     :give => if room.cross(@out) is not none { @lent += 1 }
     :take_back(color) => {
@@ -81,6 +100,8 @@ fn Comb.exchange(edit self, need: Need, edit room: Cloakroom, edit bands: Bands)
 
 // What the current hook needs from the helper. A loose coat that can stay joins the band.
 fn Comb.need(edit self, room: Cloakroom, edit bands: Bands) -> Need {
+  claim has_room_for(result, @ends, room)
+
   (rail, helper) = (room.rails.all[@ends.from.rail], room.rails.all[@ends.to.rail])
   if rail.hooks[@hook] is some(coat) {
     color = bands.loose_color(coat) else return :nothing

@@ -5,7 +5,7 @@ import ../rules/rails { Rail }
 import ./bands { Bands }
 import ./comb { Comb }
 import ./routes { Routes }
-import ./steering { Orders }
+import ./steering { Orders, keeps_spare_hooks }
 
 // It isn't worth a lap to tidy fewer coats than this.
 const fewest_loose_coats = 4
@@ -20,6 +20,7 @@ pub fn Tidying.new(take delegations: List<Delegation>) -> Tidying {
 
 pub fn Tidying.work(edit self, edit room: Cloakroom, routes: Routes, edit orders: Orders) {
   claim is_same_moment(old room, room) and holds_the_same(old room, room)
+  claim keeps_spare_hooks(old room.rails, room.rails)
 
   if room.now % ticks_between_pairings == 0 { @pair_off(room, routes) }
   for edit comb in @combs { comb.work(edit room, edit @bands, edit orders) }
