@@ -132,3 +132,10 @@ test "the first counter replays the evening, and a later one joins it with no co
   expect world.evening.room.counters.size == 2
   expect world.evening.room.now == keynote_starts and world.evening.room.rails == rails
 }
+
+test "a delegation that's being pointed at stays picked out when the next evening begins" {
+  var world = World.new(Plan.empty(), head_start: keynote_ends)
+  world.obey(:highlight(:florists))
+  run_frames(edit world, 80, 12)
+  expect world.number == 2 and world.scene.highlighted == :florists
+}
