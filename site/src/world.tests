@@ -139,3 +139,20 @@ test "a delegation that's being pointed at stays picked out when the next evenin
   run_frames(edit world, 80, 12)
   expect world.number == 2 and world.scene.highlighted == :florists
 }
+
+test "only pointing changes which delegation is picked out" {
+  var world = World.new(three_rings(), head_start: 10)
+  world.obey(:highlight(:florists))
+  world.obey(
+    each(
+      Command.skip_to(0),
+      Command.skip_to(keynote_starts),
+      Command.pick(left_ring),
+      Command.send_home(:jugglers),
+      Command.build(:counter(world.plan.station_on(2, left_ring))),
+      Command.switch_to(Plan.empty()),
+    )
+  )
+  run_frames(edit world, 2, 1)
+  expect world.scene.highlighted == :florists
+}
