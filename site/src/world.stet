@@ -87,7 +87,9 @@ fn World.replay(edit self) {
 // Starts this evening again, with the same crowd.
 fn World.open_doors(edit self) {
   @evening = Evening.new(@plan, Program.new(@number))
+  highlighted = @scene.highlighted
   @scene = Scene.new(@evening, @plan)
+  @scene.highlighted = highlighted
   (@skipping_to, @ticks_closed) = (none, 0)
 }
 
