@@ -6,6 +6,10 @@ A cloakroom of linked revolving rails, seen from above and drawn in the browser 
     stet test    # needs Chromium, to look at the picture
     stet prove
 
+## Open questions for the owner
+- **Does a request begin when the guest reaches the counter, or when a clerk takes the ticket?** Today it's the ticket, so time in line never makes anyone overdue, and a guest who has stood for 30 seconds can be passed by one who came later. On the Rainbow's first evening, about 7,400 guests wait that long and about 3,200 are counted overdue. Taking each ticket on arrival is fairer, but then overdue coats come out one party at a time. In a trial, the Peacock's longest wait went from 33 seconds to 4 minutes, and the Rainbow hadn't closed after 50 minutes.
+- **Should a narrow window list the delegations?** At 860 pixels or less the list is hidden, so a phone can't pick one out or send it home. Showing it would cover part of the hall, or need another button.
+
 ## What you can do
 - **Build.** Draw loops by hand, or click for a circle and click inside it to nest more. Join them with transfer points, which can reach over other loops, and give them counters. Find room for all ten thousand coats, and keep the wait short. Start from a bare floor or one of three plans, of which the Peacock is quick and the Rainbow badly needs your help. Your plan is kept in the browser, and is the same in every tab. Undo and Redo reach 50 steps, until you leave the page, and you're asked before a ready-made plan replaces yours.
 - **Meddle.** Click a coat to send its owner for it, and follow it out. Point at a delegation to pick out its coats, or click to send it home early.
@@ -18,7 +22,7 @@ These are **proved**, of every move that a controller could make (site/src/rules
 - A loop turns as a whole, so a turn moves every coat on it one place the same way. No other move turns a loop.
 - A coat changes hooks only at a transfer point, when it's lined up with an empty hook.
 - A guest is only ever handed their own coat. A coat comes off the rails only at the counter where its owner has handed in a ticket, and a ticket stands until then.
-- Nobody is served, at any counter, while a ticket that was handed in before theirs is overdue. Otherwise, a guest whose coat is at their counter is never refused it.
+- Nobody is served, at any counter, while a ticket from an earlier round than theirs is overdue. Nothing is proved about the order within a round, or about guests who are still in line. Otherwise, a guest whose coat is at their counter is never refused it.
 
 These are **proved** of every evening, whatever its plan and its crowd, and whatever the player builds or asks for (site/src/evening.stet):
 - A loop turns by at most one hook in a tick, and never between ticks. The controller can't build anything.
@@ -31,22 +35,24 @@ These are **proved** of every evening, whatever its plan and its crowd, and what
 These are **proved** of one function each. That the rest of the program calls it at the right time, and acts on its answer, is only tested.
 - When the clerks are asked for a round (crowd/crowd.stet), they take one just when no ticket is overdue or less than four seconds old. Its tickets are all the same age, and come from guests who have reached their counters. A clerk only stops at 300, or when the next guest isn't there yet.
 - The distance from a coat to a given exit is right, each way round (control/errand.stet). Choosing the exit is only tested.
-- Given those distances, the sweep that's planned passes every wanted coat, and no sweep that turns back at most once is shorter (control/sweep.stet).
+- Given those distances, a sweep passes every coat that it's planned for, and no sweep that turns back at most once is shorter (control/sweep.stet). Each is planned for one exit, and choosing its coats is only tested.
 - Checking in, stowing and combing never fill a loop's last empty hook, which the oldest request may need. That fetching gives it to no other request is only tested.
 
 A proof says nothing about a tick that panics. These are **checked at run time**, and panic if they're false: that no guest arrives twice, that a comb's transfer point is still there, and that there's a way from a guest's coat to some counter. Indexes and sums are checked too, wherever the compiler can't show that they're safe.
 
 These are **only tested**:
 - Every coat does come back in the end. The tests run the three plans at full size, small rails that are packed and joined at random, and a player who builds at random during the evening. Even at one jammed counter, everyone is seated before the rush.
+- The cloakroom takes as many coats as the page says that it has room for, unless a counter jams.
 - A loop drops its other work to go straight for an overdue coat, and the next loop has an empty hook ready for it.
 - A quiet spell gathers each delegation's coats into bands.
 - What may be built, that the cloakroom matches its plan, when an evening is played again, and that the page runs it at the chosen speed.
+- That the player's plan is kept through a reload, Undo, Redo and a second tab.
 - Drawing, picking, panning and zooming, by mouse, touch and keyboard. The fingers are Chromium's simulated ones, and no real phone has been tried.
 - The figures on the page, and that the picture shows the coats, guests, lamps, rails, transfer points and counters where they are. The coats' tailoring, their swinging and hopping, and the floor have only been looked at. The tests' GPU is drawn in software, so the frame rate on a real one hasn't been measured.
 
 ## Where the brief was silent
 - A request begins when a clerk takes the ticket, and is overdue 30 seconds later. Clerks take tickets in rounds, up to 300 each, and take none while one is overdue. Tickets from one round are the same age, so none of them holds up another. The waits on the page also count the time spent in line before that.
-- Loops are filled to two thirds, since coats need empty hooks to move. No party is sent to a counter whose loops are that full, or will be. If that's too little room, some guests from every delegation keep their coats on. So does a guest who has stood in line for 20 seconds, and finds no empty hook when their turn comes.
+- Loops that are joined are filled to two thirds between them, since coats need empty hooks to move. No party is sent to a counter whose loops are that full, or will be. If that's too little room, some guests from every delegation keep their coats on. So does a guest who has stood in line for 20 seconds, and finds no empty hook when their turn comes.
 - A guest who's sent home while they're still arriving checks in as usual, and then goes straight back for their coat.
 - Sorting needs a transfer point, so a loop that's joined to no other stays jumbled.
 - What you build joins the evening at once. Coats can't be lifted off a rail, so erasing, undoing, redoing or changing plans plays the evening again on the new plan, up to the same moment or the start of the rush. So does building the first counter, or any change from another tab, which also clears this tab's Undo.
