@@ -122,12 +122,11 @@ pub fn Crowd.check_in(edit self, edit room: Cloakroom, routes: Routes) {
   for counter in 0..@lines.size {
     invariant agrees(self, room) and @lines.size == old @lines.size
     invariant nobody_comes_back(old self, self) and takes_nothing_down(old room, room)
-    invariant keeps_spare_hooks(old room.rails, room.rails)
 
     guest = @lines[counter].checking_in.first() else continue
     waited = room.now - @visit_of(guest).reached
     if waited < 0 { continue }
-    if has_room(room.rails.all[room.counters[counter].rail]) and room.check_in(guest, counter) {
+    if hang_up(edit room, guest, counter) {
       @tally.count_check_in()
     } else if waited >= check_in_patience {
       @tally.count_kept()
@@ -138,6 +137,12 @@ pub fn Crowd.check_in(edit self, edit room: Cloakroom, routes: Routes) {
     move_up(edit @lines[counter].checking_in)
     @take_seat(guest, room, routes)
   }
+}
+
+fn hang_up(edit room: Cloakroom, guest: Guest, counter: Size) -> Bool {
+  claim keeps_spare_hooks(old room.rails, room.rails)
+
+  has_room(room.rails.all[room.counters[counter].rail]) and room.check_in(guest, counter)
 }
 
 // A guest who has already been told to go leaves instead.
