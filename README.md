@@ -22,7 +22,7 @@ These are **proved**, of every move that a controller could make (site/src/rules
 - A loop turns as a whole, so a turn moves every coat on it one place the same way. No other move turns a loop.
 - A coat changes hooks only at a transfer point, when it's lined up with an empty hook.
 - A guest is only ever handed their own coat. A coat comes off the rails only at the counter where its owner has handed in a ticket, and a ticket stands until then.
-- Nobody is served, at any counter, while a ticket from an earlier round than theirs is overdue. Nothing is proved about the order within a round, or about guests who are still in line. Otherwise, a guest whose coat is at their counter is never refused it.
+- Nobody is served, at any counter, while a ticket from an earlier round than theirs is overdue. Otherwise, a guest whose coat is at their counter is never refused it. Nothing is proved about the order within a round, or about passing guests who are still in line.
 
 These are **proved** of every evening, whatever its plan and its crowd, and whatever the player builds or asks for (site/src/evening.stet):
 - A loop turns by at most one hook in a tick, and never between ticks. The controller can't build anything.
