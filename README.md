@@ -6,10 +6,6 @@ A cloakroom of linked revolving rails, seen from above and drawn in the browser 
     stet test    # needs Chromium, to look at the picture
     stet prove
 
-## Open questions for the owner
-- **Does a request begin when the guest reaches the counter, or when a clerk takes the ticket?** Today it's the ticket, so time in line never makes anyone overdue, and a guest who has stood for 30 seconds can be passed by one who came later. On the Rainbow's first evening, about 7,400 guests wait that long and about 3,200 are counted overdue. Taking each ticket on arrival is fairer, but then overdue coats come out one party at a time. In a trial, the Peacock's longest wait went from 33 seconds to 4 minutes, and the Rainbow hadn't closed after 50 minutes.
-- **Should a narrow window list the delegations?** At 860 pixels or less the list is hidden, so a phone can't pick one out or send it home. Showing it would cover part of the hall, or need another button.
-
 ## What you can do
 - **Build.** Draw loops by hand, or click for a circle and click inside it to nest more. Join them with transfer points, which can reach over other loops, and give them counters. Find room for all ten thousand coats, and keep the wait short. Start from a bare floor or one of three plans, of which the Peacock is quick and the Rainbow badly needs your help. Your plan is kept in the browser, and is the same in every tab. Undo and Redo reach 50 steps, until you leave the page, and you're asked before a ready-made plan replaces yours.
 - **Meddle.** Click a coat to send its owner for it, and follow it out. Point at a delegation to pick out its coats, or click to send it home early.
@@ -51,7 +47,8 @@ These are **only tested**:
 - The figures on the page, and that the picture shows the coats, guests, lamps, rails, transfer points and counters where they are. The coats' tailoring, their swinging and hopping, and the floor have only been looked at. The tests' GPU is drawn in software, so the frame rate on a real one hasn't been measured.
 
 ## Where the brief was silent
-- A request begins when a clerk takes the ticket, and is overdue 30 seconds later. Clerks take tickets in rounds, up to 300 each, and take none while one is overdue. Tickets from one round are the same age, so none of them holds up another. The waits on the page also count the time spent in line before that.
+- A request begins when a clerk takes the ticket, and is overdue 30 seconds later. Time in line makes nobody overdue. Clerks take tickets in rounds, up to 300 each, in the order that the guests reached the counter, and take none while one is overdue. Tickets from one round are the same age, so none of them holds up another.
+- A guest is *in line* from the tick at which they reach the counter to collect their coat, until a clerk takes their ticket. "Waiting" counts those who are walking to a counter for their coats, in line, or have handed in their tickets. The waits on the page run from reaching the counter to getting the coat.
 - Loops that are joined are filled to two thirds between them, since coats need empty hooks to move. No party is sent to a counter whose loops are that full, or will be. If that's too little room, some guests from every delegation keep their coats on. So does a guest who has stood in line for 20 seconds, and finds no empty hook when their turn comes.
 - A guest who's sent home while they're still arriving checks in as usual, and then goes straight back for their coat.
 - Sorting needs a transfer point, so a loop that's joined to no other stays jumbled.
