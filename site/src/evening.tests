@@ -330,3 +330,37 @@ test "the loops only tidy during the keynote, and stop while a delegation is lea
   run_until(edit evening, :rush)
   expect evening.chore() == :rest
 }
+
+// A number that changes if any guest gets their coat at a different tick.
+fn fingerprint_of_rest(edit evening: Evening) -> Int {
+  var went_at: List<Int?> = List.filled(evening.delegations.size, none)
+  while evening.phase() != :closed {
+    expect evening.room.now < 3_600 * ticks_per_second
+    served = evening.crowd.tally.served
+    evening.step()
+    if evening.crowd.tally.served == served { continue }
+    for guest, stage in evening.crowd.stages {
+      if stage == :gone and went_at[guest] is none { went_at[guest] = evening.room.now }
+    }
+  }
+
+  var fingerprint = 0
+  for tick in went_at {
+    fingerprint = (fingerprint * 65_599 + (tick else 0)) % 1_000_000_007
+  }
+
+  fingerprint
+}
+
+// These numbers were recorded from the program. Only a change to the crowd or the controller
+// should need new ones.
+test "on each ready-made plan, the same guests get their coats at the same moments as ever" {
+  set_time_limit(3m)
+  (preset, recorded) = each(
+    (Preset.peacock, 716_461_366),
+    (Preset.clockwork, 886_114_154),
+    (Preset.rainbow, 57_196_091),
+  )
+  var evening = Evening.new(preset.plan(), Program.new(1))
+  expect fingerprint_of_rest(edit evening) == recorded
+}
