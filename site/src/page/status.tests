@@ -90,3 +90,15 @@ test "all through a keynote, the caption says that it's quiet just when it is" {
     for _ in 0..ticks_per_second { evening.step() }
   }
 }
+
+// ## The line
+
+test "a guest who has stood at the counter for a minute isn't said to be on the way" {
+  set_time_limit(3m)
+  evening = World.new(Preset.rainbow.plan(), head_start: 20_800).evening
+  expect story_of(9_675, evening).title.starts_with("Coat 9,676")
+  expect story_of(9_675, evening).news
+    == "Its owner is in line with 541 ahead, and has stood there for 63 s."
+  expect story_of(2_626, evening).news
+    == "Its owner is in line with nobody ahead, and has stood there for 79 s."
+}
