@@ -1,3 +1,5 @@
+import random
+import ../crowd/program { Program }
 import ../hall_tab { three_rings }
 import ../plan/plan { Plan }
 import ../plan/presets { Preset }
@@ -101,4 +103,60 @@ test "a guest who has stood at the counter for a minute isn't said to be on the 
     == "Its owner is in line with 541 ahead, and has stood there for 63 s."
   expect story_of(2_626, evening).news
     == "Its owner is in line with nobody ahead, and has stood there for 79 s."
+}
+
+// What an onlooker notes of a guest who gets up to leave. The walk to any counter takes 5 seconds.
+data Leaver { guest: Guest, counter: Size, reaches: Int }
+
+fn send_and_watch(edit evening: Evening, guest: Guest) -> Leaver? {
+  if evening.crowd.stages[guest] != :seated { return none }
+  evening.send_home(guest)
+  :collecting(visit) = evening.crowd.stages[guest] else return none
+  Leaver { guest, counter: visit.counter, reaches: evening.room.now + 5 * ticks_per_second }
+}
+
+// Checks each guest's story. The leavers are in the order that they got up. Returns how many are in
+// line.
+fn expect_true_stories(leavers: [Leaver], evening: Evening) -> Int {
+  room = evening.room
+  var in_line = List.filled(room.counters.size, 0)
+  for leaver in leavers {
+    news = story_of(leaver.guest, evening).news
+    if room.rails.places[leaver.guest] is none {
+      expect news == "It has gone home with its owner."
+    } else if room.tickets[leaver.guest] is not none {
+      expect news.starts_with("It's ") or news.starts_with("It has to wait")
+    } else if room.now < leaver.reaches {
+      expect news == "Its owner is on the way to hand in the ticket."
+    } else {
+      ahead = if in_line[leaver.counter] == 0 { "nobody" } else { "{in_line[leaver.counter]}" }
+      seconds = (room.now - leaver.reaches) / ticks_per_second
+      expect news == "Its owner is in line with {ahead} ahead, and has stood there for {seconds} s."
+      in_line[leaver.counter] += 1
+    }
+  }
+
+  in_line.sum()
+}
+
+// Guests are sent home at random, faster than either plan can serve them.
+test "from their seat to the door, every guest's story is what an onlooker sees" {
+  set_time_limit(3m)
+  plan = each(three_rings(), Preset.rainbow.plan())
+  var rng = random.new(each(0..3))
+  program = Program { ..Program.new(rng.below(1_000), guests: 900), departures: [] }
+  var evening = Evening.new(plan, program)
+  for _ in 0..keynote_starts { evening.step() }
+
+  var leavers = List<Leaver>(), most_in_line = 0
+  for _ in 0..400 {
+    for _ in 0..rng.below(30) {
+      leavers.push(send_and_watch(edit evening, rng.below(900)) else continue)
+    }
+
+    for _ in 0..rng.below(30) { evening.step() }
+    most_in_line = max(most_in_line, expect_true_stories(leavers, evening))
+  }
+
+  expect most_in_line > 50
 }
