@@ -25,8 +25,8 @@ pub data Visit { counter: Size, reached: Int }
 
 pub type Stage = expected | checking_in(Visit) | seated | collecting(Visit) | gone
 
-// The guests who are at one counter or on their way to it. Those who've handed in their tickets
-// have left the line, and are only counted.
+// The guests who are at one counter or on their way to it, in the order that they reach it. Those
+// who've handed in their tickets have left the line, and are only counted.
 pub data Lines {
   checking_in: Deque<Guest> = Deque(),
   collecting: Deque<Guest> = Deque(),
@@ -64,6 +64,21 @@ pub fn Crowd.is_checking_in(self) -> Bool { @lines.any(lines => not lines.checki
 
 pub fn Crowd.collecting_count(self) -> Int {
   @lines.sum(lines => lines.collecting.size + lines.tickets_held)
+}
+
+// A guest is in line from when they reach the counter to collect their coat, until a clerk takes
+// their ticket.
+pub fn Crowd.is_in_line(self, guest: Guest, room: Cloakroom) -> Bool {
+  @stages[guest] is :collecting(visit) and visit.reached <= room.now and room.tickets[guest] is none
+}
+
+// How many guests are in line ahead of one who's in line at this counter.
+pub fn Crowd.ahead_of(self, guest: Guest, counter: Size) -> Size {
+  for ahead, other in @lines[counter].collecting {
+    if other == guest { return ahead }
+  }
+
+  panic("a guest who's in line has a place in it")
 }
 
 // ## Arriving

@@ -1,6 +1,7 @@
 // The figures and words that the page shows about the world.
 import ../control/errand { Errand }
 import ../control/stowing
+import ../crowd/crowd { Visit }
 import ../crowd/program { keynote_ends, keynote_starts, ticks_per_second }
 import ../crowd/tally { Tally }
 import ../evening { Evening, Phase }
@@ -97,11 +98,20 @@ fn story_of(guest: Guest, evening: Evening) -> Story {
   news = match evening.crowd.stages[guest] {
     :expected | :checking_in(_) => "Its owner is about to check it in."
     :seated => "Its owner is in the auditorium."
+    :collecting(visit) if evening.crowd.is_in_line(guest, evening.room) =>
+      place_in_line(guest, visit, evening)
     :collecting(_) => "Its owner is on the way to hand in the ticket."
     :gone => "It has gone home with its owner."
   }
 
   Story { title, news }
+}
+
+fn place_in_line(guest: Guest, visit: Visit, evening: Evening) -> Text {
+  count = evening.crowd.ahead_of(guest, visit.counter)
+  ahead = if count == 0 { "nobody" } else { count.with_commas() }
+  whole_seconds = (evening.room.now - visit.reached) / ticks_per_second
+  "Its owner is in line with {ahead} ahead, and has stood there for {whole_seconds} s."
 }
 
 fn progress_of(errand: Errand, evening: Evening) -> Text {
