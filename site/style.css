@@ -38,7 +38,7 @@ h1 {
 .gauge { display: block; height: 3px; border-radius: 2px; background: #2a2d42; }
 .gauge span { display: block; height: 100%; border-radius: 2px; background: var(--brass); }
 
-.figures { display: flex; gap: 22px; margin: 0; text-align: right; }
+.figures { display: flex; align-items: end; gap: 22px; margin: 0; text-align: right; }
 .figures dt, aside h2 {
   margin: 0; color: var(--dim); font: 500 0.7rem var(--font-sans); letter-spacing: 0.08em; text-transform: uppercase;
 }
@@ -97,8 +97,11 @@ dialog.help { width: min(38rem, 92vw); max-width: none; }
   .lamp-key { gap: 8px; font-size: 0.75rem; }
 }
 
-/* The hint gets a row to itself, before the buttons squeeze it into a column. */
+/* The figures shrink, and the hint gets a row to itself before the buttons squeeze it into a column. */
 @media (max-width: 1060px) {
+  .figures { gap: 10px; }
+  .figures dt { font-size: 0.58rem; }
+  .figures dd { font-size: min(1rem, 4.2vw); }
   .bar.bottom { flex-wrap: wrap; }
   .hint { order: -2; flex-basis: 100%; text-align: center; font-size: 0.8rem; }
 }
@@ -108,8 +111,6 @@ dialog.help { width: min(38rem, 92vw); max-width: none; }
   .bar.bottom { column-gap: 4px; }
   .timeline { flex-grow: 1; }
   .figures { flex-basis: 100%; justify-content: space-between; gap: 6px; text-align: center; }
-  .figures dt { font-size: 0.58rem; }
-  .figures dd { font-size: 1rem; }
   .plans { order: -1; }
   .notes { top: 128px; left: 8px; right: 8px; width: auto; }
   .delegations { display: none; }

@@ -1,5 +1,5 @@
 import shading { direction, vec2 }
-import test_tabs { css, open_tab, wait }
+import test_tabs { BrowserTab, css, open_tab, wait }
 import ./crowd/program { Delegation, Program, keynote_ends }
 import ./evening { Evening }
 import ./hall_tab {
@@ -108,7 +108,7 @@ test "wanted coats have white and blue lamps, which turn red when they're overdu
   tab.click("Fast forward")
   wait(10s)
   develop(tab)
-  expect tab.has_text(css(".caption"), "A ticket is overdue.") and figures(tab)[4] != "0"
+  expect tab.has_text(css(".caption"), "A ticket is overdue.") and figures(tab)[5] != "0"
   track = Preset.rainbow.plan().tracks[16]
   late = List.filled_by(70, k => color_at(tab, track.pose(F32(k) * 10).hook_place()))
   expect late.any(color => color.r > 250 and color.g < 70)
@@ -136,13 +136,55 @@ test "a whole evening is counted, from check-in to the result" {
   expect tab.texts(css("[aria-current=true]")) == ["Keynote"]
 
   // Two loops of 340 hooks are in use, and are filled to 66%.
-  expect figures(tab) == ["448", "448", "0", "–", "0"]
+  expect figures(tab) == ["448", "448", "0", "0", "–", "0"]
 
   pause_at(tab, "The rush")
   tab.click("Fast forward")
   wait(14s)
   expect tab.is_visible("Evening 2")
   expect tab.has_text(css(".result"), "448 coats went home.")
+}
+
+// Plays on for this long, at five times the usual pace, and pauses.
+fn fast_forward(tab: BrowserTab, time: Duration) {
+  tab.click("Fast forward")
+  wait(time / 5)
+  tab.click("Pause")
+  wait(300ms)
+}
+
+fn expect_readable_figures(tab: BrowserTab) {
+  parts = css(".bar.top :is(h1, button, dt, dd)")
+  for width in [320, 390, 600, 860, 861, 1060, 1061, 1260, 1261, 1280] {
+    tab.resize(width, 844)
+    (boxes, notes) = (tab.bounding_boxes(parts), tab.bounding_box(css(".notes")))
+    expect not tab.overflows_horizontally(parts)
+    for index, box in boxes {
+      expect box.x >= 0.0 and box.x + box.width <= F64(width) and not box.overlaps(notes)
+      expect not boxes[..index].any(other => other.overlaps(box))
+    }
+
+    // The numbers are in one row.
+    expect Set.of(tab.bounding_boxes(css(".figures dd")).map(box => box.y.to_int())).size == 1
+  }
+}
+
+test "the top bar counts the line, and its six figures can be read in a window of any width" {
+  set_time_limit(6m)
+  tab = open_hall(has_touch_screen: true)
+  expect tab.texts(css(".figures dt"))
+    == ["Room for", "Coats hung", "Waiting", "In line", "Average wait", "Overdue"]
+  pause_at(tab, "Keynote")
+  for delegation in Delegation.all { tab.click(delegation.title) }
+  fast_forward(tab, 5s)
+  expect figures(tab) == ["10,899", "10,000", "10,000", "10,000", "–", "0"]
+  expect_readable_figures(tab)
+
+  tab.click("Rainbow")
+  pause_at(tab, "The rush")
+  fast_forward(tab, 95s)
+  expect figures(tab) == ["7,900", "7,047", "7,047", "4,768", "37 s", "2,279"]
+  expect_readable_figures(tab)
 }
 
 test "clicking a coat rings it, and sends its owner for it" {

@@ -72,6 +72,10 @@ pub fn Crowd.is_in_line(self, guest: Guest, room: Cloakroom) -> Bool {
   @stages[guest] is :collecting(visit) and visit.reached <= room.now and room.tickets[guest] is none
 }
 
+pub fn Crowd.in_line_count(self, room: Cloakroom) -> Int {
+  List.filled_by(@stages.size, guest => guest).count(guest => @is_in_line(guest, room))
+}
+
 // How many guests are in line ahead of one who's in line at this counter.
 pub fn Crowd.ahead_of(self, guest: Guest, counter: Size) -> Size {
   for ahead, other in @lines[counter].collecting {

@@ -21,6 +21,7 @@ pub view TopBar() {
       <div><dt>"Room for"</dt><dd>{report.capacity.with_commas()}</dd></div>
       <div><dt>"Coats hung"</dt><dd>{report.hanging.with_commas()}</dd></div>
       <div><dt>"Waiting"</dt><dd>{report.waiting.with_commas()}</dd></div>
+      <div><dt>"In line"</dt><dd>{report.in_line.with_commas()}</dd></div>
       <div>
         <dt>"Average wait"</dt>
         <dd>

@@ -18,6 +18,7 @@ pub data Status {
   hanging: Int = 0,
   capacity: Int = 0,
   waiting: Int = 0,
+  in_line: Int = 0,
   overdue: Int = 0,
   tally: Tally = Tally.new(),
   last_result: Tally? = none,
@@ -39,6 +40,7 @@ pub fn Status.of(world: World) -> Status {
     hanging: room.rails.all.sum(rail => rail.coat_count),
     capacity: stowing.capacity(room, evening.controller.routes),
     waiting: evening.crowd.collecting_count(),
+    in_line: evening.crowd.in_line_count(room),
     overdue: room.waiting.count(guest => room.tickets[guest] is some(it) and room.is_overdue(it)),
     tally: evening.crowd.tally,
     last_result: world.last_result,

@@ -1,5 +1,5 @@
 import random
-import ../crowd/program { Program }
+import ../crowd/program { Delegation, Program }
 import ../hall_tab { three_rings }
 import ../plan/plan { Plan }
 import ../plan/presets { Preset }
@@ -13,6 +13,11 @@ test "the figures in a slow rush match a count of the guests, one by one" {
     (status, room, stages) = (Status.of(world), world.evening.room, world.evening.crowd.stages)
     expect status.hanging == room.rails.places.count(place => place is not none)
     expect status.waiting == stages.count(stage => stage is :collecting(_))
+    expect status.in_line == world.evening.crowd.lines.sum(
+      lines => lines.collecting.count(
+        guest => stages[guest] is :collecting(visit) and visit.reached <= room.now
+      )
+    )
     expect status.overdue == room.tickets.count(
       it => it is some(ticket) and room.now - ticket.since >= 30 * ticks_per_second
     )
@@ -105,6 +110,58 @@ test "a guest who has stood at the counter for a minute isn't said to be on the 
     == "Its owner is in line with nobody ahead, and has stood there for 79 s."
 }
 
+fn waiting_in_line_and_overdue(world: World) -> (Int, Int, Int) {
+  status = Status.of(world)
+  (status.waiting, status.in_line, status.overdue)
+}
+
+fn skip_to(edit world: World, tick: Int) {
+  world.obey(:skip_to(tick))
+  while world.evening.room.now < tick { world.advance(0.05, 0) }
+}
+
+test "on the rainbow, the figures and the stories agree on who is walking and who is in line" {
+  set_time_limit(3m)
+  var world = World.new(Preset.rainbow.plan(), head_start: 14_400)
+  expect waiting_in_line_and_overdue(world) == (4_312, 585, 0)
+  expect world.evening.room.waiting.size == 2_248
+  stories = List.filled_by(10_000, guest => story_of(guest, world.evening).news)
+  expect stories[7_509] == "Its owner is on the way to hand in the ticket."
+  expect stories.count(news => news.contains("in line")) == 585
+  expect stories.count(news => news.contains("on the way")) == 4_312 - 585 - 2_248
+
+  skip_to(edit world, 20_800)
+  expect waiting_in_line_and_overdue(world) == (7_047, 4_768, 2_279)
+}
+
+fn peacock_sent_home_early() -> World {
+  var world = World.new(Preset.peacock.plan(), head_start: 6_500)
+  for delegation in Delegation.all { world.obey(:send_home(delegation)) }
+  world
+}
+
+test "guests who are sent home together are in line from the tick at which they reach the counters" {
+  var world = peacock_sent_home_early()
+  skip_to(edit world, 6_899)
+  expect waiting_in_line_and_overdue(world) == (10_000, 0, 0)
+  skip_to(edit world, 6_900)
+  expect waiting_in_line_and_overdue(world) == (10_000, 10_000, 0)
+  skip_to(edit world, 6_901)
+  expect waiting_in_line_and_overdue(world) == (10_000, 7_300, 0)
+}
+
+test "guests who are checking in aren't counted as in line" {
+  var world = World.new(each(Preset.peacock.plan(), jammed_plan()))
+  var most_checking_in = 0
+  for tick in ticks_per_second..keynote_starts by ticks_per_second {
+    skip_to(edit world, tick)
+    expect Status.of(world).in_line == 0
+    most_checking_in = max(most_checking_in, world.evening.crowd.lines[0].checking_in.size)
+  }
+
+  expect most_checking_in > 0
+}
+
 // What an onlooker notes of a guest who gets up to leave. The walk to any counter takes 5 seconds.
 data Leaver { guest: Guest, counter: Size, reaches: Int }
 
@@ -155,7 +212,9 @@ test "from their seat to the door, every guest's story is what an onlooker sees"
     }
 
     for _ in 0..rng.below(30) { evening.step() }
-    most_in_line = max(most_in_line, expect_true_stories(leavers, evening))
+    in_line = expect_true_stories(leavers, evening)
+    expect evening.crowd.in_line_count(evening.room) == in_line
+    most_in_line = max(most_in_line, in_line)
   }
 
   expect most_in_line > 50
