@@ -48,7 +48,7 @@ These are **only tested**:
 
 ## Where the brief was silent
 - A request begins when a clerk takes the ticket, and is overdue 30 seconds later. Time in line makes nobody overdue. Clerks take tickets in rounds, up to 300 each, in the order that the guests reached the counter, and take none while one is overdue. Tickets from one round are the same age, so none of them holds up another.
-- A guest is *in line* from the tick at which they reach the counter to collect their coat, until a clerk takes their ticket. "Waiting" counts those who are walking to a counter for their coats, in line, or have handed in their tickets, and "In line" counts only those who are in line. The waits on the page run from reaching the counter to getting the coat.
+- A guest is *in line* from the tick at which they reach the counter to collect their coat, until a clerk takes their ticket. "Waiting" counts those who are walking to a counter for their coats, in line, or have handed in their tickets, and "In line" counts only those who are in line. The waits on the page run from reaching the counter to getting the coat, and an evening's result says how many were 30 seconds or more. The average and the longest are rounded to the nearest second, but a wait of 29.9 isn't counted as 30.
 - Loops that are joined are filled to two thirds between them, since coats need empty hooks to move. No party is sent to a counter whose loops are that full, or will be. If that's too little room, some guests from every delegation keep their coats on. So does a guest who has stood in line for 20 seconds, and finds no empty hook when their turn comes.
 - A guest who's sent home while they're still arriving checks in as usual, and then goes straight back for their coat.
 - Sorting needs a transfer point, so a loop that's joined to no other stays jumbled.

@@ -143,6 +143,7 @@ test "a whole evening is counted, from check-in to the result" {
   wait(14s)
   expect tab.is_visible("Evening 2")
   expect tab.has_text(css(".result"), "448 coats went home.")
+  expect tab.has_text(css(".result"), "waited 30 s or more.")
 }
 
 // Plays on for this long, at five times the usual pace, and pauses.

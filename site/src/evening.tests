@@ -278,6 +278,8 @@ test "the tally of a slow evening matches what an onlooker sees" {
   expect tally.kept == 1_000 - served.size
   expect tally.overdue == served.count(it => it.age >= 30 * ticks_per_second)
   expect 0 < tally.overdue < tally.served
+  expect tally.long_waits == served.count(it => it.wait >= 30 * ticks_per_second)
+  expect tally.overdue < tally.long_waits
   expect tally.longest_wait == served.map(it => it.wait).max()
   expect tally.average_wait() == served.sum(it => it.wait) / served.size
 }

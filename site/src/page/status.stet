@@ -3,7 +3,7 @@ import ../control/errand { Errand }
 import ../control/stowing
 import ../crowd/crowd { Visit }
 import ../crowd/program { keynote_ends, keynote_starts, ticks_per_second }
-import ../crowd/tally { Tally }
+import ../crowd/tally { Tally, long_wait }
 import ../evening { Evening, Phase }
 import ../rules/cloakroom { Guest }
 import ../world { World }
@@ -134,5 +134,11 @@ pub fn in_seconds(ticks: Int) -> Text { "{(ticks + ticks_per_second / 2) / ticks
 pub fn summary(result: Tally) -> Text {
   average = result.average_wait() else return "Nobody could leave a coat."
   late = if result.overdue == 0 { "None" } else { result.overdue.with_commas() }
-  "{result.served.with_commas()} coats went home. The average wait was {in_seconds(average)}, and the longest {in_seconds(result.longest_wait)}. {late} overdue."
+  slow = if result.long_waits == 0 {
+    "Nobody"
+  } else {
+    result.long_waits.with_noun("guest", "guests")
+  }
+
+  "{result.served.with_commas()} coats went home. The average wait was {in_seconds(average)}, and the longest {in_seconds(result.longest_wait)}. {late} overdue. {slow} waited {in_seconds(long_wait)} or more."
 }

@@ -60,11 +60,21 @@ test "an evening's result is given in whole seconds" {
   var tally = Tally.new()
   expect summary(tally) == "Nobody could leave a coat."
   tally.count_served(3 * ticks_per_second, false)
-  expect summary(tally).ends_with("The average wait was 3 s, and the longest 3 s. None overdue.")
+  expect summary(tally).ends_with(
+    "The average wait was 3 s, and the longest 3 s. None overdue. Nobody waited 30 s or more."
+  )
   tally.count_served(44 * ticks_per_second, true)
   tally.count_served(6 * ticks_per_second, false)
   expect summary(tally)
-    == "3 coats went home. The average wait was 18 s, and the longest 44 s. 1 overdue."
+    == "3 coats went home. The average wait was 18 s, and the longest 44 s. 1 overdue. 1 guest waited 30 s or more."
+}
+
+test "a wait is long from 30 seconds on, though the ticket was never overdue" {
+  var tally = Tally.new()
+  tally.count_served(30 * ticks_per_second - 1, false)
+  expect tally.long_waits == 0
+  tally.count_served(30 * ticks_per_second, false)
+  expect summary(tally).ends_with("None overdue. 1 guest waited 30 s or more.")
 }
 
 // Clockwork with one counter, where guests are still checking in long after the keynote has begun.
@@ -148,6 +158,25 @@ test "guests who are sent home together are in line from the tick at which they 
   expect waiting_in_line_and_overdue(world) == (10_000, 10_000, 0)
   skip_to(edit world, 6_901)
   expect waiting_in_line_and_overdue(world) == (10_000, 7_300, 0)
+}
+
+fn result_of(take world: World) -> Text {
+  while world.last_result is none {
+    expect world.evening.room.now < 3_600 * ticks_per_second
+    world.advance(0.1, 50)
+  }
+
+  summary(world.last_result else panic("the evening has closed"))
+}
+
+test "an evening's result owns up to the long waits that made nobody overdue" {
+  set_time_limit(3m)
+  expect result_of(World.new(Preset.rainbow.plan()))
+    == "7,900 coats went home. The average wait was 186 s, and the longest 272 s. 3,222 overdue. 7,437 guests waited 30 s or more."
+  expect result_of(World.new(Preset.peacock.plan()))
+    .ends_with(". 2 overdue. 28 guests waited 30 s or more.")
+  expect result_of(peacock_sent_home_early())
+    .ends_with("None overdue. 150 guests waited 30 s or more.")
 }
 
 test "guests who are checking in aren't counted as in line" {
