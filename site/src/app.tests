@@ -342,4 +342,6 @@ test "a browser with no GPU is told so, and can still read the help" {
   expect tab.is_visible("This page needs WebGPU to draw the hall.")
   tab.press("?")
   expect tab.has_text(css("dialog"), "overdue after 30 s")
+  expect tab.has_text(css("dialog"), "take tickets in rounds, and take none while one is overdue.")
+  expect tab.has_text(css("dialog"), "A ticket's 30 s start only when it's taken")
 }

@@ -54,6 +54,9 @@ pub view Help() {
         <li>
           "A ticket is overdue after {in_seconds(patience)}. Nobody who asked later is then served, at any counter, until its coat has come."
         </li>
+        <li>
+          "Guests stand in line until a clerk takes their ticket. Clerks take tickets in rounds, and take none while one is overdue. A ticket's {in_seconds(patience)} start only when it's taken, so time in line makes nobody overdue."
+        </li>
         <li>"In a quiet spell, loops that are joined sort each other's coats into bands."</li>
       </ul>
       <p>"To play by keyboard, press Tab until a sight appears in the middle of the hall."</p>
