@@ -61,11 +61,20 @@ aside { position: fixed; top: 78px; padding: 10px 12px; border-radius: 6px; back
 
 .delegations { right: 18px; display: grid; grid-template-columns: auto auto; gap: 0 14px; }
 .delegations h2 { grid-column: 1 / -1; margin-bottom: 4px; }
-.delegations button {
+.delegations .name {
   display: flex; align-items: center; justify-content: start; gap: 7px; min-height: 0; padding: 2px 0;
   color: #cfd1de; font-size: 0.85rem;
 }
-.delegations button:hover { color: white; }
+.delegations .name[aria-current="true"] { color: white; text-decoration: underline var(--brass) 2px; text-underline-offset: 4px; }
+.send, .tap-hint { grid-column: 1 / -1; box-sizing: border-box; height: 36px; min-height: 0; margin: 6px 0 0; }
+.tap-hint { display: none; align-content: center; color: var(--dim); font-size: 0.8rem; }
+@media (hover: hover) {
+  .delegations .name:hover { color: white; }
+}
+@media (pointer: coarse) {
+  .delegations .name { min-height: 24px; }
+  .tap-hint { display: block; }
+}
 .swatch { width: 9px; height: 9px; border-radius: 2px; }
 
 canvas.drafting { cursor: crosshair; }
@@ -91,7 +100,7 @@ dialog.help { width: min(38rem, 92vw); max-width: none; }
   .hint { font-size: 0.78rem; }
   .tools span { display: none; }
   .delegations h2 { font-size: 0.6rem; }
-  .delegations button { padding: 0; font-size: 0.72rem; }
+  .delegations .name { padding: 0; font-size: 0.72rem; }
   .notes { width: 14.5rem; font-size: 0.85rem; }
   .notes .caption { font-size: 0.9rem; }
   .lamp-key { gap: 8px; font-size: 0.75rem; }

@@ -3,7 +3,8 @@ import widgets/dialog
 import widgets/toasts
 import widgets/tooltips
 import ./control/controller { Controller }
-import ./page/dashboard { Delegations, Notes, TopBar }
+import ./page/dashboard { Notes, TopBar }
+import ./page/delegations { Delegations }
 import ./page/hall_view { Hall }
 import ./page/help { Help }
 import ./page/session

@@ -1,5 +1,5 @@
 // The bar along the top of the page, and the notes under it.
-import ../crowd/program { Delegation, keynote_ends, keynote_starts }
+import ../crowd/program { keynote_ends, keynote_starts }
 import ../evening { Phase }
 import ./session
 import ./status { in_seconds, summary }
@@ -83,27 +83,4 @@ view LampKey() {
     <li class="farther">"farther"</li>
     <li class="overdue">"overdue"</li>
   </ul>
-}
-
-// Pointing at a delegation or tabbing to it picks out its coats, and pressing it sends it home
-// early.
-pub view Delegations() {
-  <aside class="delegations">
-    <h2>"Send home early"</h2>
-    for delegation in Delegation.all {
-      (red, green, blue) =
-        (delegation.color >> 16, (delegation.color >> 8) & 255, delegation.color & 255)
-      <button
-        class="plain"
-        on.pointerenter={session.send(:highlight(delegation))}
-        on.pointerleave={session.send(:highlight(none))}
-        on.keyup={if event.key == "Tab" { session.send(:highlight(delegation)) }}
-        on.blur={session.send(:highlight(none))}
-        on.click={session.send(:send_home(delegation))}
-      >
-        <span class="swatch" style.background-color="rgb({red} {green} {blue})"></span>
-        {delegation.title}
-      </button>
-    }
-  </aside>
 }

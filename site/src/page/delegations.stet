@@ -1,0 +1,67 @@
+// The list of delegations. Pointing at one or tabbing to it picks out its coats, and pressing it
+// sends it home early. A finger can't point, so its tap only picks one out or lets go of it, and
+// another button sends it home.
+import ../crowd/program { Delegation }
+import ./session
+
+// The mouse or the keyboard is on one, and a finger has tapped the other.
+var pointed_at: Delegation? = none
+var tapped: Delegation? = none
+live picked_out = if @pointed_at is none { @tapped } else { @pointed_at }
+
+// Not every browser's click says whether a finger made it, so this is noted as the press begins.
+var is_touching = false
+
+task show_picked_out {
+  restart on @picked_out
+
+  session.send(:highlight(@picked_out))
+}
+
+fn let_go() { (@pointed_at, @tapped) = (none, none) }
+
+fn press(delegation: Delegation, event: PointerEvent) {
+  // A key's click has a count of 0.
+  is_tap = event.touch or (@is_touching and event.click_count > 0)
+  if not is_tap { return session.send(:send_home(delegation)) }
+  was_tapped = @tapped == delegation
+  let_go()
+  if not was_tapped { @tapped = delegation }
+}
+
+fn send_home(delegation: Delegation) {
+  session.send(:send_home(delegation))
+  let_go()
+}
+
+pub view Delegations() {
+  <aside class="delegations" on.pointerdown={@is_touching = event.touch}>
+    <h2>"Send home early"</h2>
+    for delegation in Delegation.all { <Name delegation={delegation}/> }
+    if @tapped is some(delegation) {
+      <button class="primary small send" on.click={send_home(delegation)}>
+        "Send the {delegation.title} home"
+      </button>
+    } else {
+      <p class="tap-hint">"Tap one to pick out its coats."</p>
+    }
+  </aside>
+}
+
+view Name(delegation: Delegation) {
+  (red, green, blue) =
+    (delegation.color >> 16, (delegation.color >> 8) & 255, delegation.color & 255)
+
+  <button
+    class="plain name"
+    aria-current={@tapped == delegation}
+    on.pointerenter={if not event.touch { @pointed_at = delegation }}
+    on.pointerleave={@pointed_at = none}
+    on.keyup={if event.key == "Tab" { @pointed_at = delegation }}
+    on.blur={@pointed_at = none}
+    on.click={press(delegation, event)}
+  >
+    <span class="swatch" style.background-color="rgb({red} {green} {blue})"></span>
+    {delegation.title}
+  </button>
+}
