@@ -8,7 +8,7 @@ A cloakroom of linked revolving rails, seen from above and drawn in the browser 
 
 ## What you can do
 - **Build.** Draw loops by hand, or click for a circle and click inside it to nest more. Join them with transfer points, which can reach over other loops, and give them counters. Find room for all ten thousand coats, and keep the wait short. Start from a bare floor or one of three plans, of which the Peacock is quick and the Rainbow badly needs your help. Your plan is kept in the browser, and is the same in every tab. Undo and Redo reach 50 steps, until you leave the page, and you're asked before a ready-made plan replaces yours.
-- **Meddle.** Click a coat to send its owner for it, and follow it out. While its owner is in line, you're told how many are ahead, and how long they've stood there. Point at a delegation to pick out its coats, or click to send it home early. With a finger, tap a delegation to pick it out, and again to let go. A button such as "Send the Knitters home" then sends it home, and lets go of it.
+- **Meddle.** Click a coat to send its owner for it, and follow it out. While its owner is in line, you're told how many are ahead, and how long they've stood there. Point at a delegation to pick out its coats, or click to send it home early. With a finger, tap a delegation to pick it out, and again to let go. A button such as "Send the Knitters home" then sends it home, and lets go of it. In a window of 860 pixels or less, the Delegations button opens the list in place of the building tools, and closing it lets go.
 - **Watch.** Zoom in, slow down, or skip to any part of the evening. A wanted coat has a lamp: white while its loop brings it nearer, blue while it's carried farther away, and red once it's overdue.
 - **Use the keyboard.** Tab to the hall, and a sight appears in the middle. The arrows move the hall under it, + and - zoom, Enter clicks, and Space starts and ends a drag.
 
@@ -66,4 +66,4 @@ It's all in site/src. Start with evening.stet, which runs one tick.
 | scene/ | The picture and its shaders. It reads the evening and never changes it. |
 | page/ | The controls. world.stet joins them to the evening and the scene. |
 
-The page uses Stet's look, icons, gestures, undo, shortcuts, dialog, toasts and tooltips. It leaves extra/zoomable, which scales markup inside a frame. Here the shaders draw the hall afresh at each zoom, and a drag has to be able to draw, so it uses extra/gestures directly.
+The page uses Stet's look, icons, gestures, undo, shortcuts, dialog, toasts and tooltips. It leaves extra/zoomable, which scales markup inside a frame. Here the shaders draw the hall afresh at each zoom, and a drag has to be able to draw, so it uses extra/gestures directly. The list of delegations isn't a dialog's Sheet, which would block the hall, or a menus Popover, which would close as soon as a finger moved the hall.

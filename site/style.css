@@ -66,14 +66,11 @@ aside { position: fixed; top: 78px; padding: 10px 12px; border-radius: 6px; back
   color: #cfd1de; font-size: 0.85rem;
 }
 .delegations .name[aria-current="true"] { color: white; text-decoration: underline var(--brass) 2px; text-underline-offset: 4px; }
-.send, .tap-hint { grid-column: 1 / -1; box-sizing: border-box; height: 36px; min-height: 0; margin: 6px 0 0; }
+.send, .tap-hint { grid-column: 1 / -1; box-sizing: border-box; height: 36px; min-height: 0; margin: 8px 0 0; }
+.send { padding: 0 8px; font-size: 0.72rem; }
 .tap-hint { display: none; align-content: center; color: var(--dim); font-size: 0.8rem; }
 @media (hover: hover) {
   .delegations .name:hover { color: white; }
-}
-@media (pointer: coarse) {
-  .delegations .name { min-height: 24px; }
-  .tap-hint { display: block; }
 }
 .swatch { width: 9px; height: 9px; border-radius: 2px; }
 
@@ -84,6 +81,8 @@ canvas.drafting { cursor: crosshair; }
 .notes .advice { color: #9cc4ff; }
 .toasts { --toasts-inset: auto 18px 72px auto; }
 .plans { display: flex; }
+.building { display: contents; }
+.list-opener { display: none; }
 .bar.bottom { column-gap: 8px; white-space: nowrap; }
 
 main dialog { background: #12152a; }
@@ -109,7 +108,7 @@ dialog.help { width: min(38rem, 92vw); max-width: none; }
 /* The figures shrink, and the hint gets a row to itself before the buttons squeeze it into a column. */
 @media (max-width: 1060px) {
   .figures { gap: 10px; }
-  .figures dt { font-size: 0.58rem; }
+  .figures dt { font-size: 0.58rem; letter-spacing: 0; }
   .figures dd { font-size: min(1rem, 4.2vw); }
   .bar.bottom { flex-wrap: wrap; }
   .hint { order: -2; flex-basis: 100%; text-align: center; font-size: 0.8rem; }
@@ -122,6 +121,31 @@ dialog.help { width: min(38rem, 92vw); max-width: none; }
   .figures { flex-basis: 100%; justify-content: space-between; gap: 6px; text-align: center; }
   .plans { order: -1; }
   .notes { top: 128px; left: 8px; right: 8px; width: auto; }
-  .delegations { display: none; }
   .toasts { --toasts-inset: auto 8px 150px 8px; }
+
+  /* The open list takes the place of the building tools, so that it covers little of the hall. */
+  .list-opener { order: 1; display: flex; flex-direction: column; gap: 2px; padding: 0 2px; font-size: 0.58rem; }
+  .list-opener svg { width: 18px; height: 18px; }
+  .delegations:not(.open), .delegations.open ~ .building { display: none; }
+  .delegations {
+    --finger-height: 30px;
+    position: static; flex-basis: 100%; align-items: center; gap: 0 6px; padding: 0 4px; background: none;
+    grid-template-columns: repeat(auto-fill, minmax(5.9rem, 1fr));
+  }
+  .delegations h2 { margin: 0; }
+  .send { justify-self: start; padding: 0 14px; font-size: 0.85rem; }
+
+  /* The hint keeps the button's place, or the names would move from under a finger. */
+  .tap-hint { display: block; visibility: hidden; }
+}
+
+/* In a short window, it takes the place of the notes and the other buttons too. */
+@media (max-width: 860px) and (max-height: 640px) {
+  main:has(.delegations.open) .notes, .delegations.open ~ * { display: none; }
+  .list-opener[aria-expanded="true"] { position: absolute; right: 8px; bottom: 4px; }
+}
+
+@media (pointer: coarse) {
+  .delegations .name { min-height: var(--finger-height, 24px); }
+  .tap-hint { display: block; visibility: visible; }
 }

@@ -4,7 +4,6 @@ import widgets/toasts
 import widgets/tooltips
 import ./control/controller { Controller }
 import ./page/dashboard { Notes, TopBar }
-import ./page/delegations { Delegations }
 import ./page/hall_view { Hall }
 import ./page/help { Help }
 import ./page/session
@@ -19,7 +18,6 @@ view Page() {
     <Hall/>
     <TopBar/>
     <Notes/>
-    <Delegations/>
     <Toolbar/>
     if session.has_gpu == false {
       <p class="alert no-gpu">"This page needs WebGPU to draw the hall."</p>

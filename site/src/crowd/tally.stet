@@ -4,8 +4,8 @@ import ./program { ticks_per_second }
 // A wait runs from reaching the counter to getting the coat, so it includes the time in line.
 pub const long_wait = 30 * ticks_per_second
 
-// `kept` counts the guests who had to keep their coats on, `overdue` those whose tickets were served
-// late, and `long_waits` those who waited for `long_wait` or more.
+// `kept` counts the guests who had to keep their coats on, `overdue` those whose tickets were
+// served late, and `long_waits` those who waited for `long_wait` or more.
 pub type Tally {
   pub readonly checked_in: Int = 0,
   pub readonly kept: Int = 0,

@@ -1,8 +1,12 @@
 // The list of delegations. Pointing at one or tabbing to it picks out its coats, and pressing it
 // sends it home early. A finger can't point, so its tap only picks one out or lets go of it, and
 // another button sends it home.
+import icons { Icon }
 import ../crowd/program { Delegation }
 import ./session
+
+// A wide window shows the list whether it's open or not.
+var is_open = false
 
 // The mouse or the keyboard is on one, and a finger has tapped the other.
 var pointed_at: Delegation? = none
@@ -20,6 +24,11 @@ task show_picked_out {
 
 fn let_go() { (@pointed_at, @tapped) = (none, none) }
 
+fn open_or_close() {
+  @is_open = not @is_open
+  let_go()
+}
+
 fn press(delegation: Delegation, event: PointerEvent) {
   // A key's click has a count of 0.
   is_tap = event.touch or (@is_touching and event.click_count > 0)
@@ -27,6 +36,9 @@ fn press(delegation: Delegation, event: PointerEvent) {
   was_tapped = @tapped == delegation
   let_go()
   if not was_tapped { @tapped = delegation }
+
+  // If a tablet is then turned upright, the finger still needs the list, to let go.
+  @is_open = true
 }
 
 fn send_home(delegation: Delegation) {
@@ -35,7 +47,11 @@ fn send_home(delegation: Delegation) {
 }
 
 pub view Delegations() {
-  <aside class="delegations" on.pointerdown={@is_touching = event.touch}>
+  <button class="ghost list-opener" aria-expanded={@is_open} on.click={open_or_close()}>
+    <Icon name={if @is_open { icons.chevron_down } else { icons.users }}/>
+    "Delegations"
+  </button>
+  <aside class="delegations" class.open={@is_open} on.pointerdown={@is_touching = event.touch}>
     <h2>"Send home early"</h2>
     for delegation in Delegation.all { <Name delegation={delegation}/> }
     if @tapped is some(delegation) {

@@ -1,13 +1,25 @@
 // Picking out a delegation and sending it home, by touch. The mouse is tested in app.tests, and the
 // keyboard in hall_view.tests.
+import shading { Vec2, vec2 }
 import test_tabs { BrowserTab, css, wait }
 import ../crowd/program { Program }
 import ../hall_tab {
-  brightest_at, develop, figures, is_dark, middle_ring, open_hall, pause_at, tap_at, three_rings,
+  develop, figures, is_dark, middle_ring, open_hall, pause_at, tap_at, three_rings,
 }
+import ../lens { Lens }
+import ../plan/hall
 import ../scene/walker { seat }
 
 with test_tabs
+
+// Where a place is in the window, until the view is moved.
+fn in_window(tab: BrowserTab, place: Vec2) -> (F64, F64) {
+  canvas = tab.bounding_box(css("canvas"))
+  var lens = Lens.new()
+  lens.resize(canvas.width, canvas.height)
+  share = (place - lens.camera().top_left) / lens.camera().size
+  (F64(share.x) * canvas.width, F64(share.y) * canvas.height)
+}
 
 // The delegations that are seen in their seats, and aren't dimmed.
 fn lit(tab: BrowserTab) -> List<Delegation> {
@@ -15,8 +27,9 @@ fn lit(tab: BrowserTab) -> List<Delegation> {
   develop(tab)
   seen = Delegation.all.filter(delegation => {
     first = delegations.find(delegation) else panic("each has members")
-    any guest in first + 200..first + 203 {
-      not is_dark(brightest_at(tab, seat(guest, 10_000).place()))
+    any guest in first + 200..first + 206 {
+      (x, y) = in_window(tab, seat(guest, 10_000).place())
+      not is_dark(tab.color_at(css("canvas"), x, y))
     }
   })
 
@@ -62,4 +75,68 @@ test "after a finger has been used, the mouse and the keyboard still send home w
   expect lit(tab) == [:florists]
   tab.click("Florists")
   expect waiting(tab) != jugglers and not tab.is_visible("Send the Florists home")
+}
+
+// ## In a narrow window
+
+test "on a phone, the list is opened to pick out the Knitters, and to send them home" {
+  set_time_limit(6m)
+  tab = open_hall(has_touch_screen: true)
+  tab.resize(390, 844)
+  pause_at(tab, "Keynote")
+  expect not tab.is_visible("Knitters")
+  tab.tap("Delegations")
+  tab.tap("Knitters")
+  expect lit(tab) == [:knitters] and waiting(tab) == "0"
+
+  tab.tap("Delegations")
+  expect not tab.is_visible("Knitters") and lit(tab) == Delegation.all and waiting(tab) == "0"
+
+  for button in ["Delegations", "Knitters", "Send the Knitters home", "Play"] { tab.tap(button) }
+  expect waiting(tab) == Program.new(1).delegations.count(it => it == :knitters).with_commas()
+  wait(4s)
+  expect lit(tab) == Delegation.all.filter(it => it != :knitters)
+}
+
+// The share of the hall's depth, in the window, that's above the list and below the other panels.
+fn share_seen(tab: BrowserTab) -> F64 {
+  (_, back_wall) = in_window(tab, vec2(0, -hall.depth))
+  (_, lectern) = in_window(tab, vec2(0, 0))
+  above = tab.bounding_boxes(css(".bar.top, .notes")).map(box => box.y + box.height).max() else 0.0
+  below = tab.bounding_box(css(".bar.bottom")).y
+  (min(below, lectern) - max(above, back_wall)) / (lectern - back_wall)
+}
+
+test "in any narrow window, the open list leaves most of the hall in view, and holds still" {
+  set_time_limit(6m)
+  tab = open_hall(has_touch_screen: each(true, false))
+  names = css(".delegations .name")
+  for (width, height) in [(320, 568), (375, 667), (390, 844), (667, 375), (844, 390), (860, 700)] {
+    tab.resize(width, height)
+    expect tab.texts(names).is_empty()
+    tab.tap("Delegations")
+    boxes = tab.bounding_boxes(names)
+    expect boxes.size == 12 and not tab.overflows_horizontally(names)
+
+    // A second tap in the same place mustn't land on the button that sends them home.
+    tab.tap("Cartographers")
+    expect tab.bounding_boxes(names) == boxes
+    expect share_seen(tab) > 0.5
+    send = tab.bounding_box("Send the Cartographers home")
+    expect not send.overlaps(tab.bounding_box("Delegations"))
+    tab.tap("Delegations")
+  }
+
+  tab.resize(861, 700)
+  expect tab.texts(names).size == 12 and not tab.is_visible("Delegations")
+}
+
+test "a delegation can still be let go of after the window has narrowed" {
+  set_time_limit(6m)
+  tab = open_hall(three_rings(), has_touch_screen: true)
+  tab.tap("Knitters")
+  tab.resize(742, 1170)
+  expect tab.is_visible("Send the Knitters home")
+  tab.tap("Knitters")
+  expect not tab.is_visible("Send the Knitters home")
 }

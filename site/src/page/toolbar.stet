@@ -1,12 +1,27 @@
 // The bar along the bottom of the page.
 import icons { Icon }
 import ../plan/presets { Preset }
+import ./delegations { Delegations }
 import ./drafting { Tool }
 import ./help
 import ./session { Speed }
 
 pub view Toolbar() {
   <footer class="bar bottom">
+    <Delegations/>
+    <Building/>
+    <Speeds/>
+    <IconButton label="Reset the view" on.press={session.reset_view()}>
+      <Icon name={icons.maximize}/>
+    </IconButton>
+    <IconButton label="How it works" on.press={help.open()}>
+      <Icon name={icons.circle_question_mark}/>
+    </IconButton>
+  </footer>
+}
+
+view Building() {
+  <div class="building">
     <Tools/>
     <IconButton label="Undo" is_disabled={not drafting.can_undo} on.press={drafting.take_back()}>
       <Icon name={icons.undo_2}/>
@@ -16,14 +31,7 @@ pub view Toolbar() {
     </IconButton>
     <p class="hint">{drafting.tool.hint}</p>
     <Plans/>
-    <Speeds/>
-    <IconButton label="Reset the view" on.press={session.reset_view()}>
-      <Icon name={icons.maximize}/>
-    </IconButton>
-    <IconButton label="How it works" on.press={help.open()}>
-      <Icon name={icons.circle_question_mark}/>
-    </IconButton>
-  </footer>
+  </div>
 }
 
 view IconButton(label: Str, children: view(), on.press, is_disabled: Bool = false) {
