@@ -38,7 +38,7 @@ h1 {
 .gauge { display: block; height: 3px; border-radius: 2px; background: #2a2d42; }
 .gauge span { display: block; height: 100%; border-radius: 2px; background: var(--brass); }
 
-.figures { display: flex; align-items: end; gap: 22px; margin: 0; text-align: right; }
+.figures { display: flex; flex-shrink: 0; align-items: end; gap: 22px; margin: 0; text-align: right; }
 .figures dt, aside h2 {
   margin: 0; color: var(--dim); font: 500 0.7rem var(--font-sans); letter-spacing: 0.08em; text-transform: uppercase;
 }
@@ -107,7 +107,7 @@ dialog.help { width: min(38rem, 92vw); max-width: none; }
 
 /* The figures shrink, and the hint gets a row to itself before the buttons squeeze it into a column. */
 @media (max-width: 1060px) {
-  .figures { gap: 10px; }
+  .figures { flex-shrink: 1; gap: 10px; }
   .figures dt { font-size: 0.58rem; letter-spacing: 0; }
   .figures dd { font-size: min(1rem, 4.2vw); }
   .bar.bottom { flex-wrap: wrap; }
