@@ -50,14 +50,9 @@ aside { position: fixed; top: 78px; padding: 10px 12px; border-radius: 6px; back
 .notes { left: 18px; box-sizing: border-box; width: 19rem; padding-bottom: 0; pointer-events: none; }
 .notes p { margin: 2px 0 12px; line-height: 1.35; }
 .notes .caption { font: italic 1.03rem/1.3 var(--font-heading); }
-.lamp-key { display: flex; gap: 14px; margin: -4px 0 12px; padding: 0; list-style: none; color: var(--dim); font-size: 0.85rem; }
-.lamp-key li::before {
-  content: ""; display: inline-block; width: 7px; height: 7px; margin-right: 6px; border-radius: 50%;
-  background: var(--lamp); box-shadow: 0 0 6px var(--lamp);
-}
-.lamp-key .nearer { --lamp: #fff8e0; }
-.lamp-key .farther { --lamp: #3d7bff; }
-.lamp-key .overdue { --lamp: #ff3b2f; }
+.lamp-key { display: flex; flex-wrap: wrap; gap: 2px 14px; margin: -4px 0 12px; padding: 0; list-style: none; color: var(--dim); font-size: 0.85rem; }
+.lamp-key li { display: flex; align-items: center; gap: 6px; margin: 0; white-space: nowrap; }
+.lamp { box-sizing: border-box; width: 10px; height: 10px; border: 2px solid; border-radius: 50%; box-shadow: 0 0 0 2px black; }
 
 .delegations { right: 18px; display: grid; grid-template-columns: auto auto; gap: 0 14px; }
 .delegations h2 { grid-column: 1 / -1; margin-bottom: 4px; }
@@ -102,7 +97,7 @@ dialog.help { width: min(38rem, 92vw); max-width: none; }
   .delegations .name { padding: 0; font-size: 0.72rem; }
   .notes { width: 14.5rem; font-size: 0.85rem; }
   .notes .caption { font-size: 0.9rem; }
-  .lamp-key { gap: 8px; font-size: 0.75rem; }
+  .lamp-key { column-gap: 8px; font-size: 0.75rem; }
 }
 
 /* The figures shrink, and the hint gets a row to itself before the buttons squeeze it into a column. */

@@ -3,8 +3,8 @@ import test_tabs { BrowserTab, css, open_tab, wait }
 import ./crowd/program { Delegation, Program, keynote_ends }
 import ./evening { Evening }
 import ./hall_tab {
-  brightest_at, click_at, color_at, delegation_of, develop, figures, is_dark, left_ring,
-  middle_ring, open_hall, pause_at, point_at, right_ring, three_rings,
+  brightest_at, click_at, color_at, delegation_of, develop, fast_forward, figures, is_dark,
+  left_ring, middle_ring, open_hall, pause_at, point_at, right_ring, three_rings,
 }
 import ./page/drafting { Tool }
 import ./plan/outline { distance_to_segment }
@@ -84,7 +84,7 @@ test "rails, transfer points, counters and seated delegations are all drawn" {
   }
 }
 
-test "wanted coats have white and blue lamps, which turn red when they're overdue" {
+test "wanted coats have green and blue lamps, which turn red when they're overdue" {
   set_time_limit(6m)
   tab = open_hall()
   pause_at(tab, "The rush")
@@ -94,12 +94,13 @@ test "wanted coats have white and blue lamps, which turn red when they're overdu
   wait(18s)
   develop(tab)
   feathers = Preset.peacock.plan().tracks
-  lamps = List.filled_by(
-    180,
-    k => color_at(tab, feathers[k / 20 * 5].pose(F32(k % 20) * 27).hook_place()),
-  )
-  expect lamps.any(color => color.r > 250 and color.g > 250)
-  expect lamps.any(color => color.b > 250 and color.r < 80)
+  poses = List.filled_by(180, k => feathers[k / 20 * 5].pose(F32(k % 20) * 27))
+  lamps = poses.map(pose => color_at(tab, pose.hook_place()))
+  expect lamps.any(color => color.g > 250 and color.r < 150 and color.b < 150)
+
+  // A blue lamp is a ring, so it's seen beside the hook.
+  rims = poses.map(pose => color_at(tab, pose.hook_place() + pose.outward() * 0.38))
+  expect rims.any(color => color.b > 250 and color.r < 80)
   expect not lamps.any(color => color.r > 250 and color.g < 70)
 
   tab.set_gpu_drawing(false)
@@ -144,14 +145,6 @@ test "a whole evening is counted, from check-in to the result" {
   expect tab.is_visible("Evening 2")
   expect tab.has_text(css(".result"), "448 coats went home.")
   expect tab.has_text(css(".result"), "waited 30 s or more.")
-}
-
-// Plays on for this long, at five times the usual pace, and pauses.
-fn fast_forward(tab: BrowserTab, time: Duration) {
-  tab.click("Fast forward")
-  wait(time / 5)
-  tab.click("Pause")
-  wait(300ms)
 }
 
 fn expect_readable_figures(tab: BrowserTab) {

@@ -3,6 +3,7 @@ import json
 import shading { Vec2, vec2 }
 import test_tabs { BrowserTab, TestColor, css, open_blank_tab, wait }
 import ./crowd/program { Delegation }
+import ./lens { Lens }
 import ./plan/outline
 import ./plan/plan { Plan }
 import ./plan/sketch
@@ -46,6 +47,14 @@ pub fn pause_at(tab: BrowserTab, part: Str) {
   wait(12s)
 }
 
+// Plays on for this long, at five times the usual pace, and pauses.
+pub fn fast_forward(tab: BrowserTab, time: Duration) {
+  tab.click("Fast forward")
+  wait(time / 5)
+  tab.click("Pause")
+  wait(300ms)
+}
+
 pub fn develop(tab: BrowserTab) {
   tab.set_gpu_drawing(true)
   wait(200ms)
@@ -55,6 +64,15 @@ pub fn figures(tab: BrowserTab) -> List<Text> { tab.texts(css(".figures dd")) }
 
 // In a window of this size a meter is six pixels, and the lectern is at (585, 659).
 fn pixel_of(place: Vec2) -> (F64, F64) { (585.0 + F64(place.x) * 6.0, 659.0 + F64(place.y) * 6.0) }
+
+// Where a place is in a window of any other size, until the view is moved.
+pub fn in_window(tab: BrowserTab, place: Vec2) -> (F64, F64) {
+  canvas = tab.bounding_box(css("canvas"))
+  var lens = Lens.new()
+  lens.resize(canvas.width, canvas.height)
+  share = (place - lens.camera().top_left) / lens.camera().size
+  (F64(share.x) * canvas.width, F64(share.y) * canvas.height)
+}
 
 pub fn point_at(tab: BrowserTab, place: Vec2) {
   (x, y) = pixel_of(place)

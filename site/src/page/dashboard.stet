@@ -1,6 +1,8 @@
 // The bar along the top of the page, and the notes under it.
 import ../crowd/program { keynote_ends, keynote_starts }
 import ../evening { Phase }
+import ../scene/ink { channels }
+import ../scene/lamps { Signal }
 import ./session
 import ./status { in_seconds, summary }
 
@@ -79,8 +81,16 @@ pub view Notes() {
 
 view LampKey() {
   <ul class="lamp-key" aria-label="The lamps on coats that have been asked for">
-    <li class="nearer">"getting nearer"</li>
-    <li class="farther">"farther"</li>
-    <li class="overdue">"overdue"</li>
+    for signal in Signal.all {
+      (core, rim) = (channels(signal.core), channels(signal.rim))
+      <li>
+        <span
+          class="lamp"
+          style.background-color="rgb({core.0} {core.1} {core.2})"
+          style.border-color="rgb({rim.0} {rim.1} {rim.2})"
+        ></span>
+        {signal.label}
+      </li>
+    }
   </ul>
 }

@@ -3,6 +3,7 @@
 // another button sends it home.
 import icons { Icon }
 import ../crowd/program { Delegation }
+import ../scene/ink { channels }
 import ./session
 
 // A wide window shows the list whether it's open or not.
@@ -65,8 +66,7 @@ pub view Delegations() {
 }
 
 view Name(delegation: Delegation) {
-  (red, green, blue) =
-    (delegation.color >> 16, (delegation.color >> 8) & 255, delegation.color & 255)
+  (red, green, blue) = channels(delegation.color)
 
   <button
     class="plain name"

@@ -1,25 +1,15 @@
 // Picking out a delegation and sending it home, by touch. The mouse is tested in app.tests, and the
 // keyboard in hall_view.tests.
-import shading { Vec2, vec2 }
+import shading { vec2 }
 import test_tabs { BrowserTab, css, wait }
 import ../crowd/program { Program }
 import ../hall_tab {
-  develop, figures, is_dark, middle_ring, open_hall, pause_at, tap_at, three_rings,
+  develop, figures, in_window, is_dark, middle_ring, open_hall, pause_at, tap_at, three_rings,
 }
-import ../lens { Lens }
 import ../plan/hall
 import ../scene/walker { seat }
 
 with test_tabs
-
-// Where a place is in the window, until the view is moved.
-fn in_window(tab: BrowserTab, place: Vec2) -> (F64, F64) {
-  canvas = tab.bounding_box(css("canvas"))
-  var lens = Lens.new()
-  lens.resize(canvas.width, canvas.height)
-  share = (place - lens.camera().top_left) / lens.camera().size
-  (F64(share.x) * canvas.width, F64(share.y) * canvas.height)
-}
 
 // The delegations that are seen in their seats, and aren't dimmed.
 fn lit(tab: BrowserTab) -> List<Delegation> {

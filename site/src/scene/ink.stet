@@ -6,6 +6,9 @@ pub const brass: Rgb = srgb(0xc9a15a)
 pub const lamplight: Rgb = srgb(0xffd9a0)
 pub const night: Rgb = srgb(0x07080f)
 
+// The red, green and blue of a color such as 0xc9a15a, for the page to show it too.
+pub fn channels(color: u32) -> (u32, u32, u32) { (color >> 16, (color >> 8) & 255, color & 255) }
+
 // The color of each delegation's coats.
 pub type Cloths { colors: List<Rgb> }
 

@@ -84,6 +84,7 @@ fn Scene.follower_marks(self, grain: F32) -> List<Stroke> {
 pub fn Scene.draw(self, canvas: HTMLCanvasElement, camera: Camera2d, overlay: [Stroke]) {
   var frame = Frame.new(canvas)
   grain = camera.size.y / F32(frame.height)
+  css_pixel = camera.size.y / F32(max(canvas.client_height, 1))
   coats = gpu.Buffer.of(@wardrobe.looks)
   glow = frame.render_to_texture(160, 100, transparent, (edit pass) => {
     pass.camera = camera
@@ -100,7 +101,7 @@ pub fn Scene.draw(self, canvas: HTMLCanvasElement, camera: Camera2d, overlay: [S
     @fixtures.draw_rails(edit pass, @spins, grain)
     coat.draw(edit pass, coats, grain)
     @fixtures.draw_bridges(edit pass, grain)
-    lamps.draw(edit pass, @lamps, grain)
+    lamps.draw(edit pass, @lamps, grain, css_pixel)
     strokes.draw(edit pass, @follower_marks(grain) + overlay, grain)
   })
 }
