@@ -18,7 +18,7 @@ These are **proved**, of every move that a controller could make (site/src/rules
 - A loop turns as a whole, so a turn moves every coat on it one place the same way. No other move turns a loop.
 - A coat changes hooks only at a transfer point, when it's lined up with an empty hook.
 - A guest is only ever handed their own coat. A coat comes off the rails only at the counter where its owner has handed in a ticket, and a ticket stands until then.
-- Nobody is served, at any counter, while a ticket from an earlier round than theirs is overdue. Otherwise, a guest whose coat is at their counter is never refused it. Nothing is proved about the order within a round, or about passing guests who are still in line.
+- Nobody is served, at any counter, while a ticket from an earlier round than theirs is overdue. Otherwise, a guest whose coat is at their counter is never refused it. Nothing is proved about the order of serving within a round, and a guest who's in line at one counter can be passed at another.
 
 These are **proved** of every evening, whatever its plan and its crowd, and whatever the player builds or asks for (site/src/evening.stet):
 - A loop turns by at most one hook in a tick, and never between ticks. The controller can't build anything.
@@ -27,6 +27,7 @@ These are **proved** of every evening, whatever its plan and its crowd, and what
 - A guest whose coat is on the rails goes home just when that coat is handed back. Nobody who has gone home has a coat on the rails or comes back, and the rails are empty when the hall closes.
 - Nobody who has been told to go home is left in their seat. That each party is told at its time is only tested.
 - A guest who's waiting to check in or to hand in a ticket has exactly one place in their counter's line. A guest's ticket is at the counter that they walked to.
+- At each counter, tickets are taken in the order that the guests reached it. None is taken before its guest is there, or while someone who got there sooner is left in line.
 
 These are **proved** of one function each. That the rest of the program calls it at the right time, and acts on its answer, is only tested.
 - When the clerks are asked for a round (crowd/crowd.stet), they take one just when no ticket is overdue or less than four seconds old. Its tickets are all the same age, and come from guests who have reached their counters. A clerk only stops at 300, or when the next guest isn't there yet.

@@ -37,6 +37,20 @@ pub type Evening {
   }
   claim @room.patience == 30 * ticks_per_second
   claim every counter in 0..@room.counters.size { tickets_at(counter, @room) <= 300 }
+  // No clerk has taken a ticket from behind someone who's still in line.
+  claim every guest, held in @room.tickets {
+    if held is some(ticket) {
+      @crowd.stages[guest] is :collecting(visit)
+        and visit.reached <= ticket.since
+        and every other, stage in @crowd.stages {
+          if stage is :collecting(passed)
+              and passed.counter == ticket.counter
+              and passed.reached < visit.reached {
+            @room.tickets[other] is not none
+          }
+        }
+    }
+  }
   // No clerk takes a ticket while one is overdue.
   claim every method {
     if has_overdue_ticket(old @room) {

@@ -1,7 +1,7 @@
 // What it means for the crowd's record of each guest to agree with what the cloakroom holds. It's
 // all proof code. An Evening claims it, and each of the Crowd's moves keeps it.
 import ../rules/cloakroom { Cloakroom, Guest, tickets_at }
-import ./crowd { Crowd, Lines, Stage }
+import ./crowd { Crowd, Lines, Stage, walk_ticks }
 
 pub spec fn agrees(crowd: Crowd, room: Cloakroom) -> Bool {
   adds_up(crowd, room)
@@ -25,6 +25,35 @@ spec fn adds_up(crowd: Crowd, room: Cloakroom) -> Bool {
     and crowd.gone_count == crowd.stages.count(stage => stage == :gone)
     and every counter, lines in crowd.lines { is_orderly(lines, counter, crowd.stages) }
     and every counter, lines in crowd.lines { lines.tickets_held == tickets_at(counter, room) }
+    and every lines in crowd.lines { is_in_order(lines.collecting, crowd.stages, room.now) }
+    and nobody_has_pushed_in(crowd, room)
+}
+
+// A line is in the order that its guests reach the counter. Nobody in it is more than one walk
+// away, so a newcomer belongs at the back.
+pub spec fn is_in_order(line: Deque<Guest>, stages: [Stage], now: Int) -> Bool {
+  every later in 0..line.size {
+    reaches(line[later], stages) <= now + walk_ticks and every earlier in 0..later {
+      reaches(line[earlier], stages) <= reaches(line[later], stages)
+    }
+  }
+}
+
+// Whoever has handed in a ticket had got to the counter, and no later than anyone in its line.
+pub spec fn nobody_has_pushed_in(crowd: Crowd, room: Cloakroom) -> Bool {
+  every guest, held in room.tickets {
+    if held is some(ticket) {
+      reaches(guest, crowd.stages) <= ticket.since
+        and every other in crowd.lines[ticket.counter].collecting {
+          reaches(guest, crowd.stages) <= reaches(other, crowd.stages)
+        }
+    }
+  }
+}
+
+// The tick at which a guest who's collecting their coat gets to the counter.
+pub spec fn reaches(guest: Guest, stages: [Stage]) -> Int {
+  if stages.get(guest) is some(:collecting(visit)) { visit.reached } else { 0 }
 }
 
 // A guest's coat is on the rails only between checking in and going home, and nobody drops out of a

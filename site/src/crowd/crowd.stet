@@ -5,7 +5,8 @@ import ../control/steering { has_room, keeps_spare_hooks, percent_full }
 import ../control/stowing
 import ../rules/cloakroom { Cloakroom, Guest, Ticket, has_overdue_ticket, is_next_moment }
 import ./agreement {
-  agrees, agrees_once_seated, has_no_repeats, nobody_comes_back, takes_nothing_down,
+  agrees, agrees_once_seated, has_no_repeats, is_in_order, nobody_comes_back, nobody_has_pushed_in,
+  reaches, takes_nothing_down,
 }
 import ./program { Party, ticks_per_second }
 import ./tally { Tally }
@@ -170,17 +171,20 @@ fn Crowd.take_seat(edit self, guest: Guest, room: Cloakroom, routes: Routes) {
   claim agrees(self, room) and nobody_comes_back(old self, self)
 
   if @is_told_to_go[guest] { @set_off(guest, room, routes) } else { @stages[guest] = :seated }
+  prove every lines in @lines { is_in_order(lines.collecting, @stages, room.now) }
+  prove nobody_has_pushed_in(self, room)
 }
 
-// The first guest leaves the line, and everyone else stays in it.
+// The first guest leaves the line, and everyone else keeps their order.
 fn move_up(edit line: Deque<Guest>) {
   proved require line.size > 0 and has_no_repeats(line)
+  claim line.size == old line.size - 1
+    and every at in 0..line.size { line[at] == (old line)[at + 1] }
   claim has_no_repeats(line)
   claim every guest in line { (old line).has(guest) and guest != (old line)[0] }
   claim every guest in old line { guest == (old line)[0] or line.has(guest) }
 
   line.pop_front()
-  prove every at in 0..line.size { line[at] == (old line)[at + 1] }
 }
 
 fn Crowd.visit_of(self, guest: Guest) -> Visit {
@@ -285,9 +289,15 @@ pub fn Crowd.hand_in_tickets(edit self, edit room: Cloakroom) {
 
       guest = @lines[counter].collecting.first() else break
       if @visit_of(guest).reached > room.now { break }
+      prove every other in @lines[counter].collecting {
+        reaches(guest, @stages) <= reaches(other, @stages)
+      }
+
       if not room.ask(guest, counter) { panic("a guest in this line has a coat, and hasn't asked") }
       move_up(edit @lines[counter].collecting)
       @lines[counter].tickets_held += 1
+      prove is_in_order(@lines[counter].collecting, @stages, room.now)
+      prove nobody_has_pushed_in(self, room)
     }
   }
 }
