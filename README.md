@@ -28,9 +28,11 @@ These are **proved** of every evening, whatever its plan and its crowd, and what
 - Nobody who has been told to go home is left in their seat. That each party is told at its time is only tested.
 - A guest who's waiting to check in or to hand in a ticket has exactly one place in their counter's line. A guest's ticket is at the counter that they walked to.
 - At each counter, tickets are taken in the order that the guests reached it. None is taken before its guest is there, or while someone who got there sooner is left in line.
+- A guest who's waiting is exactly one of these: walking to a counter, in line, or with their ticket handed in. The figure that's worked out for "Waiting" counts them all, and the one for "In line" counts just those in line. A guest's story says "on the way" just when they're walking, and "in line" just when they are (page/status.stet). The numbers in the story, and that the page shows these figures and words, are only tested.
 
 These are **proved** of one function each. That the rest of the program calls it at the right time, and acts on its answer, is only tested.
 - When the clerks are asked for a round (crowd/crowd.stet), they take one just when no ticket is overdue or less than four seconds old. Its tickets are all the same age, and come from guests who have reached their counters. A clerk only stops at 300, or when the next guest isn't there yet.
+- When guests are handed their coats, the count of long waits goes up by just those who reached the counter 30 seconds ago or more.
 - The distance from a coat to a given exit is right, each way round (control/errand.stet). Choosing the exit is only tested.
 - Given those distances, a sweep passes every coat that it's planned for, and no sweep that turns back at most once is shorter (control/sweep.stet). Each is planned for one exit, and choosing its coats is only tested.
 - Checking in, stowing and combing never fill a loop's last empty hook, which the oldest request may need. That fetching gives it to no other request is only tested.
@@ -44,8 +46,10 @@ These are **only tested**:
 - A quiet spell gathers each delegation's coats into bands.
 - What may be built, that the cloakroom matches its plan, when an evening is played again, and that the page runs it at the chosen speed.
 - That the player's plan is kept through a reload, Undo, Redo and a second tab.
+- That on the three ready-made plans, each guest of the first evening gets their coat at the same tick as was recorded.
+- That a finger sends a delegation home only by its own button, and that the figures and the list fit windows from 320 pixels wide.
 - Drawing, picking, panning and zooming, by mouse, touch and keyboard. The fingers are Chromium's simulated ones, and no real phone has been tried.
-- The figures on the page, and that the picture shows the coats, guests, lamps, rails, transfer points and counters where they are. The coats' tailoring, their swinging and hopping, and the floor have only been looked at. The tests' GPU is drawn in software, so the frame rate on a real one hasn't been measured.
+- The figures on the page, and that the picture shows the coats, guests, lamps, rails, transfer points and counters where they are. That the lamps differ from each other and from the coats is tested by their colors, and how easily a person tells them apart was judged by eye. The coats' tailoring, their swinging and hopping, and the floor have only been looked at. The tests' GPU is drawn in software, so the frame rate on a real one hasn't been measured.
 
 ## Where the brief was silent
 - A request begins when a clerk takes the ticket, and is overdue 30 seconds later. Time in line makes nobody overdue. Clerks take tickets in rounds, up to 300 each, in the order that the guests reached the counter, and take none while one is overdue. Tickets from one round are the same age, so none of them holds up another.

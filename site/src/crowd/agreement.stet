@@ -8,10 +8,10 @@ pub spec fn agrees(crowd: Crowd, room: Cloakroom) -> Bool {
     and every guest, stage in crowd.stages { is_in_place(guest, stage, crowd.lines, room) }
 }
 
-// The same, but for one guest who's in no line, and about to sit down.
+// The same, but for one guest who's in no line, and about to sit down or get up.
 pub spec fn agrees_once_seated(walking: Guest, crowd: Crowd, room: Cloakroom) -> Bool {
   adds_up(crowd, room)
-    and crowd.stages.get(walking) is some(:expected | :checking_in(_))
+    and crowd.stages.get(walking) is some(:expected | :checking_in(_) | :seated)
     and room.tickets[walking] is none
     and every lines in crowd.lines { not lines.checking_in.has(walking) }
     and every guest, stage in crowd.stages {
@@ -23,10 +23,16 @@ spec fn adds_up(crowd: Crowd, room: Cloakroom) -> Bool {
   crowd.stages.size == room.tickets.size
     and crowd.lines.size == room.counters.size
     and crowd.gone_count == crowd.stages.count(stage => stage == :gone)
+    and counts_everyone_waiting(crowd.lines, crowd.stages)
     and every counter, lines in crowd.lines { is_orderly(lines, counter, crowd.stages) }
     and every counter, lines in crowd.lines { lines.tickets_held == tickets_at(counter, room) }
     and every lines in crowd.lines { is_in_order(lines.collecting, crowd.stages, room.now) }
     and nobody_has_pushed_in(crowd, room)
+}
+
+pub spec fn counts_everyone_waiting(counters: [Lines], stages: [Stage]) -> Bool {
+  counters.sum(lines => lines.collecting.size + lines.tickets_held)
+    == stages.count(stage => stage is :collecting(_))
 }
 
 // A line is in the order that its guests reach the counter. Nobody in it is more than one walk
@@ -78,7 +84,7 @@ spec fn is_in_place(guest: Guest, stage: Stage, lines: [Lines], room: Cloakroom)
 }
 
 // Everyone in a line came to this counter for that purpose, and is in it once.
-spec fn is_orderly(lines: Lines, counter: Size, stages: [Stage]) -> Bool {
+pub spec fn is_orderly(lines: Lines, counter: Size, stages: [Stage]) -> Bool {
   has_no_repeats(lines.checking_in)
     and has_no_repeats(lines.collecting)
     and every guest in lines.checking_in {

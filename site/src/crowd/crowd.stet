@@ -5,8 +5,8 @@ import ../control/steering { has_room, keeps_spare_hooks, percent_full }
 import ../control/stowing
 import ../rules/cloakroom { Cloakroom, Guest, Ticket, has_overdue_ticket, is_next_moment }
 import ./agreement {
-  agrees, agrees_once_seated, has_no_repeats, is_in_order, nobody_comes_back, nobody_has_pushed_in,
-  reaches, takes_nothing_down,
+  agrees, agrees_once_seated, counts_everyone_waiting, has_no_repeats, is_in_order, is_orderly,
+  nobody_comes_back, nobody_has_pushed_in, reaches, takes_nothing_down,
 }
 import ./program { Party, ticks_per_second }
 import ./tally { Tally }
@@ -79,6 +79,8 @@ pub fn Crowd.in_line_count(self, room: Cloakroom) -> Int {
 
 // How many guests are in line ahead of one who's in line at this counter.
 pub fn Crowd.ahead_of(self, guest: Guest, counter: Size) -> Size {
+  claim @lines[counter].collecting.get(result) == guest
+
   for ahead, other in @lines[counter].collecting {
     if other == guest { return ahead }
   }
@@ -104,7 +106,10 @@ pub fn Crowd.arrive(edit self, party: Party, room: Cloakroom, routes: Routes) {
     if quickest is some(counter) and @admitted * @stages.size < capacity * @arrived {
       @admitted += 1
       @stages[guest] = :checking_in(Visit { counter, reached: room.now + walk_ticks })
+      prove not @lines[counter].checking_in.has(guest)
       @lines[counter].checking_in.push_back(guest)
+      prove has_no_repeats(@lines[counter].checking_in)
+      prove counts_everyone_waiting(@lines, @stages)
     } else {
       @tally.count_kept()
       @take_seat(guest, room, routes)
@@ -171,8 +176,6 @@ fn Crowd.take_seat(edit self, guest: Guest, room: Cloakroom, routes: Routes) {
   claim agrees(self, room) and nobody_comes_back(old self, self)
 
   if @is_told_to_go[guest] { @set_off(guest, room, routes) } else { @stages[guest] = :seated }
-  prove every lines in @lines { is_in_order(lines.collecting, @stages, room.now) }
-  prove nobody_has_pushed_in(self, room)
 }
 
 // The first guest leaves the line, and everyone else keeps their order.
@@ -206,10 +209,19 @@ pub fn Crowd.leave(edit self, guest: Guest, room: Cloakroom, routes: Routes) {
 }
 
 fn Crowd.set_off(edit self, guest: Guest, room: Cloakroom, routes: Routes) {
+  proved require agrees_once_seated(guest, self, room)
+  claim agrees(self, room) and @stages[guest] is :collecting(_) | :gone
+  claim every other, stage in old @stages { other == guest or @stages[other] == stage }
+
   hook = room.rails.places[guest] else return @go_home(guest)
   counter = @best_counter(hook.rail, routes)
   @stages[guest] = :collecting(Visit { counter, reached: room.now + walk_ticks })
+  prove not @lines[counter].collecting.has(guest)
   @lines[counter].collecting.push_back(guest)
+  prove counts_everyone_waiting(@lines, @stages)
+  prove every index, lines in @lines { is_orderly(lines, index, @stages) }
+  prove every lines in @lines { is_in_order(lines.collecting, @stages, room.now) }
+  prove nobody_has_pushed_in(self, room)
 }
 
 // The signs send a guest to the counter that's nearest their coat, unless its line is far longer.
@@ -317,12 +329,17 @@ pub fn Crowd.take_coats(
   }
 
   claim @tally.overdue == old @tally.overdue + served.count(errand => was_overdue(errand, before))
+  claim @tally.long_waits
+    == old @tally.long_waits + served.count(errand => waited_long(errand, old @stages, before))
 
   now = room.now - 1
   for at, errand in served {
     invariant @tally.overdue
       == old @tally.overdue + served[..at].count(it => was_overdue(it, before))
+    invariant @tally.long_waits
+      == old @tally.long_waits + served[..at].count(it => waited_long(it, old @stages, before))
     invariant @gone_count == @stages.count(stage => stage == :gone)
+    invariant counts_everyone_waiting(@lines, @stages)
 
     invariant every counter, lines in old @lines {
       @lines[counter].tickets_held
@@ -342,6 +359,10 @@ pub fn Crowd.take_coats(
 
 spec fn was_overdue(errand: Errand, room: Cloakroom) -> Bool {
   room.now - errand.ticket.since >= room.patience
+}
+
+spec fn waited_long(errand: Errand, stages: [Stage], room: Cloakroom) -> Bool {
+  room.now - reaches(errand.guest, stages) >= 30 * ticks_per_second
 }
 
 fn Crowd.go_home(edit self, guest: Guest) {

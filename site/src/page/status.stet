@@ -28,7 +28,39 @@ pub data Status {
 // What's happening to one coat.
 pub data Story { title: Text, news: Text }
 
+// The three things that a waiting guest can be doing.
+spec fn is_walking(guest: Guest, evening: Evening) -> Bool {
+  evening.crowd.stages.get(guest) is some(:collecting(visit)) and evening.room.now < visit.reached
+}
+
+spec fn is_standing_in_line(guest: Guest, evening: Evening) -> Bool {
+  evening.crowd.stages.get(guest) is some(:collecting(visit))
+    and evening.crowd.lines[visit.counter].collecting.has(guest)
+    and not is_walking(guest, evening)
+}
+
+spec fn has_handed_in(guest: Guest, evening: Evening) -> Bool {
+  evening.room.tickets.get(guest) is some(some(_))
+}
+
+// A waiting guest is doing exactly one of them, and nobody else is doing any.
+pub proof fn waits_in_one_way(guest: Guest, evening: Evening) {
+  require guest < evening.crowd.stages.size
+
+  spec ways = [
+    is_walking(guest, evening),
+    is_standing_in_line(guest, evening),
+    has_handed_in(guest, evening),
+  ]
+  claim ways.count(way => way) == if evening.crowd.stages[guest] is :collecting(_) { 1 } else { 0 }
+}
+
 pub fn Status.of(world: World) -> Status {
+  spec stages = world.evening.crowd.stages
+  claim result.waiting == stages.count(stage => stage is :collecting(_))
+  claim result.in_line
+    == range_list(0, stages.size).count(guest => is_standing_in_line(guest, world.evening))
+
   evening = world.evening
   room = evening.room
   Status {
@@ -92,6 +124,9 @@ fn advice(evening: Evening) -> Text? {
 }
 
 fn story_of(guest: Guest, evening: Evening) -> Story {
+  claim result.news.starts_with("Its owner is on the way") == is_walking(guest, evening)
+  claim result.news.starts_with("Its owner is in line") == is_standing_in_line(guest, evening)
+
   title = "Coat {(guest + 1).with_commas()}, {evening.delegations[guest].title}"
   if Errand.of(guest, evening.room) is some(errand) {
     return Story { title, news: progress_of(errand, evening) }
@@ -110,6 +145,8 @@ fn story_of(guest: Guest, evening: Evening) -> Story {
 }
 
 fn place_in_line(guest: Guest, visit: Visit, evening: Evening) -> Text {
+  claim result.starts_with("Its owner is in line")
+
   count = evening.crowd.ahead_of(guest, visit.counter)
   ahead = if count == 0 { "nobody" } else { count.with_commas() }
   whole_seconds = (evening.room.now - visit.reached) / ticks_per_second
@@ -117,6 +154,8 @@ fn place_in_line(guest: Guest, visit: Visit, evening: Evening) -> Text {
 }
 
 fn progress_of(errand: Errand, evening: Evening) -> Text {
+  claim result.starts_with("It's") or result.starts_with("It has")
+
   (room, routes) = (evening.room, evening.controller.routes)
   if room.must_give_way(errand.ticket) {
     return "It has to wait for an older ticket that's overdue."
