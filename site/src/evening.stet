@@ -131,19 +131,13 @@ pub fn Evening.step(edit self) {
   claim is_next_moment(old @room, @room)
 
   while next_due(edit @arrivals, @room.now) is some(party) {
-    invariant nobody_comes_back(old @crowd, @crowd)
-
     @crowd.arrive(party, @room, @controller.routes)
   }
 
   while next_due(edit @departures, @room.now) is some(party) {
     invariant nobody_comes_back(old @crowd, @crowd)
 
-    for guest in party.first..party.first + party.size {
-      invariant nobody_comes_back(old @crowd, @crowd)
-
-      @send_home(guest)
-    }
+    for guest in party.first..party.first + party.size { @send_home(guest) }
   }
 
   @crowd.check_in(edit @room, @controller.routes)

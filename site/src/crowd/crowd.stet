@@ -334,6 +334,7 @@ pub fn Crowd.take_coats(
 
   now = room.now - 1
   for at, errand in served {
+    // Each count has gone up by its share of those who've been served so far.
     invariant @tally.overdue
       == old @tally.overdue + served[..at].count(it => was_overdue(it, before))
     invariant @tally.long_waits
