@@ -201,6 +201,23 @@ test "clicking a coat rings it, and sends its owner for it" {
   expect tab.texts(css(".story")) == ["It has gone home with its owner."]
 }
 
+test "clicking a coat whose owner is in line tells how many are ahead, and for how long" {
+  set_time_limit(6m)
+  plan = Preset.rainbow.plan()
+  var evening = Evening.new(plan, Program.new(1))
+  for _ in 0..20_800 { evening.step() }
+  hook = evening.room.rails.places[9_675] else panic("it's still hanging")
+  position = evening.room.rails.all[hook.rail].position_of(hook.number)
+
+  tab = open_hall(plan)
+  pause_at(tab, "The rush")
+  fast_forward(tab, 95s)
+  click_at(tab, plan.tracks[hook.rail].pose(F32(position)).hook_place())
+  expect tab.is_visible("Coat 9,676, Librarians")
+  expect tab.texts(css(".story"))
+    == ["Its owner is in line with 541 ahead, and has stood there for 63 s."]
+}
+
 test "a click picks a coat of the color that's seen under it, all across a jumbled feather" {
   set_time_limit(6m)
   tab = open_hall()
