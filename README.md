@@ -8,7 +8,7 @@ A cloakroom of linked revolving rails, seen from above and drawn in the browser 
 
 ## What you can do
 - **Build.** Draw loops by hand, or click for a circle and click inside it to nest more. Join them with transfer points, which can reach over other loops, and give them counters. Find room for all ten thousand coats, and keep the wait short. Start from a bare floor or one of three plans, of which the Peacock is quick and the Rainbow badly needs your help. Your plan is kept in the browser, and is the same in every tab. Undo and Redo reach 50 steps, until you leave the page, and you're asked before a ready-made plan replaces yours.
-- **Meddle.** Click a coat to send its owner for it, and follow it out. While its owner is in line, you're told how many are ahead, and how long they've stood there. Point at a delegation to pick out its coats, or click to send it home early. With a finger, tap a delegation to pick it out, and again to let go. A button such as "Send the Knitters home" then sends it home, and lets go of it. In a window of 860 pixels or less, the Delegations button opens the list in place of the building tools, and closing it lets go.
+- **Meddle.** Click a coat to send its owner for it, and follow it out. While its owner is in line, you're told how many are ahead, and how long they've stood there. Point at a delegation to pick out its coats, or click to send it home early. With a finger, tap a delegation to pick it out, and again to let go. A button such as "Send the Knitters home" then sends it home, and lets go of it. In a window of 860 pixels or less, the Delegations button opens the list in place of the building tools, and closing it lets go. If the window is short too, the open list also hides the notes and the other buttons.
 - **Watch.** Zoom in, slow down, or skip to any part of the evening. A coat whose ticket has been taken has a lamp in a black collar: green while its loop brings it nearer, a hollow blue ring while it's carried farther away, gray while it's held up, and red in a white ring once it's overdue. It's held up when its loop is still, or it can't yet leave that loop.
 - **Use the keyboard.** Tab to the hall, and a sight appears in the middle. The arrows move the hall under it, + and - zoom, Enter clicks, and Space starts and ends a drag.
 
