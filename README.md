@@ -7,9 +7,10 @@ A cloakroom of linked revolving rails, seen from above and drawn in the browser 
     stet prove
 
 ## What you can do
-- **Build.** Draw loops by hand, or click for a circle and click inside it to nest more. Join them with transfer points, which can reach over other loops, and give them counters. Find room for all ten thousand coats, and keep the wait short. Start from a bare floor or one of three plans, of which the Peacock is quick and the Rainbow badly needs your help. Your plan is kept in the browser, and is the same in every tab. Undo and Redo reach 50 steps, until you leave the page, and you're asked before a ready-made plan replaces yours.
+- **Build.** Draw loops by hand, or click for a circle and click inside it to nest more. Join them with transfer points, which can reach over other loops, and give them counters. Find room for all ten thousand coats, and keep the wait short. Start from a bare floor or one of three plans, of which the Peacock is quick and the Rainbow badly needs your help. Your plan is kept in the browser, and is the same in every tab. Undo and Redo reach 50 steps, until you leave the page, and you're asked before another plan replaces yours, unless yours is listed under "Plans tried".
 - **Meddle.** Click a coat to send its owner for it, and follow it out. While its owner is in line, you're told how many are ahead, and how long they've stood there. Point at a delegation to pick out its coats, or click to send it home early. With a finger, tap a delegation to pick it out, and again to let go. A button such as "Send the Knitters home" then sends it home, and lets go of it. In a window of 860 pixels or less, the Delegations button opens the list in place of the building tools, and closing it lets go. If the window is short too, the open list also hides the notes and the other buttons.
 - **Watch.** Zoom in, slow down, or skip to any part of the evening. A coat whose ticket has been taken has a lamp in a black collar: green while its loop brings it nearer, a hollow blue ring while it's carried farther away, gray while it's held up, and red in a white ring once it's overdue. It's held up when its loop is still, or it can't yet leave that loop.
+- **Try a plan out.** "Try this plan" plays evenings 1 to 4 on it, unseen and untouched, while the page carries on. It can be stopped, and any change of plan stops it. The report gives each evening's figures and the overall ones, beside those of the plan that was tried before. While the present plan's report is open, the loops are shaded from quick to slow, the three slowest are numbered, and Look gives a loop's or a counter's figures in place of sending for a coat. "Plans tried" ranks the plans, and lets you name, remove or open one. It keeps those that you've named and the six others that were tried last, and is the same in every tab.
 - **Use the keyboard.** Tab to the hall, and a sight appears in the middle. The arrows move the hall under it, + and - zoom, Enter clicks, and Space starts and ends a drag.
 
 ## The rules that it keeps
@@ -58,6 +59,20 @@ These are **only tested**:
 - A guest who's sent home while they're still arriving checks in as usual, and then goes straight back for their coat.
 - Sorting needs a transfer point, so a loop that's joined to no other stays jumbled.
 - What you build joins the evening at once. Coats can't be lifted off a rail, so erasing, undoing, redoing or changing plans plays the evening again on the new plan, up to the same moment or the start of the rush. So does building the first counter, or any change from another tab, which also clears this tab's Undo.
+
+## The rules of a trial
+These must always hold:
+- A trial's figures depend on its plan alone, are what those evenings give when watched untouched, and are never shown as another plan's.
+- Each guest served counts at exactly one loop and one counter, and their time in line and fetch time add up to their wait.
+- Trying a plan changes neither the plan nor the evening on show.
+
+TICKET.md left these open:
+- A report is compared with the listed plan whose latest trial came last before its own. So it can change when a plan is removed, or tried again.
+- Each time is rounded by itself, so time in line and fetch time may seem to miss the average wait by a tenth.
+- The shades divide the range from this plan's quickest loop to its slowest equally, so one shade can mean different times in two reports. The key gives both ends.
+- Choosing the plan that's already on the floor isn't a change of plan, and doesn't stop a trial.
+- A plan's number counts the trials, so there can be gaps. A name can't be blank, and two entries may be given the same one.
+- A plan that couldn't be stored isn't listed, and pushes no other out. Its report lasts until you leave it.
 
 ## The code
 It's all in site/src. Start with evening.stet, which runs one tick.
