@@ -1,5 +1,6 @@
 import random
 import shading { vec2 }
+import ./crowd/tally { Share }
 import ./plan/outline
 import ./plan/presets { Preset }
 import ./plan/sketch
@@ -282,6 +283,48 @@ test "the tally of a slow evening matches what an onlooker sees" {
   expect tally.overdue < tally.long_waits
   expect tally.longest_wait == served.map(it => it.wait).max()
   expect tally.average_wait() == served.sum(it => it.wait) / served.size
+}
+
+// What an onlooker notes as a guest's ticket is taken.
+data Handover { rail: Size, counter: Size, reached: Int, taken: Int }
+
+fn note(edit shares: Map<Size, Share>, place: Size, ticks: Int) {
+  edit share = shares.get_or_insert(place, Share {})
+  share.guests += 1
+  share.ticks += ticks
+}
+
+test "each loop's fetch time and each counter's time in line match what an onlooker sees" {
+  set_time_limit(3m)
+  var plan = chain(5)
+  plan.add(:counter(plan.station_on(3, vec2(0, 0))))
+  var evening = Evening.new(plan, Program.new(each(1, 2), guests: 800))
+  var handovers = Map<Guest, Handover>(), loops = Map<Size, Share>(), counters = Map<Size, Share>()
+  while evening.phase() != :closed {
+    (now, places, stages) =
+      (evening.room.now, copy evening.room.rails.places, copy evening.crowd.stages)
+    evening.step()
+    for guest, stage in stages {
+      (:collecting(visit), some(hook)) = (stage, places[guest]) else continue
+      has_gone = evening.crowd.stages[guest] == :gone
+      if not has_gone and evening.room.tickets[guest] is none { continue }
+      first_seen = Handover {
+        rail: hook.rail,
+        counter: visit.counter,
+        reached: visit.reached,
+        taken: now,
+      }
+
+      handover = handovers.get_or_insert(guest, first_seen)
+      if has_gone {
+        note(edit counters, handover.counter, handover.taken - handover.reached)
+        note(edit loops, handover.rail, now - handover.taken)
+      }
+    }
+  }
+
+  expect evening.crowd.tally.loops == loops and evening.crowd.tally.counters == counters
+  expect loops.size == 5 and counters.size == 2 and handovers.size == 800
 }
 
 test "guests give up on a jammed counter after 20 seconds, and all sit down before the rush" {

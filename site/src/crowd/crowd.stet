@@ -261,7 +261,8 @@ spec fn takes_tickets_from_those_present(
       if held != before.tickets[guest] {
         crowd.stages.get(guest) is some(:collecting(visit))
           and visit.reached <= before.now
-          and held == Ticket { counter: visit.counter, since: before.now }
+          and before.rails.places[guest] is some(hook)
+          and held == Ticket { counter: visit.counter, since: before.now, hung_on: hook.rail }
       }
     }
 }
@@ -353,7 +354,7 @@ pub fn Crowd.take_coats(
 
     visit = @visit_of(errand.guest)
     @lines[visit.counter].tickets_held -= 1
-    @tally.count_served(now - visit.reached, now - errand.ticket.since >= room.patience)
+    @tally.count_served(errand.ticket, visit.reached, now, now - errand.ticket.since >= room.patience)
     @go_home(errand.guest)
   }
 }

@@ -1,11 +1,22 @@
 // How well an evening has gone. Times are in ticks.
+import ../rules/cloakroom { Ticket }
 import ./program { ticks_per_second }
 
 // A wait runs from reaching the counter to getting the coat, so it includes the time in line.
 pub const long_wait = 30 * ticks_per_second
 
+// Some guests, and the time that they spent between them.
+pub data Share { guests: Int = 0, ticks: Int = 0 }
+
+pub fn Share.plus(self, other: Share) -> Share {
+  Share { guests: @guests + other.guests, ticks: @ticks + other.ticks }
+}
+
 // `kept` counts the guests who had to keep their coats on, `overdue` those whose tickets were
 // served late, and `long_waits` those who waited for `long_wait` or more.
+//
+// A wait has two parts. `counters` has the time in line at each counter, and `loops` has the fetch
+// time, by the loop that the coat was on when its ticket was taken. One with no guests is left out.
 pub type Tally {
   pub readonly checked_in: Int = 0,
   pub readonly kept: Int = 0,
@@ -13,8 +24,14 @@ pub type Tally {
   pub readonly overdue: Int = 0,
   pub readonly long_waits: Int = 0,
   pub readonly longest_wait: Int = 0,
-  total_wait: Int = 0,
+  pub readonly total_wait: Int = 0,
+  pub readonly counters: Map<Size, Share> = Map(),
+  pub readonly loops: Map<Size, Share> = Map(),
 }
+  // Each guest who's served counts at one counter and one loop, and the parts add up to the waits.
+  claim @counters.values().sum(it => it.guests) == @served
+  claim @loops.values().sum(it => it.guests) == @served
+  claim @counters.values().sum(it => it.ticks) + @loops.values().sum(it => it.ticks) == @total_wait
 
 pub fn Tally.new() -> Tally { Tally {} }
 
@@ -22,12 +39,20 @@ pub fn Tally.count_check_in(edit self) { @checked_in += 1 }
 
 pub fn Tally.count_kept(edit self) { @kept += 1 }
 
-pub fn Tally.count_served(edit self, wait: Int, was_overdue: Bool) {
+// The guest got to the counter at the tick `reached`, and is handed their coat `now`.
+pub fn Tally.count_served(edit self, ticket: Ticket, reached: Int, now: Int, was_overdue: Bool) {
+  add_share(edit @counters, ticket.counter, Share { guests: 1, ticks: ticket.since - reached })
+  add_share(edit @loops, ticket.hung_on, Share { guests: 1, ticks: now - ticket.since })
+  wait = now - reached
   @served += 1
   @total_wait += wait
   @longest_wait = max(@longest_wait, wait)
   if was_overdue { @overdue += 1 }
   if wait >= long_wait { @long_waits += 1 }
+}
+
+fn add_share(edit shares: Map<Size, Share>, place: Size, more: Share) {
+  shares[place] = (shares.get(place) else Share {}).plus(more)
 }
 
 pub fn Tally.average_wait(self) -> Int? {

@@ -3,6 +3,7 @@ import ../crowd/program { Delegation, Program }
 import ../hall_tab { three_rings }
 import ../plan/plan { Plan }
 import ../plan/presets { Preset }
+import ../rules/cloakroom { Ticket }
 
 test "the figures in a slow rush match a count of the guests, one by one" {
   set_time_limit(3m)
@@ -56,24 +57,28 @@ test "a followed coat's distance counts down a hook a tick, to the transfer poin
   expect news.has("It's 2 hooks from a transfer point, with 1 transfer to go.")
 }
 
+fn serve(edit tally: Tally, wait: Int, was_overdue: Bool) {
+  tally.count_served(Ticket { counter: 0, since: 0, hung_on: 0 }, 0, wait, was_overdue)
+}
+
 test "an evening's result is given in whole seconds" {
   var tally = Tally.new()
   expect summary(tally) == "Nobody could leave a coat."
-  tally.count_served(3 * ticks_per_second, false)
+  serve(edit tally, 3 * ticks_per_second, false)
   expect summary(tally).ends_with(
     "The average wait was 3 s, and the longest 3 s. None overdue. Nobody waited 30 s or more."
   )
-  tally.count_served(44 * ticks_per_second, true)
-  tally.count_served(6 * ticks_per_second, false)
+  serve(edit tally, 44 * ticks_per_second, true)
+  serve(edit tally, 6 * ticks_per_second, false)
   expect summary(tally)
     == "3 coats went home. The average wait was 18 s, and the longest 44 s. 1 overdue. 1 guest waited 30 s or more."
 }
 
 test "a wait is long from 30 seconds on, though the ticket was never overdue" {
   var tally = Tally.new()
-  tally.count_served(30 * ticks_per_second - 1, false)
+  serve(edit tally, 30 * ticks_per_second - 1, false)
   expect tally.long_waits == 0
-  tally.count_served(30 * ticks_per_second, false)
+  serve(edit tally, 30 * ticks_per_second, false)
   expect summary(tally).ends_with("None overdue. 1 guest waited 30 s or more.")
 }
 

@@ -8,8 +8,9 @@ import ./rails {
 // A guest has the same number as their coat.
 pub type Guest = Size
 
-// A request for a coat. Times are in ticks, and in one tick a rail can turn by one hook.
-pub data Ticket { counter: Size, since: Size }
+// A request for a coat. Times are in ticks, and in one tick a rail can turn by one hook. `hung_on`
+// is the rail that the coat was on when the ticket was taken.
+pub data Ticket { counter: Size, since: Size, hung_on: Size }
 
 // `tickets` has a place for each guest. `waiting` lists those who've handed one in, oldest first.
 // A ticket is overdue once it has been in for `patience` ticks.
@@ -233,10 +234,14 @@ pub fn Cloakroom.check_in(edit self, guest: Guest, counter: Size) -> Bool {
 pub fn Cloakroom.ask(edit self, guest: Guest, counter: Size) -> Bool {
   require guest < @tickets.size and counter < @counters.size
   claim result == (old @rails.places[guest] is not none and old @tickets[guest] is none)
-  claim if result { @tickets[guest] == Ticket { counter, since: @now } }
+  claim if result {
+    @rails.places[guest] is some(place)
+      and @tickets[guest] == Ticket { counter, since: @now, hung_on: place.rail }
+  }
 
-  if @rails.places[guest] is none or @tickets[guest] is not none { return false }
-  @tickets[guest] = Ticket { counter, since: @now }
+  hook = @rails.places[guest] else return false
+  if @tickets[guest] is not none { return false }
+  @tickets[guest] = Ticket { counter, since: @now, hung_on: hook.rail }
   @waiting.push(guest)
   true
 }
