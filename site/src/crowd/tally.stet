@@ -12,6 +12,11 @@ pub fn Share.plus(self, other: Share) -> Share {
   Share { guests: @guests + other.guests, ticks: @ticks + other.ticks }
 }
 
+// Compares the averages exactly.
+pub fn Share.is_quicker_than(self, other: Share) -> Bool {
+  @ticks * other.guests < other.ticks * @guests
+}
+
 // `kept` counts the guests who had to keep their coats on, `overdue` those whose tickets were
 // served late, and `long_waits` those who waited for `long_wait` or more.
 //
@@ -51,10 +56,33 @@ pub fn Tally.count_served(edit self, ticket: Ticket, reached: Int, now: Int, was
   if wait >= long_wait { @long_waits += 1 }
 }
 
+// Takes in another evening on the same plan.
+pub fn Tally.add(edit self, other: Tally) {
+  for counter, share in other.counters { add_share(edit @counters, counter, share) }
+  for rail, share in other.loops { add_share(edit @loops, rail, share) }
+  @checked_in += other.checked_in
+  @kept += other.kept
+  @served += other.served
+  @overdue += other.overdue
+  @long_waits += other.long_waits
+  @longest_wait = max(@longest_wait, other.longest_wait)
+  @total_wait += other.total_wait
+}
+
 fn add_share(edit shares: Map<Size, Share>, place: Size, more: Share) {
   shares[place] = (shares.get(place) else Share {}).plus(more)
 }
 
 pub fn Tally.average_wait(self) -> Int? {
   if @served == 0 { none } else { @total_wait / @served }
+}
+
+pub fn Tally.waits(self) -> Share { Share { guests: @served, ticks: @total_wait } }
+
+pub fn Tally.time_in_line(self) -> Share {
+  Share { guests: @served, ticks: @counters.values().sum(it => it.ticks) }
+}
+
+pub fn Tally.fetch_time(self) -> Share {
+  Share { guests: @served, ticks: @loops.values().sum(it => it.ticks) }
 }

@@ -1,0 +1,72 @@
+// What a trial found. The figures never travel without the plan that they're of.
+import ../crowd/program { ticks_per_second }
+import ../crowd/tally { Share, Tally }
+import ../plan/plan { Plan }
+
+pub const evening_numbers = [1, 2, 3, 4]
+
+pub type Report { pub readonly plan: Plan, pub readonly evenings: List<Tally> }
+  where evenings.size == evening_numbers.size
+
+// `evenings` has the tally of each of `evening_numbers`, on this plan.
+pub fn Report.new(take plan: Plan, take evenings: List<Tally>) -> Report {
+  require evenings.size == evening_numbers.size
+
+  Report { plan, evenings }
+}
+
+pub fn Report.overall(self) -> Tally {
+  var overall = Tally.new()
+  for evening in @evenings { overall.add(evening) }
+  overall
+}
+
+// The three loops with the longest average fetch time, slowest first. Loops are numbered in the
+// order that they were built, which settles a tie.
+pub fn Report.slowest(self) -> List<(Size, Share)> {
+  var loops = @overall().loops.map((rail, share) => (rail, share))
+  loops.sort_with(
+    (one, other) => other.1.is_quicker_than(one.1)
+      or (not one.1.is_quicker_than(other.1) and one.0 < other.0)
+  )
+  loops.truncate(3)
+  loops
+}
+
+// The average time of some guests, in tenths of a second. A half is rounded up.
+pub fn tenths(share: Share) -> Int? {
+  if share.guests <= 0 { return none }
+  (share.ticks * 20 + share.guests * ticks_per_second).floor_div(
+    share.guests * ticks_per_second * 2
+  )
+}
+
+// The same in seconds, as the page shows it, or a dash if there were no guests.
+pub fn average(share: Share, unit: Str = " s") -> Text {
+  rounded = tenths(share) else return "–"
+  "{(rounded / 10).with_commas()}.{rounded % 10}{unit}"
+}
+
+pub table Figure | label: Str {
+  kept           | "Kept on"
+  average        | "Average wait"
+  in_line        | "Time in line"
+  fetch          | "Fetch time"
+  longest        | "Longest wait"
+  overdue        | "Overdue"
+  long_waits     | "30 s or more"
+}
+
+// `unit` follows a time.
+pub fn Figure.of(self, tally: Tally, unit: Str = " s") -> Text {
+  match self {
+    :kept => tally.kept.with_commas()
+    :average => average(tally.waits(), unit: unit)
+    :in_line => average(tally.time_in_line(), unit: unit)
+    :fetch => average(tally.fetch_time(), unit: unit)
+    :longest =>
+      average(Share { guests: min(tally.served, 1), ticks: tally.longest_wait }, unit: unit)
+    :overdue => tally.overdue.with_commas()
+    :long_waits => tally.long_waits.with_commas()
+  }
+}
