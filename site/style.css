@@ -74,11 +74,32 @@ canvas.drafting { cursor: crosshair; }
 .bar .segmented { background: #171a2b; }
 .bar .segmented [aria-pressed="true"] { background: var(--brass); color: #14110a; }
 .notes .advice { color: #9cc4ff; }
-.toasts { --toasts-inset: auto 18px 72px auto; }
+.toasts { --toasts-inset: auto auto 72px 18px; }
 .plans { display: flex; }
 .building { display: contents; }
 .list-opener { display: none; }
 .bar.bottom { column-gap: 8px; white-space: nowrap; }
+
+/* The trial's buttons stand on the bottom bar, and its panel on them. */
+.trial-buttons { position: absolute; right: 18px; bottom: 100%; display: flex; gap: 6px; }
+.trial-buttons button { width: 7.6rem; padding: 0; background: #171a2b; }
+.trial-buttons progress { position: absolute; left: 4px; bottom: 1px; width: calc(7.6rem - 8px); height: 4px; pointer-events: none; }
+.trial-panel {
+  position: absolute; right: 18px; bottom: calc(100% + 34px); display: flex; flex-direction: column;
+  box-sizing: border-box; width: 23rem; max-height: calc(100dvh - 100% - 298px); margin: 0; padding: 0;
+  border: 1px solid #2a2d42; border-radius: 6px; background: rgb(12 14 26 / 0.96); font-size: 0.85rem; white-space: normal;
+}
+.trial-panel header { display: flex; align-items: center; gap: 2px; padding: 2px 2px 0 12px; }
+.trial-panel h2 {
+  flex: 1; margin: 0; overflow: hidden; color: var(--brass); font: 400 1.05rem var(--font-heading);
+  text-overflow: ellipsis; white-space: nowrap;
+}
+.trial-panel > p { margin: 0 12px 6px; line-height: 1.3; }
+.other-plan { color: #9cc4ff; }
+.scroller { display: grid; grid-template-columns: 100%; gap: 10px; padding: 0 12px 10px; overflow-y: auto; scrollbar-width: thin; outline-offset: -2px; }
+.trial-panel table { font-size: 0.8rem; }
+.trial-panel :is(th, td) { height: auto; padding: 2px 4px; }
+.trial-panel th { font-size: 0.72rem; line-height: 1.15; white-space: normal; }
 
 main dialog { background: #12152a; }
 dialog.help { width: min(38rem, 92vw); max-width: none; }

@@ -1,15 +1,11 @@
 // Nothing that the player builds is lost.
-import json
 import random
 import shading { vec2 }
-import test_tabs { BrowserTab, css, wait }
+import test_tabs { css, wait }
 import ../hall_tab { click_at, figures, open_hall, three_rings }
+import ./trial_tab { saved_plan }
 
 with test_tabs
-
-fn saved_plan(tab: BrowserTab) -> Plan {
-  json.decode<Plan>(tab.stored(:local, "floor plan") else panic("a plan has been saved"))
-}
 
 test "building in one tab doesn't wipe out what was built in another" {
   set_time_limit(6m)

@@ -5,6 +5,7 @@ import ./delegations { Delegations }
 import ./drafting { Tool }
 import ./help
 import ./session { Speed }
+import ./trial_panel { Trials }
 
 pub view Toolbar() {
   <footer class="bar bottom">
@@ -31,10 +32,11 @@ view Building() {
     </IconButton>
     <p class="hint">{drafting.tool.hint}</p>
     <Plans/>
+    <Trials/>
   </div>
 }
 
-view IconButton(label: Str, children: view(), on.press, is_disabled: Bool = false) {
+pub view IconButton(label: Str, children: view(), on.press, is_disabled: Bool = false) {
   <button
     class="icon ghost"
     aria-label={label}
