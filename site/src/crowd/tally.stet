@@ -1,4 +1,5 @@
 // How well an evening has gone. Times are in ticks.
+import json { Json }
 import ../rules/cloakroom { Ticket }
 import ./program { ticks_per_second }
 
@@ -7,6 +8,7 @@ pub const long_wait = 30 * ticks_per_second
 
 // Some guests, and the time that they spent between them.
 pub data Share { guests: Int = 0, ticks: Int = 0 }
+pub Share is Json
 
 pub fn Share.plus(self, other: Share) -> Share {
   Share { guests: @guests + other.guests, ticks: @ticks + other.ticks }
@@ -37,6 +39,8 @@ pub type Tally {
   claim @counters.values().sum(it => it.guests) == @served
   claim @loops.values().sum(it => it.guests) == @served
   claim @counters.values().sum(it => it.ticks) + @loops.values().sum(it => it.ticks) == @total_wait
+
+pub Tally is Json
 
 pub fn Tally.new() -> Tally { Tally {} }
 

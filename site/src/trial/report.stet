@@ -1,4 +1,5 @@
 // What a trial found. The figures never travel without the plan that they're of.
+import json { Json }
 import ../crowd/program { ticks_per_second }
 import ../crowd/tally { Share, Tally }
 import ../plan/plan { Plan }
@@ -7,6 +8,8 @@ pub const evening_numbers = [1, 2, 3, 4]
 
 pub type Report { pub readonly plan: Plan, pub readonly evenings: List<Tally> }
   where evenings.size == evening_numbers.size
+
+pub Report is Json
 
 // `evenings` has the tally of each of `evening_numbers`, on this plan.
 pub fn Report.new(take plan: Plan, take evenings: List<Tally>) -> Report {

@@ -1,0 +1,87 @@
+// The list of plans that have been tried.
+import codec
+import json { Json }
+import sha256
+import ../crowd/tally { Tally }
+import ../plan/plan { Plan }
+import ./report { Report }
+
+const most_unnamed = 6
+
+// `first_tried` and `last_tried` count trials, so a clock that's put back can't upset their order.
+// `is_named` says that the title came from the player.
+pub data Entry {
+  key id: Text,
+  report: Report,
+  title: Text,
+  is_named: Bool = false,
+  first_tried: Int,
+  last_tried: Int,
+}
+
+pub Entry is Json { is_saved = true }
+
+pub data Logbook { entries: List<Entry> = [] }
+
+pub fn Logbook.get(self, id: Str) -> read Entry? { @entries.first_where(entry => entry.id == id) }
+
+pub fn Logbook.entry_of(self, plan: Plan) -> read Entry? {
+  @entries.first_where(entry => entry.report.plan == plan)
+}
+
+// The entry to list for a trial that has just ended. `ready_made` is the plan's title, if it has
+// one.
+pub fn Logbook.entry_for(self, take report: Report, ready_made: Str?) -> Entry {
+  trial = (@entries.map(entry => entry.last_tried).max() else 0) + 1
+  if @entry_of(report.plan) is some(listed) { return Entry { ..listed, report, last_tried: trial } }
+  title = if ready_made is some(given) { Text(given) } else { @numbered_title(trial) }
+  Entry { id: id_of(report.plan), report, title, first_tried: trial, last_tried: trial }
+}
+
+// Two tabs that try one plan at the same moment give it the same id, so it's still listed once.
+fn id_of(plan: Plan) -> Text { codec.hex(sha256.sha256(json.encode(plan))) }
+
+// The player may have named an entry "Plan 7", or just "7".
+fn Logbook.numbered_title(self, least: Int) -> Text {
+  var number = least
+  while @entries.any(entry => entry.title == "Plan {number}" or entry.title == "{number}") {
+    number += 1
+  }
+
+  "Plan {number}"
+}
+
+// Adds an entry, in place of any that has its id.
+pub fn Logbook.put(edit self, take entry: Entry) {
+  @remove(entry.id)
+  @entries.push(entry)
+}
+
+pub fn Logbook.remove(edit self, id: Str) { @entries.retain(entry => entry.id != id) }
+
+// The entries that have to go: those with no name, apart from the six that were tried last.
+pub fn Logbook.surplus(self) -> List<Entry> {
+  @entries.filter(
+    entry => not entry.is_named
+      and @entries.count(it => not it.is_named and it.last_tried > entry.last_tried) >= most_unnamed
+  )
+}
+
+// The other plan whose latest trial came last before this entry's.
+pub fn Logbook.tried_before(self, entry: Entry) -> Entry? {
+  @entries
+    .filter(other => other.id != entry.id and other.last_tried < entry.last_tried)
+    .max_by(other => other.last_tried)
+}
+
+// Each entry with its overall figures, best first.
+pub fn Logbook.ranked(self) -> List<(Entry, Tally)> {
+  var ranking = @entries.map(entry => (entry, entry.report.overall()))
+  ranking.sort_with(((one, its), (other, theirs)) => {
+    if its.kept != theirs.kept { return its.kept < theirs.kept }
+    if its.waits().is_quicker_than(theirs.waits()) { return true }
+    not theirs.waits().is_quicker_than(its.waits()) and one.first_tried < other.first_tried
+  })
+
+  ranking
+}
