@@ -89,7 +89,8 @@ canvas.drafting { cursor: crosshair; }
   box-sizing: border-box; width: 23rem; max-height: calc(100dvh - 100% - 298px); margin: 0; padding: 0;
   border: 1px solid #2a2d42; border-radius: 6px; background: rgb(12 14 26 / 0.96); font-size: 0.85rem; white-space: normal;
 }
-.trial-panel header { display: flex; align-items: center; gap: 2px; padding: 2px 2px 0 12px; }
+.trial-panel header { display: flex; align-items: center; gap: 2px; padding: 2px; }
+.trial-panel h2:first-child { margin-left: 10px; }
 .trial-panel h2 {
   flex: 1; margin: 0; overflow: hidden; color: var(--brass); font: 400 1.05rem var(--font-heading);
   text-overflow: ellipsis; white-space: nowrap;
@@ -100,6 +101,13 @@ canvas.drafting { cursor: crosshair; }
 .trial-panel table { font-size: 0.8rem; }
 .trial-panel :is(th, td) { height: auto; padding: 2px 4px; }
 .trial-panel th { font-size: 0.72rem; line-height: 1.15; white-space: normal; }
+.overall th { max-width: 8rem; overflow-wrap: anywhere; }
+.scroller p { margin: 0; line-height: 1.3; }
+.entries { margin: 0; padding: 0 0 0 1.7em; }
+.entries li { margin: 0; padding: 7px 0; border-top: 1px solid #2a2d42; }
+.entries li::marker, .pieces { color: var(--dim); }
+.entries h3 { display: inline; margin: 0 8px 0 0; font: 600 0.95rem var(--font-sans); overflow-wrap: anywhere; }
+.actions { display: flex; gap: 4px; margin-top: 5px; }
 
 main dialog { background: #12152a; }
 dialog.help { width: min(38rem, 92vw); max-width: none; }

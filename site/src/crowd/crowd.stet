@@ -354,7 +354,12 @@ pub fn Crowd.take_coats(
 
     visit = @visit_of(errand.guest)
     @lines[visit.counter].tickets_held -= 1
-    @tally.count_served(errand.ticket, visit.reached, now, now - errand.ticket.since >= room.patience)
+    @tally.count_served(
+      errand.ticket,
+      visit.reached,
+      now,
+      now - errand.ticket.since >= room.patience,
+    )
     @go_home(errand.guest)
   }
 }

@@ -71,7 +71,7 @@ fn erase(piece: Piece) {
 pub action load(preset: Preset) {
   skip if running
 
-  if not Preset.all.any(it => it.plan() == @plan) {
+  if Preset.of(@plan) is none {
     is_sure = await dialog.confirm(
       "Replace your plan?",
       detail: "Undo can bring it back, but only until you leave this page.",

@@ -1,27 +1,45 @@
 // A trial's report, as it's shown in the panel.
 import fields
 import extra/data_table
+import ../crowd/tally { Tally }
+import ../trial/logbook { Entry }
 import ../trial/report { Figure, Report, evening_numbers }
+import ./listing
 import ./reading
 
-pub view ReportView(report: Report) {
+pub view ReportView(entry: Entry) {
+  if reading.showing is :unstored(_) {
+    <p class="danger" role="alert">
+      "The browser couldn't store this trial, so the list is as it was."
+    </p>
+  }
   if not reading.is_of_present_plan {
     <p class="other-plan">"This report is of another plan, not the one in the hall."</p>
   }
-  <div class="scroller" tabindex="0">
-    <Overall report={report}/>
-    <Evenings report={report}/>
+  <div class="scroller" role="group" aria-label="The report" tabindex="0">
+    <Overall entry={entry}/>
+    <Evenings report={entry.report}/>
   </div>
 }
 
-view Overall(report: Report) {
-  live overall = report.overall()
+view Overall(entry: Entry) {
+  live columns = {
+    var tallies: List<(Text, Tally)> = [("This trial", entry.report.overall())]
+    if listing.book.tried_before(entry) is some(earlier) {
+      tallies.push(("Before: {earlier.title}", earlier.report.overall()))
+    }
+
+    tallies
+  }
 
   <Figures
     class="overall"
     label="Overall"
-    headings={["Overall", "Figure"]}
-    rows={Figure.all.map(figure => Row { label: figure.label, cells: [figure.of(@overall)] })}
+    headings={["Overall"] + @columns.map(column => column.0)}
+    rows={Figure.all.map(figure => Row {
+      label: figure.label,
+      cells: @columns.map(column => figure.of(column.1)),
+    })}
   />
 }
 
@@ -52,7 +70,11 @@ view Figures(label: Str, headings: List<Text>, rows: List<Row>, ...div) {
 
   <data_table.Table table={@table} label={label} cards={false} ...>
     view cell(row, field) {
-      if field.to_int() is some(column) and column > 0 { {row.cells[column - 1]} } else { {row.label} }
+      if field.to_int() is some(column) and column > 0 {
+        {row.cells[column - 1]}
+      } else {
+        {row.label}
+      }
     }
   </data_table.Table>
 }

@@ -1,26 +1,68 @@
-// The button that tries a plan, and the panel that opens above it.
+// The buttons that try a plan and list those tried, and the panel that opens above them.
 import icons { Icon }
+import ./list_view { ListView }
+import ./listing
 import ./reading
 import ./report_view { ReportView }
 import ./toolbar { IconButton }
 import ./trying
 
+// What was pressed may be about to go, so the focus moves to the panel.
+pub fn turn_to(take chosen: reading.Showing) {
+  reading.show(chosen)
+  Window.focus(if reading.showing == :nothing { "plans-tried" } else { "trial-panel" })
+}
+
 pub view Trials() {
+  is_running = trying.try_plan.running
+
   <div class="trial-buttons">
-    <button class="small try" on.click={if trying.try_plan.running { trying.try_plan.stop() } else { trying.try_plan() }}>
-      if trying.try_plan.running { "Stop the trial" } else { "Try this plan" }
+    <button
+      class="small"
+      on.click={if is_running { trying.try_plan.stop() } else { trying.try_plan() }}
+    >
+      if is_running { "Stop the trial" } else { "Try this plan" }
     </button>
-    if trying.try_plan.running {
+    if is_running {
       <progress aria-label="The trial" max="100" value={trying.percent_done}></progress>
     }
+    <button
+      id="plans-tried"
+      class="small"
+      aria-expanded={reading.showing == :list}
+      on.click={turn_to(if reading.showing == :list { :nothing } else { :list })}
+    >
+      "Plans tried"
+    </button>
   </div>
-  if reading.open_report is some(open) {
-    <section class="trial-panel" aria-label="Report">
-      <header>
-        <h2>"Report"</h2>
-        <IconButton label="Close" on.press={reading.close()}><Icon name={icons.x}/></IconButton>
-      </header>
-      <ReportView report={open}/>
-    </section>
-  }
+  if reading.showing != :nothing { <Panel/> }
+}
+
+view Panel() {
+  <section
+    id="trial-panel"
+    class="trial-panel"
+    tabindex="-1"
+    aria-labelledby="trial-title"
+    on.keydown.escape={turn_to(:nothing)}
+  >
+    <header>
+      if reading.entry is some(entry) {
+        <IconButton label="Back to the list" on.press={turn_to(:list)}>
+          <Icon name={icons.chevron_left}/>
+        </IconButton>
+        <h2 id="trial-title">{listing.book.get(entry.id)?.title else "Unlisted plan"}</h2>
+      } else {
+        <h2 id="trial-title">"Plans tried, best first"</h2>
+      }
+      <IconButton label="Close the panel" on.press={turn_to(:nothing)}>
+        <Icon name={icons.x}/>
+      </IconButton>
+    </header>
+    if reading.entry is some(entry) {
+      <ReportView key={entry.id} entry={entry}/>
+    } else {
+      <ListView/>
+    }
+  </section>
 }

@@ -1,6 +1,8 @@
 // Helpers for tests that try plans on the page.
 import json
+import shading { vec2 }
 import test_tabs { BrowserTab, becomes_true, css, wait }
+import ../hall_tab { click_at }
 import ../plan/plan { Plan }
 
 pub fn finish_trial(tab: BrowserTab) {
@@ -22,3 +24,20 @@ pub fn overall_rows(tab: BrowserTab) -> List<Text> { tab.texts(css(".overall tbo
 pub fn evening_rows(tab: BrowserTab) -> List<Text> { tab.texts(css(".evenings tbody tr")) }
 
 pub fn has_report(tab: BrowserTab) -> Bool { tab.count(css(".overall")) > 0 }
+
+// The title of the plan whose figures are beside the open report's.
+pub fn compared_with(tab: BrowserTab) -> Text? {
+  Text(try (try tab.texts(css(".overall th")).get(2)).strip_prefix("Before: "))
+}
+
+// Opens the list, and returns its titles.
+pub fn listed(tab: BrowserTab) -> List<Text> {
+  if tab.attribute("Plans tried", "aria-expanded") != "true" { tab.click("Plans tried") }
+  tab.texts(css(".entries h3"))
+}
+
+// Makes a new plan that does just as well, with one of a row of circles along the back wall.
+pub fn add_circle(tab: BrowserTab, place: Int) {
+  tab.click("Loop")
+  click_at(tab, vec2(F32(place) * 14 - 50, -91))
+}

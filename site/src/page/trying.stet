@@ -7,7 +7,7 @@ import ../plan/plan { Plan }
 import ../trial/rehearsal { Rehearsal }
 import ../trial/report { Report, evening_numbers }
 import ./drafting
-import ./reading
+import ./listing
 
 const ticks_between_updates = 500
 
@@ -32,7 +32,7 @@ pub action try_plan() {
     )
   }
 
-  reading.read(Report.new(plan, outcomes.filter_map(outcome => outcome)))
+  listing.update(:add(Report.new(plan, outcomes.filter_map(outcome => outcome))))
 }
 
 // Returns none if the browser couldn't start a worker.

@@ -1,7 +1,9 @@
 import shading { vec2 }
 import test_tabs { BrowserTab, css, wait }
 import ../hall_tab { click_at, figures, left_ring, open_hall, pause_at, three_rings }
-import ./trial_tab { evening_rows, finish_trial, has_report, overall_rows, saved_plan, try_plan }
+import ./trial_tab {
+  listed, evening_rows, finish_trial, has_report, overall_rows, saved_plan, try_plan,
+}
 
 with test_tabs
 
@@ -69,7 +71,7 @@ test "any change of plan stops a trial, and leaves no report" {
 
   expect tab.is_visible("The plan has changed, so its trial was stopped.")
   wait(5s)
-  expect not has_report(tab) and tab.is_visible("Try this plan")
+  expect not has_report(tab) and tab.is_visible("Try this plan") and listed(tab).is_empty()
 }
 
 test "a plan with no counter is refused, with the reason" {

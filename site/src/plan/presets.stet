@@ -26,6 +26,9 @@ pub fn Preset.plan(self) -> Plan {
   plan
 }
 
+// The ready-made plan that's exactly this one, if there is one.
+pub fn Preset.of(plan: Plan) -> Preset? { Preset.all.first_where(it => it.plan() == plan) }
+
 // The place that's this far from the lectern, at an angle from the left wall to the right.
 fn fanned(angle: F32, distance: F32) -> Vec2 { direction(pi + angle) * distance }
 

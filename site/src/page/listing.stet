@@ -1,0 +1,69 @@
+// Keeps the list of plans tried in the browser, the same for every tab. Each entry is a file of its
+// own, so tabs that change different entries can't undo each other's work, and a long list takes no
+// room from the floor plan. The list only shows a change once it has been stored.
+import browser
+import json
+import storage
+import ../plan/presets { Preset }
+import ../trial/logbook { Entry, Logbook }
+import ../trial/report { Report }
+import ./reading
+
+const folder = "tried plans/"
+
+pub var book = Logbook {}
+
+live other_tabs = storage.watch(folder, on.outside_change: update(:refresh))
+
+task load { update(:refresh) }
+
+pub type Change = refresh | add(Report)
+
+// Each change starts from what's stored, since a tab that was asleep may have missed another's.
+pub action update(change: Change) {
+  queue if running
+
+  stored = await read_all()
+  if stored is some(found) { @book = found }
+  match change {
+    :refresh => {}
+    :add(tried) => {
+      entry = @book.entry_for(tried, Preset.of(tried.plan)?.title)
+      if stored is not none and await add(entry) {
+        reading.show(:listed(entry.id))
+      } else {
+        reading.show(:unstored(entry))
+      }
+    }
+  }
+}
+
+// Nothing makes way for an entry until it has been stored.
+fn add(entry: Entry) -> Bool {
+  if not await store(entry) { return false }
+  for unwanted in @book.surplus() { _ = await erase(unwanted.id) }
+  true
+}
+
+// Returns none if the browser refuses. A file that's damaged is left alone, and isn't listed.
+fn read_all() -> Logbook? {
+  var found = Logbook {}
+  for (name, file) in try await Storage.files(folder) {
+    entry = json.try_decode<Entry>(await Files.read_text(file) else continue) else continue
+    if name == folder + entry.id { found.put(entry) }
+  }
+
+  found
+}
+
+fn store(entry: Entry) -> Bool {
+  is_stored = await Storage.set_file(folder + entry.id, File([json.encode(entry)], "entry.json"))
+  if is_stored { @book.put(entry) }
+  is_stored
+}
+
+fn erase(id: Str) -> Bool {
+  is_erased = await Storage.set_file(folder + id, none)
+  if is_erased { @book.remove(id) }
+  is_erased
+}
