@@ -109,7 +109,7 @@ canvas.drafting { cursor: crosshair; }
 .entries h3 { display: inline; margin: 0 8px 0 0; font: 600 0.95rem var(--font-sans); overflow-wrap: anywhere; }
 .actions { display: flex; gap: 4px; margin-top: 5px; }
 
-main dialog { background: #12152a; }
+main dialog { background: #12152a; overflow-wrap: anywhere; }
 dialog.help { width: min(38rem, 92vw); max-width: none; }
 .help .shortcuts { display: grid; grid-template-columns: repeat(auto-fit, minmax(13rem, 1fr)); gap: 0 24px; }
 .help h2 { color: var(--brass); font-weight: 400; }

@@ -6,6 +6,7 @@ import ./control/controller { Controller }
 import ./page/dashboard { Notes, TopBar }
 import ./page/hall_view { Hall }
 import ./page/help { Help }
+import ./page/list_view { NameDialog }
 import ./page/session
 import ./page/toolbar { Toolbar }
 import ./rules/cloakroom { Cloakroom }
@@ -23,6 +24,7 @@ view Page() {
       <p class="alert no-gpu">"This page needs WebGPU to draw the hall."</p>
     }
     <Help/>
+    <NameDialog/>
     <dialog.ConfirmDialog/>
     <toasts.ToastList/>
     <tooltips.Tooltips/>

@@ -9,6 +9,7 @@ import ../plan/presets { Preset }
 import ../plan/sketch
 import ../scene/ghost { Ghost }
 import ../world { Command }
+import ./listing
 import ./session
 
 pub table Tool | label: Str | hint: Str {
@@ -67,11 +68,11 @@ fn erase(piece: Piece) {
   commit(:switch_to(@plan))
 }
 
-// Only one plan is saved, so the player is asked before their own work is replaced.
-pub action load(preset: Preset) {
+// The player is asked before a plan is replaced, unless they can choose it again.
+pub action load(chosen: Plan) {
   skip if running
 
-  if Preset.of(@plan) is none {
+  if listing.book.entry_of(@plan) is none and Preset.of(@plan) is none {
     is_sure = await dialog.confirm(
       "Replace your plan?",
       detail: "Undo can bring it back, but only until you leave this page.",
@@ -82,9 +83,9 @@ pub action load(preset: Preset) {
     if not is_sure { return }
   }
 
-  @history.change(edit @plan, it => it = preset.plan())
+  @history.change(edit @plan, it => it = copy chosen)
   commit(:switch_to(@plan))
-  if preset == :bare_floor { choose(:rail) }
+  if chosen == Plan.empty() { choose(:rail) }
 }
 
 pub fn take_back() {

@@ -1,10 +1,28 @@
 // The list of plans tried, as it's shown in the panel.
+import unicode
+import widgets/dialog
 import ../crowd/tally { Tally }
 import ../trial/logbook { Entry }
 import ../trial/report { Figure }
 import ./drafting
 import ./listing
 import ./trial_panel { turn_to }
+
+// The entry that the player is thinking of a name for.
+var naming: Entry? = none
+
+action ask_to_remove(entry: Entry) {
+  skip if running
+
+  is_sure = await dialog.confirm(
+    "Remove {entry.title}?",
+    detail: "Its plan and its report leave the list in every tab, and Undo can't bring them back.",
+    accept: "Remove",
+    decline: "Keep it",
+    is_destructive: true,
+  )
+  if is_sure { listing.update(:remove(entry.id)) }
+}
 
 pub view ListView() {
   live ranking = listing.book.ranked()
@@ -43,6 +61,46 @@ view Listed(entry: Entry, overall: Tally) {
       >
         "Report"
       </button>
+      <button class="small" aria-label="Open {entry.title}" on.click={drafting.load(plan)}>
+        "Open"
+      </button>
+      <button class="small" aria-label="Name {entry.title}" on.click={@naming = entry}>
+        "Name"
+      </button>
+      <button class="small" aria-label="Remove {entry.title}" on.click={ask_to_remove(entry)}>
+        "Remove"
+      </button>
     </div>
   </li>
+}
+
+// This is drawn outside the list, which a trial that ends meanwhile would replace with its report.
+pub view NameDialog() {
+  if @naming is some(entry) {
+    <dialog.Dialog aria-label="Name this plan" on.close={@naming = none}>
+      <NameForm key={entry.id} entry={entry}/>
+    </dialog.Dialog>
+  }
+}
+
+view NameForm(entry: Entry) {
+  var typed = if entry.is_named { entry.title } else { "" }
+  live title = Text(unicode.trim(@typed))
+
+  fn save() {
+    listing.update(:name(entry.id, @title))
+    @naming = none
+  }
+
+  <form on.submit={save()}>
+    <label>
+      "Name"
+      <input autofocus autocomplete="off" placeholder={entry.title} value={edit @typed}/>
+      <small>"A plan that you name stays in the list until you remove it."</small>
+    </label>
+    <footer>
+      <button type="button" on.click={@naming = none}>"Cancel"</button>
+      <button class="primary" disabled={@title.is_empty()}>"Save"</button>
+    </footer>
+  </form>
 }

@@ -4,6 +4,7 @@
 import browser
 import json
 import storage
+import widgets/toasts
 import ../plan/presets { Preset }
 import ../trial/logbook { Entry, Logbook }
 import ../trial/report { Report }
@@ -17,7 +18,7 @@ live other_tabs = storage.watch(folder, on.outside_change: update(:refresh))
 
 task load { update(:refresh) }
 
-pub type Change = refresh | add(Report)
+pub type Change = refresh | add(Report) | name(id: Text, title: Text) | remove(id: Text)
 
 // Each change starts from what's stored, since a tab that was asleep may have missed another's.
 pub action update(change: Change) {
@@ -35,8 +36,16 @@ pub action update(change: Change) {
         reading.show(:unstored(entry))
       }
     }
+    :name(id, title) => {
+      entry = @book.get(id) else return complain("That plan is no longer listed.")
+      is_stored = stored is not none and await store(Entry { ..entry, title, is_named: true })
+      if not is_stored { complain("The browser couldn't store that name.") }
+    }
+    :remove(id) => if not await erase(id) { complain("The browser couldn't remove that plan.") }
   }
 }
+
+fn complain(message: Str) { toasts.show(message, kind: :error) }
 
 // Nothing makes way for an entry until it has been stored.
 fn add(entry: Entry) -> Bool {

@@ -72,7 +72,7 @@ view Tools() {
 view Plans() {
   <div class="plans" role="group" aria-label="Start from a floor plan">
     for preset in Preset.all {
-      <button class="ghost small" data-tip={preset.blurb} on.click={drafting.load(preset)}>
+      <button class="ghost small" data-tip={preset.blurb} on.click={drafting.load(preset.plan())}>
         {preset.title}
       </button>
     }

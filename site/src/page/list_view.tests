@@ -1,0 +1,124 @@
+import test_tabs { BrowserTab, css, wait }
+import ../hall_tab { open_hall, three_rings }
+import ../plan/presets { Preset }
+import ./trial_tab { add_circle, finish_trial, has_report, listed, saved_plan, try_plan }
+
+with test_tabs
+
+fn name(tab: BrowserTab, title: Str, new_title: Str) {
+  expect listed(tab).has(title)
+  tab.click("Name {title}")
+  tab.type(css("dialog input"), new_title)
+  tab.press("enter")
+}
+
+fn remove(tab: BrowserTab, title: Str, answer: Str = "Remove") {
+  expect listed(tab).has(title)
+  tab.click("Remove {title}")
+  tab.click(css("dialog button", text: answer))
+}
+
+// Plans 1 to `count` are listed, and the last is in the hall.
+fn open_with_plans(count: Int) -> BrowserTab {
+  tab = open_hall(three_rings())
+  for circle in 0..count {
+    add_circle(tab, circle)
+    try_plan(tab)
+  }
+
+  tab
+}
+
+// Plans 1 to 7 are the ticket's A to G. H is the ninth trial.
+test "a named plan stays, and the unnamed one that was tried longest ago goes" {
+  set_time_limit(6m)
+  tab = open_with_plans(1)
+  name(tab, "Plan 1", "Mine")
+  for circle in 1..7 {
+    add_circle(tab, circle)
+    try_plan(tab)
+  }
+
+  expect listed(tab).size == 7
+  tab.click("Open Plan 2")
+  try_plan(tab)
+  add_circle(tab, 7)
+  try_plan(tab)
+  tab.reload()
+  wait(300ms)
+  expect listed(tab) == ["Mine", "Plan 2", "Plan 4", "Plan 5", "Plan 6", "Plan 7", "Plan 9"]
+}
+
+test "one tab names an entry while another removes one, and neither change is lost" {
+  set_time_limit(6m)
+  (first, second) = (open_with_plans(3), open_hall())
+  name(first, "Plan 1", "  Mine 2 ")
+  wait(each(0ms, 300ms))
+  remove(second, "Plan 2")
+  wait(300ms)
+  expect listed(first) == ["Mine 2", "Plan 3"] and listed(second) == ["Mine 2", "Plan 3"]
+  first.reload()
+  wait(300ms)
+  expect listed(first) == ["Mine 2", "Plan 3"]
+}
+
+test "an entry that's removed elsewhere takes its report along, and naming doesn't bring it back" {
+  set_time_limit(6m)
+  (first, second) = (open_with_plans(2), open_hall())
+  remove(second, "Plan 2", answer: "Keep it")
+  wait(300ms)
+  expect has_report(first)
+  remove(second, "Plan 2")
+  wait(300ms)
+  expect not has_report(first) and first.texts(css(".entries h3")) == ["Plan 1"]
+
+  first.click("Name Plan 1")
+  remove(second, "Plan 1")
+  wait(300ms)
+  first.type(css("dialog input"), "Late")
+  first.click("Save")
+  wait(300ms)
+  expect first.is_visible("That plan is no longer listed.") and listed(second).is_empty()
+}
+
+test "a name can't be blank, outlasts a trial that ends meanwhile, and isn't shown unless stored" {
+  set_time_limit(6m)
+  tab = open_with_plans(1)
+  expect listed(tab) == ["Plan 1"]
+  for button in ["Try this plan", "Name Plan 1"] { tab.click(button) }
+  tab.type(css("dialog input"), " \u{a0}")
+  expect tab.is_disabled("Save")
+  tab.type(css("dialog input"), "Mine")
+  finish_trial(tab)
+  tab.press("enter")
+  wait(300ms)
+  expect listed(tab) == ["Mine"]
+
+  tab.set_storage_full(true)
+  name(tab, "Mine", "Yours")
+  wait(300ms)
+  expect tab.is_visible("The browser couldn't store that name.") and listed(tab) == ["Mine"]
+}
+
+test "opening a plan can be undone, and only asks when the plan that it replaces isn't listed" {
+  set_time_limit(6m)
+  tab = open_with_plans(2)
+  second = saved_plan(tab)
+  expect listed(tab) == ["Plan 1", "Plan 2"]
+  tab.click("Open Plan 1")
+  expect tab.count(css("dialog")) == 0 and saved_plan(tab).tracks.size == 4
+  tab.click("Undo")
+  expect saved_plan(tab) == second
+
+  tab.click("Rainbow")
+  expect tab.count(css("dialog")) == 0 and saved_plan(tab) == Preset.rainbow.plan()
+  tab.click("Open Plan 2")
+  expect tab.count(css("dialog")) == 0 and saved_plan(tab) == second
+
+  add_circle(tab, 5)
+  for (answer, loops) in [("Keep mine", 6), ("Replace", 4)] {
+    for button in ["Open Plan 1", answer] { tab.click(button) }
+    wait(300ms)
+    expect saved_plan(tab).tracks.size == loops
+  }
+}
