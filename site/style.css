@@ -86,8 +86,8 @@ canvas.drafting { cursor: crosshair; }
 .trial-buttons progress { position: absolute; left: 4px; bottom: 1px; width: calc(7.6rem - 8px); height: 4px; pointer-events: none; }
 .trial-panel {
   position: absolute; right: 18px; bottom: calc(100% + 34px); display: flex; flex-direction: column;
-  box-sizing: border-box; width: 23rem; max-height: calc(100dvh - 100% - 298px); margin: 0; padding: 0;
-  border: 1px solid #2a2d42; border-radius: 6px; background: rgb(12 14 26 / 0.96); font-size: 0.85rem; white-space: normal;
+  box-sizing: border-box; width: 21.5rem; max-height: calc(100dvh - 100% - 298px); margin: 0; padding: 0;
+  border: 1px solid #2a2d42; border-radius: 6px; background: #0c0e1a; font-size: 0.85rem; white-space: normal;
 }
 .trial-panel header { display: flex; align-items: center; gap: 2px; padding: 2px; }
 .trial-panel h2:first-child { margin-left: 10px; }
@@ -96,10 +96,14 @@ canvas.drafting { cursor: crosshair; }
   text-overflow: ellipsis; white-space: nowrap;
 }
 .trial-panel > p { margin: 0 12px 6px; line-height: 1.3; }
+.shade-key { display: flex; align-items: center; gap: 5px; margin: 0 12px 4px; color: var(--dim); font-size: 0.75rem; white-space: nowrap; }
+.ramp { display: flex; flex: 1; }
+.ramp span { flex: 1; height: 8px; }
+.unused { width: 15px; margin-left: 6px; border-top: 2px dashed; }
 .other-plan { color: #9cc4ff; }
 .scroller { display: grid; grid-template-columns: 100%; gap: 10px; padding: 0 12px 10px; overflow-y: auto; scrollbar-width: thin; outline-offset: -2px; }
-.trial-panel table { font-size: 0.8rem; }
-.trial-panel :is(th, td) { height: auto; padding: 2px 4px; }
+.trial-panel table { --row-background: #0c0e1a; font-size: 0.8rem; }
+.trial-panel :is(th, td) { height: auto; padding: 1px 3px; background: none; }
 .trial-panel th { font-size: 0.72rem; line-height: 1.15; white-space: normal; }
 .overall th { max-width: 8rem; overflow-wrap: anywhere; }
 .scroller p { margin: 0; line-height: 1.3; }

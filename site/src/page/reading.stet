@@ -1,5 +1,7 @@
 // What the trials' panel is showing.
+import ../scene/shades { Shades }
 import ../trial/logbook { Entry }
+import ../trial/report { Report }
 import ./drafting
 import ./listing
 
@@ -15,7 +17,14 @@ pub live entry: Entry? = match @showing {
   :unstored(unlisted) => unlisted
 }
 
-pub live is_of_present_plan = @entry is some(open) and open.report.plan == drafting.plan
+// The open report, if it's of the plan in the hall. Nothing else is ever shown there.
+pub live present: Report? = if @entry is some(open) and open.report.plan == drafting.plan {
+  open.report
+} else {
+  none
+}
+
+pub live shading = @present.map(open => Shades.of(open))
 
 pub fn show(take chosen: Showing) { @showing = chosen }
 

@@ -1,9 +1,11 @@
 // A trial's report, as it's shown in the panel.
 import fields
 import extra/data_table
-import ../crowd/tally { Tally }
+import ../crowd/tally { Share, Tally }
+import ../scene/ink { channels }
+import ../scene/shades
 import ../trial/logbook { Entry }
-import ../trial/report { Figure, Report, evening_numbers }
+import ../trial/report { Figure, Report, average, evening_numbers }
 import ./listing
 import ./reading
 
@@ -13,12 +15,32 @@ pub view ReportView(entry: Entry) {
       "The browser couldn't store this trial, so the list is as it was."
     </p>
   }
-  if not reading.is_of_present_plan {
+  if reading.shading is some(shading) {
+    <Key range={shading.range}/>
+  } else {
     <p class="other-plan">"This report is of another plan, not the one in the hall."</p>
   }
   <div class="scroller" role="group" aria-label="The report" tabindex="0">
     <Overall entry={entry}/>
     <Evenings report={entry.report}/>
+  </div>
+}
+
+view Key(range: (Share, Share)?) {
+  <div class="shade-key" role="group" aria-label="The loops' average fetch times">
+    if range is some((quickest, slowest)) {
+      <span>"Quick {average(quickest)}"</span>
+      <span class="ramp">
+        for color in shades.colors {
+          (red, green, blue) = channels(color)
+          <span style.background-color="rgb({red} {green} {blue})"></span>
+        }
+      </span>
+      <span>"Slow {average(slowest)}"</span>
+    }
+    (red, green, blue) = channels(shades.unused_color)
+    <span class="unused" style.border-color="rgb({red} {green} {blue})"></span>
+    <span>"Unused"</span>
   </div>
 }
 

@@ -8,6 +8,7 @@ import ../crowd/program { ticks_per_second }
 import ../lens { Lens }
 import ../world { Command, World }
 import ./drafting
+import ./reading
 import ./status { Status }
 
 // The first evening is already well under way when the page opens, so that there's plenty to see.
@@ -78,7 +79,8 @@ task play {
     @lens.resize(F64(canvas.client_width), F64(canvas.client_height))
     if @has_gpu == true {
       graphics.resize_to_display(canvas)
-      world.scene.draw(canvas, @lens.camera(), drafting.preview?.strokes(drafting.plan) else [])
+      ghost = drafting.preview?.strokes(drafting.plan) else []
+      world.scene.draw(canvas, @lens.camera(), ghost, reading.shading)
     }
   }
 }

@@ -24,7 +24,7 @@ pub fn Look.covers(self, place: Vec2) -> Bool {
   min(body, sleeve) <= 0
 }
 
-pub fn draw(edit pass: RenderPass, looks: gpu.Buffer<Look>, grain: F32) {
+pub fn draw(edit pass: RenderPass, looks: gpu.Buffer<Look>, grain: F32, light: F32) {
   pass.draw_quads(
     looks,
     :alpha,
@@ -33,7 +33,7 @@ pub fn draw(edit pass: RenderPass, looks: gpu.Buffer<Look>, grain: F32) {
       across: look.hang.perpendicular() * -half_width,
       down: look.hang * (length / 2),
     },
-    (pixel, look) => look.color_at(pixel, grain),
+    (pixel, look) => look.color_at(pixel, grain, light),
   )
 }
 
@@ -57,7 +57,7 @@ fn Look.edges(self, x: F32, y: F32) -> (F32, F32) {
   (body, sleeve)
 }
 
-fn Look.color_at(self, pixel: Fragment, grain: F32) -> Rgba? {
+fn Look.color_at(self, pixel: Fragment, grain: F32, light: F32) -> Rgba? {
   (side, y) = ((pixel.uv.x * 2 - 1) * half_width, pixel.uv.y * length)
   x = side.abs()
   (body, sleeve) = @edges(x, y)
@@ -72,7 +72,7 @@ fn Look.color_at(self, pixel: Fragment, grain: F32) -> Rgba? {
   tailored = shaded * (1 - 0.55 * closeness * @seams(side, y, body, grain))
   button = cover(vec2(side - 0.07, (fract(y * 5) - 0.5) / 5).length() - 0.028, grain)
     * cover((y - 0.9).abs() - 0.3, grain)
-  tailored.mix(brass, max(button * closeness, hanger)).with_alpha(opacity)
+  (tailored.mix(brass, max(button * closeness, hanger)) * light).with_alpha(opacity)
 }
 
 // The lapels, the opening, the sleeves' edges and, on some coats, a belt.

@@ -14,6 +14,7 @@ import ./floor
 import ./ink { Cloths }
 import ./lamps { Lamp }
 import ./people { People }
+import ./shades { Shades }
 import ./spin { Spin }
 import ./strokes { Stroke }
 import ./wardrobe { Wardrobe }
@@ -81,7 +82,13 @@ fn Scene.follower_marks(self, grain: F32) -> List<Stroke> {
   marks
 }
 
-pub fn Scene.draw(self, canvas: HTMLCanvasElement, camera: Camera2d, overlay: [Stroke]) {
+pub fn Scene.draw(
+  self,
+  canvas: HTMLCanvasElement,
+  camera: Camera2d,
+  overlay: [Stroke],
+  shaded: Shades?,
+) {
   var frame = Frame.new(canvas)
   grain = camera.size.y / F32(frame.height)
   css_pixel = camera.size.y / F32(max(canvas.client_height, 1))
@@ -99,9 +106,10 @@ pub fn Scene.draw(self, canvas: HTMLCanvasElement, camera: Camera2d, overlay: [S
     figure.draw(edit pass, @people.figures, grain)
     @fixtures.draw_desks(edit pass, grain)
     @fixtures.draw_rails(edit pass, @spins, grain)
-    coat.draw(edit pass, coats, grain)
+    coat.draw(edit pass, coats, grain, if shaded is none { 1 } else { shades.coat_light })
     @fixtures.draw_bridges(edit pass, grain)
     lamps.draw(edit pass, @lamps, grain, css_pixel)
+    if shaded is some(stripes) { stripes.draw(edit pass, grain, css_pixel) }
     strokes.draw(edit pass, @follower_marks(grain) + overlay, grain)
   })
 }
