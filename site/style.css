@@ -95,7 +95,7 @@ canvas.drafting { cursor: crosshair; }
   flex: 1; margin: 0; overflow: hidden; color: var(--brass); font: 400 1.05rem var(--font-heading);
   text-overflow: ellipsis; white-space: nowrap;
 }
-.trial-panel > p { margin: 0 12px 6px; line-height: 1.3; }
+.trial-panel > p { margin: 0 12px 4px; line-height: 1.3; }
 .shade-key { display: flex; align-items: center; gap: 5px; margin: 0 12px 4px; color: var(--dim); font-size: 0.75rem; white-space: nowrap; }
 .ramp { display: flex; flex: 1; }
 .ramp span { flex: 1; height: 8px; }

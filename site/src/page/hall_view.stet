@@ -3,6 +3,7 @@ import browser
 import shading { Vec2 }
 import extra/gestures
 import ./drafting
+import ./reading
 import ./session
 
 // An arrow key moves the view by a tenth of this many pixels, which is fine enough to aim with.
@@ -34,7 +35,7 @@ fn move(event: PointerEvent) {
 
 fn lift(event: PointerEvent) {
   is_tap = @pointers.lift(event) and event.button == 0
-  if is_tap and drafting.tool == :look { session.send(:pick(place_of(event))) }
+  if is_tap and drafting.tool == :look { reading.look_at(place_of(event)) }
   drafting.release()
 }
 
@@ -60,7 +61,7 @@ fn press_key(event: KeyEvent) {
 
 // Clicks at the sight, or starts or ends a drag there.
 fn use_tool(is_click: Bool) {
-  if drafting.tool == :look { return session.send(:pick(session.lens.middle())) }
+  if drafting.tool == :look { return reading.look_at(session.lens.middle()) }
   if drafting.is_drawing { return drafting.release() }
   drafting.press(session.lens.middle())
   if is_click { drafting.release() }

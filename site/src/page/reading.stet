@@ -1,9 +1,13 @@
 // What the trials' panel is showing.
+import shading { Vec2 }
+import ../plan/sketch { Spot }
 import ../scene/shades { Shades }
+import ../scene/strokes { Stroke }
 import ../trial/logbook { Entry }
 import ../trial/report { Report }
 import ./drafting
 import ./listing
+import ./session
 
 // The last two are reports. An `unstored` one is of a trial that the browser couldn't keep.
 pub type Showing = nothing | list | listed(id: Text) | unstored(Entry)
@@ -24,9 +28,24 @@ pub live present: Report? = if @entry is some(open) and open.report.plan == draf
   none
 }
 
-pub live shading = @present.map(open => Shades.of(open))
+pub live stripes = @present.map(open => Shades.of(open))
 
-pub fn show(take chosen: Showing) { @showing = chosen }
+// The part of the open report's plan that the player has asked about.
+pub var spot: Spot? = none
+
+pub live outlines = if @present is some(open) and @spot is some(chosen) {
+  shades.outline_of(chosen, open.plan)
+} else {
+  List<Stroke>()
+}
+
+pub fn show(take chosen: Showing) { (@showing, @spot) = (chosen, none) }
+
+// While the loops are shaded, Look gives figures and sends for no coat.
+pub fn look_at(place: Vec2) {
+  open = @present else return session.send(:pick(place))
+  @spot = sketch.spot_at(place, open.plan)
+}
 
 // Another tab may remove the entry that's being read.
 task leave_a_lost_report {

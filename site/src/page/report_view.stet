@@ -15,8 +15,15 @@ pub view ReportView(entry: Entry) {
       "The browser couldn't store this trial, so the list is as it was."
     </p>
   }
-  if reading.shading is some(shading) {
-    <Key range={shading.range}/>
+  if reading.stripes is some(stripes) {
+    <Key range={stripes.range}/>
+    <p class="spot" role="status">
+      if reading.spot is some(spot) {
+        {entry.report.figures_at(spot)}
+      } else {
+        <span class="muted">"With Look, choose a loop or a counter."</span>
+      }
+    </p>
   } else {
     <p class="other-plan">"This report is of another plan, not the one in the hall."</p>
   }

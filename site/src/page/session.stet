@@ -80,7 +80,7 @@ task play {
     if @has_gpu == true {
       graphics.resize_to_display(canvas)
       ghost = drafting.preview?.strokes(drafting.plan) else []
-      world.scene.draw(canvas, @lens.camera(), ghost, reading.shading)
+      world.scene.draw(canvas, @lens.camera(), reading.outlines + ghost, reading.stripes)
     }
   }
 }

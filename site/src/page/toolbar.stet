@@ -4,6 +4,7 @@ import ../plan/presets { Preset }
 import ./delegations { Delegations }
 import ./drafting { Tool }
 import ./help
+import ./reading
 import ./session { Speed }
 import ./trial_panel { Trials }
 
@@ -30,7 +31,13 @@ view Building() {
     <IconButton label="Redo" is_disabled={not drafting.can_redo} on.press={drafting.put_back()}>
       <Icon name={icons.redo_2}/>
     </IconButton>
-    <p class="hint">{drafting.tool.hint}</p>
+    <p class="hint">
+      if drafting.tool == :look and reading.stripes is not none {
+        "Click a loop or a counter for its figures. Drag to move."
+      } else {
+        {drafting.tool.hint}
+      }
+    </p>
     <Plans/>
     <Trials/>
   </div>

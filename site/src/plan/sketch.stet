@@ -100,3 +100,20 @@ pub fn piece_at(place: Vec2, plan: Plan) -> Piece? {
 
   :rail(plan.tracks[(try plan.stations_near(place, lane_width).first()).rail])
 }
+
+// A loop or a counter, by its place in the plan.
+pub type Spot = rail(Size) | counter(Size)
+
+// The loop or the counter that's nearest to a place, if one is within reach.
+pub fn spot_at(place: Vec2, plan: Plan) -> Spot? {
+  var found = List<(F32, Spot)>()
+  for index, track in plan.tracks { found.push((track.nearest(place).1, :rail(index))) }
+  for index, station in plan.counters {
+    pose = plan.pose(station)
+    (middle, half) = (pose.desk_place(), pose.along * 1.9)
+    found.push((outline.distance_to_segment(place, middle - half, middle + half), :counter(index)))
+  }
+
+  (distance, spot) = try found.min_by(it => it.0)
+  if distance <= reach { spot } else { none }
+}

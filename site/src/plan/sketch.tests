@@ -1,5 +1,6 @@
 import math { tau }
 import shading { direction, vec2 }
+import ../hall_tab { middle_ring, three_rings }
 
 const center = vec2(0, -60)
 
@@ -70,4 +71,13 @@ test "the eraser finds a counter or a transfer point before the loop under it" {
   expect piece_at(center + vec2(11, 0), plan) is some(:transfer(_))
   expect piece_at(center + vec2(-10.5, 0), plan) == Piece.rail(plan.tracks[1])
   expect piece_at(center, plan) is none
+}
+
+test "Look finds the nearest loop or counter, even at a transfer point, and nothing on bare floor" {
+  plan = three_rings()
+  expect spot_at(middle_ring + vec2(0, 13), plan) == :rail(0)
+  expect spot_at(middle_ring + vec2(each(F32(-2), 0, 2), 15), plan) == :counter(0)
+  expect spot_at(middle_ring + vec2(16, 0), plan) == :rail(0)
+  expect spot_at(middle_ring + vec2(17, 0), plan) == :rail(1)
+  expect spot_at(middle_ring, plan) is none and spot_at(middle_ring, Plan.empty()) is none
 }

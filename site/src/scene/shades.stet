@@ -2,12 +2,15 @@
 // lane, which is drawn over the coats.
 import gpu
 import graphics { RenderPass }
-import shading { Quad, Rgb, Vec2, black, clamp, srgb }
+import shading { Quad, Rgb, Vec2, black, clamp, srgb, white }
 import ../crowd/tally { Share }
 import ../plan/outline { distance_to_segment }
+import ../plan/plan { Plan }
+import ../plan/sketch { Spot }
 import ../plan/track { Track, hooks_per_point }
 import ../trial/report { Report }
 import ./ink { cover }
+import ./strokes { Stroke }
 
 // From quick to slow. The page's key is drawn from these too.
 pub const colors: List<u32> = [0x2f7bff, 0x4fd0f0, 0xd5f2d0, 0xffdd3c, 0xff8c1a, 0xf51d2c]
@@ -54,6 +57,21 @@ fn stripe(track: Track, color: u32, weight: F32, period: Size) -> List<Dash> {
     (from, to) = (track.pose(position).at, track.pose(position + F32(hooks_per_point)).at)
     Dash { from, to, color: srgb(color), weight }
   })
+}
+
+// A line round the loop or the counter whose figures are being shown.
+pub fn outline_of(spot: Spot, plan: Plan) -> List<Stroke> {
+  match spot {
+    :rail(index) => {
+      track = plan.tracks[index]
+      poses = List.filled_by(track.points.size, point => track.pose(F32(point * hooks_per_point)))
+      [F32(-1), 1].flat_map(
+        side => strokes.around(poses.map(pose => pose.at + pose.outward() * side), white.opaque())
+      )
+    }
+    :counter(index) =>
+      strokes.ring(plan.pose(plan.counters[index]).desk_place(), 3.2, white.opaque())
+  }
 }
 
 // `css_pixel` is in meters, like `grain`. From close up, a stripe leaves most of each coat showing.

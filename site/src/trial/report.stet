@@ -3,6 +3,7 @@ import json { Json }
 import ../crowd/program { ticks_per_second }
 import ../crowd/tally { Share, Tally }
 import ../plan/plan { Plan }
+import ../plan/sketch { Spot }
 
 pub const evening_numbers = [1, 2, 3, 4]
 
@@ -34,6 +35,19 @@ pub fn Report.slowest(self) -> List<(Size, Share)> {
   )
   loops.truncate(3)
   loops
+}
+
+pub fn Report.figures_at(self, spot: Spot) -> Text {
+  overall = @overall()
+  match spot {
+    :rail(index) => "This loop: {described(overall.loops.get(index), "to fetch")}"
+    :counter(index) => "This counter: {described(overall.counters.get(index), "in line")}"
+  }
+}
+
+pub fn described(share: Share?, doing: Str) -> Text {
+  used = share else return "unused, with no guests"
+  "{used.guests.with_noun("guest", "guests")}, {average(used)} {doing}"
 }
 
 // The average time of some guests, in tenths of a second. A half is rounded up.
