@@ -105,6 +105,17 @@ canvas.drafting { cursor: crosshair; }
 .trial-panel table { --row-background: #0c0e1a; font-size: 0.8rem; }
 .trial-panel :is(th, td) { height: auto; padding: 1px 3px; background: none; }
 .trial-panel th { font-size: 0.72rem; line-height: 1.15; white-space: normal; }
+.slowest { display: grid; grid-template-columns: repeat(3, 1fr); gap: 3px 4px; }
+.slowest h3 { grid-column: 1 / -1; margin: 0; color: var(--dim); font: 500 0.72rem var(--font-sans); }
+.slowest button { justify-content: start; gap: 4px; height: auto; min-width: 0; padding: 3px 4px; background: #171a2b; line-height: 1.15; text-align: left; }
+.slowest button:disabled { opacity: 1; background: none; }
+.slowest button[aria-current="true"] { box-shadow: inset 0 0 0 1px white; }
+.slowest small { display: block; color: var(--dim); font-size: 0.62rem; }
+.rank { flex: none; width: 18px; border-radius: 50%; background: white; color: black; font: 700 12px/18px var(--font-sans); text-align: center; }
+.pin {
+  position: fixed; translate: 0 -100%; width: 22px; border-bottom-left-radius: 0;
+  box-shadow: 0 0 0 2px black; font-size: 14px; line-height: 22px; pointer-events: none;
+}
 .overall th { max-width: 8rem; overflow-wrap: anywhere; }
 .scroller p { margin: 0; line-height: 1.3; }
 .entries { margin: 0; padding: 0 0 0 1.7em; }

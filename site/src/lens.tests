@@ -1,3 +1,5 @@
+import ./plan/presets { Preset }
+
 fn lens_for(width: F64, height: F64) -> Lens {
   var lens = Lens.new()
   lens.resize(width, height)
@@ -27,4 +29,39 @@ test "the hall can't be dragged out of sight" {
   lens.follow(Motion { x: 0.0, y: 0.0, dx: each(-1e6, 1e6), dy: each(-1e6, 1e6) })
   middle = lens.place_under(640.0, 400.0)
   expect middle.x.abs() < hall.half_width + 2 and -hall.depth - 6 < middle.y < 1
+}
+
+fn box(x: F64, y: F64, width: F64, height: F64) -> Rect { Rect { x, y, width, height } }
+
+test "any loop that's framed is in the window and clear of the panels, and a drag starts from there" {
+  (width, height, panels) = each(
+    (
+      1280.0,
+      800.0,
+      [box(0, 0, 1280, 62), box(0, 738, 1280, 62), box(18, 78, 304, 180), box(918, 78, 344, 660)],
+    ),
+    (
+      390.0,
+      844.0,
+      [box(0, 0, 390, 112), box(0, 700, 390, 144), box(8, 128, 374, 130), box(0, 464, 390, 236)],
+    ),
+    (
+      667.0,
+      375.0,
+      [box(0, 0, 667, 90), box(0, 375, 667, 0), box(0, 0, 0, 0), box(375, 90, 292, 285)],
+    ),
+  )
+  for track in each(Preset.all).plan().tracks {
+    var lens = lens_for(width, height)
+    lens.frame(track.points, panels)
+    for point in track.points {
+      (x, y) = lens.pixel_of(point)
+      expect 20.0 < x < width - 20.0 and 20.0 < y < height - 20.0
+      expect not panels.any(panel => panel.overlaps(box(x - 24.0, y - 24.0, 48, 48)))
+    }
+
+    before = lens.middle()
+    lens.follow(Motion { x: 100.0, y: 200.0 })
+    expect (lens.middle() - before).length() < 0.001
+  }
 }

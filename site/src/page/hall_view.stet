@@ -91,10 +91,21 @@ pub view Hall() {
     on.contextmenu.prevent={}
     on.wheel.prevent={session.move_lens(gestures.wheel(event, always_zooms: true))}
   ></canvas>
+  if reading.stripes is some(stripes) { <Pins places={stripes.pins}/> }
   if @is_aiming {
     <div class="sight"></div>
     <p class="sight-keys">
       "Arrows move, + and - zoom, Enter clicks, and Space starts and ends a drag."
     </p>
+  }
+}
+
+// The numbers of the slowest loops. Each has a corner on its loop.
+view Pins(places: List<Vec2>) {
+  for index, place in places key index {
+    (x, y) = session.lens.pixel_of(place)
+    <span class="rank pin" aria-hidden="true" style.left="{x}px" style.top="{y}px">
+      "{index + 1}"
+    </span>
   }
 }

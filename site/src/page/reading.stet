@@ -53,3 +53,9 @@ task leave_a_lost_report {
 
   @showing = :list
 }
+
+pub fn point_out(rail: Size) {
+  open = @present else return
+  @spot = :rail(rail)
+  session.bring_into_view(open.plan.tracks[rail].points)
+}

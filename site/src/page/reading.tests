@@ -5,7 +5,7 @@ import ../hall_tab {
 }
 import ../plan/presets { Preset }
 import ../scene/walker { seat }
-import ./trial_tab { try_plan }
+import ./trial_tab { is_in_the_clear, try_plan }
 
 with test_tabs
 
@@ -50,4 +50,35 @@ test "a finger and the keyboard get figures too, until the plan is another" {
   tab.tap("Look")
   tap_at(tab, middle_ring + vec2(0, -12.15))
   expect spot_text(tab) == "" and figures(tab)[2] == "1"
+}
+
+test "the three slowest loops are numbered, and choosing one brings it into view" {
+  set_time_limit(6m)
+  tab = open_hall(Preset.rainbow.plan())
+  try_plan(tab)
+  expect tab.texts(css(".slowest button"))
+    == ["1 95.4 s 2,354 guests", "2 92.4 s 2,446 guests", "3 85.4 s 2,475 guests"]
+
+  // They're on the right, middle and left of the back row.
+  pins = tab.bounding_boxes(css(".pin"))
+  expect tab.texts(css(".pin")) == ["1", "2", "3"]
+  expect pins[0].x > 800.0 and 500.0 < pins[1].x < 670.0 and pins[2].x < 370.0
+
+  for _ in 0..6 { tab.scroll_by(css("canvas"), 0.0, -300.0) }
+  for rank, numbers in ["2,354 guests, 95.4 s", "2,446 guests, 92.4 s", "2,475 guests, 85.4 s"] {
+    tab.click(css(".slowest button:nth-of-type({rank + 1})"))
+    pin = tab.bounding_boxes(css(".pin"))[rank]
+    expect is_in_the_clear(tab, pin) and spot_text(tab) == "This loop: {numbers} to fetch"
+
+    // The number's corner is on that same loop.
+    for (x, y) in [(5.0, 400.0), (pin.x, pin.y + pin.height)] {
+      tab.point_at(css("canvas"), x, y)
+      tab.pointer_down()
+      tab.pointer_up()
+      expect (spot_text(tab) == "This loop: {numbers} to fetch") == (x == pin.x)
+    }
+  }
+
+  tab.click("Peacock")
+  expect tab.count(css(".pin")) == 0 and tab.count(css(".slowest button:disabled")) == 3
 }

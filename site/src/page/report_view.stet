@@ -28,6 +28,7 @@ pub view ReportView(entry: Entry) {
     <p class="other-plan">"This report is of another plan, not the one in the hall."</p>
   }
   <div class="scroller" role="group" aria-label="The report" tabindex="0">
+    <Slowest report={entry.report}/>
     <Overall entry={entry}/>
     <Evenings report={entry.report}/>
   </div>
@@ -49,6 +50,26 @@ view Key(range: (Share, Share)?) {
     <span class="unused" style.border-color="rgb({red} {green} {blue})"></span>
     <span>"Unused"</span>
   </div>
+}
+
+view Slowest(report: Report) {
+  live slowest = report.slowest()
+
+  if not @slowest.is_empty() {
+    <div class="slowest" role="group" aria-labelledby="slowest-title">
+      <h3 id="slowest-title">"Slowest loops, by fetch time"</h3>
+      for index, (rail, share) in @slowest key rail {
+        <button
+          aria-current={reading.present is not none and reading.spot == :rail(rail)}
+          disabled={reading.present is none}
+          on.click={reading.point_out(rail)}
+        >
+          <span class="rank">"{index + 1}"</span>
+          <span>{average(share)}<small>{share.guests.with_noun("guest", "guests")}</small></span>
+        </button>
+      }
+    </div>
+  }
 }
 
 view Overall(entry: Entry) {

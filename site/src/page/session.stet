@@ -3,6 +3,8 @@
 import browser
 import gpu
 import graphics
+import page
+import shading { Vec2 }
 import extra/gestures { Motion }
 import ../crowd/program { ticks_per_second }
 import ../lens { Lens }
@@ -16,6 +18,11 @@ const head_start = 56 * ticks_per_second
 
 // Figures that changed on every frame couldn't be read.
 const milliseconds_between_reports = 150.0
+
+// Everything that can cover part of the hall.
+const panels = [
+  ".bar.top", ".bar.bottom", ".notes", ".delegations", ".trial-buttons", ".trial-panel",
+]
 
 pub table Speed | label: Str     | pace: F32 {
   paused        | "Pause"        | 0
@@ -45,6 +52,10 @@ pub fn set_speed(chosen: Speed) { @speed = chosen }
 pub fn move_lens(motion: Motion) { @lens.follow(motion) }
 
 pub fn nudge_lens(motion: Motion) { @lens.nudge(motion) }
+
+pub fn bring_into_view(places: [Vec2]) {
+  @lens.frame(places, panels.filter_map(selector => page.rect(selector)))
+}
 
 pub fn reset_view() { @lens.reset() }
 

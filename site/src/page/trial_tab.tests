@@ -1,7 +1,7 @@
 // Helpers for tests that try plans on the page.
 import json
 import shading { vec2 }
-import test_tabs { BrowserTab, becomes_true, css, wait }
+import test_tabs { BoundingBox, BrowserTab, becomes_true, css, wait }
 import ../hall_tab { click_at }
 import ../plan/plan { Plan }
 
@@ -40,4 +40,13 @@ pub fn listed(tab: BrowserTab) -> List<Text> {
 pub fn add_circle(tab: BrowserTab, place: Int) {
   tab.click("Loop")
   click_at(tab, vec2(F32(place) * 14 - 50, -91))
+}
+
+// Whether something is wholly in the window, and under no panel.
+pub fn is_in_the_clear(tab: BrowserTab, box: BoundingBox) -> Bool {
+  window = tab.bounding_box(css("canvas"))
+  panels = tab.bounding_boxes(css(".bar, aside, .trial-buttons, .trial-panel"))
+  0.0 <= box.x <= window.width - box.width
+    and 0.0 <= box.y <= window.height - box.height
+    and not panels.any(panel => panel.overlaps(box))
 }

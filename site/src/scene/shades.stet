@@ -2,8 +2,9 @@
 // lane, which is drawn over the coats.
 import gpu
 import graphics { RenderPass }
-import shading { Quad, Rgb, Vec2, black, clamp, srgb, white }
+import shading { Quad, Rgb, Vec2, black, clamp, srgb, vec2, white }
 import ../crowd/tally { Share }
+import ../plan/hall
 import ../plan/outline { distance_to_segment }
 import ../plan/plan { Plan }
 import ../plan/sketch { Spot }
@@ -19,11 +20,18 @@ pub const unused_color: u32 = 0x8a8d99
 // How brightly the coats are lit, or their colors would be taken for shades.
 pub const coat_light: F32 = 0.25
 
+const pin_spacing: F32 = 12
+
 // One short piece of a stripe. A `weight` of 1 is the full width.
 data Dash { from: Vec2, to: Vec2, color: Rgb, weight: F32 }
 
-// `range` has the quickest loop's figures and the slowest's, unless no loop had a guest.
-pub type Shades { dashes: List<Dash>, pub readonly range: (Share, Share)? }
+// `range` has the quickest loop's figures and the slowest's, unless no loop had a guest. `pins`
+// are the places for the numbers of the slowest loops.
+pub type Shades {
+  dashes: List<Dash>,
+  pub readonly range: (Share, Share)?,
+  pub readonly pins: List<Vec2>,
+}
 
 pub fn Shades.of(report: Report) -> Shades {
   loops = report.overall().loops
@@ -38,7 +46,23 @@ pub fn Shades.of(report: Report) -> Shades {
     })
   }
 
-  Shades { dashes, range }
+  Shades { dashes, range, pins: pins_on(report.slowest().map(it => report.plan.tracks[it.0])) }
+}
+
+// Each is toward the middle of the hall, which is likeliest to be in view, and away from the
+// others.
+fn pins_on(tracks: [Track]) -> List<Vec2> {
+  var pins = List<Vec2>()
+  for track in tracks {
+    best = track.points.min_by(point => {
+      crowding = pins.sum(pin => max(pin_spacing - (pin - point).length(), 0))
+      (crowding, (point - vec2(0, -hall.depth / 2)).length())
+    })
+
+    pins.push(best else panic("a track has points"))
+  }
+
+  pins
 }
 
 fn mean(share: Share) -> F64 { F64(share.ticks) / F64(share.guests) }

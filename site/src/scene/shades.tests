@@ -60,3 +60,11 @@ test "the loops are shaded over coats and lamps, just while the present plan's r
   tab.click("Close the panel")
   expect not is_shaded(tab, back, 5)
 }
+
+test "the numbers of nested loops are each on their own loop, and well apart" {
+  tracks = Preset.peacock.plan().tracks[each(0..3)..][..3]
+  pins = pins_on(tracks)
+  for index, pin in pins {
+    expect tracks[index].points.has(pin) and pins[..index].all(other => (other - pin).length() > 11)
+  }
+}
