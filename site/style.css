@@ -74,21 +74,22 @@ canvas.drafting { cursor: crosshair; }
 .bar .segmented { background: #171a2b; }
 .bar .segmented [aria-pressed="true"] { background: var(--brass); color: #14110a; }
 .notes .advice { color: #9cc4ff; }
-.toasts { --toasts-inset: auto auto 72px 18px; }
+.toasts { --toasts-inset: auto 18px 104px auto; }
 .plans { display: flex; }
 .building { display: contents; }
 .list-opener { display: none; }
 .bar.bottom { column-gap: 8px; white-space: nowrap; }
 
-/* The trial's buttons stand on the bottom bar, and its panel on them. */
-.trial-buttons { position: absolute; right: 18px; bottom: 100%; display: flex; gap: 6px; }
-.trial-buttons button { width: 7.6rem; padding: 0; background: #171a2b; }
-.trial-buttons progress { position: absolute; left: 4px; bottom: 1px; width: calc(7.6rem - 8px); height: 4px; pointer-events: none; }
+/* The trial's buttons stand on the bottom bar, and its panel on them, clear of the delegations. */
+.trial-buttons { --width: 7.6rem; position: absolute; right: 18px; bottom: 100%; display: flex; gap: 6px; }
+.trial-buttons button { width: var(--width); height: 30px; min-height: 0; padding: 0; background: #171a2b; }
+.trial-buttons progress { position: absolute; left: 4px; bottom: 1px; width: calc(var(--width) - 8px); height: 4px; pointer-events: none; }
 .trial-panel {
   position: absolute; right: 18px; bottom: calc(100% + 34px); display: flex; flex-direction: column;
-  box-sizing: border-box; width: 21.5rem; max-height: calc(100dvh - 100% - 298px); margin: 0; padding: 0;
+  box-sizing: border-box; width: 21.5rem; max-height: calc(100dvh - 100% - var(--clearance, 298px)); margin: 0; padding: 0;
   border: 1px solid #2a2d42; border-radius: 6px; background: #0c0e1a; font-size: 0.85rem; white-space: normal;
 }
+main:has(.send) { --clearance: 346px; }
 .trial-panel header { display: flex; align-items: center; gap: 2px; padding: 2px; }
 .trial-panel h2:first-child { margin-left: 10px; }
 .trial-panel h2 {
@@ -101,7 +102,8 @@ canvas.drafting { cursor: crosshair; }
 .ramp span { flex: 1; height: 8px; }
 .unused { width: 15px; margin-left: 6px; border-top: 2px dashed; }
 .other-plan { color: #9cc4ff; }
-.scroller { display: grid; grid-template-columns: 100%; gap: 10px; padding: 0 12px 10px; overflow-y: auto; scrollbar-width: thin; outline-offset: -2px; }
+.scroller { display: grid; grid: auto-flow max-content / 100%; gap: 10px; padding: 0 12px 10px; overflow-y: auto; scrollbar-width: thin; outline-offset: -2px; }
+.folded .scroller { display: none; }
 .trial-panel table { --row-background: #0c0e1a; font-size: 0.8rem; }
 .trial-panel :is(th, td) { height: auto; padding: 1px 3px; background: none; }
 .trial-panel th { font-size: 0.72rem; line-height: 1.15; white-space: normal; }
@@ -122,12 +124,13 @@ canvas.drafting { cursor: crosshair; }
 .entries li { margin: 0; padding: 7px 0; border-top: 1px solid #2a2d42; }
 .entries li::marker, .pieces { color: var(--dim); }
 .entries h3 { display: inline; margin: 0 8px 0 0; font: 600 0.95rem var(--font-sans); overflow-wrap: anywhere; }
-.actions { display: flex; gap: 4px; margin-top: 5px; }
+.actions { display: flex; flex-wrap: wrap; gap: 4px; margin-top: 5px; }
+.actions button { padding: 0 8px; background: #171a2b; }
 
 main dialog { background: #12152a; overflow-wrap: anywhere; }
 dialog.help { width: min(38rem, 92vw); max-width: none; }
 .help .shortcuts { display: grid; grid-template-columns: repeat(auto-fit, minmax(13rem, 1fr)); gap: 0 24px; }
-.help h2 { color: var(--brass); font-weight: 400; }
+.help :is(h2, h3) { color: var(--brass); font-weight: 400; }
 .help li { margin-bottom: 6px; }
 
 /* In a smaller window, the panels give way to the hall. */
@@ -153,6 +156,12 @@ dialog.help { width: min(38rem, 92vw); max-width: none; }
   .hint { order: -2; flex-basis: 100%; text-align: center; font-size: 0.8rem; }
 }
 
+/* There isn't room for the trial's panel under the delegations. */
+@media (min-width: 861px) and (max-height: 640px) {
+  .trial-panel { max-height: calc(100dvh - 100% - 112px); }
+  main:has(.trial-panel:not(.folded)) .delegations { display: none; }
+}
+
 @media (max-width: 860px) {
   .bar { flex-wrap: wrap; justify-content: center; padding: 6px 8px; }
   .bar.bottom { column-gap: 4px; }
@@ -160,12 +169,25 @@ dialog.help { width: min(38rem, 92vw); max-width: none; }
   .figures { flex-basis: 100%; justify-content: space-between; gap: 6px; text-align: center; }
   .plans { order: -1; }
   .notes { top: 128px; left: 8px; right: 8px; width: auto; }
-  .toasts { --toasts-inset: auto 8px 150px 8px; }
+  .toasts { --toasts-inset: auto 8px 176px 8px; }
+
+  /* The trial's buttons share the hint's row. */
+  .hint { flex-basis: calc(100% - 7.5rem); font-size: min(0.8rem, 3.3vw); line-height: 1.15; }
+  .trial-buttons { --width: 3.4rem; position: relative; inset: auto; order: -2; gap: 4px; }
+  .trial-buttons button { height: 36px; padding: 0 5px; font-size: 0.7rem; line-height: 1.1; white-space: normal; }
+
+  /* Its panel stays under the keyboard's sight. Until it's folded, it takes the place of the notes,
+     and of every button that isn't for building. */
+  .trial-panel { right: 0; bottom: 100%; width: min(100%, 27rem); max-height: calc(47dvh - 100%); }
+  .trial-panel.folded { max-height: none; }
+  .trial-panel header button { height: 34px; min-height: 0; }
+  main:has(.delegations:not(.open) ~ .trial-panel) .building > .icon { width: 36px; min-width: 0; }
+  main:has(.delegations:not(.open) ~ .trial-panel:not(.folded)) :is(.notes, .list-opener, .plans, .trial-panel ~ *) { display: none; }
 
   /* The open list takes the place of the building tools, so that it covers little of the hall. */
   .list-opener { order: 1; display: flex; flex-direction: column; gap: 2px; padding: 0 2px; font-size: 0.58rem; }
   .list-opener svg { width: 18px; height: 18px; }
-  .delegations:not(.open), .delegations.open ~ .building { display: none; }
+  .delegations:not(.open), .delegations.open ~ :is(.building, .trial-panel) { display: none; }
   .delegations {
     --finger-height: 30px;
     position: static; flex-basis: 100%; align-items: center; gap: 0 6px; padding: 0 4px; background: none;
@@ -184,7 +206,20 @@ dialog.help { width: min(38rem, 92vw); max-width: none; }
   .list-opener[aria-expanded="true"] { position: absolute; right: 8px; bottom: 4px; }
 }
 
+/* With little height, the trial's panel has to be folded for even the building tools to show. */
+@media (max-width: 860px) and (max-height: 760px) {
+  main:has(.delegations:not(.open) ~ .trial-panel) :is(.notes, .list-opener, .plans, .trial-panel ~ *) { display: none; }
+  .bar.bottom:has(.delegations:not(.open) ~ .trial-panel:not(.folded)) { min-height: 0; padding: 0; }
+  .bar.bottom:has(.delegations:not(.open) ~ .trial-panel:not(.folded)) .building { display: none; }
+  .trial-panel { max-height: 42dvh; }
+}
+
+@media (max-width: 860px) and (max-height: 760px) and (min-aspect-ratio: 3/2) {
+  .trial-panel { width: min(50vw - 12px, 21.5rem); max-height: calc(100dvh - 110px); }
+}
+
 @media (pointer: coarse) {
+  main { --clearance: 346px; }
   .delegations .name { min-height: var(--finger-height, 24px); }
   .tap-hint { display: block; visibility: visible; }
 }

@@ -59,6 +59,21 @@ pub view Help() {
         </li>
         <li>"In a quiet spell, loops that are joined sort each other's coats into bands."</li>
       </ul>
+      <h3>"Trying a plan out"</h3>
+      <ul>
+        <li>
+          "One evening says little, since the crowds differ. \"Try this plan\" plays evenings 1 to 4 unseen, without your meddling. Changing the plan stops the trial."
+        </li>
+        <li>
+          "Its report splits the average wait into time in line, and fetch time, which starts when the ticket is taken. The plan that you tried before is shown beside it."
+        </li>
+        <li>
+          "While the report is open, the loops are shaded by the fetch time of the coats that hung on them when their tickets were taken, and the three slowest are numbered. Look then gives a loop's or a counter's figures. Fold the report to see more of the hall."
+        </li>
+        <li>
+          "\"Plans tried\" ranks your plans by fewest coats kept on, and then by average wait. It keeps those that you name, and the six others that you tried last."
+        </li>
+      </ul>
       <p>"To play by keyboard, press Tab until a sight appears in the middle of the hall."</p>
       <shortcuts.Sheet commands={commands}/>
       <footer>

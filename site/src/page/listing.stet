@@ -31,9 +31,9 @@ pub action update(change: Change) {
     :add(tried) => {
       entry = @book.entry_for(tried, Preset.of(tried.plan)?.title)
       if stored is not none and await add(entry) {
-        reading.show(:listed(entry.id))
+        reading.deliver(:listed(entry.id))
       } else {
-        reading.show(:unstored(entry))
+        reading.deliver(:unstored(entry))
       }
     }
     :name(id, title) => {

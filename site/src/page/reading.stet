@@ -1,4 +1,5 @@
 // What the trials' panel is showing.
+import page
 import shading { Vec2 }
 import ../plan/sketch { Spot }
 import ../scene/shades { Shades }
@@ -13,6 +14,9 @@ import ./session
 pub type Showing = nothing | list | listed(id: Text) | unstored(Entry)
 
 pub var showing = Showing.nothing
+
+// A folded report is still open, but has only its key and the figures that Look gives.
+pub var is_folded = false
 
 // The entry whose report is open.
 pub live entry: Entry? = match @showing {
@@ -39,7 +43,15 @@ pub live outlines = if @present is some(open) and @spot is some(chosen) {
   List<Stroke>()
 }
 
-pub fn show(take chosen: Showing) { (@showing, @spot) = (chosen, none) }
+pub fn show(take chosen: Showing) { (@showing, @spot, @is_folded) = (chosen, none, false) }
+
+// A trial ends by itself, so its report only takes the focus from the button that started it.
+pub fn deliver(take finished: Showing) {
+  show(finished)
+  if page.exists("#try-plan:focus") { Window.focus("trial-panel") }
+}
+
+pub fn fold_or_unfold() { @is_folded = not @is_folded }
 
 // While the loops are shaded, Look gives figures and sends for no coat.
 pub fn look_at(place: Vec2) {
@@ -51,7 +63,7 @@ pub fn look_at(place: Vec2) {
 task leave_a_lost_report {
   run while @showing is :listed(_) and @entry is none
 
-  @showing = :list
+  show(:list)
 }
 
 pub fn point_out(rail: Size) {

@@ -6,12 +6,13 @@ import ./drafting { Tool }
 import ./help
 import ./reading
 import ./session { Speed }
-import ./trial_panel { Trials }
+import ./trial_panel { TrialButtons, TrialPanel }
 
 pub view Toolbar() {
   <footer class="bar bottom">
     <Delegations/>
     <Building/>
+    if reading.showing != :nothing { <TrialPanel/> }
     <Speeds/>
     <IconButton label="Reset the view" on.press={session.reset_view()}>
       <Icon name={icons.maximize}/>
@@ -39,7 +40,7 @@ view Building() {
       }
     </p>
     <Plans/>
-    <Trials/>
+    <TrialButtons/>
   </div>
 }
 

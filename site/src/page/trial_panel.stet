@@ -13,11 +13,12 @@ pub fn turn_to(take chosen: reading.Showing) {
   Window.focus(if reading.showing == :nothing { "plans-tried" } else { "trial-panel" })
 }
 
-pub view Trials() {
+pub view TrialButtons() {
   is_running = trying.try_plan.running
 
   <div class="trial-buttons">
     <button
+      id="try-plan"
       class="small"
       on.click={if is_running { trying.try_plan.stop() } else { trying.try_plan() }}
     >
@@ -35,13 +36,13 @@ pub view Trials() {
       "Plans tried"
     </button>
   </div>
-  if reading.showing != :nothing { <Panel/> }
 }
 
-view Panel() {
+pub view TrialPanel() {
   <section
     id="trial-panel"
     class="trial-panel"
+    class.folded={reading.is_folded}
     tabindex="-1"
     aria-labelledby="trial-title"
     on.keydown.escape={turn_to(:nothing)}
@@ -52,6 +53,10 @@ view Panel() {
           <Icon name={icons.chevron_left}/>
         </IconButton>
         <h2 id="trial-title">{listing.book.get(entry.id)?.title else "Unlisted plan"}</h2>
+        <button class="ghost small" on.click={reading.fold_or_unfold()}>
+          <Icon name={if reading.is_folded { icons.chevron_up } else { icons.chevron_down }}/>
+          if reading.is_folded { "Unfold" } else { "Fold" }
+        </button>
       } else {
         <h2 id="trial-title">"Plans tried, best first"</h2>
       }

@@ -51,7 +51,7 @@ pub fn Shades.of(report: Report) -> Shades {
 
 // Each is toward the middle of the hall, which is likeliest to be in view, and away from the
 // others.
-fn pins_on(tracks: [Track]) -> List<Vec2> {
+pub fn pins_on(tracks: [Track]) -> List<Vec2> {
   var pins = List<Vec2>()
   for track in tracks {
     best = track.points.min_by(point => {
@@ -89,9 +89,7 @@ pub fn outline_of(spot: Spot, plan: Plan) -> List<Stroke> {
     :rail(index) => {
       track = plan.tracks[index]
       poses = List.filled_by(track.points.size, point => track.pose(F32(point * hooks_per_point)))
-      [F32(-1), 1].flat_map(
-        side => strokes.around(poses.map(pose => pose.at + pose.outward() * side), white.opaque())
-      )
+      strokes.around(poses.map(pose => pose.at + pose.outward() * 1.1), white.opaque())
     }
     :counter(index) =>
       strokes.ring(plan.pose(plan.counters[index]).desk_place(), 3.2, white.opaque())
