@@ -1,4 +1,6 @@
-import test_tabs { BrowserTab, css, wait }
+import shading { vec2 }
+import test_tabs { BrowserTab, becomes_true, css, wait }
+import ../plan/presets { Preset }
 import ../hall_tab { click_at, open_hall, three_rings }
 import ./trial_tab {
   add_circle, compared_with, finish_trial, has_report, listed, overall_rows, saved_plan, try_plan,
@@ -73,4 +75,59 @@ test "an entry that can't be stored still has its report, and pushes no other ou
   try_plan(tab)
   expect tab.count(css(".trial-panel [role=alert]")) == 0
   expect listed(tab) == before[1..] + ["Plan 7"]
+}
+
+// Kept on, average wait, longest wait, overdue and long waits, in one of the overall columns.
+fn overall(tab: BrowserTab, column: Int = 1) -> Text {
+  cells = tab.texts(css(".overall tbody tr > :nth-child({column + 1})"))
+  [0, 1, 4, 5, 6].map(row => cells[row]).join(" | ")
+}
+
+test "the ticket's five plans, tried one after another, are compared and ranked" {
+  set_time_limit(10m)
+  rainbow = "8,400 | 160.6 s | 272.1 s | 11,404 | 27,780"
+  tab = open_hall()
+  for button in ["Pause", "Rainbow"] { tab.click(button) }
+  try_plan(tab)
+  expect overall(tab) == rainbow and compared_with(tab) is none
+
+  tab.click("Erase")
+  for place in [vec2(-50, -78), vec2(8, -92.5), vec2(50, -78)] {
+    click_at(tab, place)
+    expect tab.count(css(".pin")) == 0
+  }
+
+  shorter = saved_plan(tab)
+  try_plan(tab)
+  expect overall(tab) == "14,580 | 116.4 s | 234.7 s | 9,983 | 18,288"
+  expect compared_with(tab) == "Rainbow" and overall(tab, column: 2) == rainbow
+  expect listed(tab) == ["Rainbow", "Plan 2"]
+  expect tab.texts(css(".pieces"))
+    == ["21 loops, 54 transfer points, 9 counters", "18 loops, 45 transfer points, 9 counters"]
+
+  tab.click("Open Rainbow")
+  expect tab.count(css("dialog")) == 0 and saved_plan(tab) == Preset.rainbow.plan()
+  tab.click("Undo")
+  expect saved_plan(tab) == shorter
+  for button in ["Redo", "Close the panel", "Loop"] { tab.click(button) }
+  click_at(tab, vec2(84, -70))
+  try_plan(tab)
+  expect overall(tab) == rainbow and listed(tab) == ["Rainbow", "Plan 3", "Plan 2"]
+
+  tab.click("Peacock")
+  try_plan(tab)
+  expect overall(tab) == "0 | 8.3 s | 33.6 s | 2 | 28"
+  for button in ["The rush", "Fast forward"] { tab.click(button) }
+  expect becomes_true(1m, () => tab.is_visible("Evening 2"))
+  for button in ["Pause", "Clockwork"] { tab.click(button) }
+  try_plan(tab)
+  expect overall(tab) == "0 | 65.8 s | 154.6 s | 6,043 | 23,453"
+  tab.click("Peacock")
+  try_plan(tab)
+  expect compared_with(tab) == "Clockwork"
+
+  tab.reload()
+  for each_tab in [tab, open_hall()] {
+    expect listed(each_tab) == ["Peacock", "Clockwork", "Rainbow", "Plan 3", "Plan 2"]
+  }
 }
