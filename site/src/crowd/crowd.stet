@@ -9,7 +9,7 @@ import ./agreement {
   nobody_comes_back, nobody_has_pushed_in, reaches, takes_nothing_down,
 }
 import ./program { Party, ticks_per_second }
-import ./tally { Tally }
+import ./tally { Tally, guests_at, ticks_at }
 
 pub const walk_ticks = 5 * ticks_per_second
 
@@ -333,6 +333,9 @@ pub fn Crowd.take_coats(
   claim @tally.long_waits
     == old @tally.long_waits + served.count(errand => waited_long(errand, old @stages, before))
 
+  // Each counts at the loop that their ticket names, and at the counter that served them.
+  claim has_counted(served, old @tally, @tally, old @stages, before.now)
+
   now = room.now - 1
   for at, errand in served {
     // Each count has gone up by its share of those who've been served so far.
@@ -340,6 +343,7 @@ pub fn Crowd.take_coats(
       == old @tally.overdue + served[..at].count(it => was_overdue(it, before))
     invariant @tally.long_waits
       == old @tally.long_waits + served[..at].count(it => waited_long(it, old @stages, before))
+    invariant has_counted(served[..at], old @tally, @tally, old @stages, before.now)
     invariant @gone_count == @stages.count(stage => stage == :gone)
     invariant counts_everyone_waiting(@lines, @stages)
 
@@ -361,6 +365,31 @@ pub fn Crowd.take_coats(
       now - errand.ticket.since >= room.patience,
     )
     @go_home(errand.guest)
+  }
+}
+
+// Time in line runs from reaching the counter until the ticket is taken, and fetch time from then.
+spec fn has_counted(
+  served: [Errand],
+  before: Tally,
+  after: Tally,
+  stages: [Stage],
+  now: Int,
+) -> Bool {
+  every place: Size {
+    guests_at(place, after.loops)
+        == guests_at(place, before.loops) + served.count(it => it.ticket.hung_on == place)
+      and ticks_at(place, after.loops)
+        == ticks_at(place, before.loops)
+          + served.sum(it => if it.ticket.hung_on == place { now - it.ticket.since } else { 0 })
+      and guests_at(place, after.counters)
+        == guests_at(place, before.counters) + served.count(it => it.ticket.counter == place)
+      and ticks_at(place, after.counters)
+        == ticks_at(place, before.counters) + served.sum(it => if it.ticket.counter == place {
+          it.ticket.since - reaches(it.guest, stages)
+        } else {
+          0
+        })
   }
 }
 

@@ -36,11 +36,24 @@ pub type Tally {
   pub readonly loops: Map<Size, Share> = Map(),
 }
   // Each guest who's served counts at one counter and one loop, and the parts add up to the waits.
-  claim @counters.values().sum(it => it.guests) == @served
-  claim @loops.values().sum(it => it.guests) == @served
-  claim @counters.values().sum(it => it.ticks) + @loops.values().sum(it => it.ticks) == @total_wait
+  claim all_guests(@counters) == @served and all_guests(@loops) == @served
+  claim all_ticks(@counters) + all_ticks(@loops) == @total_wait
+  claim every _, share in @loops { share.guests > 0 }
+  claim every _, share in @counters { share.guests > 0 }
 
 pub Tally is Json
+
+spec fn all_guests(shares: Map<Size, Share>) -> Int { shares.values().sum(it => it.guests) }
+
+spec fn all_ticks(shares: Map<Size, Share>) -> Int { shares.values().sum(it => it.ticks) }
+
+pub spec fn guests_at(place: Size, shares: Map<Size, Share>) -> Int {
+  shares.get(place)?.guests else 0
+}
+
+pub spec fn ticks_at(place: Size, shares: Map<Size, Share>) -> Int {
+  shares.get(place)?.ticks else 0
+}
 
 pub fn Tally.new() -> Tally { Tally {} }
 
@@ -62,8 +75,18 @@ pub fn Tally.count_served(edit self, ticket: Ticket, reached: Int, now: Int, was
 
 // Takes in another evening on the same plan.
 pub fn Tally.add(edit self, other: Tally) {
-  for counter, share in other.counters { add_share(edit @counters, counter, share) }
-  for rail, share in other.loops { add_share(edit @loops, rail, share) }
+  claim every rail: Size {
+    guests_at(rail, @loops) == guests_at(rail, old @loops) + guests_at(rail, other.loops)
+      and ticks_at(rail, @loops) == ticks_at(rail, old @loops) + ticks_at(rail, other.loops)
+  }
+
+  claim every at: Size {
+    guests_at(at, @counters) == guests_at(at, old @counters) + guests_at(at, other.counters)
+      and ticks_at(at, @counters) == ticks_at(at, old @counters) + ticks_at(at, other.counters)
+  }
+
+  add_shares(edit @counters, other.counters)
+  add_shares(edit @loops, other.loops)
   @checked_in += other.checked_in
   @kept += other.kept
   @served += other.served
@@ -71,6 +94,20 @@ pub fn Tally.add(edit self, other: Tally) {
   @long_waits += other.long_waits
   @longest_wait = max(@longest_wait, other.longest_wait)
   @total_wait += other.total_wait
+}
+
+fn add_shares(edit shares: Map<Size, Share>, more: Map<Size, Share>) {
+  proved require every _, share in shares { share.guests > 0 }
+  proved require every _, share in more { share.guests > 0 }
+  claim every _, share in shares { share.guests > 0 }
+  claim all_guests(shares) == all_guests(old shares) + all_guests(more)
+  claim all_ticks(shares) == all_ticks(old shares) + all_ticks(more)
+  claim every at: Size {
+    guests_at(at, shares) == guests_at(at, old shares) + guests_at(at, more)
+      and ticks_at(at, shares) == ticks_at(at, old shares) + ticks_at(at, more)
+  }
+
+  for place, share in more { add_share(edit shares, place, share) }
 }
 
 fn add_share(edit shares: Map<Size, Share>, place: Size, more: Share) {

@@ -49,6 +49,8 @@ fn complain(message: Str) { toasts.show(message, kind: :error) }
 
 // Nothing makes way for an entry until it has been stored.
 fn add(entry: Entry) -> Bool {
+  claim before erase(_) { store(_) returned true }
+
   if not await store(entry) { return false }
   for unwanted in @book.surplus() { _ = await erase(unwanted.id) }
   true

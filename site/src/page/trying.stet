@@ -8,6 +8,7 @@ import ../trial/rehearsal { Rehearsal }
 import ../trial/report { Report, evening_numbers }
 import ./drafting
 import ./listing
+import ./session
 
 const ticks_between_updates = 500
 
@@ -17,6 +18,11 @@ pub live percent_done = @percents.values().sum() / evening_numbers.size
 
 pub action try_plan() {
   skip if running
+
+  // These are the only ways to reach the evening on show, and to change the plan. The exception is
+  // another tab's doing, which the compiler counts wherever the plan is read.
+  claim never uses session.send except [drafting.follow_other_tab]
+  claim never uses drafting.commit
 
   plan = drafting.plan
   if plan.counters.is_empty() {

@@ -32,6 +32,25 @@ pub fn Logbook.entry_of(self, plan: Plan) -> read Entry? {
 // The entry to list for a trial that has just ended. `ready_made` is the plan's title, if it has
 // one.
 pub fn Logbook.entry_for(self, take report: Report, ready_made: Str?) -> Entry {
+  claim identical(result.report, report)
+  claim every other in @entries { other.last_tried < result.last_tried }
+
+  // A plan that's listed keeps its entry, and no other entry's title is handed to a new one.
+  claim if @entries.any(other => other.report.plan == report.plan) {
+    any other in @entries {
+      other.report.plan == report.plan
+        and other.id == result.id
+        and other.title == result.title
+        and other.is_named == result.is_named
+        and other.first_tried == result.first_tried
+    }
+  } else {
+    not result.is_named and match ready_made {
+      some(title) => result.title == title
+      none => every other in @entries { other.title != result.title }
+    }
+  }
+
   trial = (@entries.map(entry => entry.last_tried).max() else 0) + 1
   if @entry_of(report.plan) is some(listed) { return Entry { ..listed, report, last_tried: trial } }
   title = if ready_made is some(given) { Text(given) } else { @numbered_title(trial) }
@@ -61,6 +80,18 @@ pub fn Logbook.remove(edit self, id: Str) { @entries.retain(entry => entry.id !=
 
 // The entries that have to go: those with no name, apart from the six that were tried last.
 pub fn Logbook.surplus(self) -> List<Entry> {
+  claim every gone in result {
+    not gone.is_named
+      and @entries.count(it => not it.is_named and it.last_tried > gone.last_tried) >= 6
+  }
+
+  claim every entry in @entries {
+    if not entry.is_named
+        and @entries.count(it => not it.is_named and it.last_tried > entry.last_tried) >= 6 {
+      result.any(gone => gone.id == entry.id)
+    }
+  }
+
   @entries.filter(
     entry => not entry.is_named
       and @entries.count(it => not it.is_named and it.last_tried > entry.last_tried) >= most_unnamed
@@ -69,6 +100,13 @@ pub fn Logbook.surplus(self) -> List<Entry> {
 
 // The other plan whose latest trial came last before this entry's.
 pub fn Logbook.tried_before(self, entry: Entry) -> Entry? {
+  claim if result is some(found) { found.id != entry.id and found.last_tried < entry.last_tried }
+  claim every other in @entries {
+    if other.id != entry.id and other.last_tried < entry.last_tried {
+      result is some(found) and other.last_tried <= found.last_tried
+    }
+  }
+
   @entries
     .filter(other => other.id != entry.id and other.last_tried < entry.last_tried)
     .max_by(other => other.last_tried)

@@ -15,6 +15,9 @@ pub type Progress = playing(percent: Int) | over(Tally)
 
 // Plays on for this many ticks, or until the last guest has gone.
 pub fn Rehearsal.play(edit self, ticks: Int) -> Progress {
+  claim never uses Evening.send_home except [Evening.step]
+  claim never uses Evening.build
+
   for _ in 0..ticks {
     if @evening.phase() == :closed { return :over(@evening.crowd.tally) }
     @evening.step()

@@ -1,7 +1,7 @@
 // What a trial found. The figures never travel without the plan that they're of.
 import json { Json }
 import ../crowd/program { ticks_per_second }
-import ../crowd/tally { Share, Tally }
+import ../crowd/tally { Share, Tally, guests_at, ticks_at }
 import ../plan/plan { Plan }
 import ../plan/sketch { Spot }
 
@@ -20,9 +20,32 @@ pub fn Report.new(take plan: Plan, take evenings: List<Tally>) -> Report {
 }
 
 pub fn Report.overall(self) -> Tally {
+  claim sums_up(result, @evenings)
+
   var overall = Tally.new()
-  for evening in @evenings { overall.add(evening) }
+  for at, evening in @evenings {
+    invariant sums_up(overall, @evenings[..at])
+
+    overall.add(evening)
+  }
+
   overall
+}
+
+spec fn sums_up(overall: Tally, evenings: [Tally]) -> Bool {
+  overall.kept == evenings.sum(it => it.kept)
+    and overall.served == evenings.sum(it => it.served)
+    and overall.overdue == evenings.sum(it => it.overdue)
+    and overall.long_waits == evenings.sum(it => it.long_waits)
+    and overall.total_wait == evenings.sum(it => it.total_wait)
+    and evenings.all(it => it.longest_wait <= overall.longest_wait)
+    and (overall.longest_wait == 0 or evenings.any(it => it.longest_wait == overall.longest_wait))
+    and every at: Size {
+      guests_at(at, overall.loops) == evenings.sum(it => guests_at(at, it.loops))
+        and ticks_at(at, overall.loops) == evenings.sum(it => ticks_at(at, it.loops))
+        and guests_at(at, overall.counters) == evenings.sum(it => guests_at(at, it.counters))
+        and ticks_at(at, overall.counters) == evenings.sum(it => ticks_at(at, it.counters))
+    }
 }
 
 // The three loops with the longest average fetch time, slowest first. Loops are numbered in the
@@ -52,6 +75,13 @@ pub fn described(share: Share?, doing: Str) -> Text {
 
 // The average time of some guests, in tenths of a second. A half is rounded up.
 pub fn tenths(share: Share) -> Int? {
+  claim (result is none) == (share.guests <= 0)
+
+  // A tenth of a second is eight ticks.
+  claim if result is some(rounded) {
+    (rounded * 8 - 4) * share.guests <= share.ticks < (rounded * 8 + 4) * share.guests
+  }
+
   if share.guests <= 0 { return none }
   (share.ticks * 20 + share.guests * ticks_per_second).floor_div(
     share.guests * ticks_per_second * 2
