@@ -51,6 +51,7 @@ pub fn Controller.step(edit self, edit room: Cloakroom, chore: Chore = :rest) ->
   if room.now % 4 == 0 { stowing.keep_turning(edit orders, room, @routes) }
 
   for rail, order in orders.by_rail {
+    invariant every later: Size { later < rail or not Cloakroom.turn(rail: later) called }
     invariant every index, before in old room.rails.all {
       if index < rail {
         is_within_one_hook(before, room.rails.all[index])
