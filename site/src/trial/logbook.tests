@@ -94,3 +94,8 @@ test "an entry reads back as it was written" {
   entry = Logbook {}.entry_for(reports[3], none)
   expect json.decode<Entry>(json.encode(entry)) == entry
 }
+
+test "a stored entry can't be read if its figures are of loops that its plan hasn't got" {
+  text = json.encode(Logbook {}.entry_for(reports[3], none))
+  expect json.try_decode<Entry>(text.replace(`"loops":[[0,`, `"loops":[[1,`)) is none
+}

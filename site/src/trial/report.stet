@@ -9,15 +9,12 @@ pub const evening_numbers = [1, 2, 3, 4]
 
 pub type Report { pub readonly plan: Plan, pub readonly evenings: List<Tally> }
   where evenings.size == evening_numbers.size
+    and evenings.all(evening => evening.loops.all((rail, _) => rail < plan.tracks.size))
 
 pub Report is Json
 
 // `evenings` has the tally of each of `evening_numbers`, on this plan.
-pub fn Report.new(take plan: Plan, take evenings: List<Tally>) -> Report {
-  require evenings.size == evening_numbers.size
-
-  Report { plan, evenings }
-}
+pub fn Report.new(take plan: Plan, take evenings: List<Tally>) -> Report { Report { plan, evenings } }
 
 pub fn Report.overall(self) -> Tally {
   claim sums_up(result, @evenings)
