@@ -30,15 +30,22 @@ These are **proved** of every evening, whatever its plan and its crowd, and what
 - A guest who's waiting to check in or to hand in a ticket has exactly one place in their counter's line. A guest's ticket is at the counter that they walked to.
 - At each counter, tickets are taken in the order that the guests reached it. None is taken before its guest is there, or while someone who got there sooner is left in line.
 - A guest who's waiting is exactly one of these: walking to a counter, in line, or with their ticket handed in. The figure that's worked out for "Waiting" counts them all, and the one for "In line" counts just those in line. A guest's story says "on the way" just when they're walking, and "in line" just when they are (page/status.stet). The numbers in the story, and that the page shows these figures and words, are only tested.
+- As many guests are counted at the loops as have been served, and as many at the counters. Their time in line and their fetch time add up to their waits, in total.
 
 These are **proved** of one function each. That the rest of the program calls it at the right time, and acts on its answer, is only tested.
 - When the clerks are asked for a round (crowd/crowd.stet), they take one just when no ticket is overdue or less than four seconds old. Its tickets are all the same age, and come from guests who have reached their counters. A clerk only stops at 300, or when the next guest isn't there yet.
 - When guests are handed their coats, the count of long waits goes up by just those who reached the counter 30 seconds ago or more.
+- When a ticket is taken, it names the loop that its coat is on. When the coat is handed back, its guest is counted once at that loop, with the time since the ticket was taken, and once at the ticket's counter, with the time in line before that. No other loop or counter changes.
+- A report's overall counts and total wait, and each loop's and counter's figures, are the sums of its evenings', and its longest wait is the longest of theirs (trial/report.stet). An average is rounded to the nearest tenth of a second, halves up. Turning those into the words on the page is only tested.
+- The entries that are picked to leave the list are just the unnamed ones with six or more unnamed ones tried later (trial/logbook.stet). A plan that's tried again keeps its entry and its title, and becomes the latest tried. A new plan's numbered title is one that no entry has. The plan that a report is compared with is the other one that was tried last before it.
+- Adding an entry erases no other until the browser has said that the new one is stored (page/listing.stet).
 - The distance from a coat to a given exit is right, each way round (control/errand.stet). Choosing the exit is only tested.
 - Given those distances, a sweep passes every coat that it's planned for, and no sweep that turns back at most once is shorter (control/sweep.stet). Each is planned for one exit, and choosing its coats is only tested.
 - Checking in, stowing and combing never fill a loop's last empty hook, which the oldest request may need. That fetching gives it to no other request is only tested.
 
-A proof says nothing about a tick that panics. These are **checked at run time**, and panic if they're false: that no guest arrives twice, that a comb's transfer point is still there, and that there's a way from a guest's coat to some counter. Indexes and sums are checked too, wherever the compiler can't show that they're safe.
+The **compiler checks** that a trial's evenings reach nothing but a copy of the plan, that playing one builds nothing and sends nobody home early, and that trying a plan neither sends a command to the evening on show nor saves a plan.
+
+A proof says nothing about a tick that panics. These are **checked at run time**, and panic if they're false: that no guest arrives twice, that a comb's transfer point is still there, that a report has four evenings and only its own plan's loops, and that there's a way from a guest's coat to some counter. Indexes and sums are checked too, wherever the compiler can't show that they're safe.
 
 These are **only tested**:
 - Every coat does come back in the end. The tests run the three plans at full size, small rails that are packed and joined at random, and a player who builds at random during the evening. Even at one jammed counter, everyone is seated before the rush.
@@ -47,8 +54,10 @@ These are **only tested**:
 - A quiet spell gathers each delegation's coats into bands.
 - What may be built, that the cloakroom matches its plan, when an evening is played again, and that the page runs it at the chosen speed.
 - That the player's plan is kept through a reload, Undo, Redo and a second tab.
+- That a trial gives what its evenings do when they're watched, that its figures stay with its plan, and that any change of plan stops it. The ranking, the three slowest loops, the shading and what Look finds.
+- That the list is kept through a reload, a second tab, a damaged entry and a browser that's full.
 - That on the three ready-made plans, each guest of the first evening gets their coat at the same tick as was recorded.
-- That a finger sends a delegation home only by its own button, and that the figures and the list fit windows from 320 pixels wide.
+- That a finger sends a delegation home only by its own button, and that the figures, the delegations and the trials' panel fit windows from 320 pixels wide.
 - Drawing, picking, panning and zooming, by mouse, touch and keyboard. The fingers are Chromium's simulated ones, and no real phone has been tried.
 - The figures on the page, and that the picture shows the coats, guests, lamps, rails, transfer points and counters where they are. That the lamps differ from each other and from the coats is tested by their colors, and how easily a person tells them apart was judged by eye. The coats' tailoring, their swinging and hopping, and the floor have only been looked at. The tests' GPU is drawn in software, so the frame rate on a real one hasn't been measured.
 
@@ -66,13 +75,16 @@ These must always hold:
 - Each guest served counts at exactly one loop and one counter, and their time in line and fetch time add up to their wait.
 - Trying a plan changes neither the plan nor the evening on show.
 
-TICKET.md left these open:
-- A report is compared with the listed plan whose latest trial came last before its own. So it can change when a plan is removed, or tried again.
-- Each time is rounded by itself, so time in line and fetch time may seem to miss the average wait by a tenth.
-- The shades divide the range from this plan's quickest loop to its slowest equally, so one shade can mean different times in two reports. The key gives both ends.
-- Choosing the plan that's already on the floor isn't a change of plan, and doesn't stop a trial.
+And these are the details:
+- *Fetch time* runs from when the ticket is taken. A loop's figures are of the coats that hung on it at that moment, and a counter's are of the guests that it served. A plan with no counter can't be tried, and a stopped trial leaves no report. Choosing the plan that's already there isn't a change, and doesn't stop a trial.
+- Times are rounded to tenths, halves up, and each by itself. So time in line and fetch time may seem to miss the average wait by a tenth.
+- A report is compared with the listed plan whose latest trial came last before its own. So that can change when a plan is removed, or tried again.
+- Six shades divide the range from this plan's quickest loop to its slowest equally, so one shade can mean different times in two reports. The key gives both ends. A loop with no guests is dashed in gray, and the coats are dimmed. Of two loops that are equally slow, the one built first is numbered first.
+- Plans are ranked by fewest coats kept on, then by the shorter average wait before rounding, then by which was first tried.
 - A plan's number counts the trials, so there can be gaps. A name can't be blank, and two entries may be given the same one.
 - A plan that couldn't be stored isn't listed, and pushes no other out. Its report lasts until you leave it.
+- If two tabs change the same entry within a moment of each other, the later change wins.
+- "Fold" shrinks a report to its key, and keeps the shading. In a window of 860 pixels or less, the unfolded panel takes the place of the notes, and of the buttons that aren't for building or trying. At a height of 760 or less, it takes the place of them all, and folding brings back just those two kinds. The open list of delegations hides it. In a wider window of 640 or less in height, the unfolded panel hides the delegations.
 
 ## The code
 It's all in site/src. Start with evening.stet, which runs one tick.
@@ -83,7 +95,8 @@ It's all in site/src. Start with evening.stet, which runs one tick.
 | control/ | The controller, which fetches, stows and combs by asking the cloakroom for moves. |
 | crowd/ | The made-up guests, and their lines. agreement.stet says how they match what the cloakroom holds. |
 | plan/ | Floor plans, and turning strokes into pieces of them. |
+| trial/ | Evenings that are played unseen, their report, and the rules of the list. |
 | scene/ | The picture and its shaders. It reads the evening and never changes it. |
 | page/ | The controls. world.stet joins them to the evening and the scene. |
 
-The page uses Stet's look, icons, gestures, undo, shortcuts, dialog, toasts and tooltips. It leaves extra/zoomable, which scales markup inside a frame. Here the shaders draw the hall afresh at each zoom, and a drag has to be able to draw, so it uses extra/gestures directly. The list of delegations isn't a dialog's Sheet, which would block the hall, or a menus Popover, which would close as soon as a finger moved the hall.
+The page uses Stet's look, icons, gestures, undo, shortcuts, dialog, toasts, tooltips and, for a report's tables, data_table. It leaves extra/zoomable, which scales markup inside a frame. Here the shaders draw the hall afresh at each zoom, and a drag has to be able to draw, so it uses extra/gestures directly. The list of delegations isn't a dialog's Sheet, which would block the hall, or a menus Popover, which would close as soon as a finger moved the hall. The trials' panel is neither, for the same reasons, and isn't one of extra/panes, which would resize the hall. The plans tried are a plain list and not a table, since their order is fixed and each is mostly buttons. They're kept as Storage's files, and not by storage.records, which goes on showing a change that it couldn't save.
