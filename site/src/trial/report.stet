@@ -14,7 +14,9 @@ pub type Report { pub readonly plan: Plan, pub readonly evenings: List<Tally> }
 pub Report is Json
 
 // `evenings` has the tally of each of `evening_numbers`, on this plan.
-pub fn Report.new(take plan: Plan, take evenings: List<Tally>) -> Report { Report { plan, evenings } }
+pub fn Report.new(take plan: Plan, take evenings: List<Tally>) -> Report {
+  Report { plan, evenings }
+}
 
 pub fn Report.overall(self) -> Tally {
   claim sums_up(result, @evenings)
