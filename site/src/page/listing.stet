@@ -68,6 +68,8 @@ fn read_all() -> Logbook? {
 }
 
 fn store(entry: Entry) -> Bool {
+  claim if result { Storage.set_file returned true }
+
   is_stored = await Storage.set_file(folder + entry.id, File([json.encode(entry)], "entry.json"))
   if is_stored { @book.put(entry) }
   is_stored

@@ -100,6 +100,10 @@ pub fn Logbook.surplus(self) -> List<Entry> {
 
 // The other plan whose latest trial came last before this entry's.
 pub fn Logbook.tried_before(self, entry: Entry) -> Entry? {
+  claim if result is some(found) {
+    any other in @entries { identical(other, found) }
+  }
+
   claim if result is some(found) { found.id != entry.id and found.last_tried < entry.last_tried }
   claim every other in @entries {
     if other.id != entry.id and other.last_tried < entry.last_tried {
