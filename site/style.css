@@ -131,6 +131,7 @@ main dialog { background: #12152a; overflow-wrap: anywhere; }
 dialog.help { width: min(38rem, 92vw); max-width: none; }
 .help .shortcuts { display: grid; grid-template-columns: repeat(auto-fit, minmax(13rem, 1fr)); gap: 0 24px; }
 .help :is(h2, h3) { color: var(--brass); font-weight: 400; }
+.help h2 { outline: none; }
 .help li { margin-bottom: 6px; }
 
 /* In a smaller window, the panels give way to the hall. */

@@ -356,3 +356,11 @@ test "a browser with no GPU is told so, and can still read the help" {
   expect tab.has_text(css("dialog"), "A ticket's 30 s start only when it's taken")
   expect tab.has_text(css("dialog"), "plays evenings 1 to 4 unseen")
 }
+
+test "the help opens at its top, though it's longer than the window" {
+  set_time_limit(6m)
+  tab = open_hall()
+  tab.press("?")
+  wait(500ms)
+  expect tab.bounding_box(css(".help h2")).y > 0.0 and tab.bounding_box("Close").y > 742.0
+}

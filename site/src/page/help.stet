@@ -40,7 +40,8 @@ pub fn press(event: KeyEvent) {
 pub view Help() {
   if @is_open {
     <dialog.Dialog class="help" aria-label="How it works" on.close={@is_open = false}>
-      <h2>"How it works"</h2>
+      // The focus would otherwise go to Close, and scroll past the start.
+      <h2 tabindex="-1" autofocus>"How it works"</h2>
       <p>
         "Ten thousand guests check their coats, hear a keynote, and all want to leave at once. Build them a cloakroom that has room for every coat, and keeps the wait short."
       </p>
