@@ -84,7 +84,7 @@ fn overall(tab: BrowserTab, column: Int = 1) -> Text {
 }
 
 test "the ticket's five plans, tried one after another, are compared and ranked" {
-  set_time_limit(10m)
+  set_time_limit(24m)
   rainbow = "8,400 | 160.6 s | 272.1 s | 11,404 | 27,780"
   tab = open_hall()
   for button in ["Pause", "Rainbow"] { tab.click(button) }

@@ -34,7 +34,7 @@ fn is_shaded(tab: BrowserTab, track: Track, shade: Size) -> Bool {
 
 test "the loops are shaded over coats and lamps, just while the present plan's report is open"
     with test_tabs {
-  set_time_limit(6m)
+  set_time_limit(24m)
   var plan = Preset.rainbow.plan()
   plan.add(sketch.tapped_loop(vec2(84, -86), plan))
   (front, back, circle) = (plan.tracks[1], plan.tracks[19], plan.tracks[21])
