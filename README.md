@@ -9,6 +9,7 @@ A cloakroom of linked revolving rails, seen from above and drawn in the browser 
 ## What you can do
 - **Build.** Draw loops by hand, or click for a circle and click inside it to nest more. Join them with transfer points, which can reach over other loops, and give them counters. Find room for all ten thousand coats, and keep the wait short. Start from a bare floor or one of three plans, of which the Peacock is quick and the Rainbow badly needs your help. Your plan is kept in the browser, and is the same in every tab. Undo and Redo reach 50 steps, until you leave the page, and you're asked before another plan replaces yours, unless yours is listed under "Plans tried".
 - **Meddle.** Click a coat to send its owner for it, and follow it out. While its owner is in line, you're told how many are ahead, and how long they've stood there. Point at a delegation to pick out its coats, or click to send it home early. With a finger, tap a delegation to pick it out, and again to let go. A button such as "Send the Knitters home" then sends it home, and lets go of it. In a window of 860 pixels or less, the Delegations button opens the list in place of the building tools, and closing it lets go. If the window is short too, the open list also hides the notes and the other buttons.
+- **Hurry a coat.** While the followed coat hangs on the rails, "Hurry this coat" stands under its story. From when its ticket is taken, its loop turns the shorter way to the counter or the nearest transfer point that leads there, and the next loop holds out an empty hook. It still waits for an older ticket that's overdue.
 - **Watch.** Zoom in, slow down, or skip to any part of the evening. A coat whose ticket has been taken has a lamp in a black collar: green while its loop brings it nearer, a hollow blue ring while it's carried farther away, gray while it's held up, and red in a white ring once it's overdue. It's held up when its loop is still, or it can't yet leave that loop.
 - **Try a plan out.** "Try this plan" plays evenings 1 to 4 on it, unseen and untouched, while the page carries on. It can be stopped, and any change of plan stops it. The report gives each evening's figures and the overall ones, beside those of the plan that was tried before. While the present plan's report is open, the loops are shaded from quick to slow, the three slowest are numbered, and Look gives a loop's or a counter's figures in place of sending for a coat. "Plans tried" ranks the plans, and lets you name, remove or open one. It keeps those that you've named and the six others that were tried last, and is the same in every tab.
 - **Use the keyboard.** Tab to the hall, and a sight appears in the middle. The arrows move the hall under it, + and - zoom, Enter clicks, and Space starts and ends a drag.
@@ -85,6 +86,22 @@ And these are the details:
 - A plan that couldn't be stored isn't listed, and pushes no other out. Its report lasts until you leave it.
 - If two tabs change the same entry within a moment of each other, the later change wins.
 - "Fold" shrinks a report to its key, and keeps the shading. In a window of 860 pixels or less, the unfolded panel takes the place of the notes, and of the buttons that aren't for building or trying. At a height of 760 or less, it takes the place of them all, and folding brings back just those two kinds. The open list of delegations hides it. In a wider window of 640 or less in height, the unfolded panel hides the delegations.
+
+## The rules of hurrying
+These must always hold:
+- Only the followed coat is hurried, and only while it's on the rails. Hurrying ends when the coat is handed back, when the player stops it or stops following that coat, or when the evening starts again. It isn't saved, and isn't a step for Undo.
+- Its owner walks, takes their turn in line and counts in the figures like anyone else.
+- No trial is hurried, and an evening in which no coat is hurried gives the same figures as ever.
+- Whatever the player hurries, every guest gets their own coat back.
+
+Hurrying was asked for without exceptions, but two older rules outrank it:
+- **An overdue request is served ahead of newer ones.** While a ticket from an earlier round is overdue, the hurried coat isn't handed over, even at the counter, and its story says why. It moves only on the loops that those overdue coats aren't using. It does go ahead of its own round, overdue or not.
+- **A loop's last empty hook is for the oldest request,** or some coats might never get out. If that's all that the next loop has, the hurried coat waits for room, and the loops go on with their usual work to make some.
+
+And these are the details:
+- "The nearest transfer point that leads there" is the nearest of those that are on a way with the fewest transfers, and whose next loop has room.
+- The next loop takes no other wanted coat until the hurried one has crossed, unless an older ticket is overdue. Wanted coats still leave both loops if they happen to line up.
+- Clicking the same coat again, skipping ahead, trying the plan or building a piece doesn't end hurrying. Whatever plays the evening again does.
 
 ## The code
 It's all in site/src. Start with evening.stet, which runs one tick.
