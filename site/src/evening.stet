@@ -113,6 +113,9 @@ pub fn Evening.send_home(edit self, guest: Guest) {
   @crowd.leave(guest, @room, @controller.routes)
 }
 
+// Hurries a guest's coat, or with none stops hurrying.
+pub fn Evening.hurry(edit self, guest: Guest?) { @room.hurry(guest) }
+
 pub fn Evening.phase(self) -> Phase {
   claim (result == :closed) == @crowd.stages.all(stage => stage == :gone)
   claim if result == :closed { @room.rails.places.all(place => place is none) }

@@ -5,6 +5,7 @@ import ./crowd/program { Delegation, Program, keynote_ends, ticks_per_second }
 import ./crowd/tally { Tally }
 import ./evening { Evening }
 import ./plan/plan { Piece, Plan }
+import ./rules/cloakroom { Guest }
 import ./scene/scene { Scene }
 
 // Skipping ahead is spread over frames, so that the page stays alive and shows a time lapse.
@@ -13,9 +14,12 @@ const skipped_ticks_per_frame = 120
 const ticks_between_evenings = 8 * ticks_per_second
 
 // `pick` follows the coat or the guest that's nearest to a place, and sends for the coat.
+// `hurry` names its coat, since the page may be a moment behind on which is being followed.
 pub type Command =
   | skip_to(tick: Int)
   | pick(Vec2)
+  | hurry(Guest)
+  | stop_hurrying
   | send_home(Delegation)
   | highlight(Delegation?)
   | build(Piece)
@@ -49,8 +53,11 @@ pub fn World.obey(edit self, take command: Command) {
     }
     :pick(place) => {
       @scene.followed = @scene.guest_near(place)
+      if @scene.followed != @evening.room.hurried { @evening.hurry(none) }
       if @scene.followed is some(guest) { @evening.send_home(guest) }
     }
+    :hurry(guest) => if @scene.followed == guest { @evening.hurry(guest) }
+    :stop_hurrying => @evening.hurry(none)
     :send_home(delegation) => {
       for guest in 0..@evening.delegations.size {
         if @evening.delegations[guest] == delegation { @evening.send_home(guest) }

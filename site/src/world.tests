@@ -156,3 +156,54 @@ test "only pointing changes which delegation is picked out" {
   run_frames(edit world, 2, 1)
   expect world.scene.highlighted == :florists
 }
+
+// ## Hurrying
+
+fn pick_coat(edit world: World, guest: Guest) {
+  // A coat that has changed hooks has to land first.
+  world.advance(0.3, 0)
+  hook = world.evening.room.rails.places[guest] else panic("it's on the rails")
+  position = world.evening.room.rails.all[hook.rail].position_of(hook.number)
+  world.obey(:pick(world.plan.tracks[hook.rail].pose(F32(position)).hook_place()))
+  expect world.scene.followed == guest
+}
+
+fn coat_on(rail: Size, world: World) -> Guest {
+  world.evening.room.rails.all[rail].hooks.filter_map(load => load)[0]
+}
+
+test "only the followed coat is hurried, and only until another is followed" {
+  var world = World.new(three_rings(), head_start: keynote_starts)
+  (one, other) = (coat_on(0, world), coat_on(1, world))
+  pick_coat(edit world, one)
+  world.obey(:hurry(other))
+  expect world.evening.room.hurried is none
+
+  world.obey(:hurry(one))
+  pick_coat(edit world, one)
+  expect world.evening.room.hurried == one
+  pick_coat(edit world, other)
+  expect world.evening.room.hurried is none
+  pick_coat(edit world, one)
+  expect world.evening.room.hurried is none
+}
+
+test "hurrying ends when it's stopped, the coat is let go or the evening starts again" {
+  var world = World.new(three_rings(), head_start: keynote_starts)
+  coat = coat_on(1, world)
+  pick_coat(edit world, coat)
+  world.obey(:hurry(coat))
+  (command, goes_on) = each(
+    (Command.stop_hurrying, false),
+    (Command.pick(left_ring), false),
+    (Command.skip_to(0), false),
+    (Command.switch_to(three_rings()), false),
+    (Command.skip_to(keynote_starts + 100), true),
+    (Command.send_home(:jugglers), true),
+    (Command.highlight(:florists), true),
+    (Command.build(:counter(world.plan.station_on(2, left_ring))), true),
+  )
+  world.obey(command)
+  run_frames(edit world, 60, 0)
+  expect world.evening.room.hurried == if goes_on { some(coat) } else { none }
+}

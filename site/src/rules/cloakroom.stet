@@ -13,7 +13,8 @@ pub type Guest = Size
 pub data Ticket { counter: Size, since: Size, hung_on: Size }
 
 // `tickets` has a place for each guest. `waiting` lists those who've handed one in, oldest first.
-// A ticket is overdue once it has been in for `patience` ticks.
+// A ticket is overdue once it has been in for `patience` ticks. `hurried` is a coat that the
+// controller has been asked to put first, which excuses it from none of these rules.
 pub type Cloakroom {
   pub readonly rails: Rails,
   pub readonly counters: List<Station> = [],
@@ -21,6 +22,7 @@ pub type Cloakroom {
   pub readonly waiting: List<Guest> = [],
   pub readonly patience: Size,
   pub readonly now: Size = 0,
+  pub readonly hurried: Coat? = none,
 }
   claim @tickets.size == @rails.places.size
   claim every counter in @counters { has_station(@rails.all, counter) }
@@ -246,6 +248,11 @@ pub fn Cloakroom.ask(edit self, guest: Guest, counter: Size) -> Bool {
   true
 }
 
+// Hurries this coat in place of any other. A coat that isn't on the rails can't be hurried.
+pub fn Cloakroom.hurry(edit self, coat: Coat?) {
+  @hurried = if coat is some(it) and @rails.places[it] is not none { coat } else { none }
+}
+
 // Returns the coat that the guest is handed, or none if they have to go on waiting.
 pub fn Cloakroom.hand_back(edit self, guest: Guest) -> Coat? {
   require guest < @tickets.size
@@ -263,5 +270,6 @@ pub fn Cloakroom.hand_back(edit self, guest: Guest) -> Coat? {
   if @rails.coat_at(station) != some(guest) or @must_give_way(ticket) { return none }
   @tickets[guest] = none
   @waiting.retain(other => other != guest)
+  if @hurried == guest { @hurried = none }
   @rails.take_down(station)
 }

@@ -65,3 +65,23 @@ test "requests that were made together don't hold each other up" {
   pass_time(edit room, 1_000)
   expect room.hand_back(2) == some(2)
 }
+
+test "a coat is hurried only while it's on the rails" {
+  var room = three_coats()
+  room.hurry(3)
+  expect room.hurried is none
+
+  room.hurry(0)
+  expect room.ask(0, 1) and room.ask(2, 0)
+  expect room.hand_back(2) == some(2) and room.hurried == some(0)
+  expect room.hand_back(0) == some(0) and room.hurried is none
+}
+
+test "a hurried coat isn't handed over ahead of an older one that's overdue" {
+  var room = three_coats()
+  expect room.ask(1, 1)
+  pass_time(edit room, patience)
+  expect room.ask(2, 0)
+  room.hurry(2)
+  expect room.hand_back(2) is none and room.hurried == some(2)
+}
