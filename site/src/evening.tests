@@ -158,11 +158,17 @@ fn random_piece(edit rng: random.Rng, plan: Plan) -> Piece {
 
 test "every coat goes home, whatever the player builds or asks for along the way" {
   set_time_limit(3m)
+  does_hurry = each(false, true)
   var rng = random.new(each(0..16)), plan = one_loop()
   var evening = Evening.new(plan, Program.new(1, guests: 2_000))
   for _ in 0..400 {
     for _ in 0..rng.below(ticks_per_second) { evening.step() }
-    for _ in 0..rng.below(6) { evening.send_home(rng.below(2_000)) }
+    for _ in 0..rng.below(6) {
+      guest = rng.below(2_000)
+      evening.send_home(guest)
+      if does_hurry and (evening.room.hurried is none or rng.chance(0.02)) { evening.hurry(guest) }
+    }
+
     piece = random_piece(edit rng, plan) catch _ { continue }
     plan.add(piece) catch _ { continue }
     evening.build([piece])

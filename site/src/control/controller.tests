@@ -237,3 +237,130 @@ test "of two ways off its rail, a coat's distance is measured to the nearer" {
   stop = Errand.of(0, room)?.nearest_stop(room, Routes.of(room))
   expect stop == sweep.Stop { ahead: 95, behind: 5 }
 }
+
+// ## Hurrying
+
+test "a rail turns the shorter way to a hurried coat, and then goes back to the others" {
+  (hurried, expected) = each((0, (0, 40)), (1, (1, 30)))
+  var room = one_rail([40, 70, 99, 1], plenty_of_patience)
+  room.add_counter(Station { rail: 0, position: 50 })
+  expect room.ask(2, 1) and room.ask(3, 1) and room.ask(hurried, 0)
+  room.hurry(hurried)
+  expect first_served(edit room) == expected
+  expect room.hurried is none and serve_all(edit room).sorted() == [2, 3]
+}
+
+test "a hurried coat makes for the nearest transfer point that leads to its counter" {
+  var room = one_rail([45], plenty_of_patience)
+  add_branch(edit room, 0)
+  room.add_transfer(Station { rail: 0, position: 40 }, Station { rail: 1, position: 0 })
+  room.add_rail(100)
+  room.add_transfer(Station { rail: 0, position: 56 }, Station { rail: 2, position: 0 })
+  expect room.ask(0, 1)
+  room.hurry(0)
+  expect first_served(edit room) == (0, 15)
+}
+
+// Rail 0 has coats 0 to 9, each that far plus one short of the transfer point. Rail 1 is full but
+// for a few hooks, which are just past it. Its counter is on the far side.
+fn crowded_branch(empty_hooks: Size, patience: Size) -> Cloakroom {
+  var room = Cloakroom.new(110, patience)
+  room.add_rail(100)
+  room.add_counter(Station { rail: 0, position: 0 })
+  add_branch(edit room, 0)
+  room.add_counter(Station { rail: 1, position: 50 })
+  for at in 0..100 {
+    if 1 <= at <= 10 { expect room.check_in(at - 1, 0) }
+    if at < 100 - empty_hooks { expect room.check_in(10 + at, 1) }
+    for rail in 0..2 { room.turn(rail, :forward) }
+  }
+
+  room
+}
+
+test "the next rail holds out an empty hook, and no coat that passes first takes it" {
+  var room = crowded_branch(2, plenty_of_patience)
+  for guest in 0..9 { expect room.ask(guest, 2) }
+  room.tick()
+  expect room.ask(9, 2)
+  room.hurry(9)
+  expect first_served(edit room) == (9, 1 + 10 + 50)
+  expect serve_all(edit room).size == 9
+}
+
+test "a hurried coat waits for room, and doesn't take the last empty hook from the oldest" {
+  var room = crowded_branch(1, plenty_of_patience)
+  expect room.ask(9, 2) and room.ask(0, 2)
+  room.hurry(0)
+  expect serve_all(edit room) == [9, 0]
+}
+
+test "a hurried coat gives its rail up to an older overdue one, and then takes it back" {
+  var room = one_rail([40, 10, 97], 5)
+  expect room.ask(0, 0)
+  for _ in 0..5 { room.tick() }
+  expect room.ask(1, 0) and room.ask(2, 0)
+  room.hurry(2)
+  var controller = Controller.new(room, [])
+  for _ in 0..40 { expect controller.step(edit room).is_empty() }
+  expect controller.step(edit room).map(errand => errand.guest) == [0]
+
+  // Coat 1 is on its way to the counter, so it's handed over as it passes.
+  for _ in 0..42 { _ = controller.step(edit room) }
+  expect room.waiting == [2] and controller.step(edit room).size == 1
+}
+
+test "a hurried coat goes ahead of its own round, though that's overdue" {
+  var room = one_rail([40, 90], 5)
+  expect room.ask(1, 0) and room.ask(0, 0)
+  for _ in 0..5 { room.tick() }
+  room.hurry(0)
+  expect first_served(edit room) == (0, 5 + 40)
+}
+
+test "a hurried coat waits at its counter while an overdue one is fetched on another rail" {
+  var room = Cloakroom.new(2, 5)
+  for rail, distance in [40, 10] {
+    room.add_rail(100)
+    room.add_counter(Station { rail, position: 0 })
+    expect room.check_in(rail, rail)
+    for _ in 0..distance { room.turn(rail, :backward) }
+  }
+
+  expect room.ask(0, 0)
+  for _ in 0..5 { room.tick() }
+  expect room.ask(1, 1)
+  room.hurry(1)
+  expect first_served(edit room) == (0, 5 + 40) and room.waiting.is_empty()
+}
+
+test "whatever is hurried, every coat gets out of a packed tangle, and the overdue go first" (
+  seed: u32,
+  patience: u8,
+) {
+  var rng = random.new(seed)
+  var room = packed_tangle(edit rng, patience)
+  var controller = Controller.new(room, []), asked = 0
+
+  // One player is always changing their mind, and the other waits for each coat.
+  fickleness = each(0.5, 0.0)
+  while asked < 100 or not room.waiting.is_empty() {
+    expect room.now < 100_000
+    while asked < 100 and rng.chance(0.7) {
+      _ = room.ask(asked, rng.below(room.counters.size))
+      asked += 1
+    }
+
+    if not room.waiting.is_empty() and (room.hurried is none or rng.chance(fickleness)) {
+      room.hurry(room.waiting[rng.below(room.waiting.size)])
+    }
+
+    served = controller.step(edit room)
+    if room.waiting.first() is some(oldest) and room.tickets[oldest] is some(left) {
+      was_overdue = room.now - 1 - left.since >= patience
+      expect not was_overdue or served.all(errand => errand.ticket.since <= left.since)
+    }
+  }
+
+  expect room.rails.places.all(place => place is none)
+}

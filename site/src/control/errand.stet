@@ -74,11 +74,12 @@ fn Errand.can_use(self, exit: Exit, room: Cloakroom, routes: Routes) -> Bool {
 
 // The last few hooks of a rail are kept for the oldest requests. Newer ones would otherwise fill
 // the way to the counter, and then have to wait there for the very coats that they're blocking.
+// A hurried coat may have any of those hooks but the very last.
 fn Errand.fits_on(self, rail: Rail, room: Cloakroom) -> Bool {
   oldest = room.waiting[0]
   if @guest == oldest { return true }
   is_as_old = room.tickets[oldest]?.since == @ticket.since
-  has_room(rail) and (is_as_old or rail.room() * 8 > rail.size())
+  has_room(rail) and (is_as_old or room.hurried == @guest or rail.room() * 8 > rail.size())
 }
 
 // How far the coat's rail has to turn, each way, to bring it to this exit.
@@ -96,5 +97,5 @@ pub fn Errand.stop_at(self, exit: Exit, room: Cloakroom) -> Stop {
 pub fn Errand.nearest_stop(self, room: Cloakroom, routes: Routes) -> Stop? {
   @exits(room, routes)
     .map(exit => @stop_at(exit, room))
-    .min_by(stop => min(stop.ahead, stop.behind))
+    .min_by(stop => stop.distance())
 }

@@ -2,10 +2,10 @@
 // coats that want one exit past it, in the order that they come round. Once a request is overdue,
 // the rails that it needs drop whatever they're doing.
 import ../rules/cloakroom { Cloakroom, is_same_moment }
-import ../rules/rails { Station }
 import ./errand { Errand, Exit, accounts_for }
+import ./hurrying { Dash }
 import ./routes { Routes }
-import ./steering { Order, Orders, bring_nearest }
+import ./steering { Order, Orders, bring_empty_hook }
 import ./sweep { Stop, Sweep }
 
 const ticks_between_plans = 20
@@ -25,8 +25,12 @@ pub data Haul {
 pub fn hand_on(edit room: Cloakroom, routes: Routes) -> List<Errand> {
   claim is_same_moment(old room, room) and accounts_for(result, old room, room)
 
+  dash = Dash.of(room, routes)
   for index in 0..room.rails.crossings.size {
-    if Errand.at(:crossing(index), room, routes) is not none { _ = room.cross(index) }
+    errand = Errand.at(:crossing(index), room, routes) else continue
+    next = room.rails.crossings[index].to.rail
+    if dash is some(hurried) and hurried.keeps_off(errand, next, room) { continue }
+    _ = room.cross(index)
   }
 
   var served = List<Errand>()
@@ -42,9 +46,19 @@ pub fn steer(edit hauls: List<Haul>, edit orders: Orders, room: Cloakroom, route
   is_stale = hauls.is_empty() or hauls.any(haul => haul.is_finished(room, routes))
   if is_stale or room.now % ticks_between_plans == 0 { hauls = choose_hauls(hauls, room, routes) }
 
-  for haul in hauls {
-    if orders.is_free(haul.rail) { haul.give_orders(edit orders, hauls, room, routes) }
+  // A hurried coat can't be served before an older one that's overdue, so it would wait forever if
+  // it took that coat's rails.
+  if Dash.of(room, routes) is some(dash) {
+    for haul in hauls {
+      if haul.is_overdue and haul.since < dash.errand.ticket.since {
+        haul.give_orders(edit orders, hauls, room, routes)
+      }
+    }
+
+    dash.give_orders(edit orders, room)
   }
+
+  for haul in hauls { haul.give_orders(edit orders, hauls, room, routes) }
 
   for edit haul in hauls {
     if orders.by_rail[haul.rail] is some(:turn(direction)) {
@@ -54,6 +68,7 @@ pub fn steer(edit hauls: List<Haul>, edit orders: Orders, room: Cloakroom, route
 }
 
 fn Haul.give_orders(self, edit orders: Orders, hauls: [Haul], room: Cloakroom, routes: Routes) {
+  if not orders.is_free(@rail) { return }
   is_stuck = @is_stuck(room, routes)
   orders.give(@rail, if is_stuck { :hold } else { @onward() else :hold })
   :crossing(index) = @exit else return
@@ -65,10 +80,6 @@ fn Haul.give_orders(self, edit orders: Orders, hauls: [Haul], room: Cloakroom, r
   if own_haul is none or is_stuck {
     orders.give(far_end.rail, own_haul?.onward() else bring_empty_hook(far_end, room))
   }
-}
-
-fn bring_empty_hook(station: Station, room: Cloakroom) -> Order {
-  bring_nearest(room.rails.all[station.rail], station.position, load => load is none) else :hold
 }
 
 fn Haul.onward(self) -> Order? { :turn(try @sweep.direction()) }

@@ -1,5 +1,6 @@
 // What each rail is told to do in one tick, and the sums that help to decide it.
-import ../rules/rails { Coat, Direction, Rail, Rails }
+import ../rules/cloakroom { Cloakroom }
+import ../rules/rails { Coat, Direction, Rail, Rails, Station }
 
 pub type Order = hold | turn(Direction)
 
@@ -45,4 +46,8 @@ pub fn bring_nearest(rail: Rail, position: Size, is_wanted: fn(Coat?) -> Bool) -
   }
 
   none
+}
+
+pub fn bring_empty_hook(station: Station, room: Cloakroom) -> Order {
+  bring_nearest(room.rails.all[station.rail], station.position, load => load is none) else :hold
 }

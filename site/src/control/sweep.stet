@@ -5,6 +5,9 @@ import ../rules/rails { Direction }
 // its rail.
 pub data Stop { ahead: Size, behind: Size }
 
+// By the shorter way round.
+pub fn Stop.distance(self) -> Size { min(@ahead, @behind) }
+
 // A rail's plan to visit every position from `behind` steps back to `ahead` steps on.
 pub data Sweep { ahead: Size = 0, behind: Size = 0 }
 

@@ -162,7 +162,7 @@ fn progress_of(errand: Errand, evening: Evening) -> Text {
   }
 
   stop = errand.nearest_stop(room, routes) else return "It's waiting for room on the next loop."
-  hooks = min(stop.ahead, stop.behind).with_noun("hook", "hooks")
+  hooks = stop.distance().with_noun("hook", "hooks")
   transfers = routes.transfers[errand.ticket.counter][errand.hook.rail] else 0
   if transfers == 0 { return "It's {hooks} from the counter." }
   "It's {hooks} from a transfer point, with {transfers.with_noun("transfer", "transfers")} to go."
