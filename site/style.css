@@ -54,6 +54,11 @@ aside { position: fixed; top: 78px; padding: 10px 12px; border-radius: 6px; back
 .lamp-key li { display: flex; align-items: center; gap: 6px; margin: 0; white-space: nowrap; }
 .lamp { box-sizing: border-box; width: 10px; height: 10px; border: 2px solid; border-radius: 50%; box-shadow: 0 0 0 2px black; }
 
+/* The heading and the story have room for two lines each, so that the button holds still. */
+.followed:has(.hurry) { display: grid; grid-template-rows: auto 1fr auto; min-height: var(--followed-height, 7.6rem); }
+.followed:has(.hurry) .story { margin-bottom: 4px; }
+.hurry { width: 9rem; height: 36px; min-height: 0; margin-bottom: 10px; pointer-events: auto; }
+
 .delegations { right: 18px; display: grid; grid-template-columns: auto auto; gap: 0 14px; }
 .delegations h2 { grid-column: 1 / -1; margin-bottom: 4px; }
 .delegations .name {
@@ -217,6 +222,17 @@ dialog.help { width: min(38rem, 92vw); max-width: none; }
 
 @media (max-width: 860px) and (max-height: 760px) and (min-aspect-ratio: 3/2) {
   .trial-panel { width: min(50vw - 12px, 21.5rem); max-height: calc(100dvh - 110px); }
+}
+
+/* A coat that can be hurried has the notes to itself, or its button would be under the bottom bar. */
+@media (max-height: 640px), (max-width: 860px) and (max-height: 760px) {
+  .notes:has(.hurry) { z-index: 1; }
+  .notes:has(.hurry) > :not(.followed) { display: none; }
+}
+
+/* On a phone that's on its side, the top bar is lower, and the heading and the story take a line each. */
+@media (min-width: 520px) and (max-width: 860px) and (max-height: 480px) {
+  .notes:has(.hurry) { --followed-height: 0; top: 92px; padding-top: 2px; }
 }
 
 @media (pointer: coarse) {

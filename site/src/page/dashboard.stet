@@ -4,7 +4,7 @@ import ../evening { Phase }
 import ../scene/ink { channels }
 import ../scene/lamps { Signal }
 import ./session
-import ./status { in_seconds, summary }
+import ./status { Story, in_seconds, summary }
 
 // The parts of an evening, and the ticks that they start at.
 const parts: List<(Phase, Int)> = [
@@ -66,10 +66,7 @@ pub view Notes() {
     <p class="caption">{report.caption}</p>
     if report.advice is some(advice) { <p class="advice">{advice}</p> }
     if report.waiting > 0 { <LampKey/> }
-    if report.followed is some(story) {
-      <h2>{story.title}</h2>
-      <p class="story">{story.news}</p>
-    }
+    if report.followed is some(story) { <Followed story={story}/> }
     if report.last_result is some(result) {
       <h2>
         if report.phase == :closed { "Tonight" } else { "Last time" }
@@ -77,6 +74,27 @@ pub view Notes() {
       <p class="result">{summary(result)}</p>
     }
   </aside>
+}
+
+view Followed(story: Story) {
+  is_hurried = story.haste == :hurried
+
+  <div class="followed">
+    <h2>
+      {story.title}
+      if is_hurried { ", being hurried" }
+    </h2>
+    <p class="story">{story.news}</p>
+    if story.haste != :off_the_rails {
+      <button
+        class="hurry small"
+        class.primary={is_hurried}
+        on.click={session.send(if is_hurried { :stop_hurrying } else { :hurry(story.guest) })}
+      >
+        if is_hurried { "Stop hurrying" } else { "Hurry this coat" }
+      </button>
+    }
+  </div>
 }
 
 view LampKey() {

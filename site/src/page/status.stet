@@ -5,7 +5,7 @@ import ../crowd/crowd { Visit }
 import ../crowd/program { keynote_ends, keynote_starts, ticks_per_second }
 import ../crowd/tally { Tally, long_wait }
 import ../evening { Evening, Phase }
-import ../rules/cloakroom { Guest }
+import ../rules/cloakroom { Cloakroom, Guest }
 import ../world { World }
 
 // `percent_done` is how far the current phase has got. `capacity` is in coats.
@@ -26,7 +26,10 @@ pub data Status {
 }
 
 // What's happening to one coat.
-pub data Story { title: Text, news: Text }
+pub data Story { guest: Guest, title: Text, news: Text, haste: Haste }
+
+// A coat that isn't on the rails can't be hurried.
+pub type Haste = off_the_rails | unhurried | hurried
 
 // The three things that a waiting guest can be doing.
 spec fn is_walking(guest: Guest, evening: Evening) -> Bool {
@@ -128,8 +131,9 @@ fn story_of(guest: Guest, evening: Evening) -> Story {
   claim result.news.starts_with("Its owner is in line") == is_standing_in_line(guest, evening)
 
   title = "Coat {(guest + 1).with_commas()}, {evening.delegations[guest].title}"
+  haste = haste_of(guest, evening.room)
   if Errand.of(guest, evening.room) is some(errand) {
-    return Story { title, news: progress_of(errand, evening) }
+    return Story { guest, title, news: progress_of(errand, evening), haste }
   }
 
   news = match evening.crowd.stages[guest] {
@@ -141,7 +145,12 @@ fn story_of(guest: Guest, evening: Evening) -> Story {
     :gone => "It has gone home with its owner."
   }
 
-  Story { title, news }
+  Story { guest, title, news, haste }
+}
+
+fn haste_of(guest: Guest, room: Cloakroom) -> Haste {
+  if room.rails.places[guest] is none { return :off_the_rails }
+  if room.hurried == guest { :hurried } else { :unhurried }
 }
 
 fn place_in_line(guest: Guest, visit: Visit, evening: Evening) -> Text {
