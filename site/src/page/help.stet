@@ -60,6 +60,21 @@ pub view Help() {
         </li>
         <li>"In a quiet spell, loops that are joined sort each other's coats into bands."</li>
       </ul>
+      <h3>"Hurrying a coat"</h3>
+      <ul>
+        <li>
+          "Click a coat with Look to follow it, and press \"Hurry this coat\" under its story. Its owner still walks to the counter, and takes their turn in line."
+        </li>
+        <li>
+          "Once their ticket is taken, their coat comes first. Its loop turns the shorter way to the counter, or to the nearest transfer point that leads there, and the next loop holds out an empty hook. The other loops carry on."
+        </li>
+        <li>
+          "Even a hurried coat waits for an older ticket that's overdue, and for room on the next loop."
+        </li>
+        <li>
+          "Hurrying ends when the coat is handed back, when you stop it or stop following that coat, or when the evening starts again. The guest counts in the evening's figures, but a trial is never hurried."
+        </li>
+      </ul>
       <h3>"Trying a plan out"</h3>
       <ul>
         <li>
