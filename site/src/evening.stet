@@ -6,7 +6,10 @@ import ./crowd/program {
   Delegation, Party, Program, keynote_ends, keynote_starts, ticks_per_second,
 }
 import ./plan/plan { Piece, Plan }
-import ./rules/cloakroom { Cloakroom, Guest, has_overdue_ticket, is_next_moment, tickets_at }
+import ./rules/cloakroom {
+  Cloakroom, Guest, differs_only_in_hurry, has_overdue_ticket, hurries_until_handed_back,
+  is_next_moment, tickets_at,
+}
 import ./rules/rails { stands_still }
 
 // How long a ticket can be in before it's overdue.
@@ -38,19 +41,7 @@ pub type Evening {
   claim @room.patience == 30 * ticks_per_second
   claim every counter in 0..@room.counters.size { tickets_at(counter, @room) <= 300 }
   // No clerk has taken a ticket from behind someone who's still in line.
-  claim every guest, held in @room.tickets {
-    if held is some(ticket) {
-      @crowd.stages[guest] is :collecting(visit)
-        and visit.reached <= ticket.since
-        and every other, stage in @crowd.stages {
-          if stage is :collecting(passed)
-              and passed.counter == ticket.counter
-              and passed.reached < visit.reached {
-            @room.tickets[other] is not none
-          }
-        }
-    }
-  }
+  claim takes_tickets_in_turn(@crowd, @room)
   // No clerk takes a ticket while one is overdue.
   claim every method {
     if has_overdue_ticket(old @room) {
@@ -58,9 +49,31 @@ pub type Evening {
     }
   }
   claim every method { guests_leave_with_their_coats(old self, self) }
+  claim every method except [hurry] { hurries_until_handed_back(old @room, @room) }
   claim every method except [step] {
     @room.now == old @room.now and stands_still(old @room.rails, @room.rails)
   }
+
+spec fn takes_tickets_in_turn(crowd: Crowd, room: Cloakroom) -> Bool {
+  every guest, held in room.tickets {
+    if held is some(ticket) {
+      crowd.stages[guest] is :collecting(visit)
+        and visit.reached <= ticket.since
+        and every other, stage in crowd.stages {
+          if stage is :collecting(passed)
+              and passed.counter == ticket.counter
+              and passed.reached < visit.reached {
+            room.tickets[other] is not none
+          }
+        }
+    }
+  }
+}
+
+proof fn lines_keep_their_order(crowd: Crowd, room: Cloakroom) {
+  require agrees(crowd, room)
+  claim takes_tickets_in_turn(crowd, room)
+}
 
 // A guest whose coat is on the rails goes home just when it comes off them, and nobody comes back.
 spec fn guests_leave_with_their_coats(before: Evening, after: Evening) -> Bool {
@@ -76,6 +89,8 @@ spec fn guests_leave_with_their_coats(before: Evening, after: Evening) -> Bool {
 }
 
 pub fn Evening.new(plan: Plan, take program: Program) -> Evening {
+  claim result.room.hurried is none
+
   room = Cloakroom.new(program.delegations.size, patience)
   var evening = Evening {
     crowd: Crowd.new(program.delegations.size),
@@ -114,7 +129,16 @@ pub fn Evening.send_home(edit self, guest: Guest) {
 }
 
 // Hurries a guest's coat, or with none stops hurrying.
-pub fn Evening.hurry(edit self, guest: Guest?) { @room.hurry(guest) }
+pub fn Evening.hurry(edit self, guest: Guest?) {
+  spec is_hanging = guest is some(coat) and (old @room).rails.places[coat] is not none
+  claim @room.hurried == if is_hanging { guest } else { none }
+
+  // Nothing else changes, so hurrying that ends before the next tick leaves no trace.
+  claim identical(self, Evening { ..old self, room: @room })
+  claim differs_only_in_hurry(old @room, @room)
+
+  @room.hurry(guest)
+}
 
 pub fn Evening.phase(self) -> Phase {
   claim (result == :closed) == @crowd.stages.all(stage => stage == :gone)
@@ -146,8 +170,10 @@ pub fn Evening.step(edit self) {
   @crowd.check_in(edit @room, @controller.routes)
   @crowd.hand_in_tickets(edit @room)
   spec before = @room
+  prove before.hurried == old @room.hurried
   served = @controller.step(edit @room, @chore())
   @crowd.take_coats(served, proof_only(before), @room)
+  proof lines_keep_their_order(@crowd, @room)
 }
 
 pub fn Evening.chore(self) -> Chore {

@@ -37,6 +37,8 @@ pub type World {
   ticks_closed: Int = 0,
   unspent: F32 = 0,
 }
+  // Only the followed coat is ever hurried.
+  claim @evening.room.hurried is none or @evening.room.hurried == @scene.followed
 
 // The first evening starts `head_start` ticks in.
 pub fn World.new(take plan: Plan, head_start: Int = 0) -> World {

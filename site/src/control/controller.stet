@@ -1,7 +1,9 @@
 // The controller decides, tick by tick, how each rail turns and which coats cross. It can only act
 // through the Cloakroom, so a mistake here can make guests wait but can't break a rule.
 import ../crowd/program { Delegation }
-import ../rules/cloakroom { Cloakroom, has_same_fixtures, is_next_moment }
+import ../rules/cloakroom {
+  Cloakroom, has_same_fixtures, hurries_until_handed_back, is_next_moment,
+}
 import ../rules/rails { is_unturned, is_within_one_hook }
 import ./errand { Errand, accounts_for }
 import ./fetching { Haul }
@@ -31,6 +33,7 @@ pub fn Controller.survey(edit self, room: Cloakroom) { @routes = Routes.of(room)
 pub fn Controller.step(edit self, edit room: Cloakroom, chore: Chore = :rest) -> List<Errand> {
   claim is_next_moment(old room, room)
   claim accounts_for(result, old room, room)
+  claim hurries_until_handed_back(old room, room)
 
   // A rail is turned at most once, so it can't go far and come back within the tick.
   claim before Cloakroom.turn(_, rail, _) { not Cloakroom.turn(rail: rail) called }

@@ -76,6 +76,8 @@ fn Errand.can_use(self, exit: Exit, room: Cloakroom, routes: Routes) -> Bool {
 // the way to the counter, and then have to wait there for the very coats that they're blocking.
 // A hurried coat may have any of those hooks but the very last.
 fn Errand.fits_on(self, rail: Rail, room: Cloakroom) -> Bool {
+  claim if result and @guest != room.waiting[0] { rail.room() > 1 }
+
   oldest = room.waiting[0]
   if @guest == oldest { return true }
   is_as_old = room.tickets[oldest]?.since == @ticket.since
@@ -95,7 +97,5 @@ pub fn Errand.stop_at(self, exit: Exit, room: Cloakroom) -> Stop {
 
 // The same for whichever exit is nearest, or none while the coat has to stay on its rail.
 pub fn Errand.nearest_stop(self, room: Cloakroom, routes: Routes) -> Stop? {
-  @exits(room, routes)
-    .map(exit => @stop_at(exit, room))
-    .min_by(stop => stop.distance())
+  @exits(room, routes).map(exit => @stop_at(exit, room)).min_by(stop => stop.distance())
 }

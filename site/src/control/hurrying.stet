@@ -10,6 +10,10 @@ pub data Dash { errand: Errand, exit: Exit }
 // There's none while the coat has no room on any next rail. Its rails can only make some by going
 // on with their usual work.
 pub fn Dash.of(room: Cloakroom, routes: Routes) -> Dash? {
+  claim if result is some(dash) {
+    room.hurried == dash.errand.guest and room.tickets[dash.errand.guest] is not none
+  }
+
   errand = try Errand.of(try room.hurried, room)
 
   // It's brought to the counter even if it will have to wait there for an overdue ticket.

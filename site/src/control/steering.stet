@@ -28,8 +28,20 @@ pub spec fn keeps_spare_hooks(before: Rails, after: Rails) -> Bool {
 
 pub fn percent_full(rail: Rail) -> Int { rail.coat_count * 100 / rail.size() }
 
+spec fn hooks_between(one: Int, other: Int, rail: Rail) -> Int {
+  min((one - other).abs(), rail.size() - (one - other).abs())
+}
+
 // The order that brings a hook to a position by the shorter way round.
 pub fn bring(rail: Rail, hook: Size, position: Size) -> Order {
+  require hook < rail.size() and position < rail.size()
+  spec at = rail.position_of(hook)
+  claim match result {
+    :hold => at == position
+    :turn(direction) => hooks_between(rail.wrap(at + direction.step), position, rail)
+      == hooks_between(at, position, rail) - 1
+  }
+
   ahead = rail.wrap(position - rail.position_of(hook))
   if ahead == 0 { return :hold }
   :turn(if ahead * 2 <= rail.size() { :forward } else { :backward })

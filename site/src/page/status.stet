@@ -129,6 +129,9 @@ fn advice(evening: Evening) -> Text? {
 fn story_of(guest: Guest, evening: Evening) -> Story {
   claim result.news.starts_with("Its owner is on the way") == is_walking(guest, evening)
   claim result.news.starts_with("Its owner is in line") == is_standing_in_line(guest, evening)
+  claim result.guest == guest
+  claim (result.haste == :off_the_rails) == (evening.room.rails.places[guest] is none)
+  claim (result.haste == :hurried) == (evening.room.hurried == guest)
 
   title = "Coat {(guest + 1).with_commas()}, {evening.delegations[guest].title}"
   haste = haste_of(guest, evening.room)

@@ -42,6 +42,8 @@ pub type Cloakroom {
         and since(@tickets[@waiting[earlier]]) <= since(@tickets[@waiting[later]])
     }
   }
+  claim if @hurried is some(coat) { @rails.places.get(coat) is some(some(_)) }
+  claim every method except [hurry] { hurries_until_handed_back(old self, self) }
   claim every method { @patience == old @patience and @now >= old @now }
   claim every method except [tick] { @now == old @now }
   claim every method except [turn] { stands_still(old @rails, @rails) }
@@ -78,6 +80,19 @@ spec fn overdue_tickets_go_first(before: Cloakroom, after: Cloakroom) -> Bool {
   every guest, held in before.tickets {
     if held is some(served) and after.tickets[guest] is none { not is_held_up(before, served) }
   }
+}
+
+// No coat has begun to be hurried, and one that was still is, unless it has left the rails.
+pub spec fn hurries_until_handed_back(before: Cloakroom, after: Cloakroom) -> Bool {
+  if before.hurried is some(coat) and after.rails.places.get(coat) is some(some(_)) {
+    after.hurried == coat
+  } else {
+    after.hurried is none
+  }
+}
+
+pub spec fn differs_only_in_hurry(before: Cloakroom, after: Cloakroom) -> Bool {
+  identical(after, Cloakroom { ..before, hurried: after.hurried })
 }
 
 spec fn is_held_up(room: Cloakroom, ticket: Ticket) -> Bool {
@@ -127,7 +142,7 @@ pub spec fn holds_the_same(before: Cloakroom, after: Cloakroom) -> Bool {
 }
 
 pub fn Cloakroom.new(guest_count: Size, patience: Size) -> Cloakroom {
-  claim result.patience == patience
+  claim result.patience == patience and result.hurried is none
 
   Cloakroom { rails: Rails.new(guest_count), tickets: List.filled(guest_count, none), patience }
 }

@@ -5,6 +5,7 @@ import ../evening { Evening }
 import ../plan/plan { Plan }
 
 pub type Rehearsal { evening: Evening }
+  claim @evening.room.hurried is none
 
 // `number` picks the crowd, as it does for the evening on show.
 pub fn Rehearsal.new(plan: Plan, number: Int) -> Rehearsal {
