@@ -170,7 +170,6 @@ pub fn Evening.step(edit self) {
   @crowd.check_in(edit @room, @controller.routes)
   @crowd.hand_in_tickets(edit @room)
   spec before = @room
-  prove before.hurried == old @room.hurried
   served = @controller.step(edit @room, @chore())
   @crowd.take_coats(served, proof_only(before), @room)
   proof lines_keep_their_order(@crowd, @room)

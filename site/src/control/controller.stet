@@ -55,6 +55,8 @@ pub fn Controller.step(edit self, edit room: Cloakroom, chore: Chore = :rest) ->
 
   for rail, order in orders.by_rail {
     invariant every later: Size { later < rail or not Cloakroom.turn(rail: later) called }
+
+    // The rails that have had their orders have turned by at most a hook, and the rest not at all.
     invariant every index, before in old room.rails.all {
       if index < rail {
         is_within_one_hook(before, room.rails.all[index])
