@@ -20,7 +20,7 @@ These are **proved**, of every move that a controller could make (site/src/rules
 - A loop turns as a whole, so a turn moves every coat on it one place the same way. No other move turns a loop.
 - A coat changes hooks only at a transfer point, when it's lined up with an empty hook.
 - A guest is only ever handed their own coat. A coat comes off the rails only at the counter where its owner has handed in a ticket, and a ticket stands until then.
-- Nobody is served, at any counter, while a ticket from an earlier round than theirs is overdue. Otherwise, a guest whose coat is at their counter is never refused it. Nothing is proved about the order of serving within a round, and a guest who's in line at one counter can be passed at another.
+- Nobody is served, at any counter, while a ticket from an earlier round than theirs is overdue. That goes for a hurried coat too. Otherwise, a guest whose coat is at their counter is never refused it. Nothing is proved about the order of serving within a round, and a guest who's in line at one counter can be passed at another.
 
 These are **proved** of every evening, whatever its plan and its crowd, and whatever the player builds or asks for (site/src/evening.stet):
 - A loop turns by at most one hook in a tick, and never between ticks. The controller can't build anything.
@@ -32,6 +32,7 @@ These are **proved** of every evening, whatever its plan and its crowd, and what
 - At each counter, tickets are taken in the order that the guests reached it. None is taken before its guest is there, or while someone who got there sooner is left in line.
 - A guest who's waiting is exactly one of these: walking to a counter, in line, or with their ticket handed in. The figure that's worked out for "Waiting" counts them all, and the one for "In line" counts just those in line. A guest's story says "on the way" just when they're walking, and "in line" just when they are (page/status.stet). The numbers in the story, and that the page shows these figures and words, are only tested.
 - As many guests are counted at the loops as have been served, and as many at the counters. Their time in line and their fetch time add up to their waits, in total.
+- Only the followed coat is ever hurried (world.stet), and only while it's on the rails. A new evening has none hurried, and nor does any evening of a trial (trial/rehearsal.stet). An evening that's left to itself never begins to hurry a coat, and stops just when it's handed back. Asking to hurry a coat, or to stop, changes nothing else before the next tick.
 
 These are **proved** of one function each. That the rest of the program calls it at the right time, and acts on its answer, is only tested.
 - When the clerks are asked for a round (crowd/crowd.stet), they take one just when no ticket is overdue or less than four seconds old. Its tickets are all the same age, and come from guests who have reached their counters. A clerk only stops at 300, or when the next guest isn't there yet.
@@ -42,22 +43,25 @@ These are **proved** of one function each. That the rest of the program calls it
 - Adding an entry erases no other until the browser has said that the new one is stored (page/listing.stet).
 - The distance from a coat to a given exit is right, each way round (control/errand.stet). Choosing the exit is only tested.
 - Given those distances, a sweep passes every coat that it's planned for, and no sweep that turns back at most once is shorter (control/sweep.stet). Each is planned for one exit, and choosing its coats is only tested.
-- Checking in, stowing and combing never fill a loop's last empty hook, which the oldest request may need. That fetching gives it to no other request is only tested.
+- Checking in, stowing and combing never fill a loop's last empty hook, which the oldest request may need. A request that isn't the oldest, hurried or not, is never found to fit on that hook (control/errand.stet). That fetching goes by this is only tested.
+- The order that brings a hook to a place takes it one hook nearer by the shorter way, or holds it if it's there (control/steering.stet). That a hurried coat's loop is given that order is only tested.
+- A story marks its coat as on the rails, and as hurried, just when it is (page/status.stet). That the button and the heading go by those marks is only tested.
 
 The **compiler checks** that a trial's evenings reach nothing but a copy of the plan, that playing one builds nothing and sends nobody home early, and that trying a plan neither sends a command to the evening on show nor saves a plan.
 
 A proof says nothing about a tick that panics. These are **checked at run time**, and panic if they're false: that no guest arrives twice, that a comb's transfer point is still there, that a report has four evenings and only its own plan's loops, and that there's a way from a guest's coat to some counter. Indexes and sums are checked too, wherever the compiler can't show that they're safe.
 
 These are **only tested**:
-- Every coat does come back in the end. The tests run the three plans at full size, small rails that are packed and joined at random, and a player who builds at random during the evening. Even at one jammed counter, everyone is seated before the rush.
+- Every coat does come back in the end. The tests run the three plans at full size, small rails that are packed and joined at random, and a player who builds at random during the evening, each with and without hurrying. Even at one jammed counter, everyone is seated before the rush.
 - The cloakroom takes as many coats as the page says that it has room for, unless a counter jams.
 - A loop drops its other work to go straight for an overdue coat, and the next loop has an empty hook ready for it.
+- A hurried coat takes the nearest way, finds an empty hook held out, and gives way to older overdue coats. That its button works by mouse, touch and keyboard, and is in view in windows from 320 by 568 and 568 by 320.
 - A quiet spell gathers each delegation's coats into bands.
 - What may be built, that the cloakroom matches its plan, when an evening is played again, and that the page runs it at the chosen speed.
 - That the player's plan is kept through a reload, Undo, Redo and a second tab.
 - That a trial gives what its evenings do when they're watched, that its figures stay with its plan, and that any change of plan stops it. The ranking, the three slowest loops, the shading and what Look finds.
 - That the list is kept through a reload, a second tab, a damaged entry and a browser that's full.
-- That on the three ready-made plans, each guest of the first evening gets their coat at the same tick as was recorded.
+- That on the three ready-made plans, each guest of the first evening gets their coat at the same tick as was recorded, if no coat is hurried.
 - That a finger sends a delegation home only by its own button, and that the figures, the delegations and the trials' panel fit windows from 320 pixels wide.
 - Drawing, picking, panning and zooming, by mouse, touch and keyboard. The fingers are Chromium's simulated ones, and no real phone has been tried.
 - The figures on the page, and that the picture shows the coats, guests, lamps, rails, transfer points and counters where they are. That the lamps differ from each other and from the coats is tested by their colors, and how easily a person tells them apart was judged by eye. The coats' tailoring, their swinging and hopping, and the floor have only been looked at. The tests' GPU is drawn in software, so the frame rate on a real one hasn't been measured.
@@ -102,6 +106,7 @@ And these are the details:
 - "The nearest transfer point that leads there" is the nearest of those that are on a way with the fewest transfers, and whose next loop has room.
 - The next loop takes no other wanted coat until the hurried one has crossed, unless an older ticket is overdue. Wanted coats still leave both loops if they happen to line up.
 - Clicking the same coat again, skipping ahead, trying the plan or building a piece doesn't end hurrying. Whatever plays the evening again does.
+- In a window of 640 pixels or less in height, or 760 if it's 860 or less in width, the story and its button take the place of the other notes while the coat is on the rails. Whatever hides the notes hides the button too, and hurrying goes on.
 
 ## The code
 It's all in site/src. Start with evening.stet, which runs one tick.
@@ -109,7 +114,7 @@ It's all in site/src. Start with evening.stet, which runs one tick.
 | | |
 |-|-|
 | rules/ | The rails and the cloakroom, in whole numbers. Nothing else can move a coat. |
-| control/ | The controller, which fetches, stows and combs by asking the cloakroom for moves. |
+| control/ | The controller, which fetches, hurries, stows and combs by asking the cloakroom for moves. |
 | crowd/ | The made-up guests, and their lines. agreement.stet says how they match what the cloakroom holds. |
 | plan/ | Floor plans, and turning strokes into pieces of them. |
 | trial/ | Evenings that are played unseen, their report, and the rules of the list. |
