@@ -15,12 +15,17 @@ A cloakroom of linked revolving rails, seen from above and drawn in the browser 
 - **Use the keyboard.** Tab to the hall, and a sight appears in the middle. The arrows move the hall under it, + and - zoom, Enter clicks, and Space starts and ends a drag.
 
 ## The rules that it keeps
+An evening runs in *ticks*, 80 to a second, and in each a *controller* chooses how the loops turn and which coats move. Clerks take tickets together, in *rounds*. Skipping back or changing plans starts an evening afresh.
+
+No proof covers the controls or the screen, so it's only tested that a click does what it should, and that what's been worked out is what's shown. It's also only tested that every coat comes back in the end.
+
 These are **proved**, of every move that a controller could make (site/src/rules):
 - A hook holds at most one coat. A coat that's been hung up is on exactly one hook, until it's handed back.
 - A loop turns as a whole, so a turn moves every coat on it one place the same way. No other move turns a loop.
 - A coat changes hooks only at a transfer point, when it's lined up with an empty hook.
 - A guest is only ever handed their own coat. A coat comes off the rails only at the counter where its owner has handed in a ticket, and a ticket stands until then.
-- Nobody is served, at any counter, while a ticket from an earlier round than theirs is overdue. That goes for a hurried coat too. Otherwise, a guest whose coat is at their counter is never refused it. Nothing is proved about the order of serving within a round, and a guest who's in line at one counter can be passed at another.
+- Nobody is served, at any counter, while a ticket from an earlier round than theirs is overdue. That goes for a hurried coat too. Nothing is proved about the order of serving within a round, and a guest who's in line at one counter can be passed at another.
+- Once a guest's ticket has been taken and their coat is at their counter, only such an overdue ticket can stop it being handed over. That the controller then does hand it over is only tested.
 
 These are **proved** of every evening, whatever its plan and its crowd, and whatever the player builds or asks for (site/src/evening.stet):
 - A loop turns by at most one hook in a tick, and never between ticks. The controller can't build anything.
@@ -30,24 +35,24 @@ These are **proved** of every evening, whatever its plan and its crowd, and what
 - Nobody who has been told to go home is left in their seat. That each party is told at its time is only tested.
 - A guest who's waiting to check in or to hand in a ticket has exactly one place in their counter's line. A guest's ticket is at the counter that they walked to.
 - At each counter, tickets are taken in the order that the guests reached it. None is taken before its guest is there, or while someone who got there sooner is left in line.
-- A guest who's waiting is exactly one of these: walking to a counter, in line, or with their ticket handed in. The figure that's worked out for "Waiting" counts them all, and the one for "In line" counts just those in line. A guest's story says "on the way" just when they're walking, and "in line" just when they are (page/status.stet). The numbers in the story, and that the page shows these figures and words, are only tested.
-- As many guests are counted at the loops as have been served, and as many at the counters. Their time in line and their fetch time add up to their waits, in total.
-- Only the followed coat is ever hurried (world.stet), and only while it's on the rails. A new evening has none hurried, and nor does any evening of a trial (trial/rehearsal.stet). An evening that's left to itself never begins to hurry a coat, and stops just when it's handed back. Asking to hurry a coat, or to stop, changes nothing else before the next tick.
+- A guest who's waiting is exactly one of these: walking to a counter, in line, or with their ticket handed in. "Waiting" counts them all, and "In line" counts just those in line. A guest's story says "on the way" just when they're walking, and "in line" just when they are (page/status.stet). The numbers in the story, and the top bar's other figures, are only tested.
+- In an evening's figures, the loops' guests add up to the number served, and so do the counters'. The total time in line and the total fetch time add up to the total wait. An evening's longest wait, and its count of coats kept on, are only tested.
+- Only the followed coat is ever hurried (world.stet), and only while it's on the rails. A new evening has none hurried, and nor does any evening of a trial (trial/rehearsal.stet). Hurrying never starts by itself, and ends by itself just when the coat is handed back. Starting or stopping it changes nothing else before the next tick. Nothing proves that a hurried coat comes sooner, and behind overdue tickets it can come later.
 
 These are **proved** of one function each. That the rest of the program calls it at the right time, and acts on its answer, is only tested.
-- When the clerks are asked for a round (crowd/crowd.stet), they take one just when no ticket is overdue or less than four seconds old. Its tickets are all the same age, and come from guests who have reached their counters. A clerk only stops at 300, or when the next guest isn't there yet.
+- When the clerks are asked for a round (crowd/crowd.stet), they take one unless a ticket that they hold is overdue or less than four seconds old. Its tickets are all the same age, and come from guests who have reached their counters. A clerk only stops at 300, or when the next guest isn't there yet.
 - When guests are handed their coats, the count of long waits goes up by just those who reached the counter 30 seconds ago or more.
 - When a ticket is taken, it names the loop that its coat is on. When the coat is handed back, its guest is counted once at that loop, with the time since the ticket was taken, and once at the ticket's counter, with the time in line before that. No other loop or counter changes.
-- A report's overall counts and total wait, and each loop's and counter's figures, are the sums of its evenings', and its longest wait is the longest of theirs (trial/report.stet). An average is rounded to the nearest tenth of a second, halves up. Turning those into the words on the page is only tested.
-- The entries that are picked to leave the list are just the unnamed ones with six or more unnamed ones tried later (trial/logbook.stet). A plan that's tried again keeps its entry and its title, and becomes the latest tried. A new plan's numbered title is one that no entry has. The plan that a report is compared with is the other one that was tried last before it.
+- A report's overall counts and total wait, and each loop's and counter's figures, are the sums of its evenings', and its longest wait is the longest of theirs (trial/report.stet). Its averages are rounded to the nearest tenth of a second, halves up.
+- An entry is picked to leave "Plans tried" just when the player hasn't named it, and six or more unnamed ones were tried later (trial/logbook.stet). A listed plan that's tried again keeps its entry and its title, and becomes the latest tried. A new plan's numbered title is one that no entry has. A report is compared with the listed plan that was tried last before it.
 - Adding an entry erases no other until the browser has said that the new one is stored (page/listing.stet).
-- The distance from a coat to a given exit is right, each way round (control/errand.stet). Choosing the exit is only tested.
-- Given those distances, a sweep passes every coat that it's planned for, and no sweep that turns back at most once is shorter (control/sweep.stet). Each is planned for one exit, and choosing its coats is only tested.
-- Checking in, stowing and combing never fill a loop's last empty hook, which the oldest request may need. A request that isn't the oldest, hurried or not, is never found to fit on that hook (control/errand.stet). That fetching goes by this is only tested.
-- The order that brings a hook to a place takes it one hook nearer by the shorter way, or holds it if it's there (control/steering.stet). That a hurried coat's loop is given that order is only tested.
-- A story marks its coat as on the rails, and as hurried, just when it is (page/status.stet). That the button and the heading go by those marks is only tested.
+- The distance from a coat to a given *exit*, which is a counter or a transfer point on its loop, is right each way round (control/errand.stet). Choosing the exit is only tested.
+- A loop's *sweep* brings every coat that it's planned for past one exit, and no sweep that turns back at most once is shorter (control/sweep.stet). Choosing its coats is only tested.
+- A loop's last empty hook is kept for the oldest request. Checking coats in, passing them back to make room and combing them into bands never fill it. The check for room on the next loop refuses that hook to any other request, even a hurried one (control/errand.stet).
+- A loop that's steered to bring a hook to a place is told to turn the shorter way, or to hold still if the hook is there (control/steering.stet). That a hurried coat's loop is steered like this is only tested.
+- A followed coat's story is right about whether the coat is on the rails, and whether it's being hurried (page/status.stet).
 
-The **compiler checks** that a trial's evenings reach nothing but a copy of the plan, that playing one builds nothing and sends nobody home early, and that trying a plan neither sends a command to the evening on show nor saves a plan.
+The **compiler checks** that a trial's evenings reach nothing but a copy of the plan, that playing one builds nothing and sends nobody home early, and that trying a plan neither sends a command to the evening on show nor saves over the player's plan.
 
 A proof says nothing about a tick that panics. These are **checked at run time**, and panic if they're false: that no guest arrives twice, that a comb's transfer point is still there, that a report has four evenings and only its own plan's loops, and that there's a way from a guest's coat to some counter. Indexes and sums are checked too, wherever the compiler can't show that they're safe.
 
