@@ -65,6 +65,8 @@ pub fn figures(tab: BrowserTab) -> List<Text> { tab.texts(css(".figures dd")) }
 // In a window of this size a meter is six pixels, and the lectern is at (585, 659).
 fn pixel_of(place: Vec2) -> (F64, F64) { (585.0 + F64(place.x) * 6.0, 659.0 + F64(place.y) * 6.0) }
 
+pub fn at_pixel(x: F32, y: F32) -> Vec2 { vec2(x - 585, y - 659) / 6 }
+
 // Where a place is in a window of any other size, until the view is moved.
 pub fn in_window(tab: BrowserTab, place: Vec2) -> (F64, F64) {
   canvas = tab.bounding_box(css("canvas"))

@@ -1,5 +1,5 @@
 import test_tabs { BrowserTab, css, wait }
-import ../hall_tab { open_hall, three_rings }
+import ../hall_tab { at_pixel, click_at, open_hall, three_rings }
 import ../plan/presets { Preset }
 import ./trial_tab { add_circle, finish_trial, has_report, listed, saved_plan, try_plan }
 
@@ -47,6 +47,30 @@ test "a named plan stays, and the unnamed one that was tried longest ago goes" {
   tab.reload()
   wait(300ms)
   expect listed(tab) == ["Mine", "Plan 2", "Plan 4", "Plan 5", "Plan 6", "Plan 7", "Plan 9"]
+}
+
+test "the best of the player's own plans stays, though six others have been tried since" {
+  set_time_limit(24m)
+  tab = open_hall()
+  for button in ["Pause", "Loop"] { tab.click(button) }
+  click_at(tab, at_pixel(130, 280))
+  try_plan(tab)
+  expect listed(tab) == ["Plan 1"] and tab.texts(css(".score")) == ["0 kept on, average wait 8.3 s"]
+
+  tab.click("Clockwork")
+  try_plan(tab)
+  for place in [at_pixel(60, 230), at_pixel(1110, 250), at_pixel(300, 100), at_pixel(880, 100)] {
+    tab.click("Close the panel")
+    click_at(tab, place)
+    try_plan(tab)
+  }
+
+  for button in ["Plans tried", "Open Plan 1", "Rainbow"] { tab.click(button) }
+  try_plan(tab)
+  tab.reload()
+  wait(300ms)
+  tab.click("Pause")
+  expect listed(tab) == ["Plan 1", "Clockwork", "Plan 3", "Plan 4", "Plan 5", "Plan 6", "Rainbow"]
 }
 
 test "one tab names an entry while another removes one, and neither change is lost" {
