@@ -52,7 +52,7 @@ fn add(entry: Entry) -> Bool {
   claim before erase(_) { store(_) returned true }
 
   if not await store(entry) { return false }
-  for unwanted in @book.surplus() { _ = await erase(unwanted.id) }
+  for unwanted in @book.surplus(Preset.all.map(it => it.plan())) { _ = await erase(unwanted.id) }
   true
 }
 

@@ -79,7 +79,14 @@ pub fn Logbook.put(edit self, take entry: Entry) {
 pub fn Logbook.remove(edit self, id: Str) { @entries.retain(entry => entry.id != id) }
 
 // The entries that have to go: those with no name, apart from the six that were tried last.
-pub fn Logbook.surplus(self) -> List<Entry> {
+pub fn Logbook.surplus(self, ready_made: [Plan]) -> List<Entry> {
+  // One of the player's own plans only goes if another of their own ranks above it.
+  claim every gone in result {
+    ready_made.has(gone.report.plan) or any other in @entries {
+      not ready_made.has(other.report.plan) and outranks(other, gone)
+    }
+  }
+
   claim every gone in result {
     not gone.is_named
       and @entries.count(it => not it.is_named and it.last_tried > gone.last_tried) >= 6
@@ -119,11 +126,17 @@ pub fn Logbook.tried_before(self, entry: Entry) -> Entry? {
 // Each entry with its overall figures, best first.
 pub fn Logbook.ranked(self) -> List<(Entry, Tally)> {
   var ranking = @entries.map(entry => (entry, entry.report.overall()))
-  ranking.sort_with(((one, its), (other, theirs)) => {
-    if its.kept != theirs.kept { return its.kept < theirs.kept }
-    if its.waits().is_quicker_than(theirs.waits()) { return true }
-    not theirs.waits().is_quicker_than(its.waits()) and one.first_tried < other.first_tried
-  })
-
+  ranking.sort_with(((one, its), (other, theirs)) => ranks_above(one, its, other, theirs))
   ranking
+}
+
+fn outranks(one: Entry, other: Entry) -> Bool {
+  ranks_above(one, one.report.overall(), other, other.report.overall())
+}
+
+// Each entry comes with its overall figures, so that a sort adds them up only once.
+fn ranks_above(one: Entry, its: Tally, other: Entry, theirs: Tally) -> Bool {
+  if its.kept != theirs.kept { return its.kept < theirs.kept }
+  if its.waits().is_quicker_than(theirs.waits()) { return true }
+  not theirs.waits().is_quicker_than(its.waits()) and one.first_tried < other.first_tried
 }

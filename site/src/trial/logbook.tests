@@ -18,11 +18,14 @@ fn report_of(number: Int) -> Report {
 
 const reports = List.filled_by(10, number => report_of(number))
 
+// These stand for the ready-made plans. 8 ranks first of all.
+const ready_made = [8, 6, 1]
+
 fn number_of(entry: Entry) -> Size { reports.find(entry.report) else panic("it's one of these") }
 
 fn try_plan(edit book: Logbook, number: Int) {
   book.put(book.entry_for(reports[number], none))
-  for entry in book.surplus() { book.remove(entry.id) }
+  for entry in book.surplus(ready_made.map(it => reports[it].plan)) { book.remove(entry.id) }
 }
 
 fn name(edit book: Logbook, number: Int, title: Str) {
@@ -56,6 +59,10 @@ test "a plan gets its ready-made title, or a number that no entry has, and keeps
 type Number = Int where 0 <= it <= 9
 type Step = try_three(Number, Number, Number) | name(Number) | remove(Number)
 
+fn best_first(earliest: [Int], recent: [Int]) -> List<Int> {
+  earliest.filter(it => recent.has(it)).sorted_by(it => (it % 2, -(it / 4)))
+}
+
 // The model has the plans' numbers in the order that they were last tried, and first tried.
 test "the logbook agrees with plain lists" (steps: List<Step>) {
   var book = Logbook {}, recent = List<Int>(), earliest = List<Int>(), named = Set<Int>()
@@ -66,7 +73,8 @@ test "the logbook agrees with plain lists" (steps: List<Step>) {
         if not recent.has(number) { earliest = earliest.filter(it => it != number) + [number] }
         recent = recent.filter(it => it != number) + [number]
         unnamed = recent.filter(it => not named.has(it))
-        if unnamed.size == 7 { recent.retain(it => it != unnamed[0]) }
+        best = best_first(earliest, recent).first_where(it => not ready_made.has(it))
+        recent.retain(it => it == best or not unnamed[..max(unnamed.size - 6, 0)].has(it))
       }
       :name(number) => if recent.has(number) {
         name(edit book, number, "Plan {number + 9}")
@@ -79,8 +87,7 @@ test "the logbook agrees with plain lists" (steps: List<Step>) {
       }
     }
 
-    expect book.ranked().map(it => Int(number_of(it.0)))
-      == earliest.filter(it => recent.has(it)).sorted_by(it => (it % 2, -(it / 4)))
+    expect book.ranked().map(it => Int(number_of(it.0))) == best_first(earliest, recent)
     for place, number in recent {
       entry = book.entry_of(reports[number].plan) else panic("it's listed")
       expect book.tried_before(entry).map(it => Int(number_of(it))) == recent[..place].last()
