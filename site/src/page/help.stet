@@ -87,7 +87,7 @@ pub view Help() {
           "While the report is open, the loops are shaded by the fetch time of the coats that hung on them when their tickets were taken, and the three slowest are numbered. Look then gives a loop's or a counter's figures. Fold the report to see more of the hall."
         </li>
         <li>
-          "\"Plans tried\" ranks your plans by fewest coats kept on, and then by average wait. It keeps those that you name, and the six others that you tried last."
+          "\"Plans tried\" ranks your plans by fewest coats kept on, and then by average wait. It keeps the best of your own plans, those that you name, and the six unnamed ones that you tried last."
         </li>
       </ul>
       <p>"To play by keyboard, press Tab until a sight appears in the middle of the hall."</p>

@@ -34,7 +34,9 @@ pub view ListView() {
       <ol class="entries">
         for (entry, overall) in @ranking key entry.id { <Listed entry={entry} overall={overall}/> }
       </ol>
-      <p class="muted">"A plan that you name stays. So do the six others that you tried last."</p>
+      <p class="muted">
+        "The best of your own plans stays, named or not. So does any plan that you name, and so do the six unnamed ones that you tried last."
+      </p>
     }
   </div>
 }

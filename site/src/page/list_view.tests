@@ -71,6 +71,7 @@ test "the best of the player's own plans stays, though six others have been trie
   wait(300ms)
   tab.click("Pause")
   expect listed(tab) == ["Plan 1", "Clockwork", "Plan 3", "Plan 4", "Plan 5", "Plan 6", "Rainbow"]
+  expect tab.has_text(css(".trial-panel"), "The best of your own plans stays, named or not.")
 }
 
 test "one tab names an entry while another removes one, and neither change is lost" {

@@ -55,7 +55,7 @@ test "a damaged entry is left out, and costs no other" {
 test "an entry that can't be stored still has its report, and pushes no other out" {
   set_time_limit(6m)
   tab = open_hall(three_rings())
-  for circle in 0..6 {
+  for circle in 0..7 {
     try_plan(tab)
     add_circle(tab, circle)
   }
@@ -64,8 +64,8 @@ test "an entry that can't be stored still has its report, and pushes no other ou
   tab.set_storage_full(true)
   try_plan(tab)
   expect tab.has_text(css(".trial-panel [role=alert]"), "The browser couldn't store this trial")
-  expect overall_rows(tab)[0] == "Kept on 38,208 38,208" and compared_with(tab) == "Plan 6"
-  expect before.size == 6 and listed(tab) == before
+  expect overall_rows(tab)[0] == "Kept on 38,208 38,208" and compared_with(tab) == "Plan 7"
+  expect before.size == 7 and listed(tab) == before
 
   tab.reload()
   wait(300ms)
@@ -74,7 +74,9 @@ test "an entry that can't be stored still has its report, and pushes no other ou
   tab.set_storage_full(false)
   try_plan(tab)
   expect tab.count(css(".trial-panel [role=alert]")) == 0
-  expect listed(tab) == before[1..] + ["Plan 7"]
+
+  // The plans all do equally well, so the first is the best, and the second makes way.
+  expect listed(tab) == before[..1] + before[2..] + ["Plan 8"]
 }
 
 // Kept on, average wait, longest wait, overdue and long waits, in one of the overall columns.

@@ -78,7 +78,8 @@ pub fn Logbook.put(edit self, take entry: Entry) {
 
 pub fn Logbook.remove(edit self, id: Str) { @entries.retain(entry => entry.id != id) }
 
-// The entries that have to go: those with no name, apart from the six that were tried last.
+// The entries that have to go: those with no name, apart from the six that were tried last and the
+// best of the player's own. Every plan is the player's own, unless it's in `ready_made`.
 pub fn Logbook.surplus(self, ready_made: [Plan]) -> List<Entry> {
   // One of the player's own plans only goes if another of their own ranks above it.
   claim every gone in result {
@@ -94,7 +95,8 @@ pub fn Logbook.surplus(self, ready_made: [Plan]) -> List<Entry> {
 
   claim every entry in @entries {
     if not entry.is_named
-        and @entries.count(it => not it.is_named and it.last_tried > entry.last_tried) >= 6 {
+        and @entries.count(it => not it.is_named and it.last_tried > entry.last_tried) >= 6
+        and not @is_players_best(entry, ready_made) {
       result.any(gone => gone.id == entry.id)
     }
   }
@@ -102,7 +104,13 @@ pub fn Logbook.surplus(self, ready_made: [Plan]) -> List<Entry> {
   @entries.filter(
     entry => not entry.is_named
       and @entries.count(it => not it.is_named and it.last_tried > entry.last_tried) >= most_unnamed
+      and not @is_players_best(entry, ready_made)
   )
+}
+
+fn Logbook.is_players_best(self, entry: Entry, ready_made: [Plan]) -> Bool {
+  not ready_made.has(entry.report.plan)
+    and not @entries.any(other => not ready_made.has(other.report.plan) and outranks(other, entry))
 }
 
 // The other plan whose latest trial came last before this entry's.

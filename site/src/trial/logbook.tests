@@ -43,6 +43,14 @@ test "a named plan stays, and of the others the six that were tried last" {
   expect book.entries.map(number_of).sorted() == [0, 1, 3, 4, 5, 6, 7]
 }
 
+test "the player's best stays until a better one of their own is tried, and then two may go" {
+  var book = Logbook {}
+  for number in [0, 8, 1, 3, 5, 7, 9] { try_plan(edit book, number) }
+  expect book.entries.map(number_of).sorted() == [0, 1, 3, 5, 7, 8, 9]
+  try_plan(edit book, 4)
+  expect book.entries.map(number_of).sorted() == [1, 3, 4, 5, 7, 9]
+}
+
 test "a plan gets its ready-made title, or a number that no entry has, and keeps it" {
   var book = Logbook {}
   book.put(book.entry_for(reports[0], "Rainbow"))
