@@ -1,7 +1,7 @@
 import test_tabs { BrowserTab, css, wait }
 import ../hall_tab { at_pixel, click_at, open_hall, three_rings }
 import ../plan/presets { Preset }
-import ./trial_tab { add_circle, finish_trial, has_report, listed, saved_plan, try_plan }
+import ./trial_tab { add_circle, finish_trial, has_report, listed, news, saved_plan, try_plan }
 
 with test_tabs
 
@@ -49,7 +49,7 @@ test "a named plan stays, and the unnamed one that was tried longest ago goes" {
   expect listed(tab) == ["Mine", "Plan 2", "Plan 4", "Plan 5", "Plan 6", "Plan 7", "Plan 9"]
 }
 
-test "the best of the player's own plans stays, though six others have been tried since" {
+test "the best of the player's own plans stays, and a message names the plan that leaves" {
   set_time_limit(24m)
   tab = open_hall()
   for button in ["Pause", "Loop"] { tab.click(button) }
@@ -67,11 +67,24 @@ test "the best of the player's own plans stays, though six others have been trie
 
   for button in ["Plans tried", "Open Plan 1", "Rainbow"] { tab.click(button) }
   try_plan(tab)
+  expect news(tab) is none
   tab.reload()
   wait(300ms)
   tab.click("Pause")
   expect listed(tab) == ["Plan 1", "Clockwork", "Plan 3", "Plan 4", "Plan 5", "Plan 6", "Rainbow"]
   expect tab.has_text(css(".trial-panel"), "The best of your own plans stays, named or not.")
+
+  tab.click("Peacock")
+  try_plan(tab)
+  expect news(tab) == "Clockwork has left the list."
+  expect listed(tab) == ["Plan 1", "Peacock", "Plan 3", "Plan 4", "Plan 5", "Plan 6", "Rainbow"]
+
+  // Plan 3 is now the best of the player's own, though the Peacock ranks above it.
+  remove(tab, "Plan 1")
+  tab.click("Clockwork")
+  try_plan(tab)
+  expect news(tab) is none
+  expect listed(tab) == ["Peacock", "Plan 3", "Plan 4", "Plan 5", "Plan 6", "Clockwork", "Rainbow"]
 }
 
 test "one tab names an entry while another removes one, and neither change is lost" {
