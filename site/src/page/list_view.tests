@@ -1,5 +1,6 @@
+import shading { vec2 }
 import test_tabs { BrowserTab, css, wait }
-import ../hall_tab { at_pixel, click_at, open_hall, three_rings }
+import ../hall_tab { at_pixel, click_at, left_ring, open_hall, three_rings }
 import ../plan/presets { Preset }
 import ./trial_tab { add_circle, finish_trial, has_report, listed, news, saved_plan, try_plan }
 
@@ -85,6 +86,45 @@ test "the best of the player's own plans stays, and a message names the plan tha
   try_plan(tab)
   expect news(tab) is none
   expect listed(tab) == ["Peacock", "Plan 3", "Plan 4", "Plan 5", "Plan 6", "Clockwork", "Rainbow"]
+}
+
+type Move = try_as_good | try_better | remove_last
+
+test "however a plan leaves the list, each tab names it, unless the player removed it there" {
+  set_time_limit(12m)
+  tabs = [open_with_plans(7), open_hall()]
+  tabs[1].click("Pause")
+  for (turn, move, leaving) in [
+    (0, Move.try_as_good, 1),
+    (1, Move.try_better, 2),
+    (0, Move.remove_last, 1),
+    (1, Move.remove_last, 1),
+  ] {
+    (tab, before) = (tabs[turn], listed(tabs[turn]))
+    for each_tab in tabs {
+      expect listed(each_tab) == before
+      each_tab.click("Close the panel")
+    }
+
+    match move {
+      :try_as_good => add_circle(tab, 7)
+      :try_better => {
+        tab.click("Counter")
+        click_at(tab, left_ring + vec2(0, 14))
+      }
+      :remove_last => remove(tab, before[before.size - 1])
+    }
+
+    if move != :remove_last { try_plan(tab) }
+    wait(300ms)
+    for index, each_tab in tabs {
+      after = listed(each_tab)
+      gone = before.filter(title => not after.has(title))
+      named = before.filter(title => (news(each_tab) else "").contains(title))
+      expect gone.size == leaving
+      expect named == if move == :remove_last and index == turn { [] } else { gone }
+    }
+  }
 }
 
 test "one tab names an entry while another removes one, and neither change is lost" {
