@@ -11,7 +11,7 @@ A cloakroom of linked revolving rails, seen from above and drawn in the browser 
 - **Meddle.** Click a coat to send its owner for it, and follow it out. While its owner is in line, you're told how many are ahead, and how long they've stood there. Point at a delegation to pick out its coats, or click to send it home early. With a finger, tap a delegation to pick it out, and again to let go. A button such as "Send the Knitters home" then sends it home, and lets go of it. In a window of 860 pixels or less, the Delegations button opens the list in place of the building tools, and closing it lets go. If the window is short too, the open list also hides the notes and the other buttons.
 - **Hurry a coat.** While the followed coat hangs on the rails, "Hurry this coat" stands under its story. From when its ticket is taken, its loop turns the shorter way to the counter or the nearest transfer point that leads there, and the next loop holds out an empty hook. It still waits for an older ticket that's overdue.
 - **Watch.** Zoom in, slow down, or skip to any part of the evening. A coat whose ticket has been taken has a lamp in a black collar: green while its loop brings it nearer, a hollow blue ring while it's carried farther away, gray while it's held up, and red in a white ring once it's overdue. It's held up when its loop is still, or it can't yet leave that loop.
-- **Try a plan out.** "Try this plan" plays evenings 1 to 4 on it, unseen and untouched, while the page carries on. It can be stopped, and any change of plan stops it. The report gives each evening's figures and the overall ones, beside those of the plan that was tried before. While the present plan's report is open, the loops are shaded from quick to slow, the three slowest are numbered, and Look gives a loop's or a counter's figures in place of sending for a coat. "Plans tried" ranks the plans, and lets you name, remove or open one. It keeps the best of your own plans, those that you've named and the six unnamed ones that were tried last, and is the same in every tab.
+- **Try a plan out.** "Try this plan" plays evenings 1 to 4 on it, unseen and untouched, while the page carries on. It can be stopped, and any change of plan stops it. The report gives each evening's figures and the overall ones, beside those of the plan that was tried before. While the present plan's report is open, the loops are shaded from quick to slow, the three slowest are numbered, and Look gives a loop's or a counter's figures in place of sending for a coat. "Plans tried" ranks the plans, and lets you name, remove or open one. It keeps the best of your own plans, those that you've named and the six unnamed ones that were tried last, names any plan that leaves, and is the same in every tab.
 - **Use the keyboard.** Tab to the hall, and a sight appears in the middle. The arrows move the hall under it, + and - zoom, Enter clicks, and Space starts and ends a drag.
 
 ## The rules that it keeps
@@ -45,7 +45,7 @@ These are **proved** of one function each. That the rest of the program calls it
 - When a ticket is taken, it names the loop that its coat is on. When the coat is handed back, its guest is counted once at that loop, with the time since the ticket was taken, and once at the ticket's counter, with the time in line before that. No other loop or counter changes.
 - A report's overall counts and total wait, and each loop's and counter's figures, are the sums of its evenings', and its longest wait is the longest of theirs (trial/report.stet). Its averages are rounded to the nearest tenth of a second, halves up.
 - An entry is picked to leave "Plans tried" just when the player hasn't named it, six or more unnamed ones were tried later, and either it's ready-made or another of the player's own ranks above it (trial/logbook.stet). Which of two plans ranks higher, and which plans are ready-made, is only tested. A listed plan that's tried again keeps its entry and its title, and becomes the latest tried. A new plan's numbered title is one that no entry has. A report is compared with the listed plan that was tried last before it.
-- Adding an entry erases no other until the browser has said that the new one is stored (page/listing.stet).
+- Adding an entry erases no other until the browser has said that the new one is stored, and each one that it erases is noted for the message that names it (page/listing.stet).
 - The distance from a coat to a given *exit*, which is a counter or a transfer point on its loop, is right each way round (control/errand.stet). Choosing the exit is only tested.
 - A loop's *sweep* brings every coat that it's planned for past one exit, and no sweep that turns back at most once is shorter (control/sweep.stet). Choosing its coats is only tested.
 - A loop's last empty hook is kept for the oldest request. Checking coats in, passing them back to make room and combing them into bands never fill it. The check for room on the next loop refuses that hook to any other request, even a hurried one (control/errand.stet).
@@ -65,7 +65,7 @@ These are **only tested**:
 - What may be built, that the cloakroom matches its plan, when an evening is played again, and that the page runs it at the chosen speed.
 - That the player's plan is kept through a reload, Undo, Redo and a second tab.
 - That a trial gives what its evenings do when they're watched, that its figures stay with its plan, and that any change of plan stops it. The ranking, the three slowest loops, the shading and what Look finds.
-- That the list is kept through a reload, a second tab, a damaged entry and a browser that's full.
+- That the list is kept through a reload, a second tab, a damaged entry and a browser that's full, and that each tab names the plans that leave it.
 - That on the three ready-made plans, each guest of the first evening gets their coat at the same tick as was recorded, if no coat is hurried.
 - That a finger sends a delegation home only by its own button, and that the figures, the delegations and the trials' panel fit windows from 320 pixels wide.
 - Drawing, picking, panning and zooming, by mouse, touch and keyboard. The fingers are Chromium's simulated ones, and no real phone has been tried.
@@ -84,7 +84,7 @@ These must always hold:
 - A trial's figures depend on its plan alone, are what those evenings give when watched untouched, and are never shown as another plan's.
 - Each guest served counts at exactly one loop and one counter, and their time in line and fetch time add up to their wait.
 - Trying a plan changes neither the plan nor the evening on show.
-- The best-ranked of the player's own plans leaves the list only if they remove it.
+- The best-ranked of the player's own plans leaves the list only if they remove it, and no plan leaves it without their being told.
 
 And these are the details:
 - *Fetch time* runs from when the ticket is taken. A loop's figures are of the coats that hung on it at that moment, and a counter's are of the guests that it served. A plan with no counter can't be tried, and a stopped trial leaves no report. Choosing the plan that's already there isn't a change, and doesn't stop a trial.
@@ -94,6 +94,7 @@ And these are the details:
 - Plans are ranked by fewest coats kept on, then by the shorter average wait before rounding, then by which was first tried.
 - The player's *own* plans are all but the ready-made ones, whatever they're named. Their best counts as one of the six if it's unnamed and was tried that lately. Once a better one is tried it's like any other, so one trial can push two plans off the list.
 - A plan's number counts the trials, so there can be gaps. A name can't be blank, and two entries may be given the same one.
+- The message that a plan has left the list is at the top of the panel, until the panel is closed or this tab's next trial ends. Every open tab has it, and also names a plan that was removed in another tab.
 - A plan that couldn't be stored isn't listed, and pushes no other out. Its report lasts until you leave it.
 - If two tabs change the same entry within a moment of each other, the later change wins.
 - "Fold" shrinks a report to its key, and keeps the shading. In a window of 860 pixels or less, the unfolded panel takes the place of the notes, and of the buttons that aren't for building or trying. At a height of 760 or less, it takes the place of them all, and folding brings back just those two kinds. The open list of delegations hides it. In a wider window of 640 or less in height, the unfolded panel hides the delegations.
@@ -128,4 +129,4 @@ It's all in site/src. Start with evening.stet, which runs one tick.
 | scene/ | The picture and its shaders. It reads the evening and never changes it. |
 | page/ | The controls. world.stet joins them to the evening and the scene. |
 
-The page uses Stet's look, icons, gestures, undo, shortcuts, dialog, toasts, tooltips and, for a report's tables, data_table. It leaves extra/zoomable, which scales markup inside a frame. Here the shaders draw the hall afresh at each zoom, and a drag has to be able to draw, so it uses extra/gestures directly. The list of delegations isn't a dialog's Sheet, which would block the hall, or a menus Popover, which would close as soon as a finger moved the hall. The trials' panel is neither, for the same reasons, and isn't one of extra/panes, which would resize the hall. The plans tried are a plain list and not a table, since their order is fixed and each is mostly buttons. They're kept as Storage's files, and not by storage.records, which goes on showing a change that it couldn't save.
+The page uses Stet's look, icons, gestures, undo, shortcuts, dialog, toasts, tooltips and, for a report's tables, data_table. It leaves extra/zoomable, which scales markup inside a frame. Here the shaders draw the hall afresh at each zoom, and a drag has to be able to draw, so it uses extra/gestures directly. The list of delegations isn't a dialog's Sheet, which would block the hall, or a menus Popover, which would close as soon as a finger moved the hall. The trials' panel is neither, for the same reasons, and isn't one of extra/panes, which would resize the hall. The plans tried are a plain list and not a table, since their order is fixed and each is mostly buttons. The message that one has left isn't a toast, which would either go unseen, since a trial ends by itself, or stay over the buttons. The plans are kept as Storage's files, and not by storage.records, which goes on showing a change that it couldn't save.

@@ -14,6 +14,11 @@ const folder = "tried plans/"
 
 pub var book = Logbook {}
 
+// The titles of the plans that have left the list, by id, unless the player removed them in this
+// tab. They're kept until the panel is closed or the next trial ends, since nobody may be watching.
+var departures = Map<Text, Text>()
+pub live departed = @departures.filter((id, _) => @book.get(id) is none).values()
+
 live other_tabs = storage.watch(folder, on.outside_change: update(:refresh))
 
 task load { update(:refresh) }
@@ -24,8 +29,16 @@ pub type Change = refresh | add(Report) | name(id: Text, title: Text) | remove(i
 pub action update(change: Change) {
   queue if running
 
+  if change is :add(_) { forget_departures() }
   stored = await read_all()
-  if stored is some(found) { @book = found }
+  if stored is some(found) {
+    for entry in @book.entries {
+      if found.get(entry.id) is none { announce_departure(entry.id, entry.title) }
+    }
+
+    @book = found
+  }
+
   match change {
     :refresh => {}
     :add(tried) => {
@@ -47,12 +60,20 @@ pub action update(change: Change) {
 
 fn complain(message: Str) { toasts.show(message, kind: :error) }
 
+fn announce_departure(id: Str, title: Str) { @departures[id] = title }
+
+pub fn forget_departures() { @departures.clear() }
+
 // Nothing makes way for an entry until it has been stored.
 fn add(entry: Entry) -> Bool {
   claim before erase(_) { store(_) returned true }
+  claim after erase(id) returned true { announce_departure(id, _) called }
 
   if not await store(entry) { return false }
-  for unwanted in @book.surplus(Preset.all.map(it => it.plan())) { _ = await erase(unwanted.id) }
+  for unwanted in @book.surplus(Preset.all.map(it => it.plan())) {
+    if await erase(unwanted.id) { announce_departure(unwanted.id, unwanted.title) }
+  }
+
   true
 }
 

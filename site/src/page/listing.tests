@@ -3,7 +3,8 @@ import test_tabs { BrowserTab, becomes_true, css, wait }
 import ../plan/presets { Preset }
 import ../hall_tab { click_at, open_hall, three_rings }
 import ./trial_tab {
-  add_circle, compared_with, finish_trial, has_report, listed, overall_rows, saved_plan, try_plan,
+  add_circle, compared_with, finish_trial, has_report, listed, news, overall_rows, saved_plan,
+  try_plan,
 }
 
 with test_tabs
@@ -65,7 +66,7 @@ test "an entry that can't be stored still has its report, and pushes no other ou
   try_plan(tab)
   expect tab.has_text(css(".trial-panel [role=alert]"), "The browser couldn't store this trial")
   expect overall_rows(tab)[0] == "Kept on 38,208 38,208" and compared_with(tab) == "Plan 7"
-  expect before.size == 7 and listed(tab) == before
+  expect before.size == 7 and listed(tab) == before and news(tab) is none
 
   tab.reload()
   wait(300ms)
@@ -73,7 +74,7 @@ test "an entry that can't be stored still has its report, and pushes no other ou
 
   tab.set_storage_full(false)
   try_plan(tab)
-  expect tab.count(css(".trial-panel [role=alert]")) == 0
+  expect tab.texts(css(".trial-panel [role=alert]")) == ["Plan 2 has left the list."]
 
   // The plans all do equally well, so the first is the best, and the second makes way.
   expect listed(tab) == before[..1] + before[2..] + ["Plan 8"]
