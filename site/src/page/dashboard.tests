@@ -1,7 +1,7 @@
-// The followed coat's story, and the button that hurries it.
+// The notes: the followed coat's story, the button that hurries it, and the evening's result.
 import shading { Vec2, vec2 }
-import test_tabs { BrowserTab, css, wait }
-import ../crowd/program { Program, ticks_per_second }
+import test_tabs { BrowserTab, becomes_true, css, wait }
+import ../crowd/program { Delegation, Program, ticks_per_second }
 import ../evening { Evening }
 import ../hall_tab {
   click_at, fast_forward, in_window, middle_ring, open_hall, pause_at, three_rings,
@@ -190,4 +190,38 @@ test "under the longest notes, the button is in view in any window, and holds st
     tab.click("Stop hurrying")
     expect offer(tab) == "Hurry this coat"
   }
+}
+
+// ## The result
+
+// The hall closes during the second skip, and the page stays paused.
+fn send_everyone_home(tab: BrowserTab) {
+  pause_at(tab, "Keynote")
+  for delegation in Delegation.all { tab.click(delegation.title) }
+  pause_at(tab, "The rush")
+}
+
+fn shown_result(tab: BrowserTab) -> Text { tab.texts(css(".notes > h2 ~ h2, .result")).join(": ") }
+
+test "a first evening that closes during a skip has its result, which is then last time's" {
+  set_time_limit(6m)
+  tab = open_hall()
+  pause_at(tab, "Check-in")
+  send_everyone_home(tab)
+  words = "10,000 coats went home. The average wait was 16 s, and the longest 33 s. None overdue. 203 guests waited 30 s or more."
+  expect shown_result(tab) == "Tonight: {words}"
+  pause_at(tab, "Check-in")
+  expect shown_result(tab) == "Last time: {words}"
+}
+
+test "a later evening that closes during a skip has its own result, and not the one before" {
+  set_time_limit(6m)
+  tab = open_hall(Preset.rainbow.plan())
+  for button in ["The rush", "Fast forward"] { tab.click(button) }
+  expect becomes_true(2m, () => tab.is_visible("Evening 2"))
+  for button in ["Pause", "Peacock"] { tab.click(button) }
+  expect shown_result(tab).starts_with("Last time: 7,900 coats went home.")
+  send_everyone_home(tab)
+  expect shown_result(tab)
+    == "Tonight: 10,000 coats went home. The average wait was 16 s, and the longest 41 s. None overdue. 394 guests waited 30 s or more."
 }
