@@ -64,6 +64,12 @@ pub fn Status.of(world: World) -> Status {
   claim result.in_line
     == range_list(0, stages.size).count(guest => is_standing_in_line(guest, world.evening))
 
+  // Once the hall has closed, however it came to, the result is that of the evening on show.
+  claim (result.phase == :closed) == stages.all(stage => stage == :gone)
+  claim if result.phase == :closed {
+    result.last_result is some(tonight) and identical(tonight, world.evening.crowd.tally)
+  }
+
   evening = world.evening
   room = evening.room
   Status {

@@ -184,6 +184,40 @@ test "an evening's result owns up to the long waits that made nobody overdue" {
     .ends_with("None overdue. 150 guests waited 30 s or more.")
 }
 
+type Closing = played_out | skipped_past | sent_home_with_no_coats
+type Reopening = next_evening | skipped_back | plan_changed
+
+test "however the hall closes, its result is given at once, and is kept however it opens again" {
+  set_time_limit(3m)
+  closing = each(Closing.all)
+  var world = World.new(
+    if closing == :sent_home_with_no_coats { Plan.empty() } else { three_rings() },
+    head_start: keynote_starts,
+  )
+  expect Status.of(world).last_result is none
+  for delegation in Delegation.all { world.obey(:send_home(delegation)) }
+  match closing {
+    :played_out => while world.evening.phase() != :closed { world.advance(0.1, 5) }
+    :skipped_past => skip_to(edit world, keynote_ends)
+    :sent_home_with_no_coats => {}
+  }
+
+  tally = copy world.evening.crowd.tally
+  expect Status.of(world).phase == :closed and Status.of(world).last_result == tally
+  match each(Reopening.all) {
+    :next_evening => world.advance(1, 9)
+    :skipped_back => world.obey(:skip_to(0))
+    :plan_changed => world.obey(:switch_to(three_rings()))
+  }
+
+  expect Status.of(world).phase == :check_in and Status.of(world).last_result == tally
+
+  // An evening that's cut short has no result.
+  skip_to(edit world, 100)
+  world.obey(:skip_to(0))
+  expect Status.of(world).last_result == tally
+}
+
 test "guests who are checking in aren't counted as in line" {
   var world = World.new(each(Preset.peacock.plan(), jammed_plan()))
   var most_checking_in = 0
