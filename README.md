@@ -36,6 +36,7 @@ These are **proved** of every evening, whatever its plan and its crowd, and what
 - A guest who's waiting to check in or to hand in a ticket has exactly one place in their counter's line. A guest's ticket is at the counter that they walked to.
 - At each counter, tickets are taken in the order that the guests reached it. None is taken before its guest is there, or while someone who got there sooner is left in line.
 - A guest who's waiting is exactly one of these: walking to a counter, in line, or with their ticket handed in. "Waiting" counts them all, and "In line" counts just those in line. A guest's story says "on the way" just when they're walking, and "in line" just when they are (page/status.stet). The numbers in the story, and the top bar's other figures, are only tested.
+- Once the last guest has gone, the figures behind "Tonight" are those of the evening on show, however the hall came to close (page/status.stet). Their wording, and what stands under "Last time", are only tested.
 - In an evening's figures, the loops' guests add up to the number served, and so do the counters'. The total time in line and the total fetch time add up to the total wait. An evening's longest wait, and its count of coats kept on, are only tested.
 - Only the followed coat is ever hurried (world.stet), and only while it's on the rails. A new evening has none hurried, and nor does any evening of a trial (trial/rehearsal.stet). Hurrying never starts by itself, and ends by itself just when the coat is handed back. Starting or stopping it changes nothing else before the next tick. Nothing proves that a hurried coat comes sooner, and behind overdue tickets it can come later.
 
@@ -74,6 +75,7 @@ These are **only tested**:
 ## Where the brief was silent
 - A request begins when a clerk takes the ticket, and is overdue 30 seconds later. Time in line makes nobody overdue. Clerks take tickets in rounds, up to 300 each, in the order that the guests reached the counter, and take none while one is overdue. Tickets from one round are the same age, so none of them holds up another.
 - A guest is *in line* from the tick at which they reach the counter to collect their coat, until a clerk takes their ticket. "Waiting" counts those who are walking to a counter for their coats, in line, or have handed in their tickets, and "In line" counts only those who are in line. The waits on the page run from reaching the counter to getting the coat, and an evening's result says how many were 30 seconds or more. The average and the longest are rounded to the nearest second, but a wait of 29.9 isn't counted as 30.
+- "Tonight" is always the result of the evening on show, from the moment that the hall closes, paused or not. When the doors open again, it stands under "Last time" until another evening closes.
 - Loops that are joined are filled to two thirds between them, since coats need empty hooks to move. No party is sent to a counter whose loops are that full, or will be. If that's too little room, some guests from every delegation keep their coats on. So does a guest who has stood in line for 20 seconds, and finds no empty hook when their turn comes.
 - A guest who's sent home while they're still arriving checks in as usual, and then goes straight back for their coat.
 - Sorting needs a transfer point, so a loop that's joined to no other stays jumbled.

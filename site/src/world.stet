@@ -25,14 +25,15 @@ pub type Command =
   | build(Piece)
   | switch_to(Plan)
 
-// `number` counts the evenings, and picks the crowd. `last_result` is from the latest that ended.
-// `unspent` is the part of a tick that's left over from the last frame.
+// `number` counts the evenings, and picks the crowd. `earlier_result` is from the latest that
+// closed before this one opened. `unspent` is the part of a tick that's left over from the last
+// frame.
 pub type World {
   plan: Plan,
   pub readonly evening: Evening,
   pub readonly scene: Scene,
   pub readonly number: Int = 1,
-  pub readonly last_result: Tally? = none,
+  earlier_result: Tally? = none,
   skipping_to: Int? = none,
   ticks_closed: Int = 0,
   unspent: F32 = 0,
@@ -45,6 +46,12 @@ pub fn World.new(take plan: Plan, head_start: Int = 0) -> World {
   var evening = Evening.new(plan, Program.new(1))
   for _ in 0..head_start { evening.step() }
   World { scene: Scene.new(evening, plan), plan, evening }
+}
+
+// The result of the latest evening to close. That can happen in a tick, a skip or a command, so
+// it's read from the evening for as long as that's on show.
+pub fn World.last_result(self) -> Tally? {
+  if @evening.phase() == :closed { @evening.crowd.tally } else { @earlier_result }
 }
 
 pub fn World.obey(edit self, take command: Command) {
@@ -95,6 +102,7 @@ fn World.replay(edit self) {
 
 // Starts this evening again, with the same crowd.
 fn World.open_doors(edit self) {
+  @earlier_result = @last_result()
   @evening = Evening.new(@plan, Program.new(@number))
   highlighted = @scene.highlighted
   @scene = Scene.new(@evening, @plan)
@@ -125,7 +133,6 @@ fn World.skip_toward(edit self, tick: Int, seconds: F32) {
 fn World.tick(edit self) {
   @evening.step()
   if @evening.phase() != :closed { return }
-  @last_result = @evening.crowd.tally
   @ticks_closed += 1
   if @ticks_closed == ticks_between_evenings {
     @number += 1

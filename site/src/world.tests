@@ -30,7 +30,7 @@ test "when everyone has gone, the result is kept and a new crowd comes" {
   first_crowd = world.evening.delegations
   run_frames(edit world, 80, 12)
   expect world.number == 2 and world.evening.phase() == :check_in
-  expect world.last_result?.kept == 10_000 and world.evening.delegations != first_crowd
+  expect world.last_result()?.kept == 10_000 and world.evening.delegations != first_crowd
 }
 
 fn peacock_at_the_keynote() -> World {

@@ -84,7 +84,7 @@ pub fn Status.of(world: World) -> Status {
     in_line: evening.crowd.in_line_count(room),
     overdue: room.waiting.count(guest => room.tickets[guest] is some(it) and room.is_overdue(it)),
     tally: evening.crowd.tally,
-    last_result: world.last_result,
+    last_result: world.last_result(),
     followed: world.scene.followed.map(guest => story_of(guest, evening)),
   }
 }

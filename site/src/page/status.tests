@@ -166,12 +166,12 @@ test "guests who are sent home together are in line from the tick at which they 
 }
 
 fn result_of(take world: World) -> Text {
-  while world.last_result is none {
+  while world.last_result() is none {
     expect world.evening.room.now < 3_600 * ticks_per_second
     world.advance(0.1, 50)
   }
 
-  summary(world.last_result else panic("the evening has closed"))
+  summary(world.last_result() else panic("the evening has closed"))
 }
 
 test "an evening's result owns up to the long waits that made nobody overdue" {

@@ -15,7 +15,7 @@ test "a trial's evenings give what they do when they're watched, however they're
         }
         :over(tally) => {
           while world.number == number { world.advance(0.1, 20) }
-          expect world.last_result == tally and tally.served == 448 and last_percent > 50
+          expect world.last_result() == tally and tally.served == 448 and last_percent > 50
           break
         }
       }
