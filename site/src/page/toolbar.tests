@@ -1,7 +1,10 @@
 // The bottom bar, and the panels that stand on it, in windows of every size.
-import test_tabs { BrowserTab, css, wait }
+import random
+import shading { vec2 }
+import test_tabs { BoundingBox, BrowserTab, css, wait }
 import ../crowd/program { Delegation }
-import ../hall_tab { figures, open_hall, pause_at }
+import ../hall_tab { click_at, figures, middle_ring, open_hall, pause_at, three_rings }
+import ./trial_tab { try_plan }
 
 with test_tabs
 
@@ -39,4 +42,75 @@ test "on a large phone on its side, the Knitters can be sent home, and the other
   expect tab.is_visible("Plans tried, best first")
   tap_across(tab, "Try this plan", 0.5)
   expect tab.count(css("progress, .overall")) == 1
+}
+
+fn boxes_of(tab: BrowserTab, selector: Str) -> List<BoundingBox> {
+  if tab.is_visible(css(selector)) { tab.bounding_boxes(css(selector)) } else { [] }
+}
+
+// A button in a part that scrolls may be out of sight, so there it's the part that's checked.
+const controls = ":is(button:not(.scroller *), .scroller)"
+
+// What's wrong with the buttons that are shown, in a window of this size.
+fn fault_at(tab: BrowserTab, width: Int, height: Int) -> Text? {
+  tab.resize(width, height)
+  boxes = tab.bounding_boxes(css(controls))
+  for index, box in boxes {
+    is_inside = 0.0 <= box.x <= F64(width) - box.width and 0.0 <= box.y <= F64(height) - box.height
+    if not is_inside { return "a button is out of the window" }
+    if boxes[..index].any(other => other.overlaps(box)) { return "two buttons overlap" }
+  }
+
+  // The button that closes the list of delegations may stand in its empty corner.
+  for panel in [".bar.top", ".notes:has(.hurry)", ".delegations", ".trial-panel"] {
+    box = boxes_of(tab, panel).first() else continue
+    own = if panel == ".delegations" { "{panel} *, .list-opener" } else { "{panel} *" }
+    if tab.bounding_boxes(css("{controls}:not({own})")).any(other => other.overlaps(box)) {
+      return "{panel} overlaps a button that isn't its own"
+    }
+  }
+
+  if tab.overflows_horizontally(css(controls)) { return "a button's words are cut off" }
+
+  // Whatever has taken a button's turn can be put away.
+  can_close = tab.is_visible(css(".list-opener[aria-expanded=true], .trial-panel"))
+  is_all_there = tab.is_visible(css(".delegations, .list-opener"))
+    and ["Pause", "Erase", "Try this plan"].all(button => tab.is_visible(button))
+  if can_close or is_all_there { none } else { "a button can't be reached" }
+}
+
+// Phones, tablets, the smallest windows that get each layout, and more that are drawn at random.
+fn window_sizes(seed: Int) -> List<(Int, Int)> {
+  var rng = random.new(seed)
+  known: List<(Int, Int)> = [
+    (320, 568), (320, 761), (568, 320), (844, 390), (860, 641), (861, 320), (861, 401), (861, 581),
+    (861, 641), (874, 402), (915, 356), (915, 412), (932, 430), (1061, 401), (1261, 320),
+    (1261, 401), (1261, 441), (1261, 581), (1261, 641), (1480, 401),
+  ]
+  known + List.filled_by(12, _ => (568 + rng.below(1_000), 320 + rng.below(500)))
+}
+
+test "in any window, whatever is open, each button that's shown is whole and uncovered" {
+  set_time_limit(12m)
+  tab = open_hall(three_rings(), has_touch_screen: each(true, false))
+  pause_at(tab, "Keynote")
+  click_at(tab, middle_ring + vec2(0, -12.15))
+  expect tab.is_visible("Hurry this coat")
+  try_plan(tab)
+
+  // The panel is seen in each of its states, first with no delegation tapped and then with one.
+  var faults = List<Text>()
+  for step, button in [
+    "Fold", "Unfold", "Back to the list", "Close the panel", "Knitters", "Plans tried",
+    "Report on Plan 1", "Fold",
+  ] {
+    tab.resize(1170, 742)
+    tab.tap(button)
+    for (width, height) in window_sizes(step) {
+      fault = fault_at(tab, width, height) else continue
+      faults.push("after {button}, at {width} by {height}, {fault}")
+    }
+  }
+
+  expect faults == []
 }
