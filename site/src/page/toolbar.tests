@@ -3,7 +3,9 @@ import random
 import shading { vec2 }
 import test_tabs { BoundingBox, BrowserTab, css, wait }
 import ../crowd/program { Delegation }
-import ../hall_tab { click_at, figures, middle_ring, open_hall, pause_at, three_rings }
+import ../hall_tab { click_at, figures, in_window, middle_ring, open_hall, pause_at, three_rings }
+import ../plan/presets { Preset }
+import ./drafting { Tool }
 import ./trial_tab { try_plan }
 
 with test_tabs
@@ -113,4 +115,23 @@ test "in any window, whatever is open, each button that's shown is whole and unc
   }
 
   expect faults == []
+}
+
+test "on a tablet, the bottom bar leaves the front of the hall in view, whichever tool is chosen" {
+  set_time_limit(6m)
+  tab = open_hall(has_touch_screen: true)
+  tab.click("Pause")
+  plan = Preset.peacock.plan()
+  front = [vec2(0, 0)] + plan.counters.map(it => plan.pose(it).desk_place() + vec2(0, 2.5))
+  for (width, height) in [(1261, 800), (1280, 720), (1280, 800), (1366, 768)] {
+    tab.resize(width, height)
+    buttons = tab.bounding_boxes(css("button"))
+    for tool in Tool.all {
+      tab.tap(tool.label)
+      (bar, help) = (tab.bounding_box(css(".bar.bottom")), tab.bounding_box("How it works"))
+      expect front.all(place => in_window(tab, place).1 < bar.y)
+      expect help.x + help.width <= F64(width) and help.y + help.height <= F64(height)
+      expect tab.bounding_boxes(css("button")) == buttons
+    }
+  }
 }
