@@ -4,6 +4,7 @@ import shading { vec2 }
 import test_tabs { BoundingBox, BrowserTab, css, wait }
 import ../crowd/program { Delegation }
 import ../hall_tab { click_at, figures, in_window, middle_ring, open_hall, pause_at, three_rings }
+import ../plan/hall
 import ../plan/presets { Preset }
 import ./drafting { Tool }
 import ./trial_tab { try_plan }
@@ -134,4 +135,30 @@ test "on a tablet, the bottom bar leaves the front of the hall in view, whicheve
       expect tab.bounding_boxes(css("button")) == buttons
     }
   }
+}
+
+test "in any window over 860 pixels wide, the whole hall is between the bars, which hold still" {
+  set_time_limit(12m)
+  tab = open_hall(three_rings(), has_touch_screen: each(true, false))
+  tab.click("Pause")
+  var faults = List<Text>()
+  for (width, height) in window_sizes(0) + List.filled_by(36, step => (861 + step * 20, 600)) {
+    if width <= 860 { continue }
+    tab.resize(width, height)
+    (back, front) = (in_window(tab, vec2(0, -hall.depth)).1, in_window(tab, vec2(0, 0)).1)
+    buttons = tab.bounding_boxes(css("button"))
+    for number in 1..=Tool.all.size {
+      tab.press("{number}")
+      bars = tab.bounding_boxes(css(".bar"))
+      if back < bars[0].height or front > bars[1].y {
+        faults.push("at {width} by {height}, a bar covers the hall")
+      } else if tab.bounding_boxes(css("button")) != buttons {
+        faults.push("at {width} by {height}, tool {number} moves the buttons")
+      }
+    }
+
+    expect tab.texts(css(".hint")) == [Tool.erase.hint]
+  }
+
+  expect faults == []
 }
