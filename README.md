@@ -69,6 +69,7 @@ These are **only tested**:
 - That the list is kept through a reload, a second tab, a damaged entry and a browser that's full, and that each tab names the plans that leave it.
 - That on the three ready-made plans, each guest of the first evening gets their coat at the same tick as was recorded, if no coat is hurried.
 - That a finger sends a delegation home only by its own button, and that the figures, the delegations and the trials' panel fit windows from 320 pixels wide.
+- That in a window over 860 pixels wide and at least 320 high, the whole hall is between the bars, and no button moves when the tool changes. In a narrower one the bars have more rows, and may cover some of the hall.
 - Drawing, picking, panning and zooming, by mouse, touch and keyboard. The fingers are Chromium's simulated ones, and no real phone has been tried.
 - The figures on the page, and that the picture shows the coats, guests, lamps, rails, transfer points and counters where they are. That the lamps differ from each other and from the coats is tested by their colors, and how easily a person tells them apart was judged by eye. The coats' tailoring, their swinging and hopping, and the floor have only been looked at. The tests' GPU is drawn in software, so the frame rate on a real one hasn't been measured.
 

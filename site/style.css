@@ -75,7 +75,7 @@ aside { position: fixed; top: 78px; padding: 10px 12px; border-radius: 6px; back
 .swatch { width: 9px; height: 9px; border-radius: 2px; }
 
 canvas.drafting { cursor: crosshair; }
-.hint { flex: 1; margin: 0; color: var(--dim); font-size: 0.85rem; line-height: 1.25; white-space: normal; }
+.hint { flex: 1; margin: 0; color: var(--dim); font-size: 0.85rem; line-height: 1.2; white-space: normal; }
 .bar .segmented { background: #171a2b; }
 .bar .segmented [aria-pressed="true"] { background: var(--brass); color: #14110a; }
 .notes .advice { color: #9cc4ff; }
@@ -160,6 +160,19 @@ dialog.help { width: min(38rem, 92vw); max-width: none; }
   .figures dd { font-size: min(1rem, 4.2vw); }
   .bar.bottom { flex-wrap: wrap; }
   .hint { order: -2; flex-basis: 100%; text-align: center; font-size: 0.8rem; }
+}
+
+/* A touch screen's buttons are larger, and need the bar's whole width. They keep to one row, and the
+   hint is a line above them, so that the bar stays as low as the lens expects. */
+@media (pointer: coarse) and (min-width: 861px) and (max-width: 1479px) {
+  .bar.bottom { flex-wrap: nowrap; column-gap: 2px; padding-block: 16px 2px; }
+  .bar.bottom > .icon, .building > .icon { flex-shrink: 1; min-width: 36px; }
+  .hint { position: absolute; inset: 1px 0 auto; text-align: center; font-size: 0.75rem; }
+}
+
+@media (pointer: coarse) and (min-width: 861px) and (max-width: 1060px) {
+  .bar.bottom { padding-inline: 8px; }
+  .plans button { padding-inline: 5px; font-size: 0.8rem; }
 }
 
 /* There isn't room for the trial's panel under the delegations. */
