@@ -8,7 +8,7 @@ A cloakroom of linked revolving rails, seen from above and drawn in the browser 
 
 ## What you can do
 - **Build.** Draw loops by hand, or click for a circle and click inside it to nest more. Join them with transfer points, which can reach over other loops, and give them counters. Find room for all ten thousand coats, and keep the wait short. Start from a bare floor or one of three plans, of which the Peacock is quick and the Rainbow badly needs your help. Your plan is kept in the browser, and is the same in every tab. Undo and Redo reach 50 steps, until you leave the page, and you're asked before another plan replaces yours, unless yours is listed under "Plans tried".
-- **Meddle.** Click a coat to send its owner for it, and follow it out. While its owner is in line, you're told how many are ahead, and how long they've stood there. Point at a delegation to pick out its coats, or click to send it home early. With a finger, tap a delegation to pick it out, and again to let go. A button such as "Send the Knitters home" then sends it home, and lets go of it. In a window of 860 pixels or less, the Delegations button opens the list in place of the building tools, and closing it lets go. If the window is short too, the open list also hides the notes and the other buttons.
+- **Meddle.** Click a coat to send its owner for it, and follow it out. While its owner is in line, you're told how many are ahead, and how long they've stood there. Point at a delegation to pick out its coats, or click to send it home early. With a finger, tap a delegation to pick it out, and again to let go. A button such as "Send the Knitters home" then sends it home, and lets go of it. In a window of 860 pixels or less in width, or 400 or less in height, the Delegations button opens the list in place of the building tools, and closing it lets go. If the window is short too, the open list also hides the notes and the other buttons.
 - **Hurry a coat.** While the followed coat hangs on the rails, "Hurry this coat" stands under its story. From when its ticket is taken, its loop turns the shorter way to the counter or the nearest transfer point that leads there, and the next loop holds out an empty hook. It still waits for an older ticket that's overdue.
 - **Watch.** Zoom in, slow down, or skip to any part of the evening. A coat whose ticket has been taken has a lamp in a black collar: green while its loop brings it nearer, a hollow blue ring while it's carried farther away, gray while it's held up, and red in a white ring once it's overdue. It's held up when its loop is still, or it can't yet leave that loop.
 - **Try a plan out.** "Try this plan" plays evenings 1 to 4 on it, unseen and untouched, while the page carries on. It can be stopped, and any change of plan stops it. The report gives each evening's figures and the overall ones, beside those of the plan that was tried before. While the present plan's report is open, the loops are shaded from quick to slow, the three slowest are numbered, and Look gives a loop's or a counter's figures in place of sending for a coat. "Plans tried" ranks the plans, and lets you name, remove or open one. It keeps the best of your own plans, those that you've named and the six unnamed ones that were tried last, names any plan that leaves, and is the same in every tab.
@@ -69,7 +69,8 @@ These are **only tested**:
 - That the list is kept through a reload, a second tab, a damaged entry and a browser that's full, and that each tab names the plans that leave it.
 - That on the three ready-made plans, each guest of the first evening gets their coat at the same tick as was recorded, if no coat is hurried.
 - That a finger sends a delegation home only by its own button, and that the figures, the delegations and the trials' panel fit windows from 320 pixels wide.
-- That in a window over 860 pixels wide and at least 320 high, the whole hall is between the bars, and no button moves when the tool changes. In a narrower one the bars have more rows, and may cover some of the hall.
+- That every button that's shown is whole and uncovered, whichever panels are open, in windows from 320 by 568 and 568 by 320. Dialogs, tooltips and passing messages aren't counted.
+- That in a window over 860 pixels wide and at least 320 high, the whole hall is between the bars, and no button moves when the tool changes. In a narrower one, or while the Delegations button's list is open, the bars have more rows, and may cover some of the hall.
 - Drawing, picking, panning and zooming, by mouse, touch and keyboard. The fingers are Chromium's simulated ones, and no real phone has been tried.
 - The figures on the page, and that the picture shows the coats, guests, lamps, rails, transfer points and counters where they are. That the lamps differ from each other and from the coats is tested by their colors, and how easily a person tells them apart was judged by eye. The coats' tailoring, their swinging and hopping, and the floor have only been looked at. The tests' GPU is drawn in software, so the frame rate on a real one hasn't been measured.
 
@@ -100,7 +101,7 @@ And these are the details:
 - The message that a plan has left the list is at the top of the panel, until the panel is closed or this tab's next trial ends. Every open tab has it, and also names a plan that was removed in another tab.
 - A plan that couldn't be stored isn't listed, and pushes no other out. Its report lasts until you leave it.
 - If two tabs change the same entry within a moment of each other, the later change wins.
-- "Fold" shrinks a report to its key, and keeps the shading. In a window of 860 pixels or less, the unfolded panel takes the place of the notes, and of the buttons that aren't for building or trying. At a height of 760 or less, it takes the place of them all, and folding brings back just those two kinds. The open list of delegations hides it. In a wider window of 640 or less in height, the unfolded panel hides the delegations.
+- "Fold" shrinks a report to its key, and keeps the shading. In a window of 860 pixels or less, the unfolded panel takes the place of the notes, and of the buttons that aren't for building or trying. At a height of 760 or less, it takes the place of them all, and folding brings back just those two kinds. The open list of delegations hides it. In a wider window of 640 or less in height, the unfolded panel hides the delegations or their button, and at 580 or less the folded one does too.
 
 ## The rules of hurrying
 These must always hold:

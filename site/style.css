@@ -146,11 +146,14 @@ dialog.help { width: min(38rem, 92vw); max-width: none; }
   .figures { gap: 14px; }
   .hint { font-size: 0.78rem; }
   .tools span { display: none; }
-  .delegations h2 { font-size: 0.6rem; }
-  .delegations .name { padding: 0; font-size: 0.72rem; }
   .notes { width: 14.5rem; font-size: 0.85rem; }
   .notes .caption { font-size: 0.9rem; }
   .lamp-key { column-gap: 8px; font-size: 0.75rem; }
+}
+
+@media (max-width: 1260px), (max-height: 440px) {
+  .delegations h2 { font-size: 0.6rem; }
+  .delegations .name { padding: 0; font-size: 0.72rem; }
 }
 
 /* The figures shrink, and the hint gets a row to itself before the buttons squeeze it into a column. */
@@ -175,10 +178,17 @@ dialog.help { width: min(38rem, 92vw); max-width: none; }
   .plans button { padding-inline: 5px; font-size: 0.8rem; }
 }
 
-/* There isn't room for the trial's panel under the delegations. */
+/* There isn't room for the trial's panel under the delegations, and with less height, not even folded. */
 @media (min-width: 861px) and (max-height: 640px) {
   .trial-panel { max-height: calc(100dvh - 100% - 112px); }
+}
+
+@media (min-width: 861px) and (400px < height <= 640px) {
   main:has(.trial-panel:not(.folded)) .delegations { display: none; }
+}
+
+@media (min-width: 861px) and (400px < height <= 580px) {
+  main:has(.trial-panel) .delegations { display: none; }
 }
 
 @media (max-width: 860px) {
@@ -202,8 +212,11 @@ dialog.help { width: min(38rem, 92vw); max-width: none; }
   .trial-panel header button { height: 34px; min-height: 0; }
   main:has(.delegations:not(.open) ~ .trial-panel) .building > .icon { width: 36px; min-width: 0; }
   main:has(.delegations:not(.open) ~ .trial-panel:not(.folded)) :is(.notes, .list-opener, .plans, .trial-panel ~ *) { display: none; }
+}
 
-  /* The open list takes the place of the building tools, so that it covers little of the hall. */
+/* The delegations have no room of their own, so a button opens their list. That takes the place of
+   the building tools, so that it covers little of the hall. */
+@media (max-width: 860px), (max-height: 400px) {
   .list-opener { order: 1; display: flex; flex-direction: column; gap: 2px; padding: 0 2px; font-size: 0.58rem; }
   .list-opener svg { width: 18px; height: 18px; }
   .delegations:not(.open), .delegations.open ~ :is(.building, .trial-panel) { display: none; }
@@ -219,8 +232,16 @@ dialog.help { width: min(38rem, 92vw); max-width: none; }
   .tap-hint { display: block; visibility: hidden; }
 }
 
-/* In a short window, it takes the place of the notes and the other buttons too. */
-@media (max-width: 860px) and (max-height: 640px) {
+/* In a wide window, that button has the list's corner, and gives way to the trial's panel as it would. */
+@media (min-width: 861px) and (max-height: 400px) {
+  .list-opener { flex-direction: row; gap: 6px; height: 36px; min-height: 0; padding: 0 10px; background: #171a2b; font-size: 0.85rem; }
+  .list-opener[aria-expanded="false"] { position: fixed; top: 78px; right: 18px; }
+  main:has(.trial-panel) .list-opener[aria-expanded="false"] { display: none; }
+  .bar.bottom:has(.delegations.open) { padding-block: 6px; }
+}
+
+/* In a short window, the list takes the place of the notes and the other buttons too. */
+@media (max-width: 860px) and (max-height: 640px), (max-height: 400px) {
   main:has(.delegations.open) .notes, .delegations.open ~ * { display: none; }
   .list-opener[aria-expanded="true"] { position: absolute; right: 8px; bottom: 4px; }
 }
@@ -246,6 +267,11 @@ dialog.help { width: min(38rem, 92vw); max-width: none; }
 /* On a phone that's on its side, the top bar is lower, and the heading and the story take a line each. */
 @media (min-width: 520px) and (max-width: 860px) and (max-height: 480px) {
   .notes:has(.hurry) { --followed-height: 0; top: 92px; padding-top: 2px; }
+}
+
+/* A touch screen's ready-made plans would run off both edges. */
+@media (pointer: coarse) and (max-width: 340px) {
+  .plans button { padding-inline: 8px; }
 }
 
 @media (pointer: coarse) {

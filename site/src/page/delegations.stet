@@ -6,7 +6,7 @@ import ../crowd/program { Delegation }
 import ../scene/ink { channels }
 import ./session
 
-// A wide window shows the list whether it's open or not.
+// A window that has room shows the list whether it's open or not.
 var is_open = false
 
 // The mouse or the keyboard is on one, and a finger has tapped the other.

@@ -7,7 +7,7 @@ import ../hall_tab { click_at, figures, in_window, middle_ring, open_hall, pause
 import ../plan/hall
 import ../plan/presets { Preset }
 import ./drafting { Tool }
-import ./trial_tab { try_plan }
+import ./trial_tab { add_circle, news, try_plan }
 
 with test_tabs
 
@@ -90,7 +90,20 @@ fn window_sizes(seed: Int) -> List<(Int, Int)> {
     (861, 641), (874, 402), (915, 356), (915, 412), (932, 430), (1061, 401), (1261, 320),
     (1261, 401), (1261, 441), (1261, 581), (1261, 641), (1480, 401),
   ]
-  known + List.filled_by(12, _ => (568 + rng.below(1_000), 320 + rng.below(500)))
+  known
+    + List.filled_by(3, _ => (320 + rng.below(300), 568 + rng.below(400)))
+    + List.filled_by(12, _ => (568 + rng.below(1_000), 320 + rng.below(500)))
+}
+
+fn faults_after(button: Str, tab: BrowserTab, seed: Int) -> List<Text> {
+  faults = window_sizes(seed).filter_map(
+    ((
+      width,
+      height,
+    )) => "after {button}, at {width} by {height}, {try fault_at(tab, width, height)}"
+  )
+  tab.resize(1170, 742)
+  faults
 }
 
 test "in any window, whatever is open, each button that's shown is whole and uncovered" {
@@ -99,20 +112,25 @@ test "in any window, whatever is open, each button that's shown is whole and unc
   pause_at(tab, "Keynote")
   click_at(tab, middle_ring + vec2(0, -12.15))
   expect tab.is_visible("Hurry this coat")
-  try_plan(tab)
+  var faults = faults_after("Pause", tab, 0)
 
-  // The panel is seen in each of its states, first with no delegation tapped and then with one.
-  var faults = List<Text>()
+  // The panel is at its tallest with a message that a plan has left.
+  try_plan(tab)
+  add_circle(tab, 0)
+  try_plan(tab)
+  other = open_hall()
+  for button in ["Plans tried", "Remove Plan 1"] { other.click(button) }
+  other.click(css("dialog button", text: "Remove"))
+  wait(300ms)
+  other.close()
+  expect news(tab) == "Plan 1 has left the list."
+
+  // It's seen in each of its states, first with no delegation tapped and then with one.
   for step, button in [
-    "Fold", "Unfold", "Back to the list", "Close the panel", "Knitters", "Plans tried",
-    "Report on Plan 1", "Fold",
+    "Fold", "Unfold", "Back to the list", "Knitters", "Report on Plan 2", "Fold", "Close the panel",
   ] {
-    tab.resize(1170, 742)
     tab.tap(button)
-    for (width, height) in window_sizes(step) {
-      fault = fault_at(tab, width, height) else continue
-      faults.push("after {button}, at {width} by {height}, {fault}")
-    }
+    faults += faults_after(button, tab, step + 1)
   }
 
   expect faults == []
