@@ -2,7 +2,7 @@
 import random
 import shading { vec2 }
 import test_tabs { css, wait }
-import ../hall_tab { click_at, figures, open_hall, three_rings }
+import ../hall_tab { at_pixel, click_at, figures, open_hall, tap_at, three_rings }
 import ./trial_tab { saved_plan }
 
 with test_tabs
@@ -124,4 +124,22 @@ test "Redo retraces every step that Undo took back" {
 
   wait(300ms)
   expect tab.is_disabled("Redo") and figures(tab)[0] == "224"
+}
+
+test "Erase on either end of a desk takes just that counter, and on a loop still takes the loop" {
+  set_time_limit(6m)
+  has_touch_screen = each(true, false)
+  tab = open_hall(has_touch_screen: has_touch_screen)
+  for button in ["Pause", "Erase"] { tab.click(button) }
+  peacock = Preset.peacock.plan()
+  for place in [at_pixel(572, 440), at_pixel(596, 440)] {
+    if has_touch_screen { tap_at(tab, place) } else { click_at(tab, place) }
+    left = saved_plan(tab)
+    expect (left.tracks.size, left.transfers.size, figures(tab)[0]) == (45, 115, "10,899")
+    expect left.counters == peacock.counters[..4] + peacock.counters[5..]
+    tab.click("Undo")
+  }
+
+  click_at(tab, at_pixel(641, 250))
+  expect saved_plan(tab).tracks.size == 44 and figures(tab)[0] == "9,688"
 }
