@@ -1,6 +1,8 @@
 import math { tau }
+import random
 import shading { direction, vec2 }
 import ../hall_tab { middle_ring, three_rings }
+import ./presets { Preset }
 
 const center = vec2(0, -60)
 
@@ -80,4 +82,26 @@ test "Look finds the nearest loop or counter, even at a transfer point, and noth
   expect spot_at(middle_ring + vec2(16, 0), plan) == :rail(0)
   expect spot_at(middle_ring + vec2(17, 0), plan) == :rail(1)
   expect spot_at(middle_ring, plan) is none and spot_at(middle_ring, Plan.empty()) is none
+}
+
+// More counters are tapped in at random, so desks lie over loops, transfer points and each other.
+test "the eraser finds a counter wherever its desk is drawn" {
+  set_time_limit(3m)
+  var plan = each(Preset.peacock, Preset.clockwork, Preset.rainbow).plan(), rng = random.new(1)
+  for _ in 0..200 {
+    place = vec2(F32(rng.float()) * 90 - 45, F32(rng.float()) * -60 - 35)
+    _ = plan.add(tapped_counter(place, plan)) catch _ {}
+  }
+
+  desks = plan.counters.map(station => plan.pose(station))
+  expect desks.size > 40
+  for desk in desks {
+    for step in 0..21 * 21 {
+      place = desk.desk_place() + vec2(F32(step % 21 - 10), F32(step / 21 - 10)) * 0.26
+
+      // A later desk is drawn over an earlier one.
+      seen = desks.find_last_where(it => it.outside_desk(place) <= 0) else continue
+      expect piece_at(place, plan) == Piece.counter(plan.counters[seen])
+    }
+  }
 }

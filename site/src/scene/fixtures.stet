@@ -111,11 +111,9 @@ pub fn Fixtures.draw_desks(self, edit pass: RenderPass, grain: F32) {
     :alpha,
     pose => Quad.square(pose.desk_place(), 3),
     (pixel, pose) => {
-      offset = pixel.position_2d() - pose.desk_place()
-      (along, out) = (offset.dot(pose.along), offset.dot(pose.outward()))
-      bowed = vec2(along, out + along * along * 0.09)
-      outside = distance_to_segment(bowed, vec2(-1.9, 0), vec2(1.9, 0)) - 0.5
-      lamp = cover(vec2(along.abs() - 1.7, bowed.y).length() - 0.2, grain)
+      place = pixel.position_2d()
+      (bowed, outside) = (pose.along_desk(place), pose.outside_desk(place))
+      lamp = cover(vec2(bowed.x.abs() - 1.7, bowed.y).length() - 0.2, grain)
       walnut
         .mix(brass, line(outside + 0.06, 0.06, grain))
         .mix(lamplight * 1.3, lamp)
