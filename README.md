@@ -71,7 +71,7 @@ These are **only tested**:
 - That a finger sends a delegation home only by its own button, and that the figures, the delegations and the trials' panel fit windows from 320 pixels wide.
 - That every button that's shown is whole and uncovered, whichever panels are open, in windows from 320 by 568 and 568 by 320. Dialogs, tooltips and passing messages aren't counted.
 - That in a window over 860 pixels wide and at least 320 high, the whole hall is between the bars, and no button moves when the tool changes. In a narrower one, or while the Delegations button's list is open, the bars have more rows, and may cover some of the hall.
-- Drawing, picking, panning and zooming, by mouse, touch and keyboard. The fingers are Chromium's simulated ones, and no real phone has been tried.
+- Drawing, erasing, picking, panning and zooming, by mouse, touch and keyboard. The fingers are Chromium's simulated ones, and no real phone has been tried.
 - The figures on the page, and that the picture shows the coats, guests, lamps, rails, transfer points and counters where they are. That the lamps differ from each other and from the coats is tested by their colors, and how easily a person tells them apart was judged by eye. The coats' tailoring, their swinging and hopping, and the floor have only been looked at. The tests' GPU is drawn in software, so the frame rate on a real one hasn't been measured.
 
 ## Where the brief was silent
@@ -81,6 +81,7 @@ These are **only tested**:
 - Loops that are joined are filled to two thirds between them, since coats need empty hooks to move. No party is sent to a counter whose loops are that full, or will be. If that's too little room, some guests from every delegation keep their coats on. So does a guest who has stood in line for 20 seconds, and finds no empty hook when their turn comes.
 - A guest who's sent home while they're still arriving checks in as usual, and then goes straight back for their coat.
 - Sorting needs a transfer point, so a loop that's joined to no other stays jumbled.
+- Erase anywhere on a counter's desk, or just beside it, takes only that counter, even where the desk lies across a loop or a transfer point. Where two desks overlap, it takes the one on top.
 - What you build joins the evening at once. Coats can't be lifted off a rail, so erasing, undoing, redoing or changing plans plays the evening again on the new plan, up to the same moment or the start of the rush. So does building the first counter, or any change from another tab, which also clears this tab's Undo.
 
 ## The rules of a trial

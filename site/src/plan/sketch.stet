@@ -88,10 +88,7 @@ fn station_at(place: Vec2, plan: Plan) -> Station {
 
 // The piece that's under a place. Counters and transfer points lie over loops, so they come first.
 pub fn piece_at(place: Vec2, plan: Plan) -> Piece? {
-  for station in plan.counters {
-    if (plan.pose(station).desk_place() - place).length() < 2 { return :counter(station) }
-  }
-
+  if counter_at(place, plan) is some(station) { return :counter(station) }
   for transfer in plan.transfers {
     (from, to) =
       (plan.pose(transfer.one_end).hook_place(), plan.pose(transfer.other_end).hook_place())
@@ -99,6 +96,18 @@ pub fn piece_at(place: Vec2, plan: Plan) -> Piece? {
   }
 
   :rail(plan.tracks[(try plan.stations_near(place, lane_width).first()).rail])
+}
+
+// A later desk is drawn over an earlier one. A press that only just misses a desk counts too.
+fn counter_at(place: Vec2, plan: Plan) -> Station? {
+  if plan.counters.last_where(it => plan.pose(it).outside_desk(place) <= 0) is some(station) {
+    return station
+  }
+
+  plan.counters.first_where(station => {
+    pose = plan.pose(station)
+    pose.outside_desk(place) < 0.5 or (pose.desk_place() - place).length() < 2
+  })
 }
 
 // A loop or a counter, by its place in the plan.

@@ -70,6 +70,7 @@ test "the eraser finds a counter or a transfer point before the loop under it" {
   plan.add(tapped_transfer(center + vec2(12, 0), plan))
   plan.add(tapped_counter(center + vec2(0, 15), plan))
   expect piece_at(center + vec2(0, 14.5), plan) is some(:counter(_))
+  expect piece_at(center + vec2(each(F32(-2.7), 2.7), 14.4), plan) is some(:counter(_))
   expect piece_at(center + vec2(11, 0), plan) is some(:transfer(_))
   expect piece_at(center + vec2(-10.5, 0), plan) == Piece.rail(plan.tracks[1])
   expect piece_at(center, plan) is none
