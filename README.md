@@ -62,7 +62,7 @@ These are **only tested**:
 - The cloakroom takes as many coats as the page says that it has room for, unless a counter jams.
 - A loop drops its other work to go straight for an overdue coat, and the next loop has an empty hook ready for it.
 - A hurried coat takes the nearest way, finds an empty hook held out, and gives way to older overdue coats. That its button works by mouse, touch and keyboard, and is in view in windows from 320 by 568 and 568 by 320.
-- A quiet spell gathers each delegation's coats into bands.
+- A quiet spell gathers each delegation's coats into bands, unless the loops are very long.
 - What may be built, that the cloakroom matches its plan, when an evening is played again, and that the page runs it at the chosen speed.
 - That the player's plan is kept through a reload, Undo, Redo and a second tab.
 - That a trial gives what its evenings do when they're watched, that its figures stay with its plan, and that any change of plan stops it. The ranking, the three slowest loops, the shading and what Look finds.
@@ -80,7 +80,7 @@ These are **only tested**:
 - "Tonight" is always the result of the evening on show, from the moment that the hall closes, paused or not. When the doors open again, it stands under "Last time" until another evening closes.
 - Loops that are joined are filled to two thirds between them, since coats need empty hooks to move. No party is sent to a counter whose loops are that full, or will be. If that's too little room, some guests from every delegation keep their coats on. So does a guest who has stood in line for 20 seconds, and finds no empty hook when their turn comes.
 - A guest who's sent home while they're still arriving checks in as usual, and then goes straight back for their coat.
-- Sorting needs a transfer point, so a loop that's joined to no other stays jumbled.
+- Sorting needs a transfer point, so a loop that's joined to no other stays jumbled. Very long loops form only weak bands. On four nested loops as wide as the hall, about 64% of coats end the keynote beside one of their own delegation, against 94% or more on the ready-made plans.
 - Erase anywhere on a counter's desk, or just beside it, takes only that counter, even where the desk lies across a loop or a transfer point. Where two desks overlap, it takes the one on top.
 - What you build joins the evening at once. Coats can't be lifted off a rail, so erasing, undoing, redoing or changing plans plays the evening again on the new plan, up to the same moment or the start of the rush. So does building the first counter, or any change from another tab, which also clears this tab's Undo.
 
