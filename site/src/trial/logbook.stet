@@ -94,9 +94,13 @@ pub fn Logbook.surplus(self, ready_made: [Plan]) -> List<Entry> {
   }
 
   claim every entry in @entries {
+    can_be_spared = ready_made.has(entry.report.plan) or any other in @entries {
+      not ready_made.has(other.report.plan) and outranks(other, entry)
+    }
+
     if not entry.is_named
         and @entries.count(it => not it.is_named and it.last_tried > entry.last_tried) >= 6
-        and not @is_players_best(entry, ready_made) {
+        and can_be_spared {
       result.any(gone => gone.id == entry.id)
     }
   }
