@@ -88,6 +88,14 @@ pub fn click_at(tab: BrowserTab, place: Vec2) {
   wait(300ms)
 }
 
+pub fn drag_through(tab: BrowserTab, places: [Vec2]) {
+  point_at(tab, places[0])
+  tab.pointer_down()
+  for place in places[1..] { point_at(tab, place) }
+  tab.pointer_up()
+  wait(300ms)
+}
+
 pub fn finger_down(tab: BrowserTab, place: Vec2, finger: Int = 1) {
   (x, y) = pixel_of(place)
   tab.finger_down(css("canvas"), x, y, finger: finger)

@@ -1,4 +1,4 @@
-// The notes: the followed coat's story, the button that hurries it, and the evening's result.
+// The notes: the followed coat's story, the button that hurries it, the advice and the result.
 import shading { Vec2, vec2 }
 import test_tabs { BrowserTab, becomes_true, css, wait }
 import ../crowd/program { Delegation, Program, ticks_per_second }
@@ -190,6 +190,17 @@ test "under the longest notes, the button is in view in any window, and holds st
     tab.click("Stop hurrying")
     expect offer(tab) == "Hurry this coat"
   }
+}
+
+// ## The advice
+
+test "the notes say how many guests couldn't leave a coat" {
+  set_time_limit(6m)
+  tab = open_hall()
+  for button in ["Pause", "Rainbow"] { tab.click(button) }
+  pause_at(tab, "Keynote")
+  expect tab.texts(css(".advice"))
+    == ["2,100 guests couldn't leave a coat. Build more, and press Check-in to try again."]
 }
 
 // ## The result

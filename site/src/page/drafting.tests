@@ -1,8 +1,8 @@
-// Nothing that the player builds is lost.
+// The building tools, and that nothing that the player builds is lost.
 import random
 import shading { vec2 }
-import test_tabs { css, wait }
-import ../hall_tab { at_pixel, click_at, figures, open_hall, tap_at, three_rings }
+import test_tabs { BrowserTab, css, wait }
+import ../hall_tab { at_pixel, click_at, drag_through, figures, open_hall, tap_at, three_rings }
 import ./trial_tab { saved_plan }
 
 with test_tabs
@@ -142,4 +142,80 @@ test "Erase on either end of a desk takes just that counter, and on a loop still
 
   click_at(tab, at_pixel(641, 250))
   expect saved_plan(tab).tracks.size == 44 and figures(tab)[0] == "9,688"
+}
+
+fn room_for(tab: BrowserTab) -> Text {
+  wait(300ms)
+  figures(tab)[0]
+}
+
+test "Erase just off a desk takes the counter, and farther off takes the loop or nothing" {
+  set_time_limit(6m)
+  tab = open_hall()
+  for button in ["Pause", "Erase"] { tab.click(button) }
+  peacock = Preset.peacock.plan()
+  for place in [at_pixel(585, 432), at_pixel(585, 451)] {
+    click_at(tab, place)
+    expect saved_plan(tab).counters == peacock.counters[..4] + peacock.counters[5..]
+    expect room_for(tab) == "10,899"
+    tab.click("Undo")
+  }
+
+  click_at(tab, at_pixel(585, 455))
+  expect saved_plan(tab) == peacock
+  click_at(tab, at_pixel(585, 430))
+  expect saved_plan(tab).tracks.size == 44 and room_for(tab) == "9,688"
+}
+
+test "a click with Transfer joins the two nearest loops, even in one nest, and a drag picks the pair" {
+  set_time_limit(6m)
+  tab = open_hall(Plan.empty())
+  for button in ["Pause", "Loop"] { tab.click(button) }
+  for x in [F32(477), 477, 693, 693] { click_at(tab, at_pixel(x, 329)) }
+  tab.click("Counter")
+  click_at(tab, at_pixel(477, 413))
+  expect room_for(tab) == "224"
+
+  tab.click("Transfer")
+  click_at(tab, at_pixel(573, 329))
+  expect room_for(tab) == "409"
+  tab.click("Undo")
+  click_at(tab, at_pixel(585, 329))
+  expect room_for(tab) == "448"
+  tab.click("Undo")
+  expect room_for(tab) == "224"
+  drag_through(tab, [at_pixel(555, 329), at_pixel(615, 329)])
+  expect room_for(tab) == "448"
+}
+
+test "a piece that can't be built is refused with the reason" {
+  set_time_limit(6m)
+  tab = open_hall(Plan.empty())
+  for button in ["Pause", "Loop"] { tab.click(button) }
+  for x in [F32(400), 693] { click_at(tab, at_pixel(x, 329)) }
+  tab.click("Transfer")
+  drag_through(tab, [at_pixel(478, 329), at_pixel(615, 329)])
+  expect tab.is_visible("Those loops are too far apart for a transfer point.")
+
+  tab.click("Counter")
+  for x in [F32(400), 410] { click_at(tab, at_pixel(x, 413)) }
+  expect tab.is_visible("There's one there already.")
+
+  tab.click("Loop")
+  square = [vec2(0, 0), vec2(20, 0), vec2(20, 20), vec2(0, 20), vec2(0, 0)]
+  drag_through(tab, square.map(corner => at_pixel(200 + corner.x, 300 + corner.y)))
+  expect tab.is_visible("That loop is too small to hang coats on.") and room_for(tab) == "224"
+}
+
+test "Undo reaches back 50 steps and no farther" {
+  set_time_limit(12m)
+  tab = open_hall()
+  tab.click("Pause")
+  for step in 0..51 {
+    tab.click(if step % 2 == 0 { "Clockwork" } else { "Peacock" })
+  }
+
+  for _ in 0..50 { tab.click("Undo") }
+  expect tab.is_disabled("Undo")
+  expect saved_plan(tab) == Preset.clockwork.plan() and room_for(tab) == "10,203"
 }

@@ -1,6 +1,7 @@
 import shading { vec2 }
 import test_tabs { BrowserTab, css, wait }
 import ../hall_tab { at_pixel, click_at, left_ring, open_hall, three_rings }
+import ../plan/plan { Plan }
 import ../plan/presets { Preset }
 import ./trial_tab { add_circle, finish_trial, has_report, listed, news, saved_plan, try_plan }
 
@@ -86,6 +87,36 @@ test "the best of the player's own plans stays, and a message names the plan tha
   try_plan(tab)
   expect news(tab) is none
   expect listed(tab) == ["Peacock", "Plan 3", "Plan 4", "Plan 5", "Plan 6", "Clockwork", "Rainbow"]
+}
+
+test "the message names both plans that one trial pushes off, and stays until the panel is closed" {
+  set_time_limit(12m)
+  tab = open_hall(Plan.empty())
+  for button in ["Pause", "Loop"] { tab.click(button) }
+  click_at(tab, at_pixel(585, 329))
+  tab.click("Counter")
+  click_at(tab, at_pixel(585, 413))
+  try_plan(tab)
+  tab.click("Loop")
+  for x in [F32(285), 369, 453, 537, 621, 705] {
+    click_at(tab, at_pixel(x, 113))
+    try_plan(tab)
+    expect news(tab) is none
+  }
+
+  tab.click("Counter")
+  click_at(tab, at_pixel(285, 150))
+  try_plan(tab)
+  message = "Plan 1 and Plan 2 have left the list."
+  expect news(tab) == message
+  for button in ["Fold", "Back to the list"] {
+    tab.click(button)
+    expect tab.is_visible(message)
+  }
+
+  expect listed(tab) == ["Plan 8", "Plan 3", "Plan 4", "Plan 5", "Plan 6", "Plan 7"]
+  for button in ["Close the panel", "Plans tried"] { tab.click(button) }
+  expect tab.is_visible("Plans tried, best first") and news(tab) is none
 }
 
 type Move = try_as_good | try_better | remove_last

@@ -1,7 +1,7 @@
 import shading { vec2 }
 import test_tabs { BrowserTab, css, wait }
 import ../hall_tab {
-  click_at, figures, left_ring, middle_ring, open_hall, pause_at, tap_at, three_rings,
+  at_pixel, click_at, figures, left_ring, middle_ring, open_hall, pause_at, tap_at, three_rings,
 }
 import ../plan/presets { Preset }
 import ../scene/walker { seat }
@@ -29,6 +29,19 @@ test "while the Rainbow is shaded, Look gives figures and sends for no coat" {
   tab.click("Close the panel")
   click_at(tab, middle_front_arc)
   expect figures(tab)[2] == "1"
+}
+
+test "near a desk, Look finds the counter or its loop, whichever is nearer" {
+  set_time_limit(6m)
+  tab = open_hall()
+  tab.click("Pause")
+  try_plan(tab)
+  for on_the_counter in [at_pixel(572, 440), at_pixel(585, 467)] {
+    click_at(tab, at_pixel(585, 435))
+    expect spot_text(tab) == "This loop: 802 guests, 3.0 s to fetch"
+    click_at(tab, on_the_counter)
+    expect spot_text(tab) == "This counter: 4,447 guests, 2.8 s in line"
+  }
 }
 
 test "a finger and the keyboard get figures too, until the plan is another" {

@@ -180,3 +180,55 @@ test "in any window over 860 pixels wide, the whole hall is between the bars, wh
 
   expect faults == []
 }
+
+// ## Which panel shows when
+
+// The parts of the page that come and go with the window's size. `opener` is the Delegations
+// button.
+type Part = notes | names | opener | tools | plans | pause
+
+fn parts_shown(tab: BrowserTab, width: Int, height: Int) -> List<Part> {
+  tab.resize(width, height)
+  Part.all.filter(part => match part {
+    :notes => tab.is_visible(css(".notes"))
+    :names => tab.is_visible("Knitters")
+    :opener => tab.is_visible("Delegations")
+    :tools => tab.is_visible("Erase")
+    :plans => tab.is_visible("Rainbow")
+    :pause => tab.is_visible("Pause")
+  })
+}
+
+test "in a wide window, the delegations give way to a report as the window gets shorter" {
+  set_time_limit(6m)
+  with_names: List<Part> = [:notes, :names, :tools, :plans, :pause]
+  with_opener: List<Part> = [:notes, :opener, :tools, :plans, :pause]
+  with_neither: List<Part> = [:notes, :tools, :plans, :pause]
+  tab = open_hall()
+  tab.click("Pause")
+  expect parts_shown(tab, 1000, 401) == with_names
+  expect parts_shown(tab, 1000, 400) == with_opener
+
+  try_plan(tab)
+  expect parts_shown(tab, 1000, 641) == with_names
+  expect parts_shown(tab, 1000, 640) == with_neither
+  expect parts_shown(tab, 1000, 400) == with_neither
+
+  tab.click("Fold")
+  expect parts_shown(tab, 1000, 581) == with_names
+  expect parts_shown(tab, 1000, 580) == with_neither
+  expect parts_shown(tab, 1000, 400) == with_neither
+}
+
+test "in a narrow window, a report takes the place of other parts, and folding it gives some back" {
+  set_time_limit(6m)
+  tab = open_hall()
+  tab.click("Pause")
+  try_plan(tab)
+  expect parts_shown(tab, 860, 761) == [:tools]
+  expect parts_shown(tab, 860, 760) == []
+
+  tab.click("Fold")
+  expect parts_shown(tab, 860, 761) == [:notes, :opener, :tools, :plans, :pause]
+  expect parts_shown(tab, 860, 760) == [:tools]
+}
