@@ -1,3 +1,5 @@
+/* In order: the parts as the roomy layout has them, smaller type for less room, the other layouts,
+   and touch screens. To learn which panel shows when, start at "The layouts". */
 @import "stet/look";
 @palette { color: #c9a15a }
 
@@ -8,6 +10,8 @@
   --dim: #a3a6ba;
   --night: #07080f;
 }
+
+/* ## The parts */
 
 html, body { height: 100%; margin: 0; overflow: hidden; background: var(--night); }
 canvas { position: fixed; inset: 0; width: 100%; height: 100%; touch-action: none; cursor: grab; }
@@ -46,7 +50,8 @@ h1 {
 .figures .alarm dt, .figures .alarm dd { color: #ff6b5e; }
 
 /* The panels in the hall's corners. The notes let the pointer through to it. */
-aside { position: fixed; top: 78px; padding: 10px 12px; border-radius: 6px; background: rgb(12 14 26 / 0.85); }
+main { --under-top-bar: 78px; }
+aside { position: fixed; top: var(--under-top-bar); padding: 10px 12px; border-radius: 6px; background: rgb(12 14 26 / 0.85); }
 .notes { left: 18px; box-sizing: border-box; width: 19rem; padding-bottom: 0; pointer-events: none; }
 .notes p { margin: 2px 0 12px; line-height: 1.35; }
 .notes .caption { font: italic 1.03rem/1.3 var(--font-heading); }
@@ -81,20 +86,26 @@ canvas.drafting { cursor: crosshair; }
 .notes .advice { color: #9cc4ff; }
 .toasts { --toasts-inset: auto 18px 104px auto; }
 .plans { display: flex; }
-.building { display: contents; }
+.building, .watching { display: contents; }
 .list-opener { display: none; }
 .bar.bottom { column-gap: 8px; white-space: nowrap; }
 
-/* The trial's buttons stand on the bottom bar, and its panel on them, clear of the delegations. */
+/* The trial's buttons stand on the bottom bar, and are 30 pixels high. */
 .trial-buttons { --width: 7.6rem; position: absolute; right: 18px; bottom: 100%; display: flex; gap: 6px; }
 .trial-buttons button { width: var(--width); height: 30px; min-height: 0; padding: 0; background: #171a2b; }
 .trial-buttons progress { position: absolute; left: 4px; bottom: 1px; width: calc(var(--width) - 8px); height: 4px; pointer-events: none; }
+
+/* Its panel stands on them, and may grow until it's about 10 pixels short of the delegations. Those
+   are at most 177 pixels high, or 224 with the button that sends one home. 100% is the bottom bar. */
+main { --room-for-delegations: 186px; --room-with-send-button: 234px; }
+main:has(.send) { --room-for-delegations: var(--room-with-send-button); }
 .trial-panel {
-  position: absolute; right: 18px; bottom: calc(100% + 34px); display: flex; flex-direction: column;
-  box-sizing: border-box; width: 21.5rem; max-height: calc(100dvh - 100% - var(--clearance, 298px)); margin: 0; padding: 0;
+  --over-trial-buttons: 34px;
+  position: absolute; right: 18px; bottom: calc(100% + var(--over-trial-buttons)); display: flex; flex-direction: column;
+  max-height: calc(100dvh - 100% - var(--over-trial-buttons) - var(--room-for-delegations) - var(--under-top-bar));
+  box-sizing: border-box; width: 21.5rem; margin: 0; padding: 0;
   border: 1px solid #2a2d42; border-radius: 6px; background: #0c0e1a; font-size: 0.85rem; white-space: normal;
 }
-main:has(.send) { --clearance: 346px; }
 .trial-panel header { display: flex; align-items: center; gap: 2px; padding: 2px; }
 .trial-panel h2:first-child { margin-left: 10px; }
 .trial-panel h2 {
@@ -139,8 +150,9 @@ dialog.help { width: min(38rem, 92vw); max-width: none; }
 .help h2 { outline: none; }
 .help li { margin-bottom: 6px; }
 
-/* In a smaller window, the panels give way to the hall. */
-@media (max-width: 1260px) {
+/* ## Smaller type for less room, in any layout */
+
+@media (width <= 1260px) {
   h1 { font-size: 1rem; }
   .timeline { flex-basis: 15rem; }
   .figures { gap: 14px; }
@@ -151,13 +163,13 @@ dialog.help { width: min(38rem, 92vw); max-width: none; }
   .lamp-key { column-gap: 8px; font-size: 0.75rem; }
 }
 
-@media (max-width: 1260px), (max-height: 440px) {
+@media (width <= 1260px), (height <= 440px) {
   .delegations h2 { font-size: 0.6rem; }
   .delegations .name { padding: 0; font-size: 0.72rem; }
 }
 
 /* The figures shrink, and the hint gets a row to itself before the buttons squeeze it into a column. */
-@media (max-width: 1060px) {
+@media (width <= 1060px) {
   .figures { flex-shrink: 1; gap: 10px; }
   .figures dt { font-size: 0.58rem; letter-spacing: 0; }
   .figures dd { font-size: min(1rem, 4.2vw); }
@@ -165,33 +177,79 @@ dialog.help { width: min(38rem, 92vw); max-width: none; }
   .hint { order: -2; flex-basis: 100%; text-align: center; font-size: 0.8rem; }
 }
 
-/* A touch screen's buttons are larger, and need the bar's whole width. They keep to one row, and the
-   hint is a line above them, so that the bar stays as low as the lens expects. */
-@media (pointer: coarse) and (min-width: 861px) and (max-width: 1479px) {
-  .bar.bottom { flex-wrap: nowrap; column-gap: 2px; padding-block: 16px 2px; }
-  .bar.bottom > .icon, .building > .icon { flex-shrink: 1; min-width: 36px; }
-  .hint { position: absolute; inset: 1px 0 auto; text-align: center; font-size: 0.75rem; }
+/* ## The layouts
+
+   There are five, and everything shows unless this table says that it's hidden.
+
+   Layout  Width    Height   The delegations  A folded panel hides    An unfolded panel hides
+   ------  -------  -------  ---------------  ----------------------  --------------------------
+   Roomy   861 up   641 up   in their corner  nothing                 nothing
+   Short   861 up   401-640  in their corner  them, up to 580 high    them
+   Low     861 up   to 400   behind a button  that button             that button
+   Narrow  to 860   761 up   behind a button  nothing                 the extras
+   Small   to 860   to 760   behind a button  the extras              the extras and .building
+
+   The panel is the trials'. The extras are the notes, the Delegations button, the ready-made plans
+   and .watching. Toolbar says what's in .building and .watching, and no rule depends on their order.
+
+   Delegations that are behind a button come first once they're open. They hide the panel and
+   .building, and up to 640 high the notes and .watching too.
+
+   Page, in app.stet, says what's open by these classes on <main>:
+   .delegations-open  The player has opened them, which only matters if they're behind a button.
+   .panel-open        The panel is open, folded or not.
+   .panel-unfolded    It's open, and isn't folded.
+   .panel-in-front    It's open, and the delegations aren't. */
+
+/* Roomy is as the parts are above. */
+
+/* Short: there isn't room for the panel under the delegations, and with less height, not even folded. */
+@media (width >= 861px) and (400px < height <= 640px) {
+  .panel-unfolded .delegations { display: none; }
+  @media (height <= 580px) {
+    .panel-open .delegations { display: none; }
+  }
+
+  .trial-panel { --room-for-delegations: 0px; }
 }
 
-@media (pointer: coarse) and (min-width: 861px) and (max-width: 1060px) {
-  .bar.bottom { padding-inline: 8px; }
-  .plans button { padding-inline: 5px; font-size: 0.8rem; }
+/* Low, Narrow and Small: the delegations open in the bottom bar, so that they cover little of the hall. */
+@media (width <= 860px), (height <= 400px) {
+  main:not(.delegations-open) .delegations { display: none; }
+  .delegations-open :is(.building, .trial-panel) { display: none; }
+  @media (height <= 640px) {
+    .delegations-open :is(.notes, .watching) { display: none; }
+    .delegations-open .list-opener { position: absolute; right: 8px; bottom: 4px; }
+  }
+
+  .list-opener { order: 1; display: flex; flex-direction: column; gap: 2px; padding: 0 2px; font-size: 0.58rem; }
+  .list-opener svg { width: 18px; height: 18px; }
+  .delegations {
+    --finger-height: 30px;
+    position: static; flex-basis: 100%; align-items: center; gap: 0 6px; padding: 0 4px; background: none;
+    grid-template-columns: repeat(auto-fill, minmax(5.9rem, 1fr));
+  }
+  .delegations h2 { margin: 0; }
+  .send { justify-self: start; padding: 0 14px; font-size: 0.85rem; }
+
+  /* The hint keeps the button's place, or the names would move from under a finger. */
+  .tap-hint { display: block; visibility: hidden; }
 }
 
-/* There isn't room for the trial's panel under the delegations, and with less height, not even folded. */
-@media (min-width: 861px) and (max-height: 640px) {
-  .trial-panel { max-height: calc(100dvh - 100% - 112px); }
+/* Low: the button has the delegations' corner, and gives way to the panel as they would. */
+@media (width >= 861px) and (height <= 400px) {
+  .panel-in-front .list-opener { display: none; }
+
+  .trial-panel { --room-for-delegations: 0px; }
+  .list-opener { flex-direction: row; gap: 6px; height: 36px; min-height: 0; padding: 0 10px; background: #171a2b; font-size: 0.85rem; }
+  main:not(.delegations-open) .list-opener { position: fixed; top: var(--under-top-bar); right: 18px; }
+  .delegations-open .bar.bottom { padding-block: 6px; }
 }
 
-@media (min-width: 861px) and (400px < height <= 640px) {
-  main:has(.trial-panel:not(.folded)) .delegations { display: none; }
-}
+/* Narrow and Small: the bars have several rows, and the notes and the panel span the window. */
+@media (width <= 860px) {
+  .panel-in-front.panel-unfolded :is(.notes, .list-opener, .plans, .watching) { display: none; }
 
-@media (min-width: 861px) and (400px < height <= 580px) {
-  main:has(.trial-panel) .delegations { display: none; }
-}
-
-@media (max-width: 860px) {
   .bar { flex-wrap: wrap; justify-content: center; padding: 6px 8px; }
   .bar.bottom { column-gap: 4px; }
   .timeline { flex-grow: 1; }
@@ -205,77 +263,63 @@ dialog.help { width: min(38rem, 92vw); max-width: none; }
   .trial-buttons { --width: 3.4rem; position: relative; inset: auto; order: -2; gap: 4px; }
   .trial-buttons button { height: 36px; padding: 0 5px; font-size: 0.7rem; line-height: 1.1; white-space: normal; }
 
-  /* Its panel stays under the keyboard's sight. Until it's folded, it takes the place of the notes,
-     and of every button that isn't for building. */
+  /* The panel stays under the keyboard's sight, which is halfway down. */
   .trial-panel { right: 0; bottom: 100%; width: min(100%, 27rem); max-height: calc(47dvh - 100%); }
   .trial-panel.folded { max-height: none; }
   .trial-panel header button { height: 34px; min-height: 0; }
-  main:has(.delegations:not(.open) ~ .trial-panel) .building > .icon { width: 36px; min-width: 0; }
-  main:has(.delegations:not(.open) ~ .trial-panel:not(.folded)) :is(.notes, .list-opener, .plans, .trial-panel ~ *) { display: none; }
+  .panel-open .building > .icon { width: 36px; min-width: 0; }
 }
 
-/* The delegations have no room of their own, so a button opens their list. That takes the place of
-   the building tools, so that it covers little of the hall. */
-@media (max-width: 860px), (max-height: 400px) {
-  .list-opener { order: 1; display: flex; flex-direction: column; gap: 2px; padding: 0 2px; font-size: 0.58rem; }
-  .list-opener svg { width: 18px; height: 18px; }
-  .delegations:not(.open), .delegations.open ~ :is(.building, .trial-panel) { display: none; }
-  .delegations {
-    --finger-height: 30px;
-    position: static; flex-basis: 100%; align-items: center; gap: 0 6px; padding: 0 4px; background: none;
-    grid-template-columns: repeat(auto-fill, minmax(5.9rem, 1fr));
-  }
-  .delegations h2 { margin: 0; }
-  .send { justify-self: start; padding: 0 14px; font-size: 0.85rem; }
+/* Small: the panel has to be folded for even the building tools to show. */
+@media (width <= 860px) and (height <= 760px) {
+  .panel-in-front :is(.notes, .list-opener, .plans, .watching) { display: none; }
+  .panel-unfolded .building { display: none; }
 
-  /* The hint keeps the button's place, or the names would move from under a finger. */
-  .tap-hint { display: block; visibility: hidden; }
-}
-
-/* In a wide window, that button has the list's corner, and gives way to the trial's panel as it would. */
-@media (min-width: 861px) and (max-height: 400px) {
-  .list-opener { flex-direction: row; gap: 6px; height: 36px; min-height: 0; padding: 0 10px; background: #171a2b; font-size: 0.85rem; }
-  .list-opener[aria-expanded="false"] { position: fixed; top: 78px; right: 18px; }
-  main:has(.trial-panel) .list-opener[aria-expanded="false"] { display: none; }
-  .bar.bottom:has(.delegations.open) { padding-block: 6px; }
-}
-
-/* In a short window, the list takes the place of the notes and the other buttons too. */
-@media (max-width: 860px) and (max-height: 640px), (max-height: 400px) {
-  main:has(.delegations.open) .notes, .delegations.open ~ * { display: none; }
-  .list-opener[aria-expanded="true"] { position: absolute; right: 8px; bottom: 4px; }
-}
-
-/* With little height, the trial's panel has to be folded for even the building tools to show. */
-@media (max-width: 860px) and (max-height: 760px) {
-  main:has(.delegations:not(.open) ~ .trial-panel) :is(.notes, .list-opener, .plans, .trial-panel ~ *) { display: none; }
-  .bar.bottom:has(.delegations:not(.open) ~ .trial-panel:not(.folded)) { min-height: 0; padding: 0; }
-  .bar.bottom:has(.delegations:not(.open) ~ .trial-panel:not(.folded)) .building { display: none; }
+  .panel-in-front.panel-unfolded .bar.bottom { min-height: 0; padding: 0; }
   .trial-panel { max-height: 42dvh; }
+
+  /* On a phone that's on its side, the panel is right of the sight, and stops short of the top bar's 92 pixels. */
+  @media (aspect-ratio >= 3/2) {
+    .trial-panel { width: min(50vw - 12px, 21.5rem); max-height: calc(100dvh - 110px); }
+  }
 }
 
-@media (max-width: 860px) and (max-height: 760px) and (min-aspect-ratio: 3/2) {
-  .trial-panel { width: min(50vw - 12px, 21.5rem); max-height: calc(100dvh - 110px); }
-}
-
-/* A coat that can be hurried has the notes to itself, or its button would be under the bottom bar. */
-@media (max-height: 640px), (max-width: 860px) and (max-height: 760px) {
-  .notes:has(.hurry) { z-index: 1; }
+/* In all but Roomy and Narrow, a coat that can be hurried has the notes to itself, or its button
+   would be under the bottom bar. */
+@media (height <= 640px), (width <= 860px) and (height <= 760px) {
   .notes:has(.hurry) > :not(.followed) { display: none; }
+  .notes:has(.hurry) { z-index: 1; }
+
+  /* On a phone that's on its side, the top bar is lower, and the heading and the story take a line each. */
+  @media (520px <= width <= 860px) and (height <= 480px) {
+    .notes:has(.hurry) { --followed-height: 0; top: 92px; padding-top: 2px; }
+  }
 }
 
-/* On a phone that's on its side, the top bar is lower, and the heading and the story take a line each. */
-@media (min-width: 520px) and (max-width: 860px) and (max-height: 480px) {
-  .notes:has(.hurry) { --followed-height: 0; top: 92px; padding-top: 2px; }
-}
-
-/* A touch screen's ready-made plans would run off both edges. */
-@media (pointer: coarse) and (max-width: 340px) {
-  .plans button { padding-inline: 8px; }
-}
+/* ## Touch screens, whose buttons are larger. They show the same panels. */
 
 @media (pointer: coarse) {
-  main { --clearance: 346px; }
   .delegations .name { min-height: var(--finger-height, 24px); }
+
+  /* The hint stands in for the button that sends a delegation home, so there's always room for that. */
   .tap-hint { display: block; visibility: visible; }
+  main { --room-for-delegations: var(--room-with-send-button); }
+
+  /* The buttons need the bar's whole width. They keep to one row, and the hint is a line above them,
+     so that the bar stays as low as the lens expects. */
+  @media (861px <= width <= 1479px) {
+    .bar.bottom { flex-wrap: nowrap; column-gap: 2px; padding-block: 16px 2px; }
+    :is(.building, .watching) > .icon { flex-shrink: 1; min-width: 36px; }
+    .hint { position: absolute; inset: 1px 0 auto; text-align: center; font-size: 0.75rem; }
+  }
+
+  @media (861px <= width <= 1060px) {
+    .bar.bottom { padding-inline: 8px; }
+    .plans button { padding-inline: 5px; font-size: 0.8rem; }
+  }
+
+  /* The ready-made plans would run off both edges. */
+  @media (width <= 340px) {
+    .plans button { padding-inline: 8px; }
+  }
 }

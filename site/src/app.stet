@@ -4,9 +4,11 @@ import widgets/toasts
 import widgets/tooltips
 import ./control/controller { Controller }
 import ./page/dashboard { Notes, TopBar }
+import ./page/delegations
 import ./page/hall_view { Hall }
 import ./page/help { Help }
 import ./page/list_view { NameDialog }
+import ./page/reading
 import ./page/session
 import ./page/toolbar { Toolbar }
 import ./rules/cloakroom { Cloakroom }
@@ -14,8 +16,16 @@ import ./rules/cloakroom { Cloakroom }
 // The claims on Controller.step limit how far a rail turns in a tick, and nothing goes round them.
 claim never uses Cloakroom.turn except [Controller.step]
 
+// The classes say what's open, for "The layouts" in style.css.
 view Page() {
-  <main class="dark" on.keydown={help.press(event)}>
+  <main
+    class="dark"
+    class.delegations-open={delegations.is_open}
+    class.panel-open={reading.is_open}
+    class.panel-unfolded={reading.is_open and not reading.is_folded}
+    class.panel-in-front={reading.is_open and not delegations.is_open}
+    on.keydown={help.press(event)}
+  >
     <Hall/>
     <TopBar/>
     <Notes/>

@@ -7,7 +7,7 @@ import ../scene/ink { channels }
 import ./session
 
 // A window that has room shows the list whether it's open or not.
-var is_open = false
+pub var is_open = false
 
 // The mouse or the keyboard is on one, and a finger has tapped the other.
 var pointed_at: Delegation? = none
@@ -52,7 +52,7 @@ pub view Delegations() {
     <Icon name={if @is_open { icons.chevron_down } else { icons.users }}/>
     "Delegations"
   </button>
-  <aside class="delegations" class.open={@is_open} on.pointerdown={@is_touching = event.touch}>
+  <aside class="delegations" on.pointerdown={@is_touching = event.touch}>
     <h2>"Send home early"</h2>
     for delegation in Delegation.all { <Name delegation={delegation}/> }
     if @tapped is some(delegation) {

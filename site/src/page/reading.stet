@@ -14,6 +14,7 @@ import ./session
 pub type Showing = nothing | list | listed(id: Text) | unstored(Entry)
 
 pub var showing = Showing.nothing
+pub live is_open = @showing != :nothing
 
 // A folded report is still open, but has only its key and the figures that Look gives.
 pub var is_folded = false

@@ -8,18 +8,14 @@ import ./reading
 import ./session { Speed }
 import ./trial_panel { TrialButtons, TrialPanel }
 
+// "The layouts" in style.css show or hide each of these four by its class. Their order here is the
+// order that Tab takes, and has no bearing on which of them show.
 pub view Toolbar() {
   <footer class="bar bottom">
     <Delegations/>
     <Building/>
-    if reading.showing != :nothing { <TrialPanel/> }
-    <Speeds/>
-    <IconButton label="Reset the view" on.press={session.reset_view()}>
-      <Icon name={icons.maximize}/>
-    </IconButton>
-    <IconButton label="How it works" on.press={help.open()}>
-      <Icon name={icons.circle_question_mark}/>
-    </IconButton>
+    if reading.is_open { <TrialPanel/> }
+    <Watching/>
   </footer>
 }
 
@@ -41,6 +37,18 @@ view Building() {
     </p>
     <Plans/>
     <TrialButtons/>
+  </div>
+}
+
+view Watching() {
+  <div class="watching">
+    <Speeds/>
+    <IconButton label="Reset the view" on.press={session.reset_view()}>
+      <Icon name={icons.maximize}/>
+    </IconButton>
+    <IconButton label="How it works" on.press={help.open()}>
+      <Icon name={icons.circle_question_mark}/>
+    </IconButton>
   </div>
 }
 
