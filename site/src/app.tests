@@ -1,15 +1,18 @@
 import shading { direction, vec2 }
 import test_tabs { BrowserTab, css, open_tab, wait }
 import ./crowd/program { Delegation, Program, keynote_ends }
-import ./evening { Evening }
 import ./hall_tab {
   brightest_at, click_at, color_at, delegation_of, develop, fast_forward, figures, is_dark,
-  left_ring, middle_ring, open_hall, pause_at, point_at, right_ring, three_rings,
+  open_hall, pause_at, point_at,
 }
 import ./page/drafting { Tool }
 import ./plan/outline { distance_to_segment }
 import ./plan/plan { Plan }
 import ./plan/presets { Preset }
+import ./rules/rails { Hook }
+import ./samples {
+  coat_place, evening_at, left_ring, middle_ring, pose_of, right_ring, three_rings,
+}
 import ./scene/fixtures { Fixtures }
 import ./scene/walker { seat }
 
@@ -33,8 +36,7 @@ test "the first screen has coats on the rails and guests in the foyer" {
 test "each band of coats is drawn where it hangs, in its color, and each gap is empty" {
   set_time_limit(6m)
   plan = Preset.peacock.plan()
-  var evening = Evening.new(plan, Program.new(1))
-  for _ in 0..keynote_ends { evening.step() }
+  evening = evening_at(keynote_ends, plan)
 
   tab = open_hall()
   pause_at(tab, "The rush")
@@ -48,7 +50,7 @@ test "each band of coats is drawn where it hangs, in its color, and each gap is 
       // Coats overlap, so only the middle of a band or a gap is a fair test, and only where no
       // transfer point lies over it.
       if any offset in -6..=6 { colors[rail.wrap(hook + offset)] != colors[hook] } { continue }
-      place = plan.tracks[index].pose(F32(rail.position_of(hook))).at
+      place = pose_of(Hook { rail: index, number: hook }, evening, plan).at
       if bridges.any(it => distance_to_segment(place, it.from, it.to) < 0.8) { continue }
       expect delegation_of(color_at(tab, place)) == colors[hook]
       if colors[hook] is none { gaps += 1 } else { bands += 1 }
@@ -204,15 +206,10 @@ test "clicking a coat rings it, and sends its owner for it" {
 test "clicking a coat whose owner is in line tells how many are ahead, and for how long" {
   set_time_limit(6m)
   plan = Preset.rainbow.plan()
-  var evening = Evening.new(plan, Program.new(1))
-  for _ in 0..20_800 { evening.step() }
-  hook = evening.room.rails.places[9_675] else panic("it's still hanging")
-  position = evening.room.rails.all[hook.rail].position_of(hook.number)
-
   tab = open_hall(plan)
   pause_at(tab, "The rush")
   fast_forward(tab, 95s)
-  click_at(tab, plan.tracks[hook.rail].pose(F32(position)).hook_place())
+  click_at(tab, coat_place(9_675, evening_at(20_800, plan), plan))
   expect tab.is_visible("Coat 9,676, Librarians")
   expect tab.texts(css(".story"))
     == ["Its owner is in line with 541 ahead, and has stood there for 63 s."]

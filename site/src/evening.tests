@@ -1,10 +1,9 @@
 import random
 import shading { vec2 }
 import ./crowd/tally { Share }
-import ./plan/outline
 import ./plan/presets { Preset }
 import ./plan/sketch
-import ./plan/track { Track }
+import ./samples { evening_at, jammed_plan, round_loop }
 
 fn run_until(edit evening: Evening, phase: Phase) {
   while evening.phase() != phase {
@@ -16,7 +15,7 @@ fn run_until(edit evening: Evening, phase: Phase) {
 // One round loop of 315 hooks, which is enough for 207 coats.
 fn one_loop(has_counter: Bool = true) -> Plan {
   var plan = Plan.empty()
-  plan.add(:rail(Track.around(outline.circle(vec2(0, -50), 12)) else panic("it fits")))
+  plan.add(:rail(round_loop(vec2(0, -50), 12)))
   if has_counter { plan.add(:counter(plan.station_on(0, vec2(0, 0)))) }
   plan
 }
@@ -45,7 +44,7 @@ test "a cloakroom that's too small takes some coats from every delegation" {
 test "a small loop with its own counter doesn't make the peacock turn guests away" {
   set_time_limit(3m)
   var plan = Preset.peacock.plan()
-  plan.add(:rail(Track.around(outline.circle(vec2(-88, -92), 3)) else panic("it fits")))
+  plan.add(:rail(round_loop(vec2(-88, -92), 3)))
   plan.add(sketch.tapped_counter(vec2(-88, -88), plan))
   var evening = Evening.new(plan, Program.new(1))
   run_until(edit evening, :rush)
@@ -59,7 +58,7 @@ fn islands(edit rng: random.Rng) -> Plan {
   for ring in 0..rng.between(2, 5) {
     radius = F32(if rng.chance(0.4) { rng.between(3, 5) } else { rng.between(12, 17) })
     center = vec2(left + radius, -50)
-    plan.add(:rail(Track.around(outline.circle(center, radius)) else panic("it fits")))
+    plan.add(:rail(round_loop(center, radius)))
     is_joined = ring > 0 and rng.chance(0.6)
     if is_joined {
       plan.add(sketch.tapped_transfer(vec2(left - 1.5, -50), plan))
@@ -96,8 +95,7 @@ test "with no counter, everyone keeps their coat and the evening still ends" {
 
 test "a counter that's built during the evening is used at once" {
   plan = one_loop(has_counter: false)
-  var evening = Evening.new(plan, Program.new(1, guests: 100))
-  for _ in 0..30 * ticks_per_second { evening.step() }
+  var evening = evening_at(30 * ticks_per_second, plan, program: Program.new(1, guests: 100))
   turned_away = evening.crowd.tally.kept
 
   evening.build([:counter(plan.station_on(0, vec2(0, 0)))])
@@ -261,7 +259,7 @@ fn chain(rings: Size) -> Plan {
   var plan = Plan.empty()
   for ring in 0..rings {
     center = vec2(F32(ring) * 27 - 81, -50)
-    plan.add(:rail(Track.around(outline.circle(center, 12)) else panic("it fits")))
+    plan.add(:rail(round_loop(center, 12)))
     if ring > 0 {
       plan.add(sketch.tapped_transfer(center - vec2(13.5, 0), plan))
     }
@@ -335,9 +333,7 @@ test "each loop's fetch time and each counter's time in line match what an onloo
 
 test "guests give up on a jammed counter after 20 seconds, and all sit down before the rush" {
   set_time_limit(3m)
-  var plan = Preset.clockwork.plan()
-  while plan.counters.size > 1 { plan.remove(:counter(plan.counters[1])) }
-  var evening = Evening.new(plan, Program.new(1))
+  var evening = Evening.new(jammed_plan(), Program.new(1))
   var gave_up = 0
   while evening.room.now < keynote_ends {
     (now, first) = (evening.room.now, evening.crowd.lines[0].checking_in.first())
@@ -405,7 +401,7 @@ fn fingerprint_of_rest(edit evening: Evening) -> Int {
 
 // These numbers were recorded from the program. Only a change to the crowd or the controller
 // should need new ones.
-test "on each ready-made plan, the same guests get their coats at the same moments as ever" {
+test "on each ready-made plan, the guests get their coats at the moments that were recorded" {
   set_time_limit(3m)
   (preset, recorded) = each(
     (Preset.peacock, 716_461_366),

@@ -4,27 +4,7 @@ import shading { Vec2, vec2 }
 import test_tabs { BrowserTab, TestColor, css, open_blank_tab, wait }
 import ./crowd/program { Delegation }
 import ./lens { Lens }
-import ./plan/outline
 import ./plan/plan { Plan }
-import ./plan/sketch
-import ./plan/track { Track }
-
-pub const left_ring = vec2(-45, -55)
-pub const middle_ring = vec2(0, -55)
-pub const right_ring = vec2(33, -55)
-
-// The middle ring has a counter at the bottom, and is joined to the right one. The left one isn't
-// joined to anything. Each has 340 hooks.
-pub fn three_rings() -> Plan {
-  var plan = Plan.empty()
-  for center in [middle_ring, right_ring, left_ring] {
-    plan.add(:rail(Track.around(outline.circle(center, 13)) else panic("it fits")))
-  }
-
-  plan.add(sketch.drawn_transfer(middle_ring + vec2(13, 0), right_ring - vec2(13, 0), plan))
-  plan.add(sketch.tapped_counter(middle_ring + vec2(0, 14), plan))
-  plan
-}
 
 // Drawing is slow, so it's off until a test calls `develop`.
 pub fn open_hall(plan: Plan? = none, has_touch_screen: Bool = false) -> BrowserTab {

@@ -1,6 +1,7 @@
 import ./crowd/program { keynote_starts }
-import ./hall_tab { left_ring, three_rings }
 import ./plan/presets { Preset }
+import ./rules/rails { Hook }
+import ./samples { coat_place, left_ring, pose_of, three_rings }
 
 fn run_frames(edit world: World, count: Int, pace: F32) {
   for _ in 0..count { world.advance(0.05, pace) }
@@ -41,9 +42,7 @@ fn peacock_at_the_keynote() -> World {
 
 test "picking a coat sends its owner for it, and picking bare floor lets it go" {
   var world = peacock_at_the_keynote()
-  hook = world.evening.room.rails.places[4_000] else panic("it was checked in")
-  position = world.evening.room.rails.all[hook.rail].position_of(hook.number)
-  world.obey(:pick(world.plan.tracks[hook.rail].pose(F32(position)).hook_place()))
+  world.obey(:pick(coat_place(4_000, world.evening, world.plan)))
   expect world.scene.followed == some(4_000)
 
   run_frames(edit world, 30, 10)
@@ -57,8 +56,8 @@ test "picking a coat sends its owner for it, and picking bare floor lets it go" 
 test "picking a coat by its hem doesn't pick one from the next loop" {
   var world = peacock_at_the_keynote()
   rail = world.evening.room.rails.all[22]
-  hook = rail.hooks.find_where(load => load is not none) else panic("it has coats")
-  pose = world.plan.tracks[22].pose(F32(rail.position_of(hook)))
+  number = rail.hooks.find_where(load => load is not none) else panic("it has coats")
+  pose = pose_of(Hook { rail: 22, number }, world.evening, world.plan)
   world.obey(:pick(pose.hook_place() + pose.outward() * 1.6))
   picked = world.scene.followed else panic("there's a coat there")
   expect world.evening.room.rails.places[picked]?.rail == some(22)
@@ -162,9 +161,7 @@ test "only pointing changes which delegation is picked out" {
 fn pick_coat(edit world: World, guest: Guest) {
   // A coat that has changed hooks has to land first.
   world.advance(0.3, 0)
-  hook = world.evening.room.rails.places[guest] else panic("it's on the rails")
-  position = world.evening.room.rails.all[hook.rail].position_of(hook.number)
-  world.obey(:pick(world.plan.tracks[hook.rail].pose(F32(position)).hook_place()))
+  world.obey(:pick(coat_place(guest, world.evening, world.plan)))
   expect world.scene.followed == guest
 }
 

@@ -5,12 +5,7 @@ import ../crowd/program { Program, keynote_ends, ticks_per_second }
 import ../evening { Evening }
 import ../plan/presets { Preset }
 import ../rules/cloakroom { Guest }
-
-fn into_the_rush(preset: Preset, seconds: Int) -> Evening {
-  var evening = Evening.new(preset.plan(), Program.new(1))
-  for _ in 0..keynote_ends + seconds * ticks_per_second { evening.step() }
-  evening
-}
+import ../samples { evening_at }
 
 fn hurrying(guest: Guest, take evening: Evening) -> Evening {
   evening.hurry(guest)
@@ -30,14 +25,14 @@ fn tenths_till_home(guest: Guest, take evening: Evening) -> Int {
 
 test "a coat at the back of the Rainbow goes home within 20 s, and not in 102.6 s" {
   set_time_limit(3m)
-  evening = into_the_rush(:rainbow, 10)
+  evening = evening_at(keynote_ends + 10 * ticks_per_second, Preset.rainbow.plan())
   expect tenths_till_home(5_473, evening) == 1_026
   expect tenths_till_home(5_473, hurrying(5_473, evening)) < 200
 }
 
 test "a coat on the Clockwork is a hook nearer at every turn, and not 3 s away" {
   set_time_limit(3m)
-  var evening = into_the_rush(:clockwork, 15)
+  var evening = evening_at(keynote_ends + 15 * ticks_per_second, Preset.clockwork.plan())
   expect tenths_till_home(4_910, evening) == 30
 
   evening.hurry(4_910)
@@ -53,7 +48,7 @@ test "a coat on the Clockwork is a hook nearer at every turn, and not 3 s away" 
 
 test "hurrying changes nothing until the owner has had their turn in line" {
   set_time_limit(3m)
-  var alone = into_the_rush(:rainbow, 15)
+  var alone = evening_at(keynote_ends + 15 * ticks_per_second, Preset.rainbow.plan())
   var hurried = hurrying(1_488, alone)
   while alone.room.now < keynote_ends + 21 * ticks_per_second {
     alone.step()
@@ -71,7 +66,8 @@ test "hurrying changes nothing until the owner has had their turn in line" {
 
 test "with one coat after another hurried all through the rush, every guest is served and counted" {
   set_time_limit(3m)
-  var evening = into_the_rush(each(Preset.peacock, Preset.clockwork, Preset.rainbow), 0)
+  preset = each(Preset.peacock, Preset.clockwork, Preset.rainbow)
+  var evening = evening_at(keynote_ends, preset.plan())
   var rng = random.new(1), hurried_count = 0
   while evening.phase() != :closed {
     expect evening.room.now < 3_600 * ticks_per_second

@@ -2,33 +2,21 @@
 import shading { Vec2, vec2 }
 import test_tabs { BrowserTab, becomes_true, css, wait }
 import ../crowd/program { Delegation, Program, ticks_per_second }
-import ../evening { Evening }
-import ../hall_tab {
-  click_at, fast_forward, in_window, middle_ring, open_hall, pause_at, three_rings,
-}
-import ../plan/plan { Plan }
+import ../hall_tab { click_at, fast_forward, in_window, open_hall, pause_at }
 import ../plan/presets { Preset }
+import ../samples { coat_place, evening_at, middle_ring, three_rings }
 import ./trial_tab { overall_rows, try_plan }
 
 with test_tabs
 
-fn evening_at(tick: Int, plan: Plan) -> Evening {
-  var evening = Evening.new(plan, Program.new(1))
-  for _ in 0..tick { evening.step() }
-  evening
-}
-
 // Pauses this far into the rush, and clicks the coat that has this number on the page.
 fn following(number: Int, preset: Preset, seconds: Int) -> BrowserTab {
   plan = preset.plan()
-  rails = evening_at(keynote_ends + seconds * ticks_per_second, plan).room.rails
-  hook = rails.places[number - 1] else panic("it's on the rails")
-  position = rails.all[hook.rail].position_of(hook.number)
-
+  evening = evening_at(keynote_ends + seconds * ticks_per_second, plan)
   tab = open_hall(plan)
   pause_at(tab, "The rush")
   fast_forward(tab, 1s * seconds)
-  click_at(tab, plan.tracks[hook.rail].pose(F32(position)).hook_place())
+  click_at(tab, coat_place(number - 1, evening, plan))
   expect heading(tab).starts_with("Coat {number.with_commas()},")
   tab
 }

@@ -3,10 +3,9 @@
 import shading { vec2 }
 import test_tabs { BrowserTab, css, wait }
 import ../crowd/program { Program }
-import ../hall_tab {
-  develop, figures, in_window, is_dark, middle_ring, open_hall, pause_at, tap_at, three_rings,
-}
+import ../hall_tab { develop, figures, in_window, is_dark, open_hall, pause_at, tap_at }
 import ../plan/hall
+import ../samples { middle_ring, three_rings }
 import ../scene/walker { seat }
 
 with test_tabs
@@ -89,7 +88,7 @@ test "on a phone, the list is opened to pick out the Knitters, and to send them 
 }
 
 // The share of the hall's depth, in the window, that's above the list and below the other panels.
-fn share_seen(tab: BrowserTab) -> F64 {
+fn share_of_depth_seen(tab: BrowserTab) -> F64 {
   (_, back_wall) = in_window(tab, vec2(0, -hall.depth))
   (_, lectern) = in_window(tab, vec2(0, 0))
   above = tab.bounding_boxes(css(".bar.top, .notes")).map(box => box.y + box.height).max() else 0.0
@@ -111,7 +110,7 @@ test "in any narrow window, the open list leaves most of the hall in view, and h
     // A second tap in the same place mustn't land on the button that sends them home.
     tab.tap("Cartographers")
     expect tab.bounding_boxes(names) == boxes
-    expect share_seen(tab) > 0.5
+    expect share_of_depth_seen(tab) > 0.5
     send = tab.bounding_box("Send the Cartographers home")
     expect not send.overlaps(tab.bounding_box("Delegations"))
     tab.tap("Delegations")

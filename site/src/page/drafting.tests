@@ -2,7 +2,8 @@
 import random
 import shading { vec2 }
 import test_tabs { BrowserTab, css, wait }
-import ../hall_tab { at_pixel, click_at, drag_through, figures, open_hall, tap_at, three_rings }
+import ../hall_tab { at_pixel, click_at, drag_through, figures, open_hall, tap_at }
+import ../samples { three_rings }
 import ./trial_tab { saved_plan }
 
 with test_tabs

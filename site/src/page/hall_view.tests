@@ -3,10 +3,11 @@
 import shading { Vec2, direction, vec2 }
 import test_tabs { BrowserTab, css, wait }
 import ../hall_tab {
-  brightest_at, develop, is_dark, figures, finger_down, finger_move, left_ring, middle_ring,
-  open_hall, pause_at, point_at, tap_at, three_rings,
+  brightest_at, develop, is_dark, figures, finger_down, finger_move, open_hall, pause_at, point_at,
+  tap_at,
 }
 import ../plan/plan { Plan }
+import ../samples { left_ring, middle_ring, three_rings }
 import ../scene/walker { seat }
 
 with test_tabs

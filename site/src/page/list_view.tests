@@ -1,8 +1,9 @@
 import shading { vec2 }
 import test_tabs { BrowserTab, css, wait }
-import ../hall_tab { at_pixel, click_at, left_ring, open_hall, three_rings }
+import ../hall_tab { at_pixel, click_at, open_hall }
 import ../plan/plan { Plan }
 import ../plan/presets { Preset }
+import ../samples { left_ring, three_rings }
 import ./trial_tab { add_circle, finish_trial, has_report, listed, news, saved_plan, try_plan }
 
 with test_tabs
@@ -31,7 +32,7 @@ fn open_with_plans(count: Int) -> BrowserTab {
   tab
 }
 
-// Plans 1 to 7 are the ticket's A to G. H is the ninth trial.
+// The eighth trial is of Plan 2 again, so the next new plan is Plan 9, and Plan 3 makes way for it.
 test "a named plan stays, and the unnamed one that was tried longest ago goes" {
   set_time_limit(6m)
   tab = open_with_plans(1)

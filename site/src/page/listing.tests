@@ -1,7 +1,8 @@
 import shading { vec2 }
 import test_tabs { BrowserTab, becomes_true, css, wait }
 import ../plan/presets { Preset }
-import ../hall_tab { click_at, open_hall, three_rings }
+import ../hall_tab { click_at, open_hall }
+import ../samples { three_rings }
 import ./trial_tab {
   add_circle, compared_with, finish_trial, has_report, listed, news, overall_rows, saved_plan,
   try_plan,
@@ -86,7 +87,7 @@ fn overall(tab: BrowserTab, column: Int = 1) -> Text {
   [0, 1, 4, 5, 6].map(row => cells[row]).join(" | ")
 }
 
-test "the ticket's five plans, tried one after another, are compared and ranked" {
+test "five plans that are tried one after another are compared and ranked" {
   set_time_limit(24m)
   rainbow = "8,400 | 160.6 s | 272.1 s | 11,404 | 27,780"
   tab = open_hall()

@@ -1,9 +1,8 @@
 import shading { vec2 }
 import test_tabs { BrowserTab, css, wait }
-import ../hall_tab {
-  at_pixel, click_at, figures, left_ring, middle_ring, open_hall, pause_at, tap_at, three_rings,
-}
+import ../hall_tab { at_pixel, click_at, figures, open_hall, pause_at, tap_at }
 import ../plan/presets { Preset }
+import ../samples { left_ring, middle_ring, three_rings }
 import ../scene/walker { seat }
 import ./trial_tab { is_in_the_clear, try_plan }
 

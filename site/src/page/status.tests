@@ -1,9 +1,9 @@
 import random
 import ../crowd/program { Delegation, Program }
-import ../hall_tab { three_rings }
 import ../plan/plan { Plan }
 import ../plan/presets { Preset }
 import ../rules/cloakroom { Ticket }
+import ../samples { evening_at, jammed_plan, three_rings }
 
 test "the figures in a slow rush match a count of the guests, one by one" {
   set_time_limit(3m)
@@ -38,8 +38,7 @@ test "the gauge shows how far the check-in and the keynote have got" {
 }
 
 test "a followed coat's distance counts down a hook a tick, to the transfer point and the counter" {
-  var evening =
-    copy World.new(three_rings(), head_start: keynote_ends - 20 * ticks_per_second).evening
+  var evening = evening_at(keynote_ends - 20 * ticks_per_second, three_rings())
   guest = evening.room.rails.all[1].hooks.filter_map(it => it)[0]
   evening.send_home(guest)
   var news = List<Text>()
@@ -82,23 +81,15 @@ test "a wait is long from 30 seconds on, though the ticket was never overdue" {
   expect summary(tally).ends_with("None overdue. 1 guest waited 30 s or more.")
 }
 
-// Clockwork with one counter, where guests are still checking in long after the keynote has begun.
-fn jammed_plan() -> Plan {
-  var plan = Preset.clockwork.plan()
-  while plan.counters.size > 1 { plan.remove(:counter(plan.counters[1])) }
-  plan
-}
-
 test "the caption doesn't say that all is quiet while thousands are in line" {
-  world = World.new(jammed_plan(), head_start: keynote_starts)
-  expect world.evening.crowd.lines[0].checking_in.size > 2_000
-  expect not caption(world.evening).starts_with("All is quiet")
+  evening = evening_at(keynote_starts, jammed_plan())
+  expect evening.crowd.lines[0].checking_in.size > 2_000
+  expect not caption(evening).starts_with("All is quiet")
 }
 
 test "all through a keynote, the caption says that it's quiet just when it is" {
   set_time_limit(3m)
-  var evening =
-    copy World.new(each(jammed_plan(), three_rings()), head_start: keynote_starts).evening
+  var evening = evening_at(keynote_starts, each(jammed_plan(), three_rings()))
   for second in 0..90 {
     if second == 70 {
       for guest in 0..1_000 { evening.send_home(guest) }
@@ -117,7 +108,7 @@ test "all through a keynote, the caption says that it's quiet just when it is" {
 
 test "a guest who has stood at the counter for a minute isn't said to be on the way" {
   set_time_limit(3m)
-  evening = World.new(Preset.rainbow.plan(), head_start: 20_800).evening
+  evening = evening_at(20_800, Preset.rainbow.plan())
   expect story_of(9_675, evening).title.starts_with("Coat 9,676")
   expect story_of(9_675, evening).news
     == "Its owner is in line with 541 ahead, and has stood there for 63 s."
@@ -270,8 +261,7 @@ test "from their seat to the door, every guest's story is what an onlooker sees"
   plan = each(three_rings(), Preset.rainbow.plan())
   var rng = random.new(each(0..3))
   program = Program { ..Program.new(rng.below(1_000), guests: 900), departures: [] }
-  var evening = Evening.new(plan, program)
-  for _ in 0..keynote_starts { evening.step() }
+  var evening = evening_at(keynote_starts, plan, program: program)
 
   var leavers = List<Leaver>(), most_in_line = 0
   for _ in 0..400 {

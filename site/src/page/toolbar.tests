@@ -3,9 +3,10 @@ import random
 import shading { vec2 }
 import test_tabs { BoundingBox, BrowserTab, css, wait }
 import ../crowd/program { Delegation }
-import ../hall_tab { click_at, figures, in_window, middle_ring, open_hall, pause_at, three_rings }
+import ../hall_tab { click_at, figures, in_window, open_hall, pause_at }
 import ../plan/hall
 import ../plan/presets { Preset }
+import ../samples { middle_ring, three_rings }
 import ./drafting { Tool }
 import ./trial_tab { add_circle, news, try_plan }
 

@@ -1,9 +1,10 @@
 // The panel in windows of every size, by touch and by keyboard.
 import shading { vec2 }
 import test_tabs { BoundingBox, BrowserTab, css, role, wait }
-import ../hall_tab { develop, in_window, open_hall, three_rings }
+import ../hall_tab { develop, in_window, open_hall }
 import ../plan/hall
 import ../plan/presets { Preset }
+import ../samples { three_rings }
 import ../scene/shades { pins_on }
 import ./trial_tab { add_circle, finish_trial, has_report, is_in_the_clear, listed, try_plan }
 
@@ -34,7 +35,7 @@ test "on a phone, tapping the slowest loop shows all of it and its number, clear
 }
 
 // The share of the hall's floor, of what's in the window, that no panel covers.
-fn share_seen(tab: BrowserTab) -> F64 {
+fn share_of_floor_seen(tab: BrowserTab) -> F64 {
   window = tab.bounding_box(css("canvas"))
   panels = tab.bounding_boxes(css(".bar, aside, .trial-buttons, .trial-panel"))
   (left, top) = in_window(tab, vec2(-hall.half_width, -hall.depth))
@@ -52,7 +53,7 @@ fn share_seen(tab: BrowserTab) -> F64 {
 
 fn expect_a_good_fit(tab: BrowserTab) {
   (window, panel) = (tab.bounding_box(css("canvas")), tab.bounding_box(css(".trial-panel")))
-  expect share_seen(tab) > 0.5
+  expect share_of_floor_seen(tab) > 0.5
   expect panel.x >= 0.0 and panel.x + panel.width <= window.width
   expect not tab.overflows_horizontally(
     css(".trial-panel, .scroller, .scroller > *, .slowest button")

@@ -1,6 +1,7 @@
 import shading { vec2 }
 import test_tabs { BrowserTab, css, wait }
-import ../hall_tab { click_at, figures, left_ring, open_hall, pause_at, three_rings }
+import ../hall_tab { click_at, figures, open_hall, pause_at }
+import ../samples { left_ring, three_rings }
 import ./trial_tab {
   listed, evening_rows, finish_trial, has_report, overall_rows, saved_plan, try_plan,
 }

@@ -1,12 +1,11 @@
 import shading { vec2 }
+import ../samples { round_loop }
 import ./outline
 
-fn ring(x: F32, radius: F32) -> Piece {
-  :rail(Track.around(outline.circle(vec2(x, -60), radius)) else panic("it fits"))
-}
+fn ring(x: F32, radius: F32) -> Piece { :rail(round_loop(vec2(x, -60), radius)) }
 
 // Three rings in a row, centered at x = 0, 23 and 70.
-fn three_rings() -> Plan {
+fn rings_in_a_row() -> Plan {
   var plan = Plan.empty()
   for x in [F32(0), 23, 70] { plan.add(ring(x, 10)) }
   plan
@@ -21,7 +20,7 @@ fn transfer(plan: Plan, one: Size, other: Size, x: F32) -> Piece {
 }
 
 test "a loop can go inside another, but not across one or off the floor" {
-  plan = three_rings()
+  plan = rings_in_a_row()
   expect plan.refusal(ring(0, 7.7)) is none
   expect plan.refusal(ring(0, 9)) == :tangled and plan.refusal(ring(-15, 8)) == :tangled
   expect plan.refusal(ring(-90, 10)) == :off_the_floor
@@ -34,7 +33,7 @@ test "a figure of eight is refused" {
 }
 
 test "a transfer point joins two loops that are close together" {
-  var plan = three_rings()
+  var plan = rings_in_a_row()
   expect plan.refusal(transfer(plan, 0, 0, 11)) == :needs_two_loops
   expect plan.refusal(transfer(plan, 1, 2, 45)) == :too_long
   plan.add(transfer(plan, 0, 1, 11))
@@ -43,14 +42,14 @@ test "a transfer point joins two loops that are close together" {
 }
 
 test "counters keep apart" {
-  var plan = three_rings()
+  var plan = rings_in_a_row()
   plan.add(:counter(plan.station_on(0, vec2(0, -50))))
   expect plan.refusal(:counter(plan.station_on(0, vec2(3, -50)))) == :crowded
   expect plan.refusal(:counter(plan.station_on(0, vec2(10, -60)))) is none
 }
 
 test "a loop is removed with what's built on it, and everything else stays where it was" {
-  var plan = three_rings()
+  var plan = rings_in_a_row()
   plan.add(ring(70, 7))
   plan.add(transfer(plan, 0, 1, 11))
   plan.add(transfer(plan, 2, 3, 80))
@@ -72,9 +71,8 @@ test "a loop keeps clear of the seats and of every wall" {
     (vec2(-89.5, -50), vec2(-1, 0)),
     (vec2(89.5, -50), vec2(1, 0)),
   )
-  refusals = [center, center + nudge].map(place => {
-    Plan.empty().refusal(:rail(Track.around(outline.circle(place, 5)) else panic("it fits")))
-  })
+  refusals =
+    [center, center + nudge].map(place => Plan.empty().refusal(:rail(round_loop(place, 5))))
 
   expect refusals == [none, Refusal.off_the_floor]
 }
@@ -88,7 +86,7 @@ test "a transfer point reaches 12 meters and no farther" {
 }
 
 test "removing a transfer point or a counter leaves the others" {
-  var plan = three_rings()
+  var plan = rings_in_a_row()
   plan.add(ring(70, 7))
   plan.add(transfer(plan, 2, 3, 80))
   plan.add(:counter(plan.station_on(0, vec2(0, 0))))

@@ -1,7 +1,7 @@
 import math { tau }
 import random
 import shading { direction, vec2 }
-import ../hall_tab { middle_ring, three_rings }
+import ../samples { middle_ring, three_rings }
 import ./presets { Preset }
 
 const center = vec2(0, -60)

@@ -1,13 +1,10 @@
 import shading { vec2 }
+import ../samples { round_loop }
 
 const center = vec2(10, -40)
 
-fn ring(radius: F32) -> Track {
-  Track.around(outline.circle(center, radius)) else panic("it fits")
-}
-
 test "hooks are evenly spaced all the way round, and a lap ends where it began" {
-  track = ring(12)
+  track = round_loop(center, 12)
   expect track.hook_count() == 315
   for hook in 0..track.hook_count() {
     gap = (track.pose(F32(hook) + 1).at - track.pose(F32(hook)).at).length()
@@ -23,14 +20,14 @@ test "a track runs clockwise, whichever way it was drawn" {
 }
 
 test "the next track in is one lane away" {
-  inner = ring(12).next_inside() else panic("it fits")
+  inner = round_loop(center, 12).next_inside() else panic("it fits")
   expect inner.points.all(point => ((point - center).length() - (12 - lane_width)).abs() < 0.15)
 }
 
-expect ring(4).next_inside() is none
+expect round_loop(center, 4).next_inside() is none
 expect Track.around([]) is none and Track.around([center, center]) is none
-expect outline.surrounds(ring(12).points, center + vec2(11, 0))
-expect not outline.surrounds(ring(12).points, center + vec2(-13, 0))
+expect outline.surrounds(round_loop(center, 12).points, center + vec2(11, 0))
+expect not outline.surrounds(round_loop(center, 12).points, center + vec2(-13, 0))
 
 test "a sharp corner is rounded off" {
   track = Track.around([vec2(0, 0), vec2(40, 0), vec2(40, 12)]) else panic("it fits")

@@ -5,6 +5,8 @@ import ../hall_tab { develop, fast_forward, figures, in_window, open_hall, pause
 import ../plan/plan { Plan }
 import ../plan/presets { Preset }
 import ../plan/track { Pose }
+import ../rules/rails { Hook }
+import ../samples { evening_at, pose_of }
 import ./ink { channels }
 
 test "a lamp shows whether its coat is coming nearer, going away or standing still" {
@@ -64,7 +66,7 @@ fn stretches(plan: Plan, evening: Evening, is_wanted: fn(Size) -> Bool) -> List<
       .filled_by(rail.size(), hook => hook)
       .first_where(hook => every offset in 0..13 { matches[rail.wrap(hook + offset)] })
     middle = rail.wrap((first else continue) + 6)
-    poses.push(plan.tracks[index].pose(F32(rail.position_of(middle))))
+    poses.push(pose_of(Hook { rail: index, number: middle }, evening, plan))
   }
 
   poses
@@ -78,8 +80,7 @@ test "with the whole hall in view, a stretch of lamps doesn't look like a band o
     (95, "7,047", Delegation.jugglers, Signal.all[3..]),
   )
   plan = Preset.rainbow.plan()
-  var evening = Evening.new(plan, Program.new(1))
-  for _ in 0..13_200 + seconds * 80 { evening.step() }
+  evening = evening_at(13_200 + seconds * 80, plan)
 
   tab = open_hall(plan)
   tab.resize(1280, 800)

@@ -1,13 +1,12 @@
 import shading { vec2 }
-import ../plan/outline
-import ../plan/track { Track }
 import ../rules/cloakroom { Ticket }
+import ../samples { round_loop }
 
 // Each number has a plan of its own. These figures are made up: it keeps `number % 2` coats on, and
 // the waits of numbers that are near each other differ by far less than a tenth of a second.
 fn report_of(number: Int) -> Report {
   var plan = Plan.empty(), tally = Tally.new()
-  plan.add(:rail(Track.around(outline.circle(vec2(F32(number), -50), 3)) else panic("it fits")))
+  plan.add(:rail(round_loop(vec2(F32(number), -50), 3)))
   if number % 2 == 1 { tally.count_kept() }
   for wait in [800, 800, 800 - number / 4] {
     tally.count_served(Ticket { counter: 0, since: 0, hung_on: 0 }, 0, wait, false)

@@ -1,4 +1,4 @@
-import ../hall_tab { three_rings }
+import ../samples { three_rings }
 import ../world { World }
 
 test "a trial's evenings give what they do when they're watched, however they're sliced" {

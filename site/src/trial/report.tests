@@ -24,10 +24,12 @@ fn told(share: Share?) -> Text {
   "{found.guests} {average(found)}"
 }
 
+// The full-size figures in this file were recorded from the program. Only a change to the crowd or
+// the controller should need new ones.
 const rainbow_overall = "8,400 160.6 272.1 11,404 27,780"
 
 // The Rainbow's arcs are built from the front row to the back, and from left to right.
-test "the Rainbow's report has the ticket's figures, and its back arcs are the slowest" {
+test "the Rainbow's report has the figures that were recorded, and its back arcs are the slowest" {
   set_time_limit(5m)
   report = tried(Preset.rainbow.plan())
   expect report.evenings.map(row) == [
@@ -62,7 +64,7 @@ test "a loop that's joined to nothing changes no figure, and has no guests" {
   expect row(overall) == rainbow_overall and told(overall.loops.get(21)) == "unused"
 }
 
-test "the Peacock's and the Clockwork's reports have the ticket's figures" {
+test "the Peacock's and the Clockwork's reports have the figures that were recorded" {
   set_time_limit(5m)
   peacock = tried(Preset.peacock.plan()).overall()
   expect row(peacock) == "0 8.3 33.6 2 28" and split(peacock) == "3.1 s + 5.2 s"
