@@ -32,7 +32,9 @@ pub view ListView() {
       <p>"Nothing yet. Try this plan, to see how it does over four evenings."</p>
     } else {
       <ol class="entries">
-        for (entry, overall) in @ranking key entry.id { <Listed entry={entry} overall={overall}/> }
+        for (entry, standing) in @ranking key entry.id {
+          <Listed entry={entry} overall={standing.overall}/>
+        }
       </ol>
       <p class="muted">
         "The best of your own plans stays, named or not. So does any plan that you name, and so do the six unnamed ones that you tried last."

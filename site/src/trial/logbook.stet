@@ -29,9 +29,9 @@ pub fn Logbook.entry_of(self, plan: Plan) -> read Entry? {
   @entries.first_where(entry => entry.report.plan == plan)
 }
 
-// The entry to list for a trial that has just ended. `ready_made` is the plan's title, if it has
-// one.
-pub fn Logbook.entry_for(self, take report: Report, ready_made: Str?) -> Entry {
+// The entry to list for a trial that has just ended. Only a ready-made plan has a
+// `ready_made_title`.
+pub fn Logbook.entry_for(self, take report: Report, ready_made_title: Str?) -> Entry {
   claim identical(result.report, report)
   claim every other in @entries { other.last_tried < result.last_tried }
 
@@ -45,7 +45,7 @@ pub fn Logbook.entry_for(self, take report: Report, ready_made: Str?) -> Entry {
         and other.first_tried == result.first_tried
     }
   } else {
-    not result.is_named and match ready_made {
+    not result.is_named and match ready_made_title {
       some(title) => result.title == title
       none => every other in @entries { other.title != result.title }
     }
@@ -53,7 +53,7 @@ pub fn Logbook.entry_for(self, take report: Report, ready_made: Str?) -> Entry {
 
   trial = (@entries.map(entry => entry.last_tried).max() else 0) + 1
   if @entry_of(report.plan) is some(listed) { return Entry { ..listed, report, last_tried: trial } }
-  title = if ready_made is some(given) { Text(given) } else { @numbered_title(trial) }
+  title = if ready_made_title is some(given) { Text(given) } else { @numbered_title(trial) }
   Entry { id: id_of(report.plan), report, title, first_tried: trial, last_tried: trial }
 }
 
@@ -79,12 +79,12 @@ pub fn Logbook.put(edit self, take entry: Entry) {
 pub fn Logbook.remove(edit self, id: Str) { @entries.retain(entry => entry.id != id) }
 
 // The entries that have to go: those with no name, apart from the six that were tried last and the
-// best of the player's own. Every plan is the player's own, unless it's in `ready_made`.
-pub fn Logbook.surplus(self, ready_made: [Plan]) -> List<Entry> {
+// best of the player's own. Every plan is the player's own, unless it's in `ready_made_plans`.
+pub fn Logbook.surplus(self, ready_made_plans: [Plan]) -> List<Entry> {
   // One of the player's own plans only goes if another of their own ranks above it.
   claim every gone in result {
-    ready_made.has(gone.report.plan) or any other in @entries {
-      not ready_made.has(other.report.plan) and outranks(other, gone)
+    ready_made_plans.has(gone.report.plan) or any other in @entries {
+      not ready_made_plans.has(other.report.plan) and other.standing().is_above(gone.standing())
     }
   }
 
@@ -94,8 +94,8 @@ pub fn Logbook.surplus(self, ready_made: [Plan]) -> List<Entry> {
   }
 
   claim every entry in @entries {
-    can_be_spared = ready_made.has(entry.report.plan) or any other in @entries {
-      not ready_made.has(other.report.plan) and outranks(other, entry)
+    can_be_spared = ready_made_plans.has(entry.report.plan) or any other in @entries {
+      not ready_made_plans.has(other.report.plan) and other.standing().is_above(entry.standing())
     }
 
     if not entry.is_named
@@ -108,13 +108,16 @@ pub fn Logbook.surplus(self, ready_made: [Plan]) -> List<Entry> {
   @entries.filter(
     entry => not entry.is_named
       and @entries.count(it => not it.is_named and it.last_tried > entry.last_tried) >= most_unnamed
-      and not @is_players_best(entry, ready_made)
+      and not @is_players_best(entry, ready_made_plans)
   )
 }
 
-fn Logbook.is_players_best(self, entry: Entry, ready_made: [Plan]) -> Bool {
-  not ready_made.has(entry.report.plan)
-    and not @entries.any(other => not ready_made.has(other.report.plan) and outranks(other, entry))
+fn Logbook.is_players_best(self, entry: Entry, ready_made_plans: [Plan]) -> Bool {
+  not ready_made_plans.has(entry.report.plan)
+    and not @entries.any(
+      other => not ready_made_plans.has(other.report.plan)
+        and other.standing().is_above(entry.standing())
+    )
 }
 
 // The other plan whose latest trial came last before this entry's.
@@ -135,20 +138,25 @@ pub fn Logbook.tried_before(self, entry: Entry) -> Entry? {
     .max_by(other => other.last_tried)
 }
 
-// Each entry with its overall figures, best first.
-pub fn Logbook.ranked(self) -> List<(Entry, Tally)> {
-  var ranking = @entries.map(entry => (entry, entry.report.overall()))
-  ranking.sort_with(((one, its), (other, theirs)) => ranks_above(one, its, other, theirs))
+// ## Ranking
+
+// What an entry is ranked by.
+pub data Standing { overall: Tally, first_tried: Int }
+
+fn Entry.standing(self) -> Standing {
+  Standing { overall: @report.overall(), first_tried: @first_tried }
+}
+
+fn Standing.is_above(self, other: Standing) -> Bool {
+  if @overall.kept != other.overall.kept { return @overall.kept < other.overall.kept }
+  (waits, other_waits) = (@overall.waits(), other.overall.waits())
+  if waits.is_quicker_than(other_waits) { return true }
+  not other_waits.is_quicker_than(waits) and @first_tried < other.first_tried
+}
+
+// Each entry with its standing, best first.
+pub fn Logbook.ranked(self) -> List<(Entry, Standing)> {
+  var ranking = @entries.map(entry => (entry, entry.standing()))
+  ranking.sort_with((one, other) => one.1.is_above(other.1))
   ranking
-}
-
-fn outranks(one: Entry, other: Entry) -> Bool {
-  ranks_above(one, one.report.overall(), other, other.report.overall())
-}
-
-// Each entry comes with its overall figures, so that a sort adds them up only once.
-fn ranks_above(one: Entry, its: Tally, other: Entry, theirs: Tally) -> Bool {
-  if its.kept != theirs.kept { return its.kept < theirs.kept }
-  if its.waits().is_quicker_than(theirs.waits()) { return true }
-  not theirs.waits().is_quicker_than(its.waits()) and one.first_tried < other.first_tried
 }
