@@ -117,7 +117,7 @@ main:has(.send) { --room-for-delegations: var(--room-with-send-button); }
 .ramp { display: flex; flex: 1; }
 .ramp span { flex: 1; height: 8px; }
 .unused { width: 15px; margin-left: 6px; border-top: 2px dashed; }
-.other-plan, .departures { color: #9cc4ff; overflow-wrap: anywhere; }
+.other-plan, .losses { color: #9cc4ff; overflow-wrap: anywhere; }
 .scroller { display: grid; grid: auto-flow max-content / 100%; gap: 10px; padding: 0 12px 10px; overflow-y: auto; scrollbar-width: thin; outline-offset: -2px; }
 .folded .scroller { display: none; }
 .trial-panel table { --row-background: #0c0e1a; font-size: 0.8rem; }

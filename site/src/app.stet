@@ -7,7 +7,9 @@ import ./page/dashboard { Notes, TopBar }
 import ./page/delegations
 import ./page/hall_view { Hall }
 import ./page/help { Help }
+import ./page/list_changes
 import ./page/list_view { NameDialog }
+import ./page/listing
 import ./page/reading
 import ./page/session
 import ./page/toolbar { Toolbar }
@@ -15,6 +17,12 @@ import ./rules/cloakroom { Cloakroom }
 
 // The claims on Controller.step limit how far a rail turns in a tick, and nothing goes round them.
 claim never uses Cloakroom.turn except [Controller.step]
+
+// Changes to the list of plans tried wait their turn, and nothing goes round that.
+claim never uses listing.reload except [list_changes.make]
+claim never uses listing.add except [list_changes.make]
+claim never uses listing.store except [list_changes.make]
+claim never uses listing.remove except [list_changes.make]
 
 // The classes say what's open, for "The layouts" in style.css.
 view Page() {

@@ -5,6 +5,7 @@ import ../crowd/tally { Tally }
 import ../trial/logbook { Entry }
 import ../trial/report { Figure }
 import ./drafting
+import ./list_changes
 import ./listing
 import ./trial_panel { turn_to }
 
@@ -21,7 +22,7 @@ action ask_to_remove(entry: Entry) {
     decline: "Keep it",
     is_destructive: true,
   )
-  if is_sure { listing.update(:remove(entry.id)) }
+  if is_sure { list_changes.make(:remove(entry.id)) }
 }
 
 pub view ListView() {
@@ -92,7 +93,7 @@ view NameForm(entry: Entry) {
   live title = Text(unicode.trim(@typed))
 
   fn save() {
-    listing.update(:name(entry.id, @title))
+    list_changes.make(:name(entry.id, @title))
     @naming = none
   }
 

@@ -9,7 +9,6 @@ import ./trying
 
 // What was pressed may be about to go, so the focus moves to the panel.
 pub fn turn_to(take chosen: reading.Showing) {
-  if chosen == :nothing { listing.forget_departures() }
   reading.show(chosen)
   Window.focus(if reading.showing == :nothing { "plans-tried" } else { "trial-panel" })
 }
@@ -65,9 +64,7 @@ pub view TrialPanel() {
         <Icon name={icons.x}/>
       </IconButton>
     </header>
-    if not listing.departed.is_empty() {
-      <p class="departures" role="alert">{have_left(listing.departed)}</p>
-    }
+    if listing.loss_message is some(message) { <p class="losses" role="alert">{message}</p> }
     if reading.entry is some(entry) {
       <ReportView key={entry.id} entry={entry}/>
     } else {
@@ -75,12 +72,3 @@ pub view TrialPanel() {
     }
   </section>
 }
-
-fn have_left(titles: [Text]) -> Text {
-  last = titles[titles.size - 1]
-  if titles.size == 1 { return "{last} has left the list." }
-  "{titles[..titles.size - 1].join(", ")} and {last} have left the list."
-}
-
-expect have_left(["Plan 1", "Rainbow", "Plan 4"])
-  == "Plan 1, Rainbow and Plan 4 have left the list."

@@ -37,7 +37,7 @@ pub fn listed(tab: BrowserTab) -> List<Text> {
 }
 
 // What the panel says about plans that have left the list.
-pub fn news(tab: BrowserTab) -> Text? { tab.texts(css(".departures")).first() }
+pub fn news(tab: BrowserTab) -> Text? { tab.texts(css(".losses")).first() }
 
 // Makes a new plan that does just as well, with one of a row of circles along the back wall.
 pub fn add_circle(tab: BrowserTab, place: Int) {

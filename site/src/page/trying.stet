@@ -7,7 +7,7 @@ import ../plan/plan { Plan }
 import ../trial/rehearsal { Rehearsal }
 import ../trial/report { Report, evening_numbers }
 import ./drafting
-import ./listing
+import ./list_changes
 import ./session
 
 const ticks_between_updates = 500
@@ -38,7 +38,7 @@ pub action try_plan() {
     )
   }
 
-  listing.update(:add(Report.new(plan, outcomes.filter_map(outcome => outcome))))
+  list_changes.make(:add(Report.new(plan, outcomes.filter_map(outcome => outcome))))
 }
 
 // Returns none if the browser couldn't start a worker.

@@ -78,6 +78,10 @@ pub fn Logbook.put(edit self, take entry: Entry) {
 
 pub fn Logbook.remove(edit self, id: Str) { @entries.retain(entry => entry.id != id) }
 
+pub fn Logbook.without(self, id: Str) -> Logbook {
+  Logbook { entries: @entries.filter(entry => entry.id != id) }
+}
+
 // The entries that have to go: those with no name, apart from the six that were tried last and the
 // best of the player's own. Every plan is the player's own, unless it's in `ready_made_plans`.
 pub fn Logbook.surplus(self, ready_made_plans: [Plan]) -> List<Entry> {
