@@ -7,7 +7,7 @@ import ../trial/report { Figure }
 import ./drafting
 import ./list_changes
 import ./listing
-import ./trial_panel { turn_to }
+import ./reading { turn_to }
 
 // The entry that the player is thinking of a name for.
 var naming: Entry? = none

@@ -44,7 +44,13 @@ pub live outlines = if @present is some(open) and @spot is some(chosen) {
   List<Stroke>()
 }
 
-pub fn show(take chosen: Showing) { (@showing, @spot, @is_folded) = (chosen, none, false) }
+fn show(take chosen: Showing) { (@showing, @spot, @is_folded) = (chosen, none, false) }
+
+// What was pressed may be about to go, so the focus moves to the panel.
+pub fn turn_to(take chosen: Showing) {
+  show(chosen)
+  Window.focus(if @is_open { "trial-panel" } else { "plans-tried" })
+}
 
 // A trial ends by itself, so its report only takes the focus from the button that started it.
 pub fn deliver(take finished: Showing) {

@@ -4,6 +4,7 @@ import ../plan/presets { Preset }
 import ./delegations { Delegations }
 import ./drafting { Tool }
 import ./help
+import ./icon_button { IconButton }
 import ./reading
 import ./session { Speed }
 import ./trial_panel { TrialButtons, TrialPanel }
@@ -50,18 +51,6 @@ view Watching() {
       <Icon name={icons.circle_question_mark}/>
     </IconButton>
   </div>
-}
-
-pub view IconButton(label: Str, children: view(), on.press, is_disabled: Bool = false) {
-  <button
-    class="icon ghost"
-    aria-label={label}
-    data-tip={label}
-    disabled={is_disabled}
-    on.click={on.press()}
-  >
-    children()
-  </button>
 }
 
 view Tools() {

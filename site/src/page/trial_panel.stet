@@ -1,17 +1,11 @@
 // The buttons that try a plan and list those tried, and the panel that opens above them.
 import icons { Icon }
+import ./icon_button { IconButton }
 import ./list_view { ListView }
 import ./listing
-import ./reading
+import ./reading { turn_to }
 import ./report_view { ReportView }
-import ./toolbar { IconButton }
 import ./trying
-
-// What was pressed may be about to go, so the focus moves to the panel.
-pub fn turn_to(take chosen: reading.Showing) {
-  reading.show(chosen)
-  Window.focus(if reading.showing == :nothing { "plans-tried" } else { "trial-panel" })
-}
 
 pub view TrialButtons() {
   is_running = trying.try_plan.running
