@@ -7,6 +7,7 @@ import ./page/dashboard { Notes, TopBar }
 import ./page/delegations
 import ./page/hall_view { Hall }
 import ./page/help { Help }
+import ./page/keys { Shortcuts }
 import ./page/list_changes
 import ./page/list_view { NameDialog }
 import ./page/listing
@@ -32,7 +33,7 @@ view Page() {
     class.panel-open={reading.is_open}
     class.panel-unfolded={reading.is_open and not reading.is_folded}
     class.panel-in-front={reading.is_open and not delegations.is_open}
-    on.keydown={help.press(event)}
+    on.keydown={keys.run_shortcut(event)}
   >
     <Hall/>
     <TopBar/>
@@ -41,7 +42,7 @@ view Page() {
     if session.has_gpu == false {
       <p class="alert no-gpu">"This page needs WebGPU to draw the hall."</p>
     }
-    <Help/>
+    <Help><Shortcuts/></Help>
     <NameDialog/>
     <dialog.ConfirmDialog/>
     <toasts.ToastList/>

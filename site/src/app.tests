@@ -353,6 +353,7 @@ test "a browser with no GPU is told so, and can still read the help" {
   expect tab.has_text(css("dialog"), "A ticket's 30 s start only when it's taken")
   expect tab.has_text(css("dialog"), "plays evenings 1 to 4 unseen")
   expect tab.has_text(css("dialog"), "Even a hurried coat waits for an older ticket")
+  expect tab.has_text(css("dialog .shortcuts"), "Add a transfer point")
 }
 
 test "the help opens at its top, though it's longer than the window" {

@@ -14,38 +14,38 @@ const parts: List<(Phase, Int)> = [
 ]
 
 pub view TopBar() {
-  report = session.report
+  status = session.status
 
   <header class="bar top">
     <h1>"Ten Thousand Coats"</h1>
     <Timeline/>
     <dl class="figures">
-      <div><dt>"Room for"</dt><dd>{report.capacity.with_commas()}</dd></div>
-      <div><dt>"Coats hung"</dt><dd>{report.hanging.with_commas()}</dd></div>
-      <div><dt>"Waiting"</dt><dd>{report.waiting.with_commas()}</dd></div>
-      <div><dt>"In line"</dt><dd>{report.in_line.with_commas()}</dd></div>
+      <div><dt>"Room for"</dt><dd>{status.capacity.with_commas()}</dd></div>
+      <div><dt>"Coats hung"</dt><dd>{status.hanging.with_commas()}</dd></div>
+      <div><dt>"Waiting"</dt><dd>{status.waiting.with_commas()}</dd></div>
+      <div><dt>"In line"</dt><dd>{status.in_line.with_commas()}</dd></div>
       <div>
         <dt>"Average wait"</dt>
         <dd>
-          if report.tally.average_wait() is some(ticks) { {in_seconds(ticks)} } else { "–" }
+          if status.tally.average_wait() is some(ticks) { {in_seconds(ticks)} } else { "–" }
         </dd>
       </div>
-      <div class.alarm={report.overdue > 0}>
-        <dt>"Overdue"</dt><dd>{report.overdue.with_commas()}</dd>
+      <div class.alarm={status.overdue > 0}>
+        <dt>"Overdue"</dt><dd>{status.overdue.with_commas()}</dd>
       </div>
     </dl>
   </header>
 }
 
 view Timeline() {
-  report = session.report
+  status = session.status
 
   <nav class="timeline" aria-label="Skip to a part of the evening">
     for (phase, starts) in parts key phase {
-      is_now = phase == report.phase
+      is_now = phase == status.phase
       percent = if is_now {
-        report.percent_done
-      } else if Int(phase) < Int(report.phase) {
+        status.percent_done
+      } else if Int(phase) < Int(status.phase) {
         100
       } else {
         0
@@ -59,17 +59,17 @@ view Timeline() {
 }
 
 pub view Notes() {
-  report = session.report
+  status = session.status
 
   <aside class="notes">
-    <h2>"Evening {report.evening_number}"</h2>
-    <p class="caption">{report.caption}</p>
-    if report.advice is some(advice) { <p class="advice">{advice}</p> }
-    if report.waiting > 0 { <LampKey/> }
-    if report.followed is some(story) { <Followed story={story}/> }
-    if report.last_result is some(result) {
+    <h2>"Evening {status.evening_number}"</h2>
+    <p class="caption">{status.caption}</p>
+    if status.advice is some(advice) { <p class="advice">{advice}</p> }
+    if status.waiting > 0 { <LampKey/> }
+    if status.followed is some(story) { <Followed story={story}/> }
+    if status.last_result is some(result) {
       <h2>
-        if report.phase == :closed { "Tonight" } else { "Last time" }
+        if status.phase == :closed { "Tonight" } else { "Last time" }
       </h2>
       <p class="result">{summary(result)}</p>
     }

@@ -91,7 +91,7 @@ pub view Hall() {
     on.contextmenu.prevent={}
     on.wheel.prevent={session.move_lens(gestures.wheel(event, always_zooms: true))}
   ></canvas>
-  if reading.stripes is some(stripes) { <Pins places={stripes.pins}/> }
+  if reading.loop_shades is some(loop_shades) { <Pins places={loop_shades.pins}/> }
   if @is_aiming {
     <div class="sight"></div>
     <p class="sight-keys">

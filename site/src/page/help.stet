@@ -1,43 +1,14 @@
-// The keyboard shortcuts, and the sheet that explains the cloakroom.
+// The sheet that explains the cloakroom.
 import widgets/dialog
-import widgets/shortcuts { Command }
 import ../evening { patience }
-import ./drafting { Tool }
-import ./session
 import ./status { in_seconds }
 
-type Action = choose(Tool) | undo | redo | pause | reset_view | help
-
-const commands: List<Command<Action>> = [
-  Command { id: :choose(:look), label: "Look", keys: "1" },
-  Command { id: :choose(:rail), label: "Draw a loop", keys: "2" },
-  Command { id: :choose(:transfer), label: "Add a transfer point", keys: "3" },
-  Command { id: :choose(:counter), label: "Add a counter", keys: "4" },
-  Command { id: :choose(:erase), label: "Erase", keys: "5" },
-  Command { id: :undo, label: "Undo", keys: "mod+z" },
-  Command { id: :redo, label: "Redo", keys: "mod+shift+z" },
-  Command { id: :pause, label: "Pause or play", keys: "p" },
-  Command { id: :reset_view, label: "Reset the view", keys: "0" },
-  Command { id: :help, label: "Help", keys: "?" },
-]
-
-var listener = shortcuts.Listener()
 var is_open = false
 
 pub fn open() { @is_open = true }
 
-pub fn press(event: KeyEvent) {
-  match @listener.press(event, commands) else return {
-    :choose(tool) => drafting.choose(tool)
-    :undo => drafting.take_back()
-    :redo => drafting.put_back()
-    :pause => session.set_speed(if session.speed == :paused { :normal } else { :paused })
-    :reset_view => session.reset_view()
-    :help => open()
-  }
-}
-
-pub view Help() {
+// The children go at its end.
+pub view Help(children: view()) {
   if @is_open {
     <dialog.Dialog class="help" aria-label="How it works" on.close={@is_open = false}>
       // The focus would otherwise go to Close, and scroll past the start.
@@ -91,7 +62,7 @@ pub view Help() {
         </li>
       </ul>
       <p>"To play by keyboard, press Tab until a sight appears in the middle of the hall."</p>
-      <shortcuts.Sheet commands={commands}/>
+      children()
       <footer>
         <button class="primary" on.click={@is_open = false}>"Close"</button>
       </footer>

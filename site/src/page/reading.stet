@@ -1,7 +1,7 @@
 // What the trials' panel is showing.
 import page
 import shading { Vec2 }
-import ../plan/sketch { Spot }
+import ../plan/sketch { Subject }
 import ../scene/shades { Shades }
 import ../scene/strokes { Stroke }
 import ../trial/logbook { Entry }
@@ -33,18 +33,18 @@ pub live present: Report? = if @entry is some(open) and open.report.plan == draf
   none
 }
 
-pub live stripes = @present.map(open => Shades.of(open))
+pub live loop_shades = @present.map(open => Shades.of(open))
 
 // The part of the open report's plan that the player has asked about.
-pub var spot: Spot? = none
+pub var subject: Subject? = none
 
-pub live outlines = if @present is some(open) and @spot is some(chosen) {
+pub live outlines = if @present is some(open) and @subject is some(chosen) {
   shades.outline_of(chosen, open.plan)
 } else {
   List<Stroke>()
 }
 
-fn show(take chosen: Showing) { (@showing, @spot, @is_folded) = (chosen, none, false) }
+fn show(take chosen: Showing) { (@showing, @subject, @is_folded) = (chosen, none, false) }
 
 // What was pressed may be about to go, so the focus moves to the panel.
 pub fn turn_to(take chosen: Showing) {
@@ -63,7 +63,7 @@ pub fn fold_or_unfold() { @is_folded = not @is_folded }
 // While the loops are shaded, Look gives figures and sends for no coat.
 pub fn look_at(place: Vec2) {
   open = @present else return session.send(:pick(place))
-  @spot = sketch.spot_at(place, open.plan)
+  @subject = sketch.subject_at(place, open.plan)
 }
 
 // Another tab may remove the entry that's being read.
@@ -75,6 +75,6 @@ task leave_a_lost_report {
 
 pub fn point_out(rail: Size) {
   open = @present else return
-  @spot = :rail(rail)
+  @subject = :rail(rail)
   session.bring_into_view(open.plan.tracks[rail].points)
 }

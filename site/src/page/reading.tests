@@ -8,7 +8,7 @@ import ./trial_tab { is_in_the_clear, try_plan }
 
 with test_tabs
 
-fn spot_text(tab: BrowserTab) -> Text { tab.texts(css(".spot")).join("") }
+fn subject_text(tab: BrowserTab) -> Text { tab.texts(css(".subject")).join("") }
 
 test "while the Rainbow is shaded, Look gives figures and sends for no coat" {
   set_time_limit(6m)
@@ -18,11 +18,11 @@ test "while the Rainbow is shaded, Look gives figures and sends for no coat" {
   try_plan(tab)
   middle_front_arc = vec2(5, -44.9)
   click_at(tab, middle_front_arc)
-  expect spot_text(tab) == "This loop: 734 guests, 3.7 s to fetch"
+  expect subject_text(tab) == "This loop: 734 guests, 3.7 s to fetch"
   click_at(tab, plan.pose(plan.counters[4]).desk_place())
-  expect spot_text(tab) == "This counter: 3,515 guests, 113.4 s in line"
+  expect subject_text(tab) == "This counter: 3,515 guests, 113.4 s in line"
   click_at(tab, seat(0, 10_000).place())
-  expect spot_text(tab) == "With Look, choose a loop or a counter."
+  expect subject_text(tab) == "With Look, choose a loop or a counter."
   expect figures(tab)[2] == "0" and tab.count(css(".story")) == 0
 
   tab.click("Close the panel")
@@ -37,9 +37,9 @@ test "near a desk, Look finds the counter or its loop, whichever is nearer" {
   try_plan(tab)
   for on_the_counter in [at_pixel(572, 440), at_pixel(585, 467)] {
     click_at(tab, at_pixel(585, 435))
-    expect spot_text(tab) == "This loop: 802 guests, 3.0 s to fetch"
+    expect subject_text(tab) == "This loop: 802 guests, 3.0 s to fetch"
     click_at(tab, on_the_counter)
-    expect spot_text(tab) == "This counter: 4,447 guests, 2.8 s in line"
+    expect subject_text(tab) == "This counter: 4,447 guests, 2.8 s in line"
   }
 }
 
@@ -49,19 +49,19 @@ test "a finger and the keyboard get figures too, until the plan is another" {
   pause_at(tab, "Keynote")
   try_plan(tab)
   tap_at(tab, left_ring + vec2(13, 0))
-  expect spot_text(tab) == "This loop: unused, with no guests"
+  expect subject_text(tab) == "This loop: unused, with no guests"
 
   // The sight starts at (0, -48), and each key moves it by two meters.
   tab.focus(css("canvas"))
   for key in ["down", "down", "down", "down", "enter"] { tab.press(key) }
   wait(300ms)
-  expect spot_text(tab).starts_with("This counter: 1,792 guests") and figures(tab)[2] == "0"
+  expect subject_text(tab).starts_with("This counter: 1,792 guests") and figures(tab)[2] == "0"
 
   for button in ["Reset the view", "Counter"] { tab.tap(button) }
   tap_at(tab, left_ring + vec2(0, 14))
   tab.tap("Look")
   tap_at(tab, middle_ring + vec2(0, -12.15))
-  expect spot_text(tab) == "" and figures(tab)[2] == "1"
+  expect subject_text(tab) == "" and figures(tab)[2] == "1"
 }
 
 test "the three slowest loops are numbered, and choosing one brings it into view" {
@@ -80,14 +80,14 @@ test "the three slowest loops are numbered, and choosing one brings it into view
   for rank, numbers in ["2,354 guests, 95.4 s", "2,446 guests, 92.4 s", "2,475 guests, 85.4 s"] {
     tab.click(css(".slowest button:nth-of-type({rank + 1})"))
     pin = tab.bounding_boxes(css(".pin"))[rank]
-    expect is_in_the_clear(tab, pin) and spot_text(tab) == "This loop: {numbers} to fetch"
+    expect is_in_the_clear(tab, pin) and subject_text(tab) == "This loop: {numbers} to fetch"
 
     // The number's corner is on that same loop.
     for (x, y) in [(5.0, 400.0), (pin.x, pin.y + pin.height)] {
       tab.point_at(css("canvas"), x, y)
       tab.pointer_down()
       tab.pointer_up()
-      expect (spot_text(tab) == "This loop: {numbers} to fetch") == (x == pin.x)
+      expect (subject_text(tab) == "This loop: {numbers} to fetch") == (x == pin.x)
     }
   }
 

@@ -15,11 +15,11 @@ pub view ReportView(entry: Entry) {
       "The browser couldn't store this trial, so the list is as it was."
     </p>
   }
-  if reading.stripes is some(stripes) {
-    <Key range={stripes.range}/>
-    <p class="spot" role="status">
-      if reading.spot is some(spot) {
-        {entry.report.figures_at(spot)}
+  if reading.loop_shades is some(loop_shades) {
+    <Key range={loop_shades.range}/>
+    <p class="subject" role="status">
+      if reading.subject is some(subject) {
+        {entry.report.figures_at(subject)}
       } else {
         <span class="muted">"With Look, choose a loop or a counter."</span>
       }
@@ -60,7 +60,7 @@ view Slowest(report: Report) {
       <h3 id="slowest-title">"Slowest loops, by fetch time"</h3>
       for index, (rail, share) in @slowest key rail {
         <button
-          aria-current={reading.present is not none and reading.spot == :rail(rail)}
+          aria-current={reading.present is not none and reading.subject == :rail(rail)}
           disabled={reading.present is none}
           on.click={reading.point_out(rail)}
         >

@@ -17,7 +17,7 @@ import ./status { Status }
 const head_start = 56 * ticks_per_second
 
 // Figures that changed on every frame couldn't be read.
-const milliseconds_between_reports = 150.0
+const milliseconds_between_statuses = 150.0
 
 // Everything that can cover part of the hall.
 const panels = [
@@ -34,7 +34,7 @@ pub table Speed | label: Str     | pace: F32 {
 pub var has_gpu: Bool? = none
 pub var lens = Lens.new()
 pub var speed = Speed.normal
-pub var report = Status {}
+pub var status = Status {}
 
 var screen: HTMLCanvasElement? = none
 var commands: List<Command> = []
@@ -74,7 +74,7 @@ task find_gpu {
 
 task play {
   var world = World.new(drafting.plan, head_start: head_start)
-  var last_frame = await Window.next_frame(), next_report = 0.0
+  var last_frame = await Window.next_frame(), next_status = 0.0
   loop {
     now = await Window.next_frame()
     for command in take replace(edit @commands, []) { world.obey(command) }
@@ -82,8 +82,8 @@ task play {
     // A hidden tab gets no frames, so the gap is limited.
     world.advance(F32(min(now - last_frame, 100.0) / 1000.0), @speed.pace)
     last_frame = now
-    if now >= next_report {
-      (@report, next_report) = (Status.of(world), now + milliseconds_between_reports)
+    if now >= next_status {
+      (@status, next_status) = (Status.of(world), now + milliseconds_between_statuses)
     }
 
     canvas = @screen else continue
@@ -91,7 +91,7 @@ task play {
     if @has_gpu == true {
       graphics.resize_to_display(canvas)
       ghost = drafting.preview?.strokes(drafting.plan) else []
-      world.scene.draw(canvas, @lens.camera(), reading.outlines + ghost, reading.stripes)
+      world.scene.draw(canvas, @lens.camera(), reading.outlines + ghost, reading.loop_shades)
     }
   }
 }

@@ -30,7 +30,7 @@ view Building() {
       <Icon name={icons.redo_2}/>
     </IconButton>
     <p class="hint">
-      if drafting.tool == :look and reading.stripes is not none {
+      if drafting.tool == :look and reading.loop_shades is not none {
         "Click a loop or a counter for its figures. Drag to move."
       } else {
         {drafting.tool.hint}

@@ -140,7 +140,7 @@ test "the keyboard tries a plan, finds its slowest loop, and names and removes i
   wait(300ms)
   press_button(tab, "Report on p5")
   press_button(tab, css(".slowest button:nth-of-type(1)"))
-  expect tab.has_text(css(".spot"), "This loop:")
+  expect tab.has_text(css(".subject"), "This loop:")
   tab.press("escape")
   expect not has_report(tab) and tab.is_focused("Plans tried")
   expect tab.attribute("Look", "aria-pressed") == "true"

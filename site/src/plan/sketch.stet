@@ -110,12 +110,12 @@ fn counter_at(place: Vec2, plan: Plan) -> Station? {
   })
 }
 
-// A loop or a counter, by its place in the plan.
-pub type Spot = rail(Size) | counter(Size)
+// What Look gives figures for: a loop or a counter, by its place in the plan.
+pub type Subject = rail(Size) | counter(Size)
 
 // The loop or the counter that's nearest to a place, if one is within reach.
-pub fn spot_at(place: Vec2, plan: Plan) -> Spot? {
-  var found = List<(F32, Spot)>()
+pub fn subject_at(place: Vec2, plan: Plan) -> Subject? {
+  var found = List<(F32, Subject)>()
   for index, track in plan.tracks { found.push((track.nearest(place).1, :rail(index))) }
   for index, station in plan.counters {
     pose = plan.pose(station)
@@ -123,6 +123,6 @@ pub fn spot_at(place: Vec2, plan: Plan) -> Spot? {
     found.push((outline.distance_to_segment(place, middle - half, middle + half), :counter(index)))
   }
 
-  (distance, spot) = try found.min_by(it => it.0)
-  if distance <= reach { spot } else { none }
+  (distance, subject) = try found.min_by(it => it.0)
+  if distance <= reach { subject } else { none }
 }

@@ -78,11 +78,11 @@ test "the eraser finds a counter or a transfer point before the loop under it" {
 
 test "Look finds the nearest loop or counter, even at a transfer point, and nothing on bare floor" {
   plan = three_rings()
-  expect spot_at(middle_ring + vec2(0, 13), plan) == :rail(0)
-  expect spot_at(middle_ring + vec2(each(F32(-2), 0, 2), 15), plan) == :counter(0)
-  expect spot_at(middle_ring + vec2(16, 0), plan) == :rail(0)
-  expect spot_at(middle_ring + vec2(17, 0), plan) == :rail(1)
-  expect spot_at(middle_ring, plan) is none and spot_at(middle_ring, Plan.empty()) is none
+  expect subject_at(middle_ring + vec2(0, 13), plan) == :rail(0)
+  expect subject_at(middle_ring + vec2(each(F32(-2), 0, 2), 15), plan) == :counter(0)
+  expect subject_at(middle_ring + vec2(16, 0), plan) == :rail(0)
+  expect subject_at(middle_ring + vec2(17, 0), plan) == :rail(1)
+  expect subject_at(middle_ring, plan) is none and subject_at(middle_ring, Plan.empty()) is none
 }
 
 // More counters are tapped in at random, so desks lie over loops, transfer points and each other.

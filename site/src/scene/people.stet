@@ -4,7 +4,7 @@ import shading { Vec2, direction, random }
 import ../evening { Evening }
 import ../plan/track { Pose }
 import ../rules/cloakroom { Guest }
-import ./figure { Figure }
+import ./silhouette { Silhouette }
 import ./ink { Cloths }
 import ./walker { Spot, doorstep, scatter, seat }
 
@@ -14,7 +14,7 @@ const fan_spread: F32 = 1.05
 const standing_room: F32 = 0.2
 
 // `spots` is none for a guest who's out in the street.
-pub type People { spots: List<Spot?>, pub readonly figures: List<Figure> = [] }
+pub type People { spots: List<Spot?>, pub readonly silhouettes: List<Silhouette> = [] }
 
 // Everyone starts where they belong, as the evening may be well under way.
 pub fn People.new(evening: Evening, desks: [Pose]) -> People {
@@ -27,7 +27,7 @@ pub fn People.place_of(self, guest: Guest) -> Vec2? { @spots[guest]?.place() }
 
 // `seconds` are the evening's.
 pub fn People.follow(edit self, evening: Evening, desks: [Pose], cloths: Cloths, seconds: F32) {
-  @figures.clear()
+  @silhouettes.clear()
   for guest, goal in goals(evening, desks) {
     before = @spots[guest] else doorstep(guest, goal else continue)
     target = goal else doorstep(guest, before)
@@ -35,7 +35,7 @@ pub fn People.follow(edit self, evening: Evening, desks: [Pose], cloths: Cloths,
     spot.walk_toward(target, guest, seconds)
     has_left = goal is none and (spot.angle - target.angle).abs() < 0.02
     @spots[guest] = if has_left { none } else { spot }
-    @figures.push(Figure {
+    @silhouettes.push(Silhouette {
       at: spot.place(),
       color: cloths.worn_by(evening.delegations[guest]) * (0.7 + 0.4 * random(guest)),
       has_coat: evening.room.rails.places[guest] is none,

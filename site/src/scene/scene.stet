@@ -8,7 +8,7 @@ import ../evening { Evening }
 import ../plan/plan { Plan }
 import ../rules/cloakroom { Guest }
 import ./coat
-import ./figure
+import ./silhouette
 import ./fixtures { Fixtures }
 import ./floor
 import ./ink { Cloths }
@@ -87,7 +87,7 @@ pub fn Scene.draw(
   canvas: HTMLCanvasElement,
   camera: Camera2d,
   overlay: [Stroke],
-  shaded: Shades?,
+  loop_shades: Shades?,
 ) {
   var frame = Frame.new(canvas)
   grain = camera.size.y / F32(frame.height)
@@ -103,13 +103,13 @@ pub fn Scene.draw(
     pass.fill(
       pixel => floor.color_at(pixel.position_2d(), grain, pixel.sample(glow, pixel.uv).rgb())
     )
-    figure.draw(edit pass, @people.figures, grain)
+    silhouette.draw(edit pass, @people.silhouettes, grain)
     @fixtures.draw_desks(edit pass, grain)
     @fixtures.draw_rails(edit pass, @spins, grain)
-    coat.draw(edit pass, coats, grain, if shaded is none { 1 } else { shades.coat_light })
+    coat.draw(edit pass, coats, grain, if loop_shades is none { 1 } else { shades.coat_light })
     @fixtures.draw_bridges(edit pass, grain)
     lamps.draw(edit pass, @lamps, grain, css_pixel)
-    if shaded is some(stripes) { stripes.draw(edit pass, grain, css_pixel) }
+    if loop_shades is some(shaded) { shaded.draw(edit pass, grain, css_pixel) }
     strokes.draw(edit pass, @follower_marks(grain) + overlay, grain)
   })
 }

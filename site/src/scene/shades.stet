@@ -7,7 +7,7 @@ import ../crowd/tally { Share }
 import ../plan/hall
 import ../plan/outline { distance_to_segment }
 import ../plan/plan { Plan }
-import ../plan/sketch { Spot }
+import ../plan/sketch { Subject }
 import ../plan/track { Track, hooks_per_point }
 import ../trial/report { Report }
 import ./ink { cover }
@@ -23,12 +23,12 @@ pub const coat_light: F32 = 0.25
 const pin_spacing: F32 = 12
 
 // One short piece of a stripe. A `weight` of 1 is the full width.
-data Dash { from: Vec2, to: Vec2, color: Rgb, weight: F32 }
+data Segment { from: Vec2, to: Vec2, color: Rgb, weight: F32 }
 
 // `range` has the quickest loop's figures and the slowest's, unless no loop had a guest. `pins`
 // are the places for the numbers of the slowest loops.
 pub type Shades {
-  dashes: List<Dash>,
+  segments: List<Segment>,
   pub readonly range: (Share, Share)?,
   pub readonly pins: List<Vec2>,
 }
@@ -37,16 +37,16 @@ pub fn Shades.of(report: Report) -> Shades {
   loops = report.overall().loops
   by_time = loops.values().sorted_by(mean)
   range = by_time.first().map(quickest => (quickest, by_time[by_time.size - 1]))
-  var dashes = List<Dash>()
+  var segments = List<Segment>()
   for rail, track in report.plan.tracks {
-    dashes.append(match (loops.get(rail), range) {
+    segments.append(match (loops.get(rail), range) {
       (some(share), some((quickest, slowest))) =>
         stripe(track, colors[shade_of(share, quickest, slowest)], 1, 1)
       else => stripe(track, unused_color, 0.6, 2)
     })
   }
 
-  Shades { dashes, range, pins: pins_on(report.slowest().map(it => report.plan.tracks[it.0])) }
+  Shades { segments, range, pins: pins_on(report.slowest().map(it => report.plan.tracks[it.0])) }
 }
 
 // Each is toward the middle of the hall, which is likeliest to be in view, and away from the
@@ -74,18 +74,18 @@ fn shade_of(share: Share, quickest: Share, slowest: Share) -> Size {
   (along * F64(colors.size)).floor().to_int_clamped(0, colors.size - 1)
 }
 
-// A dash starts at one point in every `period`, so a period of 1 leaves no gaps.
-fn stripe(track: Track, color: u32, weight: F32, period: Size) -> List<Dash> {
+// A segment starts at one point in every `period`, so a period of 1 leaves no gaps.
+fn stripe(track: Track, color: u32, weight: F32, period: Size) -> List<Segment> {
   List.filled_by(track.points.size / period, index => {
     position = F32(index * period * hooks_per_point)
     (from, to) = (track.pose(position).at, track.pose(position + F32(hooks_per_point)).at)
-    Dash { from, to, color: srgb(color), weight }
+    Segment { from, to, color: srgb(color), weight }
   })
 }
 
 // A line round the loop or the counter whose figures are being shown.
-pub fn outline_of(spot: Spot, plan: Plan) -> List<Stroke> {
-  match spot {
+pub fn outline_of(subject: Subject, plan: Plan) -> List<Stroke> {
+  match subject {
     :rail(index) => {
       track = plan.tracks[index]
       poses = List.filled_by(track.points.size, point => track.pose(F32(point * hooks_per_point)))
@@ -99,28 +99,28 @@ pub fn outline_of(spot: Spot, plan: Plan) -> List<Stroke> {
 // `css_pixel` is in meters, like `grain`. From close up, a stripe leaves most of each coat showing.
 pub fn Shades.draw(self, edit pass: RenderPass, grain: F32, css_pixel: F32) {
   half_width = clamp(0.34, css_pixel * 1.3, css_pixel * 4)
-  dashes = gpu.Buffer.of(@dashes)
-  draw_layer(edit pass, dashes, half_width, css_pixel, 0, grain)
-  draw_layer(edit pass, dashes, half_width, 0, 1, grain)
+  segments = gpu.Buffer.of(@segments)
+  draw_layer(edit pass, segments, half_width, css_pixel, 0, grain)
+  draw_layer(edit pass, segments, half_width, 0, 1, grain)
 }
 
 // With no `light`, it's the black edge that parts a stripe from what's under it.
 fn draw_layer(
   edit pass: RenderPass,
-  dashes: gpu.Buffer<Dash>,
+  segments: gpu.Buffer<Segment>,
   half_width: F32,
   margin: F32,
   light: F32,
   grain: F32,
 ) {
   pass.draw_quads(
-    dashes,
+    segments,
     :alpha,
-    dash => Quad.stroke(dash.from, dash.to, half_width + margin + grain),
-    (pixel, dash) => {
-      distance = distance_to_segment(pixel.position_2d(), dash.from, dash.to)
-      black.mix(dash.color, light)
-        .with_alpha(cover(distance - half_width * dash.weight - margin, grain))
+    segment => Quad.stroke(segment.from, segment.to, half_width + margin + grain),
+    (pixel, segment) => {
+      distance = distance_to_segment(pixel.position_2d(), segment.from, segment.to)
+      black.mix(segment.color, light)
+        .with_alpha(cover(distance - half_width * segment.weight - margin, grain))
     },
   )
 }

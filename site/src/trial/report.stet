@@ -3,7 +3,7 @@ import json { Json }
 import ../crowd/program { ticks_per_second }
 import ../crowd/tally { Share, Tally, guests_at, ticks_at }
 import ../plan/plan { Plan }
-import ../plan/sketch { Spot }
+import ../plan/sketch { Subject }
 
 pub const evening_numbers = [1, 2, 3, 4]
 
@@ -59,9 +59,9 @@ pub fn Report.slowest(self) -> List<(Size, Share)> {
   loops
 }
 
-pub fn Report.figures_at(self, spot: Spot) -> Text {
+pub fn Report.figures_at(self, subject: Subject) -> Text {
   overall = @overall()
-  match spot {
+  match subject {
     :rail(index) => "This loop: {described(overall.loops.get(index), "to fetch")}"
     :counter(index) => "This counter: {described(overall.counters.get(index), "in line")}"
   }

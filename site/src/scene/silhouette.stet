@@ -7,29 +7,29 @@ import ./ink { cover }
 
 const hair: Rgb = srgb(0x5a3a26)
 
-pub data Figure { at: Vec2, color: Rgb, has_coat: Bool }
+pub data Silhouette { at: Vec2, color: Rgb, has_coat: Bool }
 
 // A coat makes its wearer broader. Everyone shrinks to fit their seat, as there are so many.
-fn Figure.radius(self) -> F32 {
+fn Silhouette.radius(self) -> F32 {
   standing: F32 = if @has_coat { 0.31 } else { 0.25 }
   mix(0.17, standing, @in_foyer())
 }
 
 // This goes from 0 to 1 as a guest comes out of the auditorium, where the lights are down.
-fn Figure.in_foyer(self) -> F32 {
+fn Silhouette.in_foyer(self) -> F32 {
   smoothstep(auditorium_radius - 0.5, auditorium_radius + 1.5, @at.length())
 }
 
-pub fn draw(edit pass: RenderPass, figures: [Figure], grain: F32) {
+pub fn draw(edit pass: RenderPass, silhouettes: [Silhouette], grain: F32) {
   pass.draw_quads(
-    gpu.Buffer.of(figures),
+    gpu.Buffer.of(silhouettes),
     :alpha,
-    figure => Quad.square(figure.at, figure.radius() + grain),
-    (pixel, figure) => figure.color_at(pixel, grain),
+    silhouette => Quad.square(silhouette.at, silhouette.radius() + grain),
+    (pixel, silhouette) => silhouette.color_at(pixel, grain),
   )
 }
 
-fn Figure.color_at(self, pixel: Fragment, grain: F32) -> Rgba {
+fn Silhouette.color_at(self, pixel: Fragment, grain: F32) -> Rgba {
   offset = pixel.position_2d() - @at
   facing = @at.normalize_or_zero()
   shoulders = vec2(offset.dot(facing) * 1.3, offset.cross(facing)).length() - @radius()
