@@ -19,7 +19,7 @@ test "while the Rainbow is shaded, Look gives figures and sends for no coat" {
   middle_front_arc = vec2(5, -44.9)
   click_at(tab, middle_front_arc)
   expect subject_text(tab) == "This loop: 734 guests, 3.7 s to fetch"
-  click_at(tab, plan.pose(plan.counters[4]).desk_place())
+  click_at(tab, plan.desk_of(plan.counters[4]).middle)
   expect subject_text(tab) == "This counter: 3,515 guests, 113.4 s in line"
   click_at(tab, seat(0, 10_000).place())
   expect subject_text(tab) == "With Look, choose a loop or a counter."

@@ -142,7 +142,7 @@ test "on a tablet, the bottom bar leaves the front of the hall in view, whicheve
   tab = open_hall(has_touch_screen: true)
   tab.click("Pause")
   plan = Preset.peacock.plan()
-  front = [vec2(0, 0)] + plan.counters.map(it => plan.pose(it).desk_place() + vec2(0, 2.5))
+  front = [vec2(0, 0)] + plan.counters.map(it => plan.desk_of(it).middle + vec2(0, 2.5))
   for (width, height) in [(1261, 800), (1280, 720), (1280, 800), (1366, 768)] {
     tab.resize(width, height)
     buttons = tab.bounding_boxes(css("button"))

@@ -2,6 +2,7 @@
 import json { Json }
 import shading { Vec2 }
 import ../rules/rails { Station }
+import ./desk { Desk }
 import ./hall
 import ./track { Pose, Track, lane_width, point_spacing }
 
@@ -13,6 +14,9 @@ const clearance: F32 = lane_width * 0.85
 
 pub data Transfer { one_end: Station, other_end: Station }
 pub Transfer is Json
+
+// A transfer point as it's drawn and aimed at: a bar from one rail's hooks to the other's.
+pub data Bridge { from: Vec2, to: Vec2 }
 
 pub type Piece = rail(Track) | transfer(Transfer) | counter(Station)
 
@@ -52,6 +56,12 @@ pub fn Plan.pieces(self) -> List<Piece> {
 
 pub fn Plan.pose(self, station: Station) -> Pose {
   @tracks[station.rail].pose(F32(station.position))
+}
+
+pub fn Plan.desk_of(self, counter: Station) -> Desk { Desk.beside(@pose(counter)) }
+
+pub fn Plan.bridge_of(self, transfer: Transfer) -> Bridge {
+  Bridge { from: @pose(transfer.one_end).hook_place(), to: @pose(transfer.other_end).hook_place() }
 }
 
 pub fn Plan.station_on(self, rail: Size, place: Vec2) -> Station {

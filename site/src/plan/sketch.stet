@@ -4,7 +4,7 @@ import shading { Vec2 }
 import ../rules/rails { Station }
 import ./hall
 import ./outline
-import ./plan { Piece, Plan, Refusal, Transfer }
+import ./plan { Bridge, Piece, Plan, Refusal, Transfer }
 import ./track { Track, lane_width, point_spacing }
 
 // How far from a track a press still counts as being on it.
@@ -90,8 +90,7 @@ fn station_at(place: Vec2, plan: Plan) -> Station {
 pub fn piece_at(place: Vec2, plan: Plan) -> Piece? {
   if counter_at(place, plan) is some(station) { return :counter(station) }
   for transfer in plan.transfers {
-    (from, to) =
-      (plan.pose(transfer.one_end).hook_place(), plan.pose(transfer.other_end).hook_place())
+    Bridge { from, to } = plan.bridge_of(transfer)
     if outline.distance_to_segment(place, from, to) < 0.8 { return :transfer(transfer) }
   }
 
@@ -100,14 +99,11 @@ pub fn piece_at(place: Vec2, plan: Plan) -> Piece? {
 
 // A later desk is drawn over an earlier one. A press that only just misses a desk counts too.
 fn counter_at(place: Vec2, plan: Plan) -> Station? {
-  if plan.counters.last_where(it => plan.pose(it).outside_desk(place) <= 0) is some(station) {
+  if plan.counters.last_where(it => plan.desk_of(it).outside(place) <= 0) is some(station) {
     return station
   }
 
-  plan.counters.first_where(station => {
-    pose = plan.pose(station)
-    pose.outside_desk(place) < 0.5 or (pose.desk_place() - place).length() < 2
-  })
+  plan.counters.first_where(it => plan.desk_of(it).is_barely_missed(place))
 }
 
 // What Look gives figures for: a loop or a counter, by its place in the plan.
@@ -118,9 +114,7 @@ pub fn subject_at(place: Vec2, plan: Plan) -> Subject? {
   var found = List<(F32, Subject)>()
   for index, track in plan.tracks { found.push((track.nearest(place).1, :rail(index))) }
   for index, station in plan.counters {
-    pose = plan.pose(station)
-    (middle, half) = (pose.desk_place(), pose.along * 1.9)
-    found.push((outline.distance_to_segment(place, middle - half, middle + half), :counter(index)))
+    found.push((plan.desk_of(station).distance_for_look(place), :counter(index)))
   }
 
   (distance, subject) = try found.min_by(it => it.0)

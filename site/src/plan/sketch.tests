@@ -94,14 +94,14 @@ test "the eraser finds a counter wherever its desk is drawn" {
     _ = plan.add(tapped_counter(place, plan)) catch _ {}
   }
 
-  desks = plan.counters.map(station => plan.pose(station))
+  desks = plan.counters.map(station => plan.desk_of(station))
   expect desks.size > 40
   for desk in desks {
     for step in 0..21 * 21 {
-      place = desk.desk_place() + vec2(F32(step % 21 - 10), F32(step / 21 - 10)) * 0.26
+      place = desk.middle + vec2(F32(step % 21 - 10), F32(step / 21 - 10)) * 0.26
 
       // A later desk is drawn over an earlier one.
-      seen = desks.find_last_where(it => it.outside_desk(place) <= 0) else continue
+      seen = desks.find_last_where(it => it.outside(place) <= 0) else continue
       expect piece_at(place, plan) == Piece.counter(plan.counters[seen])
     }
   }

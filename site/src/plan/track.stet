@@ -24,21 +24,6 @@ pub fn Pose.outward(self) -> Vec2 { @along.perpendicular() * -1 }
 // A rail runs along the inside of its lane, and its coats hang outward across the rest.
 pub fn Pose.hook_place(self) -> Vec2 { @at - @outward() * 0.85 }
 
-// A counter stands just clear of the coats' hems.
-pub fn Pose.desk_place(self) -> Vec2 { @at + @outward() * 2 }
-
-// A desk curves round its rail. This is how far a place is along that curve, and out from it.
-pub fn Pose.along_desk(self, place: Vec2) -> Vec2 {
-  offset = place - @desk_place()
-  along = offset.dot(@along)
-  vec2(along, offset.dot(@outward()) + along * along * 0.09)
-}
-
-// How far a place is from the desk's edge, which is negative on the desk.
-pub fn Pose.outside_desk(self, place: Vec2) -> F32 {
-  outline.distance_to_segment(@along_desk(place), vec2(-1.9, 0), vec2(1.9, 0)) - 0.5
-}
-
 // The track that follows a shape, or none if that's too small to hang coats on.
 pub fn Track.around(shape: [Vec2]) -> Track? {
   points = outline.rounded(outline.clockwise(shape), point_spacing, tightest_bend)

@@ -2,9 +2,10 @@
 import gpu
 import graphics { Fragment, RenderPass }
 import shading { Quad, Rgb, Rgba, Vec2, exp, fract, smoothstep, srgb, vec2 }
+import ../plan/desk { Desk, half_length }
 import ../plan/outline { distance_to_segment }
-import ../plan/plan { Plan }
-import ../plan/track { Pose, Track, hook_spacing }
+import ../plan/plan { Bridge, Plan }
+import ../plan/track { Track, hook_spacing }
 import ./ink { brass, cover, lamplight, line }
 import ./spin { Spin }
 
@@ -17,19 +18,16 @@ pub data Span { from: Vec2, to: Vec2, rail: u32, position: F32 }
 
 const hooks_per_span: F32 = 2.5
 
-pub data Bridge { from: Vec2, to: Vec2 }
-
-pub data Fixtures { spans: List<Span> = [], bridges: List<Bridge> = [], desks: List<Pose> = [] }
+pub data Fixtures { spans: List<Span> = [], bridges: List<Bridge> = [], desks: List<Desk> = [] }
 
 pub fn Fixtures.of(plan: Plan) -> Fixtures {
   var spans = List<Span>()
   for rail, track in plan.tracks { spans.append(spans_of(track, rail)) }
-  bridges = plan.transfers.map(transfer => Bridge {
-    from: plan.pose(transfer.one_end).hook_place(),
-    to: plan.pose(transfer.other_end).hook_place(),
-  })
-
-  Fixtures { spans, bridges, desks: plan.counters.map(station => plan.pose(station)) }
+  Fixtures {
+    spans,
+    bridges: plan.transfers.map(transfer => plan.bridge_of(transfer)),
+    desks: plan.counters.map(station => plan.desk_of(station)),
+  }
 }
 
 fn spans_of(track: Track, rail: Size) -> List<Span> {
@@ -101,19 +99,19 @@ pub fn Fixtures.draw_desks(self, edit pass: RenderPass, grain: F32) {
   pass.draw_quads(
     desks,
     :add,
-    pose => Quad.square(pose.desk_place(), 9),
-    (pixel, pose) => lamplight.with_alpha(
-      0.1 * exp((pixel.position_2d() - pose.desk_place()).length_squared() * -0.075)
+    desk => Quad.square(desk.middle, 9),
+    (pixel, desk) => lamplight.with_alpha(
+      0.1 * exp((pixel.position_2d() - desk.middle).length_squared() * -0.075)
     ),
   )
   pass.draw_quads(
     desks,
     :alpha,
-    pose => Quad.square(pose.desk_place(), 3),
-    (pixel, pose) => {
+    desk => Quad.square(desk.middle, half_length + 0.6),
+    (pixel, desk) => {
       place = pixel.position_2d()
-      (bowed, outside) = (pose.along_desk(place), pose.outside_desk(place))
-      lamp = cover(vec2(bowed.x.abs() - 1.7, bowed.y).length() - 0.2, grain)
+      outside = desk.outside(place)
+      lamp = cover(desk.distance_to_lamp(place) - 0.2, grain)
       walnut
         .mix(brass, line(outside + 0.06, 0.06, grain))
         .mix(lamplight * 1.3, lamp)

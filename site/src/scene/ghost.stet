@@ -1,6 +1,6 @@
 // The outline of something that the player is about to build.
 import shading { Rgba, Vec2, srgb, white }
-import ../plan/plan { Piece, Plan }
+import ../plan/plan { Bridge, Piece, Plan }
 import ./strokes { Stroke }
 
 const allowed_color: Rgba = srgb(0x7dffc4).opaque()
@@ -24,17 +24,9 @@ fn outline_of(piece: Piece, plan: Plan, color: Rgba) -> List<Stroke> {
   match piece {
     :rail(track) => strokes.around(track.points, color)
     :transfer(transfer) => {
-      (from, to) =
-        (plan.pose(transfer.one_end).hook_place(), plan.pose(transfer.other_end).hook_place())
+      Bridge { from, to } = plan.bridge_of(transfer)
       strokes.ring(from, 0.5, color) + strokes.ring(to, 0.5, color) + [Stroke { from, to, color }]
     }
-    :counter(station) => {
-      pose = plan.pose(station)
-      (middle, along, out) = (pose.desk_place(), pose.along * 2.4, pose.outward() * 0.6)
-      strokes.around(
-        [middle - along - out, middle + along - out, middle + along + out, middle - along + out],
-        color,
-      )
-    }
+    :counter(station) => strokes.around(plan.desk_of(station).box(), color)
   }
 }

@@ -2,7 +2,7 @@
 // spot to stand on and walks them to it.
 import shading { Vec2, direction, random }
 import ../evening { Evening }
-import ../plan/track { Pose }
+import ../plan/desk { Desk }
 import ../rules/cloakroom { Guest }
 import ./silhouette { Silhouette }
 import ./ink { Cloths }
@@ -17,7 +17,7 @@ const standing_room: F32 = 0.2
 pub type People { spots: List<Spot?>, pub readonly silhouettes: List<Silhouette> = [] }
 
 // Everyone starts where they belong, as the evening may be well under way.
-pub fn People.new(evening: Evening, desks: [Pose]) -> People {
+pub fn People.new(evening: Evening, desks: [Desk]) -> People {
   People { spots: goals(evening, desks) }
 }
 
@@ -26,7 +26,7 @@ pub fn People.count(self) -> Size { @spots.size }
 pub fn People.place_of(self, guest: Guest) -> Vec2? { @spots[guest]?.place() }
 
 // `seconds` are the evening's.
-pub fn People.follow(edit self, evening: Evening, desks: [Pose], cloths: Cloths, seconds: F32) {
+pub fn People.follow(edit self, evening: Evening, desks: [Desk], cloths: Cloths, seconds: F32) {
   @silhouettes.clear()
   for guest, goal in goals(evening, desks) {
     before = @spots[guest] else doorstep(guest, goal else continue)
@@ -44,7 +44,7 @@ pub fn People.follow(edit self, evening: Evening, desks: [Pose], cloths: Cloths,
 }
 
 // Where each guest wants to be, or none for the street.
-fn goals(evening: Evening, desks: [Pose]) -> List<Spot?> {
+fn goals(evening: Evening, desks: [Desk]) -> List<Spot?> {
   stages = evening.crowd.stages
   var spots: List<Spot?> = List.filled_by(stages.size, guest => if stages[guest] == :seated {
     some(seat(guest, stages.size))
@@ -73,9 +73,9 @@ fn goals(evening: Evening, desks: [Pose]) -> List<Spot?> {
 }
 
 // Each guest keeps to one bearing from the desk, and so shuffles straight in as the crowd thins.
-fn next_spot(guest: Guest, desk: Pose, edit standing: Int) -> Spot {
+fn next_spot(guest: Guest, desk: Desk, edit standing: Int) -> Spot {
   standing += 1
   distance = (F32(standing) * standing_room / fan_spread + 7).sqrt()
-  bearing = desk.outward().rotate(direction((scatter(guest) * 2 - 1) * fan_spread))
-  Spot.of(desk.desk_place() - desk.outward() * 1.6 + bearing * distance)
+  bearing = desk.outward.rotate(direction((scatter(guest) * 2 - 1) * fan_spread))
+  Spot.of(desk.middle - desk.outward * 1.6 + bearing * distance)
 }

@@ -4,6 +4,7 @@ import gpu
 import graphics { RenderPass }
 import shading { Quad, Rgb, Vec2, black, clamp, srgb, vec2, white }
 import ../crowd/tally { Share }
+import ../plan/desk
 import ../plan/hall
 import ../plan/outline { distance_to_segment }
 import ../plan/plan { Plan }
@@ -91,8 +92,11 @@ pub fn outline_of(subject: Subject, plan: Plan) -> List<Stroke> {
       poses = List.filled_by(track.points.size, point => track.pose(F32(point * hooks_per_point)))
       strokes.around(poses.map(pose => pose.at + pose.outward() * 1.1), white.opaque())
     }
-    :counter(index) =>
-      strokes.ring(plan.pose(plan.counters[index]).desk_place(), 3.2, white.opaque())
+    :counter(index) => strokes.ring(
+      plan.desk_of(plan.counters[index]).middle,
+      desk.half_length + 0.8,
+      white.opaque(),
+    )
   }
 }
 
