@@ -1,7 +1,13 @@
-// What it means for the crowd's record of each guest to agree with what the cloakroom holds. It's
-// all proof code. An Evening claims it, and each of the Crowd's moves keeps it.
-import ../rules/cloakroom { Cloakroom, Guest, tickets_at }
+// The crowd's proof code. First is what it means for its record of each guest to agree with what
+// the cloakroom holds. An Evening claims that, and each of the Crowd's moves keeps it. Then comes
+// what a round of tickets and a handing back of coats each have to do.
+import ../control/errand { Errand }
+import ../rules/cloakroom { Cloakroom, Guest, Ticket, has_overdue_ticket, tickets_at }
 import ./crowd { Crowd, Lines, Stage, walk_ticks }
+import ./program { ticks_per_second }
+import ./tally { Tally, guests_at, ticks_at }
+
+// ## The crowd and the cloakroom
 
 pub spec fn agrees(crowd: Crowd, room: Cloakroom) -> Bool {
   adds_up(crowd, room)
@@ -111,4 +117,72 @@ pub spec fn takes_nothing_down(before: Cloakroom, after: Cloakroom) -> Bool {
   after.tickets.size == before.tickets.size and every coat, place in before.rails.places {
     if place is not none { after.rails.places[coat] is not none }
   }
+}
+
+// ## The clerks' rounds
+
+// No ticket is overdue, and none is less than four seconds old.
+pub spec fn is_round_due(room: Cloakroom) -> Bool {
+  not has_overdue_ticket(room) and every held in room.tickets {
+    if held is some(ticket) { room.now - ticket.since >= 4 * ticks_per_second }
+  }
+}
+
+pub spec fn is_round_over(lines: Lines, stages: [Stage], now: Int) -> Bool {
+  lines.tickets_held == 300
+    or if lines.collecting.first() is some(guest) {
+      stages.get(guest) is some(:collecting(visit)) and visit.reached > now
+    }
+}
+
+pub spec fn takes_tickets_from_those_present(
+  crowd: Crowd,
+  before: Cloakroom,
+  after: Cloakroom,
+) -> Bool {
+  after.now == before.now
+    and after.tickets.size == before.tickets.size
+    and every guest, held in after.tickets {
+      if held != before.tickets[guest] {
+        crowd.stages.get(guest) is some(:collecting(visit))
+          and visit.reached <= before.now
+          and before.rails.places[guest] is some(hook)
+          and held == Ticket { counter: visit.counter, since: before.now, hung_on: hook.rail }
+      }
+    }
+}
+
+// ## Going home
+
+// Time in line runs from reaching the counter until the ticket is taken, and fetch time from then.
+pub spec fn has_counted(
+  served: [Errand],
+  before: Tally,
+  after: Tally,
+  stages: [Stage],
+  now: Int,
+) -> Bool {
+  every place: Size {
+    guests_at(place, after.loops)
+        == guests_at(place, before.loops) + served.count(it => it.ticket.hung_on == place)
+      and ticks_at(place, after.loops)
+        == ticks_at(place, before.loops)
+          + served.sum(it => if it.ticket.hung_on == place { now - it.ticket.since } else { 0 })
+      and guests_at(place, after.counters)
+        == guests_at(place, before.counters) + served.count(it => it.ticket.counter == place)
+      and ticks_at(place, after.counters)
+        == ticks_at(place, before.counters) + served.sum(it => if it.ticket.counter == place {
+          it.ticket.since - reaches(it.guest, stages)
+        } else {
+          0
+        })
+  }
+}
+
+pub spec fn was_overdue(errand: Errand, room: Cloakroom) -> Bool {
+  room.now - errand.ticket.since >= room.patience
+}
+
+pub spec fn waited_long(errand: Errand, stages: [Stage], room: Cloakroom) -> Bool {
+  room.now - reaches(errand.guest, stages) >= 30 * ticks_per_second
 }

@@ -1,0 +1,97 @@
+// Guests get up and walk to a counter, and go home when they're handed their coats.
+part of crowd
+
+// A guest who hasn't yet sat down goes as soon as they would have.
+pub fn Crowd.leave(edit self, guest: Guest, room: Cloakroom, routes: Routes) {
+  proved require agrees(self, room)
+  claim agrees(self, room) and @is_told_to_go[guest]
+
+  if @stages[guest] == :seated { @set_off(guest, room, routes) }
+  @is_told_to_go[guest] = true
+}
+
+fn Crowd.set_off(edit self, guest: Guest, room: Cloakroom, routes: Routes) {
+  proved require agrees_once_seated(guest, self, room)
+  claim agrees(self, room) and @stages[guest] is :collecting(_) | :gone
+  claim every other, stage in old @stages { other == guest or @stages[other] == stage }
+
+  hook = room.rails.places[guest] else return @go_home(guest)
+  counter = @best_counter(hook.rail, routes)
+  @stages[guest] = :collecting(Visit { counter, reached: room.now + walk_ticks })
+  prove not @lines[counter].collecting.has(guest)
+  @lines[counter].collecting.push_back(guest)
+  prove counts_everyone_waiting(@lines, @stages)
+  prove every index, lines in @lines { is_orderly(lines, index, @stages) }
+  prove every lines in @lines { is_in_order(lines.collecting, @stages, room.now) }
+  prove nobody_has_pushed_in(self, room)
+}
+
+// The signs send a guest to the counter that's nearest their coat, unless its line is far longer.
+fn Crowd.best_counter(self, rail: Size, routes: Routes) -> Size {
+  best = @counters()
+    .filter_map(counter => {
+      transfers = try routes.transfers[counter][rail]
+      lines = @lines[counter]
+      (transfers * tickets_per_counter + lines.collecting.size + lines.tickets_held, counter)
+    })
+    .min()
+  best?.1 else panic("a coat can go back the way that it came")
+}
+
+// The guests who were served in the tick that has just ended go home.
+pub fn Crowd.take_coats(
+  edit self,
+  served: [Errand],
+  before: ProofOnly<Cloakroom>,
+  room: Cloakroom,
+) {
+  proved require agrees(self, before)
+  proved require is_next_moment(before, room) and accounts_for(served, before, room)
+  claim agrees(self, room)
+  claim every guest, stage in old @stages {
+    @stages[guest] == if served.any(errand => errand.guest == guest) { Stage.gone } else { stage }
+  }
+
+  claim @tally.overdue == old @tally.overdue + served.count(errand => was_overdue(errand, before))
+  claim @tally.long_waits
+    == old @tally.long_waits + served.count(errand => waited_long(errand, old @stages, before))
+
+  // Each counts at the loop that their ticket names, and at the counter that served them.
+  claim has_counted(served, old @tally, @tally, old @stages, before.now)
+
+  now = room.now - 1
+  for at, errand in served {
+    // Each count has gone up by its share of those who've been served so far.
+    invariant @tally.overdue
+      == old @tally.overdue + served[..at].count(it => was_overdue(it, before))
+    invariant @tally.long_waits
+      == old @tally.long_waits + served[..at].count(it => waited_long(it, old @stages, before))
+    invariant has_counted(served[..at], old @tally, @tally, old @stages, before.now)
+    invariant @gone_count == @stages.count(stage => stage == :gone)
+    invariant counts_everyone_waiting(@lines, @stages)
+
+    invariant every counter, lines in old @lines {
+      @lines[counter].tickets_held
+        == lines.tickets_held - served[..at].count(it => it.ticket.counter == counter)
+    }
+
+    invariant every guest, stage in old @stages {
+      @stages[guest] == if served[..at].any(it => it.guest == guest) { Stage.gone } else { stage }
+    }
+
+    visit = @visit_of(errand.guest)
+    @lines[visit.counter].tickets_held -= 1
+    @tally.count_served(
+      errand.ticket,
+      visit.reached,
+      now,
+      now - errand.ticket.since >= room.patience,
+    )
+    @go_home(errand.guest)
+  }
+}
+
+fn Crowd.go_home(edit self, guest: Guest) {
+  @stages[guest] = :gone
+  @gone_count += 1
+}
