@@ -152,7 +152,41 @@ pub spec fn takes_tickets_from_those_present(
     }
 }
 
+// The clerks before this counter have finished the round, which began with `before` and `was`.
+pub spec fn is_partway_through_round(
+  counter: Size,
+  before: Crowd,
+  was: Cloakroom,
+  crowd: Crowd,
+  room: Cloakroom,
+) -> Bool {
+  agrees(crowd, room)
+    and crowd.lines.size == before.lines.size
+    and takes_tickets_from_those_present(before, was, room)
+    and every done, lines in crowd.lines {
+      done >= counter or is_round_over(lines, crowd.stages, room.now)
+    }
+}
+
 // ## Going home
+
+// Those who were served have gone, and everyone else is as they were.
+pub spec fn have_gone_home(served: [Errand], before: [Stage], after: [Stage]) -> Bool {
+  every guest, stage in before {
+    after.get(guest) == if served.any(it => it.guest == guest) { Stage.gone } else { stage }
+  }
+}
+
+pub spec fn has_counted_delays(
+  served: [Errand],
+  before: Tally,
+  after: Tally,
+  stages: [Stage],
+  room: Cloakroom,
+) -> Bool {
+  after.overdue == before.overdue + served.count(it => was_overdue(it, room))
+    and after.long_waits == before.long_waits + served.count(it => waited_long(it, stages, room))
+}
 
 // Time in line runs from reaching the counter until the ticket is taken, and fetch time from then.
 pub spec fn has_counted(
@@ -179,10 +213,29 @@ pub spec fn has_counted(
   }
 }
 
-pub spec fn was_overdue(errand: Errand, room: Cloakroom) -> Bool {
+spec fn was_overdue(errand: Errand, room: Cloakroom) -> Bool {
   room.now - errand.ticket.since >= room.patience
 }
 
-pub spec fn waited_long(errand: Errand, stages: [Stage], room: Cloakroom) -> Bool {
+spec fn waited_long(errand: Errand, stages: [Stage], room: Cloakroom) -> Bool {
   room.now - reaches(errand.guest, stages) >= 30 * ticks_per_second
+}
+
+// Just these guests have gone home so far, and each count has changed by its share of them.
+pub spec fn is_partway_through_serving(
+  served: [Errand],
+  before: Crowd,
+  crowd: Crowd,
+  room: Cloakroom,
+) -> Bool {
+  have_gone_home(served, before.stages, crowd.stages)
+    and has_counted_delays(served, before.tally, crowd.tally, before.stages, room)
+    and has_counted(served, before.tally, crowd.tally, before.stages, room.now)
+    and crowd.gone_count == crowd.stages.count(stage => stage == :gone)
+    and counts_everyone_waiting(crowd.lines, crowd.stages)
+    and crowd.lines.size == before.lines.size
+    and every counter, lines in before.lines {
+      crowd.lines[counter].tickets_held
+        == lines.tickets_held - served.count(it => it.ticket.counter == counter)
+    }
 }

@@ -6,9 +6,10 @@ import ../control/steering { has_room, keeps_spare_hooks, percent_full }
 import ../control/stowing
 import ../rules/cloakroom { Cloakroom, Guest, is_next_moment }
 import ./agreement {
-  agrees, agrees_once_seated, counts_everyone_waiting, has_counted, has_no_repeats, is_in_order,
-  is_orderly, is_round_due, is_round_over, nobody_comes_back, nobody_has_pushed_in, reaches,
-  takes_nothing_down, takes_tickets_from_those_present, waited_long, was_overdue,
+  agrees, agrees_once_seated, counts_everyone_waiting, has_counted, has_counted_delays,
+  has_no_repeats, have_gone_home, is_in_order, is_orderly, is_partway_through_round,
+  is_partway_through_serving, is_round_due, is_round_over, nobody_comes_back, nobody_has_pushed_in,
+  reaches, takes_nothing_down, takes_tickets_from_those_present,
 }
 import ./program { Party, ticks_per_second }
 import ./tally { Tally }

@@ -48,45 +48,20 @@ pub fn Crowd.take_coats(
   proved require agrees(self, before)
   proved require is_next_moment(before, room) and accounts_for(served, before, room)
   claim agrees(self, room)
-  claim every guest, stage in old @stages {
-    @stages[guest] == if served.any(errand => errand.guest == guest) { Stage.gone } else { stage }
-  }
-
-  claim @tally.overdue == old @tally.overdue + served.count(errand => was_overdue(errand, before))
-  claim @tally.long_waits
-    == old @tally.long_waits + served.count(errand => waited_long(errand, old @stages, before))
+  claim have_gone_home(served, old @stages, @stages)
+  claim has_counted_delays(served, old @tally, @tally, old @stages, before)
 
   // Each counts at the loop that their ticket names, and at the counter that served them.
   claim has_counted(served, old @tally, @tally, old @stages, before.now)
 
   now = room.now - 1
   for at, errand in served {
-    // Each count has gone up by its share of those who've been served so far.
-    invariant @tally.overdue
-      == old @tally.overdue + served[..at].count(it => was_overdue(it, before))
-    invariant @tally.long_waits
-      == old @tally.long_waits + served[..at].count(it => waited_long(it, old @stages, before))
-    invariant has_counted(served[..at], old @tally, @tally, old @stages, before.now)
-    invariant @gone_count == @stages.count(stage => stage == :gone)
-    invariant counts_everyone_waiting(@lines, @stages)
-
-    invariant every counter, lines in old @lines {
-      @lines[counter].tickets_held
-        == lines.tickets_held - served[..at].count(it => it.ticket.counter == counter)
-    }
-
-    invariant every guest, stage in old @stages {
-      @stages[guest] == if served[..at].any(it => it.guest == guest) { Stage.gone } else { stage }
-    }
+    invariant is_partway_through_serving(served[..at], old self, self, before)
 
     visit = @visit_of(errand.guest)
     @lines[visit.counter].tickets_held -= 1
-    @tally.count_served(
-      errand.ticket,
-      visit.reached,
-      now,
-      now - errand.ticket.since >= room.patience,
-    )
+    is_late = now - errand.ticket.since >= room.patience
+    @tally.count_served(errand.ticket, visit.reached, now, is_late)
     @go_home(errand.guest)
   }
 }

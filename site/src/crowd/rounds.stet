@@ -6,8 +6,7 @@ part of crowd
 const round_ticks = 4 * ticks_per_second
 const tickets_per_counter = 300
 
-// Clerks take no new tickets while one is overdue. Otherwise the new ones would go overdue in their
-// turn, and the hall would never catch up.
+// Takes a round of tickets at every counter, if it's time for one.
 pub fn Crowd.hand_in_tickets(edit self, edit room: Cloakroom) {
   proved require agrees(self, room)
   claim agrees(self, room)
@@ -23,33 +22,43 @@ pub fn Crowd.hand_in_tickets(edit self, edit room: Cloakroom) {
     room.tickets == old room.tickets
   }
 
-  if room.most_overdue() is not none { return }
-  if room.waiting.last() is some(newest) and room.tickets[newest] is some(ticket) {
-    if room.now - ticket.since < round_ticks { return }
-  }
-
+  if not is_time_for_a_round(room) { return }
   for counter in 0..@lines.size {
-    // What holds after each ticket holds after each counter.
-    invariant agrees(self, room) and @lines.size == old @lines.size
-    invariant takes_tickets_from_those_present(old self, old room, room)
-    invariant every done in 0..counter { is_round_over(@lines[done], @stages, room.now) }
+    invariant is_partway_through_round(counter, old self, old room, self, room)
 
     while @lines[counter].tickets_held < tickets_per_counter {
-      invariant agrees(self, room) and @lines.size == old @lines.size
-      invariant takes_tickets_from_those_present(old self, old room, room)
-      invariant every done in 0..counter { is_round_over(@lines[done], @stages, room.now) }
+      invariant is_partway_through_round(counter, old self, old room, self, room)
 
       guest = @lines[counter].collecting.first() else break
       if @visit_of(guest).reached > room.now { break }
-      prove every other in @lines[counter].collecting {
-        reaches(guest, @stages) <= reaches(other, @stages)
-      }
-
-      if not room.ask(guest, counter) { panic("a guest in this line has a coat, and hasn't asked") }
-      move_up(edit @lines[counter].collecting)
-      @lines[counter].tickets_held += 1
-      prove is_in_order(@lines[counter].collecting, @stages, room.now)
-      prove nobody_has_pushed_in(self, room)
+      @take_ticket(guest, counter, edit room)
     }
   }
+}
+
+// Clerks take no new tickets while one is overdue. Otherwise the new ones would go overdue in their
+// turn, and the hall would never catch up.
+fn is_time_for_a_round(room: Cloakroom) -> Bool {
+  if room.most_overdue() is not none { return false }
+  newest = room.waiting.last() else return true
+  ticket = room.tickets[newest] else return true
+  room.now - ticket.since >= round_ticks
+}
+
+// The guest at the head of a line hands in their ticket, and leaves the line.
+fn Crowd.take_ticket(edit self, guest: Guest, counter: Size, edit room: Cloakroom) {
+  proved require agrees(self, room) and counter < @lines.size
+  proved require @lines[counter].tickets_held < tickets_per_counter
+  proved require @lines[counter].collecting.first() == guest and reaches(guest, @stages) <= room.now
+  claim agrees(self, room)
+
+  prove every other in @lines[counter].collecting {
+    reaches(guest, @stages) <= reaches(other, @stages)
+  }
+
+  if not room.ask(guest, counter) { panic("a guest in this line has a coat, and hasn't asked") }
+  move_up(edit @lines[counter].collecting)
+  @lines[counter].tickets_held += 1
+  prove is_in_order(@lines[counter].collecting, @stages, room.now)
+  prove nobody_has_pushed_in(self, room)
 }
