@@ -38,6 +38,7 @@ pub type Evening {
   claim every guest, stage in @crowd.stages {
     if stage == :gone { @room.rails.places[guest] is none }
   }
+  // 30 and 300 are written out, so that a slip in `patience` or the clerks' limit fails the proof.
   claim @room.patience == 30 * ticks_per_second
   claim every counter in 0..@room.counters.size { tickets_at(counter, @room) <= 300 }
   // No clerk has taken a ticket from behind someone who's still in line.

@@ -1,6 +1,10 @@
 // The crowd's proof code. First is what it means for its record of each guest to agree with what
 // the cloakroom holds. An Evening claims that, and each of the Crowd's moves keeps it. Then comes
 // what a round of tickets and a handing back of coats each have to do.
+//
+// The 300 tickets, 4 seconds and 30 seconds here are the rules' own numbers, written out on
+// purpose. If they named the code's constants, a slip in one would change its claim too, and still
+// be proved.
 import ../control/errand { Errand }
 import ../rules/cloakroom { Cloakroom, Guest, Ticket, has_overdue_ticket, tickets_at }
 import ./crowd { Crowd, Lines, Stage, walk_ticks }

@@ -41,6 +41,7 @@ pub type Crowd {
   arrived: Int = 0,
   admitted: Int = 0,
 }
+  // 300 is written out, and isn't `tickets_per_counter`, so that a slip in that fails the proof.
   claim every lines in @lines { lines.tickets_held <= 300 }
   claim @is_told_to_go.size == @stages.size
   // Nobody who has been told to go is left sitting, and nobody forgets that they were told.

@@ -92,6 +92,7 @@ pub fn Logbook.surplus(self, ready_made_plans: [Plan]) -> List<Entry> {
     }
   }
 
+  // 6 is written out, and isn't `most_unnamed`, so that a slip in that fails the proof.
   claim every gone in result {
     not gone.is_named
       and @entries.count(it => not it.is_named and it.last_tried > gone.last_tried) >= 6
