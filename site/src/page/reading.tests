@@ -4,7 +4,7 @@ import ../hall_tab { at_pixel, click_at, figures, open_hall, pause_at, tap_at }
 import ../plan/presets { Preset }
 import ../samples { left_ring, middle_ring, three_rings }
 import ../scene/walker { seat }
-import ./trial_tab { is_in_the_clear, try_plan }
+import ./trial_tab { compared_with, is_in_the_clear, listed, overall_rows, try_plan }
 
 with test_tabs
 
@@ -93,4 +93,31 @@ test "the three slowest loops are numbered, and choosing one brings it into view
 
   tab.click("Peacock")
   expect tab.count(css(".pin")) == 0 and tab.count(css(".slowest button:disabled")) == 3
+}
+
+test "README.md's example of improving a plan runs as it's shown" {
+  set_time_limit(12m)
+  tab = open_hall()
+  for button in ["Pause", "Clockwork"] { tab.click(button) }
+  try_plan(tab)
+  expect overall_rows(tab)[..2] == ["Kept on 0", "Average wait 65.8 s"]
+
+  tab.click(css(".slowest button:nth-of-type(2)"))
+  expect subject_text(tab) == "This loop: 433 guests, 34.6 s to fetch"
+  pin = tab.bounding_boxes(css(".pin"))[1]
+  tab.click("Erase")
+  tab.point_at(css("canvas"), pin.x, pin.y + pin.height)
+  tab.pointer_down()
+  tab.pointer_up()
+  wait(300ms)
+  expect figures(tab)[0] == "10,107"
+
+  try_plan(tab)
+  expect [0, 1, 4, 5].map(row => overall_rows(tab)[row]) == [
+    "Kept on 0 0",
+    "Average wait 58.8 s 65.8 s",
+    "Longest wait 145.9 s 154.6 s",
+    "Overdue 5,595 6,043",
+  ]
+  expect compared_with(tab) == "Clockwork" and listed(tab) == ["Plan 2", "Clockwork"]
 }
