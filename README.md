@@ -6,7 +6,7 @@ In this game you design a cloakroom of linked revolving rails, and watch it from
 You need Stet, and a browser that has WebGPU.
 
     stet run     # serves it at http://127.0.0.1:8080
-    stet test    # needs Chromium, and takes about a quarter of an hour
+    stet test    # needs Chromium, and takes about twenty minutes
     stet prove
 
 ## Trying and improving a plan
